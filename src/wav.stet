@@ -1,0 +1,93 @@
+// Finds the samples in a WAV file. Nothing here writes one, since a repair copies all the bytes
+// around the samples as they are.
+must not panic
+
+import ./pcm { Encoding }
+
+pub type SampleRate = u32 where it > 0
+pub data Format { encoding: Encoding, rate: SampleRate }
+
+// The frames begin `offset` bytes into the file.
+pub data Layout { format: Format, offset: Size, frames: Size }
+
+pub table Problem | message: Str {
+  not_wav         | "it isn't a WAV file"
+  cut_short       | "the file is cut short"
+  bad_header      | "its header is damaged"
+  not_stereo      | "it doesn't have exactly two channels"
+  unsupported     | "its samples aren't 16, 24 or 32-bit integers, or 32-bit floats"
+}
+
+const integer_tag = 1
+const float_tag = 3
+const extensible_tag = 0xfffe
+
+// An extensible format ends with a GUID, which is the real tag followed by these bytes.
+const guid_ending: [u8; 14] = [0, 0, 0, 0, 0x10, 0, 0x80, 0, 0, 0xaa, 0, 0x38, 0x9b, 0x71]
+const extensible_format_size = 40
+
+// RF64 gives the data chunk this size, and so does a program that writes to a pipe.
+const unknown_size = 0xffff_ffff
+
+fn encoding_for(tag: u16, bits: u16) -> Encoding? {
+  if tag == float_tag and bits == 32 { return :float32 }
+  if tag != integer_tag { return none }
+  match bits {
+    16 => :int16
+    24 => :int24
+    32 => :int32
+    else => none
+  }
+}
+
+fn parse_format(chunk: [u8]) -> Format {
+  if chunk.size < 16 { fail Problem.bad_header }
+  var tag = chunk.load_le16(0)
+  if tag == extensible_tag {
+    if chunk.size < extensible_format_size { fail Problem.bad_header }
+    if not chunk[26..].starts_with(guid_ending) { fail Problem.unsupported }
+    tag = chunk.load_le16(24)
+  }
+
+  if chunk.load_le16(2) != 2 { fail Problem.not_stereo }
+  encoding = encoding_for(tag, chunk.load_le16(14)) else fail Problem.unsupported
+  rate = SampleRate.of(chunk.load_le32(4)) else fail Problem.bad_header
+  if chunk.load_le16(12) != encoding.frame_size { fail Problem.bad_header }
+  Format { encoding, rate }
+}
+
+// Walks a file's chunks as far as its samples. `fetch(at, size)` returns that part of the file, or
+// none if the file ends first.
+pub fn find_layout<E>(file_size: Size, fetch: fn(Int, Int) -> List<u8>? fails E) -> Layout {
+  // Every frame that's reported is really in the file.
+  claim if succeeds {
+    result.offset + result.frames * result.format.encoding.frame_size <= file_size
+  }
+
+  riff = fetch(0, 12) else fail Problem.not_wav
+  is_riff = riff.starts_with("RIFF") or riff.starts_with("RF64") or riff.starts_with("BW64")
+  if not (is_riff and riff.ends_with("WAVE")) { fail Problem.not_wav }
+
+  var at = 12, format: Format? = none, long_size: Size? = none
+  while at <= file_size - 8 {
+    header = fetch(at, 8) else fail Problem.cut_short
+    size = Int(header.le32(4) else fail Problem.cut_short)
+    body = at + 8
+    if header.starts_with("fmt ") {
+      chunk = fetch(body, min(size, extensible_format_size)) else fail Problem.cut_short
+      format = parse_format(chunk)
+    } else if header.starts_with("ds64") {
+      chunk = fetch(body, min(size, 16)) else fail Problem.cut_short
+      long_size = Size.of(chunk.le64(8) else fail Problem.bad_header) else fail Problem.cut_short
+    } else if header.starts_with("data") {
+      found = format else fail Problem.bad_header
+      data_size = if size == unknown_size { long_size else (file_size - body) } else { size }
+      if data_size > file_size - body { fail Problem.cut_short }
+      return Layout { format: found, offset: body, frames: data_size / found.encoding.frame_size }
+    }
+
+    at = body + size + size % 2  // A chunk is padded to an even size.
+  }
+
+  fail Problem.cut_short
+}
