@@ -1,7 +1,5 @@
 // Finds the samples in a WAV file. Nothing here writes one, since a repair copies all the bytes
 // around the samples as they are.
-must not panic
-
 import ./pcm { Encoding }
 
 pub type SampleRate = u32 where it > 0
@@ -59,6 +57,8 @@ fn parse_format(chunk: [u8]) -> Format {
 // Walks a file's chunks as far as its samples. `fetch(at, size)` returns that part of the file, or
 // none if the file ends first.
 pub fn find_layout<E>(file_size: Size, fetch: fn(Int, Int) -> List<u8>? fails E) -> Layout {
+  claim never panics
+
   // Every frame that's reported is really in the file.
   claim if succeeds {
     result.offset + result.frames * result.format.encoding.frame_size <= file_size
