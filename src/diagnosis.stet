@@ -1,0 +1,109 @@
+// Decides what's wrong with one passage of sound, and whether that's sure enough to act on.
+import ./measure { Energy }
+
+// A wide gap between the levels may be a moment of panning, so those faults take longer to believe.
+pub table Fault      | seconds_needed: F64 | has_flip: Bool | has_level_gap: Bool {
+  flipped            | 1.0                 | true           | false
+  dead_side          | 1.0                 | false          | false
+  uneven             | 2.0                 | false          | true
+  flipped_and_uneven | 2.0                 | true           | true
+  sum_difference     | 2.0                 | false          | false
+}
+
+pub table Doubt | reason: Str {
+  too_short     | "there's too little sound to be sure"
+  borderline    | "the measurements are borderline"
+  unrelated     | "the sides may hold different things"
+  takes_turns   | "the sound moves from side to side, which may be meant"
+  overruled     | "you asked to leave it"
+}
+
+pub type Finding = silent | healthy | uncertain(Fault, Doubt) | certain(Fault)
+
+pub data Evidence {
+  energy: Energy,
+  seconds: F64,               // of sound, without the pauses
+  takes_turns: Bool = false,  // a passage close by is this one's mirror image
+}
+
+// Gaps between the two sides' levels, in decibels.
+const noticeable_gap = 3.0
+const uneven_gap = 5.0
+const sum_difference_gap = 6.0
+const dead_gap_if_silent = 20.0
+const dead_gap = 40.0
+
+const weak_correlation = 0.25
+const strong_correlation = 0.5
+const close_tracking = 0.85
+
+// Returns the fault that best explains the measurements, however faintly.
+//
+// Healthy stereo has even levels and channels that are alike. Taking the sum and difference trades
+// those two: the channels become unrelated, and the left becomes the louder.
+pub fn suspect(energy: Energy) -> Fault? {
+  (gap, correlation) = (energy.balance().abs(), energy.correlation())
+  if gap >= dead_gap or (gap >= dead_gap_if_silent and energy.has_silent_side()) {
+    :dead_side
+  } else if energy.balance() >= noticeable_gap and correlation.abs() < strong_correlation {
+    :sum_difference
+  } else if correlation <= -weak_correlation {
+    if gap >= uneven_gap { :flipped_and_uneven } else { :flipped }
+  } else if gap >= noticeable_gap {
+    :uneven
+  } else {
+    none
+  }
+}
+
+// Whether two passages are alike, except that they lean opposite ways. Panning and conversation do
+// that, and a bad cable doesn't.
+pub fn are_mirror_images(a: Energy, b: Energy) -> Bool {
+  min(a.balance(), b.balance()) <= -noticeable_gap
+    and max(a.balance(), b.balance()) >= noticeable_gap
+    and (a.correlation() - b.correlation()).abs() < strong_correlation
+    and (suspect(a) == :dead_side) == (suspect(b) == :dead_side)
+}
+
+fn is_clear(fault: Fault, energy: Energy) -> Bool {
+  (gap, correlation) = (energy.balance().abs(), energy.correlation())
+  match fault {
+    :dead_side => true
+    :flipped | :flipped_and_uneven => correlation <= -strong_correlation
+    :uneven => gap >= uneven_gap and correlation >= strong_correlation
+    :sum_difference => gap >= sum_difference_gap and correlation.abs() <= weak_correlation
+  }
+}
+
+fn doubt_about(fault: Fault, evidence: Evidence, leave: [Fault]) -> Doubt? {
+  if not is_clear(fault, evidence.energy) { return :borderline }
+  if evidence.seconds < fault.seconds_needed { return :too_short }
+  if evidence.takes_turns and fault != :flipped { return :takes_turns }
+
+  needs_one_source = fault.has_level_gap or fault == :sum_difference
+  if needs_one_source and evidence.energy.tracking() < close_tracking { return :unrelated }
+
+  is_partly_left = fault == :flipped_and_uneven and (leave.has(:flipped) or leave.has(:uneven))
+  if leave.has(fault) or is_partly_left { :overruled } else { none }
+}
+
+// `leave` has the faults that the editor only wants reported.
+pub fn judge(evidence: Evidence, leave: [Fault]) -> Finding {
+  claim (result == :silent) == evidence.energy.is_silent()
+  claim if result is :certain(fault) { not leave.has(fault) }
+  claim if evidence.seconds < 1.0 { result is not :certain(_) }
+
+  // Channels that add up well in mono are never made to cancel.
+  claim if result is :certain(fault) and fault.has_flip { evidence.energy.correlation() < 0.0 }
+
+  if evidence.energy.is_silent() { return :silent }
+  fault = suspect(evidence.energy) else return :healthy
+  doubt = doubt_about(fault, evidence, leave) else return :certain(fault)
+
+  // Doubt about the levels is no reason to leave the polarity wrong.
+  if fault == :flipped_and_uneven and doubt_about(:flipped, evidence, leave) is none {
+    return :certain(:flipped)
+  }
+
+  :uncertain(fault, doubt)
+}

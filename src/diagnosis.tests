@@ -1,0 +1,52 @@
+// The levels are in dBFS.
+fn sound(left_level: F64, right_level: F64, correlation: F64, tracking: F64 = 1.0) -> Energy {
+  (left, right) = (10.0.pow(left_level / 10.0), 10.0.pow(right_level / 10.0))
+  scale = (left * right).sqrt()
+  Energy { frames: 1, left, right, cross: correlation * scale, together: tracking * scale }
+}
+
+fn finding(energy: Energy, seconds: F64 = 10.0, leave: [Fault] = []) -> Finding {
+  judge(Evidence { energy, seconds }, leave)
+}
+
+test "mono, ordinary and very wide stereo are healthy" {
+  expect finding(sound(-20.0, each(-22.5, -20.0, -17.5), each(1.0, 0.6, 0.0, -0.2))) == :healthy
+}
+
+test "each fault is recognized" {
+  expect finding(sound(-20.0, -20.0, -0.8)) == :certain(:flipped)
+  expect finding(sound(-20.0, -F64.infinity(), 0.0)) == :certain(:dead_side)
+  expect finding(sound(-70.0, -45.0, 0.0)) == :certain(:dead_side)
+  expect finding(sound(-10.0, -55.0, 0.0)) == :certain(:dead_side)
+  expect finding(sound(-26.0, -20.0, 0.8)) == :certain(:uneven)
+  expect finding(sound(-20.0, -30.0, -0.8)) == :certain(:flipped_and_uneven)
+  expect finding(sound(-20.0, -30.0, 0.1)) == :certain(:sum_difference)
+}
+
+test "silence is no fault, whatever it looks like" {
+  expect finding(sound(-61.0, each(-61.0, -70.0, -F64.infinity()), each(-1.0, 0.0, 1.0))) == :silent
+}
+
+test "weak evidence is uncertain" {
+  expect finding(sound(-20.0, -20.0, -0.35)) == :uncertain(:flipped, :borderline)
+  expect finding(sound(-20.0, -24.0, 0.9)) == :uncertain(:uneven, :borderline)
+  expect finding(sound(-30.0, -20.0, 0.0)) == :uncertain(:uneven, :borderline)
+  expect finding(sound(-20.0, -30.0, 0.4)) == :uncertain(:sum_difference, :borderline)
+  expect finding(sound(-20.0, -20.0, -1.0), seconds: 0.9) == :uncertain(:flipped, :too_short)
+  expect finding(sound(-20.0, -30.0, 0.0, tracking: 0.5)) == :uncertain(:sum_difference, :unrelated)
+}
+
+test "polarity is repaired even where the levels are in doubt" {
+  energy = sound(-20.0, -30.0, -0.9)
+  expect finding(energy, seconds: 1.5) == :certain(:flipped)
+  expect finding(energy, leave: [:uneven]) == :certain(:flipped)
+  expect judge(Evidence { energy, seconds: 10.0, takes_turns: true }, []) == :certain(:flipped)
+  expect finding(energy, leave: [:flipped]) == :uncertain(:flipped_and_uneven, :overruled)
+}
+
+test "a mirror image leans the other way, and is otherwise alike" {
+  expect are_mirror_images(sound(-20.0, -30.0, 0.9), sound(-28.0, -20.0, 0.8))
+  expect not are_mirror_images(sound(-20.0, -30.0, 0.9), sound(-20.0, -20.0, 0.9))
+  expect not are_mirror_images(sound(-20.0, -30.0, 0.0), sound(-30.0, -20.0, 0.9))
+  expect not are_mirror_images(sound(-20.0, -30.0, 0.0), sound(-90.0, -20.0, 0.0))
+}
