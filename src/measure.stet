@@ -32,6 +32,12 @@ pub fn Energy.add(edit self, other: Energy) {
   @together += other.together
 }
 
+pub fn total(energies: [Energy]) -> Energy {
+  var sum = Energy {}
+  for energy in energies { sum.add(energy) }
+  sum
+}
+
 pub fn Energy.is_silent(self) -> Bool { max(@left, @right) <= silent_power * F64(@frames) }
 
 pub fn Energy.has_silent_side(self) -> Bool { min(@left, @right) <= silent_power * F64(@frames) }

@@ -1,0 +1,45 @@
+// Makes sound with known faults, for other tests.
+import random
+import ./measure { Block }
+import ./pcm { Channels }
+
+// What became of a healthy pair of channels: each column is how much of the left and the right went
+// into that side.
+pub table Wiring      | left: (F64, F64) | right: (F64, F64) {
+  healthy             | (1.0, 0.0)       | (0.0, 1.0)
+  flipped             | (1.0, 0.0)       | (0.0, -1.0)
+  dead_left           | (0.0, 0.0)       | (0.0, 1.0)
+  dead_right          | (1.0, 0.0)       | (0.0, 0.0)
+  weak_left           | (0.25, 0.0)      | (0.0, 1.0)
+  weak_right          | (1.0, 0.0)       | (0.0, 0.45)
+  very_weak_right     | (1.0, 0.0)       | (0.0, 0.1)
+  slightly_weak_right | (1.0, 0.0)       | (0.0, 0.63)
+  weak_flipped_right  | (1.0, 0.0)       | (0.0, -0.25)
+  sum_difference      | (0.5, 0.5)       | (0.5, -0.5)
+  flipped_hiss        | (0.001, 0.0)     | (0.0, -0.001)
+  muted               | (0.0, 0.0)       | (0.0, 0.0)
+}
+
+// Noise that's mostly in the center, and peaks near `peak` before it's miswired.
+pub fn noise(wiring: Wiring, frames: Size, peak: F64 = 0.5) -> Channels {
+  var rng = random.new(7), channels = Channels {}
+  for _ in 0..frames {
+    mid = 0.75 * peak * (2.0 * rng.float() - 1.0)
+    side = 0.25 * peak * (2.0 * rng.float() - 1.0)
+    channels.left.push(wiring.left.0 * (mid + side) + wiring.left.1 * (mid - side))
+    channels.right.push(wiring.right.0 * (mid + side) + wiring.right.1 * (mid - side))
+  }
+
+  channels
+}
+
+fn measured(wiring: Wiring) -> Block {
+  measure.block(noise(wiring, 960)) catch _ { panic("noise is finite") }
+}
+
+const typical_blocks: List<Block> = Wiring.all.map(measured)
+
+// Each part is a wiring, and how many blocks it lasts.
+pub fn blocks_of(parts: [(Wiring, u8)]) -> List<Block> {
+  parts.flat_map(((wiring, count)) => List.filled(count, typical_blocks[Int(wiring)]))
+}

@@ -1,0 +1,126 @@
+// Divides a recording into stretches, and gives each one a finding.
+import ./changes
+import ./diagnosis { Evidence, Fault, Finding }
+import ./measure { Block, Energy }
+
+// The blocks from `first` up to `end`. `energy` is what the finding was based on: the sound of the
+// whole passage, which may go on beyond a pause.
+pub data Stretch { first: Size, end: Size, finding: Finding, energy: Energy = Energy {} }
+
+// These are in seconds.
+const long_pause = 2.0     // A pause this long is a stretch of its own.
+const brief_passage = 1.0  // A shorter passage says little by itself.
+const mirror_distance = 10.0
+
+// Passages whose balance differs by fewer decibels share one correction.
+const balance_tolerance = 4.0
+
+// The blocks from `first` up to `end`, which begin and end with sound. `seconds` and `energy` leave
+// out the pauses.
+type Passage { first: Size, end: Size, seconds: F64, energy: Energy }
+
+fn Passage.is_brief(self) -> Bool { @seconds < brief_passage }
+
+// Silent blocks are dropped here, so that they're never evidence of anything.
+fn steady_passages(blocks: [Block], block_seconds: F64) -> List<Passage> {
+  var positions = List<Size>(), energies = List<Energy>()
+  for at, block in blocks {
+    if block.energy.is_silent() { continue }
+    positions.push(at)
+    energies.push(block.energy)
+  }
+
+  changes.steady_runs(energies).map(run => Passage {
+    first: positions[run.first],
+    end: positions[run.end - 1] + 1,
+    seconds: F64(run.end - run.first) * block_seconds,
+    energy: measure.total(energies[run.first..run.end]),
+  })
+}
+
+// Joins each passage to the one before it, if those two belong together.
+fn joined(passages: [Passage], belong_together: fn(Passage, Passage) -> Bool) -> List<Passage> {
+  var groups = List<Passage>()
+  for at, passage in passages {
+    if at == 0 or not belong_together(passages[at - 1], passage) {
+      groups.push(passage)
+      continue
+    }
+
+    edit group = groups[groups.size - 1]
+    group.end = passage.end
+    group.seconds += passage.seconds
+    group.energy.add(passage.energy)
+  }
+
+  groups
+}
+
+// Whether one repair, or none, suits both. A brief passage's levels count for little.
+fn need_same_repair(a: Passage, b: Passage) -> Bool {
+  suspects = (diagnosis.suspect(a.energy), diagnosis.suspect(b.energy))
+  (some(one), some(other)) = suspects else return suspects.0 == suspects.1
+
+  is_either_brief = a.is_brief() or b.is_brief()
+  if one.has_flip and other.has_flip and is_either_brief { return true }
+  if one != other { return false }
+
+  lean_same_way = (a.energy.balance() > 0.0) == (b.energy.balance() > 0.0)
+  is_close = (a.energy.balance() - b.energy.balance()).abs() < balance_tolerance
+  match one {
+    :flipped | :sum_difference => true
+    :dead_side => lean_same_way
+    :uneven | :flipped_and_uneven => lean_same_way and (is_close or is_either_brief)
+  }
+}
+
+fn find_passages(blocks: [Block], block_seconds: F64) -> List<Passage> {
+  // Where the image never settles, the restless part is judged as a whole.
+  settled = joined(steady_passages(blocks, block_seconds), (a, b) => a.is_brief() and b.is_brief())
+  joined(settled, need_same_repair)
+}
+
+fn gather_evidence(passages: [Passage], block_seconds: F64) -> List<Evidence> {
+  var evidence = passages.map(each => Evidence { energy: each.energy, seconds: each.seconds })
+  for at, passage in passages {
+    for later in at + 1..passages.size {
+      if F64(passages[later].first - passage.end) * block_seconds > mirror_distance { break }
+      if diagnosis.are_mirror_images(passage.energy, passages[later].energy) {
+        evidence[at].takes_turns = true
+        evidence[later].takes_turns = true
+      }
+    }
+  }
+
+  evidence
+}
+
+// Returns stretches that cover all the blocks, in order.
+pub fn find_stretches(blocks: [Block], block_seconds: F64, leave: [Fault]) -> List<Stretch> {
+  passages = find_passages(blocks, block_seconds)
+  var stretches = List<Stretch>(), covered: Size = 0
+  for index, evidence in gather_evidence(passages, block_seconds) {
+    passage = passages[index]
+    finding = diagnosis.judge(evidence, leave)
+    for at in passage.first..passage.end {
+      if blocks[at].energy.is_silent() { continue }
+      if at > passage.first and F64(at - covered) * block_seconds < long_pause {
+        stretches[stretches.size - 1].end = at + 1
+      } else {
+        if covered < at {
+          stretches.push(Stretch { first: covered, end: at, finding: :silent })
+        }
+
+        stretches.push(Stretch { first: at, end: at + 1, finding, energy: passage.energy })
+      }
+
+      covered = at + 1
+    }
+  }
+
+  if covered < blocks.size {
+    stretches.push(Stretch { first: covered, end: blocks.size, finding: :silent })
+  }
+
+  stretches
+}
