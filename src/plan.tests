@@ -1,0 +1,111 @@
+import ./diagnosis { Finding }
+import ./pcm { Channels, Encoding }
+import ./signals { Wiring, noise }
+
+const flip = mix.gains(1.0, -1.0)
+const lopsided = Energy { frames: 1, left: 1.0, right: 0.01 }
+
+// Makes a stretch of one block for each finding.
+fn plan_for(findings: [Finding], blocks: [Block], ceiling: F64 = 1.0) -> Plan {
+  stretches = List.filled_by(findings.size, at => {
+    Stretch { first: at, end: at + 1, finding: findings[at], energy: lopsided }
+  })
+
+  Plan(stretches, blocks, ceiling)
+}
+
+fn quiet_blocks(count: Size) -> List<Block> {
+  peaks = Peaks { left: 0.01, right: 0.01, sum: 0.02, difference: 0.02 }
+  List.filled(count, Block { energy: lopsided, peaks })
+}
+
+test "each repair brings back even levels and channels that agree" {
+  (wiring, fault) = each(
+    (Wiring.flipped, Fault.flipped),
+    (Wiring.dead_left, Fault.dead_side),
+    (Wiring.dead_right, Fault.dead_side),
+    (Wiring.weak_left, Fault.uneven),
+    (Wiring.weak_right, Fault.uneven),
+    (Wiring.weak_flipped_right, Fault.flipped_and_uneven),
+    (Wiring.sum_difference, Fault.sum_difference),
+  )
+  var channels = noise(wiring, 500)
+  repair = repair_for(fault, measure.block(channels).energy)
+  Ramp { from: repair, to: repair }.apply(500, edit channels)
+
+  (repaired, original) =
+    (measure.block(channels).energy, measure.block(noise(:healthy, 500)).energy)
+  expect repaired.correlation() > 0.75
+  expect measure.decibels(repaired.left / original.left).abs() < 0.5
+  expect measure.decibels(repaired.right / original.right).abs() < 0.5
+}
+
+test "a crossfade goes in the silence if there is any, and otherwise in the repaired stretch" {
+  flipped = Finding.certain(:flipped)
+  plan = plan_for([:healthy, flipped, flipped, :silent, :silent], quiet_blocks(5))
+  expect plan.ramp(0) is none and plan.ramp(4) is none
+  expect plan.ramp(1) == Ramp { from: mix.unchanged, to: flip }
+  expect plan.ramp(2) == Ramp { from: flip, to: flip }
+  expect plan.ramp(3) == Ramp { from: flip, to: mix.unchanged }
+  expect plan.crossfades == [1, 3]
+}
+
+test "one silent block between two equal repairs is declared" {
+  flipped = Finding.certain(:flipped)
+  expect plan_for([flipped, :silent, flipped], quiet_blocks(3)).crossfades == [1]
+}
+
+test "only sure faults and declared crossfades are mixed, and the mix never jumps" (
+  findings: List<Finding>,
+) {
+  plan = plan_for(findings, quiet_blocks(findings.size))
+  for at, finding in findings {
+    is_mixed = plan.ramp(at) is not none
+    match finding {
+      :healthy | :uncertain(_, _) => expect not is_mixed
+      :silent => expect is_mixed == plan.crossfades.has(at)
+      :certain(_) => {}
+    }
+
+    if at > 0 {
+      expect (plan.ramp(at - 1)?.to else mix.unchanged) == (plan.ramp(at)?.from else mix.unchanged)
+    }
+  }
+}
+
+test "one loud block turns a repair down gently, and only close by" {
+  var blocks = quiet_blocks(101)
+  blocks[50].peaks.right = 0.2
+  plan = plan_for(List.filled(101, Finding.certain(:uneven)), blocks)
+  trims = plan.edges.map(edge => edge.trim)
+  expect trims[50].is_near(0.5, 1e-9) and trims[51].is_near(0.5, 1e-9)
+  expect trims[30] == 1.0 and trims[70] == 1.0
+  for at in 1..trims.size {
+    expect (20.0 * (trims[at] / trims[at - 1]).log10()).abs() <= 0.5
+  }
+}
+
+test "nothing clips, even if every finding is wrong" (
+  encoding: Encoding,
+  parts: List<(Finding, [(i16, i16); 4])>,
+) {
+  sounds = parts.map(((_, frames)) => Channels {
+    left: frames.map(frame => F64(frame.0) / 32768.0),
+    right: frames.map(frame => F64(frame.1) / 32768.0),
+  })
+
+  plan = plan_for(parts.map(part => part.0), sounds.map(measure.block), pcm.ceiling(encoding))
+  for at, sound in sounds {
+    ramp = plan.ramp(at) else continue
+    var mixed = copy sound, bytes = List.filled(4 * encoding.frame_size, u8(0))
+    ramp.apply(4, edit mixed)
+    expect mixed.encode(encoding, edit bytes)
+    expect (mixed.left + mixed.right).all(sample => F32(sample).abs() <= 1.0)
+  }
+}
+
+test "floats that were over full scale keep their level, and go no higher" {
+  hot = Peaks { left: 2.0, right: 2.0, sum: 4.0, difference: 0.0 }
+  expect safe_trim(flip, hot, 1.0) == 1.0
+  expect safe_trim(mix.gains(1.0, 4.0), hot, 1.0) == 0.25
+}
