@@ -2,17 +2,41 @@
 import cli
 import io
 import system
+import ./diagnosis { Fault }
+import ./measure
+import ./pcm
+import ./plan { Plan }
+import ./recording
+import ./render
+import ./survey
 import ./wav
 
-// Diagnoses a stereo WAV file.
-data Options { input: cli.File }
+// Finds flipped polarity, a dead side, uneven levels and sum-and-difference channels in a stereo
+// WAV file, and repairs those that it's sure of.
+data Options {
+  input: cli.File,
+  out: cli.File?,      // write the repaired recording here
+  leave: List<Fault>,  // report this kind of fault, but don't repair it
+}
 
-Options is cli.Cli { input as "FILE" }
+Options is cli.Cli { input as "FILE", out as "-o --out FILE", leave as "--leave" }
 
-fn run(options: Options) {
-  file = io.open(options.input.path())
-  layout = wav.find_layout(file.size(), (at, size) => file.read_exact(at, size))
-  Console.print("{layout.frames} frames, {layout.format.rate} Hz, {layout.format.encoding.title}")
+data OutputIsInput {}
+
+fn run(input: Path, output: Path?, leave: [Fault]) {
+  claim if output is none { io.save_with never called }
+  claim before io.save_with(path, _, _) { io.is_same_file(input, path) returned false }
+  claim never uses files except [files.read, io.save_with]
+
+  if output is some(path) and io.is_same_file(input, path) { fail OutputIsInput {} }
+
+  source = recording.open(input)
+  blocks = source.measure_blocks()
+  stretches = survey.find_stretches(blocks, source.layout.format.block_seconds(), leave)
+  repairs = Plan(stretches, blocks, pcm.ceiling(source.layout.format.encoding))
+  if output is some(path) {
+    io.save_with(path, add => { _ = render.repair(source, blocks, repairs, add) })
+  }
 }
 
 fn refuse_input(reason: Str) -> u8 {
@@ -21,9 +45,11 @@ fn refuse_input(reason: Str) -> u8 {
 
 fn main() -> u8 {
   options = cli.read<Options>("untangle") catch e { return cli.report(e) }
-  run(options) catch e {
+  run(options.input.path(), options.out?.path(), options.leave) catch e {
     return match e {
+      OutputIsInput(_) => cli.report(cli.invalid("untangle", "--out would overwrite the original"))
       wav.Problem(problem) => refuse_input(problem.message)
+      measure.NotFinite(_) => refuse_input("it has a sample that's infinite or not a number")
       io.Error(error) => io.report(1, "untangle: {error}")
     }
   }

@@ -1,6 +1,15 @@
 // These tests run the real main on a simulated machine.
-import server/scenarios { CommandResult, run_command, write_file }
-import ./wav_files { format_body, wav_file }
+import server/scenarios {
+  CommandResult, check_all_or_nothing, read_file_bytes, run_command, write_file,
+}
+import ./pcm { Encoding }
+import ./plain
+import ./signals { Wiring, noise }
+import ./wav_files { chunk, format_body, riff, wav_file }
+
+// A low rate keeps these tests quick. A block is then 160 frames, or 80 ms.
+const rate = 2000
+const block_frames = 160
 
 fn with_input(contents: [u8], scene: fn()) {
   scenarios.run(main, autostart: false, () => {
@@ -9,9 +18,82 @@ fn with_input(contents: [u8], scene: fn()) {
   })
 }
 
-test "a recording's format is printed" with scenarios {
-  with_input(wav_file(format_body(), [0; 8]), () => {
-    expect run_command("in.wav") == CommandResult { stdout: "2 frames, 8000 Hz, 16-bit\n" }
+fn sound(encoding: Encoding, wiring: Wiring, frames: Size) -> List<u8> {
+  var bytes = List.filled(frames * encoding.frame_size, u8(0))
+  expect noise(wiring, frames).encode(encoding, edit bytes)
+  bytes
+}
+
+fn format_of(encoding: Encoding) -> List<u8> {
+  tag: u16 = if encoding == :float32 { 3 } else { 1 }
+  format_body(tag: tag, bits: u16(4 * encoding.frame_size), rate: rate)
+}
+
+fn file_of(wiring: Wiring, frames: Size) -> List<u8> {
+  wav_file(format_of(:int16), sound(:int16, wiring, frames))
+}
+
+fn repaired(options: Str = "") -> List<u8> {
+  expect run_command("in.wav -o out.wav {options}").exit_code == 0
+  read_file_bytes("out.wav") else panic("it was written")
+}
+
+test "a flipped stretch is repaired, and every byte around it is kept" with scenarios {
+  encoding = each(Encoding.all)
+  healthy = sound(encoding, :healthy, 20 * block_frames)
+  flipped = sound(encoding, :flipped, 20 * block_frames + 7)
+  (before, after) =
+    (chunk("fmt ", format_of(encoding)) + chunk("bext", "take 3"), chunk("cue ", "x"))
+  input = riff(before + chunk("data", concat([healthy, flipped, "?"])) + after)
+  start = 12 + before.size + 8 + healthy.size
+  (faded, end) = (start + block_frames * encoding.frame_size, start + flipped.size)
+
+  with_input(input, () => {
+    output = repaired()
+    expect output[..start] == input[..start] and output[end..] == input[end..]
+    expect output[faded..end] == sound(encoding, :healthy, 20 * block_frames + 7)[faded - start..]
+
+    var fade = plain.samples(encoding, input[start..faded])
+    for i in 0..block_frames { fade[2 * i + 1] *= 1.0 - 2.0 * F64(i) / F64(block_frames) }
+    expect plain.agree(plain.samples(encoding, output[start..faded]), fade)
+  })
+}
+
+test "a healthy, silent, uncertain or tiny recording is copied exactly" with scenarios {
+  (wiring, frames) = each(
+    (Wiring.healthy, 5000),
+    (Wiring.muted, 5000),
+    (Wiring.flipped_hiss, 5000),
+    (Wiring.slightly_weak_right, 5000),
+    (Wiring.flipped, 1000),
+    (Wiring.flipped, 1),
+    (Wiring.flipped, 0),
+  )
+  input = file_of(wiring, frames)
+  with_input(input, () => { expect repaired() == input })
+}
+
+test "--leave stops that kind of repair, and no other" with scenarios {
+  input = file_of(:dead_left, 2400)
+  with_input(input, () => {
+    expect repaired("--leave dead-side") == input
+    expect repaired("--leave uneven --leave flipped") != input
+  })
+}
+
+test "the original can't be overwritten" with scenarios {
+  input = file_of(:flipped, 2400)
+  with_input(input, () => {
+    result = run_command("in.wav -o ./in.wav")
+    expect result.exit_code == 2 and result.stderr.contains("would overwrite the original")
+    expect read_file_bytes("in.wav") == input
+  })
+}
+
+test "whatever fails, the output is the old one or the whole new one" with scenarios {
+  with_input(file_of(:flipped, 2100), () => {
+    write_file("out.wav", "an earlier repair")
+    check_all_or_nothing("in.wav -o out.wav")
   })
 }
 
@@ -24,5 +106,13 @@ test "a file that's missing or isn't a recording is refused" with scenarios {
 
     expect run_command("x")
       == CommandResult { exit_code: 1, stderr: "untangle: \"x\": no such file or folder\n" }
+  })
+}
+
+test "a sample that isn't a number is refused, and nothing is written" with scenarios {
+  with_input(wav_file(format_of(:float32), [0xff; 8]), () => {
+    result = run_command("in.wav -o out.wav")
+    expect result.exit_code == 1 and result.stderr.contains("not a number")
+    expect read_file_bytes("out.wav") is none
   })
 }

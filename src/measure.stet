@@ -17,6 +17,8 @@ pub data Energy {
 // The largest magnitudes of the two channels, of their sum and of their difference.
 pub data Peaks { left: F64, right: F64, sum: F64, difference: F64 }
 
+pub fn Peaks.highest(self) -> F64 { max(@left, @right) }
+
 pub data Block { energy: Energy, peaks: Peaks }
 
 // A float sample was infinite, or not a number.

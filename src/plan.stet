@@ -79,8 +79,7 @@ fn find_crossfades(stretches: [Stretch], edges: [Edge]) -> List<Size> {
 
 fn safe_trim(target: Mix, peaks: Peaks, ceiling: F64) -> F64 {
   // Floats can be over full scale already. Such a block may keep its peak, but not raise it.
-  recorded = max(peaks.left, peaks.right)
-  limit = if recorded > 1.0 { recorded } else { ceiling }
+  limit = if peaks.highest() > 1.0 { peaks.highest() } else { ceiling }
   bound = target.peak_bound(peaks)
   if bound > limit { limit / bound } else { 1.0 }
 }

@@ -5,8 +5,16 @@ import ./pcm { Encoding }
 pub type SampleRate = u32 where it > 0
 pub data Format { encoding: Encoding, rate: SampleRate }
 
+// Sound is measured and mixed in blocks of 20 ms. Below 8 kHz they're longer, to hold enough
+// frames.
+pub fn Format.block_frames(self) -> Int { max(Int(@rate) / 50, 160) }
+
+pub fn Format.block_seconds(self) -> F64 { F64(@block_frames()) / F64(@rate) }
+
 // The frames begin `offset` bytes into the file.
 pub data Layout { format: Format, offset: Size, frames: Size }
+
+pub fn Layout.end(self) -> Int { @offset + @frames * @format.encoding.frame_size }
 
 pub table Problem | message: Str {
   not_wav         | "it isn't a WAV file"
