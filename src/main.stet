@@ -8,6 +8,7 @@ import ./pcm
 import ./plan { Plan }
 import ./recording
 import ./render
+import ./report
 import ./survey
 import ./wav
 
@@ -34,8 +35,18 @@ fn run(input: Path, output: Path?, leave: [Fault]) {
   blocks = source.measure_blocks()
   stretches = survey.find_stretches(blocks, source.layout.format.block_seconds(), leave)
   repairs = Plan(stretches, blocks, pcm.ceiling(source.layout.format.encoding))
+
+  // The mix runs even with no output, so that the report measures it and doesn't estimate.
+  var repaired = List<measure.Energy>()
   if output is some(path) {
-    io.save_with(path, add => { _ = render.repair(source, blocks, repairs, add) })
+    io.save_with(path, add => { repaired = render.repair(source, blocks, repairs, add) })
+  } else {
+    repaired = render.repair(source, blocks, repairs, _ => {})
+  }
+
+  io.write_stdout(report.text(source.layout, stretches, repairs, blocks, repaired))
+  if output is none {
+    io.write_stdout("\nNothing was written. Add --out FILE to save the result.\n")
   }
 }
 

@@ -73,6 +73,40 @@ test "a healthy, silent, uncertain or tiny recording is copied exactly" with sce
   with_input(input, () => { expect repaired() == input })
 }
 
+test "the report has every stretch, every crossfade, and the result in mono" with scenarios {
+  wirings = [Wiring.healthy, :flipped, :muted, :dead_left, :sum_difference, :slightly_weak_right]
+  samples = wirings.flat_map(wiring => sound(:int16, wiring, 30 * block_frames))
+  with_input(wav_file(format_of(:int16), samples), () => {
+    expect run_command("in.wav") == CommandResult { stdout: full_report }
+  })
+}
+
+const full_report = """
+  0:14.400, 28800 frames, 2000 Hz, 16-bit
+
+      From        To  Mono loss   After  Finding             Repair
+  0:00.000  0:02.400     0.5 dB  0.5 dB  healthy             none
+  0:02.400  0:04.800     9.9 dB  0.5 dB  flipped polarity    invert right
+  0:04.800  0:07.200          -       -  silent              none
+  0:07.200  0:09.600     3.0 dB  0.0 dB  dead left           copy right to left
+  0:09.600  0:12.000     3.0 dB  0.5 dB  sum and difference  decode to left and right
+  0:12.000  0:14.400     0.7 dB  0.7 dB  uneven levels?      none, as the measurements are borderline (would raise right 4.0 dB)
+
+  Crossfade at 0:02.400, frames 4800 to 4959
+  Crossfade at 0:04.800, frames 9600 to 9759
+  Crossfade at 0:07.120, frames 14240 to 14399
+  Crossfade at 0:09.520, frames 19040 to 19199
+  Crossfade at 0:09.600, frames 19200 to 19359
+  Crossfade at 0:11.920, frames 23840 to 23999
+
+  In mono         Loss  Survives  Sounds thin  Nearly vanishes
+  As recorded   2.5 dB  0:09.600     0:02.400         0:00.000
+  With repairs  0.4 dB  0:12.000     0:00.000         0:00.000
+
+  Nothing was written. Add --out FILE to save the result.
+
+  """
+
 test "--leave stops that kind of repair, and no other" with scenarios {
   input = file_of(:dead_left, 2400)
   with_input(input, () => {

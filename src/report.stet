@@ -1,0 +1,155 @@
+// Says what was found, what was done about it, and how the sound survives in mono.
+import unicode
+import ./diagnosis { Fault }
+import ./measure { Block, Energy, decibels }
+import ./plan { Plan }
+import ./survey { Stretch }
+import ./wav { Layout }
+
+// A stretch, with its energy before and after the repair.
+type Row { stretch: Stretch, before: Energy, after: Energy, lowest_trim: F64 }
+
+type Survival = survives | thin | vanishes
+
+// How many decibels quieter the average of the channels is than they are. Equal channels lose none,
+// and unrelated ones lose 3.
+fn mono_loss(energy: Energy) -> F64 {
+  kept = 0.5 + energy.cross / (energy.left + energy.right)
+  decibels(1.0 / kept.clamp(0.0, 1.0))  // Rounding can take it just past either end.
+}
+
+fn survival(energy: Energy) -> Survival? {
+  if energy.is_silent() { return none }
+  loss = mono_loss(energy)
+  if loss <= 4.5 { :survives } else if loss <= 10.0 { :thin } else { :vanishes }
+}
+
+fn decibel_text(amount: F64) -> Text { "{amount.abs().to_fixed(1)} dB" }
+
+fn loss_text(energy: Energy) -> Text {
+  if energy.is_silent() { return "-" }
+  loss = mono_loss(energy)
+  if loss > 60.0 { "all" } else { decibel_text(loss) }
+}
+
+fn time_text(frames: Int, rate: Int) -> Text {
+  (seconds, milliseconds) = (frames / rate, frames % rate * 1000 / rate)
+  ending = "{(seconds % 60).zero_pad(2)}.{milliseconds.zero_pad(3)}"
+  if seconds < 3600 { return "{seconds / 60}:{ending}" }
+  "{seconds / 3600}:{(seconds / 60 % 60).zero_pad(2)}:{ending}"
+}
+
+fn frame_at(layout: Layout, block: Int) -> Int {
+  min(block * layout.format.block_frames(), layout.frames)
+}
+
+fn time_at(layout: Layout, block: Int) -> Text {
+  time_text(frame_at(layout, block), layout.format.rate)
+}
+
+// Returns words for the fault, and for its repair.
+fn describe(fault: Fault, energy: Energy) -> (Text, Text) {
+  (strong, weak) = if energy.left > energy.right { ("left", "right") } else { ("right", "left") }
+  raise = "raise {weak} {decibel_text(energy.balance())}"
+  match fault {
+    :flipped => ("flipped polarity", "invert right")
+    :dead_side => ("dead {weak}", "copy {strong} to {weak}")
+    :uneven => ("uneven levels", raise)
+    :flipped_and_uneven => ("flipped and uneven", "invert right, {raise}")
+    :sum_difference => ("sum and difference", "decode to left and right")
+  }
+}
+
+fn Row.finding_and_repair(self) -> (Text, Text) {
+  match @stretch.finding {
+    :silent => ("silent", "none")
+    :healthy => ("healthy", "none")
+    :uncertain(fault, doubt) => {
+      (name, repair) = describe(fault, @stretch.energy)
+      ("{name}?", "none, as {doubt.reason} (would {repair})")
+    }
+    :certain(fault) => {
+      (name, repair) = describe(fault, @stretch.energy)
+      trim = decibels(@lowest_trim * @lowest_trim)
+      if trim > -0.05 { return (name, repair) }  // It would print as 0.0 dB.
+      (name, "{repair}; peaks turned down by up to {decibel_text(trim)}")
+    }
+  }
+}
+
+fn stretch_table(layout: Layout, rows: [Row]) -> Text {
+  var cells: List<List<Text>> = [["From", "To", "Mono loss", "After", "Finding", "Repair"]]
+  for row in rows {
+    (from, to) = (time_at(layout, row.stretch.first), time_at(layout, row.stretch.end))
+    (finding, repair) = row.finding_and_repair()
+    cells.push([from, to, loss_text(row.before), loss_text(row.after), finding, repair])
+  }
+
+  unicode.format_table(cells, [:right, :right, :right, :right])
+}
+
+fn crossfade_lines(layout: Layout, crossfades: [Size]) -> Text {
+  if crossfades.is_empty() { return "No crossfades.\n" }
+
+  var lines = ""
+  for block in crossfades {
+    (first, last) = (frame_at(layout, block), frame_at(layout, block + 1) - 1)
+    lines.add("Crossfade at {time_at(layout, block)}, frames {first} to {last}\n")
+  }
+
+  lines
+}
+
+fn mono_summary(
+  title: Str,
+  layout: Layout,
+  rows: [Row],
+  energy_of: fn(Row) -> Energy,
+) -> List<Text> {
+  sounding = rows.map(energy_of).filter(energy => not energy.is_silent())
+  var cells: List<Text> = [title, loss_text(measure.total(sounding))]
+  for verdict in Survival.all {
+    frames = rows
+      .filter(row => survival(energy_of(row)) == verdict)
+      .sum(row => frame_at(layout, row.stretch.end) - frame_at(layout, row.stretch.first))
+    cells.push(time_text(frames, layout.format.rate))
+  }
+
+  cells
+}
+
+fn mono_table(layout: Layout, rows: [Row]) -> Text {
+  cells: List<List<Text>> = [
+    ["In mono", "Loss", "Survives", "Sounds thin", "Nearly vanishes"],
+    mono_summary("As recorded", layout, rows, row => row.before),
+    mono_summary("With repairs", layout, rows, row => row.after),
+  ]
+
+  unicode.format_table(cells, [:left, :right, :right, :right, :right])
+}
+
+// `repaired` has each block's energy after the repair.
+pub fn text(
+  layout: Layout,
+  stretches: [Stretch],
+  repairs: Plan,
+  blocks: [Block],
+  repaired: [Energy],
+) -> Text {
+  rows = stretches.map(stretch => Row {
+    stretch,
+    before: measure.total(blocks[stretch.first..stretch.end].map(block => block.energy)),
+    after: measure.total(repaired[stretch.first..stretch.end]),
+    lowest_trim: repairs.lowest_trim(stretch),
+  })
+
+  length = time_text(layout.frames, layout.format.rate)
+  sections: List<Text> = [
+    "{length}, {layout.frames} frames, {layout.format.rate} Hz, {layout.format.encoding.title}\n",
+    stretch_table(layout, rows),
+    crossfade_lines(layout, repairs.crossfades),
+    mono_table(layout, rows),
+  ]
+
+  sections.join("\n")
+}
