@@ -10,6 +10,7 @@ pub data Stretch { first: Size, end: Size, finding: Finding, energy: Energy = En
 // These are in seconds.
 const long_pause = 2.0     // A pause this long is a stretch of its own.
 const brief_passage = 1.0  // A shorter passage says little by itself.
+const long_solo = 10.0
 const mirror_distance = 10.0
 
 // Passages whose balance differs by fewer decibels share one correction.
@@ -20,6 +21,12 @@ const balance_tolerance = 4.0
 type Passage { first: Size, end: Size, seconds: F64, energy: Energy }
 
 fn Passage.is_brief(self) -> Bool { @seconds < brief_passage }
+
+fn Passage.absorb(edit self, next: Passage) {
+  @end = next.end
+  @seconds += next.seconds
+  @energy.add(next.energy)
+}
 
 // Silent blocks are dropped here, so that they're never evidence of anything.
 fn steady_passages(blocks: [Block], block_seconds: F64) -> List<Passage> {
@@ -42,27 +49,24 @@ fn steady_passages(blocks: [Block], block_seconds: F64) -> List<Passage> {
 fn joined(passages: [Passage], belong_together: fn(Passage, Passage) -> Bool) -> List<Passage> {
   var groups = List<Passage>()
   for at, passage in passages {
-    if at == 0 or not belong_together(passages[at - 1], passage) {
+    if at > 0 and belong_together(passages[at - 1], passage) {
+      groups[groups.size - 1].absorb(passage)
+    } else {
       groups.push(passage)
-      continue
     }
-
-    edit group = groups[groups.size - 1]
-    group.end = passage.end
-    group.seconds += passage.seconds
-    group.energy.add(passage.energy)
   }
 
   groups
 }
 
-// Whether one repair, or none, suits both. A brief passage's levels count for little.
+// Whether one repair, or none, suits both. A passage that's too short to be judged by its levels
+// goes with its neighbor, or each panned note would leave a hole in a long repair.
 fn need_same_repair(a: Passage, b: Passage) -> Bool {
   suspects = (diagnosis.suspect(a.energy), diagnosis.suspect(b.energy))
   (some(one), some(other)) = suspects else return suspects.0 == suspects.1
 
-  is_either_brief = a.is_brief() or b.is_brief()
-  if one.has_flip and other.has_flip and is_either_brief { return true }
+  is_either_short = a.seconds < one.seconds_needed or b.seconds < other.seconds_needed
+  if one.has_flip and other.has_flip and is_either_short { return true }
   if one != other { return false }
 
   lean_same_way = (a.energy.balance() > 0.0) == (b.energy.balance() > 0.0)
@@ -70,14 +74,36 @@ fn need_same_repair(a: Passage, b: Passage) -> Bool {
   match one {
     :flipped | :sum_difference => true
     :dead_side => lean_same_way
-    :uneven | :flipped_and_uneven => lean_same_way and (is_close or is_either_brief)
+    :uneven | :flipped_and_uneven => lean_same_way and (is_close or is_either_short)
   }
+}
+
+// In sum and difference, an off-center solo looks like a weak right side. So what looks like that
+// between two such passages is joined to them.
+fn join_sum_difference(passages: [Passage]) -> List<Passage> {
+  var groups = List<Passage>(), open: Size? = none  // The last group that a later one could join.
+  for passage in passages {
+    groups.push(passage)
+    fault = diagnosis.suspect(passage.energy)
+    may_be_solo = fault?.has_level_gap == true
+      and passage.energy.balance() > 0.0
+      and passage.seconds < long_solo
+    if fault == :sum_difference {
+      first = open else (groups.size - 1)
+      for later in groups.split_off(first + 1) { groups[first].absorb(later) }
+      open = first
+    } else if not may_be_solo {
+      open = none
+    }
+  }
+
+  groups
 }
 
 fn find_passages(blocks: [Block], block_seconds: F64) -> List<Passage> {
   // Where the image never settles, the restless part is judged as a whole.
   settled = joined(steady_passages(blocks, block_seconds), (a, b) => a.is_brief() and b.is_brief())
-  joined(settled, need_same_repair)
+  join_sum_difference(joined(settled, need_same_repair))
 }
 
 fn gather_evidence(passages: [Passage], block_seconds: F64) -> List<Evidence> {

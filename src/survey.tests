@@ -35,6 +35,19 @@ test "different gaps in level get stretches of their own" {
     == [(150, :certain(:uneven)), (300, :certain(:uneven))]
 }
 
+test "a panned note leaves no hole in a repair" {
+  expect outline([(:weak_right, 150), (:very_weak_right, 75), (:weak_right, 150)])
+    == [(375, :certain(:uneven))]
+}
+
+test "an off-center solo doesn't interrupt sum and difference, but healthy sound does" {
+  around = (Wiring.sum_difference, u8(250))
+  decoded = Finding.certain(:sum_difference)
+  expect outline([around, (:weak_flipped_right, 110), around]) == [(610, decoded)]
+  expect outline([around, (:healthy, 110), around])
+    == [(250, decoded), (360, :healthy), (610, decoded)]
+}
+
 test "a conversation from side to side is left alone" {
   turn = Finding.uncertain(:uneven, :takes_turns)
   expect outline([(:weak_right, 150), (:healthy, 100), (:weak_left, 150)])
