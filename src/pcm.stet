@@ -91,55 +91,57 @@ simd fn decode_float32(bytes: [u8], edit left: [F64], edit right: [F64]) {
   }
 }
 
-// Rounds to a whole number of steps, and returns its low `bits` bits. `overflow` stays 0 only if
-// that's all of it. Floats near the bias are exactly one step apart, so the addition does the
-// rounding. AVX2 has no instruction that converts an F64 to a 64-bit integer.
-inline fn quantize(sample: F64, bits: Int, edit overflow: u64) -> u64 {
+// Whether every sample rounds to an integer of this many bits.
+simd fn all_fit(samples: [F64], bits: Int) -> Bool {
+  (low, high) = (-1.0 - step(bits) / 2.0, 1.0 - step(bits) / 2.0)
+  var misfit: u64 = 0
+  for sample in samples {
+    misfit |= if (low <= sample) & (sample < high) { 0 } else { 1 }
+  }
+
+  misfit == 0
+}
+
+// Rounds to a whole number of steps, and returns its low `bits` bits. Floats near the bias are
+// exactly one step apart, so the addition does the rounding. AVX2 has no instruction that converts
+// an F64 to a 64-bit integer.
+inline fn quantize(sample: F64, bits: Int) -> u64 {
   bias = F64(3 << 51) * step(bits)
-  steps = (sample + bias).bits() -% bias.bits()
-  overflow |= (steps +% (u64(1) << (bits - 1))) >> bits
-  steps & ((u64(1) << bits) - 1)
+  (sample + bias).bits() & ((u64(1) << bits) - 1)
+}
+
+inline fn pack_frame(left: F64, right: F64, bits: Int) -> u64 {
+  quantize(left, bits) | (quantize(right, bits) <<% bits)
 }
 
 simd fn encode_int16(left: [F64], right: [F64], edit bytes: [u8]) -> Bool {
   require right.size == left.size, bytes.size == 4 * left.size
 
-  var overflow: u64 = 0
   for i in 0..left.size {
-    low = quantize(left[i], 16, edit overflow)
-    high = quantize(right[i], 16, edit overflow)
-    bytes.store_le32(4 * i, u32.wrap(low | (high <<% 16)))
+    bytes.store_le32(4 * i, u32.wrap(pack_frame(left[i], right[i], 16)))
   }
 
-  overflow == 0
+  all_fit(left, 16) and all_fit(right, 16)
 }
 
 simd fn encode_int24(left: [F64], right: [F64], edit bytes: [u8]) -> Bool {
   require right.size == left.size, bytes.size == 6 * left.size
 
-  var overflow: u64 = 0
   for i in 0..left.size {
-    low = quantize(left[i], 24, edit overflow)
-    high = quantize(right[i], 24, edit overflow)
-    frame = low | (high <<% 24)
+    frame = pack_frame(left[i], right[i], 24)
     bytes.store_le32(6 * i, u32.wrap(frame))
     bytes.store_le16(6 * i + 4, u16.wrap(frame >> 32))
   }
 
-  overflow == 0
+  // Checking inside that loop would stop it from being vectorized.
+  all_fit(left, 24) and all_fit(right, 24)
 }
 
 simd fn encode_int32(left: [F64], right: [F64], edit bytes: [u8]) -> Bool {
   require right.size == left.size, bytes.size == 8 * left.size
 
-  var overflow: u64 = 0
-  for i in 0..left.size {
-    low = quantize(left[i], 32, edit overflow)
-    high = quantize(right[i], 32, edit overflow)
-    bytes.store_le64(8 * i, low | (high <<% 32))
-  }
-
-  overflow == 0
+  for i in 0..left.size { bytes.store_le64(8 * i, pack_frame(left[i], right[i], 32)) }
+  all_fit(left, 32) and all_fit(right, 32)
 }
 
 simd fn encode_float32(left: [F64], right: [F64], edit bytes: [u8]) {
