@@ -12,6 +12,7 @@ pub type Recording { file: io.File, opened_as: io.Stat, pub readonly layout: Lay
 pub fn open(path: Path) -> Recording {
   file = io.open(path)
   opened_as = file.stat()
+  if opened_as.kind == :folder { fail file.error(:is_folder) }
 
   // A pipe won't do, since the sound is read twice.
   if opened_as.kind != :file { fail file.error(:not_file) }

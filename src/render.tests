@@ -1,0 +1,69 @@
+import system { FakeDisk }
+import ./diagnosis { Finding }
+import ./pcm { Encoding }
+import ./plain
+import ./signals { Wiring, noise }
+import ./survey { Stretch }
+import ./wav_files { format_body, wav_file }
+
+with Fs, Disk, FileInfo, FileControl = FakeDisk.new()
+
+const header_size = 44
+const block_frames = 160
+
+// Saves a block of nearly full-scale sound for each wiring, and returns the samples' bytes.
+fn save_input(encoding: Encoding, wirings: [Wiring]) -> List<u8> {
+  samples = wirings.flat_map(wiring => {
+    var bytes = List.filled(block_frames * encoding.frame_size, u8(0))
+    expect noise(wiring, block_frames, peak: 0.999).encode(encoding, edit bytes)
+    bytes
+  })
+
+  tag: u16 = if encoding == :float32 { 3 } else { 1 }
+  io.save("in.wav", wav_file(format_body(tag: tag, bits: u16(4 * encoding.frame_size)), samples))
+  samples
+}
+
+test "the output keeps every rule, whatever was found" (
+  encoding: Encoding,
+  parts: [(Wiring, Finding); 4],
+) {
+  input = save_input(encoding, parts.map(part => part.0))
+  source = recording.open("in.wav")
+  blocks = source.measure_blocks()
+  energy = Energy { frames: 1, left: 0.001, right: 1.0 }
+  stretches =
+    List.filled_by(4, at => Stretch { first: at, end: at + 1, finding: parts[at].1, energy })
+  repairs = Plan(stretches, blocks, pcm.ceiling(encoding))
+
+  var file = List<u8>()
+  _ = repair(source, blocks, repairs, piece => file.extend(piece))
+  expect file.size == header_size + input.size
+
+  size = block_frames * encoding.frame_size
+  for at, stretch in stretches {
+    (before, after) = (input[at * size..][..size], file[header_size + at * size..][..size])
+    match stretch.finding {
+      :healthy | :uncertain(_, _) => expect after == before
+      :silent => expect after == before or repairs.crossfades.has(at)
+      :certain(_) => {}
+    }
+
+    ramp = repairs.ramp(at) else Ramp { from: mix.unchanged, to: mix.unchanged }
+    exact = plain.mixed(plain.samples(encoding, before), ramp, block_frames)
+    expect plain.agree(plain.samples(encoding, after), exact)
+    expect exact.all(sample => sample.round().abs() <= plain.full_scale(encoding))
+  }
+}
+
+test "a recording that changes while it's open is refused" {
+  _ = save_input(:int16, [:healthy])
+  source = recording.open("in.wav")
+  io.open_to_write("in.wav").add("more")
+  expect source.measure_blocks() fails io.Error { reason: :changed, .. }
+}
+
+test "a folder is refused as a folder" {
+  io.make_folders("takes")
+  expect recording.open("takes") fails io.Error { reason: :is_folder, .. }
+}
