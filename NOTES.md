@@ -7,6 +7,10 @@
   and right were swapped, so that isn't looked for.
 - **What is "one step"?** One unit of an integer sample. For floats, it's 2^-23 of full scale, or of
   the sample if that's larger. The "plain version" is a scalar loop that's kept in the tests.
+- **Is it a fault, or was it meant?** Some can't be told apart. A long off-center solo is repaired
+  as uneven or dead, and very wide stereo with a weak right side as sum and difference. One
+  off-center source in sum and difference is repaired as uneven, which centers it. `--leave` is the
+  way out. The thresholds below were set on synthesized sound, and should be tried on real takes.
 
 ## Rules that must always hold
 1. A stretch that was judged healthy comes out exactly as it went in, and every crossfade is declared.
@@ -16,3 +20,26 @@
 5. No repair makes a sample clip.
 6. No sample differs from the plain version's by more than one step.
 7. My original is never overwritten, and I never get half of an output file.
+
+## Other rules
+- Sound is judged in blocks of 20 ms, or 160 frames below 8 kHz, and stretches end between blocks.
+- A block is silent if both sides are under -60 dBFS, leaving out any constant offset.
+- A pause of under 2 s inside a stretch belongs to it, and gets its mix. A longer one is a silent
+  stretch, though the sound on both sides of it is still judged together.
+- A change that lasts under about half a second, or a second for a small one, isn't noticed. It's
+  treated like the sound around it.
+- Flipped is suspected at a correlation of -0.25, and sure at -0.5.
+- A side is dead if it's 40 dB down, or 20 dB down and silent.
+- Uneven is suspected at a gap of 3 dB, and sure at 5 dB with a correlation of 0.5.
+- Sum and difference is sure if the left is 6 dB up and the correlation is within 0.25 of zero. With
+  the sum on the right, it's only reported, as uneven.
+- A sure finding needs 1 s of sound for flipped or dead, and 2 s for the others. Those others also
+  need the two sides to grow loud and quiet together.
+- A lean to one side is uncertain if similar sound leans the other way within 10 s.
+- If a stretch is surely flipped, but its levels are in doubt or left, only the polarity is repaired.
+- A crossfade takes one block. It lies in a neighboring silence if there is one, and otherwise inside
+  the repaired stretch, never in a healthy or uncertain one. Between two repairs, each gives a block.
+- Where a repair would clip, both sides are turned down around that peak, by at most 0.5 dB more in
+  each block. The report says so if it's 0.05 dB or more.
+- A block of floats that's already over full scale may keep its peak, but never gets a higher one.
+- A file that's cut short, or has a sample that isn't finite, is refused, and so is a pipe.
