@@ -2,9 +2,10 @@
 import server/scenarios {
   CommandResult, check_all_or_nothing, read_file_bytes, run_command, write_file,
 }
-import ./pcm { Encoding }
+import ./pcm { Channels, Encoding }
 import ./plain
 import ./signals { Wiring, noise }
+import ./takes { steady, zeroed }
 import ./wav_files { chunk, format_body, riff, wav_file }
 
 // A low rate keeps these tests quick. A block is then 160 frames, or 80 ms.
@@ -149,4 +150,75 @@ test "a sample that isn't a number is refused, and nothing is written" with scen
     expect result.exit_code == 1 and result.stderr.contains("not a number")
     expect read_file_bytes("out.wav") is none
   })
+}
+
+fn file_with(left: List<F64>, right: List<F64>) -> List<u8> {
+  var bytes = List.filled(4 * left.size, u8(0))
+  expect Channels { left, right }.encode(:int16, edit bytes)
+  wav_file(format_body(rate: takes.rate), bytes)
+}
+
+// Checks the report's rows and crossfades, and that the output is `mended` outside those
+// crossfades.
+fn check_take(input: [u8], mended: [u8], rows: Str, crossfades: [Int], options: Str = "") {
+  with_input(input, () => {
+    result = run_command("in.wav -o out.wav {options}")
+    [_, table, declared, _] =
+      result.stdout.split_text("\n\n").list() else panic("it has four parts")
+    expect result.exit_code == 0 and table.lines()[1..].join("\n") == rows
+    expect declared.count("Crossfade at") == crossfades.size
+
+    output = read_file_bytes("out.wav") else panic("it was written")
+    var expected = copy mended
+    for first in crossfades {
+      end = first + takes.block_frames
+      expect declared.contains("frames {first} to {end - 1}")
+      expected[44 + 4 * first..44 + 4 * end].copy_from(output[44 + 4 * first..44 + 4 * end])
+    }
+
+    expect output == expected
+  })
+}
+
+test "a right side that cuts out and comes back inside blocks is dead" with scenarios {
+  music = steady(1, -22.0)
+  right = zeroed(music, 1930, 6070)
+  rows = """
+    0:00.000  0:01.300     0.1 dB  0.1 dB  healthy     none
+    0:01.300  0:03.700     3.0 dB  0.0 dB  dead right  copy left to right
+    0:03.700  0:05.000     0.1 dB  0.1 dB  healthy     none
+    """
+  mended = takes.spliced(right, 2080, 5920, music)
+  check_take(file_with(music, right), file_with(music, mended), rows, [2080, 5760])
+}
+
+test "a left side that cuts out for good is dead" with scenarios {
+  music = steady(1, -22.0)
+  left = zeroed(music, 2410, 8000)
+  rows = """
+    0:00.000  0:01.600     0.1 dB  0.1 dB  healthy    none
+    0:01.600  0:05.000     3.0 dB  0.0 dB  dead left  copy right to left
+    """
+  mended = takes.spliced(left, 2560, 8000, music)
+  check_take(file_with(left, music), file_with(mended, music), rows, [2560])
+}
+
+const all_dead_right = "0:00.000  0:05.000     3.0 dB  0.0 dB  dead right  copy left to right"
+
+test "a click doesn't bring a dead side to life" with scenarios {
+  music = steady(1, -22.0)
+  var right = List.filled(8000, 0.0)
+  right[4050] = 0.3125
+  check_take(file_with(music, right), file_with(music, music), all_dead_right, [])
+}
+
+test "healthy sound between two dropouts is kept" with scenarios {
+  music = steady(1, -22.0)
+  right = zeroed(zeroed(music, 0, 2720), 5280, 8000)
+  rows = """
+    0:00.000  0:01.700     3.0 dB  0.0 dB  dead right  copy left to right
+    0:01.700  0:03.300     0.0 dB  0.0 dB  healthy     none
+    0:03.300  0:05.000     3.0 dB  0.0 dB  dead right  copy left to right
+    """
+  check_take(file_with(music, right), file_with(music, music), rows, [2560, 5280])
 }
