@@ -1,4 +1,5 @@
 import ./signals { Wiring, blocks_of }
+import ./takes { spliced, steady }
 
 // Returns where each stretch ends, and its finding. There are 50 blocks in a second.
 fn outline(parts: [(Wiring, u8)]) -> List<(Int, Finding)> {
@@ -78,4 +79,70 @@ fn with_pauses(parts: [(Wiring, u8)], pause: (Wiring, u8)) -> List<(Wiring, u8)>
 test "what's in the silence never changes a finding" (parts: [(Wiring, u8); 3], pause: u8) {
   expect outline(with_pauses(parts, (:flipped_hiss, pause)))
     == outline(with_pauses(parts, (:muted, pause)))
+}
+
+// The same outline for a take, whose blocks last 100 ms.
+fn outline_of(weak: [F64], live: [F64], is_left_weak: Bool) -> List<(Int, Finding)> {
+  stretches = find_stretches(takes.measured(weak, live, is_left_weak), 0.1, [])
+  for stretch in stretches {
+    if stretch.finding is :certain(:dead_side) | :uncertain(:dead_side, _) {
+      expect (stretch.energy.left < stretch.energy.right) == is_left_weak
+    }
+  }
+
+  stretches.map(stretch => (Int(stretch.end), stretch.finding))
+}
+
+const dead = Finding.certain(:dead_side)
+
+// What's left on a side that has died.
+type Remains = nothing | faint_hiss | leak
+
+fn Remains.beside(self, live: [F64]) -> List<F64> {
+  blocks = live.size / takes.block_frames
+  match self {
+    :nothing => List.filled(live.size, 0.0)
+    :faint_hiss => steady(201, -70.0, blocks)
+    :leak => takes.scaled(live, 0.003)
+  }
+}
+
+// A frame in the first or the last two seconds of a take.
+type Margin = Int where 0 <= it <= 3200
+
+test "a dropout is just the blocks that are dead throughout, wherever it starts, ends or clicks" (
+  seed: u8,
+  is_left_weak: Bool,
+  remains: Remains,
+  before: Margin,
+  after: Margin,
+  click: Margin?,
+) {
+  (live, healthy) = takes.stereo(seed, takes.swells(seed, 70))
+  (cut, back) = (before, live.size - after)
+  var weak = spliced(healthy, cut, back, remains.beside(live))
+  if click is some(frame) { weak[4000 + frame] = 0.9 }
+
+  var expected = List<(Int, Finding)>()
+  if before > 0 { expected.push((cut.ceil_div(takes.block_frames), :healthy)) }
+  expected.push((back / takes.block_frames, dead))
+  if after > 0 { expected.push((70, :healthy)) }
+  expect outline_of(weak, live, is_left_weak) == expected
+}
+
+// A whole block of sound, up to two seconds of it.
+type Return = Int where 160 <= it <= 3200
+
+test "a side that comes back between two dropouts is kept, however briefly" (
+  seed: u8,
+  is_left_weak: Bool,
+  remains: Remains,
+  delay: Margin,
+  length: Return,
+) {
+  (live, healthy) = takes.stereo(seed, takes.swells(seed, 80))
+  (back, cut) = (3200 + delay, 3200 + delay + length)
+  weak = spliced(remains.beside(live), back, cut, healthy)
+  expect outline_of(weak, live, is_left_weak)
+    == [(back / takes.block_frames, dead), (cut.ceil_div(takes.block_frames), :healthy), (80, dead)]
 }

@@ -1,5 +1,7 @@
 // Makes short recordings sample by sample, for the tests of dead sides.
 import random
+import ./measure { Block }
+import ./pcm { Channels }
 
 // A block is then 100 ms.
 pub const rate = 1600
@@ -25,4 +27,29 @@ pub fn spliced(samples: [F64], first: Size, end: Size, other: [F64]) -> List<F64
 
 pub fn zeroed(samples: [F64], first: Size, end: Size) -> List<F64> {
   spliced(samples, first, end, List.filled(end, 0.0))
+}
+
+pub fn scaled(samples: [F64], gain: F64) -> List<F64> { samples.map(sample => sample * gain) }
+
+pub fn added(a: [F64], b: [F64]) -> List<F64> { List.filled_by(a.size, at => a[at] + b[at]) }
+
+// A level for each block, from -30 to -12 dBFS.
+pub fn swells(seed: u8, blocks: Size) -> List<F64> {
+  var rng = random.new(seed)
+  List.filled_by(blocks, _ => -30.0 + 18.0 * rng.float())
+}
+
+// Two sides of healthy stereo.
+pub fn stereo(seed: u8, levels: [F64]) -> (List<F64>, List<F64>) {
+  (center, width) = (sound(seed, levels), scaled(sound(seed +% 100, levels), 0.15))
+  (added(center, width), added(center, scaled(width, -1.0)))
+}
+
+// Measures a take that has `weak` on one side and `live` on the other.
+pub fn measured(weak: [F64], live: [F64], is_left_weak: Bool) -> List<Block> {
+  List.filled_by(live.size / block_frames, at => {
+    (a, b) = (weak[at * block_frames..][..block_frames], live[at * block_frames..][..block_frames])
+    (left, right) = if is_left_weak { (a, b) } else { (b, a) }
+    measure.block(Channels { left, right }) catch _ { panic("the samples are finite") }
+  })
 }
