@@ -20,6 +20,10 @@
 5. No repair makes a sample clip.
 6. No sample differs from the plain version's by more than one step.
 7. My original is never overwritten, and I never get half of an output file.
+8. Whether a side that's dead for seconds gets repaired doesn't depend on the exact frame at which
+   it cuts out or comes back.
+9. What I recorded on a side before it died, and after it came back, comes out exactly as it went
+   in, if it was healthy.
 
 ## Other rules
 - Sound is judged in blocks of 20 ms, or 160 frames below 8 kHz, and stretches end between blocks.
@@ -30,6 +34,11 @@
   treated like the sound around it.
 - Flipped is suspected at a correlation of -0.25, and sure at -0.5.
 - A side is dead if it's 40 dB down, or 20 dB down and silent.
+- A dead stretch has only blocks in which that side is dead throughout. The block in which it cuts
+  out or comes back goes with the sound beside it, but isn't evidence about that sound.
+- A click on a dead side is replaced with the rest. It's a click if it lasts under 0.1 s, or two
+  blocks, and isn't the other side's sound. Anything else ends the dead stretch, however brief. A
+  side that clicks more than about once a second, or in over a tenth of its blocks, isn't dead.
 - Uneven is suspected at a gap of 3 dB, and sure at 5 dB with a correlation of 0.5.
 - Sum and difference is sure if the left is 6 dB up and the correlation is within 0.25 of zero. With
   the sum on the right, it's only reported, as uneven.

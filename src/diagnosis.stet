@@ -37,13 +37,18 @@ const weak_correlation = 0.25
 const strong_correlation = 0.5
 const close_tracking = 0.85
 
+pub fn has_dead_side(energy: Energy) -> Bool {
+  gap = energy.balance().abs()
+  gap >= dead_gap or (gap >= dead_gap_if_silent and energy.has_silent_side())
+}
+
 // Returns the fault that best explains the measurements, however faintly.
 //
 // Healthy stereo has even levels and channels that are alike. Taking the sum and difference trades
 // those two: the channels become unrelated, and the left becomes the louder.
 pub fn suspect(energy: Energy) -> Fault? {
   (gap, correlation) = (energy.balance().abs(), energy.correlation())
-  if gap >= dead_gap or (gap >= dead_gap_if_silent and energy.has_silent_side()) {
+  if has_dead_side(energy) {
     :dead_side
   } else if energy.balance() >= noticeable_gap and correlation.abs() < strong_correlation {
     :sum_difference

@@ -2,7 +2,13 @@
 import ./pcm { Channels }
 
 // Anything under -60 dBFS counts as silence.
-const silent_power = 1e-6
+pub const silent_power = 1e-6
+
+pub type Side = left | right
+
+pub fn Side.other(self) -> Side {
+  if self == :left { :right } else { :left }
+}
 
 // Sums of squares and products of the samples. Each block's mean is taken out first, since a
 // constant offset makes no sound.
@@ -18,6 +24,10 @@ pub data Energy {
 pub data Peaks { left: F64, right: F64, sum: F64, difference: F64 }
 
 pub fn Peaks.highest(self) -> F64 { max(@left, @right) }
+
+pub fn Peaks.on(self, side: Side) -> F64 {
+  if side == :left { @left } else { @right }
+}
 
 pub data Block { energy: Energy, peaks: Peaks }
 
@@ -43,6 +53,11 @@ pub fn total(energies: [Energy]) -> Energy {
 pub fn Energy.is_silent(self) -> Bool { max(@left, @right) <= silent_power * F64(@frames) }
 
 pub fn Energy.has_silent_side(self) -> Bool { min(@left, @right) <= silent_power * F64(@frames) }
+
+// One side's mean power.
+pub fn Energy.level(self, side: Side) -> F64 {
+  (if side == :left { @left } else { @right }) / F64(@frames)
+}
 
 // How many decibels louder the left is than the right. It's infinite if one side has no signal.
 pub fn Energy.balance(self) -> F64 { decibels(@left / @right) }

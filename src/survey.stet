@@ -1,6 +1,7 @@
 // Divides a recording into stretches, and gives each one a finding.
-import ./changes
+import ./changes { Run }
 import ./diagnosis { Evidence, Fault, Finding }
+import ./dropouts
 import ./measure { Block, Energy }
 
 // The blocks from `first` up to `end`. `energy` is what the finding was based on: the sound of the
@@ -29,15 +30,22 @@ fn Passage.absorb(edit self, next: Passage) {
 }
 
 // Silent blocks are dropped here, so that they're never evidence of anything.
-fn steady_passages(blocks: [Block], block_seconds: F64) -> List<Passage> {
+fn steady_passages(blocks: [Block], part: Run, block_seconds: F64) -> List<Passage> {
   var positions = List<Size>(), energies = List<Energy>()
-  for at, block in blocks {
-    if block.energy.is_silent() { continue }
+  for at in part.first..part.end {
+    if blocks[at].energy.is_silent() { continue }
     positions.push(at)
-    energies.push(block.energy)
+    energies.push(blocks[at].energy)
   }
 
-  changes.steady_runs(energies).map(run => Passage {
+  if energies.is_empty() { return [] }
+  runs = changes.steady_runs(energies)
+
+  // The block next to a dropout may be partly dead, so it isn't evidence either.
+  if part.first > 0 { energies[0] = Energy {} }
+  if part.end < blocks.size { energies[energies.size - 1] = Energy {} }
+
+  runs.map(run => Passage {
     first: positions[run.first],
     end: positions[run.end - 1] + 1,
     seconds: F64(run.end - run.first) * block_seconds,
@@ -100,10 +108,38 @@ fn join_sum_difference(passages: [Passage]) -> List<Passage> {
   groups
 }
 
-fn find_passages(blocks: [Block], block_seconds: F64) -> List<Passage> {
-  // Where the image never settles, the restless part is judged as a whole.
-  settled = joined(steady_passages(blocks, block_seconds), (a, b) => a.is_brief() and b.is_brief())
+// Where the image never settles, the restless part is judged as a whole.
+fn settled_passages(blocks: [Block], part: Run, block_seconds: F64) -> List<Passage> {
+  joined(steady_passages(blocks, part, block_seconds), (a, b) => a.is_brief() and b.is_brief())
+}
+
+fn grouped_by_repair(settled: [Passage]) -> List<Passage> {
   join_sum_difference(joined(settled, need_same_repair))
+}
+
+// Each dropout is a passage, and the parts between them are divided up without it.
+fn find_passages(blocks: [Block], block_seconds: F64) -> List<Passage> {
+  rough = settled_passages(blocks, Run { first: 0, end: blocks.size }, block_seconds)
+  runs = rough.map(each => Run { first: each.first, end: each.end })
+  found = dropouts.find(blocks, runs, block_seconds)
+  if found.is_empty() { return grouped_by_repair(rough) }
+
+  var passages = List<Passage>(), covered: Size = 0
+  for dropout in found {
+    before = Run { first: covered, end: dropout.first }
+    passages += grouped_by_repair(settled_passages(blocks, before, block_seconds))
+    passages.push(Passage {
+      first: dropout.first,
+      end: dropout.end,
+      seconds: dropout.seconds,
+      energy: dropout.energy,
+    })
+
+    covered = dropout.end
+  }
+
+  rest = Run { first: covered, end: blocks.size }
+  passages + grouped_by_repair(settled_passages(blocks, rest, block_seconds))
 }
 
 fn gather_evidence(passages: [Passage], block_seconds: F64) -> List<Evidence> {
@@ -127,7 +163,14 @@ pub fn find_stretches(blocks: [Block], block_seconds: F64, leave: [Fault]) -> Li
   var stretches = List<Stretch>(), covered: Size = 0
   for index, evidence in gather_evidence(passages, block_seconds) {
     passage = passages[index]
-    finding = diagnosis.judge(evidence, leave)
+
+    // With no evidence, it's just the block in which a side cut out or came back.
+    finding = if evidence.energy.frames == 0 {
+      Finding.healthy
+    } else {
+      diagnosis.judge(evidence, leave)
+    }
+
     for at in passage.first..passage.end {
       if blocks[at].energy.is_silent() { continue }
       if at > passage.first and F64(at - covered) * block_seconds < long_pause {

@@ -146,3 +146,39 @@ test "a side that comes back between two dropouts is kept, however briefly" (
   expect outline_of(weak, live, is_left_weak)
     == [(back / takes.block_frames, dead), (cut.ceil_div(takes.block_frames), :healthy), (80, dead)]
 }
+
+test "clicks at the very ends are stray, but a side that keeps ticking isn't dead" {
+  (live, is_left_weak) = (steady(1, -22.0), each(false, true))
+  var weak = List.filled(live.size, 0.0)
+  for frame in [5, 3199, 3200, 7990] { weak[frame] = 0.5 }
+  expect outline_of(weak, live, is_left_weak) == [(50, dead)]
+
+  for frame in 0..weak.size by 800 { weak[frame] = 0.5 }
+  expect outline_of(weak, live, is_left_weak).all(((_, finding)) => finding is not :certain(_))
+}
+
+test "a loud block in which a side cuts out doesn't make quiet sound before it uneven" {
+  live = takes.sound(1, List.filled(25, -50.0) + List.filled(25, -10.0))
+  expect outline_of(takes.zeroed(live, 4045, 8000), live, each(false, true))
+    == [(26, :healthy), (50, dead)]
+}
+
+test "a dropout is in doubt if it's short, or if the sides take turns" {
+  expect outline([(:healthy, 100), (:dead_left, 40), (:healthy, 100)])
+    == [(100, :healthy), (140, :uncertain(:dead_side, :too_short)), (240, :healthy)]
+
+  turn = Finding.uncertain(:dead_side, :takes_turns)
+  expect outline([(:dead_right, 100), (:dead_left, 100)]) == [(100, turn), (200, turn)]
+}
+
+test "notes that bounce from side to side are no dropouts" {
+  left = (Wiring.dead_right, u8(20))
+  right = (Wiring.dead_left, u8(20))
+  expect outline([left, right, left, right, left, right]) == [(120, :healthy)]
+}
+
+test "one live frame at the very end is kept, even after a leak" {
+  (live, healthy) = takes.stereo(0, takes.swells(0, 70))
+  weak = spliced(healthy, 0, live.size - 1, Remains.leak.beside(live))
+  expect outline_of(weak, live, false) == [(69, dead), (70, :healthy)]
+}

@@ -1,0 +1,285 @@
+// Finds the blocks in which one side is dead.
+//
+// A passage's totals can't show that, since a few live samples outweigh seconds of nothing. So this
+// takes the weak side's median level in each passage, and follows that level a block at a time, in
+// both directions, until the side comes to life.
+import ./changes { Run }
+import ./diagnosis { has_dead_side }
+import ./measure { Block, Energy, Side }
+
+// These are ratios of power.
+const weak_ratio = 10.0    // The least by which sound on the live side exceeds the dead one.
+const level_ratio = 1.778  // How far a dead side may be from its usual level, which is 2.5 dB.
+const leak_ratio = 4.0     // How far it may be above its usual share of the live side.
+const edge_ratio = 1.2     // How far the block at a dropout's edge may be from those nearby.
+
+const nearby_blocks = 25
+
+// At most this share of a dead side's blocks may stray from its level.
+const stray_share = 0.1
+
+// These are in seconds.
+const longest_click = 0.1
+const shortest_sample = 0.5   // The least that shows a side's level in a longer passage.
+const shortest_dropout = 1.0  // A shorter one is only noticed if it's half of a passage.
+
+// The blocks from `first` up to `end`, which begin and end with sound. `seconds` and `energy` leave
+// out the pauses and the clicks.
+pub data Dropout { side: Side, first: Size, end: Size, seconds: F64, energy: Energy }
+
+fn Dropout.is_dead(self) -> Bool { @seconds > 0.0 and has_dead_side(@energy) }
+
+fn median(values: [F64]) -> F64 { values.sorted_by(value => value)[values.size / 2] }
+
+// How strong `side` is, as a share of the other.
+fn share_of(side: Side, energy: Energy) -> F64 { energy.level(side) / energy.level(side.other()) }
+
+// Whether there's sound on the other side, and far less on this one.
+fn is_weak(side: Side, energy: Energy) -> Bool {
+  not energy.is_silent() and share_of(side, energy) <= 1.0 / weak_ratio
+}
+
+// How strongly what's on `side` is also on the other. It's about 1 for healthy sound, however
+// little of a block that fills, and about 0 for a click.
+fn echo_of(side: Side, energy: Energy) -> F64 {
+  energy.cross / F64(energy.frames) / energy.level(side)
+}
+
+// Whether enough of the block is healthy sound that it can't be chance.
+fn is_playing(side: Side, energy: Energy) -> Bool {
+  0.5 < echo_of(side, energy) < 2.0 and energy.correlation() >= 0.5
+}
+
+// Whether `side` is in this block just as it is in some dead ones. A few live samples at one end
+// of the block show in its peak, if not in its level.
+fn is_dead_throughout(block: Block, side: Side, dead: [Block]) -> Bool {
+  level = block.energy.level(side)
+  audible = max(level, measure.silent_power)
+  dead.any(each => level <= edge_ratio * each.energy.level(side))
+    and dead.any(each => block.peaks.on(side) <= edge_ratio * each.peaks.on(side))
+    and dead.any(each => edge_ratio * audible >= each.energy.level(side))
+}
+
+// What's usually left on a weak side: its median level, and its median share of the other side.
+type Floor { side: Side, level: F64, share: F64 }
+
+// In a pause, the side is at its floor, and the other has too little to show that it's dead.
+type State = silent | dead | paused | stray
+
+fn Floor.holds(self, energy: Energy) -> Bool {
+  // Something may leak in from the live side, and go up and down with it.
+  energy.level(@side) <= max(@level * level_ratio, measure.silent_power)
+    or share_of(@side, energy) <= @share * leak_ratio
+}
+
+// Whether the block may have a little healthy sound, as well as the floor.
+fn Floor.may_be_live(self, energy: Energy) -> Bool {
+  energy.level(@side) > @level * level_ratio and echo_of(@side, energy) > 0.5
+}
+
+fn Floor.state(self, energy: Energy) -> State {
+  if energy.is_silent() {
+    :silent
+  } else if is_weak(@side, energy) {
+    if @holds(energy) or has_dead_side(energy) { :dead } else { :stray }
+  } else {
+    if @holds(energy) { :paused } else { :stray }
+  }
+}
+
+// `sound` runs from the first block that isn't silent to the last.
+type Search { blocks: [Block], sound: Run, block_seconds: F64 }
+
+fn Search.seconds(self, blocks: Int) -> F64 { F64(blocks) * @block_seconds }
+
+// A click can fall across two blocks, however long they are.
+fn Search.may_be_click(self, blocks: Int) -> Bool {
+  blocks <= 2 or @seconds(blocks) < longest_click
+}
+
+fn Search.sounding(self, part: Run) -> List<Energy> {
+  @blocks[part.first..part.end].filter_map(block => {
+    if block.energy.is_silent() { none } else { block.energy }
+  })
+}
+
+// Returns none unless the side may be dead in the passage that has this sound.
+fn Search.floor_of(self, side: Side, sounding: [Energy]) -> Floor? {
+  weak = sounding.filter(energy => is_weak(side, energy))
+  if 2 * weak.size <= sounding.size and @seconds(weak.size) < shortest_sample { return none }
+
+  // The side may have cut out in the first of them, and come back in the last.
+  inner = if weak.size > 2 { weak[1..weak.size - 1] } else { weak[..] }
+  levels = inner.map(energy => energy.level(side))
+  shares = inner.map(energy => share_of(side, energy))
+  floor = Floor { side, level: median(levels), share: median(shares) }
+
+  var usual = Energy {}
+  for energy in inner {
+    if floor.state(energy) == :dead { usual.add(energy) }
+  }
+
+  if has_dead_side(usual) { floor } else { none }
+}
+
+// Returns the farthest block inside `limits` that belongs with the dead one at `from`. `step` is 1
+// to look ahead, and -1 to look back.
+fn Search.reach(self, floor: Floor, from: Int, step: Int, limits: Run) -> Int {
+  var farthest = from, at = from + step, strays = 0, may_be_back = false
+  while limits.first <= at < limits.end {
+    energy = @blocks[at].energy
+    state = floor.state(energy)
+    strays = if state == :stray { strays + 1 } else { 0 }
+    match state {
+      :silent => {}
+      :dead => (farthest, may_be_back) = (at, false)
+      :paused => {
+        // Healthy sound wouldn't leave the other side well below this one's noise.
+        is_mostly_noise = share_of(floor.side, energy) > 2.0
+        may_be_back = not is_mostly_noise and (may_be_back or is_playing(floor.side, energy))
+        if not may_be_back { farthest = at }
+      }
+      :stray => {
+        if is_playing(floor.side, energy) or not @may_be_click(strays) { return farthest }
+        may_be_back = may_be_back or floor.may_be_live(energy)
+      }
+    }
+
+    at += step
+  }
+
+  // A click at the very start or end has no other sound to go with.
+  is_past_sound = not (@sound.first <= at < @sound.end)
+  if is_past_sound and not may_be_back { at - step } else { farthest }
+}
+
+// Returns `edge`, unless the side cut out or came back in that block. Then it returns the next one
+// with sound on the way to `other_edge`.
+fn Search.trimmed(self, floor: Floor, edge: Int, other_edge: Int) -> Int {
+  (side, block) = (floor.side, @blocks[edge])
+  is_end_of_sound = edge == @sound.first or edge == @sound.end - 1
+  if is_end_of_sound and not floor.may_be_live(block.energy) { return edge }
+
+  step = (other_edge - edge).sign()
+  var inner = List<Int>(), at = edge + step
+  while at != other_edge and inner.size < nearby_blocks {
+    if floor.state(@blocks[at].energy) is :dead | :paused { inner.push(at) }
+    at += step
+  }
+
+  next = inner.first() else return edge
+  nearby = inner.map(each => @blocks[each])
+  share = share_of(side, block.energy)
+  is_leak = nearby.any(each => share <= edge_ratio * share_of(side, each.energy))
+  if is_leak or is_dead_throughout(block, side, nearby) { edge } else { next }
+}
+
+// Follows the floor both ways from the dead block at `from`. If the side strays from it too often
+// to be dead, the result has no seconds.
+fn Search.follow(self, floor: Floor, from: Int, limits: Run) -> Dropout {
+  (first, last) = (@reach(floor, from, -1, limits), @reach(floor, from, 1, limits))
+  part = Run { first: @trimmed(floor, first, last), end: @trimmed(floor, last, first) + 1 }
+
+  var energy = Energy {}, dead = 0, paused = 0, strays = 0, clicks = 0, was_loud = false
+  for block in @blocks[part.first..part.end] {
+    state = floor.state(block.energy)
+    match state {
+      :silent => {}
+      :dead => {
+        energy.add(block.energy)
+        dead += 1
+      }
+      :paused => paused += 1
+      :stray => strays += 1
+    }
+
+    is_loud = state == :stray and block.energy.level(floor.side) > weak_ratio * floor.level
+    if is_loud and not was_loud { clicks += 1 }
+    was_loud = is_loud
+  }
+
+  // One click is always allowed. But a side that keeps ticking, like a metronome, isn't dead.
+  are_few = F64(strays - 2) <= stray_share * F64(dead + paused + strays)
+    and F64(clicks - 1) <= @seconds(part.end - part.first)
+  seconds = if are_few { @seconds(dead) } else { 0.0 }
+  Dropout { side: floor.side, first: part.first, end: part.end, seconds, energy }
+}
+
+// Returns the two as one, if there's no more than a click between them.
+fn Search.merged(self, a: Dropout, b: Dropout) -> Dropout? {
+  between = @sounding(Run { first: a.end, end: b.first })
+  if not @may_be_click(between.size) or between.any(energy => is_playing(a.side, energy)) {
+    return none
+  }
+
+  var both = a
+  both.end = b.end
+  both.seconds += b.seconds
+  both.energy.add(b.energy)
+  if both.is_dead() { both } else { none }
+}
+
+fn Search.on_side(self, side: Side, passages: [Run]) -> List<Dropout> {
+  var found = List<Dropout>(), covered: Size = 0
+  for passage in passages {
+    sounding = @sounding(passage)
+    floor = @floor_of(side, sounding) else continue
+    enough = min(shortest_dropout, @seconds(sounding.size) / 2.0)
+
+    var next = max(passage.first, covered)
+    for at in next..passage.end {
+      if at < next or floor.state(@blocks[at].energy) != :dead { continue }
+
+      dropout = @follow(floor, at, Run { first: next, end: passage.end })
+      next = max(dropout.end, at + 1)
+      if not dropout.is_dead() or dropout.seconds < enough { continue }
+
+      if found.last() is some(previous) and @merged(previous, dropout) is some(both) {
+        found[found.size - 1] = both
+      } else {
+        found.push(dropout)
+      }
+
+      covered = dropout.end
+    }
+  }
+
+  found
+}
+
+// Returns the part of a dropout from `first` up to `end`, without any silence at its ends.
+fn Search.piece(self, dropout: Dropout, first: Size, end: Size) -> Dropout? {
+  blocks = @blocks[first..end]
+  start = try blocks.find_where(block => not block.energy.is_silent())
+  last = try blocks.find_last_where(block => not block.energy.is_silent())
+  Dropout { ..dropout, first: first + start, end: first + last + 1 }
+}
+
+// Two sides' dropouts can share a pause, which goes to the earlier. And in a pause, noise on the
+// dead side can make the live one look dead. That lies within the real dropout, and is left out.
+fn Search.without_overlaps(self, dropouts: [Dropout]) -> List<Dropout> {
+  var kept = List<Dropout>()
+  for dropout in dropouts.sorted_by(each => (each.first, -each.end)) {
+    if kept.last() is some(previous) and dropout.first < previous.end {
+      if @may_be_click(dropout.end - previous.end) { continue }
+      if @may_be_click(dropout.first - previous.first) {
+        kept[kept.size - 1] = dropout
+      } else if @piece(dropout, previous.end, dropout.end) is some(rest) {
+        kept.push(rest)
+      }
+    } else {
+      kept.push(dropout)
+    }
+  }
+
+  kept
+}
+
+// `passages` divide up all the sound by its stereo image. The dropouts are in order, and don't
+// overlap.
+pub fn find(blocks: [Block], passages: [Run], block_seconds: F64) -> List<Dropout> {
+  if passages.is_empty() { return [] }
+  sound = Run { first: passages[0].first, end: passages[passages.size - 1].end }
+  search = Search { blocks, sound, block_seconds }
+  search.without_overlaps(Side.all.flat_map(side => search.on_side(side, passages)))
+}
