@@ -1,6 +1,7 @@
 import ./diagnosis { Finding }
 import ./pcm { Channels, Encoding }
 import ./signals { Wiring, noise }
+import ./takes
 
 const flip = mix.gains(1.0, -1.0)
 const lopsided = Energy { frames: 1, left: 1.0, right: 0.01 }
@@ -108,4 +109,25 @@ test "floats that were over full scale keep their level, and go no higher" {
   hot = Peaks { left: 2.0, right: 2.0, sum: 4.0, difference: 0.0 }
   expect safe_trim(flip, hot, 1.0) == 1.0
   expect safe_trim(mix.gains(1.0, 4.0), hot, 1.0) == 0.25
+}
+
+// A frame in or around a pause that runs from frame 1600 to frame 2400.
+type NearPause = Int where 1280 <= it <= 2720
+
+test "no block is mixed in which a dead side was still alive, even in a silence" (
+  seed: u8,
+  is_left_weak: Bool,
+  before: NearPause,
+  after: NearPause,
+) {
+  outer = takes.swells(seed, 10) + List.filled(5, -70.0)
+  (live, healthy) = takes.stereo(seed, outer + takes.swells(seed, 30) + outer.reversed())
+  (cut, back) = (before, live.size - after)
+  blocks = takes.measured(takes.zeroed(healthy, cut, back), live, is_left_weak)
+  plan = Plan(survey.find_stretches(blocks, 0.1, []), blocks, 1.0)
+
+  // The repair takes in the silent blocks next to the sound, for its crossfades, if they're dead.
+  first = max(cut.ceil_div(takes.block_frames), if cut > 1440 { 14 } else { 0 })
+  end = min(back / takes.block_frames, if after > 1440 { 46 } else { 60 })
+  for at in 0..blocks.size { expect (plan.ramp(at) is not none) == (first <= at < end) }
 }
