@@ -48,6 +48,7 @@
 - If a stretch is surely flipped, but its levels are in doubt or left, only the polarity is repaired.
 - A crossfade takes one block. It lies in a neighboring silence if there is one, and otherwise inside
   the repaired stretch, never in a healthy or uncertain one. Between two repairs, each gives a block.
+  A dead side's crossfade stays out of a silent block in which that side is alive.
 - Where a repair would clip, both sides are turned down around that peak, by at most 0.5 dB more in
   each block. The report says so if it's 0.05 dB or more.
 - A block of floats that's already over full scale may keep its peak, but never gets a higher one.

@@ -13,7 +13,8 @@ const level_ratio = 1.778  // How far a dead side may be from its usual level, w
 const leak_ratio = 4.0     // How far it may be above its usual share of the live side.
 const edge_ratio = 1.2     // How far the block at a dropout's edge may be from those nearby.
 
-const nearby_blocks = 25
+// How many of a dropout's blocks the one at its edge is compared with.
+pub const nearby_blocks = 25
 
 // At most this share of a dead side's blocks may stray from its level.
 const stray_share = 0.1
@@ -58,6 +59,13 @@ fn is_dead_throughout(block: Block, side: Side, dead: [Block]) -> Bool {
   dead.any(each => level <= edge_ratio * each.energy.level(side))
     and dead.any(each => block.peaks.on(side) <= edge_ratio * each.peaks.on(side))
     and dead.any(each => edge_ratio * audible >= each.energy.level(side))
+}
+
+// Whether a silent block beside a dropout has anything on `side` but what's in the dead ones
+// nearby.
+pub fn is_alive_in_silence(block: Block, side: Side, nearby: [Block]) -> Bool {
+  without_clicks = nearby.filter(each => each.energy.has_silent_side())
+  block.energy.level(side) > 0.0 and not is_dead_throughout(block, side, without_clicks)
 }
 
 // What's usually left on a weak side: its median level, and its median share of the other side.

@@ -59,6 +59,10 @@ pub fn Energy.level(self, side: Side) -> F64 {
   (if side == :left { @left } else { @right }) / F64(@frames)
 }
 
+pub fn Energy.weaker_side(self) -> Side {
+  if @left > @right { :right } else { :left }
+}
+
 // How many decibels louder the left is than the right. It's infinite if one side has no signal.
 pub fn Energy.balance(self) -> F64 { decibels(@left / @right) }
 

@@ -4,6 +4,7 @@
 // it can't jump. Each edge's mix is turned down until it's safe for the blocks on both sides. A
 // sample inside a block is then a weighted average of two safe values, so it can't clip.
 import ./diagnosis { Fault }
+import ./dropouts { is_alive_in_silence, nearby_blocks }
 import ./measure { Block, Energy, Peaks }
 import ./mix { Blend, Mix, Ramp }
 import ./survey { Stretch }
@@ -42,6 +43,27 @@ fn need_of(stretch: Stretch) -> Need {
     :silent => :free
     :certain(fault) => :repair(repair_for(fault, stretch.energy))
   }
+}
+
+// Returns what each block needs.
+fn needs_of(stretches: [Stretch], blocks: [Block]) -> List<Need> {
+  var needs = stretches.flat_map(each => List.filled(each.end - each.first, need_of(each)))
+
+  // A side can cut out or come back during a silence, and what it recorded there has to be kept.
+  for stretch in stretches {
+    if stretch.finding != :certain(:dead_side) { continue }
+    (side, dead) = (stretch.energy.weaker_side(), blocks[stretch.first..stretch.end])
+    for (at, nearby) in [
+      (stretch.first - 1, dead.first_items(nearby_blocks)),
+      (stretch.end, dead.last_items(nearby_blocks)),
+    ] {
+      if needs.get(at) == :free and is_alive_in_silence(blocks[at], side, nearby) {
+        needs[at] = :untouched
+      }
+    }
+  }
+
+  needs
 }
 
 // Returns the mix at the edge between two blocks, or none if the sound is as recorded there.
@@ -108,12 +130,9 @@ fn trim_peaks(edit edges: [Edge], blocks: [Block], ceiling: F64) {
 // stored.
 pub fn Plan.new(stretches: [Stretch], blocks: [Block], ceiling: F64) -> Plan {
   var edges = List<Edge>(), previous = Need.free
-  for stretch in stretches {
-    need = need_of(stretch)
-    for _ in stretch.first..stretch.end {
-      edges.push(Edge { target: mix_between(previous, need) })
-      previous = need
-    }
+  for need in needs_of(stretches, blocks) {
+    edges.push(Edge { target: mix_between(previous, need) })
+    previous = need
   }
 
   edges.push(Edge { target: mix_between(previous, :free) })
