@@ -222,3 +222,41 @@ test "healthy sound between two dropouts is kept" with scenarios {
     """
   check_take(file_with(music, right), file_with(music, music), rows, [2560, 5280])
 }
+
+test "speech on the left, with hiss on both sides and a pause, has a dead right" with scenarios {
+  syllables = takes.cycled([-23.0, -23.0, -32.6, -32.6, -26.6, -26.6, -36.2, -36.2], 17)
+  speech = takes.sound(1, syllables + List.filled(16, -57.0) + syllables)
+  check_take(file_with(speech, steady(2, -57.0)), file_with(speech, speech), all_dead_right, [])
+}
+
+test "hum on either side is dead, unless it's to be left" with scenarios {
+  (music, hum) =
+    (steady(1, -12.0), List.filled_by(8000, at => if at % 32 < 16 { 0.0078 } else { -0.0078 }))
+  (input, mended) = (file_with(hum, music), file_with(music, music))
+  match each(0..3) {
+    0 => check_take(file_with(music, hum), mended, all_dead_right, [])
+    1 => {
+      row = "0:00.000  0:05.000     3.0 dB  0.0 dB  dead left  copy right to left"
+      check_take(input, mended, row, [])
+    }
+    else => {
+      row = "0:00.000  0:05.000     3.0 dB  3.0 dB  dead left?  "
+        + "none, as you asked to leave it (would copy right to left)"
+      check_take(input, input, row, [], "--leave dead-side")
+    }
+  }
+}
+
+test "a narrow difference that rises and falls with the sum is still decoded" with scenarios {
+  // These samples are whole steps, so that adding them is exact.
+  in_steps = [(1, -19.2, -32.6), (2, -42.2, -57.1)].map(((seed, loud, soft)) => {
+    levels = takes.cycled([loud, loud, loud, soft, soft, soft], 50)
+    takes.sound(u8(seed), levels).map(sample => (sample * 32768.0).round() / 32768.0)
+  })
+
+  (sum, difference) = (in_steps[0], in_steps[1])
+  decoded =
+    file_with(takes.added(sum, difference), takes.added(sum, takes.scaled(difference, -1.0)))
+  row = "0:00.000  0:05.000     3.0 dB  0.0 dB  sum and difference  decode to left and right"
+  check_take(file_with(sum, difference), decoded, row, [])
+}

@@ -20,6 +20,11 @@ pub fn steady(seed: u8, level: F64, blocks: Size = 50) -> List<F64> {
   sound(seed, List.filled(blocks, level))
 }
 
+// Repeats `levels` until there's one for each block.
+pub fn cycled(levels: [F64], blocks: Size) -> List<F64> {
+  List.filled_by(blocks, at => levels[at % levels.size])
+}
+
 // Returns `samples`, with the frames from `first` up to `end` taken from `other`.
 pub fn spliced(samples: [F64], first: Size, end: Size, other: [F64]) -> List<F64> {
   samples[..first] + other[first..end] + samples[end..]
