@@ -96,7 +96,7 @@ fn outline_of(weak: [F64], live: [F64], is_left_weak: Bool) -> List<(Int, Findin
 const dead = Finding.certain(:dead_side)
 
 // What's left on a side that has died.
-type Remains = nothing | faint_hiss | leak
+type Remains = nothing | faint_hiss | leak | hiss | hum
 
 fn Remains.beside(self, live: [F64]) -> List<F64> {
   blocks = live.size / takes.block_frames
@@ -104,6 +104,8 @@ fn Remains.beside(self, live: [F64]) -> List<F64> {
     :nothing => List.filled(live.size, 0.0)
     :faint_hiss => steady(201, -70.0, blocks)
     :leak => takes.scaled(live, 0.003)
+    :hiss => steady(201, -56.0, blocks)
+    :hum => takes.hum(60.0, -56.0, blocks)
   }
 }
 
@@ -181,4 +183,54 @@ test "one live frame at the very end is kept, even after a leak" {
   (live, healthy) = takes.stereo(0, takes.swells(0, 70))
   weak = spliced(healthy, 0, live.size - 1, Remains.leak.beside(live))
   expect outline_of(weak, live, false) == [(69, dead), (70, :healthy)]
+}
+
+// These are in decibels below full scale.
+type Faint = Int where 45 <= it <= 58
+type OwnNoise = Int where 45 <= it <= 90
+
+// These are in blocks.
+type Phrase = Int where 4 <= it <= 30
+type ShortPause = Int where 0 <= it < 20
+
+test "a side with only steady hiss or hum is dead from end to end, through every short pause" (
+  seed: u8,
+  is_left_weak: Bool,
+  is_hum: Bool,
+  faint: Faint,
+  own_noise: OwnNoise,
+  opening: ShortPause,
+  phrases: [(Phrase, ShortPause); 3],
+) {
+  var levels = List.filled(opening, -F64(own_noise))
+  for (phrase, pause) in phrases {
+    levels += takes.swells(seed, phrase).map(level => level + 6.0)
+    levels += List.filled(pause, -F64(own_noise))
+  }
+
+  (level, blocks) = (-F64(faint), levels.size)
+  weak = if is_hum { takes.hum(50.0, level, blocks) } else { steady(seed +% 1, level, blocks) }
+  expect outline_of(weak, takes.sound(seed, levels), is_left_weak) == [(blocks, dead)]
+}
+
+// These are in decibels.
+type Gap = Int where 20 <= it <= 35
+type Swing = Int where 4 <= it <= 15
+
+test "a weak copy isn't dead, and nor is a side that rises and falls with the sound" (
+  seed: u8,
+  is_left_weak: Bool,
+  gap: Gap,
+  swing: Swing,
+  phrase: Phrase,
+) {
+  levels = takes.cycled(List.filled(phrase, -6.0) + List.filled(phrase, -6.0 - F64(swing)), 60)
+  (live, even, gain) =
+    (takes.sound(seed, levels), steady(seed, -6.0, 60), 10.0.pow(-F64(gap) / 20.0))
+  bleed = takes.scaled(takes.sound(seed +% 1, levels), gain)
+  for (_, finding) in outline_of(bleed, live, is_left_weak) {
+    expect finding is not :certain(:dead_side) | :uncertain(:dead_side, _)
+  }
+
+  expect outline_of(takes.scaled(even, gain), even, is_left_weak) == [(60, :certain(:uneven))]
 }

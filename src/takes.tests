@@ -1,4 +1,5 @@
 // Makes short recordings sample by sample, for the tests of dead sides.
+import math { tau }
 import random
 import ./measure { Block }
 import ./pcm { Channels }
@@ -18,6 +19,11 @@ pub fn sound(seed: u8, levels: [F64]) -> List<F64> {
 
 pub fn steady(seed: u8, level: F64, blocks: Size = 50) -> List<F64> {
   sound(seed, List.filled(blocks, level))
+}
+
+pub fn hum(hertz: F64, level: F64, blocks: Size) -> List<F64> {
+  amplitude = 10.0.pow(level / 20.0) * 2.0.sqrt()
+  List.filled_by(blocks * block_frames, at => amplitude * (tau * hertz * F64(at) / F64(rate)).sin())
 }
 
 // Repeats `levels` until there's one for each block.
