@@ -24,6 +24,8 @@
    it cuts out or comes back.
 9. What I recorded on a side before it died, and after it came back, comes out exactly as it went
    in, if it was healthy.
+10. A side with nothing but faint, steady hiss or hum is called dead, whether it's the left or the
+    right.
 
 ## Other rules
 - Sound is judged in blocks of 20 ms, or 160 frames below 8 kHz, and stretches end between blocks.
@@ -33,7 +35,7 @@
 - A change that lasts under about half a second, or a second for a small one, isn't noticed. It's
   treated like the sound around it.
 - Flipped is suspected at a correlation of -0.25, and sure at -0.5.
-- A side is dead if it's 40 dB down, or 20 dB down and silent.
+- A side is dead if it's 40 dB down, or 20 dB down and silent. README.md has the rule for noise.
 - A dead stretch has only blocks in which that side is dead throughout. The block in which it cuts
   out or comes back goes with the sound beside it, but isn't evidence about that sound.
 - A click on a dead side is replaced with the rest. It's a click if it lasts under 0.1 s, or two
@@ -44,7 +46,8 @@
   the sum on the right, it's only reported, as uneven.
 - A sure finding needs 1 s of sound for flipped or dead, and 2 s for the others. Those others also
   need the two sides to grow loud and quiet together.
-- A lean to one side is uncertain if similar sound leans the other way within 10 s.
+- A lean to one side is uncertain if similar sound leans the other way within 10 s. For a side
+  that's dead by its steady noise, an unrelated lean of 10 dB is similar enough.
 - If a stretch is surely flipped, but its levels are in doubt or left, only the polarity is repaired.
 - A crossfade takes one block. It lies in a neighboring silence if there is one, and otherwise inside
   the repaired stretch, never in a healthy or uncertain one. Between two repairs, each gives a block.

@@ -24,31 +24,37 @@ pub data Evidence {
   energy: Energy,
   seconds: F64,               // of sound, without the pauses
   takes_turns: Bool = false,  // a passage close by is this one's mirror image
+  is_steady: Bool = false,    // the weaker side stays at one level, whatever the other does
 }
 
 // Gaps between the two sides' levels, in decibels.
 const noticeable_gap = 3.0
 const uneven_gap = 5.0
 const sum_difference_gap = 6.0
+const wide_gap = 10.0
 const dead_gap_if_silent = 20.0
+const dead_gap_if_steady = 20.0
 const dead_gap = 40.0
 
 const weak_correlation = 0.25
 const strong_correlation = 0.5
 const close_tracking = 0.85
 
-pub fn has_dead_side(energy: Energy) -> Bool {
+// `is_steady` says that the weaker side stays at one level, as hiss and hum do.
+pub fn has_dead_side(energy: Energy, is_steady: Bool = false) -> Bool {
   gap = energy.balance().abs()
-  gap >= dead_gap or (gap >= dead_gap_if_silent and energy.has_silent_side())
+  gap >= dead_gap
+    or (gap >= dead_gap_if_silent and energy.has_silent_side())
+    or (gap >= dead_gap_if_steady and is_steady and energy.correlation().abs() <= weak_correlation)
 }
 
 // Returns the fault that best explains the measurements, however faintly.
 //
 // Healthy stereo has even levels and channels that are alike. Taking the sum and difference trades
 // those two: the channels become unrelated, and the left becomes the louder.
-pub fn suspect(energy: Energy) -> Fault? {
+pub fn suspect(energy: Energy, is_steady: Bool = false) -> Fault? {
   (gap, correlation) = (energy.balance().abs(), energy.correlation())
-  if has_dead_side(energy) {
+  if has_dead_side(energy, is_steady) {
     :dead_side
   } else if energy.balance() >= noticeable_gap and correlation.abs() < strong_correlation {
     :sum_difference
@@ -63,11 +69,18 @@ pub fn suspect(energy: Energy) -> Fault? {
 
 // Whether two passages are alike, except that they lean opposite ways. Panning and conversation do
 // that, and a bad cable doesn't.
-pub fn are_mirror_images(a: Energy, b: Energy) -> Bool {
+pub fn are_mirror_images(one: Evidence, other: Evidence) -> Bool {
+  (a, b) = (one.energy, other.energy)
+
+  // Of two speakers who take turns over the same hiss, only the louder may be 20 dB above it.
+  are_both_lopsided = min(a.balance().abs(), b.balance().abs()) >= wide_gap
+  is_same_kind = has_dead_side(a, one.is_steady) == has_dead_side(b, other.is_steady)
+    or (are_both_lopsided and has_dead_side(a) == has_dead_side(b))
+
   min(a.balance(), b.balance()) <= -noticeable_gap
     and max(a.balance(), b.balance()) >= noticeable_gap
     and (a.correlation() - b.correlation()).abs() < strong_correlation
-    and (suspect(a) == :dead_side) == (suspect(b) == :dead_side)
+    and is_same_kind
 }
 
 fn is_clear(fault: Fault, energy: Energy) -> Bool {
@@ -101,8 +114,17 @@ pub fn judge(evidence: Evidence, leave: [Fault]) -> Finding {
   // Channels that add up well in mono are never made to cancel.
   claim if result is :certain(fault) and fault.has_flip { evidence.energy.correlation() < 0.0 }
 
+  // Faint, steady noise is called dead on either side, and a side is only replaced if it's faint.
+  claim if evidence.is_steady
+      and evidence.energy.balance().abs() >= 20.0
+      and evidence.energy.correlation().abs() <= 0.25 {
+    result is :silent | :certain(:dead_side) | :uncertain(:dead_side, _)
+  }
+
+  claim if result == :certain(:dead_side) { evidence.energy.balance().abs() >= 20.0 }
+
   if evidence.energy.is_silent() { return :silent }
-  fault = suspect(evidence.energy) else return :healthy
+  fault = suspect(evidence.energy, evidence.is_steady) else return :healthy
   doubt = doubt_about(fault, evidence, leave) else return :certain(fault)
 
   // Doubt about the levels is no reason to leave the polarity wrong.

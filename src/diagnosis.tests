@@ -44,9 +44,28 @@ test "polarity is repaired even where the levels are in doubt" {
   expect finding(energy, leave: [:flipped]) == :uncertain(:flipped_and_uneven, :overruled)
 }
 
+fn mirror(a: Energy, b: Energy) -> Bool {
+  are_mirror_images(Evidence { energy: a, seconds: 10.0 }, Evidence { energy: b, seconds: 10.0 })
+}
+
 test "a mirror image leans the other way, and is otherwise alike" {
-  expect are_mirror_images(sound(-20.0, -30.0, 0.9), sound(-28.0, -20.0, 0.8))
-  expect not are_mirror_images(sound(-20.0, -30.0, 0.9), sound(-20.0, -20.0, 0.9))
-  expect not are_mirror_images(sound(-20.0, -30.0, 0.0), sound(-30.0, -20.0, 0.9))
-  expect not are_mirror_images(sound(-20.0, -30.0, 0.0), sound(-90.0, -20.0, 0.0))
+  expect mirror(sound(-20.0, -30.0, 0.9), sound(-28.0, -20.0, 0.8))
+  expect not mirror(sound(-20.0, -30.0, 0.9), sound(-20.0, -20.0, 0.9))
+  expect not mirror(sound(-20.0, -30.0, 0.0), sound(-30.0, -20.0, 0.9))
+  expect not mirror(sound(-20.0, -30.0, 0.0), sound(-90.0, -20.0, 0.0))
+}
+
+test "a steady side is dead if it's 20 dB down and unrelated" {
+  steady = Evidence { energy: sound(-20.0, -40.1, 0.2), seconds: 10.0, is_steady: true }
+  expect judge(steady, []) == :certain(:dead_side)
+  expect judge(Evidence { ..steady, is_steady: false }, []) == :certain(:sum_difference)
+  expect judge(Evidence { ..steady, energy: sound(-20.0, -39.9, 0.2) }, [])
+    == :certain(:sum_difference)
+  expect judge(Evidence { ..steady, energy: sound(-20.0, -45.0, 0.9) }, []) == :certain(:uneven)
+}
+
+test "steady noise takes turns with a lean that's nearly as wide" {
+  steady = Evidence { energy: sound(-45.0, -20.0, 0.0), seconds: 10.0, is_steady: true }
+  expect are_mirror_images(steady, Evidence { energy: sound(-27.0, -45.0, 0.0), seconds: 10.0 })
+  expect not are_mirror_images(steady, Evidence { energy: sound(-20.0, -25.0, 0.0), seconds: 10.0 })
 }

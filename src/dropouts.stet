@@ -26,11 +26,25 @@ const shortest_dropout = 1.0  // A shorter one is only noticed if it's half of a
 
 // The blocks from `first` up to `end`, which begin and end with sound. `seconds` and `energy` leave
 // out the pauses and the clicks.
-pub data Dropout { side: Side, first: Size, end: Size, seconds: F64, energy: Energy }
+pub data Dropout {
+  side: Side,
+  first: Size,
+  end: Size,
+  seconds: F64,
+  energy: Energy,
+  is_steady: Bool,
+}
 
-fn Dropout.is_dead(self) -> Bool { @seconds > 0.0 and has_dead_side(@energy) }
+fn Dropout.is_dead(self) -> Bool { @seconds > 0.0 and has_dead_side(@energy, @is_steady) }
 
 fn median(values: [F64]) -> F64 { values.sorted_by(value => value)[values.size / 2] }
+
+fn is_close(level: F64, usual: F64) -> Bool { usual / level_ratio <= level <= usual * level_ratio }
+
+fn are_steady(levels: [F64]) -> Bool {
+  usual = median(levels)
+  F64(levels.count(level => not is_close(level, usual))) <= stray_share * F64(levels.size)
+}
 
 // How strong `side` is, as a share of the other.
 fn share_of(side: Side, energy: Energy) -> F64 { energy.level(side) / energy.level(side.other()) }
@@ -69,12 +83,14 @@ pub fn is_alive_in_silence(block: Block, side: Side, nearby: [Block]) -> Bool {
 }
 
 // What's usually left on a weak side: its median level, and its median share of the other side.
-type Floor { side: Side, level: F64, share: F64 }
+type Floor { side: Side, level: F64, share: F64, is_steady: Bool }
 
 // In a pause, the side is at its floor, and the other has too little to show that it's dead.
 type State = silent | dead | paused | stray
 
 fn Floor.holds(self, energy: Energy) -> Bool {
+  if @is_steady { return is_close(energy.level(@side), @level) }
+
   // Something may leak in from the live side, and go up and down with it.
   energy.level(@side) <= max(@level * level_ratio, measure.silent_power)
     or share_of(@side, energy) <= @share * leak_ratio
@@ -82,7 +98,10 @@ fn Floor.holds(self, energy: Energy) -> Bool {
 
 // Whether the block may have a little healthy sound, as well as the floor.
 fn Floor.may_be_live(self, energy: Energy) -> Bool {
-  energy.level(@side) > @level * level_ratio and echo_of(@side, energy) > 0.5
+  // By chance, the floor's own noise can cancel about this much of an echo.
+  level = energy.level(@side)
+  chance = 4.0 * (@level * energy.level(@side.other()) / F64(energy.frames)).sqrt() / level
+  level > @level * level_ratio and echo_of(@side, energy) + chance > 0.5
 }
 
 fn Floor.state(self, energy: Energy) -> State {
@@ -120,7 +139,14 @@ fn Search.floor_of(self, side: Side, sounding: [Energy]) -> Floor? {
   inner = if weak.size > 2 { weak[1..weak.size - 1] } else { weak[..] }
   levels = inner.map(energy => energy.level(side))
   shares = inner.map(energy => share_of(side, energy))
-  floor = Floor { side, level: median(levels), share: median(shares) }
+  floor = Floor {
+    side,
+    level: median(levels),
+    share: median(shares),
+    is_steady: are_steady(levels),
+  }
+
+  if floor.is_steady { return floor }
 
   var usual = Energy {}
   for energy in inner {
@@ -178,8 +204,22 @@ fn Search.trimmed(self, floor: Floor, edge: Int, other_edge: Int) -> Int {
   next = inner.first() else return edge
   nearby = inner.map(each => @blocks[each])
   share = share_of(side, block.energy)
-  is_leak = nearby.any(each => share <= edge_ratio * share_of(side, each.energy))
+  is_leak =
+    not floor.is_steady and nearby.any(each => share <= edge_ratio * share_of(side, each.energy))
   if is_leak or is_dead_throughout(block, side, nearby) { edge } else { next }
+}
+
+// If the live side is steady too, and both fall just beyond `part`, the weak one isn't noise.
+fn Search.falls_with_sound(self, floor: Floor, part: Run) -> Bool {
+  // The nearest block on each side may be only partly quiet.
+  falls = [part.first - 2, part.end + 1].any(at => {
+    energy = @blocks.get(at)?.energy else return false
+    floor.state(energy) == :stray
+      and energy.level(floor.side) < floor.level
+      and not is_playing(floor.side, energy)
+  })
+
+  falls and are_steady(@sounding(part).map(energy => energy.level(floor.side.other())))
 }
 
 // Follows the floor both ways from the dead block at `from`. If the side strays from it too often
@@ -210,7 +250,8 @@ fn Search.follow(self, floor: Floor, from: Int, limits: Run) -> Dropout {
   are_few = F64(strays - 2) <= stray_share * F64(dead + paused + strays)
     and F64(clicks - 1) <= @seconds(part.end - part.first)
   seconds = if are_few { @seconds(dead) } else { 0.0 }
-  Dropout { side: floor.side, first: part.first, end: part.end, seconds, energy }
+  is_steady = floor.is_steady and not @falls_with_sound(floor, part)
+  Dropout { side: floor.side, first: part.first, end: part.end, seconds, energy, is_steady }
 }
 
 // Returns the two as one, if there's no more than a click between them.
@@ -224,12 +265,14 @@ fn Search.merged(self, a: Dropout, b: Dropout) -> Dropout? {
   both.end = b.end
   both.seconds += b.seconds
   both.energy.add(b.energy)
+  both.is_steady = a.is_steady or b.is_steady
   if both.is_dead() { both } else { none }
 }
 
 fn Search.on_side(self, side: Side, passages: [Run]) -> List<Dropout> {
-  var found = List<Dropout>(), covered: Size = 0
+  var found = List<Dropout>(), covered = @sound.first, followed: Size = 0
   for passage in passages {
+    if passage.end <= covered { continue }
     sounding = @sounding(passage)
     floor = @floor_of(side, sounding) else continue
     enough = min(shortest_dropout, @seconds(sounding.size) / 2.0)
@@ -238,7 +281,17 @@ fn Search.on_side(self, side: Side, passages: [Run]) -> List<Dropout> {
     for at in next..passage.end {
       if at < next or floor.state(@blocks[at].energy) != :dead { continue }
 
-      dropout = @follow(floor, at, Run { first: next, end: passage.end })
+      // Over steady noise, each phrase and pause may be a passage, so it's followed beyond this
+      // one. That's done once for any block. If it isn't dead as a whole, it may still be dead
+      // here.
+      var whole: Dropout? = none
+      if floor.is_steady and at >= followed {
+        tried = @follow(floor, at, Run { first: covered, end: @sound.end })
+        followed = tried.end
+        if tried.is_dead() { whole = tried }
+      }
+
+      dropout = whole else @follow(floor, at, Run { first: next, end: passage.end })
       next = max(dropout.end, at + 1)
       if not dropout.is_dead() or dropout.seconds < enough { continue }
 

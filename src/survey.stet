@@ -19,7 +19,7 @@ const balance_tolerance = 4.0
 
 // The blocks from `first` up to `end`, which begin and end with sound. `seconds` and `energy` leave
 // out the pauses.
-type Passage { first: Size, end: Size, seconds: F64, energy: Energy }
+type Passage { first: Size, end: Size, seconds: F64, energy: Energy, is_steady: Bool = false }
 
 fn Passage.is_brief(self) -> Bool { @seconds < brief_passage }
 
@@ -133,6 +133,7 @@ fn find_passages(blocks: [Block], block_seconds: F64) -> List<Passage> {
       end: dropout.end,
       seconds: dropout.seconds,
       energy: dropout.energy,
+      is_steady: dropout.is_steady,
     })
 
     covered = dropout.end
@@ -143,11 +144,14 @@ fn find_passages(blocks: [Block], block_seconds: F64) -> List<Passage> {
 }
 
 fn gather_evidence(passages: [Passage], block_seconds: F64) -> List<Evidence> {
-  var evidence = passages.map(each => Evidence { energy: each.energy, seconds: each.seconds })
+  var evidence = passages.map(each => {
+    Evidence { energy: each.energy, seconds: each.seconds, is_steady: each.is_steady }
+  })
+
   for at, passage in passages {
     for later in at + 1..passages.size {
       if F64(passages[later].first - passage.end) * block_seconds > mirror_distance { break }
-      if diagnosis.are_mirror_images(passage.energy, passages[later].energy) {
+      if diagnosis.are_mirror_images(evidence[at], evidence[later]) {
         evidence[at].takes_turns = true
         evidence[later].takes_turns = true
       }

@@ -102,9 +102,9 @@ fn Remains.beside(self, live: [F64]) -> List<F64> {
   blocks = live.size / takes.block_frames
   match self {
     :nothing => List.filled(live.size, 0.0)
-    :faint_hiss => steady(201, -70.0, blocks)
+    :faint_hiss => steady(1000, -70.0, blocks)
     :leak => takes.scaled(live, 0.003)
-    :hiss => steady(201, -56.0, blocks)
+    :hiss => steady(1000, -56.0, blocks)
     :hum => takes.hum(60.0, -56.0, blocks)
   }
 }
@@ -233,4 +233,47 @@ test "a weak copy isn't dead, and nor is a side that rises and falls with the so
   }
 
   expect outline_of(takes.scaled(even, gain), even, is_left_weak) == [(60, :certain(:uneven))]
+}
+
+test "bleed that falls away in each pause isn't dead, however even the sound is" {
+  (phrase, pause) = (each(15, 25), each(5, 25))
+  levels = takes.cycled(List.filled(phrase, -20.0) + List.filled(pause, -57.0), 100)
+  bleed = takes.sound(2, levels.map(level => max(level - 23.0, -57.0)))
+  for (_, finding) in outline_of(bleed, takes.sound(1, levels), each(false, true)) {
+    expect finding is not :certain(:dead_side) | :uncertain(:dead_side, _)
+  }
+}
+
+test "hum is told from a weak copy or quiet sound of the same level beside it" {
+  (live, hum) = (steady(1, -20.0, 80), takes.hum(50.0, -45.0, 80))
+  weak = spliced(takes.scaled(live, 0.056), 6400, 12800, hum)
+  expect outline_of(weak, live, each(false, true)) == [(40, :certain(:uneven)), (80, dead)]
+
+  quiet = steady(1, -45.0, 80)
+  expect outline_of(spliced(hum, 9600, 12800, quiet), spliced(live, 9600, 12800, quiet), false)
+    == [(60, dead), (80, :healthy)]
+}
+
+test "a side that hums and then goes silent is one dropout" {
+  weak = takes.zeroed(takes.hum(50.0, -45.0, 160), each(0, 12850), each(12850, 25600))
+  expect outline_of(weak, steady(1, -20.0, 160), false) == [(160, dead)]
+}
+
+test "two speakers who take turns over hiss are left alone" {
+  (talk, pause, wait) = (takes.swells(1, 20), List.filled(5, -56.0), List.filled(20, -56.0))
+  (first, second) = (takes.sound(1, talk + pause + wait), takes.sound(2, wait + pause + talk))
+  turn = Finding.uncertain(:dead_side, :takes_turns)
+  stretches = find_stretches(takes.measured(first, second, true), 0.1, [])
+  expect stretches.map(stretch => (Int(stretch.end), stretch.finding)) == [(25, turn), (45, turn)]
+}
+
+test "a dropout doesn't take in the silence before it" {
+  expect outline([(:muted, 1), (:dead_right, 1)])
+    == [(1, :silent), (2, :uncertain(:dead_side, :too_short))]
+}
+
+test "one live frame at the very start is kept, even before hum" {
+  (live, healthy) = takes.stereo(221, takes.swells(221, 70))
+  weak = spliced(healthy, 1, live.size, Remains.hum.beside(live))
+  expect outline_of(weak, live, false) == [(1, :healthy), (70, dead)]
 }

@@ -9,7 +9,7 @@ pub const rate = 1600
 pub const block_frames = 160
 
 // Noise with one level, in dBFS, for each block. Different seeds give unrelated noise.
-pub fn sound(seed: u8, levels: [F64]) -> List<F64> {
+pub fn sound(seed: u16, levels: [F64]) -> List<F64> {
   var rng = random.new(seed)
   List.filled_by(levels.size * block_frames, frame => {
     amplitude = 10.0.pow(levels[frame / block_frames] / 20.0)
@@ -17,7 +17,7 @@ pub fn sound(seed: u8, levels: [F64]) -> List<F64> {
   })
 }
 
-pub fn steady(seed: u8, level: F64, blocks: Size = 50) -> List<F64> {
+pub fn steady(seed: u16, level: F64, blocks: Size = 50) -> List<F64> {
   sound(seed, List.filled(blocks, level))
 }
 
