@@ -32,6 +32,9 @@
 - A block is silent if both sides are under -60 dBFS, leaving out any constant offset.
 - A pause of under 2 s inside a stretch belongs to it, and gets its mix. A longer one is a silent
   stretch, though the sound on both sides of it is still judged together.
+- A longer pause that's filled with a dead side's noise is left as it was. It's reported as healthy
+  if the two sides' noise is even, and otherwise as dead but uncertain. It's only a pause if the live
+  side is steady too, and less than 10 dB above the dead one.
 - A change that lasts under about half a second, or a second for a small one, isn't noticed. It's
   treated like the sound around it.
 - Flipped is suspected at a correlation of -0.25, and sure at -0.5.

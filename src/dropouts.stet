@@ -6,6 +6,7 @@
 import ./changes { Run }
 import ./diagnosis { has_dead_side }
 import ./measure { Block, Energy, Side }
+import ./survey { long_pause }
 
 // These are ratios of power.
 const weak_ratio = 10.0    // The least by which sound on the live side exceeds the dead one.
@@ -336,11 +337,46 @@ fn Search.without_overlaps(self, dropouts: [Dropout]) -> List<Dropout> {
   kept
 }
 
+// Cuts out the pauses that don't belong to a dropout. One that looks healthy is left to be judged
+// as such. Any other becomes a dropout with no seconds of sound, so that it's only reported, and
+// its noise isn't taken for another fault.
+fn Search.split_at_pauses(self, dropout: Dropout) -> List<Dropout> {
+  var pieces = List<Dropout?>(), first = dropout.first, pause_start = dropout.first
+  for at in dropout.first..=dropout.end {
+    if at < dropout.end and not is_weak(dropout.side, @blocks[at].energy) { continue }
+    pause = Run { first: pause_start, end: at }
+    pause_start = at + 1
+
+    noise = @sounding(pause)
+    if noise.is_empty() { continue }
+    looks_healthy = diagnosis.suspect(measure.total(noise)) is none
+
+    // If the live side isn't steady, it has quiet sound and not just its own noise.
+    live = noise.map(energy => max(energy.level(dropout.side.other()), measure.silent_power))
+    is_long = @seconds(pause.end - pause.first) >= long_pause and are_steady(live)
+
+    // After other sound, the side may not have died until the pause's end.
+    may_be_alive = looks_healthy and pause.first == dropout.first and pause.first > @sound.first
+    if not is_long and not may_be_alive { continue }
+
+    pieces.push(@piece(dropout, first, pause.first))
+    if not looks_healthy {
+      pieces.push(@piece(Dropout { ..dropout, seconds: 0.0 }, pause.first, pause.end))
+    }
+
+    first = pause.end
+  }
+
+  pieces.push(@piece(dropout, first, dropout.end))
+  pieces.filter_map(piece => piece)
+}
+
 // `passages` divide up all the sound by its stereo image. The dropouts are in order, and don't
 // overlap.
 pub fn find(blocks: [Block], passages: [Run], block_seconds: F64) -> List<Dropout> {
   if passages.is_empty() { return [] }
   sound = Run { first: passages[0].first, end: passages[passages.size - 1].end }
   search = Search { blocks, sound, block_seconds }
-  search.without_overlaps(Side.all.flat_map(side => search.on_side(side, passages)))
+  found = search.without_overlaps(Side.all.flat_map(side => search.on_side(side, passages)))
+  found.flat_map(dropout => search.split_at_pauses(dropout))
 }

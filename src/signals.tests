@@ -17,6 +17,10 @@ pub table Wiring      | left: (F64, F64) | right: (F64, F64) {
   weak_flipped_right  | (1.0, 0.0)       | (0.0, -0.25)
   sum_difference      | (0.5, 0.5)       | (0.5, -0.5)
   flipped_hiss        | (0.001, 0.0)     | (0.0, -0.001)
+  hum_left            | (0.05, -0.05)    | (0.5, 0.5)
+  hum_right           | (0.5, 0.5)       | (0.05, -0.05)
+  hum_right_in_pause  | (0.0, 0.0)       | (0.05, -0.05)
+  hum_in_pause        | (0.017, 0.017)   | (0.05, -0.05)
   muted               | (0.0, 0.0)       | (0.0, 0.0)
 }
 

@@ -9,8 +9,8 @@ import ./measure { Block, Energy }
 pub data Stretch { first: Size, end: Size, finding: Finding, energy: Energy = Energy {} }
 
 // These are in seconds.
-const long_pause = 2.0     // A pause this long is a stretch of its own.
-const brief_passage = 1.0  // A shorter passage says little by itself.
+pub const long_pause = 2.0  // A pause this long is a stretch of its own.
+const brief_passage = 1.0   // A shorter passage says little by itself.
 const long_solo = 10.0
 const mirror_distance = 10.0
 

@@ -277,3 +277,32 @@ test "one live frame at the very start is kept, even before hum" {
   weak = spliced(healthy, 1, live.size, Remains.hum.beside(live))
   expect outline_of(weak, live, false) == [(1, :healthy), (70, dead)]
 }
+
+test "a pause of 2 s is set apart and left alone, whatever the live side's own noise is" (
+  is_left_weak: Bool,
+  own_noise: OwnNoise,
+) {
+  // Neither phrase is long enough to be sure of by itself.
+  phrase = List.filled(7, -15.0)
+  live = takes.sound(1, phrase + List.filled(20, -F64(own_noise)) + phrase)
+  [before, (end, pause), after] = outline_of(takes.hum(50.0, -45.5, 34), live, is_left_weak) else {
+    panic("there are three stretches")
+  }
+
+  expect before == (7, dead) and end == 27 and after == (34, dead)
+  expect pause == if own_noise < 49 { Finding.healthy } else { :uncertain(:dead_side, :too_short) }
+}
+
+test "quiet sound is no pause, however long it lasts" {
+  (loud, quiet) = (List.filled(15, -15.0), takes.cycled([-38.0, -50.0], 30))
+  live = takes.sound(1, loud + quiet + loud)
+  expect outline_of(takes.hum(50.0, -45.0, 60), live, each(false, true)) == [(60, dead)]
+}
+
+test "a pause in which nothing shows when a side died or came back goes with the sound before it" {
+  (phrase, pause) = (List.filled(20, -20.0), List.filled(10, -200.0))
+  speech = takes.sound(1, phrase + pause + phrase + pause + phrase)
+  live = takes.added(speech, steady(2, -56.0, 80))
+  weak = takes.added(takes.zeroed(speech, 4000, 8800), steady(3, -56.0, 80))
+  expect outline_of(weak, live, each(false, true)) == [(30, :healthy), (60, dead), (80, :healthy)]
+}
