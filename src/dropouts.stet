@@ -99,10 +99,11 @@ fn Floor.holds(self, energy: Energy) -> Bool {
 
 // Whether the block may have a little healthy sound, as well as the floor.
 fn Floor.may_be_live(self, energy: Energy) -> Bool {
-  // By chance, the floor's own noise can cancel about this much of an echo.
-  level = energy.level(@side)
-  chance = 4.0 * (@level * energy.level(@side.other()) / F64(energy.frames)).sqrt() / level
-  level > @level * level_ratio and echo_of(@side, energy) + chance > 0.5
+  // By chance, noise can look louder in a short last block, and can cancel some of an echo.
+  (level, frames) = (energy.level(@side), F64(energy.frames))
+  is_louder = level > @level * (level_ratio + 16.0 / frames)
+  canceled = 4.0 * (@level * energy.level(@side.other()) / frames).sqrt() / level
+  is_louder and echo_of(@side, energy) + canceled > 0.5
 }
 
 fn Floor.state(self, energy: Energy) -> State {

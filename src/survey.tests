@@ -1,3 +1,4 @@
+import ./pcm { Channels }
 import ./signals { Wiring, blocks_of }
 import ./takes { spliced, steady }
 
@@ -305,4 +306,14 @@ test "a pause in which nothing shows when a side died or came back goes with the
   live = takes.added(speech, steady(2, -56.0, 80))
   weak = takes.added(takes.zeroed(speech, 4000, 8800), steady(3, -56.0, 80))
   expect outline_of(weak, live, each(false, true)) == [(30, :healthy), (60, dead), (80, :healthy)]
+}
+
+test "a last block of a few frames stays dead, though its hiss happens to be louder" {
+  var blocks = takes.measured(steady(2, -56.0), steady(1, -20.0), false)
+  blocks.push(measure.block(Channels {
+    left: [0.1, -0.1, 0.1, -0.1],
+    right: [0.003, -0.003, 0.0, -0.003],
+  }))
+
+  expect find_stretches(blocks, 0.1, []).map(stretch => stretch.finding) == [dead]
 }
