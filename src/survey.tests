@@ -56,12 +56,10 @@ test "a conversation from side to side is left alone" {
     == [(150, turn), (250, :healthy), (400, turn)]
 }
 
-test "the stretches cover every block once, and only silence is called silent" (
-  parts: [(Wiring, u8); 5],
-) {
+fn check_cover(parts: [(Wiring, u8)], block_seconds: F64) {
   blocks = blocks_of(parts)
   var covered = 0
-  for stretch in find_stretches(blocks, 0.02, []) {
+  for stretch in find_stretches(blocks, block_seconds, []) {
     expect covered == stretch.first and stretch.first < stretch.end
     is_silent = blocks[stretch.first..stretch.end].all(block => block.energy.is_silent())
     expect is_silent == (stretch.finding == :silent)
@@ -69,6 +67,22 @@ test "the stretches cover every block once, and only silence is called silent" (
   }
 
   expect covered == blocks.size
+}
+
+test "the stretches cover every block once, and only silence is called silent" (
+  parts: [(Wiring, u8); 5],
+) {
+  check_cover(parts, 0.02)
+}
+
+test "that holds too where dropouts, clicks and pauses crowd together" (
+  parts: [(Wiring, u8); 16],
+  has_long_blocks: Bool,
+) {
+  check_cover(
+    parts.map(((wiring, count)) => (wiring, count % 16)),
+    if has_long_blocks { 1.0 } else { 0.1 },
+  )
 }
 
 fn with_pauses(parts: [(Wiring, u8)], pause: (Wiring, u8)) -> List<(Wiring, u8)> {

@@ -11,6 +11,7 @@ import subprocess
 import wave
 
 RATE = 11_050  # A block is then 221 frames, so every vector loop has some left over.
+BLOCK = RATE // 50
 BEAT = RATE // 2
 BEATS = 32
 
@@ -60,6 +61,11 @@ def untangle(frames, width):
     return report, list(zip(samples[::2], samples[1::2]))
 
 
+def findings_in(report):
+    rows = report.split("\n\n")[1].splitlines()[1:]
+    return [re.split("  +", row.strip())[4] for row in rows]
+
+
 def relative_error(frames, original):
     error = sum((a - c) ** 2 + (b - d) ** 2 for (a, b), (c, d) in zip(frames, original))
     return math.sqrt(error / sum(l * l + r * r for l, r in original))
@@ -81,14 +87,12 @@ def check_faults(music, width):
     assert untangle(original, width)[1] == original, "healthy music was changed"
 
     # The damage starts and ends inside a block, and has to be placed within 60 ms.
-    start, end, margin = 4 * RATE + 77, 12 * RATE + 150, 3 * 221
+    start, end, margin = 4 * RATE + 77, 12 * RATE + 150, 3 * BLOCK
     for finding, damage, tolerance in FAULTS:
         damaged = in_steps([damage(l, r) for l, r in music[start:end]], width)
         recorded = original[:start] + damaged + original[end:]
         report, output = untangle(recorded, width)
-        rows = report.split("\n\n")[1].splitlines()[1:]
-        findings = [re.split("  +", row.strip())[4] for row in rows]
-        assert findings == ["healthy", finding, "healthy"], report
+        assert findings_in(report) == ["healthy", finding, "healthy"], report
 
         (first, _), (_, last) = [map(int, m) for m in re.findall(r"frames (\d+) to (\d+)", report)]
         assert abs(first - start) < margin and abs(last - end) < margin, report
@@ -96,6 +100,32 @@ def check_faults(music, width):
 
         middle = slice(start + BEAT, end - BEAT)
         assert relative_error(output[middle], original[middle]) < tolerance, report
+
+
+def check_dropouts(music):
+    """Kills one side from any frame to any other, and leaves nothing, hiss or hum there."""
+    rng = random.Random(2)
+    original = in_steps(music, 2)
+    remains = [
+        lambda i: 0,
+        lambda i: round(rng.gauss(0, 50)),
+        lambda i: round(150 * math.sin(2 * math.pi * 60 * i / RATE)),
+    ]
+    for trial in range(12):
+        side, noise = trial % 2, remains[trial % 3]
+        start = rng.randrange(2 * RATE, 4 * RATE)
+        end = start + rng.randrange(3 * RATE, 10 * RATE)
+        recorded = list(original)
+        for i in range(start, end):
+            recorded[i] = (original[i][0], noise(i)) if side else (noise(i), original[i][1])
+
+        report, output = untangle(recorded, 2)
+        assert findings_in(report) == ["healthy", ("dead left", "dead right")[side], "healthy"], report
+
+        first, last = -(-start // BLOCK) * BLOCK, end // BLOCK * BLOCK
+        assert output[:first] == recorded[:first] and output[last:] == recorded[last:], report
+        between_fades = range(first + BLOCK, last - BLOCK)
+        assert all(output[i] == (original[i][1 - side],) * 2 for i in between_fades), report
 
 
 def check_headroom(music, width):
@@ -112,6 +142,7 @@ def check_headroom(music, width):
 
 
 music = band()
+check_dropouts(music)
 for width in (2, 3, 4):
     check_faults(music, width)
     check_headroom(music, width)
