@@ -1,16 +1,14 @@
 # Notes
 
 ## Open questions
-- **Which files?** The spec only says "a two-channel file". This reads WAV, and writes the format
-  that it read.
-- **What is "reversed"?** It's taken to mean flipped polarity. Nothing in the sound shows that left
-  and right were swapped, so that isn't looked for.
-- **What is "one step"?** One unit of an integer sample. For floats, it's 2^-23 of full scale, or of
-  the sample if that's larger. The "plain version" is a scalar loop that's kept in the tests.
-- **Is it a fault, or was it meant?** Some can't be told apart. A long off-center solo is repaired
-  as uneven or dead, and very wide stereo with a weak right side as sum and difference. One
-  off-center source in sum and difference is repaired as uneven, which centers it. `--leave` is the
-  way out. The thresholds below were set on synthesized sound, and should be tried on real takes.
+- **Whose is a pause between healthy and dead sound?** If both sides hiss alike there, nothing shows
+  when the side died or came back. The pause goes with the sound before it. So a side that came back
+  during such a pause has its hiss replaced until the sound resumes, which bends rule 9.
+- **How faint a sound does rule 9 cover?** Sound that's no louder than the dead side's own noise
+  can't be told from it, at the edge of a dead stretch or inside one, and may be replaced too.
+- **Is a long pause in hum to be repaired?** Only one of under 2 s is said to belong to the dead
+  stretch, so a longer one is left, with the hum still in one ear.
+- **Do the thresholds suit real takes?** They were set on synthesized sound.
 
 ## Rules that must always hold
 1. A stretch that was judged healthy comes out exactly as it went in, and every crossfade is declared.
@@ -28,6 +26,12 @@
     right.
 
 ## Other rules
+- "Reversed" means flipped polarity. Left and right that were swapped aren't looked for.
+- "One step" is one unit of an integer sample. For floats, it's 2^-23 of full scale, or of the sample
+  if that's larger.
+- A fault that was meant is repaired like any other, and `--leave` is the way out. A long off-center
+  solo is repaired as uneven or dead, very wide stereo with a weak right side as sum and difference,
+  and one off-center source in sum and difference as uneven, which centers it.
 - Sound is judged in blocks of 20 ms, or 160 frames below 8 kHz, and stretches end between blocks.
 - A block is silent if both sides are under -60 dBFS, leaving out any constant offset.
 - A pause of under 2 s inside a stretch belongs to it, and gets its mix. A longer one is a silent

@@ -283,9 +283,8 @@ fn Search.on_side(self, side: Side, passages: [Run]) -> List<Dropout> {
     for at in next..passage.end {
       if at < next or floor.state(@blocks[at].energy) != :dead { continue }
 
-      // Over steady noise, each phrase and pause may be a passage, so it's followed beyond this
-      // one. That's done once for any block. If it isn't dead as a whole, it may still be dead
-      // here.
+      // Over steady noise, each phrase and pause may be a passage, so the noise is followed beyond
+      // this one, though never twice. If it isn't dead as a whole, it may still be dead here.
       var whole: Dropout? = none
       if floor.is_steady and at >= followed {
         tried = @follow(floor, at, Run { first: covered, end: @sound.end })

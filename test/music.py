@@ -120,7 +120,8 @@ def check_dropouts(music):
             recorded[i] = (original[i][0], noise(i)) if side else (noise(i), original[i][1])
 
         report, output = untangle(recorded, 2)
-        assert findings_in(report) == ["healthy", ("dead left", "dead right")[side], "healthy"], report
+        finding = "dead right" if side else "dead left"
+        assert findings_in(report) == ["healthy", finding, "healthy"], report
 
         first, last = -(-start // BLOCK) * BLOCK, end // BLOCK * BLOCK
         assert output[:first] == recorded[:first] and output[last:] == recorded[last:], report
