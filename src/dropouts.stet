@@ -349,7 +349,9 @@ fn Search.split_at_pauses(self, dropout: Dropout) -> List<Dropout> {
 
     noise = @sounding(pause)
     if noise.is_empty() { continue }
-    looks_healthy = diagnosis.suspect(measure.total(noise)) is none
+
+    // This takes the median, since the start or end of a word would outweigh the rest.
+    looks_healthy = 0.5 < median(noise.map(energy => share_of(dropout.side, energy))) < 2.0
 
     // If the live side isn't steady, it has quiet sound and not just its own noise.
     live = noise.map(energy => max(energy.level(dropout.side.other()), measure.silent_power))

@@ -331,3 +331,10 @@ test "a last block of a few frames stays dead, though its hiss happens to be lou
 
   expect find_stretches(blocks, 0.1, []).map(stretch => stretch.finding) == [dead]
 }
+
+test "hum that starts in a pause is dead from there, however softly the sound resumes" {
+  (phrase, pause) = (List.filled(20, -20.0), List.filled(8, -200.0))
+  speech = takes.sound(1, phrase + pause + [-F64(each(30..50))] + phrase)
+  weak = spliced(speech, 3200, speech.size, takes.hum(50.0, -48.0, 49))
+  expect outline_of(weak, speech, each(false, true)) == [(20, :healthy), (49, dead)]
+}
