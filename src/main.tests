@@ -2,7 +2,8 @@
 import server/scenarios {
   CommandResult, check_all_or_nothing, read_file_bytes, run_command, write_file,
 }
-import ./pcm { Channels, Encoding }
+import ./channels { Channels }
+import ./pcm { Encoding }
 import ./plain
 import ./signals { Wiring, noise }
 import ./takes { steady, zeroed }
@@ -20,9 +21,7 @@ fn with_input(contents: [u8], scene: fn()) {
 }
 
 fn sound(encoding: Encoding, wiring: Wiring, frames: Size) -> List<u8> {
-  var bytes = List.filled(frames * encoding.frame_size, u8(0))
-  expect noise(wiring, frames).encode(encoding, edit bytes)
-  bytes
+  noise(wiring, frames).encoded(encoding)
 }
 
 fn format_of(encoding: Encoding) -> List<u8> {
@@ -153,9 +152,7 @@ test "a sample that isn't a number is refused, and nothing is written" with scen
 }
 
 fn file_with(left: List<F64>, right: List<F64>) -> List<u8> {
-  var bytes = List.filled(4 * left.size, u8(0))
-  expect Channels { left, right }.encode(:int16, edit bytes)
-  wav_file(format_body(rate: takes.rate), bytes)
+  wav_file(format_body(rate: takes.rate), Channels { left, right }.encoded(:int16))
 }
 
 // Checks the report's rows and crossfades, and that the output is `mended` outside those

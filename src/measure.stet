@@ -1,5 +1,5 @@
 // Boils a block of frames down to the few numbers that diagnosing and planning need.
-import ./pcm { Channels }
+import ./pcm { Encoding, Row, higher, lanes }
 
 // Anything under -60 dBFS counts as silence.
 pub const silent_power = 1e-6
@@ -78,78 +78,71 @@ fn Energy.normalized(self, product: F64) -> F64 {
   if scale > 0.0 { product / scale } else { 0.0 }
 }
 
-const lanes = 4
-
-type Row = [F64; lanes]
-
-// Running sums and peaks. Each lane takes every fourth frame.
-type Totals {
-  left: Row = [0.0; lanes],
-  right: Row = [0.0; lanes],
-  left_squares: Row = [0.0; lanes],
-  right_squares: Row = [0.0; lanes],
+// Running sums and peaks, in the lanes of a row. `combined` has the peak of the two channels' sum
+// in its left lanes, and of their difference in its right ones.
+pub type Totals {
+  sums: Row = [0.0; lanes],
+  squares: Row = [0.0; lanes],
   products: Row = [0.0; lanes],
-  left_peak: Row = [0.0; lanes],
-  right_peak: Row = [0.0; lanes],
-  sum_peak: Row = [0.0; lanes],
-  difference_peak: Row = [0.0; lanes],
+  peaks: Row = [0.0; lanes],
+  combined: Row = [0.0; lanes],
 }
 
-inline fn higher(peak: F64, sample: F64) -> F64 {
-  if peak > sample.abs() { peak } else { sample.abs() }
-}
+pub inline fn Totals.new() -> Totals { Totals {} }
 
-inline fn Totals.add(edit self, lane: Int, left: F64, right: F64) {
-  @left[lane] += left
-  @right[lane] += right
-  @left_squares[lane] += left * left
-  @right_squares[lane] += right * right
-  @products[lane] += left * right
-  @left_peak[lane] = higher(@left_peak[lane], left)
-  @right_peak[lane] = higher(@right_peak[lane], right)
-  @sum_peak[lane] = higher(@sum_peak[lane], left + right)
-  @difference_peak[lane] = higher(@difference_peak[lane], left - right)
-}
+// `is_short` says that the samples have at most 26 significant bits. Their products are then exact,
+// so a fused multiply-add gives the same sum.
+pub inline fn Totals.add(edit self, row: Row, is_short: Bool) {
+  (others, signs) = (pcm.swapped(row), pcm.row_of(1.0, -1.0))
+  for k in 0..lanes {
+    @sums[k] += row[k]
+    if is_short {
+      @squares[k] = row[k].mul_add(row[k], @squares[k])
+      @products[k] = row[k].mul_add(others[k], @products[k])
+    } else {
+      @squares[k] += row[k] * row[k]
+      @products[k] += row[k] * others[k]
+    }
 
-simd fn totals_of(left: [F64], right: [F64]) -> Totals {
-  require right.size == left.size
-
-  var totals = Totals {}, at: Size = 0
-  while at + lanes <= left.size {
-    for lane in 0..lanes { totals.add(lane, left[at + lane], right[at + lane]) }
-    at += lanes
+    @peaks[k] = higher(@peaks[k], row[k].abs())
+    @combined[k] = higher(@combined[k], row[k].mul_add(signs[k], others[k]).abs())
   }
-
-  // The last row is padded with zeros, which change no sum or peak.
-  var last_left = [0.0; lanes], last_right = [0.0; lanes]
-  last_left[..left.size - at].copy_from(left[at..])
-  last_right[..left.size - at].copy_from(right[at..])
-  for lane in 0..lanes { totals.add(lane, last_left[lane], last_right[lane]) }
-  totals
 }
 
-fn sum_of(row: Row) -> F64 { (row[0] + row[1]) + (row[2] + row[3]) }
-fn peak_of(row: Row) -> F64 { max(max(row[0], row[1]), max(row[2], row[3])) }
+// These take the left lanes from 0, and the right ones from 1.
+inline fn sum_of(row: Row, from: Int) -> F64 {
+  (row[from] + row[from + 2]) + (row[from + 4] + row[from + 6])
+}
 
-pub fn block(channels: Channels) -> Block {
-  require channels.left.size > 0
+inline fn peak_of(row: Row, from: Int) -> F64 {
+  higher(higher(row[from], row[from + 2]), higher(row[from + 4], row[from + 6]))
+}
 
-  frames = channels.left.size
-  totals = totals_of(channels.left, channels.right)
-  (left_sum, right_sum) = (sum_of(totals.left), sum_of(totals.right))
+// Returns the block of `frames` frames that were added, on a scale where 1 is full.
+pub inline fn Totals.block(self, frames: Int, encoding: Encoding) -> Block {
+  step = 1.0 / encoding.full_scale  // A power of two, so scaling by it is exact.
+  (left_sum, right_sum) = (sum_of(@sums, 0) * step, sum_of(@sums, 1) * step)
   if not (left_sum + right_sum).is_finite() { fail NotFinite {} }
 
   // Rounding can leave a constant signal's energy just under zero.
-  left = max(sum_of(totals.left_squares) - left_sum * left_sum / F64(frames), 0.0)
-  right = max(sum_of(totals.right_squares) - right_sum * right_sum / F64(frames), 0.0)
-  cross = sum_of(totals.products) - left_sum * right_sum / F64(frames)
+  left = max(sum_of(@squares, 0) * step * step - left_sum * left_sum / F64(frames), 0.0)
+  right = max(sum_of(@squares, 1) * step * step - right_sum * right_sum / F64(frames), 0.0)
+  cross = sum_of(@products, 0) * step * step - left_sum * right_sum / F64(frames)
   Block {
     energy: Energy { frames, left, right, cross, together: (left * right).sqrt() },
     peaks: Peaks {
-      left: peak_of(totals.left_peak),
-      right: peak_of(totals.right_peak),
-      sum: peak_of(totals.sum_peak),
-      difference: peak_of(totals.difference_peak),
+      left: peak_of(@peaks, 0) * step,
+      right: peak_of(@peaks, 1) * step,
+      sum: peak_of(@combined, 0) * step,
+      difference: peak_of(@combined, 1) * step,
     },
   }
+}
+
+pub simd fn block(encoding: Encoding, bytes: [u8]) -> Block {
+  require bytes.size >= encoding.frame_size
+
+  var totals = Totals {}
+  encoding.specialize(known => pcm.each_row(known, bytes, row => totals.add(row, known != :int32)))
+  totals.block(bytes.size / encoding.frame_size, encoding)
 }

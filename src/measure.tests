@@ -1,4 +1,14 @@
-fn energy_of(left: List<F64>, right: List<F64>) -> Energy { block(Channels { left, right }).energy }
+import ./channels { Channels, decoded }
+
+// Adds the samples as they are, with no encoding to round them.
+fn energy_of(left: List<F64>, right: List<F64>) -> Energy {
+  var totals = Totals {}
+  for i in 0..left.size {
+    totals.add([left[i], right[i], 0.0, 0.0, 0.0, 0.0, 0.0, 0.0], false)
+  }
+
+  totals.block(left.size, :float32).energy
+}
 
 fn plain_peak(samples: [F64]) -> F64 { samples.map(x => x.abs()).max_by(x => x) else 0.0 }
 
@@ -9,11 +19,15 @@ fn plain_product(a: [F64], b: [F64]) -> F64 {
   total
 }
 
-test "the vector sums match plain ones" (first: (i16, i16), rest: List<(i16, i16)>) {
+test "the vector sums match plain ones" (
+  encoding: Encoding,
+  first: (i16, i16),
+  rest: List<(i16, i16)>,
+) {
   frames = rest + [first]
   left = frames.map(frame => F64(frame.0) / 32768.0)
   right = frames.map(frame => F64(frame.1) / 32768.0)
-  Block { energy, peaks } = block(Channels { left, right })
+  Block { energy, peaks } = block(encoding, Channels { left, right }.encoded(encoding))
 
   expect energy.frames == frames.size
   expect energy.left.is_near(plain_product(left, left), 1e-9)
@@ -24,6 +38,20 @@ test "the vector sums match plain ones" (first: (i16, i16), rest: List<(i16, i16
     right: plain_peak(right),
     sum: plain_peak(List.filled_by(left.size, i => left[i] + right[i])),
     difference: plain_peak(List.filled_by(left.size, i => left[i] - right[i])),
+  }
+}
+
+test "any samples measure exactly as they do in the plain version" (
+  encoding: Encoding,
+  first: [u8; 8],
+  rest: List<[u8; 8]>,
+) {
+  bytes = (rest + [first]).flat_map(frame => copy frame[..encoding.frame_size])
+  sound = decoded(encoding, bytes)
+  if (sound.left + sound.right).all(sample => sample.is_finite()) {
+    expect block(encoding, bytes) == sound.measured()
+  } else {
+    expect block(encoding, bytes) fails NotFinite {}
   }
 }
 
@@ -53,5 +81,6 @@ test "silence ends at -60 dBFS, and a constant offset is silent" {
 test "a sample that isn't finite is refused, in a full row or the padded one" {
   var right = List.filled(5, 0.0)
   right[each(0..5)] = each(F64.nan(), F64.infinity(), -F64.infinity())
-  expect energy_of(List.filled(5, 0.0), right) fails NotFinite {}
+  bytes = Channels { left: List.filled(5, 0.0), right }.encoded(:float32)
+  expect block(:float32, bytes) fails NotFinite {}
 }

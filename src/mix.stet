@@ -1,6 +1,6 @@
-// A two-by-two channel mix, and the vector loop that applies one as it changes.
-import ./measure { Peaks }
-import ./pcm { Channels }
+// A two-by-two channel mix, and the vector loops that apply one as it changes.
+import ./measure { Energy, Peaks, Totals }
+import ./pcm { Encoding, Row, lanes, row_frames, row_of }
 
 // How much of each input channel goes into one output channel.
 pub data Blend { of_left: F64 = 0.0, of_right: F64 = 0.0 }
@@ -44,21 +44,61 @@ pub fn Mix.peak_bound(self, peaks: Peaks) -> F64 {
   max(@left.peak_bound(peaks), @right.peak_bound(peaks))
 }
 
-// Mixes one block in place. A recording's last block may have fewer than `block_frames`, and then
-// the ramp is cut off rather than hurried.
-pub fn Ramp.apply(self, block_frames: Int, edit channels: Channels) {
-  mix_frames(self, 1.0 / F64(block_frames), edit channels.left, edit channels.right)
+// A ramp that's under way, in the lanes of a row. Each sample is weighted by `own`, and the other
+// one in its frame by `other`. `frame` counts from the start of the block.
+type Fader {
+  own: Row,
+  own_change: Row,
+  other: Row,
+  other_change: Row,
+  progress_per_frame: F64,
+  frame: Row = [0.0, 0.0, 1.0, 1.0, 2.0, 2.0, 3.0, 3.0],
 }
 
-simd fn mix_frames(ramp: Ramp, progress_per_frame: F64, edit left: [F64], edit right: [F64]) {
-  require right.size == left.size, left.size <= i32.max_value()
-
-  for i in 0..left.size {
-    // AVX2 can convert an i32 to a float, but not an Int.
-    now = ramp.from.toward(ramp.to, F64(i32(i)) * progress_per_frame)
-    (left[i], right[i]) = (
-      now.left.of_left * left[i] + now.left.of_right * right[i],
-      now.right.of_left * left[i] + now.right.of_right * right[i],
-    )
+inline fn Fader.new(ramp: Ramp, block_frames: Int) -> Fader {
+  Ramp { from, to } = ramp
+  Fader {
+    own: row_of(from.left.of_left, from.right.of_right),
+    own_change: row_of(
+      to.left.of_left - from.left.of_left,
+      to.right.of_right - from.right.of_right,
+    ),
+    other: row_of(from.left.of_right, from.right.of_left),
+    other_change: row_of(
+      to.left.of_right - from.left.of_right,
+      to.right.of_left - from.right.of_left,
+    ),
+    progress_per_frame: 1.0 / F64(block_frames),
   }
+}
+
+// Mixes the block's next row.
+inline fn Fader.mix(edit self, row: Row) -> Row {
+  others = pcm.swapped(row)
+  var mixed = [0.0; lanes]
+  for k in 0..lanes {
+    progress = @frame[k] * @progress_per_frame
+    mixed[k] = (@own[k] + @own_change[k] * progress) * row[k]
+      + (@other[k] + @other_change[k] * progress) * others[k]
+    @frame[k] += F64(row_frames)
+  }
+
+  mixed
+}
+
+// Mixes one block in place, and returns its new peak. That's none if a sample can't be stored, and
+// then the bytes mustn't be used. A recording's last block may have fewer than `block_frames`, and
+// then the ramp is cut off rather than hurried.
+pub simd fn Ramp.apply(self, encoding: Encoding, block_frames: Int, edit bytes: [u8]) -> F64? {
+  var fader = Fader(self, block_frames)
+  (low, high) =
+    encoding.specialize(known => pcm.edit_rows(known, edit bytes, row => fader.mix(row)))
+  if encoding.can_store(low, high) { max(-low, high) / encoding.full_scale } else { none }
+}
+
+// Returns the energy of what `apply` makes of a block, before that's rounded.
+pub simd fn Ramp.measure(self, encoding: Encoding, block_frames: Int, bytes: [u8]) -> Energy {
+  var fader = Fader(self, block_frames), totals = Totals()
+  encoding.specialize(known => pcm.each_row(known, bytes, row => totals.add(fader.mix(row), false)))
+  totals.block(bytes.size / encoding.frame_size, encoding).energy
 }

@@ -1,5 +1,4 @@
-import ./measure
-import ./pcm { Encoding }
+import ./channels { Channels, decoded }
 import ./plain
 import ./signals { Wiring, noise }
 
@@ -10,9 +9,10 @@ fn mix_of(weights: [i8; 4]) -> Mix {
 }
 
 test "a ramp starts at its first mix, and moves evenly" {
-  var channels = Channels { left: [1.0, 1.0, 1.0, 1.0], right: [1.0, 1.0, 1.0, 1.0] }
-  Ramp { from: unchanged, to: gains(1.0, -1.0) }.apply(4, edit channels)
-  expect channels == Channels { left: [1.0, 1.0, 1.0, 1.0], right: [1.0, 0.5, 0.0, -0.5] }
+  var bytes = Channels { left: [1.0, 1.0, 1.0, 1.0], right: [1.0, 1.0, 1.0, 1.0] }.encoded(:float32)
+  expect Ramp { from: unchanged, to: gains(1.0, -1.0) }.apply(:float32, 4, edit bytes) == 1.0
+  expect decoded(:float32, bytes)
+    == Channels { left: [1.0, 1.0, 1.0, 1.0], right: [1.0, 0.5, 0.0, -0.5] }
 }
 
 test "the vector loops agree with the plain version" (
@@ -23,28 +23,31 @@ test "the vector loops agree with the plain version" (
   frames: u8,
   missing: u8,
 ) {
-  var channels = noise(wiring, frames, peak: 0.125)
-  var bytes = List.filled(Int(frames) * encoding.frame_size, u8(0))
-  expect channels.encode(encoding, edit bytes)
+  var bytes = noise(wiring, frames, peak: 0.125).encoded(encoding)
   ramp = Ramp { from: mix_of(from), to: mix_of(to) }
   block_frames = max(Int(frames) + Int(missing), 1)
   exact = plain.mixed(plain.samples(encoding, bytes), ramp, block_frames)
+  mixed = decoded(encoding, bytes).mixed(ramp, block_frames)
 
-  channels.decode(encoding, bytes)
-  ramp.apply(block_frames, edit channels)
-  expect channels.encode(encoding, edit bytes)
+  if frames > 0 {
+    expect ramp.measure(encoding, block_frames, bytes) == mixed.measured().energy
+  }
+
+  peak = ramp.apply(encoding, block_frames, edit bytes)
+  expect peak == if frames > 0 { mixed.measured().peaks.highest() } else { 0.0 }
   expect plain.agree(plain.samples(encoding, bytes), exact)
+  expect bytes == mixed.encoded(encoding)
 }
 
 test "no mixed sample exceeds the peak bound" (weights: [i8; 4], frames: [(i16, i16); 3]) {
-  var channels = Channels {
+  var bytes = Channels {
     left: frames.map(frame => F64(frame.0)),
     right: frames.map(frame => F64(frame.1)),
-  }
+  }.encoded(:float32)
 
   steady = mix_of(weights)
-  bound = steady.peak_bound(measure.block(channels).peaks)
+  bound = steady.peak_bound(measure.block(:float32, bytes).peaks)
 
-  Ramp { from: steady, to: steady }.apply(3, edit channels)
-  expect (channels.left + channels.right).all(sample => sample.abs() <= bound + 1e-9)
+  peak = Ramp { from: steady, to: steady }.apply(:float32, 3, edit bytes)
+  expect peak is some(highest) and highest <= bound + 1e-9
 }

@@ -1,154 +1,150 @@
 // How samples are stored. A frame is one pair of samples, left and then right.
 
-pub table Encoding | frame_size: Size | title: Str {
-  int16            | 4                | "16-bit"
-  int24            | 6                | "24-bit"
-  int32            | 8                | "32-bit"
-  float32          | 8                | "32-bit float"
+// `full_scale` is what's stored for a sample of 1.
+pub table Encoding | frame_size: Size | full_scale: F64 | title: Str {
+  int16            | 4                | 32768.0         | "16-bit"
+  int24            | 6                | 8388608.0       | "24-bit"
+  int32            | 8                | 2147483648.0    | "32-bit"
+  float32          | 8                | 1.0             | "32-bit float"
 }
 
 // The highest sample that doesn't clip. Integers stop one step short of full scale.
-pub table ceiling(encoding: Encoding) -> F64 {
-  :int16   => 1.0 - step(16)
-  :int24   => 1.0 - step(24)
-  :int32   => 1.0 - step(32)
-  :float32 => 1.0
+pub fn ceiling(encoding: Encoding) -> F64 {
+  if encoding == :float32 { 1.0 } else { 1.0 - 1.0 / encoding.full_scale }
 }
 
-inline fn step(bits: Int) -> F64 { 1.0 / F64(1 << (bits - 1)) }
+// Whether samples from `low` to `high`, on the encoding's own scale, can be rounded and stored.
+pub fn Encoding.can_store(self, low: F64, high: F64) -> Bool {
+  self == :float32 or (-@full_scale - 0.5 <= low and high < @full_scale - 0.5)
+}
 
-// Frames with their channels apart, which is how the vector loops want them. Full scale is 1, and
-// an F64 holds a sample of any encoding exactly.
-pub data Channels { left: List<F64> = [], right: List<F64> = [] }
-
-// Replaces the samples with the frames in `bytes`, reusing their memory.
-pub fn Channels.decode(edit self, encoding: Encoding, bytes: [u8]) {
-  frames = bytes.size / encoding.frame_size
-  resize(edit @left, frames)
-  resize(edit @right, frames)
-  match encoding {
-    :int16 => decode_int16(bytes, edit @left, edit @right)
-    :int24 => decode_int24(bytes, edit @left, edit @right)
-    :int32 => decode_int32(bytes, edit @left, edit @right)
-    :float32 => decode_float32(bytes, edit @left, edit @right)
+// Calls `f` with the encoding as a constant, so that each one gets vector loops of its own.
+pub inline fn Encoding.specialize<R>(self, f: fn(Encoding) -> R) -> R {
+  match self {
+    :int16 => f(:int16)
+    :int24 => f(:int24)
+    :int32 => f(:int32)
+    :float32 => f(:float32)
   }
 }
 
-// Writes the samples over `bytes`, each rounded to the nearest step. Returns false if one doesn't
-// fit in an integer encoding, and then the bytes mustn't be used.
-pub fn Channels.encode(self, encoding: Encoding, edit bytes: [u8]) -> Bool {
+pub const row_frames = 4
+pub const lanes = 2 * row_frames
+
+// A few frames as one vector, with left samples in the even lanes. They're on the encoding's own
+// scale, and an F64 holds any of them exactly.
+pub type Row = [F64; lanes]
+
+pub inline fn row_of(left: F64, right: F64) -> Row {
+  [left, right, left, right, left, right, left, right]
+}
+
+// Puts each sample in the lane of the other one in its frame.
+pub inline fn swapped(row: Row) -> Row {
+  var others = [0.0; lanes]
+  for k in 0..lanes { others[k] = row[k ^ 1] }
+  others
+}
+
+// Unlike `max` and `min`, these are one instruction each, as they make no promise about a NaN.
+pub inline fn higher(a: F64, b: F64) -> F64 {
+  if a > b { a } else { b }
+}
+
+pub inline fn lower(a: F64, b: F64) -> F64 {
+  if a < b { a } else { b }
+}
+
+inline fn load_int24(bytes: [u8], at: Int) -> i32 {
+  i32.wrap(u32(bytes[at]) << 8 | u32(bytes[at + 1]) << 16 | u32(bytes[at + 2]) << 24) >> 8
+}
+
+inline fn load_row(encoding: Encoding, bytes: [u8]) -> Row {
+  var row = [0.0; lanes]
   match encoding {
-    :int16 => encode_int16(@left, @right, edit bytes)
-    :int24 => encode_int24(@left, @right, edit bytes)
-    :int32 => encode_int32(@left, @right, edit bytes)
-    :float32 => {
-      encode_float32(@left, @right, edit bytes)
-      true
+    :int16 => for k in 0..lanes { row[k] = F64(i32(i16.wrap(bytes.load_le16(2 * k)))) }
+    :int24 => for k in 0..lanes { row[k] = F64(load_int24(bytes, 3 * k)) }
+    :int32 => for k in 0..lanes { row[k] = F64(i32.wrap(bytes.load_le32(4 * k))) }
+    :float32 => for k in 0..lanes { row[k] = F64(F32.from_bits(bytes.load_le32(4 * k))) }
+  }
+
+  row
+}
+
+// Rounds to a whole number, and returns its low bits. Floats near the bias are exactly 1 apart, so
+// the addition does the rounding.
+inline fn rounded(sample: F64) -> u32 { u32.wrap((sample + F64(3 << 51)).bits()) }
+
+inline fn store_row(encoding: Encoding, row: Row, edit bytes: [u8]) {
+  var words = [u32(0); lanes]
+  if encoding == :float32 {
+    for k in 0..lanes { words[k] = F32(row[k]).bits() }
+  } else {
+    for k in 0..lanes { words[k] = rounded(row[k]) }
+  }
+
+  match encoding {
+    :int16 => for k in 0..lanes { bytes.store_le16(2 * k, u16.wrap(words[k])) }
+    :int24 => for k in 0..lanes {
+      bytes[3 * k] = u8.wrap(words[k])
+      bytes[3 * k + 1] = u8.wrap(words[k] >> 8)
+      bytes[3 * k + 2] = u8.wrap(words[k] >> 16)
     }
+    :int32 | :float32 => for k in 0..lanes { bytes.store_le32(4 * k, words[k]) }
   }
 }
 
-fn resize(edit samples: List<F64>, size: Size) {
-  samples.truncate(size)
-  samples.grow_to(size, 0.0)
+// Pads the frames of an incomplete row with zeros.
+inline fn padded(bytes: [u8]) -> [u8; 4 * lanes] {
+  var whole = [u8(0); 4 * lanes]
+  whole[..bytes.size].copy_from(bytes)
+  whole
 }
 
-simd fn decode_int16(bytes: [u8], edit left: [F64], edit right: [F64]) {
-  require right.size == left.size, bytes.size == 4 * left.size
-
-  for i in 0..left.size {
-    frame = i32.wrap(bytes.load_le32(4 * i))
-    left[i] = F64((frame <<% 16) >> 16) * step(16)
-    right[i] = F64(frame >> 16) * step(16)
-  }
-}
-
-simd fn decode_int24(bytes: [u8], edit left: [F64], edit right: [F64]) {
-  require right.size == left.size, bytes.size == 6 * left.size
-
-  // The two loads overlap, so that neither leaves the frame.
-  for i in 0..left.size {
-    left[i] = F64((i32.wrap(bytes.load_le32(6 * i)) <<% 8) >> 8) * step(24)
-    right[i] = F64(i32.wrap(bytes.load_le32(6 * i + 2)) >> 8) * step(24)
-  }
-}
-
-simd fn decode_int32(bytes: [u8], edit left: [F64], edit right: [F64]) {
-  require right.size == left.size, bytes.size == 8 * left.size
-
-  for i in 0..left.size {
-    left[i] = F64(i32.wrap(bytes.load_le32(8 * i))) * step(32)
-    right[i] = F64(i32.wrap(bytes.load_le32(8 * i + 4))) * step(32)
-  }
-}
-
-simd fn decode_float32(bytes: [u8], edit left: [F64], edit right: [F64]) {
-  require right.size == left.size, bytes.size == 8 * left.size
-
-  for i in 0..left.size {
-    left[i] = F64(F32.from_bits(bytes.load_le32(8 * i)))
-    right[i] = F64(F32.from_bits(bytes.load_le32(8 * i + 4)))
-  }
-}
-
-// Whether every sample rounds to an integer of this many bits.
-simd fn all_fit(samples: [F64], bits: Int) -> Bool {
-  (low, high) = (-1.0 - step(bits) / 2.0, 1.0 - step(bits) / 2.0)
-  var misfit: u64 = 0
-  for sample in samples {
-    misfit |= if (low <= sample) & (sample < high) { 0 } else { 1 }
+// Passes on the frames a row at a time. The last row is padded with zeros.
+pub inline fn each_row(encoding: Encoding, bytes: [u8], handle: fn(Row)) {
+  size = row_frames * encoding.frame_size
+  var at: Size = 0
+  while at + size <= bytes.size {
+    handle(load_row(encoding, bytes[at..at + size]))
+    at += size
   }
 
-  misfit == 0
+  if at < bytes.size { handle(load_row(encoding, padded(bytes[at..]))) }
 }
 
-// Rounds to a whole number of steps, and returns its low `bits` bits. Floats near the bias are
-// exactly one step apart, so the addition does the rounding. AVX2 has no instruction that converts
-// an F64 to a 64-bit integer.
-inline fn quantize(sample: F64, bits: Int) -> u64 {
-  bias = F64(3 << 51) * step(bits)
-  (sample + bias).bits() & ((u64(1) << bits) - 1)
-}
+// Replaces each row with what `change` makes of it, rounded to the nearest step. Returns the lowest
+// and highest of those samples and 0. The bytes mustn't be used unless the encoding can store them.
+pub inline fn edit_rows(
+  encoding: Encoding,
+  edit bytes: [u8],
+  change: fn(Row) -> Row,
+) -> (F64, F64) {
+  size = row_frames * encoding.frame_size
+  var at: Size = 0, lows = [0.0; lanes], highs = [0.0; lanes]
+  while at + size <= bytes.size {
+    row = change(load_row(encoding, bytes[at..at + size]))
+    for k in 0..lanes {
+      (lows[k], highs[k]) = (lower(lows[k], row[k]), higher(highs[k], row[k]))
+    }
 
-inline fn pack_frame(left: F64, right: F64, bits: Int) -> u64 {
-  quantize(left, bits) | (quantize(right, bits) <<% bits)
-}
-
-simd fn encode_int16(left: [F64], right: [F64], edit bytes: [u8]) -> Bool {
-  require right.size == left.size, bytes.size == 4 * left.size
-
-  for i in 0..left.size {
-    bytes.store_le32(4 * i, u32.wrap(pack_frame(left[i], right[i], 16)))
+    store_row(encoding, row, edit bytes[at..at + size])
+    at += size
   }
 
-  all_fit(left, 16) and all_fit(right, 16)
-}
+  if at < bytes.size {
+    var last = padded(bytes[at..])
+    row = change(load_row(encoding, last))
+    for k in 0..lanes {
+      (lows[k], highs[k]) = (lower(lows[k], row[k]), higher(highs[k], row[k]))
+    }
 
-simd fn encode_int24(left: [F64], right: [F64], edit bytes: [u8]) -> Bool {
-  require right.size == left.size, bytes.size == 6 * left.size
-
-  for i in 0..left.size {
-    frame = pack_frame(left[i], right[i], 24)
-    bytes.store_le32(6 * i, u32.wrap(frame))
-    bytes.store_le16(6 * i + 4, u16.wrap(frame >> 32))
+    store_row(encoding, row, edit last)
+    left_over = bytes.size - at
+    bytes[at..].copy_from(last[..left_over])
   }
 
-  // Checking inside that loop would stop it from being vectorized.
-  all_fit(left, 24) and all_fit(right, 24)
-}
-
-simd fn encode_int32(left: [F64], right: [F64], edit bytes: [u8]) -> Bool {
-  require right.size == left.size, bytes.size == 8 * left.size
-
-  for i in 0..left.size { bytes.store_le64(8 * i, pack_frame(left[i], right[i], 32)) }
-  all_fit(left, 32) and all_fit(right, 32)
-}
-
-simd fn encode_float32(left: [F64], right: [F64], edit bytes: [u8]) {
-  require right.size == left.size, bytes.size == 8 * left.size
-
-  for i in 0..left.size {
-    bytes.store_le32(8 * i, F32(left[i]).bits())
-    bytes.store_le32(8 * i + 4, F32(right[i]).bits())
-  }
+  var low = 0.0, high = 0.0
+  for k in 0..lanes { (low, high) = (lower(low, lows[k]), higher(high, highs[k])) }
+  (low, high)
 }

@@ -1,5 +1,6 @@
+import ./channels { Channels }
 import ./diagnosis { Finding }
-import ./pcm { Channels, Encoding }
+import ./pcm { Encoding }
 import ./signals { Wiring, noise }
 import ./takes
 
@@ -30,12 +31,12 @@ test "each repair brings back even levels and channels that agree" {
     (Wiring.weak_flipped_right, Fault.flipped_and_uneven),
     (Wiring.sum_difference, Fault.sum_difference),
   )
-  var channels = noise(wiring, 500)
-  repair = repair_for(fault, measure.block(channels).energy)
-  Ramp { from: repair, to: repair }.apply(500, edit channels)
+  var bytes = noise(wiring, 500).encoded(:int32)
+  repair = repair_for(fault, measure.block(:int32, bytes).energy)
+  expect Ramp { from: repair, to: repair }.apply(:int32, 500, edit bytes) is not none
 
   (repaired, original) =
-    (measure.block(channels).energy, measure.block(noise(:healthy, 500)).energy)
+    (measure.block(:int32, bytes).energy, noise(:healthy, 500).measured().energy)
   expect repaired.correlation() > 0.75
   expect measure.decibels(repaired.left / original.left).abs() < 0.5
   expect measure.decibels(repaired.right / original.right).abs() < 0.5
@@ -90,18 +91,19 @@ test "nothing clips, even if every finding is wrong" (
   encoding: Encoding,
   parts: List<(Finding, [(i16, i16); 4])>,
 ) {
-  sounds = parts.map(((_, frames)) => Channels {
-    left: frames.map(frame => F64(frame.0) / 32768.0),
-    right: frames.map(frame => F64(frame.1) / 32768.0),
-  })
+  sounds = parts.map(
+    ((_, frames)) => Channels {
+      left: frames.map(frame => F64(frame.0) / 32768.0),
+      right: frames.map(frame => F64(frame.1) / 32768.0),
+    }.encoded(encoding)
+  )
 
-  plan = plan_for(parts.map(part => part.0), sounds.map(measure.block), pcm.ceiling(encoding))
+  blocks = sounds.map(sound => measure.block(encoding, sound))
+  plan = plan_for(parts.map(part => part.0), blocks, pcm.ceiling(encoding))
   for at, sound in sounds {
     ramp = plan.ramp(at) else continue
-    var mixed = copy sound, bytes = List.filled(4 * encoding.frame_size, u8(0))
-    ramp.apply(4, edit mixed)
-    expect mixed.encode(encoding, edit bytes)
-    expect (mixed.left + mixed.right).all(sample => F32(sample).abs() <= 1.0)
+    var bytes = copy sound
+    expect ramp.apply(encoding, 4, edit bytes) is some(peak) and F32(peak) <= 1.0
   }
 }
 

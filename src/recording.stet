@@ -1,7 +1,6 @@
 // Reads a WAV file a block at a time, so that its sound is never all in memory.
 import io
 import ./measure { Block }
-import ./pcm { Channels }
 import ./wav { Layout }
 
 // A read of about this size is still in the processor's cache when it's used.
@@ -56,11 +55,7 @@ pub fn Recording.copy_trailer(self, add: fn([u8]) fails io.Error) {
 }
 
 pub fn Recording.measure_blocks(self) -> List<Block> {
-  var blocks = List<Block>(), channels = Channels {}
-  @each_block((_, edit bytes) => {
-    channels.decode(@layout.format.encoding, bytes)
-    blocks.push(measure.block(channels))
-  })
-
+  var blocks = List<Block>()
+  @each_block((_, edit bytes) => blocks.push(measure.block(@layout.format.encoding, bytes)))
   blocks
 }

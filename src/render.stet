@@ -2,32 +2,22 @@
 import io
 import ./measure { Block, Energy }
 import ./mix { Ramp }
-import ./pcm { Channels }
 import ./plan { Plan }
 import ./recording { Recording }
 import ./wav { Format }
 
 // Repairs one block's bytes in place, and returns their new energy.
-fn repair_block(
-  ramp: Ramp?,
-  recorded: Block,
-  format: Format,
-  edit bytes: [u8],
-  edit scratch: Channels,
-) -> Energy {
+fn repair_block(ramp: Ramp?, recorded: Block, format: Format, edit bytes: [u8]) -> Energy {
   claim if ramp is none { bytes == old bytes }
 
   changing = ramp else return recorded.energy
-  scratch.decode(format.encoding, bytes)
-  changing.apply(format.block_frames(), edit scratch)
-  repaired = measure.block(scratch)
-
-  fits = scratch.encode(format.encoding, edit bytes)
-  if not fits or F32(repaired.peaks.highest()) > F32(max(recorded.peaks.highest(), 1.0)) {
+  energy = changing.measure(format.encoding, format.block_frames(), bytes)
+  peak = changing.apply(format.encoding, format.block_frames(), edit bytes)
+  if not (peak is some(highest) and F32(highest) <= F32(max(recorded.peaks.highest(), 1.0))) {
     panic("the plan leaves room for every peak")
   }
 
-  repaired.energy
+  energy
 }
 
 // Passes the whole repaired file to `add`, and returns each block's energy after the repair.
@@ -37,11 +27,10 @@ pub fn repair(
   repairs: Plan,
   add: fn([u8]) fails io.Error,
 ) -> List<Energy> {
-  var energies = List<Energy>(), scratch = Channels {}
+  var energies = List<Energy>()
   source.copy_header(add)
   source.each_block((at, edit bytes) => {
-    energy =
-      repair_block(repairs.ramp(at), blocks[at], source.layout.format, edit bytes, edit scratch)
+    energy = repair_block(repairs.ramp(at), blocks[at], source.layout.format, edit bytes)
     energies.push(energy)
     add(bytes)
   })

@@ -13,12 +13,7 @@ const block_frames = 160
 
 // Saves a block of nearly full-scale sound for each wiring, and returns the samples' bytes.
 fn save_input(encoding: Encoding, wirings: [Wiring]) -> List<u8> {
-  samples = wirings.flat_map(wiring => {
-    var bytes = List.filled(block_frames * encoding.frame_size, u8(0))
-    expect noise(wiring, block_frames, peak: 0.999).encode(encoding, edit bytes)
-    bytes
-  })
-
+  samples = wirings.flat_map(wiring => noise(wiring, block_frames, peak: 0.999).encoded(encoding))
   tag: u16 = if encoding == :float32 { 3 } else { 1 }
   io.save("in.wav", wav_file(format_body(tag: tag, bits: u16(4 * encoding.frame_size)), samples))
   samples

@@ -1,7 +1,7 @@
 // Makes sound with known faults, for other tests.
 import random
+import ./channels { Channels }
 import ./measure { Block }
-import ./pcm { Channels }
 
 // What became of a healthy pair of channels: each column is how much of the left and the right went
 // into that side.
@@ -37,11 +37,7 @@ pub fn noise(wiring: Wiring, frames: Size, peak: F64 = 0.5) -> Channels {
   channels
 }
 
-fn measured(wiring: Wiring) -> Block {
-  measure.block(noise(wiring, 960)) catch _ { panic("noise is finite") }
-}
-
-const typical_blocks: List<Block> = Wiring.all.map(measured)
+const typical_blocks: List<Block> = Wiring.all.map(wiring => noise(wiring, 960).measured())
 
 // Each part is a wiring, and how many blocks it lasts.
 pub fn blocks_of(parts: [(Wiring, u8)]) -> List<Block> {

@@ -1,4 +1,4 @@
-import ./pcm { Channels }
+import ./channels { Channels }
 import ./signals { Wiring, blocks_of }
 import ./takes { spliced, steady }
 
@@ -324,10 +324,9 @@ test "a pause in which nothing shows when a side died or came back goes with the
 
 test "a last block of a few frames stays dead, though its hiss happens to be louder" {
   var blocks = takes.measured(steady(2, -56.0), steady(1, -20.0), false)
-  blocks.push(measure.block(Channels {
-    left: [0.1, -0.1, 0.1, -0.1],
-    right: [0.003, -0.003, 0.0, -0.003],
-  }))
+  blocks.push(
+    Channels { left: [0.1, -0.1, 0.1, -0.1], right: [0.003, -0.003, 0.0, -0.003] }.measured()
+  )
 
   expect find_stretches(blocks, 0.1, []).map(stretch => stretch.finding) == [dead]
 }

@@ -1,8 +1,8 @@
 // Makes short recordings sample by sample, for the tests of dead sides.
 import math { tau }
 import random
+import ./channels { Channels }
 import ./measure { Block }
-import ./pcm { Channels }
 
 // A block is then 100 ms.
 pub const rate = 1600
@@ -61,6 +61,6 @@ pub fn measured(weak: [F64], live: [F64], is_left_weak: Bool) -> List<Block> {
   List.filled_by(live.size / block_frames, at => {
     (a, b) = (weak[at * block_frames..][..block_frames], live[at * block_frames..][..block_frames])
     (left, right) = if is_left_weak { (a, b) } else { (b, a) }
-    measure.block(Channels { left, right }) catch _ { panic("the samples are finite") }
+    Channels { left, right }.measured()
   })
 }
