@@ -1,5 +1,6 @@
 // Carries out a plan.
 import io
+import ./changes { Run }
 import ./measure { Block, Energy }
 import ./mix { Ramp }
 import ./plan { Plan }
@@ -29,7 +30,7 @@ pub fn repair(
 ) -> List<Energy> {
   var energies = List<Energy>()
   source.copy_header(add)
-  source.each_block((at, edit bytes) => {
+  source.each_block(Run { first: 0, end: blocks.size }, (at, edit bytes) => {
     energy = repair_block(repairs.ramp(at), blocks[at], source.layout.format, edit bytes)
     energies.push(energy)
     add(bytes)

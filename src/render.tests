@@ -1,4 +1,5 @@
 import system { FakeDisk }
+import ./channels { decoded }
 import ./diagnosis { Finding }
 import ./pcm { Encoding }
 import ./plain
@@ -49,6 +50,19 @@ test "the output keeps every rule, whatever was found" (
     expect plain.agree(plain.samples(encoding, after), exact)
     expect exact.all(sample => sample.round().abs() <= plain.full_scale(encoding))
   }
+}
+
+type ShareSize = Int where 1 <= it <= 7000
+
+test "the blocks are measured in order, however the cores share them" (
+  encoding: Encoding,
+  wirings: [Wiring; 5],
+  share_size: ShareSize,
+) {
+  input = save_input(encoding, wirings)
+  plain_blocks = input.chunks(block_frames * encoding.frame_size)
+    .map(bytes => decoded(encoding, bytes).measured())
+  expect recording.open("in.wav", share_size).measure_blocks() == plain_blocks
 }
 
 test "a recording that changes while it's open is refused" {

@@ -9,12 +9,21 @@ pub data Format { encoding: Encoding, rate: SampleRate }
 // frames.
 pub fn Format.block_frames(self) -> Int { max(Int(@rate) / 50, 160) }
 
+pub fn Format.block_size(self) -> Int { @block_frames() * @encoding.frame_size }
+
 pub fn Format.block_seconds(self) -> F64 { F64(@block_frames()) / F64(@rate) }
 
 // The frames begin `offset` bytes into the file.
 pub data Layout { format: Format, offset: Size, frames: Size }
 
 pub fn Layout.end(self) -> Int { @offset + @frames * @format.encoding.frame_size }
+
+// The last block may be short.
+pub fn Layout.block_count(self) -> Size { @frames.ceil_div(@format.block_frames()) }
+
+pub fn Layout.block_offset(self, block: Size) -> Int {
+  min(@offset + block * @format.block_size(), @end())
+}
 
 pub table Problem | message: Str {
   not_wav         | "it isn't a WAV file"
