@@ -45,25 +45,46 @@ fn need_of(stretch: Stretch) -> Need {
   }
 }
 
-// Returns what each block needs.
-fn needs_of(stretches: [Stretch], blocks: [Block]) -> List<Need> {
-  var needs = stretches.flat_map(each => List.filled(each.end - each.first, need_of(each)))
+// The blocks from `first` up to `end`, which all have one need.
+type Part { first: Size, end: Size, need: Need }
 
-  // A side can cut out or come back during a silence, and what it recorded there has to be kept.
-  for stretch in stretches {
+// A side can cut out or come back during a silence, and what it recorded there has to be kept. This
+// returns the blocks beside a dead stretch that show that, in order.
+fn living_silences(stretches: [Stretch], blocks: [Block]) -> List<Int> {
+  var living = List<Int>()
+  for index, stretch in stretches {
     if stretch.finding != :certain(:dead_side) { continue }
     (side, dead) = (stretch.energy.weaker_side(), blocks[stretch.first..stretch.end])
-    for (at, nearby) in [
-      (stretch.first - 1, dead.first_items(nearby_blocks)),
-      (stretch.end, dead.last_items(nearby_blocks)),
+    for (neighbor, at, nearby) in [
+      (index - 1, stretch.first - 1, dead.first_items(nearby_blocks)),
+      (index + 1, stretch.end, dead.last_items(nearby_blocks)),
     ] {
-      if needs.get(at) == :free and is_alive_in_silence(blocks[at], side, nearby) {
-        needs[at] = :untouched
-      }
+      is_silent = stretches.get(neighbor)?.finding == :silent
+      if is_silent and is_alive_in_silence(blocks[at], side, nearby) { living.push(at) }
     }
   }
 
-  needs
+  living.dedup()
+  living
+}
+
+// Returns parts that cover the blocks in order.
+fn needs_of(stretches: [Stretch], blocks: [Block]) -> List<Part> {
+  living = living_silences(stretches, blocks)
+  var parts = List<Part>(), next = 0
+  for stretch in stretches {
+    var first = stretch.first
+    need = need_of(stretch)
+    while living.get(next) is some(at) and at < stretch.end {
+      parts.push(Part { first, end: at, need })
+      parts.push(Part { first: at, end: at + 1, need: :untouched })
+      (first, next) = (at + 1, next + 1)
+    }
+
+    parts.push(Part { first, end: stretch.end, need })
+  }
+
+  parts.filter(part => part.first < part.end)
 }
 
 // Returns the mix at the edge between two blocks, or none if the sound is as recorded there.
@@ -78,21 +99,59 @@ fn mix_between(before: Need, after: Need) -> Mix? {
   }
 }
 
-// `trim` is the gain, at most 1, that keeps `target` from clipping.
-type Edge { target: Mix?, trim: F64 = 1.0 }
+// The edges from `first` up to `end`, which all aim for one mix, or are all as recorded.
+type Span { first: Size, end: Size, target: Mix? }
 
-fn Edge.mix(self) -> Mix { @target?.scaled(@trim) else mix.unchanged }
+// Returns spans that cover the edges in order.
+fn spans_of(parts: [Part]) -> List<Span> {
+  var spans = List<Span>(), previous = Need.free, edge: Size = 0
+  for Part { first, end, need } in parts {
+    spans.push(Span { first, end: first + 1, target: mix_between(previous, need) })
+    if first + 1 < end {
+      spans.push(Span { first: first + 1, end, target: mix_between(need, need) })
+    }
 
-// Block n lies between edges n and n + 1. `crossfades` lists the blocks that hold one, in order.
-pub type Plan { edges: List<Edge>, pub readonly crossfades: List<Size> }
+    (previous, edge) = (need, end)
+  }
+
+  spans.push(Span { first: edge, end: edge + 1, target: mix_between(previous, :free) })
+  spans
+}
+
+// A gain under 1 at one edge, which keeps its target from clipping.
+type Trim { edge: Int, gain: F64 }
+
+// Block n lies between edges n and n + 1. `trims` are in order, and an edge with none has its full
+// gain. `crossfades` lists the blocks that hold one, in order.
+pub type Plan { spans: List<Span>, trims: List<Trim>, pub readonly crossfades: List<Size> = [] }
+
+fn Plan.span(self, edge: Size) -> Span { @spans[@spans.partition_point(span => span.end <= edge)] }
+
+fn Plan.trims_from(self, edge: Size) -> [Trim] {
+  @trims[@trims.partition_point(trim => trim.edge < edge)..]
+}
+
+fn Plan.gain(self, edge: Size) -> F64 {
+  if @trims_from(edge).first() is some(trim) and trim.edge == edge { trim.gain } else { 1.0 }
+}
+
+fn Plan.target(self, edge: Size) -> Mix? { @span(edge).target }
+
+fn Plan.mix(self, edge: Size) -> Mix { @target(edge)?.scaled(@gain(edge)) else mix.unchanged }
 
 // Every block of a silent stretch that's mixed counts, even between two repairs that are the same.
-fn find_crossfades(stretches: [Stretch], edges: [Edge]) -> List<Size> {
+fn Plan.find_crossfades(self, stretches: [Stretch]) -> List<Size> {
   var crossfades = List<Size>()
   for stretch in stretches {
-    for at in stretch.first..stretch.end {
-      (start, end) = (edges[at].target, edges[at + 1].target)
-      if start != end or (stretch.finding == :silent and start is not none) { crossfades.push(at) }
+    var at = stretch.first
+    while at < stretch.end {
+      (start, end) = (@target(at), @target(at + 1))
+      if start != end or (stretch.finding == :silent and start is not none) {
+        crossfades.push(at)
+        at += 1
+      } else {
+        at = max(at + 1, @span(at).end - 1)
+      }
     }
   }
 
@@ -106,55 +165,75 @@ fn safe_trim(target: Mix, peaks: Peaks, ceiling: F64) -> F64 {
   if bound > limit { limit / bound } else { 1.0 }
 }
 
-fn trim_peaks(edit edges: [Edge], blocks: [Block], ceiling: F64) {
-  require edges.size == blocks.size + 1
+// Turns each edge down as far as the blocks on its two sides need.
+fn needed_trims(spans: [Span], blocks: [Block], ceiling: F64) -> List<Trim> {
+  var trims = List<Trim>()
+  for span in spans {
+    target = span.target else continue
+    var before = if span.first > 0 {
+      safe_trim(target, blocks[span.first - 1].peaks, ceiling)
+    } else {
+      1.0
+    }
 
-  for at, block in blocks {
-    for edit edge in edges[at..at + 2] {
-      target = edge.target else continue
-      edge.trim = min(edge.trim, safe_trim(target, block.peaks, ceiling))
+    for edge in span.first..span.end {
+      after = if edge < blocks.size { safe_trim(target, blocks[edge].peaks, ceiling) } else { 1.0 }
+      if before < 1.0 or after < 1.0 { trims.push(Trim { edge, gain: min(before, after) }) }
+      before = after
     }
   }
 
-  // Easing in and out only ever lowers a trim, so each stays safe.
-  for at in 1..edges.size {
-    edges[at].trim = min(edges[at].trim, edges[at - 1].trim * trim_slope)
+  trims
+}
+
+// Makes the gain rise gently after each trim, going by `step` as far as the edge `last`. That only
+// ever lowers a gain, so each stays safe.
+fn eased(trims: [Trim], step: Int, last: Int) -> List<Trim> {
+  var all = List<Trim>(), next = 0
+  while next < trims.size {
+    var edge = trims[next].edge, gain = trims[next].gain
+    while gain < 1.0 {
+      if trims.get(next) is some(trim) and trim.edge == edge {
+        (gain, next) = (min(gain, trim.gain), next + 1)
+      }
+
+      all.push(Trim { edge, gain })
+      if edge == last { break }
+      (edge, gain) = (edge + step, gain * trim_slope)
+    }
   }
 
-  for at in reverse 0..blocks.size {
-    edges[at].trim = min(edges[at].trim, edges[at + 1].trim * trim_slope)
-  }
+  all
 }
 
 // The stretches have to cover the blocks in order. `ceiling` is the highest sample that can be
 // stored.
 pub fn Plan.new(stretches: [Stretch], blocks: [Block], ceiling: F64) -> Plan {
-  var edges = List<Edge>(), previous = Need.free
-  for need in needs_of(stretches, blocks) {
-    edges.push(Edge { target: mix_between(previous, need) })
-    previous = need
-  }
+  spans = spans_of(needs_of(stretches, blocks))
+  var trims = eased(needed_trims(spans, blocks, ceiling), 1, blocks.size)
+  trims.reverse()
+  trims = eased(trims, -1, 0)
+  trims.reverse()
 
-  edges.push(Edge { target: mix_between(previous, :free) })
-  trim_peaks(edit edges, blocks, ceiling)
-  crossfades = find_crossfades(stretches, edges)
-  Plan { edges, crossfades }
+  var plan = Plan { spans, trims }
+  plan.crossfades = plan.find_crossfades(stretches)
+  plan
 }
 
 // Returns none if the block is to be copied exactly.
 pub fn Plan.ramp(self, block: Size) -> Ramp? {
-  claim (result is none) == (@edges[block].target is none and @edges[block + 1].target is none)
+  claim (result is none) == (@target(block) is none and @target(block + 1) is none)
 
-  (start, end) = (@edges[block], @edges[block + 1])
-  if start.target is none and end.target is none { return none }
-  Ramp { from: start.mix(), to: end.mix() }
+  if @target(block) is none and @target(block + 1) is none { return none }
+  Ramp { from: @mix(block), to: @mix(block + 1) }
 }
 
 // Returns the lowest gain that was needed to keep this stretch from clipping.
 pub fn Plan.lowest_trim(self, stretch: Stretch) -> F64 {
   var lowest = 1.0
-  for edge in @edges[stretch.first..stretch.end + 1] {
-    if edge.target is not none { lowest = min(lowest, edge.trim) }
+  for trim in @trims_from(stretch.first) {
+    if trim.edge > stretch.end { break }
+    if @target(trim.edge) is not none { lowest = min(lowest, trim.gain) }
   }
 
   lowest

@@ -79,7 +79,7 @@ test "one loud block turns a repair down gently, and only close by" {
   var blocks = quiet_blocks(101)
   blocks[50].peaks.right = 0.2
   plan = plan_for(List.filled(101, Finding.certain(:uneven)), blocks)
-  trims = plan.edges.map(edge => edge.trim)
+  trims = List.filled_by(102, edge => plan.gain(edge))
   expect trims[50].is_near(0.5, 1e-9) and trims[51].is_near(0.5, 1e-9)
   expect trims[30] == 1.0 and trims[70] == 1.0
   for at in 1..trims.size {
@@ -132,4 +132,102 @@ test "no block is mixed in which a dead side was still alive, even in a silence"
   first = max(cut.ceil_div(takes.block_frames), if cut > 1440 { 14 } else { 0 })
   end = min(back / takes.block_frames, if after > 1440 { 46 } else { 60 })
   for at in 0..blocks.size { expect (plan.ramp(at) is not none) == (first <= at < end) }
+}
+
+// The plain version has a need for every block, and a target and a gain for every edge.
+type Edge { target: Mix?, gain: F64 = 1.0 }
+
+fn Edge.mix(self) -> Mix { @target?.scaled(@gain) else mix.unchanged }
+
+fn plain_needs(stretches: [Stretch], blocks: [Block]) -> List<Need> {
+  var needs = stretches.flat_map(each => List.filled(each.end - each.first, need_of(each)))
+  for stretch in stretches {
+    if stretch.finding != :certain(:dead_side) { continue }
+    (side, dead) = (stretch.energy.weaker_side(), blocks[stretch.first..stretch.end])
+    for (at, nearby) in [
+      (stretch.first - 1, dead.first_items(nearby_blocks)),
+      (stretch.end, dead.last_items(nearby_blocks)),
+    ] {
+      if needs.get(at) == :free and is_alive_in_silence(blocks[at], side, nearby) {
+        needs[at] = :untouched
+      }
+    }
+  }
+
+  needs
+}
+
+fn plain_edges(stretches: [Stretch], blocks: [Block]) -> List<Edge> {
+  needs = plain_needs(stretches, blocks)
+  var edges = List.filled_by(blocks.size + 1, at => {
+    Edge { target: mix_between(needs.get(at - 1) else :free, needs.get(at) else :free) }
+  })
+
+  for at, block in blocks {
+    for edit edge in edges[at..at + 2] {
+      target = edge.target else continue
+      edge.gain = min(edge.gain, safe_trim(target, block.peaks, 1.0))
+    }
+  }
+
+  for at in 1..edges.size {
+    edges[at].gain = min(edges[at].gain, edges[at - 1].gain * trim_slope)
+  }
+
+  for at in reverse 0..blocks.size {
+    edges[at].gain = min(edges[at].gain, edges[at + 1].gain * trim_slope)
+  }
+
+  edges
+}
+
+// Each part has a finding, a length, and the peak of one of its blocks.
+fn random_survey(parts: [(Finding, u8, u8)]) -> (List<Stretch>, List<Block>) {
+  var stretches = List<Stretch>(), blocks = List<Block>()
+  for (finding, length, loudness) in parts {
+    var more = quiet_blocks(if length < 128 { 1 + length % 3 } else { 1 + length % 32 })
+    peak = F64(loudness) / 200.0
+    loud = loudness % more.size
+    more[loud].peaks = Peaks { left: peak, right: peak / 4.0, sum: 1.2 * peak, difference: peak }
+    if loudness % 2 == 0 {
+      for edit block in more { block.energy.right = 0.0 }
+    }
+
+    stretches.push(Stretch {
+      first: blocks.size,
+      end: blocks.size + more.size,
+      finding,
+      energy: lopsided,
+    })
+
+    blocks += more
+  }
+
+  (stretches, blocks)
+}
+
+test "the plan is exactly the plain one" (parts: [(Finding, u8, u8); 6], has_dropouts: Bool) {
+  (stretches, blocks) = random_survey(List.filled_by(parts.size, at => {
+    (finding, length, loudness) = parts[at]
+    by_turns: Finding = if at % 2 == 0 { :silent } else { :certain(:dead_side) }
+    (if has_dropouts { by_turns } else { finding }, length, loudness)
+  }))
+
+  (plan, edges) = (Plan(stretches, blocks, 1.0), plain_edges(stretches, blocks))
+  for stretch in stretches {
+    var lowest = 1.0
+    for at in stretch.first..stretch.end {
+      (start, end) = (edges[at], edges[at + 1])
+      is_mixed = start.target is not none or end.target is not none
+      expect plan.ramp(at)
+        == if is_mixed { Ramp { from: start.mix(), to: end.mix() } } else { none }
+      expect plan.crossfades.has(at)
+        == (start.target != end.target or (is_mixed and stretch.finding == :silent))
+      for edge in [start, end] {
+        if edge.target is not none { lowest = min(lowest, edge.gain) }
+      }
+    }
+
+    expect plan.lowest_trim(stretch) == lowest
+  }
 }
