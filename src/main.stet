@@ -35,13 +35,9 @@ fn run(input: Path, output: Path?, leave: [Fault]) {
   blocks = source.measure_blocks()
   stretches = survey.find_stretches(blocks, source.layout.format.block_seconds(), leave)
   repairs = Plan(stretches, blocks, pcm.ceiling(source.layout.format.encoding))
-
-  // The mix runs even with no output, so that the report measures it and doesn't estimate.
-  var repaired = List<measure.Energy>()
+  repaired = render.energies_after(source, blocks, stretches, repairs)
   if output is some(path) {
-    io.save_with(path, add => { repaired = render.repair(source, blocks, repairs, add) })
-  } else {
-    repaired = render.repair(source, blocks, repairs, _ => {})
+    io.save_with(path, add => render.repair(source, blocks, repairs, add))
   }
 
   io.write_stdout(report.text(source.layout, stretches, repairs, blocks, repaired))

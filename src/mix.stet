@@ -44,6 +44,24 @@ pub fn Mix.peak_bound(self, peaks: Peaks) -> F64 {
   max(@left.peak_bound(peaks), @right.peak_bound(peaks))
 }
 
+// The sum of the products of what two blends make from sound with this energy.
+fn Blend.product(self, other: Blend, energy: Energy) -> F64 {
+  @of_left * other.of_left * energy.left
+    + @of_right * other.of_right * energy.right
+    + (@of_left * other.of_right + @of_right * other.of_left) * energy.cross
+}
+
+// Returns the energy of what this mix makes from sound with that energy. A mix that doesn't change
+// is linear, so this needs no samples. It leaves out `together`, which would need every block.
+pub fn Mix.applied_to(self, energy: Energy) -> Energy {
+  Energy {
+    frames: energy.frames,
+    left: max(@left.product(@left, energy), 0.0),
+    right: max(@right.product(@right, energy), 0.0),
+    cross: @left.product(@right, energy),
+  }
+}
+
 // A ramp that's under way, in the lanes of a row. Each sample is weighted by `own`, and the other
 // one in its frame by `other`. `frame` counts from the start of the block.
 type Fader {

@@ -3,6 +3,7 @@
 // The mix is set at the edges between blocks, and moves in a straight line across each block, so
 // it can't jump. Each edge's mix is turned down until it's safe for the blocks on both sides. A
 // sample inside a block is then a weighted average of two safe values, so it can't clip.
+import ./changes { Run }
 import ./diagnosis { Fault }
 import ./dropouts { is_alive_in_silence, nearby_blocks }
 import ./measure { Block, Energy, Peaks }
@@ -226,6 +227,23 @@ pub fn Plan.ramp(self, block: Size) -> Ramp? {
 
   if @target(block) is none and @target(block + 1) is none { return none }
   Ramp { from: @mix(block), to: @mix(block + 1) }
+}
+
+// Returns the end of a run of blocks that starts with `block`, and all have its ramp.
+fn Plan.end_of_run(self, block: Size) -> Size {
+  span = @span(block)
+  next_trim = if span.target is none { none } else { @trims_from(block).first()?.edge }
+  max(min(span.end, next_trim else span.end) - 1, block + 1)
+}
+
+// Passes on the blocks in `part`, in runs that each have one ramp or none.
+pub fn Plan.each_run<E>(self, part: Run, handle: fn(Run, Ramp?) fails E) {
+  var first = part.first
+  while first < part.end {
+    end = min(@end_of_run(first), part.end)
+    handle(Run { first, end }, @ramp(first))
+    first = end
+  }
 }
 
 // Returns the lowest gain that was needed to keep this stretch from clipping.

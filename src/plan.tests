@@ -229,5 +229,14 @@ test "the plan is exactly the plain one" (parts: [(Finding, u8, u8); 6], has_dro
     }
 
     expect plan.lowest_trim(stretch) == lowest
+
+    var covered = stretch.first
+    plan.each_run(Run { first: stretch.first, end: stretch.end }, (run, ramp) => {
+      expect covered == run.first and run.first < run.end
+      for at in run.first..run.end { expect plan.ramp(at) == ramp }
+      covered = run.end
+    })
+
+    expect covered == stretch.end
   }
 }

@@ -1,41 +1,73 @@
 // Carries out a plan.
+import cores
 import io
 import ./changes { Run }
 import ./measure { Block, Energy }
 import ./mix { Ramp }
 import ./plan { Plan }
 import ./recording { Recording }
+import ./survey { Stretch }
 import ./wav { Format }
 
-// Repairs one block's bytes in place, and returns their new energy.
-fn repair_block(ramp: Ramp?, recorded: Block, format: Format, edit bytes: [u8]) -> Energy {
+// Repairs one block's bytes in place.
+fn repair_block(ramp: Ramp?, recorded: Block, format: Format, edit bytes: [u8]) {
   claim if ramp is none { bytes == old bytes }
 
-  changing = ramp else return recorded.energy
-  energy = changing.measure(format.encoding, format.block_frames(), bytes)
+  changing = ramp else return
   peak = changing.apply(format.encoding, format.block_frames(), edit bytes)
   if not (peak is some(highest) and F32(highest) <= F32(max(recorded.peaks.highest(), 1.0))) {
     panic("the plan leaves room for every peak")
   }
-
-  energy
 }
 
-// Passes the whole repaired file to `add`, and returns each block's energy after the repair.
-pub fn repair(
-  source: Recording,
-  blocks: [Block],
-  repairs: Plan,
-  add: fn([u8]) fails io.Error,
-) -> List<Energy> {
-  var energies = List<Energy>()
+// Passes the whole repaired file to `add`.
+pub fn repair(source: Recording, blocks: [Block], repairs: Plan, add: fn([u8]) fails io.Error) {
   source.copy_header(add)
   source.each_block(Run { first: 0, end: blocks.size }, (at, edit bytes) => {
-    energy = repair_block(repairs.ramp(at), blocks[at], source.layout.format, edit bytes)
-    energies.push(energy)
+    repair_block(repairs.ramp(at), blocks[at], source.layout.format, edit bytes)
     add(bytes)
   })
 
   source.copy_trailer(add)
+}
+
+fn measure_mixed(source: Recording, repairs: Plan, part: Run) -> Energy {
+  format = source.layout.format
+  var energy = Energy {}
+  source.each_block(part, (at, edit bytes) => {
+    ramp = repairs.ramp(at) else panic("only mixed blocks are read")
+    energy.add(ramp.measure(format.encoding, format.block_frames(), bytes))
+  })
+
+  energy
+}
+
+// Returns each stretch's energy after the repair. Only the blocks in which the mix changes have to
+// be read again for that.
+pub fn energies_after(
+  source: Recording,
+  blocks: [Block],
+  stretches: [Stretch],
+  repairs: Plan,
+) -> List<Energy> {
+  var energies = List.filled(stretches.size, Energy {}), to_read = List<(Size, Run)>()
+  for index, stretch in stretches {
+    var changing = List<Run>()
+    repairs.each_run(Run { first: stretch.first, end: stretch.end }, (run, ramp) => {
+      if ramp?.from == ramp?.to {
+        recorded = measure.total(blocks[run.first..run.end].map(block => block.energy))
+        energies[index].add(ramp?.from.applied_to(recorded) else recorded)
+      } else if changing.last()?.end == run.first {
+        changing[changing.size - 1].end = run.end
+      } else {
+        changing.push(run)
+      }
+    })
+
+    for run in changing { to_read += source.shares(run).map(share => (index, share)) }
+  }
+
+  measured = cores.map(to_read, ((_, share)) => measure_mixed(source, repairs, share))
+  for at, (index, _) in to_read { energies[index].add(measured[at]) }
   energies
 }

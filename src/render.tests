@@ -4,7 +4,6 @@ import ./diagnosis { Finding }
 import ./pcm { Encoding }
 import ./plain
 import ./signals { Wiring, noise }
-import ./survey { Stretch }
 import ./wav_files { format_body, wav_file }
 
 with Fs, Disk, FileInfo, FileControl = FakeDisk.new()
@@ -12,9 +11,9 @@ with Fs, Disk, FileInfo, FileControl = FakeDisk.new()
 const header_size = 44
 const block_frames = 160
 
-// Saves a block of nearly full-scale sound for each wiring, and returns the samples' bytes.
-fn save_input(encoding: Encoding, wirings: [Wiring]) -> List<u8> {
-  samples = wirings.flat_map(wiring => noise(wiring, block_frames, peak: 0.999).encoded(encoding))
+// Saves a block of sound for each wiring, and returns the samples' bytes.
+fn save_input(encoding: Encoding, wirings: [Wiring], peak: F64 = 0.999) -> List<u8> {
+  samples = wirings.flat_map(wiring => noise(wiring, block_frames, peak).encoded(encoding))
   tag: u16 = if encoding == :float32 { 3 } else { 1 }
   io.save("in.wav", wav_file(format_body(tag: tag, bits: u16(4 * encoding.frame_size)), samples))
   samples
@@ -33,7 +32,7 @@ test "the output keeps every rule, whatever was found" (
   repairs = Plan(stretches, blocks, pcm.ceiling(encoding))
 
   var file = List<u8>()
-  _ = repair(source, blocks, repairs, piece => file.extend(piece))
+  repair(source, blocks, repairs, piece => file.extend(piece))
   expect file.size == header_size + input.size
 
   size = block_frames * encoding.frame_size
@@ -63,6 +62,42 @@ test "the blocks are measured in order, however the cores share them" (
   plain_blocks = input.chunks(block_frames * encoding.frame_size)
     .map(bytes => decoded(encoding, bytes).measured())
   expect recording.open("in.wav", share_size).measure_blocks() == plain_blocks
+}
+
+test "the energy after a repair is that of the mixed samples, though few are read again" (
+  encoding: Encoding,
+  parts: [(Wiring, Finding); 3],
+  is_loud: Bool,
+  share_size: ShareSize,
+) {
+  wirings = parts.flat_map(part => List.filled(4, part.0))
+  input = save_input(encoding, wirings, peak: if is_loud { 0.999 } else { 0.01 })
+  source = recording.open("in.wav", share_size)
+  blocks = source.measure_blocks()
+  energy = Energy { frames: 1, left: 0.001, right: 1.0 }
+  stretches = List.filled_by(3, at => Stretch {
+    first: 4 * at,
+    end: 4 * at + 4,
+    finding: parts[at].1,
+    energy,
+  })
+
+  repairs = Plan(stretches, blocks, pcm.ceiling(encoding))
+
+  size = block_frames * encoding.frame_size
+  for index, after in energies_after(source, blocks, stretches, repairs) {
+    var exact = Energy {}
+    for at in stretches[index].first..stretches[index].end {
+      ramp = repairs.ramp(at) else Ramp { from: mix.unchanged, to: mix.unchanged }
+      exact.add(
+        decoded(encoding, input[at * size..][..size]).mixed(ramp, block_frames).measured().energy
+      )
+    }
+
+    rounding = 1e-12 * (exact.left + exact.right)
+    expect after.frames == exact.frames and after.cross.is_near(exact.cross, rounding)
+    expect after.left.is_near(exact.left, rounding) and after.right.is_near(exact.right, rounding)
+  }
 }
 
 test "a recording that changes while it's open is refused" {

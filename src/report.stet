@@ -128,7 +128,7 @@ fn mono_table(layout: Layout, rows: [Row]) -> Text {
   unicode.format_table(cells, [:left, :right, :right, :right, :right])
 }
 
-// `repaired` has each block's energy after the repair.
+// `repaired` has each stretch's energy after the repair.
 pub fn text(
   layout: Layout,
   stretches: [Stretch],
@@ -136,11 +136,14 @@ pub fn text(
   blocks: [Block],
   repaired: [Energy],
 ) -> Text {
-  rows = stretches.map(stretch => Row {
-    stretch,
-    before: measure.total(blocks[stretch.first..stretch.end].map(block => block.energy)),
-    after: measure.total(repaired[stretch.first..stretch.end]),
-    lowest_trim: repairs.lowest_trim(stretch),
+  rows = List.filled_by(stretches.size, at => {
+    stretch = stretches[at]
+    Row {
+      stretch,
+      before: measure.total(blocks[stretch.first..stretch.end].map(block => block.energy)),
+      after: repaired[at],
+      lowest_trim: repairs.lowest_trim(stretch),
+    }
   })
 
   length = time_text(layout.frames, layout.format.rate)
