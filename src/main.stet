@@ -9,6 +9,7 @@ import ./plan { Plan }
 import ./recording
 import ./render
 import ./report
+import ./saving
 import ./survey
 import ./wav
 
@@ -25,9 +26,9 @@ Options is cli.Cli { input as "FILE", out as "-o --out FILE", leave as "--leave"
 data OutputIsInput {}
 
 fn run(input: Path, output: Path?, leave: [Fault]) {
-  claim if output is none { io.save_with never called }
-  claim before io.save_with(path, _, _) { io.is_same_file(input, path) returned false }
-  claim never uses files except [files.read, io.save_with]
+  claim if output is none { saving.save never called }
+  claim before saving.save(path, _, _, _) { io.is_same_file(input, path) returned false }
+  claim never uses files except [files.read, saving.save]
 
   if output is some(path) and io.is_same_file(input, path) { fail OutputIsInput {} }
 
@@ -36,9 +37,7 @@ fn run(input: Path, output: Path?, leave: [Fault]) {
   stretches = survey.find_stretches(blocks, source.layout.format.block_seconds(), leave)
   repairs = Plan(stretches, blocks, pcm.ceiling(source.layout.format.encoding))
   repaired = render.energies_after(source, blocks, stretches, repairs)
-  if output is some(path) {
-    io.save_with(path, add => render.repair(source, blocks, repairs, add))
-  }
+  if output is some(path) { render.save(path, source, blocks, repairs) }
 
   io.write_stdout(report.text(source.layout, stretches, repairs, blocks, repaired))
   if output is none {

@@ -124,6 +124,14 @@ test "the original can't be overwritten" with scenarios {
   })
 }
 
+test "nor can it by a name that ends like a folder's" with scenarios {
+  input = file_of(:flipped, 2400)
+  with_input(input, () => {
+    expect run_command("in.wav -o {each("in.wav/", "in.wav/.", "in.wav//")}").exit_code != 0
+    expect read_file_bytes("in.wav") == input
+  })
+}
+
 test "whatever fails, the output is the old one or the whole new one" with scenarios {
   with_input(file_of(:flipped, 2100), () => {
     write_file("out.wav", "an earlier repair")

@@ -6,19 +6,19 @@ import ./measure { Block }
 import ./wav { Layout }
 
 // A read of up to this size takes one system call, and is still in the cache when it's used.
-const read_size = 256 * 1024
+const default_read_size = 256 * 1024
 
-// A core takes about this many bytes of sound at a time.
-const default_share_size = 16 * read_size
+// A core takes this many reads at a time.
+const reads_per_share = 16
 
 pub type Recording {
   file: io.File,
   opened_as: io.Stat,
   pub readonly layout: Layout,
-  share_size: Int,
+  read_size: Int,
 }
 
-pub fn open(path: Path, share_size: Int = default_share_size) -> Recording {
+pub fn open(path: Path, read_size: Int = default_read_size) -> Recording {
   file = io.open(path)
   opened_as = file.stat()
   if opened_as.kind == :folder { fail file.error(:is_folder) }
@@ -27,38 +27,70 @@ pub fn open(path: Path, share_size: Int = default_share_size) -> Recording {
   if opened_as.kind != :file { fail file.error(:not_file) }
 
   layout = wav.find_layout(file.size(), (at, size) => file.read_exact(at, size))
-  Recording { file, opened_as, layout, share_size }
+  Recording { file, opened_as, layout, read_size }
 }
 
-// Passes on the bytes from `start` up to `end`, in pieces of `piece_size` and then what's left.
-fn Recording.read<E>(self, start: Int, end: Int, piece_size: Int, handle: fn(edit [u8]) fails E) {
-  var buffer = List.filled(min(piece_size, end - start), u8(0))
-  for at in start..end by piece_size {
-    buffer.truncate(end - at)
+pub fn Recording.size(self) -> Size { @opened_as.size }
 
-    // A plan is only safe for the samples that were measured.
-    count = @file.read_at(at, edit buffer)
-    if count < buffer.size or @file.stat() != @opened_as { fail @file.error(:changed) }
-    handle(edit buffer)
+// Replaces what's in `buffer` with the bytes from `start` up to `end`.
+fn Recording.read(self, start: Int, end: Int, edit buffer: List<u8>) {
+  buffer.truncate(end - start)
+  buffer.grow_to(end - start, 0)
+
+  // A plan is only safe for the samples that were measured.
+  count = @file.read_at(start, edit buffer)
+  if count < buffer.size or @file.stat() != @opened_as { fail @file.error(:changed) }
+}
+
+fn Recording.blocks_per_read(self) -> Int { max(@read_size / @layout.format.block_size(), 1) }
+
+// Passes on the number of each block in `part`, and its bytes.
+pub fn Recording.each_block<E>(self, part: Run, handle: fn(Size, [u8]) fails E) {
+  block_size = @layout.format.block_size()
+  blocks_per_read = @blocks_per_read()
+  var buffer = List<u8>()
+  for first in part.first..part.end by blocks_per_read {
+    end = min(first + blocks_per_read, part.end)
+    @read(@layout.block_offset(first), @layout.block_offset(end), edit buffer)
+    for at in 0..buffer.size by block_size {
+      handle(first + at / block_size, buffer[at..min(at + block_size, buffer.size)])
+    }
   }
 }
 
-// Passes on the number of each block in `part`, and a copy of its bytes to edit.
-pub fn Recording.each_block<E>(self, part: Run, handle: fn(Size, edit [u8]) fails E) {
-  block_size = @layout.format.block_size()
-  (start, end) = (@layout.block_offset(part.first), @layout.block_offset(part.end))
-  var number = part.first
-  @read(start, end, max(read_size / block_size, 1) * block_size, (edit piece) => {
-    for at in 0..piece.size by block_size {
-      handle(number, edit piece[at..min(at + block_size, piece.size)])
-      number += 1
-    }
-  })
+// How many bytes to copy at a time. That isn't a number of blocks, since writes at round offsets
+// take a third less time.
+pub fn Recording.piece_size(self) -> Int { @layout.format.block_size().round_up(@read_size) }
+
+// Reads the file's bytes from `start` up to `end`, and the rest of any block that they're part of.
+// Has `change` edit each of those blocks, and returns where `start` is in the buffer.
+pub fn Recording.read_edited(
+  self,
+  start: Int,
+  end: Int,
+  edit buffer: List<u8>,
+  change: fn(Size, edit [u8]),
+) -> Size {
+  some((first, after)) = @layout.blocks_between(start, end) else {
+    @read(start, end, edit buffer)
+    return 0
+  }
+
+  from = min(start, @layout.block_offset(first))
+  @read(from, max(end, @layout.block_offset(after)), edit buffer)
+  for block in first..after {
+    change(
+      block,
+      edit buffer[@layout.block_offset(block) - from..@layout.block_offset(block + 1) - from],
+    )
+  }
+
+  start - from
 }
 
 // Divides the blocks in `part` into jobs for the cores.
 pub fn Recording.shares(self, part: Run) -> List<Run> {
-  size = @share_size.ceil_div(@layout.format.block_size())
+  size = reads_per_share * @blocks_per_read()
   var shares = List<Run>()
   for first in part.first..part.end by size {
     shares.push(Run { first, end: min(first + size, part.end) })
@@ -67,18 +99,9 @@ pub fn Recording.shares(self, part: Run) -> List<Run> {
   shares
 }
 
-pub fn Recording.copy_header(self, add: fn([u8]) fails io.Error) {
-  @read(0, @layout.offset, read_size, (edit piece) => add(piece))
-}
-
-// Copies whatever follows the last whole frame, such as markers and tags.
-pub fn Recording.copy_trailer(self, add: fn([u8]) fails io.Error) {
-  @read(@layout.end(), @opened_as.size, read_size, (edit piece) => add(piece))
-}
-
 fn Recording.measure_share(self, share: Run) -> List<Block> {
   var blocks = List<Block>()
-  @each_block(share, (_, edit bytes) => blocks.push(measure.block(@layout.format.encoding, bytes)))
+  @each_block(share, (_, bytes) => blocks.push(measure.block(@layout.format.encoding, bytes)))
   blocks
 }
 

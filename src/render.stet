@@ -1,11 +1,11 @@
 // Carries out a plan.
 import cores
-import io
 import ./changes { Run }
 import ./measure { Block, Energy }
 import ./mix { Ramp }
 import ./plan { Plan }
 import ./recording { Recording }
+import ./saving
 import ./survey { Stretch }
 import ./wav { Format }
 
@@ -20,21 +20,19 @@ fn repair_block(ramp: Ramp?, recorded: Block, format: Format, edit bytes: [u8]) 
   }
 }
 
-// Passes the whole repaired file to `add`.
-pub fn repair(source: Recording, blocks: [Block], repairs: Plan, add: fn([u8]) fails io.Error) {
-  source.copy_header(add)
-  source.each_block(Run { first: 0, end: blocks.size }, (at, edit bytes) => {
-    repair_block(repairs.ramp(at), blocks[at], source.layout.format, edit bytes)
-    add(bytes)
+// Saves the repaired recording, with all the bytes around its samples as they were.
+pub fn save(path: Path, source: Recording, blocks: [Block], repairs: Plan) {
+  saving.save(path, source.size(), source.piece_size(), (start, end, edit buffer) => {
+    source.read_edited(start, end, edit buffer, (at, edit bytes) => {
+      repair_block(repairs.ramp(at), blocks[at], source.layout.format, edit bytes)
+    })
   })
-
-  source.copy_trailer(add)
 }
 
 fn measure_mixed(source: Recording, repairs: Plan, part: Run) -> Energy {
   format = source.layout.format
   var energy = Energy {}
-  source.each_block(part, (at, edit bytes) => {
+  source.each_block(part, (at, bytes) => {
     ramp = repairs.ramp(at) else panic("only mixed blocks are read")
     energy.add(ramp.measure(format.encoding, format.block_frames(), bytes))
   })

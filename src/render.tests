@@ -1,3 +1,4 @@
+import io
 import system { FakeDisk }
 import ./channels { decoded }
 import ./diagnosis { Finding }
@@ -11,6 +12,9 @@ with Fs, Disk, FileInfo, FileControl = FakeDisk.new()
 const header_size = 44
 const block_frames = 160
 
+// From less than a block to several.
+type ReadSize = Int where 1 <= it <= 4000
+
 // Saves a block of sound for each wiring, and returns the samples' bytes.
 fn save_input(encoding: Encoding, wirings: [Wiring], peak: F64 = 0.999) -> List<u8> {
   samples = wirings.flat_map(wiring => noise(wiring, block_frames, peak).encoded(encoding))
@@ -22,17 +26,18 @@ fn save_input(encoding: Encoding, wirings: [Wiring], peak: F64 = 0.999) -> List<
 test "the output keeps every rule, whatever was found" (
   encoding: Encoding,
   parts: [(Wiring, Finding); 4],
+  read_size: ReadSize,
 ) {
   input = save_input(encoding, parts.map(part => part.0))
-  source = recording.open("in.wav")
+  source = recording.open("in.wav", read_size)
   blocks = source.measure_blocks()
   energy = Energy { frames: 1, left: 0.001, right: 1.0 }
   stretches =
     List.filled_by(4, at => Stretch { first: at, end: at + 1, finding: parts[at].1, energy })
   repairs = Plan(stretches, blocks, pcm.ceiling(encoding))
 
-  var file = List<u8>()
-  repair(source, blocks, repairs, piece => file.extend(piece))
+  save("out.wav", source, blocks, repairs)
+  file = io.read("out.wav")
   expect file.size == header_size + input.size
 
   size = block_frames * encoding.frame_size
@@ -51,28 +56,26 @@ test "the output keeps every rule, whatever was found" (
   }
 }
 
-type ShareSize = Int where 1 <= it <= 7000
-
 test "the blocks are measured in order, however the cores share them" (
   encoding: Encoding,
   wirings: [Wiring; 5],
-  share_size: ShareSize,
+  read_size: ReadSize,
 ) {
-  input = save_input(encoding, wirings)
+  input = save_input(encoding, List.filled_by(37, at => wirings[at % 5]))
   plain_blocks = input.chunks(block_frames * encoding.frame_size)
     .map(bytes => decoded(encoding, bytes).measured())
-  expect recording.open("in.wav", share_size).measure_blocks() == plain_blocks
+  expect recording.open("in.wav", read_size).measure_blocks() == plain_blocks
 }
 
 test "the energy after a repair is that of the mixed samples, though few are read again" (
   encoding: Encoding,
   parts: [(Wiring, Finding); 3],
   is_loud: Bool,
-  share_size: ShareSize,
+  read_size: ReadSize,
 ) {
   wirings = parts.flat_map(part => List.filled(4, part.0))
   input = save_input(encoding, wirings, peak: if is_loud { 0.999 } else { 0.01 })
-  source = recording.open("in.wav", share_size)
+  source = recording.open("in.wav", read_size)
   blocks = source.measure_blocks()
   energy = Energy { frames: 1, left: 0.001, right: 1.0 }
   stretches = List.filled_by(3, at => Stretch {

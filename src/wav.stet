@@ -25,6 +25,14 @@ pub fn Layout.block_offset(self, block: Size) -> Int {
   min(@offset + block * @format.block_size(), @end())
 }
 
+// Returns the first block that has any of the file's bytes from `start` up to `end`, and the one
+// after the last.
+pub fn Layout.blocks_between(self, start: Int, end: Int) -> (Size, Size)? {
+  if end <= @offset or start >= @end() { return none }
+  size = @format.block_size()
+  (max(start - @offset, 0) / size, (min(end, @end()) - @offset).ceil_div(size))
+}
+
 pub table Problem | message: Str {
   not_wav         | "it isn't a WAV file"
   cut_short       | "the file is cut short"

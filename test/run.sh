@@ -1,5 +1,6 @@
 #!/bin/sh
-# Checks that the built program explains itself, and how it exits when it can't start work.
+# Checks that the built program explains itself, how it exits when it can't start work, and where it
+# saves.
 set -e
 
 exits_with() {
@@ -17,3 +18,28 @@ exits_with 2
 
 exits_with 1 missing.wav
 grep -q 'no such file or folder' printed
+
+# A tiny recording, to try the places where an output can go.
+printf 'RIFF\050\0\0\0WAVEfmt \020\0\0\0\1\0\2\0\100\37\0\0\0\175\0\0\4\0\020\0data\4\0\0\0abcd' > in.wav
+
+exits_with 0 in.wav -o /dev/null
+
+exits_with 1 in.wav -o in.wav/
+exits_with 1 in.wav -o missing/out.wav
+grep -q '"missing/out.wav": no such file or folder' printed
+
+# A link is followed, and a file that's replaced keeps its mode.
+echo earlier > kept.wav
+chmod 640 kept.wav
+ln -s kept.wav link.wav
+for name in link.wav kept.wav; do
+  echo earlier > kept.wav
+  exits_with 0 in.wav -o $name
+  cmp in.wav kept.wav
+  [ -L link.wav ]
+  ls -l kept.wav | grep -q '^-rw-r-----'
+done
+
+umask 022
+exits_with 0 in.wav -o new.wav
+ls -l new.wav | grep -q '^-rw-r--r--'
