@@ -4,6 +4,7 @@
 // widely, so this looks for the cheapest way to describe them all as runs of a few fixed images.
 // Each block costs its distance from its run's image, and each new run costs a penalty. That's the
 // Viterbi algorithm, and it takes time in proportion to the recording's length.
+import ./blocks { Run }
 import ./measure { Energy }
 
 // A point's coordinates go this far each way from zero.
@@ -67,9 +68,6 @@ simd fn advance(edit costs: [i32], edit starts: [i32], point: Point, at: i32) ->
 
   best_start
 }
-
-// The items from `first` up to, but not including, `end`.
-pub data Run { first: Size, end: Size }
 
 fn cheapest_runs(points: [Point]) -> List<Run> {
   var costs = List.filled(images.size, i32(0)), starts = List.filled(images.size, i32(0))

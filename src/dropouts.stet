@@ -3,7 +3,7 @@
 // A passage's totals can't show that, since a few live samples outweigh seconds of nothing. So this
 // takes the weak side's median level in each passage, and follows that level a block at a time, in
 // both directions, until the side comes to life.
-import ./changes { Run }
+import ./blocks { Blocks, Run }
 import ./diagnosis { has_dead_side }
 import ./measure { Block, Energy, Side }
 import ./survey { long_pause }
@@ -117,7 +117,7 @@ fn Floor.state(self, energy: Energy) -> State {
 }
 
 // `sound` runs from the first block that isn't silent to the last.
-type Search { blocks: [Block], sound: Run, block_seconds: F64 }
+type Search { blocks: read Blocks, sound: Run, block_seconds: F64 }
 
 fn Search.seconds(self, blocks: Int) -> F64 { F64(blocks) * @block_seconds }
 
@@ -127,9 +127,12 @@ fn Search.may_be_click(self, blocks: Int) -> Bool {
 }
 
 fn Search.sounding(self, part: Run) -> List<Energy> {
-  @blocks[part.first..part.end].filter_map(block => {
-    if block.energy.is_silent() { none } else { block.energy }
-  })
+  var energies = List<Energy>()
+  for at in part.first..part.end {
+    if not @blocks.energy(at).is_silent() { energies.push(@blocks.energy(at)) }
+  }
+
+  energies
 }
 
 // Returns none unless the side may be dead in the passage that has this sound.
@@ -163,7 +166,7 @@ fn Search.floor_of(self, side: Side, sounding: [Energy]) -> Floor? {
 fn Search.reach(self, floor: Floor, from: Int, step: Int, limits: Run) -> Int {
   var farthest = from, at = from + step, strays = 0, may_be_back = false
   while limits.first <= at < limits.end {
-    energy = @blocks[at].energy
+    energy = @blocks.energy(at)
     state = floor.state(energy)
     strays = if state == :stray { strays + 1 } else { 0 }
     match state {
@@ -192,19 +195,19 @@ fn Search.reach(self, floor: Floor, from: Int, step: Int, limits: Run) -> Int {
 // Returns `edge`, unless the side cut out or came back in that block. Then it returns the next one
 // with sound on the way to `other_edge`.
 fn Search.trimmed(self, floor: Floor, edge: Int, other_edge: Int) -> Int {
-  (side, block) = (floor.side, @blocks[edge])
+  (side, block) = (floor.side, @blocks.block(edge))
   is_end_of_sound = edge == @sound.first or edge == @sound.end - 1
   if is_end_of_sound and not floor.may_be_live(block.energy) { return edge }
 
   step = (other_edge - edge).sign()
   var inner = List<Int>(), at = edge + step
   while at != other_edge and inner.size < nearby_blocks {
-    if floor.state(@blocks[at].energy) is :dead | :paused { inner.push(at) }
+    if floor.state(@blocks.energy(at)) is :dead | :paused { inner.push(at) }
     at += step
   }
 
   next = inner.first() else return edge
-  nearby = inner.map(each => @blocks[each])
+  nearby = inner.map(each => @blocks.block(each))
   share = share_of(side, block.energy)
   is_leak =
     not floor.is_steady and nearby.any(each => share <= edge_ratio * share_of(side, each.energy))
@@ -215,7 +218,8 @@ fn Search.trimmed(self, floor: Floor, edge: Int, other_edge: Int) -> Int {
 fn Search.falls_with_sound(self, floor: Floor, part: Run) -> Bool {
   // The nearest block on each side may be only partly quiet.
   falls = [part.first - 2, part.end + 1].any(at => {
-    energy = @blocks.get(at)?.energy else return false
+    if not (0 <= at < @blocks.count()) { return false }
+    energy = @blocks.energy(at)
     floor.state(energy) == :stray
       and energy.level(floor.side) < floor.level
       and not is_playing(floor.side, energy)
@@ -231,19 +235,20 @@ fn Search.follow(self, floor: Floor, from: Int, limits: Run) -> Dropout {
   part = Run { first: @trimmed(floor, first, last), end: @trimmed(floor, last, first) + 1 }
 
   var energy = Energy {}, dead = 0, paused = 0, strays = 0, clicks = 0, was_loud = false
-  for block in @blocks[part.first..part.end] {
-    state = floor.state(block.energy)
+  for at in part.first..part.end {
+    block = @blocks.energy(at)
+    state = floor.state(block)
     match state {
       :silent => {}
       :dead => {
-        energy.add(block.energy)
+        energy.add(block)
         dead += 1
       }
       :paused => paused += 1
       :stray => strays += 1
     }
 
-    is_loud = state == :stray and block.energy.level(floor.side) > weak_ratio * floor.level
+    is_loud = state == :stray and block.level(floor.side) > weak_ratio * floor.level
     if is_loud and not was_loud { clicks += 1 }
     was_loud = is_loud
   }
@@ -281,7 +286,7 @@ fn Search.on_side(self, side: Side, passages: [Run]) -> List<Dropout> {
 
     var next = max(passage.first, covered)
     for at in next..passage.end {
-      if at < next or floor.state(@blocks[at].energy) != :dead { continue }
+      if at < next or floor.state(@blocks.energy(at)) != :dead { continue }
 
       // Over steady noise, each phrase and pause may be a passage, so the noise is followed beyond
       // this one, though never twice. If it isn't dead as a whole, it may still be dead here.
@@ -311,10 +316,11 @@ fn Search.on_side(self, side: Side, passages: [Run]) -> List<Dropout> {
 
 // Returns the part of a dropout from `first` up to `end`, without any silence at its ends.
 fn Search.piece(self, dropout: Dropout, first: Size, end: Size) -> Dropout? {
-  blocks = @blocks[first..end]
-  start = try blocks.find_where(block => not block.energy.is_silent())
-  last = try blocks.find_last_where(block => not block.energy.is_silent())
-  Dropout { ..dropout, first: first + start, end: first + last + 1 }
+  var part = Dropout { ..dropout, first, end }
+  while part.first < end and @blocks.energy(part.first).is_silent() { part.first += 1 }
+  if part.first == end { return none }
+  while @blocks.energy(part.end - 1).is_silent() { part.end -= 1 }
+  part
 }
 
 // Two sides' dropouts can share a pause, which goes to the earlier. And in a pause, noise on the
@@ -343,7 +349,7 @@ fn Search.without_overlaps(self, dropouts: [Dropout]) -> List<Dropout> {
 fn Search.split_at_pauses(self, dropout: Dropout) -> List<Dropout> {
   var pieces = List<Dropout?>(), first = dropout.first, pause_start = dropout.first
   for at in dropout.first..=dropout.end {
-    if at < dropout.end and not is_weak(dropout.side, @blocks[at].energy) { continue }
+    if at < dropout.end and not is_weak(dropout.side, @blocks.energy(at)) { continue }
     pause = Run { first: pause_start, end: at }
     pause_start = at + 1
 
@@ -375,7 +381,7 @@ fn Search.split_at_pauses(self, dropout: Dropout) -> List<Dropout> {
 
 // `passages` divide up all the sound by its stereo image. The dropouts are in order, and don't
 // overlap.
-pub fn find(blocks: [Block], passages: [Run], block_seconds: F64) -> List<Dropout> {
+pub fn find(blocks: Blocks, passages: [Run], block_seconds: F64) -> List<Dropout> {
   if passages.is_empty() { return [] }
   sound = Run { first: passages[0].first, end: passages[passages.size - 1].end }
   search = Search { blocks, sound, block_seconds }

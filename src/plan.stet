@@ -3,10 +3,10 @@
 // The mix is set at the edges between blocks, and moves in a straight line across each block, so
 // it can't jump. Each edge's mix is turned down until it's safe for the blocks on both sides. A
 // sample inside a block is then a weighted average of two safe values, so it can't clip.
-import ./changes { Run }
+import ./blocks { Blocks, Run }
 import ./diagnosis { Fault }
 import ./dropouts { is_alive_in_silence, nearby_blocks }
-import ./measure { Block, Energy, Peaks }
+import ./measure { Energy, Peaks }
 import ./mix { Blend, Mix, Ramp }
 import ./survey { Stretch }
 
@@ -51,17 +51,19 @@ type Part { first: Size, end: Size, need: Need }
 
 // A side can cut out or come back during a silence, and what it recorded there has to be kept. This
 // returns the blocks beside a dead stretch that show that, in order.
-fn living_silences(stretches: [Stretch], blocks: [Block]) -> List<Int> {
+fn living_silences(stretches: [Stretch], blocks: Blocks) -> List<Int> {
   var living = List<Int>()
   for index, stretch in stretches {
     if stretch.finding != :certain(:dead_side) { continue }
-    (side, dead) = (stretch.energy.weaker_side(), blocks[stretch.first..stretch.end])
+    (side, count) = (stretch.energy.weaker_side(), min(stretch.end - stretch.first, nearby_blocks))
     for (neighbor, at, nearby) in [
-      (index - 1, stretch.first - 1, dead.first_items(nearby_blocks)),
-      (index + 1, stretch.end, dead.last_items(nearby_blocks)),
+      (index - 1, stretch.first - 1, Run { first: stretch.first, end: stretch.first + count }),
+      (index + 1, stretch.end, Run { first: stretch.end - count, end: stretch.end }),
     ] {
       is_silent = stretches.get(neighbor)?.finding == :silent
-      if is_silent and is_alive_in_silence(blocks[at], side, nearby) { living.push(at) }
+      if is_silent and is_alive_in_silence(blocks.block(at), side, blocks.list(nearby)) {
+        living.push(at)
+      }
     }
   }
 
@@ -70,7 +72,7 @@ fn living_silences(stretches: [Stretch], blocks: [Block]) -> List<Int> {
 }
 
 // Returns parts that cover the blocks in order.
-fn needs_of(stretches: [Stretch], blocks: [Block]) -> List<Part> {
+fn needs_of(stretches: [Stretch], blocks: Blocks) -> List<Part> {
   living = living_silences(stretches, blocks)
   var parts = List<Part>(), next = 0
   for stretch in stretches {
@@ -167,18 +169,23 @@ fn safe_trim(target: Mix, peaks: Peaks, ceiling: F64) -> F64 {
 }
 
 // Turns each edge down as far as the blocks on its two sides need.
-fn needed_trims(spans: [Span], blocks: [Block], ceiling: F64) -> List<Trim> {
+fn needed_trims(spans: [Span], blocks: Blocks, ceiling: F64) -> List<Trim> {
   var trims = List<Trim>()
   for span in spans {
     target = span.target else continue
     var before = if span.first > 0 {
-      safe_trim(target, blocks[span.first - 1].peaks, ceiling)
+      safe_trim(target, blocks.peaks(span.first - 1), ceiling)
     } else {
       1.0
     }
 
     for edge in span.first..span.end {
-      after = if edge < blocks.size { safe_trim(target, blocks[edge].peaks, ceiling) } else { 1.0 }
+      after = if edge < blocks.count() {
+        safe_trim(target, blocks.peaks(edge), ceiling)
+      } else {
+        1.0
+      }
+
       if before < 1.0 or after < 1.0 { trims.push(Trim { edge, gain: min(before, after) }) }
       before = after
     }
@@ -209,9 +216,9 @@ fn eased(trims: [Trim], step: Int, last: Int) -> List<Trim> {
 
 // The stretches have to cover the blocks in order. `ceiling` is the highest sample that can be
 // stored.
-pub fn Plan.new(stretches: [Stretch], blocks: [Block], ceiling: F64) -> Plan {
+pub fn Plan.new(stretches: [Stretch], blocks: Blocks, ceiling: F64) -> Plan {
   spans = spans_of(needs_of(stretches, blocks))
-  var trims = eased(needed_trims(spans, blocks, ceiling), 1, blocks.size)
+  var trims = eased(needed_trims(spans, blocks, ceiling), 1, blocks.count())
   trims.reverse()
   trims = eased(trims, -1, 0)
   trims.reverse()

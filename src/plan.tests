@@ -1,7 +1,8 @@
 import ./channels { Channels }
 import ./diagnosis { Finding }
+import ./measure { Block }
 import ./pcm { Encoding }
-import ./signals { Wiring, noise }
+import ./signals { Wiring, noise, packed }
 import ./takes
 
 const flip = mix.gains(1.0, -1.0)
@@ -13,7 +14,7 @@ fn plan_for(findings: [Finding], blocks: [Block], ceiling: F64 = 1.0) -> Plan {
     Stretch { first: at, end: at + 1, finding: findings[at], energy: lopsided }
   })
 
-  Plan(stretches, blocks, ceiling)
+  Plan(stretches, packed(blocks), ceiling)
 }
 
 fn quiet_blocks(count: Size) -> List<Block> {
@@ -126,7 +127,7 @@ test "no block is mixed in which a dead side was still alive, even in a silence"
   (live, healthy) = takes.stereo(seed, outer + takes.swells(seed, 30) + outer.reversed())
   (cut, back) = (before, live.size - after)
   blocks = takes.measured(takes.zeroed(healthy, cut, back), live, is_left_weak)
-  plan = Plan(survey.find_stretches(blocks, 0.1, []), blocks, 1.0)
+  plan = Plan(survey.find_stretches(packed(blocks), 0.1, []), packed(blocks), 1.0)
 
   // The repair takes in the silent blocks next to the sound, for its crossfades, if they're dead.
   first = max(cut.ceil_div(takes.block_frames), if cut > 1440 { 14 } else { 0 })
@@ -213,7 +214,7 @@ test "the plan is exactly the plain one" (parts: [(Finding, u8, u8); 6], has_dro
     (if has_dropouts { by_turns } else { finding }, length, loudness)
   }))
 
-  (plan, edges) = (Plan(stretches, blocks, 1.0), plain_edges(stretches, blocks))
+  (plan, edges) = (Plan(stretches, packed(blocks), 1.0), plain_edges(stretches, blocks))
   for stretch in stretches {
     var lowest = 1.0
     for at in stretch.first..stretch.end {
@@ -231,7 +232,7 @@ test "the plan is exactly the plain one" (parts: [(Finding, u8, u8); 6], has_dro
     expect plan.lowest_trim(stretch) == lowest
 
     var covered = stretch.first
-    plan.each_run(Run { first: stretch.first, end: stretch.end }, (run, ramp) => {
+    plan.each_run(stretch.run(), (run, ramp) => {
       expect covered == run.first and run.first < run.end
       for at in run.first..run.end { expect plan.ramp(at) == ramp }
       covered = run.end

@@ -1,7 +1,7 @@
 // Reads a WAV file a block at a time, so that its sound is never all in memory.
 import cores
 import io
-import ./changes { Run }
+import ./blocks { Blocks, Run }
 import ./measure { Block }
 import ./wav { Layout }
 
@@ -105,12 +105,12 @@ fn Recording.measure_share(self, share: Run) -> List<Block> {
   blocks
 }
 
-pub fn Recording.measure_blocks(self) -> List<Block> {
+pub fn Recording.measure_blocks(self) -> Blocks {
   cores.fold(
     @shares(Run { first: 0, end: @layout.block_count() }),
     :in_order,
-    List<Block>(),
+    Blocks(@layout.format.encoding, @layout.block_count()),
     share => @measure_share(share),
-    (edit blocks, take more) => blocks.append(more),
+    (edit blocks, take more) => for block in more { blocks.push(block) },
   )
 }

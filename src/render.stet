@@ -1,7 +1,7 @@
 // Carries out a plan.
 import cores
-import ./changes { Run }
-import ./measure { Block, Energy }
+import ./blocks { Blocks, Run }
+import ./measure { Energy, Peaks }
 import ./mix { Ramp }
 import ./plan { Plan }
 import ./recording { Recording }
@@ -10,21 +10,21 @@ import ./survey { Stretch }
 import ./wav { Format }
 
 // Repairs one block's bytes in place.
-fn repair_block(ramp: Ramp?, recorded: Block, format: Format, edit bytes: [u8]) {
+fn repair_block(ramp: Ramp?, recorded: Peaks, format: Format, edit bytes: [u8]) {
   claim if ramp is none { bytes == old bytes }
 
   changing = ramp else return
   peak = changing.apply(format.encoding, format.block_frames(), edit bytes)
-  if not (peak is some(highest) and F32(highest) <= F32(max(recorded.peaks.highest(), 1.0))) {
+  if not (peak is some(highest) and F32(highest) <= F32(max(recorded.highest(), 1.0))) {
     panic("the plan leaves room for every peak")
   }
 }
 
 // Saves the repaired recording, with all the bytes around its samples as they were.
-pub fn save(path: Path, source: Recording, blocks: [Block], repairs: Plan) {
+pub fn save(path: Path, source: Recording, blocks: Blocks, repairs: Plan) {
   saving.save(path, source.size(), source.piece_size(), (start, end, edit buffer) => {
     source.read_edited(start, end, edit buffer, (at, edit bytes) => {
-      repair_block(repairs.ramp(at), blocks[at], source.layout.format, edit bytes)
+      repair_block(repairs.ramp(at), blocks.peaks(at), source.layout.format, edit bytes)
     })
   })
 }
@@ -44,16 +44,16 @@ fn measure_mixed(source: Recording, repairs: Plan, part: Run) -> Energy {
 // be read again for that.
 pub fn energies_after(
   source: Recording,
-  blocks: [Block],
+  blocks: Blocks,
   stretches: [Stretch],
   repairs: Plan,
 ) -> List<Energy> {
   var energies = List.filled(stretches.size, Energy {}), to_read = List<(Size, Run)>()
   for index, stretch in stretches {
     var changing = List<Run>()
-    repairs.each_run(Run { first: stretch.first, end: stretch.end }, (run, ramp) => {
+    repairs.each_run(stretch.run(), (run, ramp) => {
       if ramp?.from == ramp?.to {
-        recorded = measure.total(blocks[run.first..run.end].map(block => block.energy))
+        recorded = blocks.total(run)
         energies[index].add(ramp?.from.applied_to(recorded) else recorded)
       } else if changing.last()?.end == run.first {
         changing[changing.size - 1].end = run.end

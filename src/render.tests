@@ -64,7 +64,8 @@ test "the blocks are measured in order, however the cores share them" (
   input = save_input(encoding, List.filled_by(37, at => wirings[at % 5]))
   plain_blocks = input.chunks(block_frames * encoding.frame_size)
     .map(bytes => decoded(encoding, bytes).measured())
-  expect recording.open("in.wav", read_size).measure_blocks() == plain_blocks
+  blocks = recording.open("in.wav", read_size).measure_blocks()
+  expect blocks.list(blocks.all()) == plain_blocks
 }
 
 test "the energy after a repair is that of the mixed samples, though few are read again" (

@@ -1,7 +1,8 @@
 // Says what was found, what was done about it, and how the sound survives in mono.
 import unicode
+import ./blocks { Blocks }
 import ./diagnosis { Fault }
-import ./measure { Block, Energy, decibels }
+import ./measure { Energy, decibels }
 import ./plan { Plan }
 import ./survey { Stretch }
 import ./wav { Layout }
@@ -133,14 +134,14 @@ pub fn text(
   layout: Layout,
   stretches: [Stretch],
   repairs: Plan,
-  blocks: [Block],
+  blocks: Blocks,
   repaired: [Energy],
 ) -> Text {
   rows = List.filled_by(stretches.size, at => {
     stretch = stretches[at]
     Row {
       stretch,
-      before: measure.total(blocks[stretch.first..stretch.end].map(block => block.energy)),
+      before: blocks.total(stretch.run()),
       after: repaired[at],
       lowest_trim: repairs.lowest_trim(stretch),
     }

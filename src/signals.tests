@@ -1,5 +1,6 @@
 // Makes sound with known faults, for other tests.
 import random
+import ./blocks { Blocks }
 import ./channels { Channels }
 import ./measure { Block }
 
@@ -38,6 +39,12 @@ pub fn noise(wiring: Wiring, frames: Size, peak: F64 = 0.5) -> Channels {
 }
 
 const typical_blocks: List<Block> = Wiring.all.map(wiring => noise(wiring, 960).measured())
+
+pub fn packed(list: [Block]) -> Blocks {
+  var blocks = Blocks(:float32, list.size)
+  for block in list { blocks.push(block) }
+  blocks
+}
 
 // Each part is a wiring, and how many blocks it lasts.
 pub fn blocks_of(parts: [(Wiring, u8)]) -> List<Block> {

@@ -1,12 +1,15 @@
 // Divides a recording into stretches, and gives each one a finding.
-import ./changes { Run }
+import ./blocks { Blocks, Run }
+import ./changes
 import ./diagnosis { Evidence, Fault, Finding }
 import ./dropouts
-import ./measure { Block, Energy }
+import ./measure { Energy }
 
 // The blocks from `first` up to `end`. `energy` is what the finding was based on: the sound of the
 // whole passage, which may go on beyond a pause.
 pub data Stretch { first: Size, end: Size, finding: Finding, energy: Energy = Energy {} }
+
+pub fn Stretch.run(self) -> Run { Run { first: @first, end: @end } }
 
 // These are in seconds.
 pub const long_pause = 2.0  // A pause this long is a stretch of its own.
@@ -30,12 +33,12 @@ fn Passage.absorb(edit self, next: Passage) {
 }
 
 // Silent blocks are dropped here, so that they're never evidence of anything.
-fn steady_passages(blocks: [Block], part: Run, block_seconds: F64) -> List<Passage> {
+fn steady_passages(blocks: Blocks, part: Run, block_seconds: F64) -> List<Passage> {
   var positions = List<Size>(), energies = List<Energy>()
   for at in part.first..part.end {
-    if blocks[at].energy.is_silent() { continue }
+    if blocks.energy(at).is_silent() { continue }
     positions.push(at)
-    energies.push(blocks[at].energy)
+    energies.push(blocks.energy(at))
   }
 
   if energies.is_empty() { return [] }
@@ -43,7 +46,7 @@ fn steady_passages(blocks: [Block], part: Run, block_seconds: F64) -> List<Passa
 
   // The block next to a dropout may be partly dead, so it isn't evidence either.
   if part.first > 0 { energies[0] = Energy {} }
-  if part.end < blocks.size { energies[energies.size - 1] = Energy {} }
+  if part.end < blocks.count() { energies[energies.size - 1] = Energy {} }
 
   runs.map(run => Passage {
     first: positions[run.first],
@@ -109,7 +112,7 @@ fn join_sum_difference(passages: [Passage]) -> List<Passage> {
 }
 
 // Where the image never settles, the restless part is judged as a whole.
-fn settled_passages(blocks: [Block], part: Run, block_seconds: F64) -> List<Passage> {
+fn settled_passages(blocks: Blocks, part: Run, block_seconds: F64) -> List<Passage> {
   joined(steady_passages(blocks, part, block_seconds), (a, b) => a.is_brief() and b.is_brief())
 }
 
@@ -118,8 +121,8 @@ fn grouped_by_repair(settled: [Passage]) -> List<Passage> {
 }
 
 // Each dropout is a passage, and the parts between them are divided up without it.
-fn find_passages(blocks: [Block], block_seconds: F64) -> List<Passage> {
-  rough = settled_passages(blocks, Run { first: 0, end: blocks.size }, block_seconds)
+fn find_passages(blocks: Blocks, block_seconds: F64) -> List<Passage> {
+  rough = settled_passages(blocks, blocks.all(), block_seconds)
   runs = rough.map(each => Run { first: each.first, end: each.end })
   found = dropouts.find(blocks, runs, block_seconds)
   if found.is_empty() { return grouped_by_repair(rough) }
@@ -139,7 +142,7 @@ fn find_passages(blocks: [Block], block_seconds: F64) -> List<Passage> {
     covered = dropout.end
   }
 
-  rest = Run { first: covered, end: blocks.size }
+  rest = Run { first: covered, end: blocks.count() }
   passages + grouped_by_repair(settled_passages(blocks, rest, block_seconds))
 }
 
@@ -162,7 +165,7 @@ fn gather_evidence(passages: [Passage], block_seconds: F64) -> List<Evidence> {
 }
 
 // Returns stretches that cover all the blocks, in order.
-pub fn find_stretches(blocks: [Block], block_seconds: F64, leave: [Fault]) -> List<Stretch> {
+pub fn find_stretches(blocks: Blocks, block_seconds: F64, leave: [Fault]) -> List<Stretch> {
   passages = find_passages(blocks, block_seconds)
   var stretches = List<Stretch>(), covered: Size = 0
   for index, evidence in gather_evidence(passages, block_seconds) {
@@ -176,7 +179,7 @@ pub fn find_stretches(blocks: [Block], block_seconds: F64, leave: [Fault]) -> Li
     }
 
     for at in passage.first..passage.end {
-      if blocks[at].energy.is_silent() { continue }
+      if blocks.energy(at).is_silent() { continue }
       if at > passage.first and F64(at - covered) * block_seconds < long_pause {
         stretches[stretches.size - 1].end = at + 1
       } else {
@@ -191,8 +194,8 @@ pub fn find_stretches(blocks: [Block], block_seconds: F64, leave: [Fault]) -> Li
     }
   }
 
-  if covered < blocks.size {
-    stretches.push(Stretch { first: covered, end: blocks.size, finding: :silent })
+  if covered < blocks.count() {
+    stretches.push(Stretch { first: covered, end: blocks.count(), finding: :silent })
   }
 
   stretches

@@ -1,10 +1,11 @@
 import ./channels { Channels }
-import ./signals { Wiring, blocks_of }
+import ./signals { Wiring, blocks_of, packed }
 import ./takes { spliced, steady }
 
 // Returns where each stretch ends, and its finding. There are 50 blocks in a second.
 fn outline(parts: [(Wiring, u8)]) -> List<(Int, Finding)> {
-  find_stretches(blocks_of(parts), 0.02, []).map(stretch => (Int(stretch.end), stretch.finding))
+  find_stretches(packed(blocks_of(parts)), 0.02, [])
+    .map(stretch => (Int(stretch.end), stretch.finding))
 }
 
 test "a fault between healthy stretches is found, from its first block to its last" {
@@ -59,7 +60,7 @@ test "a conversation from side to side is left alone" {
 fn check_cover(parts: [(Wiring, u8)], block_seconds: F64) {
   blocks = blocks_of(parts)
   var covered = 0
-  for stretch in find_stretches(blocks, block_seconds, []) {
+  for stretch in find_stretches(packed(blocks), block_seconds, []) {
     expect covered == stretch.first and stretch.first < stretch.end
     is_silent = blocks[stretch.first..stretch.end].all(block => block.energy.is_silent())
     expect is_silent == (stretch.finding == :silent)
@@ -98,7 +99,7 @@ test "what's in the silence never changes a finding" (parts: [(Wiring, u8); 3], 
 
 // The same outline for a take, whose blocks last 100 ms.
 fn outline_of(weak: [F64], live: [F64], is_left_weak: Bool) -> List<(Int, Finding)> {
-  stretches = find_stretches(takes.measured(weak, live, is_left_weak), 0.1, [])
+  stretches = find_stretches(packed(takes.measured(weak, live, is_left_weak)), 0.1, [])
   for stretch in stretches {
     if stretch.finding is :certain(:dead_side) | :uncertain(:dead_side, _) {
       expect (stretch.energy.left < stretch.energy.right) == is_left_weak
@@ -278,7 +279,7 @@ test "two speakers who take turns over hiss are left alone" {
   (talk, pause, wait) = (takes.swells(1, 20), List.filled(5, -56.0), List.filled(20, -56.0))
   (first, second) = (takes.sound(1, talk + pause + wait), takes.sound(2, wait + pause + talk))
   turn = Finding.uncertain(:dead_side, :takes_turns)
-  stretches = find_stretches(takes.measured(first, second, true), 0.1, [])
+  stretches = find_stretches(packed(takes.measured(first, second, true)), 0.1, [])
   expect stretches.map(stretch => (Int(stretch.end), stretch.finding)) == [(25, turn), (45, turn)]
 }
 
@@ -328,7 +329,7 @@ test "a last block of a few frames stays dead, though its hiss happens to be lou
     Channels { left: [0.1, -0.1, 0.1, -0.1], right: [0.003, -0.003, 0.0, -0.003] }.measured()
   )
 
-  expect find_stretches(blocks, 0.1, []).map(stretch => stretch.finding) == [dead]
+  expect find_stretches(packed(blocks), 0.1, []).map(stretch => stretch.finding) == [dead]
 }
 
 test "hum that starts in a pause is dead from there, however softly the sound resumes" {

@@ -1,0 +1,81 @@
+// Every block of a recording, in as little memory as holds its measurements exactly.
+import ./measure { Block, Energy, Peaks }
+import ./pcm { Encoding }
+
+// The blocks from `first` up to, but not including, `end`.
+pub data Run { first: Size, end: Size }
+
+// The rest of an energy follows from these.
+type Sums { left: F64, right: F64, cross: F64 }
+
+// An F32 holds any sample of up to 24 bits, and the sum of any two.
+type PeakList = narrow(List<[F32; 4]>) | wide(List<Peaks>)
+
+// Every block has as many frames as the first, apart from the last.
+pub type Blocks {
+  sums: List<Sums> = [],
+  all_peaks: PeakList,
+  frames: Int = 0,
+  last_frames: Int = 0,
+}
+
+// Returns no blocks, but room for `count` that were measured in this encoding.
+pub fn Blocks.new(encoding: Encoding, count: Size) -> Blocks {
+  var blocks = Blocks {
+    all_peaks: if encoding is :int16 | :int24 { :narrow([]) } else { :wide([]) },
+  }
+
+  blocks.sums.reserve(count)
+  match edit blocks.all_peaks {
+    :narrow(list) => list.reserve(count)
+    :wide(list) => list.reserve(count)
+  }
+
+  blocks
+}
+
+pub fn Blocks.push(edit self, block: Block) {
+  require @last_frames == @frames
+
+  Block { energy, peaks } = block
+  if @sums.is_empty() { @frames = energy.frames }
+  @last_frames = energy.frames
+  @sums.push(Sums { left: energy.left, right: energy.right, cross: energy.cross })
+  match edit @all_peaks {
+    :narrow(list) =>
+      list.push([F32(peaks.left), F32(peaks.right), F32(peaks.sum), F32(peaks.difference)])
+    :wide(list) => list.push(peaks)
+  }
+}
+
+pub inline fn Blocks.count(self) -> Size { @sums.size }
+
+pub fn Blocks.all(self) -> Run { Run { first: 0, end: @count() } }
+
+pub inline fn Blocks.energy(self, at: Int) -> Energy {
+  Sums { left, right, cross } = @sums[at]
+  frames = if at == @count() - 1 { @last_frames } else { @frames }
+  Energy { frames, left, right, cross, together: (left * right).sqrt() }
+}
+
+pub inline fn Blocks.peaks(self, at: Int) -> Peaks {
+  match @all_peaks {
+    :narrow(list) => {
+      four = list[at]
+      Peaks { left: F64(four[0]), right: F64(four[1]), sum: F64(four[2]), difference: F64(four[3]) }
+    }
+    :wide(list) => list[at]
+  }
+}
+
+pub fn Blocks.block(self, at: Int) -> Block { Block { energy: @energy(at), peaks: @peaks(at) } }
+
+pub fn Blocks.list(self, part: Run) -> List<Block> {
+  List.filled_by(part.end - part.first, at => @block(part.first + at))
+}
+
+pub fn Blocks.total(self, part: Run) -> Energy {
+  var sum = Energy {}
+  for at in part.first..part.end { sum.add(@energy(at)) }
+  sum
+}

@@ -1,0 +1,22 @@
+test "blocks come back exactly as they were measured" (encoding: Encoding, frames: List<[u8; 8]>) {
+  // The largest sum and difference come first.
+  lowest: List<u8> = List.filled(encoding.frame_size / 2 - 1, u8(0)) + [0x80]
+  highest: List<u8> = List.filled(encoding.frame_size / 2 - 1, u8(0xff)) + [0x7e]
+  bytes = concat([
+    lowest,
+    lowest,
+    lowest,
+    highest,
+    frames.flat_map(frame => copy frame[..encoding.frame_size]),
+  ])
+
+  var blocks = Blocks(encoding, 0), measured = List<Block>()
+  for piece in bytes.chunks(3 * encoding.frame_size) {
+    block = measure.block(encoding, piece) catch _ { continue }
+    blocks.push(block)
+    measured.push(block)
+  }
+
+  expect blocks.list(blocks.all()) == measured
+  expect blocks.total(blocks.all()) == measure.total(measured.map(block => block.energy))
+}
