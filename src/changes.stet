@@ -4,7 +4,7 @@
 // widely, so this looks for the cheapest way to describe them all as runs of a few fixed images.
 // Each block costs its distance from its run's image, and each new run costs a penalty. That's the
 // Viterbi algorithm, and it takes time in proportion to the recording's length.
-import ./blocks { Run }
+import ./blocks { Blocks, Run }
 import ./measure { Energy }
 
 // A point's coordinates go this far each way from zero.
@@ -17,16 +17,33 @@ const correlation_spacing = 250
 // A run pays for itself after about half a second of flipped polarity, or a second of a 6 dB gap.
 const change_penalty = 10_000
 
-data Point { balance: i16, correlation: i16 }
+pub type Point { balance: i16, correlation: i16 }
+
+// A silent block has no image, and is passed over.
+const silence = Point { balance: 0, correlation: i16.min_value() }
+
+pub fn Point.is_silent(self) -> Bool { @correlation == silence.correlation }
 
 // Wide gaps in level are squeezed together, as they vary more and their exact size matters less.
 fn point_of(energy: Energy) -> Point {
+  if energy.is_silent() { return silence }
+
   balance = 500.0 * (energy.balance() / 6.0).asinh()
   correlation = F64(correlation_reach) * energy.correlation()
   Point {
     balance: i16(balance.to_int_clamped(-balance_reach, balance_reach)),
     correlation: i16(correlation.to_int_clamped(-correlation_reach, correlation_reach)),
   }
+}
+
+// Returns a point for each block.
+pub fn points_of(blocks: Blocks) -> List<Point> {
+  var points = List.filled(blocks.count(), silence)
+  points.parallel_chunks(4096, (first, edit chunk) => {
+    for at in 0..chunk.size { chunk[at] = point_of(blocks.energy(first + at)) }
+  })
+
+  points
 }
 
 fn grid() -> List<Point> {
@@ -42,43 +59,119 @@ fn grid() -> List<Point> {
 
 const images: List<Point> = grid()
 
-inline fn distance(a: Point, b: Point) -> i32 {
-  i32((i32(a.balance) - i32(b.balance)).abs() + (i32(a.correlation) - i32(b.correlation)).abs())
+// The images are spread over rows of 16-bit lanes, and the spare lanes repeat the first few.
+const lanes = 32
+const rows = 6
+
+type Rows<T> = [[T; lanes]; rows]
+
+fn in_rows(coordinate: fn(Point) -> i16) -> Rows<i16> {
+  var all = [[i16(0); lanes]; rows]
+  for at in 0..rows * lanes {
+    all[at / lanes][at % lanes] = coordinate(images[at % images.size])
+  }
+
+  all
 }
 
-// Takes in the point at index `at`, and returns where the best description's last run now starts.
+const balances = in_rows(image => image.balance)
+const correlations = in_rows(image => image.correlation)
+
 // For each image, `costs` has how much worse the best description that ends with it is, and
 // `starts` has where that one's last run starts.
-simd fn advance(edit costs: [i32], edit starts: [i32], point: Point, at: i32) -> i32 {
-  require costs.size == images.size, starts.size == images.size
+//
+// To fit in a lane, a start is a code, and codes are in the same order as the blocks that they
+// stand for. Those under `first_new_code` are for blocks before the batch that's being taken in.
+type Trellis { costs: Rows<u16> = [[0; lanes]; rows], starts: Rows<u16> = [[0; lanes]; rows] }
 
-  // No cost exceeds the penalty plus one distance, so nothing here wraps.
-  var lowest = i32.max_value()
-  for i in 0..costs.size {
-    starts[i] = if costs[i] > change_penalty { at } else { starts[i] }
-    costs[i] = min(costs[i], change_penalty) +% distance(point, images[i])
-    lowest = min(lowest, costs[i])
+const first_new_code = rows * lanes
+const largest_batch = 65_536 - first_new_code
+
+// From the block `at` on, the best description's last run starts at `start`.
+type Lead { at: Size, start: Size }
+
+// Takes in a batch of points. The leads count from the start of the batch, and have codes.
+simd fn Trellis.advance(edit self, points: [Point]) -> List<Lead> {
+  require points.size <= largest_batch
+
+  var costs = @costs, starts = @starts, leads = List<Lead>(), leader = -1
+  for at, point in points {
+    if point.is_silent() { continue }
+
+    // No cost exceeds the penalty plus one distance, so nothing here wraps.
+    code = u16(first_new_code + at)
+    var lows = [u16.max_value(); lanes]
+    for row in 0..rows {
+      for k in 0..lanes {
+        distance = (point.balance -% balances[row][k]).abs()
+          +% (point.correlation -% correlations[row][k]).abs()
+        starts[row][k] = if costs[row][k] > change_penalty { code } else { starts[row][k] }
+        costs[row][k] = min(costs[row][k], change_penalty) +% distance
+        lows[k] = min(lows[k], costs[row][k])
+      }
+    }
+
+    var lowest = u16.max_value(), earliest = [code; lanes]
+    for k in 0..lanes { lowest = min(lowest, lows[k]) }
+    for row in 0..rows {
+      for k in 0..lanes {
+        costs[row][k] = costs[row][k] -% lowest
+        earliest[k] = if costs[row][k] == 0 {
+          min(earliest[k], starts[row][k])
+        } else {
+          earliest[k]
+        }
+      }
+    }
+
+    var best = code
+    for k in 0..lanes { best = min(best, earliest[k]) }
+    if best != leader {
+      leads.push(Lead { at, start: best })
+      leader = best
+    }
   }
 
-  var best_start = at
-  for i in 0..costs.size {
-    costs[i] = costs[i] -% lowest
-    best_start = min(best_start, if costs[i] == 0 { starts[i] } else { at })
-  }
-
-  best_start
+  (@costs, @starts) = (costs, starts)
+  leads
 }
 
-fn cheapest_runs(points: [Point]) -> List<Run> {
-  var costs = List.filled(images.size, i32(0)), starts = List.filled(images.size, i32(0))
-  var best_starts = List<i32>()
-  for at, point in points {
-    best_starts.push(advance(edit costs, edit starts, point, i32(at)))
+// `part` has to begin with sound.
+fn leads_in(points: [Point], part: Run, batch_size: Size) -> List<Lead> {
+  var trellis = Trellis {}, leads = List<Lead>()
+  var earlier: List<Size> = [part.first]  // The blocks that the low codes stand for.
+  for first in part.first..part.end by batch_size {
+    for lead in trellis.advance(points[first..min(first + batch_size, part.end)]) {
+      leads.push(Lead { at: first + lead.at, start: block_for(lead.start, earlier, first) })
+    }
+
+    if first + batch_size >= part.end { break }
+    var in_use = trellis.starts.flat_map(row => copy row[..]).sorted()
+    in_use.dedup()
+    earlier = in_use.map(code => block_for(code, earlier, first))
+    for edit row in trellis.starts {
+      for edit code in row { code = u16(in_use.partition_point(other => other < code)) }
+    }
   }
 
-  var runs = List<Run>(), end = points.size
-  while end > 0 {
-    first = Int(best_starts[end - 1])
+  leads
+}
+
+fn block_for(code: Size, earlier: [Size], batch_first: Size) -> Size {
+  if code < first_new_code { earlier[code] } else { batch_first + code - first_new_code }
+}
+
+// Divides the sound in `part` into runs that each have a steady image, and begin and end with
+// sound.
+pub fn steady_runs(points: [Point], part: Run, batch_size: Size = largest_batch) -> List<Run> {
+  start = part.first
+    + (points[part.first..part.end].find_where(point => not point.is_silent()) else return [])
+  leads = leads_in(points, Run { first: start, end: part.end }, batch_size)
+
+  var runs = List<Run>(), end = part.end
+  while end > start {
+    while points[end - 1].is_silent() { end -= 1 }
+    first = leads[leads.partition_point(lead => lead.at < end) - 1].start
     runs.push(Run { first, end })
     end = first
   }
@@ -86,6 +179,3 @@ fn cheapest_runs(points: [Point]) -> List<Run> {
   runs.reverse()
   runs
 }
-
-// Divides blocks, none of which is silent, into runs that each have a steady image.
-pub fn steady_runs(energies: [Energy]) -> List<Run> { cheapest_runs(energies.map(point_of)) }

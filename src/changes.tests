@@ -1,23 +1,33 @@
-fn blocks(count: Size, right: F64, correlation: F64) -> List<Energy> {
+fn alike(count: Size, right: F64, correlation: F64) -> List<Energy> {
   List.filled(count, Energy { frames: 1, left: 1.0, right, cross: correlation * right.sqrt() })
 }
 
-fn ends(energies: [Energy]) -> List<Int> { steady_runs(energies).map(run => run.end) }
+fn cheapest_runs(points: [Point]) -> List<Run> {
+  steady_runs(points, Run { first: 0, end: points.size })
+}
+
+fn ends(energies: [Energy]) -> List<Int> {
+  cheapest_runs(energies.map(point_of)).map(run => run.end)
+}
 
 test "a lasting change is found at its exact block" {
-  healthy = blocks(100, 1.0, 0.9)
+  healthy = alike(100, 1.0, 0.9)
   (right, correlation) = each((1.0, -0.9), (0.25, 0.9), (0.0, 0.0), (0.1, 0.0))
-  expect ends(healthy + blocks(77, right, correlation) + healthy) == [100, 177, 277]
+  expect ends(healthy + alike(77, right, correlation) + healthy) == [100, 177, 277]
 }
 
 test "a passing change isn't one" {
-  healthy = blocks(100, 1.0, 0.9)
-  expect ends(healthy + blocks(5, 1.0, -0.9) + healthy) == [205]
+  healthy = alike(100, 1.0, 0.9)
+  expect ends(healthy + alike(5, 1.0, -0.9) + healthy) == [205]
   expect ends([]) == []
 }
 
+fn distance(a: Point, b: Point) -> Int {
+  (Int(a.balance) - Int(b.balance)).abs() + (Int(a.correlation) - Int(b.correlation)).abs()
+}
+
 fn run_cost(points: [Point]) -> Int {
-  costs = images.map(image => points.sum(point => Int(distance(point, image))))
+  costs = images.map(image => points.sum(point => distance(point, image)))
   change_penalty + (costs.min() else panic("there are images"))
 }
 
@@ -41,4 +51,70 @@ test "the runs cover every point, and no other division is cheaper" (corners: [(
   runs = cheapest_runs(points)
   expect runs.flat_map(run => copy points[run.first..run.end]) == points
   expect runs.sum(run => run_cost(points[run.first..run.end])) == lowest_cost(points, 7)
+}
+
+// The plain version drops the silent points first, and keeps whole numbers for every one that's
+// left.
+fn plain_runs(points: [Point], part: Run) -> List<Run> {
+  var positions = List<Size>(), best_starts = List<Int>()
+  var costs = List.filled(images.size, 0), starts = List.filled(images.size, 0)
+  for position in part.first..part.end {
+    if points[position] == silence { continue }
+    at = positions.size
+    positions.push(position)
+    for i, image in images {
+      if costs[i] > change_penalty { (costs[i], starts[i]) = (change_penalty, at) }
+      costs[i] += distance(points[position], image)
+    }
+
+    lowest = costs.min() else panic("there are images")
+    var best_start = at
+    for i in 0..images.size {
+      costs[i] -= lowest
+      if costs[i] == 0 { best_start = min(best_start, starts[i]) }
+    }
+
+    best_starts.push(best_start)
+  }
+
+  var runs = List<Run>(), end = positions.size
+  while end > 0 {
+    first = best_starts[end - 1]
+    runs.insert(0, Run { first: positions[first], end: positions[end - 1] + 1 })
+    end = first
+  }
+
+  runs
+}
+
+type BatchSize = Int where 1 <= it <= 100
+
+test "the runs are exactly the plain version's, even where descriptions tie" (
+  parts: [(u8, u8, u8); 6],
+  skipped: u8,
+  batch_size: BatchSize,
+) {
+  // These lie on the images and halfway between them, and some distances divide the penalty.
+  var points = List<Point>()
+  for (x, y, count) in parts {
+    balance = if x < 128 { 0 } else { i16(x % 65) * 44 - 1408 }
+    point = Point { balance, correlation: i16(y % 9) * 125 - 500 }
+    points.grow_by(count % 25, if count > 200 { silence } else { point })
+  }
+
+  part = Run { first: min(Int(skipped % 4), points.size), end: points.size }
+  expect steady_runs(points, part, batch_size) == plain_runs(points, part)
+}
+
+test "changes are found at the ends of a full batch, and long after it" {
+  (same, flipped) =
+    (Point { balance: 0, correlation: 500 }, Point { balance: 0, correlation: -500 })
+  var points = List.filled(2 * largest_batch + 100, silence)
+  change = largest_batch + each(-1, 0)
+  points[..20].fill(same)
+  points[change - 20..change].fill(same)
+  points[change..change + 20].fill(flipped)
+  points[points.size - 1] = flipped
+  expect cheapest_runs(points)
+    == [Run { first: 0, end: change }, Run { first: change, end: points.size }]
 }

@@ -1,6 +1,7 @@
 // Divides a recording into stretches, and gives each one a finding.
+import parallel
 import ./blocks { Blocks, Run }
-import ./changes
+import ./changes { Point }
 import ./diagnosis { Evidence, Fault, Finding }
 import ./dropouts
 import ./measure { Energy }
@@ -33,26 +34,27 @@ fn Passage.absorb(edit self, next: Passage) {
 }
 
 // Silent blocks are dropped here, so that they're never evidence of anything.
-fn steady_passages(blocks: Blocks, part: Run, block_seconds: F64) -> List<Passage> {
-  var positions = List<Size>(), energies = List<Energy>()
-  for at in part.first..part.end {
-    if blocks.energy(at).is_silent() { continue }
-    positions.push(at)
-    energies.push(blocks.energy(at))
-  }
+fn steady_passages(
+  blocks: Blocks,
+  points: [Point],
+  part: Run,
+  block_seconds: F64,
+) -> List<Passage> {
+  runs = changes.steady_runs(points, part)
+  parallel.map(runs, run => {
+    // The block next to a dropout may be partly dead, so it isn't evidence either.
+    skips_first = part.first > 0 and run == runs[0]
+    skips_last = part.end < blocks.count() and run == runs[runs.size - 1]
+    evidence = Run { first: run.first + Int(skips_first), end: run.end - Int(skips_last) }
 
-  if energies.is_empty() { return [] }
-  runs = changes.steady_runs(energies)
+    var energy = Energy {}, sounding = 0
+    for at in run.first..run.end {
+      if points[at].is_silent() { continue }
+      sounding += 1
+      if evidence.first <= at < evidence.end { energy.add(blocks.energy(at)) }
+    }
 
-  // The block next to a dropout may be partly dead, so it isn't evidence either.
-  if part.first > 0 { energies[0] = Energy {} }
-  if part.end < blocks.count() { energies[energies.size - 1] = Energy {} }
-
-  runs.map(run => Passage {
-    first: positions[run.first],
-    end: positions[run.end - 1] + 1,
-    seconds: F64(run.end - run.first) * block_seconds,
-    energy: measure.total(energies[run.first..run.end]),
+    Passage { first: run.first, end: run.end, seconds: F64(sounding) * block_seconds, energy }
   })
 }
 
@@ -112,8 +114,16 @@ fn join_sum_difference(passages: [Passage]) -> List<Passage> {
 }
 
 // Where the image never settles, the restless part is judged as a whole.
-fn settled_passages(blocks: Blocks, part: Run, block_seconds: F64) -> List<Passage> {
-  joined(steady_passages(blocks, part, block_seconds), (a, b) => a.is_brief() and b.is_brief())
+fn settled_passages(
+  blocks: Blocks,
+  points: [Point],
+  part: Run,
+  block_seconds: F64,
+) -> List<Passage> {
+  joined(
+    steady_passages(blocks, points, part, block_seconds),
+    (a, b) => a.is_brief() and b.is_brief(),
+  )
 }
 
 fn grouped_by_repair(settled: [Passage]) -> List<Passage> {
@@ -122,15 +132,24 @@ fn grouped_by_repair(settled: [Passage]) -> List<Passage> {
 
 // Each dropout is a passage, and the parts between them are divided up without it.
 fn find_passages(blocks: Blocks, block_seconds: F64) -> List<Passage> {
-  rough = settled_passages(blocks, blocks.all(), block_seconds)
+  points = changes.points_of(blocks)
+  rough = settled_passages(blocks, points, blocks.all(), block_seconds)
   runs = rough.map(each => Run { first: each.first, end: each.end })
   found = dropouts.find(blocks, runs, block_seconds)
   if found.is_empty() { return grouped_by_repair(rough) }
 
-  var passages = List<Passage>(), covered: Size = 0
-  for dropout in found {
-    before = Run { first: covered, end: dropout.first }
-    passages += grouped_by_repair(settled_passages(blocks, before, block_seconds))
+  between = parallel.filled_by(found.size + 1, at => {
+    part = Run {
+      first: found.get(at - 1)?.end else 0,
+      end: found.get(at)?.first else blocks.count(),
+    }
+
+    grouped_by_repair(settled_passages(blocks, points, part, block_seconds))
+  })
+
+  var passages = List<Passage>()
+  for at, dropout in found {
+    passages.extend(between[at])
     passages.push(Passage {
       first: dropout.first,
       end: dropout.end,
@@ -138,12 +157,9 @@ fn find_passages(blocks: Blocks, block_seconds: F64) -> List<Passage> {
       energy: dropout.energy,
       is_steady: dropout.is_steady,
     })
-
-    covered = dropout.end
   }
 
-  rest = Run { first: covered, end: blocks.count() }
-  passages + grouped_by_repair(settled_passages(blocks, rest, block_seconds))
+  passages + between[found.size]
 }
 
 fn gather_evidence(passages: [Passage], block_seconds: F64) -> List<Evidence> {
