@@ -1,5 +1,5 @@
 // Boils a block of frames down to the few numbers that diagnosing and planning need.
-import ./pcm { Encoding, Row, higher, lanes }
+import ./pcm { Encoding, Row, WholeRow, higher, lanes, row_frames }
 
 // Anything under -60 dBFS counts as silence.
 pub const silent_power = 1e-6
@@ -139,10 +139,71 @@ pub inline fn Totals.block(self, frames: Int, encoding: Encoding) -> Block {
   }
 }
 
+// The same totals in whole numbers, which take about half as many instructions. The last three have
+// a lane for each frame.
+type WholeTotals {
+  sums: WholeRow = [0; 2 * lanes],
+  peaks: [u32; 2 * lanes] = [0; 2 * lanes],
+  combined: [u32; 2 * lanes] = [0; 2 * lanes],
+  left_squares: [Int; lanes] = [0; lanes],
+  right_squares: [Int; lanes] = [0; lanes],
+  products: [Int; lanes] = [0; lanes],
+}
+
+// A lane then adds up at most 256 samples of 24 bits, so nothing below wraps.
+const most_whole_frames = 256 * lanes
+
+inline fn WholeTotals.add(edit self, row: WholeRow) {
+  var others = [i32(0); 2 * lanes]
+  for k in 0..2 * lanes { others[k] = row[k ^ 1] }
+  for k in 0..2 * lanes {
+    @sums[k] = @sums[k] +% row[k]
+    @peaks[k] = max(@peaks[k], row[k].abs())
+    @combined[k] =
+      max(@combined[k], (if k % 2 == 0 { row[k] +% others[k] } else { row[k] -% others[k] }).abs())
+  }
+
+  for k in 0..lanes {
+    (left, right) = (Int(row[2 * k]), Int(others[2 * k]))
+    @left_squares[k] = @left_squares[k] +% left * left
+    @right_squares[k] = @right_squares[k] +% right * right
+    @products[k] = @products[k] +% left * right
+  }
+}
+
+// Returns just what adding the samples as floats would have, or none if that would have rounded.
+// At 48 kHz, it takes 24-bit sound within 3 dB of full scale for a whole block.
+inline fn WholeTotals.as_floats(self) -> Totals? {
+  var totals = Totals {}, highest = 0.0
+  for k in 0..lanes {
+    totals.sums[k] = F64(@sums[k]) + F64(@sums[k + lanes])
+    totals.peaks[k] = F64(max(@peaks[k], @peaks[k + lanes]))
+    totals.combined[k] = F64(max(@combined[k], @combined[k + lanes]))
+  }
+
+  for k in 0..row_frames {
+    totals.squares[2 * k] = F64(@left_squares[k] +% @left_squares[k + row_frames])
+    totals.squares[2 * k + 1] = F64(@right_squares[k] +% @right_squares[k + row_frames])
+    totals.products[2 * k] = F64(@products[k] +% @products[k + row_frames])
+  }
+
+  for k in 0..lanes { highest = higher(highest, totals.squares[k]) }
+  if highest < F64(1 << 53) { totals } else { none }
+}
+
 pub simd fn block(encoding: Encoding, bytes: [u8]) -> Block {
   require bytes.size >= encoding.frame_size
 
-  var totals = Totals {}
-  encoding.specialize(known => pcm.each_row(known, bytes, row => totals.add(row, known != :int32)))
-  totals.block(bytes.size / encoding.frame_size, encoding)
+  encoding.specialize(known => {
+    frames = bytes.size / known.frame_size
+    if known is :int16 | :int24 and frames <= most_whole_frames {
+      var whole = WholeTotals {}
+      pcm.each_whole_row(known, bytes, row => whole.add(row))
+      if whole.as_floats() is some(totals) { return totals.block(frames, known) }
+    }
+
+    var totals = Totals {}
+    pcm.each_row(known, bytes, row => totals.add(row, known != :int32))
+    totals.block(frames, known)
+  })
 }

@@ -1,3 +1,4 @@
+import random
 import ./channels { Channels, decoded }
 
 // Adds the samples as they are, with no encoding to round them.
@@ -53,6 +54,16 @@ test "any samples measure exactly as they do in the plain version" (
   } else {
     expect block(encoding, bytes) fails NotFinite {}
   }
+}
+
+test "so do the loudest blocks, on each side of every limit of the whole-number sums" {
+  encoding = each(Encoding.int16, Encoding.int24)
+  frames = each(512, 960, most_whole_frames, most_whole_frames + 1)
+  (level, spread) = each((-1.0, 0.0), (0.99, 0.009), (0.72, 0.02), (0.49, 0.02))
+  var rng = random.new(1)
+  left = List.filled_by(frames, _ => level + spread * rng.float())
+  bytes = Channels { left, right: left.map(sample => -0.9 * sample) }.encoded(encoding)
+  expect block(encoding, bytes) == decoded(encoding, bytes).measured()
 }
 
 test "balance and correlation" {

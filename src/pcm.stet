@@ -19,7 +19,7 @@ pub fn Encoding.can_store(self, low: F64, high: F64) -> Bool {
 }
 
 // Calls `f` with the encoding as a constant, so that each one gets vector loops of its own.
-pub inline fn Encoding.specialize<R>(self, f: fn(Encoding) -> R) -> R {
+pub inline fn Encoding.specialize<R, E>(self, f: fn(Encoding) -> R fails E) -> R {
   match self {
     :int16 => f(:int16)
     :int24 => f(:int24)
@@ -95,8 +95,8 @@ inline fn store_row(encoding: Encoding, row: Row, edit bytes: [u8]) {
 }
 
 // Pads the frames of an incomplete row with zeros.
-inline fn padded(bytes: [u8]) -> [u8; 4 * lanes] {
-  var whole = [u8(0); 4 * lanes]
+inline fn padded(bytes: [u8]) -> [u8; 64] {
+  var whole = [u8(0); 64]
   whole[..bytes.size].copy_from(bytes)
   whole
 }
@@ -147,4 +147,39 @@ pub inline fn edit_rows(
   var low = 0.0, high = 0.0
   for k in 0..lanes { (low, high) = (lower(low, lows[k]), higher(high, highs[k])) }
   (low, high)
+}
+
+// Twice as many frames as a `Row`, for the encodings of up to 24 bits.
+pub type WholeRow = [i32; 2 * lanes]
+
+inline fn load_whole_row(encoding: Encoding, bytes: [u8]) -> WholeRow {
+  var row = [i32(0); 2 * lanes]
+  if encoding == :int16 {
+    for k in 0..2 * lanes { row[k] = i32(i16.wrap(bytes.load_le16(2 * k))) }
+  } else {
+    for k in 0..2 * lanes { row[k] = load_int24(bytes, 3 * k) }
+  }
+
+  row
+}
+
+// Like `each_row`, for 16 or 24 bits.
+pub inline fn each_whole_row(encoding: Encoding, bytes: [u8], handle: fn(WholeRow)) {
+  size = 2 * row_frames * encoding.frame_size
+  var at: Size = 0
+
+  // Loading a whole vector, though that's more than the row, leaves one shuffle to do.
+  while encoding == :int24 and at + 64 <= bytes.size {
+    var vector = [u8(0); 64]
+    for k in 0..64 { vector[k] = bytes[at + k] }
+    handle(load_whole_row(encoding, vector))
+    at += size
+  }
+
+  while at + size <= bytes.size {
+    handle(load_whole_row(encoding, bytes[at..at + size]))
+    at += size
+  }
+
+  if at < bytes.size { handle(load_whole_row(encoding, padded(bytes[at..]))) }
 }
