@@ -3,6 +3,8 @@
 // A passage's totals can't show that, since a few live samples outweigh seconds of nothing. So this
 // takes the weak side's median level in each passage, and follows that level a block at a time, in
 // both directions, until the side comes to life.
+import parallel
+import sorted
 import ./blocks { Blocks, Run }
 import ./diagnosis { has_dead_side }
 import ./measure { Block, Energy, Side }
@@ -38,13 +40,22 @@ pub data Dropout {
 
 fn Dropout.is_dead(self) -> Bool { @seconds > 0.0 and has_dead_side(@energy, @is_steady) }
 
-fn median(values: [F64]) -> F64 { values.sorted_by(value => value)[values.size / 2] }
+// This leaves the values in another order.
+fn median(edit values: [F64]) -> F64 {
+  middle = values.size / 2
+  sorted.select_nth(edit values, middle, (a, b) => a < b)
+  values[middle]
+}
 
 fn is_close(level: F64, usual: F64) -> Bool { usual / level_ratio <= level <= usual * level_ratio }
 
-fn are_steady(levels: [F64]) -> Bool {
-  usual = median(levels)
+fn stay_near(levels: [F64], usual: F64) -> Bool {
   F64(levels.count(level => not is_close(level, usual))) <= stray_share * F64(levels.size)
+}
+
+fn are_steady(take levels: List<F64>) -> Bool {
+  usual = median(edit levels)
+  stay_near(levels, usual)
 }
 
 // How strong `side` is, as a share of the other.
@@ -126,38 +137,58 @@ fn Search.may_be_click(self, blocks: Int) -> Bool {
   blocks <= 2 or @seconds(blocks) < longest_click
 }
 
-fn Search.sounding(self, part: Run) -> List<Energy> {
-  var energies = List<Energy>()
+inline fn Search.each_sounding(self, part: Run, handle: fn(Size, Energy)) {
   for at in part.first..part.end {
-    if not @blocks.energy(at).is_silent() { energies.push(@blocks.energy(at)) }
+    energy = @blocks.energy(at)
+    if not energy.is_silent() { handle(at, energy) }
   }
-
-  energies
 }
 
-// Returns none unless the side may be dead in the passage that has this sound.
-fn Search.floor_of(self, side: Side, sounding: [Energy]) -> Floor? {
-  weak = sounding.filter(energy => is_weak(side, energy))
-  if 2 * weak.size <= sounding.size and @seconds(weak.size) < shortest_sample { return none }
+// Returns a measurement of each block in `part` that isn't silent.
+inline fn Search.sounding<T>(self, part: Run, measurement: fn(Energy) -> T) -> List<T> {
+  var all = List<T>()
+  @each_sounding(part, (_, energy) => all.push(measurement(energy)))
+  all
+}
 
-  // The side may have cut out in the first of them, and come back in the last.
-  inner = if weak.size > 2 { weak[1..weak.size - 1] } else { weak[..] }
-  levels = inner.map(energy => energy.level(side))
-  shares = inner.map(energy => share_of(side, energy))
-  floor = Floor {
-    side,
-    level: median(levels),
-    share: median(shares),
-    is_steady: are_steady(levels),
-  }
+// A passage in which a side may be dead. `seconds` leaves out its pauses.
+type Suspect { passage: Run, floor: Floor, seconds: F64 }
 
-  if floor.is_steady { return floor }
+fn Search.suspect(self, side: Side, passage: Run) -> Suspect? {
+  var sounding = 0, weak = 0, first_weak = 0, last_weak = 0
+  @each_sounding(passage, (at, energy) => {
+    sounding += 1
+    if is_weak(side, energy) {
+      if weak == 0 { first_weak = at }
+      (weak, last_weak) = (weak + 1, at)
+    }
+  })
+
+  if 2 * weak <= sounding and @seconds(weak) < shortest_sample { return none }
+
+  // The side may have cut out in the first of the weak blocks, and come back in the last.
+  margin = Int(weak > 2)
+  floor = try @floor_of(side, Run { first: first_weak + margin, end: last_weak + 1 - margin })
+  Suspect { passage, floor, seconds: @seconds(sounding) }
+}
+
+// Returns none unless the side may be dead in the blocks of `part` in which it's weak.
+fn Search.floor_of(self, side: Side, part: Run) -> Floor? {
+  var values = List<F64>()
+  @each_sounding(part, (_, energy) => if is_weak(side, energy) { values.push(energy.level(side)) })
+  level = median(edit values)
+  is_steady = stay_near(values, level)
+
+  values.clear()
+  @each_sounding(part, (_, energy) => if is_weak(side, energy) {
+    values.push(share_of(side, energy))
+  })
+
+  floor = Floor { side, level, share: median(edit values), is_steady }
+  if is_steady { return floor }
 
   var usual = Energy {}
-  for energy in inner {
-    if floor.state(energy) == :dead { usual.add(energy) }
-  }
-
+  @each_sounding(part, (_, energy) => if floor.state(energy) == :dead { usual.add(energy) })
   if has_dead_side(usual) { floor } else { none }
 }
 
@@ -225,7 +256,7 @@ fn Search.falls_with_sound(self, floor: Floor, part: Run) -> Bool {
       and not is_playing(floor.side, energy)
   })
 
-  falls and are_steady(@sounding(part).map(energy => energy.level(floor.side.other())))
+  falls and are_steady(@sounding(part, energy => energy.level(floor.side.other())))
 }
 
 // Follows the floor both ways from the dead block at `from`. If the side strays from it too often
@@ -263,9 +294,12 @@ fn Search.follow(self, floor: Floor, from: Int, limits: Run) -> Dropout {
 
 // Returns the two as one, if there's no more than a click between them.
 fn Search.merged(self, a: Dropout, b: Dropout) -> Dropout? {
-  between = @sounding(Run { first: a.end, end: b.first })
-  if not @may_be_click(between.size) or between.any(energy => is_playing(a.side, energy)) {
-    return none
+  var between = 0
+  for at in a.end..b.first {
+    energy = @blocks.energy(at)
+    if energy.is_silent() { continue }
+    between += 1
+    if not @may_be_click(between) or is_playing(a.side, energy) { return none }
   }
 
   var both = a
@@ -278,11 +312,10 @@ fn Search.merged(self, a: Dropout, b: Dropout) -> Dropout? {
 
 fn Search.on_side(self, side: Side, passages: [Run]) -> List<Dropout> {
   var found = List<Dropout>(), covered = @sound.first, followed: Size = 0
-  for passage in passages {
+  for suspect in parallel.map(passages, passage => @suspect(side, passage)) {
+    Suspect { passage, floor, seconds } = suspect else continue
     if passage.end <= covered { continue }
-    sounding = @sounding(passage)
-    floor = @floor_of(side, sounding) else continue
-    enough = min(shortest_dropout, @seconds(sounding.size) / 2.0)
+    enough = min(shortest_dropout, seconds / 2.0)
 
     var next = max(passage.first, covered)
     for at in next..passage.end {
@@ -353,15 +386,18 @@ fn Search.split_at_pauses(self, dropout: Dropout) -> List<Dropout> {
     pause = Run { first: pause_start, end: at }
     pause_start = at + 1
 
-    noise = @sounding(pause)
-    if noise.is_empty() { continue }
+    if pause.first == pause.end { continue }
+    var shares = @sounding(pause, energy => share_of(dropout.side, energy))
+    if shares.is_empty() { continue }
 
     // This takes the median, since the start or end of a word would outweigh the rest.
-    looks_healthy = 0.5 < median(noise.map(energy => share_of(dropout.side, energy))) < 2.0
+    looks_healthy = 0.5 < median(edit shares) < 2.0
 
     // If the live side isn't steady, it has quiet sound and not just its own noise.
-    live = noise.map(energy => max(energy.level(dropout.side.other()), measure.silent_power))
-    is_long = @seconds(pause.end - pause.first) >= long_pause and are_steady(live)
+    is_long = @seconds(pause.end - pause.first) >= long_pause
+      and are_steady(
+        @sounding(pause, energy => max(energy.level(dropout.side.other()), measure.silent_power))
+      )
 
     // After other sound, the side may not have died until the pause's end.
     may_be_alive = looks_healthy and pause.first == dropout.first and pause.first > @sound.first
@@ -385,6 +421,6 @@ pub fn find(blocks: Blocks, passages: [Run], block_seconds: F64) -> List<Dropout
   if passages.is_empty() { return [] }
   sound = Run { first: passages[0].first, end: passages[passages.size - 1].end }
   search = Search { blocks, sound, block_seconds }
-  found = search.without_overlaps(Side.all.flat_map(side => search.on_side(side, passages)))
-  found.flat_map(dropout => search.split_at_pauses(dropout))
+  found = parallel.map(Side.all, side => search.on_side(side, passages)).flatten()
+  parallel.map(search.without_overlaps(found), dropout => search.split_at_pauses(dropout)).flatten()
 }

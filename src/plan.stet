@@ -3,6 +3,7 @@
 // The mix is set at the edges between blocks, and moves in a straight line across each block, so
 // it can't jump. Each edge's mix is turned down until it's safe for the blocks on both sides. A
 // sample inside a block is then a weighted average of two safe values, so it can't clip.
+import parallel
 import ./blocks { Blocks, Run }
 import ./diagnosis { Fault }
 import ./dropouts { is_alive_in_silence, nearby_blocks }
@@ -168,27 +169,18 @@ fn safe_trim(target: Mix, peaks: Peaks, ceiling: F64) -> F64 {
   if bound > limit { limit / bound } else { 1.0 }
 }
 
-// Turns each edge down as far as the blocks on its two sides need.
-fn needed_trims(spans: [Span], blocks: Blocks, ceiling: F64) -> List<Trim> {
-  var trims = List<Trim>()
-  for span in spans {
-    target = span.target else continue
-    var before = if span.first > 0 {
-      safe_trim(target, blocks.peaks(span.first - 1), ceiling)
-    } else {
-      1.0
-    }
+// Turns each of a span's edges down as far as the blocks on its two sides need.
+fn needed_trims(span: Span, blocks: Blocks, ceiling: F64) -> List<Trim> {
+  target = span.target else return []
+  var trims = List<Trim>(), before = 1.0
+  if span.first > 0 {
+    before = safe_trim(target, blocks.peaks(span.first - 1), ceiling)
+  }
 
-    for edge in span.first..span.end {
-      after = if edge < blocks.count() {
-        safe_trim(target, blocks.peaks(edge), ceiling)
-      } else {
-        1.0
-      }
-
-      if before < 1.0 or after < 1.0 { trims.push(Trim { edge, gain: min(before, after) }) }
-      before = after
-    }
+  for edge in span.first..span.end {
+    after = if edge < blocks.count() { safe_trim(target, blocks.peaks(edge), ceiling) } else { 1.0 }
+    if before < 1.0 or after < 1.0 { trims.push(Trim { edge, gain: min(before, after) }) }
+    before = after
   }
 
   trims
@@ -218,7 +210,8 @@ fn eased(trims: [Trim], step: Int, last: Int) -> List<Trim> {
 // stored.
 pub fn Plan.new(stretches: [Stretch], blocks: Blocks, ceiling: F64) -> Plan {
   spans = spans_of(needs_of(stretches, blocks))
-  var trims = eased(needed_trims(spans, blocks, ceiling), 1, blocks.count())
+  var trims = parallel.map(spans, span => needed_trims(span, blocks, ceiling)).flatten()
+  trims = eased(trims, 1, blocks.count())
   trims.reverse()
   trims = eased(trims, -1, 0)
   trims.reverse()

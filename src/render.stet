@@ -1,5 +1,6 @@
 // Carries out a plan.
 import cores
+import parallel
 import ./blocks { Blocks, Run }
 import ./measure { Energy, Peaks }
 import ./mix { Ramp }
@@ -40,6 +41,24 @@ fn measure_mixed(source: Recording, repairs: Plan, part: Run) -> Energy {
   energy
 }
 
+// Returns the energy after the repair of those blocks in `part` whose mix is steady, and the runs
+// of the others.
+fn steady_energy(blocks: Blocks, repairs: Plan, part: Run) -> (Energy, List<Run>) {
+  var energy = Energy {}, changing = List<Run>()
+  repairs.each_run(part, (run, ramp) => {
+    if ramp?.from == ramp?.to {
+      recorded = blocks.total(run)
+      energy.add(ramp?.from.applied_to(recorded) else recorded)
+    } else if changing.last()?.end == run.first {
+      changing[changing.size - 1].end = run.end
+    } else {
+      changing.push(run)
+    }
+  })
+
+  (energy, changing)
+}
+
 // Returns each stretch's energy after the repair. Only the blocks in which the mix changes have to
 // be read again for that.
 pub fn energies_after(
@@ -48,20 +67,12 @@ pub fn energies_after(
   stretches: [Stretch],
   repairs: Plan,
 ) -> List<Energy> {
-  var energies = List.filled(stretches.size, Energy {}), to_read = List<(Size, Run)>()
-  for index, stretch in stretches {
-    var changing = List<Run>()
-    repairs.each_run(stretch.run(), (run, ramp) => {
-      if ramp?.from == ramp?.to {
-        recorded = blocks.total(run)
-        energies[index].add(ramp?.from.applied_to(recorded) else recorded)
-      } else if changing.last()?.end == run.first {
-        changing[changing.size - 1].end = run.end
-      } else {
-        changing.push(run)
-      }
-    })
-
+  var energies = List<Energy>(), to_read = List<(Size, Run)>()
+  for index, (energy, changing) in parallel.map(
+    stretches,
+    each => steady_energy(blocks, repairs, each.run()),
+  ) {
+    energies.push(energy)
     for run in changing { to_read += source.shares(run).map(share => (index, share)) }
   }
 

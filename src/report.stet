@@ -1,4 +1,5 @@
 // Says what was found, what was done about it, and how the sound survives in mono.
+import parallel
 import unicode
 import ./blocks { Blocks }
 import ./diagnosis { Fault }
@@ -137,7 +138,7 @@ pub fn text(
   blocks: Blocks,
   repaired: [Energy],
 ) -> Text {
-  rows = List.filled_by(stretches.size, at => {
+  rows = parallel.filled_by(stretches.size, at => {
     stretch = stretches[at]
     Row {
       stretch,

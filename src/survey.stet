@@ -180,13 +180,28 @@ fn gather_evidence(passages: [Passage], block_seconds: F64) -> List<Evidence> {
   evidence
 }
 
+// Returns the parts of a passage that its long pauses leave.
+fn split_at_silences(blocks: Blocks, passage: Passage, block_seconds: F64) -> List<Run> {
+  var parts = List<Run>(), part = Run { first: passage.first, end: passage.first }
+  for at in passage.first..passage.end {
+    if blocks.energy(at).is_silent() { continue }
+    if F64(at - part.end) * block_seconds >= long_pause {
+      parts.push(part)
+      part.first = at
+    }
+
+    part.end = at + 1
+  }
+
+  parts + [part]
+}
+
 // Returns stretches that cover all the blocks, in order.
 pub fn find_stretches(blocks: Blocks, block_seconds: F64, leave: [Fault]) -> List<Stretch> {
   passages = find_passages(blocks, block_seconds)
+  parts = parallel.map(passages, passage => split_at_silences(blocks, passage, block_seconds))
   var stretches = List<Stretch>(), covered: Size = 0
   for index, evidence in gather_evidence(passages, block_seconds) {
-    passage = passages[index]
-
     // With no evidence, it's just the block in which a side cut out or came back.
     finding = if evidence.energy.frames == 0 {
       Finding.healthy
@@ -194,19 +209,13 @@ pub fn find_stretches(blocks: Blocks, block_seconds: F64, leave: [Fault]) -> Lis
       diagnosis.judge(evidence, leave)
     }
 
-    for at in passage.first..passage.end {
-      if blocks.energy(at).is_silent() { continue }
-      if at > passage.first and F64(at - covered) * block_seconds < long_pause {
-        stretches[stretches.size - 1].end = at + 1
-      } else {
-        if covered < at {
-          stretches.push(Stretch { first: covered, end: at, finding: :silent })
-        }
-
-        stretches.push(Stretch { first: at, end: at + 1, finding, energy: passage.energy })
+    for Run { first, end } in parts[index] {
+      if covered < first {
+        stretches.push(Stretch { first: covered, end: first, finding: :silent })
       }
 
-      covered = at + 1
+      stretches.push(Stretch { first, end, finding, energy: evidence.energy })
+      covered = end
     }
   }
 
