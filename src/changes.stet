@@ -6,6 +6,7 @@
 // Viterbi algorithm, and it takes time in proportion to the recording's length.
 import ./blocks { Blocks, Run }
 import ./measure { Energy }
+import ./pcm { higher, lower }
 
 // A point's coordinates go this far each way from zero.
 const balance_reach = 1408
@@ -25,13 +26,46 @@ const silence = Point { balance: 0, correlation: i16.min_value() }
 pub fn Point.is_silent(self) -> Bool { @correlation == silence.correlation }
 
 // Wide gaps in level are squeezed together, as they vary more and their exact size matters less.
+fn balance_by_formula(energy: Energy) -> Int {
+  (500.0 * (energy.balance() / 6.0).asinh()).to_int_clamped(-balance_reach, balance_reach)
+}
+
+// The formula takes two logarithms, so it's looked up instead. A balance of n or -n is for the
+// ratios of the louder side to the other from `ratios[n]` up to the next.
+const ratios: List<F64> = List.filled_by(balance_reach + 2, n => {
+  if n == 0 { return 0.0 }
+  if n > balance_reach { F64.infinity() } else { 10.0.pow(0.6 * (F64(n) / 500.0).sinh()) }
+})
+
+// Ratios from 1 up are put in buckets by their top bits, 512 to each doubling, which is fine enough
+// that a bucket has at most two balances. This has the lower for each.
+const bucket_shift = 52 - 9
+const top_ratio = F64(1 << 17)
+
+const lower_balances: List<u16> = List.filled_by(17 * 512 + 1, bucket => {
+  ratio = F64.from_bits(1.0.bits() + (u64(bucket) << bucket_shift))
+  u16(ratios.partition_point(each => each <= ratio) - 1)
+})
+
+inline fn balance_of(energy: Energy) -> Int {
+  ratio = lower(higher(energy.left, energy.right) / lower(energy.left, energy.right), top_ratio)
+  var size = Int(lower_balances[Int((ratio.bits() - 1.0.bits()) >> bucket_shift)])
+  size += Int(ratio >= ratios[size + 1])
+
+  // Right at a boundary, the formula's own rounding decides.
+  if not (ratios[size] * (1.0 + 1e-9) < ratio < ratios[size + 1] * (1.0 - 1e-9)) {
+    return balance_by_formula(energy)
+  }
+
+  size * (2 * Int(energy.left > energy.right) - 1)
+}
+
 fn point_of(energy: Energy) -> Point {
   if energy.is_silent() { return silence }
 
-  balance = 500.0 * (energy.balance() / 6.0).asinh()
   correlation = F64(correlation_reach) * energy.correlation()
   Point {
-    balance: i16(balance.to_int_clamped(-balance_reach, balance_reach)),
+    balance: i16(balance_of(energy)),
     correlation: i16(correlation.to_int_clamped(-correlation_reach, correlation_reach)),
   }
 }

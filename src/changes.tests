@@ -118,3 +118,22 @@ test "changes are found at the ends of a full batch, and long after it" {
   expect cheapest_runs(points)
     == [Run { first: 0, end: change }, Run { first: change, end: points.size }]
 }
+
+fn check_balance(ratio: F64) {
+  for (left, right) in [(ratio * 0.3, 0.3), (0.7, ratio * 0.7)] {
+    energy = Energy { frames: 1, left, right }
+    expect balance_of(energy) == balance_by_formula(energy)
+  }
+}
+
+test "the balance that's looked up is the formula's, at every boundary and on both sides of it" {
+  for boundary in ratios[1..balance_reach + 1] {
+    for nudge in [-2e-9, -2e-16, 0.0, 3e-16, 2e-9] { check_balance(boundary * (1.0 + nudge)) }
+  }
+
+  for ratio in [0.0, 1e-300, 1.0, top_ratio, 1e300] { check_balance(ratio) }
+}
+
+test "and at any other ratio" (doublings: u8, fraction: u16) {
+  check_balance(2.0.pow(F64(doublings % 20) + F64(fraction) / 65536.0))
+}
