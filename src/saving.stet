@@ -62,8 +62,10 @@ pub fn save(
   piece_size: Int,
   make: concurrent fn(Int, Int, edit List<u8>) -> Size fails io.Error,
 ) {
-  // The library knows what to do with a link or a device, and what to say about a wrong path.
-  some((folder, name)) = plain_place(path) else {
+  // The library knows what to do with a link or a device, and what to say about a wrong path. It's
+  // also quicker on one core, which would have to stop writing at each sync.
+  place = if cores.count() > 1 { plain_place(path) } else { none }
+  some((folder, name)) = place else {
     var buffer = List<u8>()
     io.save_with(
       path,

@@ -11,6 +11,7 @@ const size = 300
 
 // Saves to the path that it's given. Any second argument makes a piece in the middle fail.
 fn save_counting() -> u8 {
+  if cores.count() == 1 { panic("these tests are of several cores") }
   args = Env.args()
   is_failing = args.size > 1
   save("{args[0]}", size, 1, (start, end, edit buffer) => {

@@ -1,6 +1,7 @@
 #!/usr/bin/env python3
 """Repairs an hour of float samples, and checks all of the output and the memory that it took."""
 import array
+import hashlib
 import os
 import random
 import resource
@@ -41,3 +42,19 @@ with open("out.wav", "rb") as file:
         assert file.read(len(healthy))[start:end] == healthy[start:end], f"second {second}"
 
     assert file.read() == b""
+
+
+def digest(name):
+    total = hashlib.sha1()
+    with open(name, "rb") as file:
+        while piece := file.read(1 << 20):
+            total.update(piece)
+    return total.digest()
+
+
+# One core saves in another way, and has to give the same answers.
+expected = digest("out.wav")
+os.remove("out.wav")
+command = [os.environ["PROGRAM"], "in.wav", "-o", "out.wav"]
+assert subprocess.check_output(command, text=True, env={**os.environ, "STET_CORES": "1"}) == report
+assert digest("out.wav") == expected
