@@ -8,8 +8,10 @@ pub data Run { first: Size, end: Size }
 // The rest of an energy follows from these.
 type Sums { left: F64, right: F64, cross: F64 }
 
-// An F32 holds any sample of up to 24 bits, and the sum of any two.
-type PeakList = narrow(List<[F32; 4]>) | wide(List<Peaks>)
+// An F32 holds any sample of up to 24 bits, and the sum of any two. It holds a float sample too,
+// but not the sum of two.
+type FloatPeaks { left: F32, right: F32, sum: F64, difference: F64 }
+type PeakList = narrow(List<[F32; 4]>) | floats(List<FloatPeaks>) | wide(List<Peaks>)
 
 // Every block has as many frames as the first, apart from the last.
 pub type Blocks {
@@ -22,12 +24,17 @@ pub type Blocks {
 // Returns no blocks, but room for `count` that were measured in this encoding.
 pub fn Blocks.new(encoding: Encoding, count: Size) -> Blocks {
   var blocks = Blocks {
-    all_peaks: if encoding is :int16 | :int24 { :narrow([]) } else { :wide([]) },
+    all_peaks: match encoding {
+      :int16 | :int24 => :narrow([])
+      :float32 => :floats([])
+      :int32 => :wide([])
+    },
   }
 
   blocks.sums.reserve(count)
   match edit blocks.all_peaks {
     :narrow(list) => list.reserve(count)
+    :floats(list) => list.reserve(count)
     :wide(list) => list.reserve(count)
   }
 
@@ -41,9 +48,11 @@ pub fn Blocks.push(edit self, block: Block) {
   if @sums.is_empty() { @frames = energy.frames }
   @last_frames = energy.frames
   @sums.push(Sums { left: energy.left, right: energy.right, cross: energy.cross })
+
+  Peaks { left, right, sum, difference } = peaks
   match edit @all_peaks {
-    :narrow(list) =>
-      list.push([F32(peaks.left), F32(peaks.right), F32(peaks.sum), F32(peaks.difference)])
+    :narrow(list) => list.push([F32(left), F32(right), F32(sum), F32(difference)])
+    :floats(list) => list.push(FloatPeaks { left: F32(left), right: F32(right), sum, difference })
     :wide(list) => list.push(peaks)
   }
 }
@@ -63,6 +72,10 @@ pub inline fn Blocks.peaks(self, at: Int) -> Peaks {
     :narrow(list) => {
       four = list[at]
       Peaks { left: F64(four[0]), right: F64(four[1]), sum: F64(four[2]), difference: F64(four[3]) }
+    }
+    :floats(list) => {
+      FloatPeaks { left, right, sum, difference } = list[at]
+      Peaks { left: F64(left), right: F64(right), sum, difference }
     }
     :wide(list) => list[at]
   }

@@ -41,7 +41,7 @@ pub fn noise(wiring: Wiring, frames: Size, peak: F64 = 0.5) -> Channels {
 const typical_blocks: List<Block> = Wiring.all.map(wiring => noise(wiring, 960).measured())
 
 pub fn packed(list: [Block]) -> Blocks {
-  var blocks = Blocks(:float32, list.size)
+  var blocks = Blocks(:int32, list.size)
   for block in list { blocks.push(block) }
   blocks
 }
