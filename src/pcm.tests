@@ -1,17 +1,11 @@
-import arrays
-
-fn rows_in(encoding: Encoding, bytes: [u8]) -> List<Row> {
-  var rows = List<Row>()
-  each_row(
-    encoding,
-    bytes,
-    row => rows.push(arrays.map(row, sample => sample / encoding.full_scale)),
-  )
+fn rows_in(encoding: Encoding, bytes: [u8]) -> List<List<F64>> {
+  var rows = List<List<F64>>()
+  each_row(encoding, bytes, row => rows.push(row.map(sample => sample / encoding.full_scale)))
   rows
 }
 
 test "each encoding's bytes mean what the format says" {
-  expected: List<Row> = [[-1.0, 0.5, 0.0, 0.0, 0.0, 0.0, 0.0, 0.0]]
+  expected: List<List<F64>> = [[-1.0, 0.5, 0.0, 0.0, 0.0, 0.0, 0.0, 0.0]]
   expect rows_in(:int16, [0, 0x80, 0, 0x40]) == expected
   expect rows_in(:int24, [0, 0, 0x80, 0, 0, 0x40]) == expected
   expect rows_in(:int32, [0, 0, 0, 0x80, 0, 0, 0, 0x40]) == expected
