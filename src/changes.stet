@@ -18,10 +18,11 @@ const correlation_spacing = 250
 // A run pays for itself after about half a second of flipped polarity, or a second of a 6 dB gap.
 const change_penalty = 10_000
 
-pub type Point { balance: i16, correlation: i16 }
+type Coordinate = i16 where -2048 <= it < 2048
+pub type Point { balance: Coordinate, correlation: Coordinate }
 
 // A silent block has no image, and is passed over.
-const silence = Point { balance: 0, correlation: i16.min_value() }
+const silence = Point { balance: 0, correlation: -2048 }
 
 pub fn Point.is_silent(self) -> Bool { @correlation == silence.correlation }
 
@@ -99,8 +100,8 @@ const rows = 6
 
 type Rows<T> = [[T; lanes]; rows]
 
-fn in_rows(coordinate: fn(Point) -> i16) -> Rows<i16> {
-  var all = [[i16(0); lanes]; rows]
+fn in_rows(coordinate: fn(Point) -> Coordinate) -> Rows<Coordinate> {
+  var all: Rows<Coordinate> = [[0; lanes]; rows]
   for at in 0..rows * lanes {
     all[at / lanes][at % lanes] = coordinate(images[at % images.size])
   }
@@ -132,15 +133,14 @@ simd fn Trellis.advance(edit self, points: [Point]) -> List<Lead> {
   for at, point in points {
     if point.is_silent() { continue }
 
-    // No cost exceeds the penalty plus one distance, so nothing here wraps.
     code = u16(first_new_code + at)
     var lows = [u16.max_value(); lanes]
     for row in 0..rows {
       for k in 0..lanes {
-        distance = (point.balance -% balances[row][k]).abs()
-          +% (point.correlation -% correlations[row][k]).abs()
+        distance = (point.balance - balances[row][k]).abs()
+          + (point.correlation - correlations[row][k]).abs()
         starts[row][k] = if costs[row][k] > change_penalty { code } else { starts[row][k] }
-        costs[row][k] = min(costs[row][k], change_penalty) +% distance
+        costs[row][k] = min(costs[row][k], change_penalty) + distance
         lows[k] = min(lows[k], costs[row][k])
       }
     }
@@ -149,7 +149,7 @@ simd fn Trellis.advance(edit self, points: [Point]) -> List<Lead> {
     for k in 0..lanes { lowest = min(lowest, lows[k]) }
     for row in 0..rows {
       for k in 0..lanes {
-        costs[row][k] = costs[row][k] -% lowest
+        costs[row][k] = costs[row][k] -% lowest  // None is lower, so this never wraps.
         earliest[k] = if costs[row][k] == 0 {
           min(earliest[k], starts[row][k])
         } else {

@@ -142,33 +142,47 @@ pub inline fn Totals.block(self, frames: Int, encoding: Encoding) -> Block {
 // The same totals in whole numbers, which take about half as many instructions. The last three have
 // a lane for each frame.
 type WholeTotals {
-  sums: WholeRow = [0; 2 * lanes],
+  sums: [i32; 2 * lanes] = [0; 2 * lanes],
   peaks: [u32; 2 * lanes] = [0; 2 * lanes],
   combined: [u32; 2 * lanes] = [0; 2 * lanes],
   left_squares: [Int; lanes] = [0; lanes],
   right_squares: [Int; lanes] = [0; lanes],
   products: [Int; lanes] = [0; lanes],
+  rows: Size = 0,
 }
+  where rows <= most_whole_rows
+    and every k in 0..2 * lanes { -rows * 0x80_0000 <= sums[k] <= rows * 0x7f_ffff }
+    and every k in 0..lanes {
+      -rows * largest_product <= left_squares[k] <= rows * largest_product
+        and -rows * largest_product <= right_squares[k] <= rows * largest_product
+        and -rows * largest_product <= products[k] <= rows * largest_product
+    }
 
-// A lane then adds up at most 256 samples of 24 bits, so nothing below wraps.
-const most_whole_frames = 256 * lanes
+// The sum of this many samples of 24 bits fits in a lane.
+const most_whole_rows = 256
+const most_whole_frames = most_whole_rows * lanes
+const largest_product = 1 << 46
 
 inline fn WholeTotals.add(edit self, row: WholeRow) {
-  var others = [i32(0); 2 * lanes]
+  require @rows < most_whole_rows
+
+  var others: WholeRow = [0; 2 * lanes]
   for k in 0..2 * lanes { others[k] = row[k ^ 1] }
   for k in 0..2 * lanes {
-    @sums[k] = @sums[k] +% row[k]
+    @sums[k] += row[k]
     @peaks[k] = max(@peaks[k], row[k].abs())
     @combined[k] =
-      max(@combined[k], (if k % 2 == 0 { row[k] +% others[k] } else { row[k] -% others[k] }).abs())
+      max(@combined[k], (if k % 2 == 0 { row[k] + others[k] } else { row[k] - others[k] }).abs())
   }
 
   for k in 0..lanes {
     (left, right) = (Int(row[2 * k]), Int(others[2 * k]))
-    @left_squares[k] = @left_squares[k] +% left * left
-    @right_squares[k] = @right_squares[k] +% right * right
-    @products[k] = @products[k] +% left * right
+    @left_squares[k] += left * left
+    @right_squares[k] += right * right
+    @products[k] += left * right
   }
+
+  @rows += 1
 }
 
 // Returns just what adding the samples as floats would have, or none if that would have rounded.
@@ -182,9 +196,9 @@ inline fn WholeTotals.as_floats(self) -> Totals? {
   }
 
   for k in 0..row_frames {
-    totals.squares[2 * k] = F64(@left_squares[k] +% @left_squares[k + row_frames])
-    totals.squares[2 * k + 1] = F64(@right_squares[k] +% @right_squares[k + row_frames])
-    totals.products[2 * k] = F64(@products[k] +% @products[k + row_frames])
+    totals.squares[2 * k] = F64(@left_squares[k] + @left_squares[k + row_frames])
+    totals.squares[2 * k + 1] = F64(@right_squares[k] + @right_squares[k + row_frames])
+    totals.products[2 * k] = F64(@products[k] + @products[k + row_frames])
   }
 
   for k in 0..lanes { highest = higher(highest, totals.squares[k]) }

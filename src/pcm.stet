@@ -55,7 +55,9 @@ pub inline fn lower(a: F64, b: F64) -> F64 {
   if a < b { a } else { b }
 }
 
-inline fn load_int24(bytes: [u8], at: Int) -> i32 {
+pub type Whole = i32 where -0x80_0000 <= it < 0x80_0000
+
+inline fn load_int24(bytes: [u8], at: Int) -> Whole {
   i32.wrap(u32(bytes[at]) << 8 | u32(bytes[at + 1]) << 16 | u32(bytes[at + 2]) << 24) >> 8
 }
 
@@ -150,10 +152,10 @@ pub inline fn edit_rows(
 }
 
 // Twice as many frames as a `Row`, for the encodings of up to 24 bits.
-pub type WholeRow = [i32; 2 * lanes]
+pub type WholeRow = [Whole; 2 * lanes]
 
 inline fn load_whole_row(encoding: Encoding, bytes: [u8]) -> WholeRow {
-  var row = [i32(0); 2 * lanes]
+  var row: WholeRow = [0; 2 * lanes]
   if encoding == :int16 {
     for k in 0..2 * lanes { row[k] = i32(i16.wrap(bytes.load_le16(2 * k))) }
   } else {
