@@ -39,6 +39,7 @@ test "the cores write every piece in its place, or the old file stays" with scen
 
 test "whatever fails while the cores write, the file is the old one or the whole new one"
     with scenarios {
+  set_time_limit(120s)
   scenarios.run(save_counting, autostart: false, () => {
     write_file("out", "earlier")
     check_all_or_nothing("out")
