@@ -5,6 +5,7 @@ import server/scenarios {
 import ./channels { Channels }
 import ./pcm { Encoding }
 import ./plain
+import ./plain_repair
 import ./signals { Wiring, noise }
 import ./takes { steady, zeroed }
 import ./wav_files { chunk, format_body, riff, wav_file }
@@ -56,6 +57,29 @@ test "a flipped stretch is repaired, and every byte around it is kept" with scen
     var fade = plain.samples(encoding, input[start..faded])
     for i in 0..block_frames { fade[2 * i + 1] *= 1.0 - 2.0 * F64(i) / F64(block_frames) }
     expect plain.agree(plain.samples(encoding, output[start..faded]), fade)
+  })
+}
+
+test "every fault in a loud recording comes out as the plain version has it" with scenarios {
+  encoding = each(Encoding.all)
+  wirings = [Wiring.weak_flipped_right, :weak_right, :dead_right, :muted, :sum_difference, :flipped]
+  var loud = Channels {}
+  for wiring in wirings {
+    part = noise(wiring, 28 * block_frames, peak: 0.999)
+    loud = Channels { left: loud.left + part.left, right: loud.right + part.right }
+  }
+
+  // Raising the first, and inverting the second, would clip.
+  (loud.right[1000], loud.right[loud.right.size - 1000]) = (0.5, -1.0)
+  samples = loud.encoded(encoding)
+  blocks = samples.chunks(block_frames * encoding.frame_size)
+    .map(bytes => channels.decoded(encoding, bytes).measured())
+  stretches = survey.find_stretches(signals.packed(blocks), 0.08, [])
+  expect stretches.count(stretch => stretch.finding is :certain(_)) == 5
+  expected = plain_repair.repair(encoding, samples, stretches, block_frames)
+
+  with_input(wav_file(format_of(encoding), samples), () => {
+    expect plain.agree(plain.samples(encoding, repaired()[44..]), expected.samples)
   })
 }
 

@@ -4,8 +4,9 @@ import ./channels { decoded }
 import ./diagnosis { Finding }
 import ./pcm { Encoding }
 import ./plain
+import ./plain_repair
 import ./signals { Wiring, noise }
-import ./wav_files { format_body, wav_file }
+import ./wav_files { chunk, format_body, riff, wav_file }
 
 with Fs, Disk, FileInfo, FileControl = FakeDisk.new()
 
@@ -54,6 +55,48 @@ test "the output keeps every rule, whatever was found" (
     expect plain.agree(plain.samples(encoding, after), exact)
     expect exact.all(sample => sample.round().abs() <= plain.full_scale(encoding))
   }
+}
+
+type Length = Int where 1 <= it <= 3
+type Missing = Int where 0 <= it < block_frames
+
+// A stretch of sound, and what's found there, which needn't be true.
+data Part { wiring: Wiring, is_loud: Bool, blocks: Length, finding: Finding, is_left_weak: Bool }
+
+test "the output is the plain repair, wherever the pieces end and whatever is around the samples" (
+  encoding: Encoding,
+  parts: [Part; 4],
+  missing: Missing,
+  notes: (List<u8>, List<u8>),
+  read_size: ReadSize,
+) {
+  var samples = List<u8>(), stretches = List<Stretch>()
+  for part in parts {
+    peak = if part.is_loud { 0.999 } else { 0.01 }
+    samples += noise(part.wiring, part.blocks * block_frames, peak).encoded(encoding)
+    (left, right) = if part.is_left_weak { (0.001, 1.0) } else { (0.5, 0.03) }
+    first = stretches.last()?.end else 0
+    energy = Energy { frames: 1, left, right }
+    stretches.push(Stretch { first, end: first + part.blocks, finding: part.finding, energy })
+  }
+
+  samples.truncate(samples.size - missing * encoding.frame_size)
+  tag: u16 = if encoding == :float32 { 3 } else { 1 }
+  head = chunk("fmt ", format_body(tag: tag, bits: u16(4 * encoding.frame_size)))
+    + chunk("bext", notes.0)
+  input = riff(head + chunk("data", samples) + notes.1)
+  io.save("in.wav", input)
+
+  source = recording.open("in.wav", read_size)
+  blocks = source.measure_blocks()
+  repairs = Plan(stretches, blocks, pcm.ceiling(encoding))
+  save("out.wav", source, blocks, repairs)
+
+  (output, start, end) = (io.read("out.wav"), 20 + head.size, 20 + head.size + samples.size)
+  expected = plain_repair.repair(encoding, samples, stretches, block_frames)
+  expect output[..start] == input[..start] and output[end..] == input[end..]
+  expect plain.agree(plain.samples(encoding, output[start..end]), expected.samples)
+  expect repairs.crossfades == expected.crossfades
 }
 
 test "the blocks are measured in order, however the cores share them" (
