@@ -25,10 +25,18 @@ Options is cli.Cli { input as "FILE", out as "-o --out FILE", leave as "--leave"
 
 data OutputIsInput {}
 
+// No file changes except by a save, whose own claims say that it only replaces the one at its path.
+claim never uses files except [files.read, saving.save]
+claim never uses saving.save except [run]
+
 fn run(input: Path, output: Path?, leave: [Fault]) {
+  // The original is never overwritten.
+  claim before saving.save(path, _, _, _) {
+    output == path and io.is_same_file(input, path) returned false
+  }
+
+  claim before recording.open(path, _) { path == input }
   claim if output is none { saving.save never called }
-  claim before saving.save(path, _, _, _) { io.is_same_file(input, path) returned false }
-  claim never uses files except [files.read, saving.save]
 
   if output is some(path) and io.is_same_file(input, path) { fail OutputIsInput {} }
 

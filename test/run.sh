@@ -28,6 +28,16 @@ exits_with 1 in.wav -o in.wav/
 exits_with 1 in.wav -o missing/out.wav
 grep -q '"missing/out.wav": no such file or folder' printed
 
+# The original is refused under any other name, and is the same file afterward.
+ln -s in.wav soft.wav
+ln in.wav hard.wav
+ln -s . here
+for name in soft.wav hard.wav here/in.wav "$PWD/in.wav"; do
+  exits_with 2 in.wav -o "$name"
+  exits_with 2 "$name" -o in.wav
+  [ in.wav -ef hard.wav ]
+done
+
 # A link is followed, and a file that's replaced keeps its mode.
 echo earlier > kept.wav
 chmod 640 kept.wav
