@@ -3,6 +3,8 @@
 // The mix is set at the edges between blocks, and moves in a straight line across each block, so
 // it can't jump. Each edge's mix is turned down until it's safe for the blocks on both sides. A
 // sample inside a block is then a weighted average of two safe values, so it can't clip.
+part proofs/plan
+
 import parallel
 import ./blocks { Blocks, Run }
 import ./diagnosis { Fault }
@@ -47,48 +49,48 @@ fn need_of(stretch: Stretch) -> Need {
   }
 }
 
+// A side can cut out or come back during a silence, and what it recorded there has to be kept. This
+// says whether the silent block `at` shows that, if `neighbor` is a dead stretch beside it.
+fn is_alive_beside(neighbor: read Stretch?, at: Size, blocks: Blocks) -> Bool {
+  dead = neighbor else return false
+  if dead.finding != :certain(:dead_side) { return false }
+
+  count = min(dead.end - dead.first, nearby_blocks)
+  first = if at < dead.first { dead.first } else { dead.end - count }
+  nearby = blocks.list(Run { first, end: first + count })
+  is_alive_in_silence(blocks.block(at), dead.energy.weaker_side(), nearby)
+}
+
 // The blocks from `first` up to `end`, which all have one need.
 type Part { first: Size, end: Size, need: Need }
 
-// A side can cut out or come back during a silence, and what it recorded there has to be kept. This
-// returns the blocks beside a dead stretch that show that, in order.
-fn living_silences(stretches: [Stretch], blocks: Blocks) -> List<Int> {
-  var living = List<Int>()
-  for index, stretch in stretches {
-    if stretch.finding != :certain(:dead_side) { continue }
-    (side, count) = (stretch.energy.weaker_side(), min(stretch.end - stretch.first, nearby_blocks))
-    for (neighbor, at, nearby) in [
-      (index - 1, stretch.first - 1, Run { first: stretch.first, end: stretch.first + count }),
-      (index + 1, stretch.end, Run { first: stretch.end - count, end: stretch.end }),
-    ] {
-      is_silent = stretches.get(neighbor)?.finding == :silent
-      if is_silent and is_alive_in_silence(blocks.block(at), side, blocks.list(nearby)) {
-        living.push(at)
-      }
-    }
-  }
-
-  living.dedup()
-  living
-}
-
-// Returns parts that cover the blocks in order.
 fn needs_of(stretches: [Stretch], blocks: Blocks) -> List<Part> {
-  living = living_silences(stretches, blocks)
-  var parts = List<Part>(), next = 0
-  for stretch in stretches {
-    var first = stretch.first
-    need = need_of(stretch)
-    while living.get(next) is some(at) and at < stretch.end {
-      parts.push(Part { first, end: at, need })
-      parts.push(Part { first: at, end: at + 1, need: :untouched })
-      (first, next) = (at + 1, next + 1)
+  proved require survey.divide(stretches, blocks.count())
+  claim parts_cover(result, blocks.count()) and parts_suit(result, stretches)
+
+  proof stretches_are_apart(stretches, blocks.count())
+  var parts = List<Part>()
+  for index, stretch in stretches {
+    invariant parts_cover(parts, if index == 0 { 0 } else { stretches[index - 1].end })
+    invariant parts_suit(parts, stretches)
+
+    var first = stretch.first, end = stretch.end
+    if stretch.finding == :silent {
+      if is_alive_beside(stretches.get(index - 1), first, blocks) { first += 1 }
+      if first < end and is_alive_beside(stretches.get(index + 1), end - 1, blocks) { end -= 1 }
     }
 
-    parts.push(Part { first, end: stretch.end, need })
+    if stretch.first < first {
+      parts.push(Part { first: stretch.first, end: first, need: :untouched })
+    }
+
+    if first < end { parts.push(Part { first, end, need: need_of(stretch) }) }
+    if end < stretch.end {
+      parts.push(Part { first: end, end: stretch.end, need: :untouched })
+    }
   }
 
-  parts.filter(part => part.first < part.end)
+  parts
 }
 
 // Returns the mix at the edge between two blocks, or none if the sound is as recorded there.
@@ -103,16 +105,31 @@ fn mix_between(before: Need, after: Need) -> Mix? {
   }
 }
 
+fn mix_inside(need: Need) -> Mix? {
+  if need is :repair(wanted) { wanted } else { none }
+}
+
 // The edges from `first` up to `end`, which all aim for one mix, or are all as recorded.
 type Span { first: Size, end: Size, target: Mix? }
 
 // Returns spans that cover the edges in order.
-fn spans_of(parts: [Part]) -> List<Span> {
+fn spans_of(parts: [Part], count: Size) -> List<Span> {
+  proved require parts_cover(parts, count)
+  claim spans_cover(result, count + 1) and spans_suit(result, parts)
+
+  prove every j in 0..parts.size {
+    every i in 0..j { parts[i].end <= parts[j].first }
+  }
+
   var spans = List<Span>(), previous = Need.free, edge: Size = 0
-  for Part { first, end, need } in parts {
+  for index, Part { first, end, need } in parts {
+    invariant edge == if index == 0 { 0 } else { parts[index - 1].end }
+    invariant if index > 0 { identical(previous, parts[index - 1].need) }
+    invariant spans_cover(spans, edge) and spans_suit(spans, parts)
+
     spans.push(Span { first, end: first + 1, target: mix_between(previous, need) })
     if first + 1 < end {
-      spans.push(Span { first: first + 1, end, target: mix_between(need, need) })
+      spans.push(Span { first: first + 1, end, target: mix_inside(need) })
     }
 
     (previous, edge) = (need, end)
@@ -127,9 +144,30 @@ type Trim { edge: Int, gain: F64 }
 
 // Block n lies between edges n and n + 1. `trims` are in order, and an edge with none has its full
 // gain. `crossfades` lists the blocks that hold one, in order.
-pub type Plan { spans: List<Span>, trims: List<Trim>, pub readonly crossfades: List<Size> = [] }
+pub type Plan { spans: List<Span>, trims: List<Trim>, pub readonly crossfades: List<Size> }
+  claim @spans.size > 0 and spans_cover(@spans, @spans[@spans.size - 1].end)
 
-fn Plan.span(self, edge: Size) -> Span { @spans[@spans.partition_point(span => span.end <= edge)] }
+// What an edge aims for, found the slow way.
+spec fn target_in(spans: [Span], edge: Int) -> Mix? {
+  opaque
+  if spans.find_where(span => edge < span.end) is some(at) { spans[at].target } else { none }
+}
+
+fn span_at(spans: [Span], edge: Size) -> Span {
+  proved require spans.size > 0 and spans_cover(spans, spans[spans.size - 1].end)
+  claim result.first <= edge < result.end
+  claim every other in result.first..result.end {
+    identical(target_in(spans, other), result.target)
+  }
+
+  at = spans.partition_point(span => span.end <= edge)
+  span = spans[at]
+  prove every other in span.first..span.end { identical(target_in(spans, other), span.target) } by {
+    span_has_target(spans, spans[spans.size - 1].end, at, other)
+  }
+
+  span
+}
 
 fn Plan.trims_from(self, edge: Size) -> [Trim] {
   @trims[@trims.partition_point(trim => trim.edge < edge)..]
@@ -139,22 +177,63 @@ fn Plan.gain(self, edge: Size) -> F64 {
   if @trims_from(edge).first() is some(trim) and trim.edge == edge { trim.gain } else { 1.0 }
 }
 
-fn Plan.target(self, edge: Size) -> Mix? { @span(edge).target }
+fn Plan.target(self, edge: Size) -> Mix? {
+  claim identical(result, @aim(edge))
+
+  span_at(@spans, edge).target
+}
+
+// The mix that an edge aims for before it's turned down, or none if it's as recorded.
+pub spec fn Plan.aim(self, edge: Int) -> Mix? { target_in(@spans, edge) }
+
+// Whether a block is to be left exactly as it is.
+pub spec fn Plan.copies(self, block: Int) -> Bool {
+  @aim(block) is none and @aim(block + 1) is none
+}
 
 fn Plan.mix(self, edge: Size) -> Mix { @target(edge)?.scaled(@gain(edge)) else mix.unchanged }
 
 // Every block of a silent stretch that's mixed counts, even between two repairs that are the same.
-fn Plan.find_crossfades(self, stretches: [Stretch]) -> List<Size> {
+spec fn is_crossfade(spans: [Span], stretch: Stretch, at: Int) -> Bool {
+  target_in(spans, at) != target_in(spans, at + 1)
+    or (stretch.finding == :silent and target_in(spans, at) is not none)
+}
+
+fn find_crossfades(spans: [Span], stretches: [Stretch]) -> List<Size> {
+  proved require spans.size > 0 and spans_cover(spans, spans[spans.size - 1].end)
+  claim every stretch in stretches {
+    every at in stretch.first..stretch.end {
+      if is_crossfade(spans, stretch, at) { result.has(Size(at)) }
+    }
+  }
+
   var crossfades = List<Size>()
-  for stretch in stretches {
+  for index, stretch in stretches {
+    invariant every done in stretches[..index] {
+      every at in done.first..done.end {
+        if is_crossfade(spans, done, at) { crossfades.has(Size(at)) }
+      }
+    }
+
     var at = stretch.first
     while at < stretch.end {
-      (start, end) = (@target(at), @target(at + 1))
+      invariant every done in stretches[..index] {
+        every block in done.first..done.end {
+          if is_crossfade(spans, done, block) { crossfades.has(Size(block)) }
+        }
+      }
+
+      invariant every block in stretch.first..at {
+        if is_crossfade(spans, stretch, block) { crossfades.has(Size(block)) }
+      }
+
+      span = span_at(spans, at)
+      (start, end) = (span.target, span_at(spans, at + 1).target)
       if start != end or (stretch.finding == :silent and start is not none) {
         crossfades.push(at)
         at += 1
       } else {
-        at = max(at + 1, @span(at).end - 1)
+        at = max(at + 1, span.end - 1)
       }
     }
   }
@@ -206,24 +285,45 @@ fn eased(trims: [Trim], step: Int, last: Int) -> List<Trim> {
   all
 }
 
-// The stretches have to cover the blocks in order. `ceiling` is the highest sample that can be
-// stored.
+// Whether the plan does with a stretch what its finding asks for. Healthy and uncertain sound is
+// copied, a repair is the one for its fault, and any other change of mix is listed as a crossfade.
+pub spec fn Plan.follows(self, stretch: Stretch) -> Bool {
+  every at in stretch.first..stretch.end {
+    match stretch.finding {
+      :healthy | :uncertain(_, _) => @copies(at)
+      :silent => @copies(at) or @crossfades.has(Size(at))
+      :certain(fault) => (@aim(at) == @aim(at + 1) or @crossfades.has(Size(at)))
+        and (at == stretch.first
+          or (@aim(at) is some(aim) and identical(aim, repair_for(fault, stretch.energy))))
+    }
+  }
+}
+
+// `ceiling` is the highest sample that can be stored.
 pub fn Plan.new(stretches: [Stretch], blocks: Blocks, ceiling: F64) -> Plan {
-  spans = spans_of(needs_of(stretches, blocks))
+  require survey.divide(stretches, blocks.count())
+  claim every stretch in stretches { result.follows(stretch) }
+
+  parts = needs_of(stretches, blocks)
+  spans = spans_of(parts, blocks.count())
   var trims = parallel.map(spans, span => needed_trims(span, blocks, ceiling)).flatten()
   trims = eased(trims, 1, blocks.count())
   trims.reverse()
   trims = eased(trims, -1, 0)
   trims.reverse()
+  crossfades = find_crossfades(spans, stretches)
+  prove every index, stretch in stretches {
+    every at in stretch.first..stretch.end { aims_suit(spans, stretch, at) }
+  } by {
+    block_suits(spans, parts, stretches, blocks.count(), index, at)
+  }
 
-  var plan = Plan { spans, trims }
-  plan.crossfades = plan.find_crossfades(stretches)
-  plan
+  Plan { spans, trims, crossfades }
 }
 
 // Returns none if the block is to be copied exactly.
 pub fn Plan.ramp(self, block: Size) -> Ramp? {
-  claim (result is none) == (@target(block) is none and @target(block + 1) is none)
+  claim (result is none) == @copies(block)
 
   if @target(block) is none and @target(block + 1) is none { return none }
   Ramp { from: @mix(block), to: @mix(block + 1) }
@@ -231,7 +331,7 @@ pub fn Plan.ramp(self, block: Size) -> Ramp? {
 
 // Returns the end of a run of blocks that starts with `block`, and all have its ramp.
 fn Plan.end_of_run(self, block: Size) -> Size {
-  span = @span(block)
+  span = span_at(@spans, block)
   next_trim = if span.target is none { none } else { @trims_from(block).first()?.edge }
   max(min(span.end, next_trim else span.end) - 1, block + 1)
 }

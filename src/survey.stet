@@ -12,6 +12,14 @@ pub data Stretch { first: Size, end: Size, finding: Finding, energy: Energy = En
 
 pub fn Stretch.run(self) -> Run { Run { first: @first, end: @end } }
 
+// Whether the stretches cover that many blocks, each once and in order.
+pub fn divide(stretches: [Stretch], count: Size) -> Bool {
+  (every i in 0..stretches.size {
+    stretches[i].first < stretches[i].end <= count
+      and stretches[i].first == if i == 0 { 0 } else { stretches[i - 1].end }
+  }) and count == if stretches.size == 0 { 0 } else { stretches[stretches.size - 1].end }
+}
+
 // These are in seconds.
 pub const long_pause = 2.0  // A pause this long is a stretch of its own.
 const brief_passage = 1.0   // A shorter passage says little by itself.
