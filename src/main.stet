@@ -38,6 +38,15 @@ fn run(input: Path, output: Path?, leave: [Fault]) {
   claim before recording.open(path, _) { path == input }
   claim if output is none { saving.save never called }
 
+  // Every crossfade is declared, in a run that ends well.
+  claim if succeeds {
+    after render.save(_, source, _, repairs) returned _ {
+      any io.write_stdout(printed) returned _ {
+        report.declares(printed, source.layout, repairs.crossfades)
+      }
+    }
+  }
+
   if output is some(path) and io.is_same_file(input, path) { fail OutputIsInput {} }
 
   source = recording.open(input)

@@ -90,13 +90,47 @@ fn stretch_table(layout: Layout, rows: [Row]) -> Text {
   unicode.format_table(cells, [:right, :right, :right, :right])
 }
 
+// The words that declare a crossfade, with the first and last frames of its block.
+spec fn declaration(layout: Layout, block: Int) -> [u8] {
+  frames = layout.format.block_frames()
+  (first, end) = (min(block * frames, layout.frames), min((block + 1) * frames, layout.frames))
+  ", frames ".bytes + signed_decimal(first) + " to ".bytes + signed_decimal(end - 1) + ['\n']
+}
+
+pub spec fn declares(report: [u8], layout: Layout, crossfades: [Size]) -> Bool {
+  opaque
+  every block in crossfades {
+    any at in 0..=report.size { appears_at(report, declaration(layout, block), at) }
+  }
+}
+
+proof fn still_declares(above: [u8], lines: [u8], below: [u8], layout: Layout, crossfades: [Size]) {
+  require declares(lines, layout, crossfades)
+  claim declares(above + lines + below, layout, crossfades)
+
+  prove every block in crossfades {
+    every at in 0..=lines.size {
+      if appears_at(lines, declaration(layout, block), at) {
+        appears_at(above + lines + below, declaration(layout, block), above.size + at)
+      }
+    }
+  }
+}
+
 fn crossfade_lines(layout: Layout, crossfades: [Size]) -> Text {
+  claim declares(result.bytes, layout, crossfades)
+
   if crossfades.is_empty() { return "No crossfades.\n" }
 
   var lines = ""
-  for block in crossfades {
+  for index, block in crossfades {
+    invariant declares(lines.bytes, layout, crossfades[..index])
+
     (first, last) = (frame_at(layout, block), frame_at(layout, block + 1) - 1)
-    lines.add("Crossfade at {time_at(layout, block)}, frames {first} to {last}\n")
+    lines.add("Crossfade at {time_at(layout, block)}")
+    spec before = lines
+    lines.add(", frames {first} to {last}\n")
+    prove appears_at(lines.bytes, declaration(layout, block), before.size)
   }
 
   lines
@@ -138,6 +172,8 @@ pub fn text(
   blocks: Blocks,
   repaired: [Energy],
 ) -> Text {
+  claim declares(result.bytes, layout, repairs.crossfades)
+
   rows = parallel.filled_by(stretches.size, at => {
     stretch = stretches[at]
     Row {
@@ -149,12 +185,11 @@ pub fn text(
   })
 
   length = time_text(layout.frames, layout.format.rate)
-  sections: List<Text> = [
-    "{length}, {layout.frames} frames, {layout.format.rate} Hz, {layout.format.encoding.title}\n",
-    stretch_table(layout, rows),
-    crossfade_lines(layout, repairs.crossfades),
-    mono_table(layout, rows),
-  ]
-
-  sections.join("\n")
+  heading =
+    "{length}, {layout.frames} frames, {layout.format.rate} Hz, {layout.format.encoding.title}\n"
+  above = "{heading}\n{stretch_table(layout, rows)}\n"
+  declared = crossfade_lines(layout, repairs.crossfades)
+  below = "\n{mono_table(layout, rows)}"
+  proof still_declares(above.bytes, declared.bytes, below.bytes, layout, repairs.crossfades)
+  above + declared + below
 }
