@@ -1,6 +1,8 @@
 // A two-by-two channel mix, and the vector loops that apply one as it changes.
+part proofs/mix
+
 import ./measure { Energy, Peaks, Totals }
-import ./pcm { Encoding, Row, lanes, row_frames, row_of }
+import ./pcm { Encoding, Row, higher, lanes, lower, row_frames, row_of }
 
 // How much of each input channel goes into one output channel.
 pub data Blend { of_left: F64 = 0.0, of_right: F64 = 0.0 }
@@ -62,6 +64,140 @@ pub fn Mix.applied_to(self, energy: Energy) -> Energy {
   }
 }
 
+// Whether no weight is more than this, either way.
+pub spec fn Mix.is_within(self, most: F64) -> Bool {
+  @left.of_left.abs() <= most
+    and @left.of_right.abs() <= most
+    and @right.of_left.abs() <= most
+    and @right.of_right.abs() <= most
+}
+
+pub spec fn Ramp.is_moderate(self) -> Bool { @from.is_within(128.0) and @to.is_within(128.0) }
+
+pub spec fn Blend.of(self, left: F64, right: F64) -> F64 { @of_left * left + @of_right * right }
+
+// The plain version of one side of a frame, which fades out what the first mix makes and fades in
+// what the second makes. Nothing is rounded to a step, and nothing is limited to full scale.
+pub spec fn Ramp.plain(
+  self,
+  block_frames: Size,
+  frame: Size,
+  is_left: Bool,
+  left: F64,
+  right: F64,
+) -> F64 {
+  (from, to) = if is_left { (@from.left, @to.left) } else { (@from.right, @to.right) }
+  share = F64(frame) / F64(block_frames)
+  (1.0 - share) * from.of(left, right) + share * to.of(left, right)
+}
+
+// Whether a stored sample is within a step of the plain version's. An integer is hardly more than
+// half a step away. Floats are only covered up to 90 dB over full scale.
+pub spec fn is_within_a_step(
+  encoding: Encoding,
+  stored: F64,
+  plain: F64,
+  left: F64,
+  right: F64,
+) -> Bool {
+  if encoding != :float32 { return (stored - plain).abs() <= 0.51 }
+  if left.abs() <= 32768.0 and right.abs() <= 32768.0 {
+    (stored - plain).abs() <= max(plain.abs(), 1.0) / 8388608.0
+  } else {
+    true
+  }
+}
+
+// Whether no float in these bytes goes past either limit.
+pub spec fn stay_within(floats: [u8], lowest: F32, highest: F32) -> Bool {
+  every index in 0..floats.size / 4 {
+    not (pcm.float_at(floats, 4 * index) < lowest)
+      and not (pcm.float_at(floats, 4 * index) > highest)
+  }
+}
+
+// Whether every sample of `after` is within a step of what the plain version makes of `before`.
+pub spec fn Ramp.agrees(
+  self,
+  encoding: Encoding,
+  block_frames: Size,
+  before: [u8],
+  after: [u8],
+) -> Bool {
+  opaque
+  after.size == before.size and every index in 0..before.size / encoding.sample_size() {
+    @agrees_at(encoding, block_frames, before, after, index)
+  }
+}
+
+pub spec fn Ramp.agrees_at(
+  self,
+  encoding: Encoding,
+  block_frames: Size,
+  before: [u8],
+  after: [u8],
+  index: Size,
+) -> Bool {
+  (frame, size) = (Size(index / 2), encoding.sample_size())
+  left = pcm.sample_at(encoding, before, 2 * frame * size)
+  right = pcm.sample_at(encoding, before, (2 * frame + 1) * size)
+  plain = @plain(block_frames, frame, index % 2 == 0, left, right)
+  is_within_a_step(encoding, pcm.sample_at(encoding, after, index * size), plain, left, right)
+}
+
+// What a ramp makes of one side of a block's frame, before that's rounded.
+pub spec fn Ramp.mixed(
+  self,
+  block_frames: Size,
+  frame: Size,
+  is_left: Bool,
+  own: F64,
+  other: F64,
+) -> F64 {
+  progress = F64(frame) * (1.0 / F64(block_frames))
+  if is_left {
+    blend = @from.left.toward(@to.left, progress)
+    blend.of_left * own + blend.of_right * other
+  } else {
+    blend = @from.right.toward(@to.right, progress)
+    blend.of_right * own + blend.of_left * other
+  }
+}
+
+// The same for a block's samples, which are counted left and right by turns.
+pub spec fn Ramp.sample(
+  self,
+  encoding: Encoding,
+  block_frames: Size,
+  bytes: [u8],
+  index: Size,
+) -> F64 {
+  opaque
+  (size, is_left) = (encoding.sample_size(), index % 2 == 0)
+  own = pcm.sample_at(encoding, bytes, index * size)
+  other = pcm.sample_at(encoding, bytes, (if is_left { index + 1 } else { index - 1 }) * size)
+  @mixed(block_frames, Size(index / 2), is_left, own, other)
+}
+
+// One byte of a block, after the ramp has been applied.
+pub spec fn Ramp.byte(self, encoding: Encoding, block_frames: Size, bytes: [u8], at: Size) -> u8 {
+  opaque
+  size = encoding.sample_size()
+  pcm.stored_byte(encoding, @sample(encoding, block_frames, bytes, Size(at / size)), at % size)
+}
+
+// Whether `after` is exactly what the ramp makes of the block `before`.
+pub spec fn Ramp.made(
+  self,
+  encoding: Encoding,
+  block_frames: Size,
+  before: [u8],
+  after: [u8],
+) -> Bool {
+  after.size == before.size <= 1 << 32
+    and every at in 0..after.size { after[at] == @byte(encoding, block_frames, before, at) }
+}
+
 // A ramp that's under way, in the lanes of a row. Each sample is weighted by `own`, and the other
 // one in its frame by `other`. `frame` counts from the start of the block.
 type Fader {
@@ -73,7 +209,9 @@ type Fader {
   frame: Row = [0.0, 0.0, 1.0, 1.0, 2.0, 2.0, 3.0, 3.0],
 }
 
-inline fn Fader.new(ramp: Ramp, block_frames: Int) -> Fader {
+inline fn Fader.new(ramp: Ramp, block_frames: Size) -> Fader {
+  claim result.is_at(ramp, block_frames, 0)
+
   Ramp { from, to } = ramp
   Fader {
     own: row_of(from.left.of_left, from.right.of_right),
@@ -92,9 +230,23 @@ inline fn Fader.new(ramp: Ramp, block_frames: Int) -> Fader {
 
 // Mixes the block's next row.
 inline fn Fader.mix(edit self, row: Row) -> Row {
+  claim identical(self, Fader { ..old self, frame: @frame })
+  claim every k in 0..lanes {
+    identical(@frame[k], (old @frame)[k] + F64(row_frames))
+      and identical(result[k], (old self).lane(k, row[k], row[k ^ 1]))
+  }
+
   others = pcm.swapped(row)
   var mixed = [0.0; lanes]
   for k in 0..lanes {
+    invariant every done in 0..k {
+      identical(mixed[done], (old self).lane(done, row[done], row[done ^ 1]))
+    }
+
+    invariant every i in 0..lanes {
+      identical(@frame[i], if i < k { (old @frame)[i] + F64(row_frames) } else { (old @frame)[i] })
+    }
+
     progress = @frame[k] * @progress_per_frame
     mixed[k] = (@own[k] + @own_change[k] * progress) * row[k]
       + (@other[k] + @other_change[k] * progress) * others[k]
@@ -104,18 +256,142 @@ inline fn Fader.mix(edit self, row: Row) -> Row {
   mixed
 }
 
+// The lowest and highest samples so far, and 0, in each lane.
+type Extremes { lows: Row = [0.0; lanes], highs: Row = [0.0; lanes] }
+
+inline fn Extremes.add(edit self, row: Row) {
+  proved require @are_numbers()
+  claim @are_numbers()
+  claim every k in 0..lanes { @include(row[k]) }
+  claim every sample: F64 {
+    if (old self).include(sample) { @include(sample) }
+  }
+
+  for k in 0..lanes {
+    (@lows[k], @highs[k]) = (lower(row[k], @lows[k]), higher(row[k], @highs[k]))
+  }
+}
+
+inline fn Extremes.overall(self) -> (F64, F64) {
+  proved require @are_numbers()
+  claim result.0 <= 0.0 <= result.1
+  claim every k in 0..lanes { result.0 <= @lows[k] and @highs[k] <= result.1 }
+
+  var low = 0.0, high = 0.0
+  for k in 0..lanes {
+    (low, high) = (lower(low, @lows[k]), higher(high, @highs[k]))
+  }
+
+  (low, high)
+}
+
+// Mixes the next row in place. Only its first `count` bytes are the block's.
+inline fn Fader.edit_row(
+  edit self,
+  encoding: Encoding,
+  edit bytes: [u8],
+  count: Int,
+  edit extremes: Extremes,
+  place: ProofOnly<Place>,
+) {
+  proved require @is_at(place.ramp, place.block_frames, place.row) and extremes.are_numbers()
+  proved require place.holds(encoding, bytes, count)
+  claim @is_at(place.ramp, place.block_frames, place.row + 1) and extremes.are_numbers()
+  claim every at in 0..count { bytes[at] == place.byte(encoding, at) }
+  claim every k in 0..count / encoding.sample_size() { extremes.include(place.sample(encoding, k)) }
+  claim every sample: F64 {
+    if (old extremes).include(sample) { extremes.include(sample) }
+  }
+
+  loaded = pcm.load_row(encoding, bytes)
+  row = @mix(loaded)
+  proof fader_moves_on(old self, self, place)
+  prove every k in 0..count / encoding.sample_size() {
+    identical(row[k], place.sample(encoding, k))
+  } by {
+    lane_is_mixed(old self, place, encoding, bytes, count, k)
+  }
+
+  extremes.add(row)
+  pcm.store_row(encoding, row, edit bytes)
+}
+
+inline fn Ramp.edit_rows(
+  self,
+  encoding: Encoding,
+  block_frames: Size,
+  edit bytes: [u8],
+) -> (F64, F64) {
+  proved require bytes.size % encoding.frame_size == 0 and bytes.size <= 1 << 32
+  claim @made(encoding, block_frames, old bytes, bytes)
+  claim @stays_between(encoding, block_frames, old bytes, result.0, result.1)
+
+  size = row_frames * encoding.frame_size
+  var fader = Fader(self, block_frames), extremes = Extremes {}, at: Size = 0
+  spec var rows = 0
+  while at + size <= bytes.size {
+    invariant at == rows * size
+      and rows >= 0
+      and at <= bytes.size
+      and fader.is_at(self, block_frames, rows)
+      and extremes.are_numbers()
+    invariant every i in 0..at { bytes[i] == @byte(encoding, block_frames, old bytes, i) }
+    invariant every i in at..bytes.size { bytes[i] == (old bytes)[i] }
+    invariant every index in 0..rows * lanes {
+      extremes.include(@sample(encoding, block_frames, old bytes, index))
+    }
+
+    fader.edit_row(
+      encoding,
+      edit bytes[at..at + size],
+      size,
+      edit extremes,
+      proof_only(Place { ramp: self, block_frames, block: old bytes, row: rows }),
+    )
+    at += size
+    spec rows += 1
+  }
+
+  if at < bytes.size {
+    var last = pcm.padded(bytes[at..])
+    left_over = bytes.size - at
+    fader.edit_row(
+      encoding,
+      edit last,
+      left_over,
+      edit extremes,
+      proof_only(Place { ramp: self, block_frames, block: old bytes, row: rows }),
+    )
+    bytes[at..].copy_from(last[..left_over])
+  }
+
+  extremes.overall()
+}
+
 // Mixes one block in place, and returns its new peak. That's none if a sample can't be stored, and
 // then the bytes mustn't be used. A recording's last block may have fewer than `block_frames`, and
 // then the ramp is cut off rather than hurried.
-pub simd fn Ramp.apply(self, encoding: Encoding, block_frames: Int, edit bytes: [u8]) -> F64? {
-  var fader = Fader(self, block_frames)
-  (low, high) =
-    encoding.specialize(known => pcm.edit_rows(known, edit bytes, row => fader.mix(row)))
-  if encoding.can_store(low, high) { max(-low, high) / encoding.full_scale } else { none }
+pub simd fn Ramp.apply(self, encoding: Encoding, block_frames: Size, edit bytes: [u8]) -> F64? {
+  require bytes.size % encoding.frame_size == 0
+  require bytes.size <= block_frames * encoding.frame_size <= 1 << 32
+  claim @made(encoding, block_frames, old bytes, bytes)
+  claim if result is not none and @is_moderate() {
+    @agrees(encoding, block_frames, old bytes, bytes)
+  }
+
+  claim if result is some(peak) and encoding == :float32 {
+    stay_within(bytes, F32(-peak), F32(peak))
+  }
+
+  (low, high) = encoding.specialize(known => @edit_rows(known, block_frames, edit bytes))
+  if not encoding.can_store(low, high) { return none }
+
+  proof block_agrees(self, encoding, block_frames, old bytes, bytes, low, high)
+  max(-low, high) / encoding.full_scale
 }
 
 // Returns the energy of what `apply` makes of a block, before that's rounded.
-pub simd fn Ramp.measure(self, encoding: Encoding, block_frames: Int, bytes: [u8]) -> Energy {
+pub simd fn Ramp.measure(self, encoding: Encoding, block_frames: Size, bytes: [u8]) -> Energy {
   var fader = Fader(self, block_frames), totals = Totals()
   encoding.specialize(known => pcm.each_row(known, bytes, row => totals.add(fader.mix(row), false)))
   totals.block(bytes.size / encoding.frame_size, encoding).energy

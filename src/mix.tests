@@ -15,6 +15,21 @@ test "a ramp starts at its first mix, and moves evenly" {
     == Channels { left: [1.0, 1.0, 1.0, 1.0], right: [1.0, 0.5, 0.0, -0.5] }
 }
 
+test "a sample is rounded to the nearest step, and refused if that doesn't fit" {
+  encoding = each(Encoding.int16, Encoding.int24, Encoding.int32)
+  top = plain.full_scale(encoding)
+  steps = each(0.4, 0.6, -0.6, top - 0.6, top - 0.4, -top - 0.4, -top - 0.6, 1e30, -1e30)
+  steady = if each(true, false) { gains(steps, 0.0) } else { gains(0.0, steps) }
+
+  one_step = List.filled(each(1, row_frames), 1.0 / top)
+  var bytes = Channels { left: one_step, right: one_step }.encoded(encoding)
+  fits = Ramp { from: steady, to: steady }.apply(encoding, row_frames, edit bytes) is not none
+  expect fits == (-top <= steps.round() < top)
+
+  back = plain.samples(encoding, bytes)
+  if fits { expect back[0] + back[1] == steps.round() }
+}
+
 test "the vector loops agree with the plain version" (
   encoding: Encoding,
   wiring: Wiring,

@@ -8,6 +8,43 @@ pub table Encoding | frame_size: Size | full_scale: F64 | title: Str {
   float32          | 8                | 1.0             | "32-bit float"
 }
 
+pub spec fn Encoding.sample_size(self) -> Int {
+  match self {
+    :int16 => 2
+    :int24 => 3
+    :int32 | :float32 => 4
+  }
+}
+
+// What a sample's bytes mean, lowest first, on the encoding's own scale.
+pub spec fn meaning(encoding: Encoding, a: u8, b: u8, c: u8, d: u8) -> F64 {
+  match encoding {
+    :int16 => F64(a + 0x100 * b - if b < 0x80 { 0 } else { 1 << 16 })
+    :int24 => F64(a + 0x100 * b + 0x1_0000 * c - if c < 0x80 { 0 } else { 1 << 24 })
+    :int32 =>
+      F64(a + 0x100 * b + 0x1_0000 * c + 0x100_0000 * d - if d < 0x80 { 0 } else { 1 << 32 })
+    :float32 => F64(F32.from_bits(u32(a + 0x100 * b + 0x1_0000 * c + 0x100_0000 * d)))
+  }
+}
+
+// The sample whose first byte is at `at`.
+pub spec fn sample_at(encoding: Encoding, bytes: [u8], at: Int) -> F64 {
+  if at < 0 or at + encoding.sample_size() > bytes.size { return 0.0 }
+  match encoding {
+    :int16 => meaning(encoding, bytes[at], bytes[at + 1], 0, 0)
+    :int24 => meaning(encoding, bytes[at], bytes[at + 1], bytes[at + 2], 0)
+    :int32 | :float32 => meaning(encoding, bytes[at], bytes[at + 1], bytes[at + 2], bytes[at + 3])
+  }
+}
+
+// The same for a float, before it's widened.
+pub spec fn float_at(bytes: [u8], at: Int) -> F32 {
+  if at < 0 or at + 4 > bytes.size { return 0.0 }
+  F32.from_bits(
+    u32(bytes[at] + 0x100 * bytes[at + 1] + 0x1_0000 * bytes[at + 2] + 0x100_0000 * bytes[at + 3])
+  )
+}
+
 // The highest sample that doesn't clip. Integers stop one step short of full scale.
 pub fn ceiling(encoding: Encoding) -> F64 {
   if encoding == :float32 { 1.0 } else { 1.0 - 1.0 / encoding.full_scale }
@@ -15,7 +52,7 @@ pub fn ceiling(encoding: Encoding) -> F64 {
 
 // Whether samples from `low` to `high`, on the encoding's own scale, can be rounded and stored.
 pub fn Encoding.can_store(self, low: F64, high: F64) -> Bool {
-  self == :float32 or (-@full_scale - 0.5 <= low and high < @full_scale - 0.5)
+  self == :float32 or (-@full_scale - 0.499 <= low and high <= @full_scale - 0.501)
 }
 
 // Calls `f` with the encoding as a constant, so that each one gets vector loops of its own.
@@ -41,6 +78,8 @@ pub inline fn row_of(left: F64, right: F64) -> Row {
 
 // Puts each sample in the lane of the other one in its frame.
 pub inline fn swapped(row: Row) -> Row {
+  claim every k in 0..lanes { identical(result[k], row[k ^ 1]) }
+
   var others = [0.0; lanes]
   for k in 0..lanes { others[k] = row[k ^ 1] }
   others
@@ -61,7 +100,11 @@ inline fn load_int24(bytes: [u8], at: Int) -> Whole {
   i32.wrap(u32(bytes[at]) << 8 | u32(bytes[at + 1]) << 16 | u32(bytes[at + 2]) << 24) >> 8
 }
 
-inline fn load_row(encoding: Encoding, bytes: [u8]) -> Row {
+pub inline fn load_row(encoding: Encoding, bytes: [u8]) -> Row {
+  claim every k in 0..lanes {
+    identical(result[k], sample_at(encoding, bytes, k * encoding.sample_size()))
+  }
+
   var row = [0.0; lanes]
   match encoding {
     :int16 => for k in 0..lanes { row[k] = F64(i32(i16.wrap(bytes.load_le16(2 * k)))) }
@@ -73,18 +116,72 @@ inline fn load_row(encoding: Encoding, bytes: [u8]) -> Row {
   row
 }
 
-// Rounds to a whole number, and returns its low bits. Floats near the bias are exactly 1 apart, so
-// the addition does the rounding.
-inline fn rounded(sample: F64) -> u32 { u32.wrap((sample + F64(3 << 51)).bits()) }
+// Rounds to the nearest whole number, and a half to the even one. The prover can't follow
+// `round_half_even` into an integer.
+inline fn rounded(sample: F64) -> i32 {
+  claim if -2147483648.499 <= sample <= 2147483647.499 { (F64(result) - sample).abs() <= 0.5001 }
 
-inline fn store_row(encoding: Encoding, row: Row, edit bytes: [u8]) {
-  var words = [u32(0); lanes]
-  if encoding == :float32 {
-    for k in 0..lanes { words[k] = F32(row[k]).bits() }
-  } else {
-    for k in 0..lanes { words[k] = rounded(row[k]) }
+  above = (sample + 0.5).floor()
+  whole = i32(above.to_int_clamped(-0x8000_0000, 0x7fff_ffff))
+  prove if -2147483648.499 <= sample <= 2147483647.499 { F64(whole) == above }
+  prove if -2147483648.499 <= sample <= 2147483647.499 and above - sample >= 0.5 {
+    (F64(whole - 1) - sample).abs() <= 0.5001
   }
 
+  if above - sample >= 0.5 { whole - (whole & 1) } else { whole }
+}
+
+inline fn word_for(encoding: Encoding, sample: F64) -> u32 {
+  if encoding == :float32 { F32(sample).bits() } else { u32.wrap(rounded(sample)) }
+}
+
+// One of the bytes that store a sample, counting from the lowest.
+pub spec fn stored_byte(encoding: Encoding, sample: F64, place: Int) -> u8 {
+  word = word_for(encoding, sample)
+  match place {
+    0 => u8.wrap(word)
+    1 => u8.wrap(word >> 8)
+    2 => u8.wrap(word >> 16)
+    else => u8.wrap(word >> 24)
+  }
+}
+
+// What a sample reads back as, once it has been stored.
+pub spec fn as_stored(encoding: Encoding, sample: F64) -> F64 {
+  meaning(
+    encoding,
+    stored_byte(encoding, sample, 0),
+    stored_byte(encoding, sample, 1),
+    stored_byte(encoding, sample, 2),
+    stored_byte(encoding, sample, 3),
+  )
+}
+
+// A sample that fits doesn't wrap around or flatten. It's only rounded.
+pub proof fn storing_only_rounds(encoding: Encoding, sample: F64) {
+  require encoding.can_store(sample, sample)
+  claim if encoding == :float32 {
+    identical(as_stored(encoding, sample), F64(F32(sample)))
+  } else {
+    (as_stored(encoding, sample) - sample).abs() <= 0.5001
+  }
+
+  if encoding == :int16 { prove -0x8000 <= rounded(sample) < 0x8000 }
+  if encoding == :int24 { prove -0x80_0000 <= rounded(sample) < 0x80_0000 }
+  if encoding != :float32 {
+    prove identical(as_stored(encoding, sample), F64(rounded(sample)))
+  }
+}
+
+pub inline fn store_row(encoding: Encoding, row: Row, edit bytes: [u8]) {
+  claim every at in 0..lanes * encoding.sample_size() {
+    at < bytes.size
+      and bytes[at]
+        == stored_byte(encoding, row[at / encoding.sample_size()], at % encoding.sample_size())
+  }
+
+  var words = [u32(0); lanes]
+  for k in 0..lanes { words[k] = word_for(encoding, row[k]) }
   match encoding {
     :int16 => for k in 0..lanes { bytes.store_le16(2 * k, u16.wrap(words[k])) }
     :int24 => for k in 0..lanes {
@@ -97,7 +194,9 @@ inline fn store_row(encoding: Encoding, row: Row, edit bytes: [u8]) {
 }
 
 // Pads the frames of an incomplete row with zeros.
-inline fn padded(bytes: [u8]) -> [u8; 64] {
+pub inline fn padded(bytes: [u8]) -> [u8; 64] {
+  claim result[..bytes.size] == bytes
+
   var whole = [u8(0); 64]
   whole[..bytes.size].copy_from(bytes)
   whole
@@ -113,42 +212,6 @@ pub inline fn each_row(encoding: Encoding, bytes: [u8], handle: fn(Row)) {
   }
 
   if at < bytes.size { handle(load_row(encoding, padded(bytes[at..]))) }
-}
-
-// Replaces each row with what `change` makes of it, rounded to the nearest step. Returns the lowest
-// and highest of those samples and 0. The bytes mustn't be used unless the encoding can store them.
-pub inline fn edit_rows(
-  encoding: Encoding,
-  edit bytes: [u8],
-  change: fn(Row) -> Row,
-) -> (F64, F64) {
-  size = row_frames * encoding.frame_size
-  var at: Size = 0, lows = [0.0; lanes], highs = [0.0; lanes]
-  while at + size <= bytes.size {
-    row = change(load_row(encoding, bytes[at..at + size]))
-    for k in 0..lanes {
-      (lows[k], highs[k]) = (lower(lows[k], row[k]), higher(highs[k], row[k]))
-    }
-
-    store_row(encoding, row, edit bytes[at..at + size])
-    at += size
-  }
-
-  if at < bytes.size {
-    var last = padded(bytes[at..])
-    row = change(load_row(encoding, last))
-    for k in 0..lanes {
-      (lows[k], highs[k]) = (lower(lows[k], row[k]), higher(highs[k], row[k]))
-    }
-
-    store_row(encoding, row, edit last)
-    left_over = bytes.size - at
-    bytes[at..].copy_from(last[..left_over])
-  }
-
-  var low = 0.0, high = 0.0
-  for k in 0..lanes { (low, high) = (lower(low, lows[k]), higher(high, highs[k])) }
-  (low, high)
 }
 
 // Twice as many frames as a `Row`, for the encodings of up to 24 bits.

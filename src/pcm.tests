@@ -12,28 +12,20 @@ test "each encoding's bytes mean what the format says" {
   expect rows_in(:float32, [0, 0, 0x80, 0xbf, 0, 0, 0, 0x3f]) == expected
 }
 
-test "encoding undoes decoding" (encoding: Encoding, frames: List<[u8; 8]>) {
+test "encoding undoes decoding" (encoding: Encoding, frames: [[u8; 8]; row_frames]) {
   bytes = frames.flat_map(frame => copy frame[..encoding.frame_size])
-  var again = copy bytes
-  (low, high) = edit_rows(encoding, edit again, row => row)
-  expect encoding.can_store(low, high)
+  row = load_row(encoding, bytes)
+  var again = List.filled(bytes.size, u8(0))
+  store_row(encoding, row, edit again)
+  expect row.all(sample => encoding.can_store(sample, sample))
 
   // All NaNs are written alike. A recording that has one is refused before anything is encoded.
-  expect again == bytes or rows_in(encoding, bytes).any(row => row.any(sample => sample.is_nan()))
+  expect again == bytes or row.any(sample => sample.is_nan())
 }
 
-test "a sample is rounded to the nearest step, and refused if that doesn't fit" {
-  encoding = each(Encoding.int16, Encoding.int24, Encoding.int32)
-  bits = 4 * encoding.frame_size
-  top = F64(1 << (bits - 1))
-  steps = each(0.4, 0.6, -0.6, top - 0.6, top - 0.4, -top - 0.4, -top - 0.6, 1e30, -1e30)
-  changed = if each(true, false) { row_of(steps, 0.0) } else { row_of(0.0, steps) }
-
-  var bytes = List.filled(each(1, row_frames) * encoding.frame_size, u8(0))
-  (low, high) = edit_rows(encoding, edit bytes, _ => changed)
-  fits = encoding.can_store(low, high)
-  expect fits == (-top <= steps.round() < top)
-
-  back = rows_in(encoding, bytes)[0]
-  if fits { expect (back[0] + back[1]) * top == steps.round() }
+test "a half is rounded to the even step" (whole: i32, is_short: Bool) {
+  below = F64(min(if is_short { whole % 4 } else { whole }, 0x7fff_fffe))
+  for sample in [below, below + 0.25, (below + 0.5).nextafter(below), below + 0.5, below + 0.75] {
+    expect F64(rounded(sample)) == sample.round_half_even()
+  }
 }

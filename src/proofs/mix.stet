@@ -1,0 +1,345 @@
+// The steps from the lanes of a row to the samples of a block.
+part of mix
+
+spec fn Fader.lane(self, k: Int, own: F64, other: F64) -> F64 {
+  require 0 <= k < lanes
+
+  progress = @frame[k] * @progress_per_frame
+  (@own[k] + @own_change[k] * progress) * own + (@other[k] + @other_change[k] * progress) * other
+}
+
+// Whether it has mixed this many rows of that ramp.
+spec fn Fader.is_at(self, ramp: Ramp, block_frames: Size, rows: Int) -> Bool {
+  opaque
+  0 <= rows <= 1 << 32
+    and identical(@progress_per_frame, 1.0 / F64(block_frames))
+    and every k in 0..lanes {
+      (from, to) = if k % 2 == 0 {
+        (ramp.from.left, ramp.to.left)
+      } else {
+        (ramp.from.right, ramp.to.right)
+      }
+
+      (own, other) = if k % 2 == 0 {
+        (from.of_left, from.of_right)
+      } else {
+        (from.of_right, from.of_left)
+      }
+
+      (own_end, other_end) = if k % 2 == 0 {
+        (to.of_left, to.of_right)
+      } else {
+        (to.of_right, to.of_left)
+      }
+
+      identical(@frame[k], F64(rows * row_frames + k / 2))
+        and identical(@own[k], own)
+        and identical(@own_change[k], own_end - own)
+        and identical(@other[k], other)
+        and identical(@other_change[k], other_end - other)
+    }
+}
+
+spec fn Extremes.include(self, sample: F64) -> Bool {
+  (any k in 0..lanes { not (sample < @lows[k]) })
+    and (any k in 0..lanes { not (sample > @highs[k]) })
+}
+
+spec fn Extremes.are_numbers(self) -> Bool {
+  every k in 0..lanes { @lows[k] <= 0.0 <= @highs[k] }
+}
+
+// The row of a block that's being mixed. `block` is as it was recorded.
+spec data Place { ramp: Ramp, block_frames: Size, block: List<u8>, row: Int }
+  where 0 <= row < 1 << 32
+
+// Whether `bytes` has room for the row, and starts with `count` bytes of its frames.
+spec fn Place.holds(self, encoding: Encoding, bytes: [u8], count: Int) -> Bool {
+  size = lanes * encoding.sample_size()
+  0 <= count <= size <= bytes.size
+    and count % encoding.frame_size == 0
+    and @row * size + count <= @block.size
+    and every at in 0..count { bytes[at] == @block[@row * size + at] }
+}
+
+spec fn Place.sample(self, encoding: Encoding, k: Int) -> F64 {
+  require 0 <= k < lanes
+
+  @ramp.sample(encoding, @block_frames, @block, Size(@row * lanes + k))
+}
+
+spec fn Place.byte(self, encoding: Encoding, at: Int) -> u8 {
+  require 0 <= at < 32
+
+  @ramp.byte(encoding, @block_frames, @block, Size(@row * lanes * encoding.sample_size() + at))
+}
+
+proof fn counts_exactly(frame: Int) {
+  require 0 <= frame < 1 << 40
+  claim identical(F64(frame) + F64(row_frames), F64(frame + row_frames))
+}
+
+proof fn fader_moves_on(before: Fader, after: Fader, place: Place) {
+  require before.is_at(place.ramp, place.block_frames, place.row)
+  require identical(after, Fader { ..before, frame: after.frame })
+  require every k in 0..lanes { identical(after.frame[k], before.frame[k] + F64(row_frames)) }
+  claim after.is_at(place.ramp, place.block_frames, place.row + 1)
+
+  prove every k in 0..lanes {
+    identical(after.frame[k], F64((place.row + 1) * row_frames + k / 2))
+  } by {
+    counts_exactly(place.row * row_frames + k / 2)
+  }
+}
+
+proof fn lane_is_loaded(place: Place, encoding: Encoding, bytes: [u8], count: Int, k: Int) {
+  spec size = encoding.sample_size()
+
+  require place.holds(encoding, bytes, count), 0 <= k < count / size
+
+  claim identical(
+    pcm.sample_at(encoding, bytes, k * size),
+    pcm.sample_at(encoding, place.block, (place.row * lanes + k) * size),
+  )
+
+  cases encoding
+}
+
+proof fn lane_is_mixed(
+  fader: Fader,
+  place: Place,
+  encoding: Encoding,
+  bytes: [u8],
+  count: Int,
+  k: Int,
+) {
+  spec size = encoding.sample_size()
+
+  require fader.is_at(place.ramp, place.block_frames, place.row)
+  require place.holds(encoding, bytes, count), 0 <= k < lanes, k < count / size
+
+  claim identical(
+    fader.lane(
+      k,
+      pcm.sample_at(encoding, bytes, k * size),
+      pcm.sample_at(encoding, bytes, (k ^ 1) * size),
+    ),
+    place.sample(encoding, k),
+  )
+
+  other = if k % 2 == 0 { k + 1 } else { k - 1 }
+  prove k ^ 1 == other
+  prove (place.row * lanes + k) / 2 == place.row * row_frames + k / 2
+    and (place.row * lanes + k) % 2 == k % 2
+  lane_is_loaded(place, encoding, bytes, count, k)
+  lane_is_loaded(place, encoding, bytes, count, other)
+  unfold place.ramp.sample(encoding, place.block_frames, place.block, Size(place.row * lanes + k))
+  unfold fader.is_at(place.ramp, place.block_frames, place.row)
+}
+
+proof fn reads_back(
+  ramp: Ramp,
+  encoding: Encoding,
+  block_frames: Size,
+  before: [u8],
+  after: [u8],
+  index: Size,
+) {
+  spec size = encoding.sample_size()
+
+  require index < after.size / size, ramp.made(encoding, block_frames, before, after)
+
+  claim identical(
+    pcm.sample_at(encoding, after, index * size),
+    pcm.as_stored(encoding, ramp.sample(encoding, block_frames, before, index)),
+  )
+
+  sample = ramp.sample(encoding, block_frames, before, index)
+  prove every place in 0..size {
+    after[index * size + place] == pcm.stored_byte(encoding, sample, place)
+  } by {
+    cases encoding
+    unfold ramp.byte(encoding, block_frames, before, Size(index * size + place))
+  }
+
+  cases encoding
+}
+
+proof fn float_reads_back(ramp: Ramp, block_frames: Size, before: [u8], after: [u8], index: Size) {
+  require index < after.size / 4, ramp.made(:float32, block_frames, before, after)
+  claim identical(
+    pcm.float_at(after, 4 * index),
+    F32(ramp.sample(:float32, block_frames, before, index)),
+  )
+
+  sample = ramp.sample(:float32, block_frames, before, index)
+  prove every place in 0..4 {
+    after[4 * index + place] == pcm.stored_byte(:float32, sample, place)
+  } by {
+    unfold ramp.byte(:float32, block_frames, before, Size(4 * index + place))
+  }
+}
+
+proof fn float_stays_under(sample: F64, low: F64, high: F64) {
+  spec peak = max(-low, high) / 1.0
+
+  require low <= 0.0 <= high, not (sample < low), not (sample > high)
+
+  claim not (F32(sample) < F32(-peak)) and not (F32(sample) > F32(peak))
+
+  prove not (sample < -peak) and not (sample > peak)
+}
+
+proof fn rounding_is_slight(
+  ramp: Ramp,
+  block_frames: Size,
+  frame: Size,
+  is_left: Bool,
+  left: F64,
+  right: F64,
+) {
+  spec mixed = ramp.mixed(
+    block_frames,
+    frame,
+    is_left,
+    if is_left { left } else { right },
+    if is_left { right } else { left },
+  )
+  spec plain = ramp.plain(block_frames, frame, is_left, left, right)
+
+  require ramp.is_moderate(), frame < block_frames <= 1 << 32
+  require left.abs() <= 2147483648.0, right.abs() <= 2147483648.0
+
+  claim (mixed - plain).abs() <= 0.003 and plain.abs() <= 1e12
+  claim if left.abs() <= 32768.0 and right.abs() <= 32768.0 { (mixed - plain).abs() <= 5e-8 }
+
+  cases is_left
+}
+
+proof fn float_rounds_within_a_step(mixed: F64, plain: F64) {
+  require (mixed - plain).abs() <= 5e-8, plain.abs() <= 1e12
+  claim (F64(F32(mixed)) - plain).abs() <= max(plain.abs(), 1.0) / 8388608.0
+
+  prove mixed.abs() <= 2e12
+  prove (F64(F32(mixed)) - mixed).abs() <= 6e-8 * mixed.abs() + 1e-30
+
+  cases plain.abs() <= 1.0, plain >= 0.0
+}
+
+proof fn integers_are_in_range(encoding: Encoding, bytes: [u8], at: Int) {
+  require encoding != :float32
+  claim -encoding.full_scale <= pcm.sample_at(encoding, bytes, at) <= encoding.full_scale - 1.0
+
+  cases encoding
+}
+
+proof fn integer_rounds_within_a_step(stored: F64, mixed: F64, plain: F64) {
+  require (stored - mixed).abs() <= 0.5001, (mixed - plain).abs() <= 0.003, plain.abs() <= 1e12
+  claim (stored - plain).abs() <= 0.51
+}
+
+proof fn sample_agrees(
+  ramp: Ramp,
+  encoding: Encoding,
+  block_frames: Size,
+  before: [u8],
+  after: [u8],
+  index: Size,
+  low: F64,
+  high: F64,
+) {
+  spec size = encoding.sample_size()
+  spec sample = ramp.sample(encoding, block_frames, before, index)
+
+  require ramp.is_moderate(), index < 2 * block_frames, block_frames <= 1 << 32
+  require encoding.can_store(low, high), not (sample < low), not (sample > high)
+  require identical(pcm.sample_at(encoding, after, index * size), pcm.as_stored(encoding, sample))
+
+  claim ramp.agrees_at(encoding, block_frames, before, after, index)
+
+  (frame, is_left) = (Size(index / 2), index % 2 == 0)
+  left = pcm.sample_at(encoding, before, 2 * frame * size)
+  right = pcm.sample_at(encoding, before, (2 * frame + 1) * size)
+  prove identical(
+    sample,
+    ramp.mixed(
+      block_frames,
+      frame,
+      is_left,
+      if is_left { left } else { right },
+      if is_left { right } else { left },
+    ),
+  ) by {
+    unfold ramp.sample(encoding, block_frames, before, index)
+    cases encoding
+  }
+
+  plain = ramp.plain(block_frames, frame, is_left, left, right)
+  if encoding != :float32 {
+    integers_are_in_range(encoding, before, 2 * frame * size)
+    integers_are_in_range(encoding, before, (2 * frame + 1) * size)
+    rounding_is_slight(ramp, block_frames, frame, is_left, left, right)
+    pcm.storing_only_rounds(encoding, sample)
+    integer_rounds_within_a_step(pcm.as_stored(encoding, sample), sample, plain)
+  } else if left.abs() <= 32768.0 and right.abs() <= 32768.0 {
+    rounding_is_slight(ramp, block_frames, frame, is_left, left, right)
+    pcm.storing_only_rounds(encoding, sample)
+    float_rounds_within_a_step(sample, plain)
+  }
+}
+
+spec fn Ramp.stays_between(
+  self,
+  encoding: Encoding,
+  block_frames: Size,
+  bytes: [u8],
+  low: F64,
+  high: F64,
+) -> Bool {
+  low <= 0.0 <= high
+    and bytes.size <= 1 << 32
+    and every index in 0..bytes.size / encoding.sample_size() {
+      sample = @sample(encoding, block_frames, bytes, index)
+      not (sample < low) and not (sample > high)
+    }
+}
+
+proof fn block_agrees(
+  ramp: Ramp,
+  encoding: Encoding,
+  block_frames: Size,
+  before: [u8],
+  after: [u8],
+  low: F64,
+  high: F64,
+) {
+  spec peak = max(-low, high) / 1.0
+
+  require before.size <= block_frames * encoding.frame_size <= 1 << 32
+  require ramp.made(encoding, block_frames, before, after)
+  require ramp.stays_between(encoding, block_frames, before, low, high),
+    encoding.can_store(low, high)
+
+  claim if ramp.is_moderate() { ramp.agrees(encoding, block_frames, before, after) }
+  claim if encoding == :float32 { stay_within(after, F32(-peak), F32(peak)) }
+
+  prove before.size / encoding.sample_size() <= 2 * block_frames by { cases encoding }
+  if ramp.is_moderate() {
+    prove every index in 0..before.size / encoding.sample_size() {
+      ramp.agrees_at(encoding, block_frames, before, after, index)
+    } by {
+      reads_back(ramp, encoding, block_frames, before, after, index)
+      sample_agrees(ramp, encoding, block_frames, before, after, index, low, high)
+    }
+  }
+
+  if encoding == :float32 {
+    prove every index in 0..after.size / 4 {
+      not (pcm.float_at(after, 4 * index) < F32(-peak))
+        and not (pcm.float_at(after, 4 * index) > F32(peak))
+    } by {
+      float_reads_back(ramp, block_frames, before, after, index)
+      float_stays_under(ramp.sample(encoding, block_frames, before, index), low, high)
+    }
+  }
+}
