@@ -38,6 +38,23 @@ fn run(input: Path, output: Path?, leave: [Fault]) {
   claim before recording.open(path, _) { path == input }
   claim if output is none { saving.save never called }
 
+  // What's judged healthy or uncertain comes out as it went in, and so does silence outside a
+  // crossfade. The report gives those same findings.
+  claim before render.save(_, source, _, repairs) {
+    any survey.find_stretches(_, _, _) returned stretches {
+      every stretch in stretches {
+        repairs.follows(stretch) and render.keeps(stretch, source.layout, repairs)
+      }
+    }
+  }
+
+  claim survey.find_stretches.calls.size <= 1
+  claim before report.text(_, reported, _, _, _) {
+    any survey.find_stretches(_, _, left) returned found {
+      identical(found, reported) and left == leave
+    }
+  }
+
   // Every crossfade is declared, in a run that ends well.
   claim if succeeds {
     after render.save(_, source, _, repairs) returned _ {
@@ -53,6 +70,10 @@ fn run(input: Path, output: Path?, leave: [Fault]) {
   blocks = source.measure_blocks()
   stretches = survey.find_stretches(blocks, source.layout.format.block_seconds(), leave)
   repairs = Plan(stretches, blocks, pcm.ceiling(source.layout.format.encoding))
+  prove every stretch in stretches { render.keeps(stretch, source.layout, repairs) } by {
+    render.plan_keeps(stretch, source.layout, repairs)
+  }
+
   repaired = render.energies_after(source, blocks, stretches, repairs)
   if output is some(path) { render.save(path, source, blocks, repairs) }
 

@@ -191,6 +191,18 @@ pub spec fn Plan.copies(self, block: Int) -> Bool {
   @aim(block) is none and @aim(block + 1) is none
 }
 
+spec fn Plan.mix_at(self, edge: Size) -> Mix { @aim(edge)?.scaled(@gain(edge)) else mix.unchanged }
+
+// What's done to a block: the mixes at its two edges, each turned down as far as it has to be.
+pub spec fn Plan.planned(self, block: Int) -> Ramp? {
+  opaque
+
+  claim if 0 <= block < 1 << 56 { (result is none) == @copies(block) }
+
+  if block < 0 or block >= 1 << 56 or @copies(block) { return none }
+  Ramp { from: @mix_at(Size(block)), to: @mix_at(Size(block + 1)) }
+}
+
 fn Plan.mix(self, edge: Size) -> Mix { @target(edge)?.scaled(@gain(edge)) else mix.unchanged }
 
 // Every block of a silent stretch that's mixed counts, even between two repairs that are the same.
@@ -323,7 +335,7 @@ pub fn Plan.new(stretches: [Stretch], blocks: Blocks, ceiling: F64) -> Plan {
 
 // Returns none if the block is to be copied exactly.
 pub fn Plan.ramp(self, block: Size) -> Ramp? {
-  claim (result is none) == @copies(block)
+  claim identical(result, @planned(block))
 
   if @target(block) is none and @target(block + 1) is none { return none }
   Ramp { from: @mix(block), to: @mix(block + 1) }

@@ -17,6 +17,7 @@ pub type Recording {
   pub readonly layout: Layout,
   read_size: Int,
 }
+  claim @layout.offset + @layout.frames * @layout.format.encoding.frame_size <= @opened_as.size
 
 pub fn open(path: Path, read_size: Int = default_read_size) -> Recording {
   file = io.open(path)
@@ -26,14 +27,27 @@ pub fn open(path: Path, read_size: Int = default_read_size) -> Recording {
   // A pipe won't do, since the sound is read twice.
   if opened_as.kind != :file { fail file.error(:not_file) }
 
-  layout = wav.find_layout(file.size(), (at, size) => file.read_exact(at, size))
+  layout = wav.find_layout(opened_as.size, (at, size) => file.read_exact(at, size))
   Recording { file, opened_as, layout, read_size }
 }
 
 pub fn Recording.size(self) -> Size { @opened_as.size }
 
+// Whether these are the file's bytes, going by its size and by every read so far.
+pub spec fn Recording.holds(self, original: [u8]) -> Bool {
+  original.size == @size() and io.holds(@file.name, original)
+}
+
 // Replaces what's in `buffer` with the bytes from `start` up to `end`.
-fn Recording.read(self, start: Int, end: Int, edit buffer: List<u8>) {
+pub fn Recording.read(self, start: Int, end: Int, edit buffer: List<u8>) {
+  claim never uses files except [files.read]
+  claim if succeeds { buffer.size == end - start }
+  claim every original: List<u8> {
+    if succeeds and @holds(original) and 0 <= start <= end <= original.size {
+      buffer == original[start..end]
+    }
+  }
+
   buffer.truncate(end - start)
   buffer.grow_to(end - start, 0)
 
@@ -61,32 +75,6 @@ pub fn Recording.each_block<E>(self, part: Run, handle: fn(Size, [u8]) fails E) 
 // How many bytes to copy at a time. That isn't a number of blocks, since writes at round offsets
 // take a third less time.
 pub fn Recording.piece_size(self) -> Int { @layout.format.block_size().round_up(@read_size) }
-
-// Reads the file's bytes from `start` up to `end`, and the rest of any block that they're part of.
-// Has `change` edit each of those blocks, and returns where `start` is in the buffer.
-pub fn Recording.read_edited(
-  self,
-  start: Int,
-  end: Int,
-  edit buffer: List<u8>,
-  change: fn(Size, edit [u8]),
-) -> Size {
-  some((first, after)) = @layout.blocks_between(start, end) else {
-    @read(start, end, edit buffer)
-    return 0
-  }
-
-  from = min(start, @layout.block_offset(first))
-  @read(from, max(end, @layout.block_offset(after)), edit buffer)
-  for block in first..after {
-    change(
-      block,
-      edit buffer[@layout.block_offset(block) - from..@layout.block_offset(block + 1) - from],
-    )
-  }
-
-  start - from
-}
 
 // Divides the blocks in `part` into jobs for the cores.
 pub fn Recording.shares(self, part: Run) -> List<Run> {

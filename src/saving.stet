@@ -73,6 +73,7 @@ fn fill_share(
   piece_size: PieceSize,
   make: concurrent fn(Int, Int, edit List<u8>) -> Size fails io.Error,
 ) {
+  claim before write_piece(file, at, bytes) { file == draft and at + bytes.size <= to }
   claim if succeeds { is_written(from, to) }
 
   var buffer = List<u8>(), start = from

@@ -7,7 +7,7 @@ pub data Format { encoding: Encoding, rate: SampleRate }
 
 // Sound is measured and mixed in blocks of 20 ms. Below 8 kHz they're longer, to hold enough
 // frames.
-pub fn Format.block_frames(self) -> Int { max(Int(@rate) / 50, 160) }
+pub fn Format.block_frames(self) -> Size { max(Int(@rate) / 50, 160) }
 
 pub fn Format.block_size(self) -> Int { @block_frames() * @encoding.frame_size }
 
@@ -21,13 +21,57 @@ pub fn Layout.end(self) -> Int { @offset + @frames * @format.encoding.frame_size
 // The last block may be short.
 pub fn Layout.block_count(self) -> Size { @frames.ceil_div(@format.block_frames()) }
 
+// Where a block starts in the file. Past the last one, that's where the samples end.
+pub spec fn Layout.start_of(self, block: Int) -> Int {
+  opaque
+  @offset + min(block * @format.block_frames(), @frames) * @format.encoding.frame_size
+}
+
 pub fn Layout.block_offset(self, block: Size) -> Int {
+  claim result == @start_of(block)
+
   min(@offset + block * @format.block_size(), @end())
+}
+
+pub proof fn blocks_are_in_order(layout: Layout, earlier: Int, later: Int) {
+  require 0 <= earlier <= later
+  claim layout.offset <= layout.start_of(earlier) <= layout.start_of(later)
+  claim layout.start_of(later) <= layout.offset + layout.frames * layout.format.encoding.frame_size
+
+  cases layout.format.encoding
+}
+
+pub proof fn last_block_ends_the_samples(layout: Layout) {
+  claim layout.start_of(layout.block_count())
+    == layout.offset + layout.frames * layout.format.encoding.frame_size
+}
+
+pub proof fn block_is_not_empty(layout: Layout, block: Int) {
+  require 0 <= block < layout.block_count()
+  claim layout.start_of(block) < layout.start_of(block + 1)
+
+  cases layout.format.encoding
+}
+
+pub proof fn byte_is_in_block(layout: Layout, block: Int, at: Int) {
+  require 0 <= block, layout.start_of(block) <= at < layout.start_of(block + 1)
+  claim (at - layout.offset) / layout.format.block_size() == block
+
+  cases layout.format.encoding
 }
 
 // Returns the first block that has any of the file's bytes from `start` up to `end`, and the one
 // after the last.
 pub fn Layout.blocks_between(self, start: Int, end: Int) -> (Size, Size)? {
+  proved require 0 <= start < end
+  claim if result is some((first, after)) {
+    first <= after <= @block_count()
+      and @start_of(first) <= max(start, @offset)
+      and min(end, @start_of(@block_count())) <= @start_of(after)
+  } else {
+    end <= @offset or start >= @start_of(@block_count())
+  }
+
   if end <= @offset or start >= @end() { return none }
   size = @format.block_size()
   (max(start - @offset, 0) / size, (min(end, @end()) - @offset).ceil_div(size))
