@@ -20,6 +20,11 @@ pub type Blocks {
   frames: Int = 0,
   last_frames: Int = 0,
 }
+  claim @sums.size == match @all_peaks {
+    :narrow(list) => list.size
+    :floats(list) => list.size
+    :wide(list) => list.size
+  }
 
 // Returns no blocks, but room for `count` that were measured in this encoding.
 pub fn Blocks.new(encoding: Encoding, count: Size) -> Blocks {

@@ -48,6 +48,13 @@ fn run(input: Path, output: Path?, leave: [Fault]) {
     }
   }
 
+  // The plan that's saved leaves room for the peaks that were measured, in the file's own encoding.
+  claim before render.save(_, source, blocks, repairs) {
+    every block in 0..blocks.count() {
+      repairs.has_room(block, blocks.peaks(block), pcm.ceiling(source.layout.format.encoding))
+    }
+  }
+
   claim survey.find_stretches.calls.size <= 1
   claim before report.text(_, reported, _, _, _) {
     any survey.find_stretches(_, _, left) returned found {

@@ -29,6 +29,14 @@ pub fn Peaks.on(self, side: Side) -> F64 {
   if side == :left { @left } else { @right }
 }
 
+// Whether a frame is within these peaks, and they're within full scale.
+pub spec fn Peaks.hold(self, left: F64, right: F64) -> Bool {
+  left.abs() <= @left <= 1.0
+    and right.abs() <= @right <= 1.0
+    and (left + right).abs() <= @sum <= 2.0
+    and (left - right).abs() <= @difference <= 2.0
+}
+
 pub data Block { energy: Energy, peaks: Peaks }
 
 // A float sample was infinite, or not a number.

@@ -65,7 +65,7 @@ pub fn Mix.applied_to(self, energy: Energy) -> Energy {
 }
 
 // Whether no weight is more than this, either way.
-pub spec fn Mix.is_within(self, most: F64) -> Bool {
+pub fn Mix.is_within(self, most: F64) -> Bool {
   @left.of_left.abs() <= most
     and @left.of_right.abs() <= most
     and @right.of_left.abs() <= most

@@ -47,6 +47,12 @@ pub spec fn float_at(bytes: [u8], at: Int) -> F32 {
 
 // The highest sample that doesn't clip. Integers stop one step short of full scale.
 pub fn ceiling(encoding: Encoding) -> F64 {
+  claim 0.5 <= result <= 1.0
+  claim encoding.can_store(
+    (-1.0 - 1e-10) * encoding.full_scale,
+    (result + 1e-10) * encoding.full_scale,
+  )
+
   if encoding == :float32 { 1.0 } else { 1.0 - 1.0 / encoding.full_scale }
 }
 

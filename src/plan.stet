@@ -3,7 +3,7 @@
 // The mix is set at the edges between blocks, and moves in a straight line across each block, so
 // it can't jump. Each edge's mix is turned down until it's safe for the blocks on both sides. A
 // sample inside a block is then a weighted average of two safe values, so it can't clip.
-part proofs/plan
+part proofs/plan, proofs/trims
 
 import parallel
 import ./blocks { Blocks, Run }
@@ -15,6 +15,9 @@ import ./survey { Stretch }
 
 // Turning down and back up goes no faster than this factor in each block, which is 0.5 dB.
 const trim_slope = 1.059
+
+// A repair raises a side by less than 40 dB, since one that's any weaker is dead.
+const highest_weight = 101.0
 
 pub fn repair_for(fault: Fault, energy: Energy) -> Mix {
   match fault {
@@ -38,6 +41,10 @@ pub fn repair_for(fault: Fault, energy: Energy) -> Mix {
 // What a block needs. One that's `free` is silent, and may hold a neighbor's crossfade.
 type Need = untouched | free | repair(Mix)
 
+spec fn Need.is_moderate(self) -> Bool {
+  if self is :repair(repair) { repair.is_within(highest_weight) } else { true }
+}
+
 fn need_of(stretch: Stretch) -> Need {
   claim (result is :repair(_)) == (stretch.finding is :certain(_))
   claim (result is :untouched) == (stretch.finding is :healthy | :uncertain(_, _))
@@ -45,7 +52,11 @@ fn need_of(stretch: Stretch) -> Need {
   match stretch.finding {
     :healthy | :uncertain(_, _) => :untouched
     :silent => :free
-    :certain(fault) => :repair(repair_for(fault, stretch.energy))
+    :certain(fault) => {
+      repair = repair_for(fault, stretch.energy)
+      if not repair.is_within(highest_weight) { panic("a side that weak is dead") }
+      :repair(repair)
+    }
   }
 }
 
@@ -63,6 +74,7 @@ fn is_alive_beside(neighbor: read Stretch?, at: Size, blocks: Blocks) -> Bool {
 
 // The blocks from `first` up to `end`, which all have one need.
 type Part { first: Size, end: Size, need: Need }
+  claim @need.is_moderate()
 
 fn needs_of(stretches: [Stretch], blocks: Blocks) -> List<Part> {
   proved require survey.divide(stretches, blocks.count())
@@ -97,6 +109,9 @@ fn needs_of(stretches: [Stretch], blocks: Blocks) -> List<Part> {
 fn mix_between(before: Need, after: Need) -> Mix? {
   claim if before is :untouched or after is :untouched { result is none }
   claim if result is not none { before is :repair(_) or after is :repair(_) }
+  claim if before.is_moderate() and after.is_moderate() and result is some(aim) {
+    aim.is_within(102.0)
+  }
 
   match (before, after) {
     (:untouched, _) | (_, :untouched) | (:free, :free) => none
@@ -111,6 +126,7 @@ fn mix_inside(need: Need) -> Mix? {
 
 // The edges from `first` up to `end`, which all aim for one mix, or are all as recorded.
 type Span { first: Size, end: Size, target: Mix? }
+  claim if @target is some(aim) { aim.is_within(102.0) }
 
 // Returns spans that cover the edges in order.
 fn spans_of(parts: [Part], count: Size) -> List<Span> {
@@ -125,6 +141,7 @@ fn spans_of(parts: [Part], count: Size) -> List<Span> {
   for index, Part { first, end, need } in parts {
     invariant edge == if index == 0 { 0 } else { parts[index - 1].end }
     invariant if index > 0 { identical(previous, parts[index - 1].need) }
+    invariant previous.is_moderate()
     invariant spans_cover(spans, edge) and spans_suit(spans, parts)
 
     spans.push(Span { first, end: first + 1, target: mix_between(previous, need) })
@@ -141,15 +158,20 @@ fn spans_of(parts: [Part], count: Size) -> List<Span> {
 
 // A gain under 1 at one edge, which keeps its target from clipping.
 type Trim { edge: Int, gain: F64 }
+  claim 0.0 <= @gain < 1.0
 
 // Block n lies between edges n and n + 1. `trims` are in order, and an edge with none has its full
 // gain. `crossfades` lists the blocks that hold one, in order.
 pub type Plan { spans: List<Span>, trims: List<Trim>, pub readonly crossfades: List<Size> }
   claim @spans.size > 0 and spans_cover(@spans, @spans[@spans.size - 1].end)
+  claim are_in_order(@trims, 1)
 
 // What an edge aims for, found the slow way.
 spec fn target_in(spans: [Span], edge: Int) -> Mix? {
   opaque
+
+  claim if result is some(aim) { aim.is_within(102.0) }
+
   if spans.find_where(span => edge < span.end) is some(at) { spans[at].target } else { none }
 }
 
@@ -174,6 +196,11 @@ fn Plan.trims_from(self, edge: Size) -> [Trim] {
 }
 
 fn Plan.gain(self, edge: Size) -> F64 {
+  claim 0.0 <= result <= 1.0
+  claim every trim in @trims {
+    if trim.edge == edge { result <= trim.gain }
+  }
+
   if @trims_from(edge).first() is some(trim) and trim.edge == edge { trim.gain } else { 1.0 }
 }
 
@@ -191,13 +218,18 @@ pub spec fn Plan.copies(self, block: Int) -> Bool {
   @aim(block) is none and @aim(block + 1) is none
 }
 
-spec fn Plan.mix_at(self, edge: Size) -> Mix { @aim(edge)?.scaled(@gain(edge)) else mix.unchanged }
+spec fn Plan.mix_at(self, edge: Size) -> Mix {
+  claim result.is_within(128.0)
+
+  @aim(edge)?.scaled(@gain(edge)) else mix.unchanged
+}
 
 // What's done to a block: the mixes at its two edges, each turned down as far as it has to be.
 pub spec fn Plan.planned(self, block: Int) -> Ramp? {
   opaque
 
   claim if 0 <= block < 1 << 56 { (result is none) == @copies(block) }
+  claim if result is some(ramp) { ramp.is_moderate() }
 
   if block < 0 or block >= 1 << 56 or @copies(block) { return none }
   Ramp { from: @mix_at(Size(block)), to: @mix_at(Size(block + 1)) }
@@ -254,6 +286,8 @@ fn find_crossfades(spans: [Span], stretches: [Stretch]) -> List<Size> {
 }
 
 fn safe_trim(target: Mix, peaks: Peaks, ceiling: F64) -> F64 {
+  claim if ceiling > 0.0 { 0.0 <= result <= 1.0 }
+
   // Floats can be over full scale already. Such a block may keep its peak, but not raise it.
   limit = if peaks.highest() > 1.0 { peaks.highest() } else { ceiling }
   bound = target.peak_bound(peaks)
@@ -262,6 +296,12 @@ fn safe_trim(target: Mix, peaks: Peaks, ceiling: F64) -> F64 {
 
 // Turns each of a span's edges down as far as the blocks on its two sides need.
 fn needed_trims(span: Span, blocks: Blocks, ceiling: F64) -> List<Trim> {
+  require ceiling > 0.0, span.first < span.end <= blocks.count() + 1
+  claim are_in_order(result, 1) and every trim in result { span.first <= trim.edge < span.end }
+  claim if span.target is some(target) {
+    every edge in span.first..span.end { make_room(result, edge, target, blocks, ceiling) }
+  }
+
   target = span.target else return []
   var trims = List<Trim>(), before = 1.0
   if span.first > 0 {
@@ -269,6 +309,10 @@ fn needed_trims(span: Span, blocks: Blocks, ceiling: F64) -> List<Trim> {
   }
 
   for edge in span.first..span.end {
+    invariant 0.0 <= before <= 1.0 and identical(before, room_in(edge - 1, target, blocks, ceiling))
+    invariant are_in_order(trims, 1) and every trim in trims { span.first <= trim.edge < edge }
+    invariant every done in span.first..edge { make_room(trims, done, target, blocks, ceiling) }
+
     after = if edge < blocks.count() { safe_trim(target, blocks.peaks(edge), ceiling) } else { 1.0 }
     if before < 1.0 or after < 1.0 { trims.push(Trim { edge, gain: min(before, after) }) }
     before = after
@@ -280,10 +324,25 @@ fn needed_trims(span: Span, blocks: Blocks, ceiling: F64) -> List<Trim> {
 // Makes the gain rise gently after each trim, going by `step` as far as the edge `last`. That only
 // ever lowers a gain, so each stays safe.
 fn eased(trims: [Trim], step: Int, last: Int) -> List<Trim> {
+  proved require (step == 1 or step == -1) and are_in_order(trims, step)
+  claim are_in_order(result, step)
+  claim every trim in trims { turn_down(result, trim.edge, trim.gain) }
+
   var all = List<Trim>(), next = 0
   while next < trims.size {
+    invariant 0 <= next <= trims.size and are_in_order(all, step)
+    invariant every trim in trims[..next] { turn_down(all, trim.edge, trim.gain) }
+    invariant every done in all {
+      every trim in trims[next..] { comes_before(done.edge, trim.edge, step) }
+    }
+
     var edge = trims[next].edge, gain = trims[next].gain
     while gain < 1.0 {
+      invariant 0 <= next <= trims.size and are_in_order(all, step) and gain >= 0.0
+      invariant every trim in trims[..next] { turn_down(all, trim.edge, trim.gain) }
+      invariant every done in all { comes_before(done.edge, edge, step) }
+      invariant every trim in trims[next..] { not comes_before(trim.edge, edge, step) }
+
       if trims.get(next) is some(trim) and trim.edge == edge {
         (gain, next) = (min(gain, trim.gain), next + 1)
       }
@@ -295,6 +354,41 @@ fn eased(trims: [Trim], step: Int, last: Int) -> List<Trim> {
   }
 
   all
+}
+
+// Returns the trims that all the edges need, in order.
+fn trims_for(spans: [Span], blocks: Blocks, ceiling: F64) -> List<Trim> {
+  proved require spans_cover(spans, blocks.count() + 1)
+  require ceiling > 0.0
+  claim are_in_order(result, 1)
+  claim every span in spans { make_room_along(result, span, blocks, ceiling) }
+
+  lists = parallel.map(spans, span => needed_trims(span, blocks, ceiling))
+  var needed = List<Trim>()
+  for at, more in lists {
+    invariant are_in_order(needed, 1)
+      and every trim in needed { at > 0 and trim.edge < spans[at - 1].end }
+    invariant every span in spans[..at] { make_room_along(needed, span, blocks, ceiling) }
+
+    spec before = needed
+    needed.extend(more)
+    prove every span in spans[..at] { make_room_along(needed, span, blocks, ceiling) } by {
+      lower_trims_make_room(before, needed, span, blocks, ceiling)
+    }
+
+    proof lower_trims_make_room(more, needed, spans[at], blocks, ceiling)
+  }
+
+  released = eased(needed, 1, blocks.count()).reversed()
+  trims = eased(released, -1, 0).reversed()
+  prove every trim in needed { turn_down(released, trim.edge, trim.gain) }
+  prove every trim in released { turn_down(trims, trim.edge, trim.gain) }
+  prove every span in spans { make_room_along(trims, span, blocks, ceiling) } by {
+    lower_trims_make_room(needed, released, span, blocks, ceiling)
+    lower_trims_make_room(released, trims, span, blocks, ceiling)
+  }
+
+  trims
 }
 
 // Whether the plan does with a stretch what its finding asks for. Healthy and uncertain sound is
@@ -311,18 +405,22 @@ pub spec fn Plan.follows(self, stretch: Stretch) -> Bool {
   }
 }
 
+// Whether the mix at each edge of a block is turned down far enough for that block's peaks.
+pub spec fn Plan.has_room(self, block: Size, peaks: Peaks, ceiling: F64) -> Bool {
+  every edge in block..=block + 1 {
+    if @aim(edge) is some(aim) { @gain(edge) <= safe_trim(aim, peaks, ceiling) }
+  }
+}
+
 // `ceiling` is the highest sample that can be stored.
 pub fn Plan.new(stretches: [Stretch], blocks: Blocks, ceiling: F64) -> Plan {
   require survey.divide(stretches, blocks.count())
   claim every stretch in stretches { result.follows(stretch) }
+  claim every block in 0..blocks.count() { result.has_room(block, blocks.peaks(block), ceiling) }
 
   parts = needs_of(stretches, blocks)
   spans = spans_of(parts, blocks.count())
-  var trims = parallel.map(spans, span => needed_trims(span, blocks, ceiling)).flatten()
-  trims = eased(trims, 1, blocks.count())
-  trims.reverse()
-  trims = eased(trims, -1, 0)
-  trims.reverse()
+  trims = trims_for(spans, blocks, ceiling)
   crossfades = find_crossfades(spans, stretches)
   prove every index, stretch in stretches {
     every at in stretch.first..stretch.end { aims_suit(spans, stretch, at) }
@@ -330,7 +428,13 @@ pub fn Plan.new(stretches: [Stretch], blocks: Blocks, ceiling: F64) -> Plan {
     block_suits(spans, parts, stretches, blocks.count(), index, at)
   }
 
-  Plan { spans, trims, crossfades }
+  plan = Plan { spans, trims, crossfades }
+  prove every block in 0..blocks.count() { plan.has_room(block, blocks.peaks(block), ceiling) } by {
+    edge_has_room(plan, block, blocks, ceiling)
+    edge_has_room(plan, block + 1, blocks, ceiling)
+  }
+
+  plan
 }
 
 // Returns none if the block is to be copied exactly.

@@ -14,6 +14,7 @@ import ./wav { Format, Layout }
 
 // Repairs one block's bytes in place.
 fn repair_block(ramp: Ramp?, recorded: Peaks, format: Format, edit bytes: [u8]) {
+  proved require if ramp is some(changing) { changing.is_moderate() }
   claim if ramp is none { bytes == old bytes }
   claim is_repair(ramp, format, old bytes, bytes)
   claim is_clean(ramp, recorded, format, old bytes, bytes)

@@ -49,8 +49,7 @@ spec fn is_clean(ramp: Ramp?, recorded: Peaks, format: Format, before: [u8], aft
   opaque
   changing = ramp else return true
   limit = F32(max(recorded.highest(), 1.0))
-  (not changing.is_moderate()
-      or changing.agrees(format.encoding, format.block_frames(), before, after))
+  changing.agrees(format.encoding, format.block_frames(), before, after)
     and (format.encoding != :float32 or mix.stay_within(after, -limit, limit))
 }
 

@@ -343,3 +343,21 @@ proof fn block_agrees(
     }
   }
 }
+
+proof fn blend_bound_holds(blend: Blend, peaks: Peaks, left: F64, right: F64) {
+  require blend.of_left.abs() <= 128.0, blend.of_right.abs() <= 128.0, peaks.hold(left, right)
+  claim blend.of(left, right).abs() <= blend.peak_bound(peaks) + 2e-12
+  claim 0.0 <= blend.peak_bound(peaks) <= 1000.0
+
+  cases blend.of_left < 0.0, blend.of_right < 0.0, blend.of_left.abs() < blend.of_right.abs()
+}
+
+pub proof fn peak_bound_holds(steady: Mix, peaks: Peaks, left: F64, right: F64) {
+  require steady.is_within(128.0), peaks.hold(left, right)
+  claim steady.left.of(left, right).abs() <= steady.peak_bound(peaks) + 3e-12
+  claim steady.right.of(left, right).abs() <= steady.peak_bound(peaks) + 3e-12
+  claim 0.0 <= steady.peak_bound(peaks) <= 1000.0
+
+  blend_bound_holds(steady.left, peaks, left, right)
+  blend_bound_holds(steady.right, peaks, left, right)
+}
