@@ -67,7 +67,13 @@ pub fn Energy.level(self, side: Side) -> F64 {
   (if side == :left { @left } else { @right }) / F64(@frames)
 }
 
+pub spec fn Energy.is_stronger(self, side: Side) -> Bool {
+  if side == :left { @left > @right } else { @right > @left }
+}
+
 pub fn Energy.weaker_side(self) -> Side {
+  claim not @is_stronger(result)
+
   if @left > @right { :right } else { :left }
 }
 

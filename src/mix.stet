@@ -1,7 +1,7 @@
 // A two-by-two channel mix, and the vector loops that apply one as it changes.
 part proofs/mix
 
-import ./measure { Energy, Peaks, Totals }
+import ./measure { Energy, Peaks, Side, Totals }
 import ./pcm { Encoding, Row, higher, lanes, lower, row_frames, row_of }
 
 // How much of each input channel goes into one output channel.
@@ -73,6 +73,16 @@ pub fn Mix.is_within(self, most: F64) -> Bool {
 }
 
 pub spec fn Ramp.is_moderate(self) -> Bool { @from.is_within(128.0) and @to.is_within(128.0) }
+
+// Whether both outputs are the same, and have nothing of the other side.
+pub spec fn Mix.only_uses(self, side: Side) -> Bool {
+  @left == @right and 0.0 == if side == :left { @left.of_right } else { @left.of_left }
+}
+
+// Whether both outputs are that side, as it is.
+pub spec fn Mix.copies(self, side: Side) -> Bool {
+  @only_uses(side) and 1.0 == if side == :left { @left.of_left } else { @left.of_right }
+}
 
 pub spec fn Blend.of(self, left: F64, right: F64) -> F64 { @of_left * left + @of_right * right }
 

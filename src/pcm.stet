@@ -16,33 +16,43 @@ pub spec fn Encoding.sample_size(self) -> Int {
   }
 }
 
-// What a sample's bytes mean, lowest first, on the encoding's own scale.
-pub spec fn meaning(encoding: Encoding, a: u8, b: u8, c: u8, d: u8) -> F64 {
+// What a sample's bytes mean, lowest first. Those past its size don't count.
+spec fn whole_of(encoding: Encoding, a: u8, b: u8, c: u8, d: u8) -> i32 {
   match encoding {
-    :int16 => F64(a + 0x100 * b - if b < 0x80 { 0 } else { 1 << 16 })
-    :int24 => F64(a + 0x100 * b + 0x1_0000 * c - if c < 0x80 { 0 } else { 1 << 24 })
-    :int32 =>
-      F64(a + 0x100 * b + 0x1_0000 * c + 0x100_0000 * d - if d < 0x80 { 0 } else { 1 << 32 })
-    :float32 => F64(F32.from_bits(u32(a + 0x100 * b + 0x1_0000 * c + 0x100_0000 * d)))
+    :int16 => i32(a + 0x100 * b - if b < 0x80 { 0 } else { 1 << 16 })
+    :int24 => i32(a + 0x100 * b + 0x1_0000 * c - if c < 0x80 { 0 } else { 1 << 24 })
+    else => i32(a + 0x100 * b + 0x1_0000 * c + 0x100_0000 * d - if d < 0x80 { 0 } else { 1 << 32 })
   }
 }
 
-// The sample whose first byte is at `at`.
-pub spec fn sample_at(encoding: Encoding, bytes: [u8], at: Int) -> F64 {
-  if at < 0 or at + encoding.sample_size() > bytes.size { return 0.0 }
-  match encoding {
-    :int16 => meaning(encoding, bytes[at], bytes[at + 1], 0, 0)
-    :int24 => meaning(encoding, bytes[at], bytes[at + 1], bytes[at + 2], 0)
-    :int32 | :float32 => meaning(encoding, bytes[at], bytes[at + 1], bytes[at + 2], bytes[at + 3])
-  }
+spec fn float_of(a: u8, b: u8, c: u8, d: u8) -> F32 {
+  F32.from_bits(u32(a + 0x100 * b + 0x1_0000 * c + 0x100_0000 * d))
 }
 
-// The same for a float, before it's widened.
-pub spec fn float_at(bytes: [u8], at: Int) -> F32 {
-  if at < 0 or at + 4 > bytes.size { return 0.0 }
-  F32.from_bits(
-    u32(bytes[at] + 0x100 * bytes[at + 1] + 0x1_0000 * bytes[at + 2] + 0x100_0000 * bytes[at + 3])
+spec fn byte_at(bytes: [u8], at: Int) -> u8 { bytes.get(at) else 0 }
+
+pub spec fn whole_at(encoding: Encoding, bytes: [u8], at: Int) -> i32 {
+  whole_of(
+    encoding,
+    byte_at(bytes, at),
+    byte_at(bytes, at + 1),
+    byte_at(bytes, at + 2),
+    byte_at(bytes, at + 3),
   )
+}
+
+pub spec fn float_at(bytes: [u8], at: Int) -> F32 {
+  float_of(
+    byte_at(bytes, at),
+    byte_at(bytes, at + 1),
+    byte_at(bytes, at + 2),
+    byte_at(bytes, at + 3),
+  )
+}
+
+// The sample whose first byte is at `at`, on the encoding's own scale.
+pub spec fn sample_at(encoding: Encoding, bytes: [u8], at: Int) -> F64 {
+  if encoding == :float32 { F64(float_at(bytes, at)) } else { F64(whole_at(encoding, bytes, at)) }
 }
 
 // The highest sample that doesn't clip. Integers stop one step short of full scale.
@@ -154,13 +164,9 @@ pub spec fn stored_byte(encoding: Encoding, sample: F64, place: Int) -> u8 {
 
 // What a sample reads back as, once it has been stored.
 pub spec fn as_stored(encoding: Encoding, sample: F64) -> F64 {
-  meaning(
-    encoding,
-    stored_byte(encoding, sample, 0),
-    stored_byte(encoding, sample, 1),
-    stored_byte(encoding, sample, 2),
-    stored_byte(encoding, sample, 3),
-  )
+  (a, b) = (stored_byte(encoding, sample, 0), stored_byte(encoding, sample, 1))
+  (c, d) = (stored_byte(encoding, sample, 2), stored_byte(encoding, sample, 3))
+  if encoding == :float32 { F64(float_of(a, b, c, d)) } else { F64(whole_of(encoding, a, b, c, d)) }
 }
 
 // A sample that fits doesn't wrap around or flatten. It's only rounded.

@@ -9,7 +9,7 @@ import parallel
 import ./blocks { Blocks, Run }
 import ./diagnosis { Fault }
 import ./dropouts { is_alive_in_silence, nearby_blocks }
-import ./measure { Energy, Peaks }
+import ./measure { Energy, Peaks, Side }
 import ./mix { Blend, Mix, Ramp }
 import ./survey { Stretch }
 
@@ -19,7 +19,18 @@ const trim_slope = 1.059
 // A repair raises a side by less than 40 dB, since one that's any weaker is dead.
 const highest_weight = 101.0
 
+// The mix that puts one side, as it is, on both.
+pub spec fn both_from(live: Side) -> Mix {
+  blend = if live == :left { Blend { of_left: 1.0 } } else { Blend { of_right: 1.0 } }
+  Mix { left: blend, right: blend }
+}
+
 pub fn repair_for(fault: Fault, energy: Energy) -> Mix {
+  // It's the weak side that's replaced, and the live one is kept.
+  claim every live: Side {
+    if fault == :dead_side and energy.is_stronger(live) { identical(result, both_from(live)) }
+  }
+
   match fault {
     :flipped => mix.gains(1.0, -1.0)
     :dead_side => {
@@ -403,6 +414,30 @@ pub spec fn Plan.follows(self, stretch: Stretch) -> Bool {
           or (@aim(at) is some(aim) and identical(aim, repair_for(fault, stretch.energy))))
     }
   }
+}
+
+// Whether a block is at full gain, with nothing nearby that it's turned down for.
+pub spec fn Plan.is_untrimmed(self, block: Size) -> Bool {
+  @gain(block) == 1.0 and @gain(Size(block + 1)) == 1.0
+}
+
+// Inside a dead stretch, the weak side has no part in either output.
+pub proof fn dead_side_is_replaced(plan: Plan, stretch: Stretch, live: Side, block: Size) {
+  require plan.follows(stretch),
+    stretch.finding == :certain(:dead_side),
+    stretch.energy.is_stronger(live)
+  require stretch.first < block < stretch.end - 1
+  claim plan.planned(block) is some(ramp) and ramp.from.only_uses(live) and ramp.to.only_uses(live)
+  claim if plan.is_untrimmed(block) and plan.planned(block) is some(ramp) {
+    ramp.from.copies(live) and ramp.to.copies(live)
+  }
+
+  prove plan.aim(block) is some(aim) and identical(aim, both_from(live))
+  prove plan.aim(block + 1) is some(aim) and identical(aim, both_from(live))
+
+  scaled_copy(live, plan.gain(block))
+  scaled_copy(live, plan.gain(Size(block + 1)))
+  unfold plan.planned(block)
 }
 
 // Whether the mix at each edge of a block is turned down far enough for that block's peaks.

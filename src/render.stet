@@ -4,8 +4,9 @@ part render_rules, proofs/render
 import cores
 import parallel
 import ./blocks { Blocks, Run }
-import ./measure { Energy, Peaks }
+import ./measure { Energy, Peaks, Side }
 import ./mix { Ramp }
+import ./pcm
 import ./plan { Plan }
 import ./recording { Recording }
 import ./saving

@@ -135,3 +135,52 @@ pub proof fn plan_keeps(stretch: Stretch, layout: Layout, repairs: Plan) {
 
   unfold keeps(stretch, layout, repairs)
 }
+
+// Inside a dead stretch of integer samples, both sides come out as the stronger one went in, except
+// in a block that's turned down.
+pub proof fn live_side_is_kept(
+  original: [u8],
+  layout: Layout,
+  blocks: Blocks,
+  repairs: Plan,
+  stretch: Stretch,
+  live: Side,
+  block: Size,
+  index: Size,
+) {
+  spec encoding = layout.format.encoding
+  spec size = encoding.sample_size()
+  spec before = block_of(original, layout, block)
+  spec recorded = pcm.sample_at(encoding, before, (2 * (index / 2) + Int(live == :right)) * size)
+  spec saved = pcm.sample_at(
+    encoding,
+    block_of(repaired(original, layout, repairs), layout, block),
+    index * size,
+  )
+
+  require repairs.follows(stretch),
+    stretch.finding == :certain(:dead_side),
+    stretch.energy.is_stronger(live)
+  require stretch.first < block < stretch.end - 1, repairs.is_untrimmed(block)
+  require block < blocks.count(),
+    block_is_clean(original, layout, blocks, repairs, block),
+    index < before.size / size
+  require encoding != :float32
+
+  claim saved == recorded
+
+  plan.dead_side_is_replaced(repairs, stretch, live, block)
+  after = block_of(repaired(original, layout, repairs), layout, block)
+  unfold block_is_clean(original, layout, blocks, repairs, block)
+  unfold is_clean(repairs.planned(block), blocks.peaks(block), layout.format, before, after)
+  prove index < 2 * layout.format.block_frames() by {
+    unfold layout.start_of(block)
+    unfold layout.start_of(block + 1)
+    cases encoding
+  }
+
+  if repairs.planned(block) is some(ramp) {
+    unfold ramp.agrees(encoding, layout.format.block_frames(), before, after)
+    mix.copy_is_exact(ramp, live, encoding, layout.format.block_frames(), before, after, index)
+  }
+}

@@ -204,8 +204,18 @@ fn split_at_silences(blocks: Blocks, passage: Passage, block_seconds: F64) -> Li
   parts + [part]
 }
 
+// Whether a sure finding fits the energy that its repair is worked out from.
+spec fn Stretch.is_justified(self, leave: [Fault]) -> Bool {
+  :certain(fault) = @finding else return true
+  not @energy.is_silent()
+    and not leave.has(fault)
+    and (fault != :dead_side or @energy.balance().abs() >= 20.0)
+}
+
 // Returns stretches that cover all the blocks, in order.
 pub fn find_stretches(blocks: Blocks, block_seconds: F64, leave: [Fault]) -> List<Stretch> {
+  claim every stretch in result { stretch.is_justified(leave) }
+
   passages = find_passages(blocks, block_seconds)
   parts = parallel.map(passages, passage => split_at_silences(blocks, passage, block_seconds))
   var stretches = List<Stretch>(), covered: Size = 0

@@ -361,3 +361,85 @@ pub proof fn peak_bound_holds(steady: Mix, peaks: Peaks, left: F64, right: F64) 
   blend_bound_holds(steady.left, peaks, left, right)
   blend_bound_holds(steady.right, peaks, left, right)
 }
+
+proof fn steps_are_apart(encoding: Encoding, bytes: [u8], at: Int, others: [u8], other_at: Int) {
+  spec one = pcm.sample_at(encoding, bytes, at)
+  spec other = pcm.sample_at(encoding, others, other_at)
+
+  require encoding != :float32, (one - other).abs() <= 0.6
+
+  claim one == other
+
+  whole_samples_are_apart(
+    pcm.whole_at(encoding, bytes, at),
+    pcm.whole_at(encoding, others, other_at),
+  )
+}
+
+proof fn whole_samples_are_apart(one: i32, other: i32) {
+  require (F64(one) - F64(other)).abs() <= 0.6
+  claim one == other
+}
+
+proof fn errors_add_up(stored: F64, plain: F64, live: F64) {
+  require stored.abs() <= 2147483648.0, live.abs() <= 2147483648.0
+  require (stored - plain).abs() <= 0.51, (plain - live).abs() <= 0.01, plain.abs() <= 1e12
+  claim (stored - live).abs() <= 0.6
+}
+
+proof fn plain_copy(
+  ramp: Ramp,
+  live: Side,
+  block_frames: Size,
+  frame: Size,
+  is_left: Bool,
+  left: F64,
+  right: F64,
+) {
+  require ramp.from.copies(live), ramp.to.copies(live)
+  require frame < block_frames <= 1 << 32, left.abs() <= 2147483648.0, right.abs() <= 2147483648.0
+  claim (
+    ramp.plain(block_frames, frame, is_left, left, right) - if live == :left { left } else { right }
+  ).abs() <= 0.01
+
+  cases live, is_left
+}
+
+pub proof fn copy_is_exact(
+  ramp: Ramp,
+  live: Side,
+  encoding: Encoding,
+  block_frames: Size,
+  before: [u8],
+  after: [u8],
+  index: Size,
+) {
+  spec size = encoding.sample_size()
+  spec source = (2 * (index / 2) + Int(live == :right)) * size
+
+  require ramp.from.copies(live), ramp.to.copies(live)
+  require encoding != :float32, index < 2 * block_frames, block_frames <= 1 << 32
+  require ramp.agrees_at(encoding, block_frames, before, after, index)
+
+  claim pcm.sample_at(encoding, after, index * size) == pcm.sample_at(encoding, before, source)
+
+  (frame, is_left) = (Size(index / 2), index % 2 == 0)
+  left = pcm.sample_at(encoding, before, 2 * frame * size)
+  right = pcm.sample_at(encoding, before, (2 * frame + 1) * size)
+  (stored, plain) = (
+    pcm.sample_at(encoding, after, index * size),
+    ramp.plain(block_frames, frame, is_left, left, right),
+  )
+  integers_are_in_range(encoding, before, 2 * frame * size)
+  integers_are_in_range(encoding, before, (2 * frame + 1) * size)
+  integers_are_in_range(encoding, after, index * size)
+  plain_copy(ramp, live, block_frames, frame, is_left, left, right)
+  rounding_is_slight(ramp, block_frames, frame, is_left, left, right)
+  if live == :left {
+    errors_add_up(stored, plain, left)
+    steps_are_apart(encoding, after, index * size, before, 2 * frame * size)
+  } else {
+    errors_add_up(stored, plain, right)
+    steps_are_apart(encoding, after, index * size, before, (2 * frame + 1) * size)
+  }
+}

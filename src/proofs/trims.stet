@@ -150,3 +150,11 @@ pub proof fn nothing_clips(
     average_fits(from.of(left, right), to.of(left, right), frame, block_frames, ceiling)
   }
 }
+
+proof fn scaled_copy(live: Side, gain: F64) {
+  require 0.0 <= gain <= 1.0
+  claim both_from(live).scaled(gain).only_uses(live)
+  claim if gain == 1.0 { both_from(live).scaled(gain).copies(live) }
+
+  cases live
+}
