@@ -45,6 +45,8 @@
 - A side is dead if it's 40 dB down, or 20 dB down and silent. README.md has the rule for noise.
 - A dead stretch has only blocks in which that side is dead throughout. The block in which it cuts
   out or comes back goes with the sound beside it, but isn't evidence about that sound.
+- A side that's only dead by a passage's totals, and not block by block, is uncertain. That's so of
+  one that keeps coming back for a moment, or that hovers at the limit for a dead side.
 - A click on a dead side is replaced with the rest. It's a click if it lasts under 0.1 s, or two
   blocks, and isn't the other side's sound. Anything else ends the dead stretch, however brief. A
   side that clicks more than about once a second, or in over a tenth of its blocks, isn't dead.

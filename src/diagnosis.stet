@@ -15,6 +15,7 @@ pub table Doubt | reason: Str {
   borderline    | "the measurements are borderline"
   unrelated     | "the sides may hold different things"
   takes_turns   | "the sound moves from side to side, which may be meant"
+  interrupted   | "the side isn't dead all the way through"
   overruled     | "you asked to leave it"
 }
 
@@ -25,6 +26,7 @@ pub data Evidence {
   seconds: F64,               // of sound, without the pauses
   takes_turns: Bool = false,  // a passage close by is this one's mirror image
   is_steady: Bool = false,    // the weaker side stays at one level, whatever the other does
+  is_followed: Bool = true,   // a dead side was found block by block, and not just in the totals
 }
 
 // Gaps between the two sides' levels, in decibels.
@@ -97,6 +99,7 @@ fn doubt_about(fault: Fault, evidence: Evidence, leave: [Fault]) -> Doubt? {
   if not is_clear(fault, evidence.energy) { return :borderline }
   if evidence.seconds < fault.seconds_needed { return :too_short }
   if evidence.takes_turns and fault != :flipped { return :takes_turns }
+  if fault == :dead_side and not evidence.is_followed { return :interrupted }
 
   needs_one_source = fault.has_level_gap or fault == :sum_difference
   if needs_one_source and evidence.energy.tracking() < close_tracking { return :unrelated }

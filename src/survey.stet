@@ -3,7 +3,7 @@ import parallel
 import ./blocks { Blocks, Run }
 import ./changes { Point }
 import ./diagnosis { Evidence, Fault, Finding }
-import ./dropouts
+import ./dropouts { Dropout }
 import ./measure { Energy }
 
 // The blocks from `first` up to `end`. `energy` is what the finding was based on: the sound of the
@@ -31,7 +31,16 @@ const balance_tolerance = 4.0
 
 // The blocks from `first` up to `end`, which begin and end with sound. `seconds` and `energy` leave
 // out the pauses.
-type Passage { first: Size, end: Size, seconds: F64, energy: Energy, is_steady: Bool = false }
+type Passage {
+  first: Size,
+  end: Size,
+  seconds: F64,
+  energy: Energy,
+  is_steady: Bool = false,
+  is_dropout: Bool = false,
+}
+
+fn Passage.run(self) -> Run { Run { first: @first, end: @end } }
 
 fn Passage.is_brief(self) -> Bool { @seconds < brief_passage }
 
@@ -138,18 +147,18 @@ fn grouped_by_repair(settled: [Passage]) -> List<Passage> {
   join_sum_difference(joined(settled, need_same_repair))
 }
 
-// Each dropout is a passage, and the parts between them are divided up without it.
-fn find_passages(blocks: Blocks, block_seconds: F64) -> List<Passage> {
-  points = changes.points_of(blocks)
-  rough = settled_passages(blocks, points, blocks.all(), block_seconds)
-  runs = rough.map(each => Run { first: each.first, end: each.end })
-  found = dropouts.find(blocks, runs, block_seconds)
-  if found.is_empty() { return grouped_by_repair(rough) }
-
+// Each dropout is a passage, and the rest of `whole` is divided up without them.
+fn passages_around(
+  found: [Dropout],
+  blocks: Blocks,
+  points: [Point],
+  whole: Run,
+  block_seconds: F64,
+) -> List<Passage> {
   between = parallel.filled_by(found.size + 1, at => {
     part = Run {
-      first: found.get(at - 1)?.end else 0,
-      end: found.get(at)?.first else blocks.count(),
+      first: found.get(at - 1)?.end else whole.first,
+      end: found.get(at)?.first else whole.end,
     }
 
     grouped_by_repair(settled_passages(blocks, points, part, block_seconds))
@@ -164,15 +173,51 @@ fn find_passages(blocks: Blocks, block_seconds: F64) -> List<Passage> {
       seconds: dropout.seconds,
       energy: dropout.energy,
       is_steady: dropout.is_steady,
+      is_dropout: true,
     })
   }
 
   passages + between[found.size]
 }
 
+// A passage can look dead by its totals, and still have healthy blocks. The first search may have
+// missed it by going by other noise, so it's searched again by itself.
+fn searched_again(
+  passage: Passage,
+  blocks: Blocks,
+  points: [Point],
+  block_seconds: F64,
+) -> List<Passage> {
+  if passage.is_dropout or passage.is_brief() or not diagnosis.has_dead_side(passage.energy) {
+    return [passage]
+  }
+
+  found = dropouts.find(blocks, [passage.run()], block_seconds)
+  if found.is_empty() { return [passage] }
+  passages_around(found, blocks, points, passage.run(), block_seconds)
+}
+
+fn find_passages(blocks: Blocks, block_seconds: F64) -> List<Passage> {
+  points = changes.points_of(blocks)
+  rough = settled_passages(blocks, points, blocks.all(), block_seconds)
+  found = dropouts.find(blocks, rough.map(each => each.run()), block_seconds)
+  passages = if found.is_empty() {
+    grouped_by_repair(rough)
+  } else {
+    passages_around(found, blocks, points, blocks.all(), block_seconds)
+  }
+
+  passages.flat_map(passage => searched_again(passage, blocks, points, block_seconds))
+}
+
 fn gather_evidence(passages: [Passage], block_seconds: F64) -> List<Evidence> {
   var evidence = passages.map(each => {
-    Evidence { energy: each.energy, seconds: each.seconds, is_steady: each.is_steady }
+    Evidence {
+      energy: each.energy,
+      seconds: each.seconds,
+      is_steady: each.is_steady,
+      is_followed: each.is_dropout,
+    }
   })
 
   for at, passage in passages {

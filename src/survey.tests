@@ -338,3 +338,68 @@ test "hum that starts in a pause is dead from there, however softly the sound re
   weak = spliced(speech, 3200, speech.size, takes.hum(50.0, -48.0, 49))
   expect outline_of(weak, speech, each(false, true)) == [(20, :healthy), (49, dead)]
 }
+
+// Each part is a number of blocks, the sound's level there, and whether the weak side is alive.
+// Returns the outline, and the level of each healthy block that's in a sure dead stretch.
+fn intermittent(
+  parts: [(Int, Int, Bool)],
+  seed: u8,
+  remains: Remains,
+  is_left_weak: Bool,
+) -> (List<(Int, Finding)>, List<F64>) {
+  levels = parts.flat_map(((blocks, level, _)) => List.filled(blocks, -F64(level)))
+  is_alive = parts.flat_map(((blocks, _, is_alive)) => List.filled(blocks, is_alive))
+  (live, healthy) = takes.stereo(seed, levels)
+  left_over = remains.beside(live)
+  weak = List.filled_by(live.size, at => if is_alive[at / takes.block_frames] {
+    healthy[at]
+  } else {
+    left_over[at]
+  })
+
+  found = outline_of(weak, live, is_left_weak)
+  var replaced = List<F64>(), first = 0
+  for (end, finding) in found {
+    for at in first..end {
+      if finding == dead and is_alive[at] { replaced.push(levels[at]) }
+    }
+
+    first = end
+  }
+
+  (found, replaced)
+}
+
+// These are in decibels below full scale, and in blocks.
+type Level = Int where 8 <= it <= 56
+type Spell = Int where 1 <= it <= 25
+
+test "however a side comes and goes, no healthy sound is replaced that's louder than its noise" (
+  seed: u8,
+  is_left_weak: Bool,
+  remains: Remains,
+  spells: [(Spell, Level); 6],
+) {
+  parts = List.filled_by(12, at => (Int(spells[at % 6].0), Int(spells[at % 6].1), at % 2 == 1))
+  (_, replaced) = intermittent(parts, seed, remains, is_left_weak)
+  expect replaced.all(level => remains is :hiss | :hum | :leak and level < -52.0)
+}
+
+test "healthy blocks at the ends of a passage that's dead by its totals are kept" {
+  parts = [(1, 8, false), (1, 40, true), (6, 8, false), (1, 8, true), (10, 8, false), (1, 8, true)]
+  (found, replaced) = intermittent(parts[..] + parts, 0, :leak, each(false, true))
+  expect replaced.is_empty() and found.count(((_, finding)) => finding == dead) == 2
+}
+
+test "quiet healthy sound between loud dropouts is kept, though the totals are 40 dB apart" {
+  parts = List.filled_by(16, at => if at % 2 == 0 { (3, 8, false) } else { (1, 50, true) })
+  (found, _) = intermittent(parts, 0, :nothing, each(false, true))
+  expect found == [(32, :uncertain(:dead_side, :interrupted))]
+}
+
+test "hum is dead before a longer part that has nothing, though it's only just 40 dB down" {
+  live = takes.sound(1, takes.cycled([-5.0, -5.0, -5.0, -12.0, -12.0, -12.0], 90))
+  weak = takes.zeroed(takes.hum(50.0, -48.0, 90), 4800, live.size)
+  found = outline_of(weak, live, each(false, true))
+  expect found.all(((_, finding)) => finding == dead)
+}
