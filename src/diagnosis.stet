@@ -125,6 +125,7 @@ pub fn judge(evidence: Evidence, leave: [Fault]) -> Finding {
   }
 
   claim if result == :certain(:dead_side) { evidence.energy.balance().abs() >= 20.0 }
+  claim if result == :certain(:dead_side) { evidence.is_followed }
 
   if evidence.energy.is_silent() { return :silent }
   fault = suspect(evidence.energy, evidence.is_steady) else return :healthy

@@ -3,6 +3,8 @@
 // A passage's totals can't show that, since a few live samples outweigh seconds of nothing. So this
 // takes the weak side's median level in each passage, and follows that level a block at a time, in
 // both directions, until the side comes to life.
+part proofs/dropouts
+
 import parallel
 import sorted
 import ./blocks { Blocks, Run }
@@ -40,11 +42,16 @@ pub data Dropout {
 
 fn Dropout.is_dead(self) -> Bool { @seconds > 0.0 and has_dead_side(@energy, @is_steady) }
 
-// This leaves the values in another order.
-fn median(edit values: [F64]) -> F64 {
-  middle = values.size / 2
-  sorted.select_nth(edit values, middle, (a, b) => a < b)
-  values[middle]
+// No value is negative, so their bits are in the same order. The prover can follow a selection
+// among those, which it can't among floats.
+fn median(values: [F64]) -> F64 {
+  claim any value in values { identical(value, result) }
+
+  var bits = values.map(value => value.bits())
+  middle = bits.size / 2
+  sorted.select_nth(edit bits, middle, (a, b) => a < b)
+  prove any value in values { value.bits() == bits[middle] }
+  F64.from_bits(bits[middle])
 }
 
 fn is_close(level: F64, usual: F64) -> Bool { usual / level_ratio <= level <= usual * level_ratio }
@@ -53,10 +60,7 @@ fn stay_near(levels: [F64], usual: F64) -> Bool {
   F64(levels.count(level => not is_close(level, usual))) <= stray_share * F64(levels.size)
 }
 
-fn are_steady(take levels: List<F64>) -> Bool {
-  usual = median(edit levels)
-  stay_near(levels, usual)
-}
+fn are_steady(levels: [F64]) -> Bool { stay_near(levels, median(levels)) }
 
 // How strong `side` is, as a share of the other.
 fn share_of(side: Side, energy: Energy) -> F64 { energy.level(side) / energy.level(side.other()) }
@@ -94,6 +98,31 @@ pub fn is_alive_in_silence(block: Block, side: Side, nearby: [Block]) -> Bool {
   block.energy.level(side) > 0.0 and not is_dead_throughout(block, side, without_clicks)
 }
 
+// Whether a level is within 2.5 dB of one that `side` has somewhere while it's 10 dB down. Sound
+// that faint can't be told from a dead side's noise.
+pub spec fn is_masked(blocks: Blocks, side: Side, level: F64) -> Bool {
+  level <= measure.silent_power or any at in 0..blocks.count() {
+    is_weak(side, blocks.energy(at)) and level <= blocks.energy(at).level(side) * 1.778
+  }
+}
+
+// Whether a block is plainly healthy: both sides play the same sound, about as loudly, and above
+// any noise.
+pub spec fn is_healthy(blocks: Blocks, at: Int) -> Bool {
+  opaque
+  if at < 0 or at >= blocks.count() { return false }
+  energy = blocks.energy(at)
+  not energy.is_silent() and every side: Side {
+    share_of(side, energy) > 0.41
+      and is_playing(side, energy)
+      and not is_masked(blocks, side, energy.level(side))
+  }
+}
+
+pub spec fn has_nothing_healthy(blocks: Blocks, first: Int, end: Int) -> Bool {
+  every at in first..end { not is_healthy(blocks, at) }
+}
+
 // What's usually left on a weak side: its median level, and its median share of the other side.
 type Floor { side: Side, level: F64, share: F64, is_steady: Bool }
 
@@ -127,6 +156,42 @@ fn Floor.state(self, energy: Energy) -> State {
   }
 }
 
+spec fn Floor.is_dead_at(self, blocks: Blocks, at: Int) -> Bool {
+  opaque
+  0 <= at < blocks.count() and @state(blocks.energy(at)) == :dead
+}
+
+spec fn Floor.is_dead_in(self, blocks: Blocks, first: Int, end: Int) -> Bool {
+  every at in first..end { @is_dead_at(blocks, at) }
+}
+
+// Whether the blocks from `first` up to `end` take in the unbroken run of dead ones around `from`,
+// apart from its two ends at most.
+spec fn Floor.is_covered(
+  self,
+  blocks: Blocks,
+  from: Int,
+  limits: Run,
+  first: Int,
+  end: Int,
+) -> Bool {
+  opaque
+  every start in limits.first..from + 1 {
+    every stop in from + 1..limits.end + 1 {
+      if stop - start > 1 and @is_dead_in(blocks, start, stop) {
+        first <= start + 1 and stop - 1 <= end
+      }
+    }
+  }
+}
+
+// Whether the side's peak in one block is about that in the other at most, or else what leaks in
+// is.
+spec fn Floor.shows_no_more(self, block: Block, other: Block) -> Bool {
+  block.peaks.on(@side) <= 1.2 * other.peaks.on(@side)
+    or (not @is_steady and share_of(@side, block.energy) <= 1.2 * share_of(@side, other.energy))
+}
+
 // `sound` runs from the first block that isn't silent to the last.
 type Search { blocks: read Blocks, sound: Run, block_seconds: F64 }
 
@@ -155,6 +220,8 @@ inline fn Search.sounding<T>(self, part: Run, measurement: fn(Energy) -> T) -> L
 type Suspect { passage: Run, floor: Floor, seconds: F64 }
 
 fn Search.suspect(self, side: Side, passage: Run) -> Suspect? {
+  claim if result is some(found) { found.floor.is_measured(@blocks) }
+
   var sounding = 0, weak = 0, first_weak = 0, last_weak = 0
   @each_sounding(passage, (at, energy) => {
     sounding += 1
@@ -174,17 +241,26 @@ fn Search.suspect(self, side: Side, passage: Run) -> Suspect? {
 
 // Returns none unless the side may be dead in the blocks of `part` in which it's weak.
 fn Search.floor_of(self, side: Side, part: Run) -> Floor? {
+  claim if result is some(floor) { floor.is_measured(@blocks) }
+
   var values = List<F64>()
-  @each_sounding(part, (_, energy) => if is_weak(side, energy) { values.push(energy.level(side)) })
-  level = median(edit values)
+  @each_sounding(part, (_, energy) => {
+    invariant every value in values { is_weak_level(@blocks, side, value) }
+
+    if is_weak(side, energy) { values.push(energy.level(side)) }
+  })
+
+  level = median(values)
   is_steady = stay_near(values, level)
 
   values.clear()
-  @each_sounding(part, (_, energy) => if is_weak(side, energy) {
-    values.push(share_of(side, energy))
+  @each_sounding(part, (_, energy) => {
+    invariant every value in values { value <= 0.1 }
+
+    if is_weak(side, energy) { values.push(share_of(side, energy)) }
   })
 
-  floor = Floor { side, level, share: median(edit values), is_steady }
+  floor = Floor { side, level, share: median(values), is_steady }
   if is_steady { return floor }
 
   var usual = Energy {}
@@ -195,10 +271,45 @@ fn Search.floor_of(self, side: Side, part: Run) -> Floor? {
 // Returns the farthest block inside `limits` that belongs with the dead one at `from`. `step` is 1
 // to look ahead, and -1 to look back.
 fn Search.reach(self, floor: Floor, from: Int, step: Int, limits: Run) -> Int {
+  proved require floor.is_measured(@blocks) and (step == 1 or step == -1)
+  claim if step == 1 {
+    from <= result and has_nothing_healthy(@blocks, from + 1, result + 1)
+  } else {
+    result <= from and has_nothing_healthy(@blocks, result, from)
+  }
+
+  // It doesn't stop short of any block in an unbroken run of dead ones.
+  claim every at in limits.first..limits.end {
+    if limits.first <= from < limits.end
+        and step == 1
+        and from < at
+        and floor.is_dead_in(@blocks, from + 1, at + 1) {
+      at <= result
+    }
+  }
+
+  claim every at in limits.first..limits.end {
+    if limits.first <= from < limits.end
+        and step == -1
+        and at < from
+        and floor.is_dead_in(@blocks, at, from) {
+      result <= at
+    }
+  }
+
   var farthest = from, at = from + step, strays = 0, may_be_back = false
   while limits.first <= at < limits.end {
+    invariant if step == 1 {
+      from <= farthest < at and has_nothing_healthy(@blocks, from + 1, at)
+    } else {
+      at < farthest <= from and has_nothing_healthy(@blocks, at + 1, from)
+    }
+
+    invariant farthest + step == at or not floor.is_dead_at(@blocks, farthest + step)
+
     energy = @blocks.energy(at)
     state = floor.state(energy)
+    proof healthy_sound_strays(floor, @blocks, at)
     strays = if state == :stray { strays + 1 } else { 0 }
     match state {
       :silent => {}
@@ -226,6 +337,23 @@ fn Search.reach(self, floor: Floor, from: Int, step: Int, limits: Run) -> Int {
 // Returns `edge`, unless the side cut out or came back in that block. Then it returns the next one
 // with sound on the way to `other_edge`.
 fn Search.trimmed(self, floor: Floor, edge: Int, other_edge: Int) -> Int {
+  claim min(edge, other_edge) <= result <= max(edge, other_edge)
+
+  // No dead block is given up but the one at the edge.
+  claim every at in min(edge, result) + 1..max(edge, result) { not floor.is_dead_at(@blocks, at) }
+
+  // That one is only kept if its side shows no more than it does further in. At the ends of the
+  // sound it may have a click.
+  claim if result == edge and edge != @sound.first and edge != @sound.end - 1 {
+    every next in min(edge, other_edge) + 1..max(edge, other_edge) {
+      if floor.is_dead_at(@blocks, next) {
+        any at in min(edge, other_edge) + 1..max(edge, other_edge) {
+          floor.shows_no_more(@blocks.block(edge), @blocks.block(at))
+        }
+      }
+    }
+  }
+
   (side, block) = (floor.side, @blocks.block(edge))
   is_end_of_sound = edge == @sound.first or edge == @sound.end - 1
   if is_end_of_sound and not floor.may_be_live(block.energy) { return edge }
@@ -233,6 +361,14 @@ fn Search.trimmed(self, floor: Floor, edge: Int, other_edge: Int) -> Int {
   step = (other_edge - edge).sign()
   var inner = List<Int>(), at = edge + step
   while at != other_edge and inner.size < nearby_blocks {
+    invariant min(edge, other_edge) <= at <= max(edge, other_edge)
+    invariant every each in inner { min(edge, other_edge) < each < max(edge, other_edge) }
+    invariant at != edge or edge == other_edge
+    invariant every passed in min(edge, inner.first() else at) + 1
+        ..max(edge, inner.first() else at) {
+      not floor.is_dead_at(@blocks, passed)
+    }
+
     if floor.state(@blocks.energy(at)) is :dead | :paused { inner.push(at) }
     at += step
   }
@@ -262,8 +398,15 @@ fn Search.falls_with_sound(self, floor: Floor, part: Run) -> Bool {
 // Follows the floor both ways from the dead block at `from`. If the side strays from it too often
 // to be dead, the result has no seconds.
 fn Search.follow(self, floor: Floor, from: Int, limits: Run) -> Dropout {
+  proved require floor.is_measured(@blocks) and not is_healthy(@blocks, from)
+  claim result.is_harmless(@blocks)
+
+  // It's found to the block.
+  claim floor.is_covered(@blocks, from, limits, result.first, result.end)
+
   (first, last) = (@reach(floor, from, -1, limits), @reach(floor, from, 1, limits))
   part = Run { first: @trimmed(floor, first, last), end: @trimmed(floor, last, first) + 1 }
+  proof run_is_covered(floor, @blocks, from, limits, first, last, part)
 
   var energy = Energy {}, dead = 0, paused = 0, strays = 0, clicks = 0, was_loud = false
   for at in part.first..part.end {
@@ -294,8 +437,14 @@ fn Search.follow(self, floor: Floor, from: Int, limits: Run) -> Dropout {
 
 // Returns the two as one, if there's no more than a click between them.
 fn Search.merged(self, a: Dropout, b: Dropout) -> Dropout? {
+  claim if result is some(both) and a.is_harmless(@blocks) and b.is_harmless(@blocks) {
+    both.is_harmless(@blocks)
+  }
+
   var between = 0
   for at in a.end..b.first {
+    invariant has_nothing_healthy(@blocks, a.end, at)
+
     energy = @blocks.energy(at)
     if energy.is_silent() { continue }
     between += 1
@@ -311,15 +460,22 @@ fn Search.merged(self, a: Dropout, b: Dropout) -> Dropout? {
 }
 
 fn Search.on_side(self, side: Side, passages: [Run]) -> List<Dropout> {
+  claim are_harmless(result, @blocks)
+
   var found = List<Dropout>(), covered = @sound.first, followed: Size = 0
   for suspect in parallel.map(passages, passage => @suspect(side, passage)) {
+    invariant are_harmless(found, @blocks)
+
     Suspect { passage, floor, seconds } = suspect else continue
     if passage.end <= covered { continue }
     enough = min(shortest_dropout, seconds / 2.0)
 
     var next = max(passage.first, covered)
     for at in next..passage.end {
+      invariant are_harmless(found, @blocks)
+
       if at < next or floor.state(@blocks.energy(at)) != :dead { continue }
+      proof healthy_sound_strays(floor, @blocks, at)
 
       // Over steady noise, each phrase and pause may be a passage, so the noise is followed beyond
       // this one, though never twice. If it isn't dead as a whole, it may still be dead here.
@@ -349,6 +505,8 @@ fn Search.on_side(self, side: Side, passages: [Run]) -> List<Dropout> {
 
 // Returns the part of a dropout from `first` up to `end`, without any silence at its ends.
 fn Search.piece(self, dropout: Dropout, first: Size, end: Size) -> Dropout? {
+  claim if result is some(part) { first <= part.first and part.end <= end }
+
   var part = Dropout { ..dropout, first, end }
   while part.first < end and @blocks.energy(part.first).is_silent() { part.first += 1 }
   if part.first == end { return none }
@@ -359,8 +517,12 @@ fn Search.piece(self, dropout: Dropout, first: Size, end: Size) -> Dropout? {
 // Two sides' dropouts can share a pause, which goes to the earlier. And in a pause, noise on the
 // dead side can make the live one look dead. That lies within the real dropout, and is left out.
 fn Search.without_overlaps(self, dropouts: [Dropout]) -> List<Dropout> {
+  claim if are_harmless(dropouts, @blocks) { are_harmless(result, @blocks) }
+
   var kept = List<Dropout>()
   for dropout in dropouts.sorted_by(each => (each.first, -each.end)) {
+    invariant if are_harmless(dropouts, @blocks) { are_harmless(kept, @blocks) }
+
     if kept.last() is some(previous) and dropout.first < previous.end {
       if @may_be_click(dropout.end - previous.end) { continue }
       if @may_be_click(dropout.first - previous.first) {
@@ -380,18 +542,25 @@ fn Search.without_overlaps(self, dropouts: [Dropout]) -> List<Dropout> {
 // as such. Any other becomes a dropout with no seconds of sound, so that it's only reported, and
 // its noise isn't taken for another fault.
 fn Search.split_at_pauses(self, dropout: Dropout) -> List<Dropout> {
+  claim every part in result { dropout.first <= part.first and part.end <= dropout.end }
+
   var pieces = List<Dropout?>(), first = dropout.first, pause_start = dropout.first
   for at in dropout.first..=dropout.end {
+    invariant dropout.first <= first and dropout.first <= pause_start <= at
+    invariant every piece in pieces {
+      if piece is some(part) { dropout.first <= part.first and part.end <= dropout.end }
+    }
+
     if at < dropout.end and not is_weak(dropout.side, @blocks.energy(at)) { continue }
     pause = Run { first: pause_start, end: at }
     pause_start = at + 1
 
     if pause.first == pause.end { continue }
-    var shares = @sounding(pause, energy => share_of(dropout.side, energy))
+    shares = @sounding(pause, energy => share_of(dropout.side, energy))
     if shares.is_empty() { continue }
 
     // This takes the median, since the start or end of a word would outweigh the rest.
-    looks_healthy = 0.5 < median(edit shares) < 2.0
+    looks_healthy = 0.5 < median(shares) < 2.0
 
     // If the live side isn't steady, it has quiet sound and not just its own noise.
     is_long = @seconds(pause.end - pause.first) >= long_pause
@@ -418,6 +587,8 @@ fn Search.split_at_pauses(self, dropout: Dropout) -> List<Dropout> {
 // `passages` divide up all the sound by its stereo image. The dropouts are in order, and don't
 // overlap.
 pub fn find(blocks: Blocks, passages: [Run], block_seconds: F64) -> List<Dropout> {
+  claim every dropout in result { has_nothing_healthy(blocks, dropout.first, dropout.end) }
+
   if passages.is_empty() { return [] }
   sound = Run { first: passages[0].first, end: passages[passages.size - 1].end }
   search = Search { blocks, sound, block_seconds }

@@ -42,6 +42,19 @@ type Passage {
 
 fn Passage.run(self) -> Run { Run { first: @first, end: @end } }
 
+spec fn have_no_dropouts(passages: [Passage]) -> Bool {
+  every passage in passages { not passage.is_dropout }
+}
+
+// Whether no dropout among the passages has a healthy block.
+spec fn are_harmless(passages: [Passage], blocks: Blocks) -> Bool {
+  every passage in passages {
+    if passage.is_dropout {
+      dropouts.has_nothing_healthy(blocks, passage.first, passage.end)
+    }
+  }
+}
+
 fn Passage.is_brief(self) -> Bool { @seconds < brief_passage }
 
 fn Passage.absorb(edit self, next: Passage) {
@@ -57,6 +70,8 @@ fn steady_passages(
   part: Run,
   block_seconds: F64,
 ) -> List<Passage> {
+  claim have_no_dropouts(result)
+
   runs = changes.steady_runs(points, part)
   parallel.map(runs, run => {
     // The block next to a dropout may be partly dead, so it isn't evidence either.
@@ -77,6 +92,8 @@ fn steady_passages(
 
 // Joins each passage to the one before it, if those two belong together.
 fn joined(passages: [Passage], belong_together: fn(Passage, Passage) -> Bool) -> List<Passage> {
+  claim if have_no_dropouts(passages) { have_no_dropouts(result) }
+
   var groups = List<Passage>()
   for at, passage in passages {
     if at > 0 and belong_together(passages[at - 1], passage) {
@@ -111,6 +128,8 @@ fn need_same_repair(a: Passage, b: Passage) -> Bool {
 // In sum and difference, an off-center solo looks like a weak right side. So what looks like that
 // between two such passages is joined to them.
 fn join_sum_difference(passages: [Passage]) -> List<Passage> {
+  claim if have_no_dropouts(passages) { have_no_dropouts(result) }
+
   var groups = List<Passage>(), open: Size? = none  // The last group that a later one could join.
   for passage in passages {
     groups.push(passage)
@@ -155,6 +174,12 @@ fn passages_around(
   whole: Run,
   block_seconds: F64,
 ) -> List<Passage> {
+  proved require every dropout in found {
+    dropouts.has_nothing_healthy(blocks, dropout.first, dropout.end)
+  }
+
+  claim are_harmless(result, blocks)
+
   between = parallel.filled_by(found.size + 1, at => {
     part = Run {
       first: found.get(at - 1)?.end else whole.first,
@@ -166,6 +191,8 @@ fn passages_around(
 
   var passages = List<Passage>()
   for at, dropout in found {
+    invariant are_harmless(passages, blocks)
+
     passages.extend(between[at])
     passages.push(Passage {
       first: dropout.first,
@@ -188,6 +215,8 @@ fn searched_again(
   points: [Point],
   block_seconds: F64,
 ) -> List<Passage> {
+  claim if are_harmless([passage], blocks) { are_harmless(result, blocks) }
+
   if passage.is_dropout or passage.is_brief() or not diagnosis.has_dead_side(passage.energy) {
     return [passage]
   }
@@ -198,6 +227,8 @@ fn searched_again(
 }
 
 fn find_passages(blocks: Blocks, block_seconds: F64) -> List<Passage> {
+  claim are_harmless(result, blocks)
+
   points = changes.points_of(blocks)
   rough = settled_passages(blocks, points, blocks.all(), block_seconds)
   found = dropouts.find(blocks, rough.map(each => each.run()), block_seconds)
@@ -211,6 +242,9 @@ fn find_passages(blocks: Blocks, block_seconds: F64) -> List<Passage> {
 }
 
 fn gather_evidence(passages: [Passage], block_seconds: F64) -> List<Evidence> {
+  claim result.size == passages.size
+  claim every at, passage in passages { result[at].is_followed == passage.is_dropout }
+
   var evidence = passages.map(each => {
     Evidence {
       energy: each.energy,
@@ -235,6 +269,10 @@ fn gather_evidence(passages: [Passage], block_seconds: F64) -> List<Evidence> {
 
 // Returns the parts of a passage that its long pauses leave.
 fn split_at_silences(blocks: Blocks, passage: Passage, block_seconds: F64) -> List<Run> {
+  claim every part in result {
+    passage.first <= part.first and (part.end <= passage.end or part.end <= part.first)
+  }
+
   var parts = List<Run>(), part = Run { first: passage.first, end: passage.first }
   for at in passage.first..passage.end {
     if blocks.energy(at).is_silent() { continue }
@@ -257,9 +295,16 @@ spec fn Stretch.is_justified(self, leave: [Fault]) -> Bool {
     and (fault != :dead_side or @energy.balance().abs() >= 20.0)
 }
 
+spec fn Stretch.spares_healthy_sound(self, blocks: Blocks) -> Bool {
+  @finding != :certain(:dead_side) or dropouts.has_nothing_healthy(blocks, @first, @end)
+}
+
 // Returns stretches that cover all the blocks, in order.
 pub fn find_stretches(blocks: Blocks, block_seconds: F64, leave: [Fault]) -> List<Stretch> {
   claim every stretch in result { stretch.is_justified(leave) }
+
+  // No healthy block is replaced as dead, however brief it is and whatever is around it.
+  claim every stretch in result { stretch.spares_healthy_sound(blocks) }
 
   passages = find_passages(blocks, block_seconds)
   parts = parallel.map(passages, passage => split_at_silences(blocks, passage, block_seconds))

@@ -1,0 +1,86 @@
+// The steps to the claim that no dropout takes in a healthy block.
+part of dropouts
+
+spec fn Dropout.is_harmless(self, blocks: Blocks) -> Bool {
+  has_nothing_healthy(blocks, @first, @end)
+}
+
+spec fn are_harmless(dropouts: [Dropout], blocks: Blocks) -> Bool {
+  every dropout in dropouts { dropout.is_harmless(blocks) }
+}
+
+spec fn is_weak_level(blocks: Blocks, side: Side, level: F64) -> Bool {
+  any at in 0..blocks.count() {
+    is_weak(side, blocks.energy(at)) and identical(level, blocks.energy(at).level(side))
+  }
+}
+
+// Whether a floor was taken from blocks in which its side is weak.
+spec fn Floor.is_measured(self, blocks: Blocks) -> Bool {
+  opaque
+  @share <= 0.1 and is_weak_level(blocks, @side, @level)
+}
+
+proof fn healthy_sound_strays(floor: Floor, blocks: Blocks, at: Int) {
+  require floor.is_measured(blocks)
+  claim if is_healthy(blocks, at) {
+    0 <= at < blocks.count()
+      and floor.state(blocks.energy(at)) == :stray
+      and is_playing(floor.side, blocks.energy(at))
+  }
+
+  unfold is_healthy(blocks, at)
+  unfold floor.is_measured(blocks)
+  if is_healthy(blocks, at) {
+    energy = blocks.energy(at)
+    prove share_of(floor.side, energy) > 0.41
+      and not is_masked(blocks, floor.side, energy.level(floor.side))
+    prove not (energy.level(floor.side) <= floor.level * level_ratio)
+    prove not (energy.level(floor.side) <= measure.silent_power)
+    prove floor.share * leak_ratio <= 0.4
+    prove not floor.holds(energy)
+  }
+}
+
+proof fn run_is_covered(
+  floor: Floor,
+  blocks: Blocks,
+  from: Int,
+  limits: Run,
+  first: Int,
+  last: Int,
+  part: Run,
+) {
+  require first <= from <= last, first <= part.first, part.end - 1 <= last
+  require every at in limits.first..limits.end {
+    if limits.first <= from < limits.end
+        and from < at
+        and floor.is_dead_in(blocks, from + 1, at + 1) {
+      at <= last
+    }
+  }
+
+  require every at in limits.first..limits.end {
+    if limits.first <= from < limits.end and at < from and floor.is_dead_in(blocks, at, from) {
+      first <= at
+    }
+  }
+
+  require every at in first + 1..part.first { not floor.is_dead_at(blocks, at) }
+  require every at in part.end..last { not floor.is_dead_at(blocks, at) }
+  claim floor.is_covered(blocks, from, limits, part.first, part.end)
+
+  prove every start in limits.first..from + 1 {
+    every stop in from + 1..limits.end + 1 {
+      if stop - start > 1 and floor.is_dead_in(blocks, start, stop) {
+        part.first <= start + 1 and stop - 1 <= part.end
+      }
+    }
+  } by {
+    prove floor.is_dead_in(blocks, start, from) and floor.is_dead_in(blocks, from + 1, stop - 1 + 1)
+    prove first <= start and stop - 1 <= last
+    prove floor.is_dead_at(blocks, start + 1) and floor.is_dead_at(blocks, stop - 2)
+  }
+
+  unfold floor.is_covered(blocks, from, limits, part.first, part.end)
+}
