@@ -98,24 +98,28 @@ pub fn is_alive_in_silence(block: Block, side: Side, nearby: [Block]) -> Bool {
   block.energy.level(side) > 0.0 and not is_dead_throughout(block, side, without_clicks)
 }
 
-// Whether a level is within 2.5 dB of one that `side` has somewhere while it's 10 dB down. Sound
-// that faint can't be told from a dead side's noise.
+// Whether a level is no more than 2.5 dB above one that `side` has somewhere while it's 10 dB down.
+// Sound that faint may not be told from a dead side's noise.
 pub spec fn is_masked(blocks: Blocks, side: Side, level: F64) -> Bool {
-  level <= measure.silent_power or any at in 0..blocks.count() {
-    is_weak(side, blocks.energy(at)) and level <= blocks.energy(at).level(side) * 1.778
+  level <= 1e-6 or any at in 0..blocks.count() {
+    energy = blocks.energy(at)
+    not energy.is_silent()
+      and energy.level(side) / energy.level(side.other()) <= 0.1
+      and level <= energy.level(side) * 1.778
   }
 }
 
-// Whether a block is plainly healthy: both sides play the same sound, about as loudly, and above
-// any noise.
+// Whether a block is plainly healthy: the two sides have the same sound, within about 4 dB, and
+// it's above any noise. This mustn't use the search's own tests, or a slip in one would be in both.
 pub spec fn is_healthy(blocks: Blocks, at: Int) -> Bool {
   opaque
   if at < 0 or at >= blocks.count() { return false }
   energy = blocks.energy(at)
-  not energy.is_silent() and every side: Side {
-    share_of(side, energy) > 0.41
-      and is_playing(side, energy)
-      and not is_masked(blocks, side, energy.level(side))
+  not energy.is_silent() and energy.correlation() >= 0.5 and every side: Side {
+    level = energy.level(side)
+    level / energy.level(side.other()) > 0.41
+      and 0.5 < energy.cross / F64(energy.frames) / level < 2.0
+      and not is_masked(blocks, side, level)
   }
 }
 

@@ -27,7 +27,8 @@ data OutputIsInput {}
 
 // No file changes except by a save, whose own claims say that it only replaces the one at its path.
 claim never uses files except [files.read, saving.save]
-claim never uses saving.save except [run]
+claim never uses saving.save except [render.save]
+claim never uses render.save except [run]
 
 fn run(input: Path, output: Path?, leave: [Fault]) {
   // The original is never overwritten.
@@ -38,11 +39,21 @@ fn run(input: Path, output: Path?, leave: [Fault]) {
   claim before recording.open(path, _) { path == input }
   claim if output is none { saving.save never called }
 
+  // What's saved is the recording that was opened and measured, and a run that ends well saved it.
+  claim before render.save(_, source, blocks, _) {
+    (any recording.open(_, _) returned opened { identical(opened, source) })
+      and any recording.Recording.measure_blocks(measured) returned all {
+        identical(measured, source) and identical(all, blocks)
+      }
+  }
+
+  claim if succeeds and output is not none { saving.save returned _ }
+
   // What's judged healthy or uncertain comes out as it went in, and so does silence outside a
   // crossfade. The report gives those same findings.
-  claim before render.save(_, source, _, repairs) {
-    any survey.find_stretches(_, _, _) returned stretches {
-      every stretch in stretches {
+  claim before render.save(_, source, blocks, repairs) {
+    any survey.find_stretches(judged, _, _) returned stretches {
+      identical(judged, blocks) and every stretch in stretches {
         repairs.follows(stretch) and render.keeps(stretch, source.layout, repairs)
       }
     }

@@ -20,6 +20,17 @@ pub type Recording {
   claim @layout.offset + @layout.frames * @layout.format.encoding.frame_size <= @opened_as.size
 
 pub fn open(path: Path, read_size: Int = default_read_size) -> Recording {
+  // It's the file at that path, and its size is the one that the system gives.
+  claim if succeeds {
+    any io.open(opened) returned file { opened == path and identical(file, result.file) }
+  }
+
+  claim if succeeds {
+    any io.File.stat(file) returned stat {
+      identical(file, result.file) and stat.size == result.size()
+    }
+  }
+
   file = io.open(path)
   opened_as = file.stat()
   if opened_as.kind == :folder { fail file.error(:is_folder) }
