@@ -50,7 +50,6 @@ fn median(values: [F64]) -> F64 {
   var bits = values.map(value => value.bits())
   middle = bits.size / 2
   sorted.select_nth(edit bits, middle, (a, b) => a < b)
-  prove any value in values { value.bits() == bits[middle] }
   F64.from_bits(bits[middle])
 }
 
@@ -468,16 +467,12 @@ fn Search.on_side(self, side: Side, passages: [Run]) -> List<Dropout> {
 
   var found = List<Dropout>(), covered = @sound.first, followed: Size = 0
   for suspect in parallel.map(passages, passage => @suspect(side, passage)) {
-    invariant are_harmless(found, @blocks)
-
     Suspect { passage, floor, seconds } = suspect else continue
     if passage.end <= covered { continue }
     enough = min(shortest_dropout, seconds / 2.0)
 
     var next = max(passage.first, covered)
     for at in next..passage.end {
-      invariant are_harmless(found, @blocks)
-
       if at < next or floor.state(@blocks.energy(at)) != :dead { continue }
       proof healthy_sound_strays(floor, @blocks, at)
 
@@ -525,8 +520,6 @@ fn Search.without_overlaps(self, dropouts: [Dropout]) -> List<Dropout> {
 
   var kept = List<Dropout>()
   for dropout in dropouts.sorted_by(each => (each.first, -each.end)) {
-    invariant if are_harmless(dropouts, @blocks) { are_harmless(kept, @blocks) }
-
     if kept.last() is some(previous) and dropout.first < previous.end {
       if @may_be_click(dropout.end - previous.end) { continue }
       if @may_be_click(dropout.first - previous.first) {

@@ -249,14 +249,6 @@ inline fn Fader.mix(edit self, row: Row) -> Row {
   others = pcm.swapped(row)
   var mixed = [0.0; lanes]
   for k in 0..lanes {
-    invariant every done in 0..k {
-      identical(mixed[done], (old self).lane(done, row[done], row[done ^ 1]))
-    }
-
-    invariant every i in 0..lanes {
-      identical(@frame[i], if i < k { (old @frame)[i] + F64(row_frames) } else { (old @frame)[i] })
-    }
-
     progress = @frame[k] * @progress_per_frame
     mixed[k] = (@own[k] + @own_change[k] * progress) * row[k]
       + (@other[k] + @other_change[k] * progress) * others[k]
@@ -346,7 +338,6 @@ inline fn Ramp.edit_rows(
       and fader.is_at(self, block_frames, rows)
       and extremes.are_numbers()
     invariant every i in 0..at { bytes[i] == @byte(encoding, block_frames, old bytes, i) }
-    invariant every i in at..bytes.size { bytes[i] == (old bytes)[i] }
     invariant every index in 0..rows * lanes {
       extremes.include(@sample(encoding, block_frames, old bytes, index))
     }

@@ -95,7 +95,6 @@ fn needs_of(stretches: [Stretch], blocks: Blocks) -> List<Part> {
   var parts = List<Part>()
   for index, stretch in stretches {
     invariant parts_cover(parts, if index == 0 { 0 } else { stretches[index - 1].end })
-    invariant parts_suit(parts, stretches)
 
     var first = stretch.first, end = stretch.end
     if stretch.finding == :silent {
@@ -263,21 +262,9 @@ fn find_crossfades(spans: [Span], stretches: [Stretch]) -> List<Size> {
   }
 
   var crossfades = List<Size>()
-  for index, stretch in stretches {
-    invariant every done in stretches[..index] {
-      every at in done.first..done.end {
-        if is_crossfade(spans, done, at) { crossfades.has(Size(at)) }
-      }
-    }
-
+  for stretch in stretches {
     var at = stretch.first
     while at < stretch.end {
-      invariant every done in stretches[..index] {
-        every block in done.first..done.end {
-          if is_crossfade(spans, done, block) { crossfades.has(Size(block)) }
-        }
-      }
-
       invariant every block in stretch.first..at {
         if is_crossfade(spans, stretch, block) { crossfades.has(Size(block)) }
       }
@@ -341,16 +328,12 @@ fn eased(trims: [Trim], step: Int, last: Int) -> List<Trim> {
 
   var all = List<Trim>(), next = 0
   while next < trims.size {
-    invariant 0 <= next <= trims.size and are_in_order(all, step)
+    // Each trim that's been passed is in the result, at its own gain or a lower one.
     invariant every trim in trims[..next] { turn_down(all, trim.edge, trim.gain) }
-    invariant every done in all {
-      every trim in trims[next..] { comes_before(done.edge, trim.edge, step) }
-    }
 
     var edge = trims[next].edge, gain = trims[next].gain
     while gain < 1.0 {
       invariant 0 <= next <= trims.size and are_in_order(all, step) and gain >= 0.0
-      invariant every trim in trims[..next] { turn_down(all, trim.edge, trim.gain) }
       invariant every done in all { comes_before(done.edge, edge, step) }
       invariant every trim in trims[next..] { not comes_before(trim.edge, edge, step) }
 
@@ -381,11 +364,7 @@ fn trims_for(spans: [Span], blocks: Blocks, ceiling: F64) -> List<Trim> {
       and every trim in needed { at > 0 and trim.edge < spans[at - 1].end }
     invariant every span in spans[..at] { make_room_along(needed, span, blocks, ceiling) }
 
-    spec before = needed
     needed.extend(more)
-    prove every span in spans[..at] { make_room_along(needed, span, blocks, ceiling) } by {
-      lower_trims_make_room(before, needed, span, blocks, ceiling)
-    }
 
     proof lower_trims_make_room(more, needed, spans[at], blocks, ceiling)
   }
@@ -432,12 +411,8 @@ pub proof fn dead_side_is_replaced(plan: Plan, stretch: Stretch, live: Side, blo
     ramp.from.copies(live) and ramp.to.copies(live)
   }
 
-  prove plan.aim(block) is some(aim) and identical(aim, both_from(live))
-  prove plan.aim(block + 1) is some(aim) and identical(aim, both_from(live))
-
   scaled_copy(live, plan.gain(block))
   scaled_copy(live, plan.gain(Size(block + 1)))
-  unfold plan.planned(block)
 }
 
 // Whether the mix at each edge of a block is turned down far enough for that block's peaks.

@@ -49,6 +49,7 @@ fn repair_blocks(
   }
 
   for block in part.first..part.end {
+    // The blocks so far are the repaired file's, and all the other bytes are still the original's.
     invariant every original: List<u8> {
       if layout.start_of(layout.block_count()) <= original.size
           and from + bytes.size <= original.size

@@ -98,8 +98,6 @@ pub proof fn rest_is_kept(original: [u8], layout: Layout, repairs: Plan) {
       repaired(original, layout, repairs)[at] == original[at]
     }
   }
-
-  unfold repaired(original, layout, repairs)
 }
 
 // Whether a healthy or uncertain stretch comes out byte for byte, whatever the file holds, and a
@@ -132,8 +130,6 @@ pub proof fn plan_keeps(stretch: Stretch, layout: Layout, repairs: Plan) {
   } by {
     copied_block_is_kept(original, layout, repairs, block)
   }
-
-  unfold keeps(stretch, layout, repairs)
 }
 
 // Inside a dead stretch of integer samples, both sides come out as the stronger one went in, except
@@ -171,16 +167,8 @@ pub proof fn live_side_is_kept(
 
   plan.dead_side_is_replaced(repairs, stretch, live, block)
   after = block_of(repaired(original, layout, repairs), layout, block)
-  unfold block_is_clean(original, layout, blocks, repairs, block)
-  unfold is_clean(repairs.planned(block), blocks.peaks(block), layout.format, before, after)
-  prove index < 2 * layout.format.block_frames() by {
-    unfold layout.start_of(block)
-    unfold layout.start_of(block + 1)
-    cases encoding
-  }
 
   if repairs.planned(block) is some(ramp) {
-    unfold ramp.agrees(encoding, layout.format.block_frames(), before, after)
     mix.copy_is_exact(ramp, live, encoding, layout.format.block_frames(), before, after, index)
   }
 }

@@ -123,9 +123,7 @@ fn crossfade_lines(layout: Layout, crossfades: [Size]) -> Text {
   if crossfades.is_empty() { return "No crossfades.\n" }
 
   var lines = ""
-  for index, block in crossfades {
-    invariant declares(lines.bytes, layout, crossfades[..index])
-
+  for block in crossfades {
     (first, last) = (frame_at(layout, block), frame_at(layout, block + 1) - 1)
     lines.add("Crossfade at {time_at(layout, block)}")
     spec before = lines

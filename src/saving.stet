@@ -78,8 +78,6 @@ fn fill_share(
 
   var buffer = List<u8>(), start = from
   while start < to {
-    invariant is_written(from, start)
-
     end = min(start + piece_size, to)
     at = make(start, end, edit buffer) catch error { fail NotMade { error } }
     write_piece(draft, start, buffer[at..][..end - start])
@@ -128,6 +126,7 @@ fn complete(
     }
   })
 
+  // Every share was filled, and each byte is in one of them.
   prove every share in 0..size.ceil_div(share_size) {
     fill_share(from: share * share_size, to: min((share + 1) * share_size, size)) returned _
   }
@@ -138,7 +137,6 @@ fn complete(
   } by {
     share = at / share_size
     prove 0 <= share < size.ceil_div(share_size)
-    prove share * share_size <= at < (share + 1) * share_size
     prove fill_share(from: share * share_size, to: min((share + 1) * share_size, size)) returned _
   }
 

@@ -37,8 +37,6 @@ pub proof fn blocks_are_in_order(layout: Layout, earlier: Int, later: Int) {
   require 0 <= earlier <= later
   claim layout.offset <= layout.start_of(earlier) <= layout.start_of(later)
   claim layout.start_of(later) <= layout.offset + layout.frames * layout.format.encoding.frame_size
-
-  cases layout.format.encoding
 }
 
 pub proof fn last_block_ends_the_samples(layout: Layout) {
@@ -49,15 +47,6 @@ pub proof fn last_block_ends_the_samples(layout: Layout) {
 pub proof fn block_is_not_empty(layout: Layout, block: Int) {
   require 0 <= block < layout.block_count()
   claim layout.start_of(block) < layout.start_of(block + 1)
-
-  cases layout.format.encoding
-}
-
-pub proof fn byte_is_in_block(layout: Layout, block: Int, at: Int) {
-  require 0 <= block, layout.start_of(block) <= at < layout.start_of(block + 1)
-  claim (at - layout.offset) / layout.format.block_size() == block
-
-  cases layout.format.encoding
 }
 
 // Returns the first block that has any of the file's bytes from `start` up to `end`, and the one

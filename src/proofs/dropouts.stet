@@ -30,16 +30,7 @@ proof fn healthy_sound_strays(floor: Floor, blocks: Blocks, at: Int) {
   }
 
   unfold is_healthy(blocks, at)
-  unfold floor.is_measured(blocks)
-  if is_healthy(blocks, at) {
-    energy = blocks.energy(at)
-    prove share_of(floor.side, energy) > 0.41
-      and not is_masked(blocks, floor.side, energy.level(floor.side))
-    prove not (energy.level(floor.side) <= floor.level * level_ratio)
-    prove not (energy.level(floor.side) <= measure.silent_power)
-    prove floor.share * leak_ratio <= 0.4
-    prove not floor.holds(energy)
-  }
+  if is_healthy(blocks, at) { prove floor.share * leak_ratio <= 0.4 }
 }
 
 proof fn run_is_covered(
@@ -78,9 +69,5 @@ proof fn run_is_covered(
     }
   } by {
     prove floor.is_dead_in(blocks, start, from) and floor.is_dead_in(blocks, from + 1, stop - 1 + 1)
-    prove first <= start and stop - 1 <= last
-    prove floor.is_dead_at(blocks, start + 1) and floor.is_dead_at(blocks, stop - 2)
   }
-
-  unfold floor.is_covered(blocks, from, limits, part.first, part.end)
 }

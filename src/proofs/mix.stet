@@ -101,8 +101,6 @@ proof fn lane_is_loaded(place: Place, encoding: Encoding, bytes: [u8], count: In
     pcm.sample_at(encoding, bytes, k * size),
     pcm.sample_at(encoding, place.block, (place.row * lanes + k) * size),
   )
-
-  cases encoding
 }
 
 proof fn lane_is_mixed(
@@ -129,12 +127,7 @@ proof fn lane_is_mixed(
 
   other = if k % 2 == 0 { k + 1 } else { k - 1 }
   prove k ^ 1 == other
-  prove (place.row * lanes + k) / 2 == place.row * row_frames + k / 2
-    and (place.row * lanes + k) % 2 == k % 2
-  lane_is_loaded(place, encoding, bytes, count, k)
   lane_is_loaded(place, encoding, bytes, count, other)
-  unfold place.ramp.sample(encoding, place.block_frames, place.block, Size(place.row * lanes + k))
-  unfold fader.is_at(place.ramp, place.block_frames, place.row)
 }
 
 proof fn reads_back(
@@ -157,12 +150,7 @@ proof fn reads_back(
   sample = ramp.sample(encoding, block_frames, before, index)
   prove every place in 0..size {
     after[index * size + place] == pcm.stored_byte(encoding, sample, place)
-  } by {
-    cases encoding
-    unfold ramp.byte(encoding, block_frames, before, Size(index * size + place))
   }
-
-  cases encoding
 }
 
 proof fn float_reads_back(ramp: Ramp, block_frames: Size, before: [u8], after: [u8], index: Size) {
@@ -171,13 +159,6 @@ proof fn float_reads_back(ramp: Ramp, block_frames: Size, before: [u8], after: [
     pcm.float_at(after, 4 * index),
     F32(ramp.sample(:float32, block_frames, before, index)),
   )
-
-  sample = ramp.sample(:float32, block_frames, before, index)
-  prove every place in 0..4 {
-    after[4 * index + place] == pcm.stored_byte(:float32, sample, place)
-  } by {
-    unfold ramp.byte(:float32, block_frames, before, Size(4 * index + place))
-  }
 }
 
 proof fn float_stays_under(sample: F64, low: F64, high: F64) {
@@ -219,9 +200,6 @@ proof fn rounding_is_slight(
 proof fn float_rounds_within_a_step(mixed: F64, plain: F64) {
   require (mixed - plain).abs() <= 5e-8, plain.abs() <= 1e12
   claim (F64(F32(mixed)) - plain).abs() <= max(plain.abs(), 1.0) / 8388608.0
-
-  prove mixed.abs() <= 2e12
-  prove (F64(F32(mixed)) - mixed).abs() <= 6e-8 * mixed.abs() + 1e-30
 
   cases plain.abs() <= 1.0, plain >= 0.0
 }
@@ -323,7 +301,6 @@ proof fn block_agrees(
   claim if ramp.is_moderate() { ramp.agrees(encoding, block_frames, before, after) }
   claim if encoding == :float32 { stay_within(after, F32(-peak), F32(peak)) }
 
-  prove before.size / encoding.sample_size() <= 2 * block_frames by { cases encoding }
   if ramp.is_moderate() {
     prove every index in 0..before.size / encoding.sample_size() {
       ramp.agrees_at(encoding, block_frames, before, after, index)
@@ -430,16 +407,10 @@ pub proof fn copy_is_exact(
     pcm.sample_at(encoding, after, index * size),
     ramp.plain(block_frames, frame, is_left, left, right),
   )
-  integers_are_in_range(encoding, before, 2 * frame * size)
-  integers_are_in_range(encoding, before, (2 * frame + 1) * size)
-  integers_are_in_range(encoding, after, index * size)
   plain_copy(ramp, live, block_frames, frame, is_left, left, right)
   rounding_is_slight(ramp, block_frames, frame, is_left, left, right)
-  if live == :left {
-    errors_add_up(stored, plain, left)
-    steps_are_apart(encoding, after, index * size, before, 2 * frame * size)
-  } else {
-    errors_add_up(stored, plain, right)
-    steps_are_apart(encoding, after, index * size, before, (2 * frame + 1) * size)
-  }
+
+  // The stored sample is less than a step from the live one, and both are whole.
+  errors_add_up(stored, plain, if live == :left { left } else { right })
+  steps_are_apart(encoding, after, index * size, before, source)
 }

@@ -77,8 +77,6 @@ proof fn stretches_are_apart(stretches: [Stretch], count: Size) {
 proof fn some_part_has(parts: [Part], count: Int, at: Int) {
   require parts_cover(parts, count), 0 <= at < count
   claim any part in parts { part.first <= at < part.end }
-
-  if parts.find_where(part => at < part.end) is some(i) { prove parts[i].first <= at }
 }
 
 proof fn edge_is_allowed(spans: [Span], edges: Int, parts: [Part], part: Part, edge: Int) {
@@ -86,8 +84,6 @@ proof fn edge_is_allowed(spans: [Span], edges: Int, parts: [Part], part: Part, e
   require any each in parts { identical(each, part) }
   require part.first <= edge <= part.end
   claim allows(part.need, target_in(spans, edge), part.first < edge < part.end)
-
-  if spans.find_where(span => edge < span.end) is some(i) { span_has_target(spans, edges, i, edge) }
 }
 
 proof fn block_suits(

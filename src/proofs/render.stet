@@ -4,9 +4,6 @@ part of render
 proof fn repair_is_unique(original: [u8], layout: Layout, repairs: Plan, block: Int, after: [u8]) {
   require is_repair(repairs.planned(block), layout.format, block_of(original, layout, block), after)
   claim after == repaired_block(original, layout, repairs, block)
-
-  unfold repaired_block(original, layout, repairs, block)
-  unfold is_repair(repairs.planned(block), layout.format, block_of(original, layout, block), after)
 }
 
 proof fn block_is_in_place(original: [u8], layout: Layout, repairs: Plan, block: Int) {
@@ -14,15 +11,10 @@ proof fn block_is_in_place(original: [u8], layout: Layout, repairs: Plan, block:
   claim block_of(repaired(original, layout, repairs), layout, block)
     == repaired_block(original, layout, repairs, block)
 
-  wav.blocks_are_in_order(layout, block, block + 1)
-  wav.blocks_are_in_order(layout, block + 1, layout.block_count())
   wav.blocks_are_in_order(layout, 0, block)
   prove every at in layout.start_of(block)..layout.start_of(block + 1) {
     repaired(original, layout, repairs)[at]
       == repaired_block(original, layout, repairs, block)[at - layout.start_of(block)]
-  } by {
-    wav.byte_is_in_block(layout, block, at)
-    unfold repaired(original, layout, repairs)
   }
 }
 
@@ -83,18 +75,9 @@ proof fn one_more_block(
 
   claim is_repaired_up_to(block + 1, first, from, after, original, layout, blocks, repairs)
 
-  wav.blocks_are_in_order(layout, first, block)
   prove before[start..end] == block_of(original, layout, block)
   repair_is_unique(original, layout, repairs, block, after[start..end])
   block_is_in_place(original, layout, repairs, block)
-  prove after[start..end] == block_of(repaired(original, layout, repairs), layout, block)
-  prove block_is_clean(original, layout, blocks, repairs, block) by {
-    unfold block_is_clean(original, layout, blocks, repairs, block)
-  }
-
-  prove every at in start..end { after[at] == repaired(original, layout, repairs)[from + at] } by {
-    prove after[at] == after[start..end][at - start]
-  }
 }
 
 proof fn piece_without_samples(
@@ -110,17 +93,6 @@ proof fn piece_without_samples(
     bytes == original[start..start + bytes.size]
   require start + bytes.size <= layout.offset or start >= layout.start_of(layout.block_count())
   claim is_piece(start, bytes, original, layout, blocks, repairs)
-
-  rest_is_kept(original, layout, repairs)
-  prove every block in 0..layout.block_count() {
-    layout.offset <= layout.start_of(block)
-      and layout.start_of(block + 1) <= layout.start_of(layout.block_count())
-  } by {
-    wav.blocks_are_in_order(layout, 0, block)
-    wav.blocks_are_in_order(layout, block + 1, layout.block_count())
-  }
-
-  unfold is_piece(start, bytes, original, layout, blocks, repairs)
 }
 
 proof fn piece_of_blocks(
@@ -142,7 +114,6 @@ proof fn piece_of_blocks(
   claim is_piece(start, bytes[start - from..end - from], original, layout, blocks, repairs)
 
   rest_is_kept(original, layout, repairs)
-  prove every at in start..end { bytes[at - from] == repaired(original, layout, repairs)[at] }
   prove every block in 0..layout.block_count() {
     if start < layout.start_of(block + 1) and layout.start_of(block) < end {
       first <= block < after
@@ -150,12 +121,8 @@ proof fn piece_of_blocks(
   } by {
     wav.block_is_not_empty(layout, block)
     wav.blocks_are_in_order(layout, 0, block)
-    wav.blocks_are_in_order(layout, block + 1, layout.block_count())
     if block < first { wav.blocks_are_in_order(layout, block + 1, first) }
-    if after <= block { wav.blocks_are_in_order(layout, after, block) }
   }
-
-  unfold is_piece(start, bytes[start - from..end - from], original, layout, blocks, repairs)
 }
 
 proof fn copied_block_is_kept(original: [u8], layout: Layout, repairs: Plan, block: Int) {
@@ -165,12 +132,5 @@ proof fn copied_block_is_kept(original: [u8], layout: Layout, repairs: Plan, blo
   claim block_of(repaired(original, layout, repairs), layout, block)
     == block_of(original, layout, block)
 
-  if block < layout.block_count() {
-    block_is_in_place(original, layout, repairs, block)
-    unfold repaired_block(original, layout, repairs, block)
-  } else {
-    wav.blocks_are_in_order(layout, block, block + 1)
-    wav.blocks_are_in_order(layout, layout.block_count(), block)
-    wav.last_block_ends_the_samples(layout)
-  }
+  if block < layout.block_count() { block_is_in_place(original, layout, repairs, block) }
 }

@@ -52,7 +52,6 @@ proof fn edge_has_room(plan: Plan, edge: Size, blocks: Blocks, ceiling: F64) {
   }
 
   if plan.spans.find_where(span => edge < span.end) is some(at) {
-    span_has_target(plan.spans, blocks.count() + 1, at, edge)
     if plan.aim(edge) is some(aim) { prove make_room(plan.trims, edge, aim, blocks, ceiling) }
   }
 }
@@ -77,10 +76,6 @@ proof fn trimmed_blend_fits(
     of_left: 0.0 + (blend.of_left - 0.0) * gain,
     of_right: 0.0 + (blend.of_right - 0.0) * gain,
   }.of(left, right).abs() <= ceiling + 1e-11
-
-  prove gain <= 1.001
-  prove gain * bound <= ceiling + 1e-14 by { cases bound > ceiling }
-  prove (gain * blend.of(left, right)).abs() <= ceiling + 5e-12
 }
 
 proof fn trimmed_mix_fits(aim: Mix, gain: F64, peaks: Peaks, ceiling: F64, left: F64, right: F64) {
@@ -112,8 +107,6 @@ proof fn average_fits(start: F64, end: F64, frame: Size, block_frames: Size, cei
   require -1.0 - 2e-11 <= start <= ceiling + 2e-11, -1.0 - 2e-11 <= end <= ceiling + 2e-11
 
   claim -1.0 - 1e-10 <= (1.0 - share) * start + share * end <= ceiling + 1e-10
-
-  prove 0.0 <= share <= 1.0
 }
 
 // The plan leaves room for any frame that's within its block's peaks, whatever was found there. The
@@ -137,7 +130,6 @@ pub proof fn nothing_clips(
     -1.0 - 1e-10 <= ramp.plain(block_frames, frame, is_left, left, right) <= ceiling + 1e-10
   }
 
-  unfold plan.planned(block)
   if plan.planned(block) is some(ramp) {
     edge_fits(plan, block, peaks, ceiling, left, right)
     edge_fits(plan, Size(block + 1), peaks, ceiling, left, right)
@@ -155,6 +147,4 @@ proof fn scaled_copy(live: Side, gain: F64) {
   require 0.0 <= gain <= 1.0
   claim both_from(live).scaled(gain).only_uses(live)
   claim if gain == 1.0 { both_from(live).scaled(gain).copies(live) }
-
-  cases live
 }
