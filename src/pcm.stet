@@ -66,7 +66,8 @@ pub fn ceiling(encoding: Encoding) -> F64 {
   if encoding == :float32 { 1.0 } else { 1.0 - 1.0 / encoding.full_scale }
 }
 
-// Whether samples from `low` to `high`, on the encoding's own scale, can be rounded and stored.
+// Whether samples from `low` to `high`, on the encoding's own scale, can be rounded and stored. It
+// stops just short of half a step, to leave the proof some room for rounding.
 pub fn Encoding.can_store(self, low: F64, high: F64) -> Bool {
   self == :float32 or (-@full_scale - 0.499 <= low and high <= @full_scale - 0.501)
 }

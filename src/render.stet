@@ -23,6 +23,8 @@ fn repair_block(ramp: Ramp?, recorded: Peaks, format: Format, edit bytes: [u8]) 
   changing = ramp else return
   peak = changing.apply(format.encoding, format.block_frames(), edit bytes)
   limit = F32(max(recorded.highest(), 1.0))
+
+  // The prover doesn't know that a float rounds alike on both sides of zero, so both are tested.
   if not (peak is some(highest) and -limit <= F32(-highest) and F32(highest) <= limit) {
     panic("the plan leaves room for every peak")
   }
