@@ -8,6 +8,10 @@
   can't be told from it, at the edge of a dead stretch or inside one, and may be replaced too.
 - **Is a long pause in hum to be repaired?** Only one of under 2 s is said to belong to the dead
   stretch, so a longer one is left, with the hum still in one ear.
+- **Should a side that keeps cutting out for under a second be repaired?** Rule 9 comes first, so
+  it's only reported, though the dead blocks may add up to many seconds.
+- **Does rule 6 cover floats that are over 90 dB above full scale?** Where a mix cancels such a
+  sample, what rounding leaves can be more than a step. The file isn't refused.
 - **Do the thresholds suit real takes?** They were set on synthesized sound.
 
 ## Rules that must always hold
