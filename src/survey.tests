@@ -1,5 +1,5 @@
 import ./channels { Channels }
-import ./signals { Wiring, blocks_of, packed }
+import ./signals { Wiring, blocks_of, noise, packed }
 import ./takes { spliced, steady }
 
 // Returns where each stretch ends, and its finding. There are 50 blocks in a second.
@@ -402,4 +402,30 @@ test "hum is dead before a longer part that has nothing, though it's only just 4
   weak = takes.zeroed(takes.hum(50.0, -48.0, 90), 4800, live.size)
   found = outline_of(weak, live, each(false, true))
   expect found.all(((_, finding)) => finding == dead)
+}
+
+// Each part is how many decibels the right side is down, and how many blocks that lasts.
+fn stretches_with_gaps(parts: [(Int, Int)], is_flipped: Bool) -> List<Stretch> {
+  even = noise(if is_flipped { :flipped } else { :healthy }, 160)
+  blocks = parts.flat_map(((gap, count)) => {
+    right = takes.scaled(even.right, 10.0.pow(-F64(gap) / 20.0))
+    List.filled(count, Channels { left: even.left, right }.measured())
+  })
+
+  find_stretches(packed(blocks), 0.02, [])
+}
+
+fn outline_of_gaps(parts: [(Int, Int)], is_flipped: Bool) -> List<(Int, Finding)> {
+  stretches_with_gaps(parts, is_flipped).map(stretch => (Int(stretch.end), stretch.finding))
+}
+
+test "a short step between two different gaps doesn't give them one gain" {
+  expect outline_of_gaps([(4, 250), (8, 75), (14, 2700)], false)[0].1 is not :certain(_)
+  expect outline_of_gaps([(0, 250), (6, 75), (12, 4200)], true)
+    == [(325, :certain(:flipped)), (4525, :certain(:flipped_and_uneven))]
+}
+
+test "nor does it put two sure gaps in doubt" {
+  expect outline_of_gaps([(6, 1500), (14, 75), (24, 1500)], false)
+    == [(1575, :certain(:uneven)), (3075, :certain(:uneven))]
 }
