@@ -429,3 +429,36 @@ test "nor does it put two sure gaps in doubt" {
   expect outline_of_gaps([(6, 1500), (14, 75), (24, 1500)], false)
     == [(1575, :certain(:uneven)), (3075, :certain(:uneven))]
 }
+
+// These are in decibels, and in blocks.
+type Lean = Int where 0 <= it <= 24
+type Step = Int where 0 <= it <= 99
+
+test "however a gap wanders, a stretch's gain suits every part of it that lasts" (
+  is_flipped: Bool,
+  moves: [(Lean, Step); 4],
+) {
+  // Each gap lasts 10 s. The next is reached by a step halfway, which is too short to be judged.
+  var parts = List<(Int, Int)>()
+  for at, (gap, step) in moves {
+    if at > 0 { parts.push(((moves[at - 1].0 + gap) / 2, step)) }
+    parts.push((gap, 500))
+  }
+
+  var first = 0
+  stretches = stretches_with_gaps(parts, is_flipped)
+  for (gap, count) in parts {
+    around = stretches.first_where(each => first + count / 2 < each.end) else panic("it's covered")
+    if count == 500 { expect (F64(gap) - around.energy.balance()).abs() < 5.0 }
+    first += count
+  }
+}
+
+test "nor does a slow fade get one gain" (from: Lean, to: Lean, is_flipped: Bool) {
+  gaps = List.filled_by((to - from).abs() + 1, at => from + at * (to - from).sign())
+  for stretch in stretches_with_gaps(gaps.map(gap => (gap, 150)), is_flipped) {
+    for at in stretch.first..stretch.end {
+      expect (F64(gaps[at / 150]) - stretch.energy.balance()).abs() < 6.0
+    }
+  }
+}
