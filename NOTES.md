@@ -55,6 +55,8 @@
   blocks, and isn't the other side's sound. Anything else ends the dead stretch, however brief. A
   side that clicks more than about once a second, or in over a tenth of its blocks, isn't dead.
 - Uneven is suspected at a gap of 3 dB, and sure at 5 dB with a correlation of 0.5.
+- A stretch has one gain. Where the gap fades or changes by steps, a new stretch begins before that
+  gain would be 4 dB off for any passage of 2 s or more.
 - Sum and difference is sure if the left is 6 dB up and the correlation is within 0.25 of zero. With
   the sum on the right, it's only reported, as uneven.
 - A sure finding needs 1 s of sound for flipped or dead, and 2 s for the others. Those others also

@@ -31,7 +31,7 @@ pub data Evidence {
 
 // Gaps between the two sides' levels, in decibels.
 const noticeable_gap = 3.0
-const uneven_gap = 5.0
+pub const uneven_gap = 5.0
 const sum_difference_gap = 6.0
 const wide_gap = 10.0
 const dead_gap_if_silent = 20.0

@@ -90,13 +90,13 @@ fn steady_passages(
   })
 }
 
-// Joins each passage to the one before it, if those two belong together.
-fn joined(passages: [Passage], belong_together: fn(Passage, Passage) -> Bool) -> List<Passage> {
+// Where the image never settles, the restless part is judged as a whole.
+fn join_brief(passages: [Passage]) -> List<Passage> {
   claim if have_no_dropouts(passages) { have_no_dropouts(result) }
 
   var groups = List<Passage>()
   for at, passage in passages {
-    if at > 0 and belong_together(passages[at - 1], passage) {
+    if at > 0 and passages[at - 1].is_brief() and passage.is_brief() {
       groups[groups.size - 1].absorb(passage)
     } else {
       groups.push(passage)
@@ -125,6 +125,65 @@ fn need_same_repair(a: Passage, b: Passage) -> Bool {
   }
 }
 
+// The lowest and highest balances in a group of passages. Short ones only count together, once they
+// add up to enough sound to be judged, and until then they're `pending`.
+type Spread {
+  lowest: F64 = F64.infinity(),
+  highest: F64 = -F64.infinity(),
+  pending: Energy = Energy {},
+  pending_seconds: F64 = 0.0,
+}
+
+fn Spread.including(self, passage: Passage) -> Spread {
+  var energy = passage.energy, seconds = passage.seconds
+  if seconds < Fault.uneven.seconds_needed {
+    energy.add(@pending)
+    seconds += @pending_seconds
+  }
+
+  if seconds < Fault.uneven.seconds_needed {
+    Spread { ..self, pending: energy, pending_seconds: seconds }
+  } else {
+    Spread { lowest: min(@lowest, energy.balance()), highest: max(@highest, energy.balance()) }
+  }
+}
+
+// Whether the levels would be about right throughout, if they were set by the group's totals.
+fn Spread.is_suited_by(self, total: Energy) -> Bool {
+  (middle, tolerance) = if diagnosis.suspect(total) == :flipped {
+    (0.0, diagnosis.uneven_gap)
+  } else {
+    (total.balance(), balance_tolerance)
+  }
+
+  middle - tolerance < @lowest and @highest < middle + tolerance
+}
+
+// Joins neighbors that need the same repair. Small steps can add up to any gap, so a group also
+// ends where one gain would no longer suit all of it.
+fn join_alike(passages: [Passage]) -> List<Passage> {
+  claim if have_no_dropouts(passages) { have_no_dropouts(result) }
+
+  var groups = List<Passage>(), spread = Spread {}
+  for at, passage in passages {
+    if at > 0 and need_same_repair(passages[at - 1], passage) {
+      var group = groups[groups.size - 1]
+      group.absorb(passage)
+      spread = spread.including(passage)
+      may_get_gain = diagnosis.suspect(passage.energy) is :flipped | :uneven | :flipped_and_uneven
+      if not may_get_gain or spread.is_suited_by(group.energy) {
+        groups[groups.size - 1] = group
+        continue
+      }
+    }
+
+    groups.push(passage)
+    spread = Spread {}.including(passage)
+  }
+
+  groups
+}
+
 // In sum and difference, an off-center solo looks like a weak right side. So what looks like that
 // between two such passages is joined to them.
 fn join_sum_difference(passages: [Passage]) -> List<Passage> {
@@ -149,21 +208,17 @@ fn join_sum_difference(passages: [Passage]) -> List<Passage> {
   groups
 }
 
-// Where the image never settles, the restless part is judged as a whole.
 fn settled_passages(
   blocks: Blocks,
   points: [Point],
   part: Run,
   block_seconds: F64,
 ) -> List<Passage> {
-  joined(
-    steady_passages(blocks, points, part, block_seconds),
-    (a, b) => a.is_brief() and b.is_brief(),
-  )
+  join_brief(steady_passages(blocks, points, part, block_seconds))
 }
 
 fn grouped_by_repair(settled: [Passage]) -> List<Passage> {
-  join_sum_difference(joined(settled, need_same_repair))
+  join_sum_difference(join_alike(settled))
 }
 
 // Each dropout is a passage, and the rest of `whole` is divided up without them.

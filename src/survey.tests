@@ -434,6 +434,11 @@ test "nor does it put two sure gaps in doubt" {
 type Lean = Int where 0 <= it <= 24
 type Step = Int where 0 <= it <= 99
 
+fn overall_gap(parts: [(Int, Int)]) -> F64 {
+  right = parts.sum(((gap, count)) => F64(count) * 10.0.pow(-F64(gap) / 10.0))
+  10.0 * (F64(parts.sum(part => part.1)) / right).log10()
+}
+
 test "however a gap wanders, a stretch's gain suits every part of it that lasts" (
   is_flipped: Bool,
   moves: [(Lean, Step); 4],
@@ -447,10 +452,16 @@ test "however a gap wanders, a stretch's gain suits every part of it that lasts"
 
   var first = 0
   stretches = stretches_with_gaps(parts, is_flipped)
-  for (gap, count) in parts {
-    around = stretches.first_where(each => first + count / 2 < each.end) else panic("it's covered")
-    if count == 500 { expect (F64(gap) - around.energy.balance()).abs() < 5.0 }
+  for at, (gap, count) in parts {
+    middle = first + count / 2
     first += count
+    if count < 500 { continue }
+
+    // A step of under a second may not be noticed, and then it counts as part of the sound.
+    around = parts[max(at - 1, 0)..min(at + 2, parts.size)]
+    blurred = overall_gap(around.filter(((_, blocks)) => blocks < 50 or blocks == count))
+    stretch = stretches.first_where(each => middle < each.end) else panic("it's covered")
+    expect min(F64(gap), blurred) - 5.0 < stretch.energy.balance() < F64(gap) + 5.0
   }
 }
 
