@@ -241,3 +241,47 @@ test "the plan is exactly the plain one" (parts: [(Finding, u8, u8); 6], has_dro
     expect covered == stretch.end
   }
 }
+
+// Repairs steady sound at -30 dBFS, which is miswired for so many frames in each part. Returns the
+// findings, and by how many decibels the loudest block of the output is above the loudest input.
+fn repair_of(parts: [(Wiring, Int)], is_mirrored: Bool = false) -> (List<Finding>, F64) {
+  var sound = Channels {}
+  for (wiring, frames) in parts {
+    part = noise(wiring, Size(frames), peak: 0.07)
+    sound.left += if is_mirrored { part.right } else { part.left }
+    sound.right += if is_mirrored { part.left } else { part.right }
+  }
+
+  size = takes.block_frames
+  recorded = List.filled_by(sound.left.size / size, at => Channels {
+    left: sound.left[at * size..][..size],
+    right: sound.right[at * size..][..size],
+  })
+
+  blocks = packed(recorded.map(block => block.measured()))
+  stretches = survey.find_stretches(blocks, 0.1, [])
+  plan = Plan(stretches, blocks, 1.0)
+  var before = 0.0, after = 0.0
+  for at, block in recorded {
+    output = if plan.ramp(at) is some(ramp) { block.mixed(ramp, size) } else { block }
+    (input, mixed) = (blocks.energy(at), output.measured().energy)
+    before = max(before, max(input.left, input.right))
+    after = max(after, max(mixed.left, mixed.right))
+  }
+
+  (stretches.map(stretch => stretch.finding), measure.decibels(after / before))
+}
+
+const raised = Finding.certain(:uneven)
+
+test "the crossfade from another repair into a raise makes no burst" {
+  (findings, rise) = repair_of([(:flipped, 6400), (:very_weak_right, 6400)])
+  expect findings == [:certain(:flipped), raised] and rise < 1.0
+}
+
+test "a weak side that's at full level for a moment isn't raised into a burst" {
+  moment = (Wiring.healthy, 80)
+  weak = (Wiring.very_weak_right, 32_000)
+  (findings, rise) = repair_of([weak, moment, weak][each(0, 1)..])
+  expect findings.has(raised) and rise < 1.0
+}
