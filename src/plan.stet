@@ -56,6 +56,13 @@ spec fn Need.is_moderate(self) -> Bool {
   if self is :repair(repair) { repair.is_within(highest_weight) } else { true }
 }
 
+// Whether a mix raises each side no more than this need does.
+spec fn Need.can_bear(self, aim: Mix) -> Bool {
+  :repair(own) = self else return true
+  aim.left.of_left.abs() <= max(own.left.of_left.abs(), 1.0)
+    and aim.right.of_right.abs() <= max(own.right.of_right.abs(), 1.0)
+}
+
 fn need_of(stretch: Stretch) -> Need {
   claim (result is :repair(_)) == (stretch.finding is :certain(_))
   claim (result is :untouched) == (stretch.finding is :healthy | :uncertain(_, _))
@@ -121,6 +128,11 @@ fn mix_between(before: Need, after: Need) -> Mix? {
   claim if result is not none { before is :repair(_) or after is :repair(_) }
   claim if before.is_moderate() and after.is_moderate() and result is some(aim) {
     aim.is_within(102.0)
+  }
+
+  // One stretch's raise never reaches into the other's sound, where that side may be at full level.
+  claim if before.is_moderate() and after.is_moderate() and result is some(aim) {
+    before.can_bear(aim) and after.can_bear(aim)
   }
 
   match (before, after) {

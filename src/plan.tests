@@ -285,3 +285,17 @@ test "a weak side that's at full level for a moment isn't raised into a burst" {
   (findings, rise) = repair_of([weak, moment, weak][each(0, 1)..])
   expect findings.has(raised) and rise < 1.0
 }
+
+// In frames, up to a third of a second.
+type Glitch = Int where 0 <= it <= 533
+
+test "whatever is beside or inside a raise, nothing comes out over 6 dB louder than any input" (
+  is_mirrored: Bool,
+  glitches: [(Wiring, Glitch); 3],
+  neighbor: Wiring,
+  delay: Glitch,
+) {
+  weak = (each(Wiring.very_weak_right, Wiring.weak_flipped_right), 12_000)
+  parts = glitches.flat_map(((wiring, frames)) => [(wiring, Int(frames)), weak])
+  expect repair_of(parts + [(neighbor, 4000 + delay), weak], is_mirrored).1 < 6.1
+}
