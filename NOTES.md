@@ -28,6 +28,7 @@
    in, if it was healthy.
 10. A side with nothing but faint, steady hiss or hum is called dead, whether it's the left or the
     right.
+11. Raising a weak side never makes a burst, even where that side is at full level for a moment.
 
 ## Other rules
 - "Reversed" means flipped polarity. Left and right that were swapped aren't looked for.
@@ -44,7 +45,10 @@
   if the two sides' noise is even, and otherwise as dead but uncertain. It's only a pause if the live
   side is steady too, and less than 10 dB above the dead one.
 - A change that lasts under about half a second, or a second for a small one, isn't noticed. It's
-  treated like the sound around it.
+  treated like the sound around it, unless that would make a burst.
+- A burst is a block that a raise would make louder than its passage's average, and 6 dB louder than
+  any block within half a second. It's left as it was, polarity included, and reported as uncertain.
+  So is any sound between two bursts that lasts under half a second.
 - Flipped is suspected at a correlation of -0.25, and sure at -0.5.
 - A side is dead if it's 40 dB down, or 20 dB down and silent. README.md has the rule for noise.
 - A dead stretch has only blocks in which that side is dead throughout. The block in which it cuts
@@ -65,7 +69,8 @@
   that's dead by its steady noise, an unrelated lean of 10 dB is similar enough.
 - If a stretch is surely flipped, but its levels are in doubt or left, only the polarity is repaired.
 - A crossfade takes one block. It lies in a neighboring silence if there is one, and otherwise inside
-  the repaired stretch, never in a healthy or uncertain one. Between two repairs, each gives a block.
+  the repaired stretch, never in a healthy or uncertain one. Between two repairs, each gives a block,
+  but a side is only raised in the other's block as far as that one raises it.
   A dead side's crossfade stays out of a silent block in which that side is alive.
 - Where a repair would clip, both sides are turned down around that peak, by at most 0.5 dB more in
   each block. The report says so if it's 0.05 dB or more.

@@ -16,6 +16,7 @@ pub table Doubt | reason: Str {
   unrelated     | "the sides may hold different things"
   takes_turns   | "the sound moves from side to side, which may be meant"
   interrupted   | "the side isn't dead all the way through"
+  burst         | "it would come out far too loud"
   overruled     | "you asked to leave it"
 }
 

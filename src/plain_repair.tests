@@ -76,13 +76,20 @@ fn roles_of(stretches: [Stretch], blocks: [Channels]) -> List<Role> {
   roles
 }
 
+// Two weights meet halfway, unless that would be a higher raise than one of them makes.
+fn meeting(a: F64, b: F64) -> F64 {
+  halfway = (a + b) / 2.0
+  size = min(halfway.abs(), min(max(a.abs(), 1.0), max(b.abs(), 1.0)))
+  if halfway < 0.0 { -size } else { size }
+}
+
 fn aim_between(before: Role, after: Role) -> Weights? {
   match (before, after) {
     (:repaired(a), :repaired(b)) => [
-      (a[0] + b[0]) / 2.0,
-      (a[1] + b[1]) / 2.0,
-      (a[2] + b[2]) / 2.0,
-      (a[3] + b[3]) / 2.0,
+      meeting(a[0], b[0]),
+      meeting(a[1], b[1]),
+      meeting(a[2], b[2]),
+      meeting(a[3], b[3]),
     ]
     (:repaired(only), :silent) | (:silent, :repaired(only)) => only
     else => none

@@ -122,6 +122,21 @@ fn needs_of(stretches: [Stretch], blocks: Blocks) -> List<Part> {
   parts
 }
 
+// Limits a weight to the lower of two repairs' own, if it raises a side.
+fn limited(weight: F64, one: F64, other: F64) -> F64 {
+  most = max(min(one.abs(), other.abs()), 1.0)
+  weight.clamp(-most, most)
+}
+
+// Two repairs meet halfway, except that a side is only raised there as far as both would raise it.
+fn meeting_of(first: Mix, second: Mix) -> Mix {
+  var middle = first.toward(second, 0.5)
+  middle.left.of_left = limited(middle.left.of_left, first.left.of_left, second.left.of_left)
+  middle.right.of_right =
+    limited(middle.right.of_right, first.right.of_right, second.right.of_right)
+  middle
+}
+
 // Returns the mix at the edge between two blocks, or none if the sound is as recorded there.
 fn mix_between(before: Need, after: Need) -> Mix? {
   claim if before is :untouched or after is :untouched { result is none }
@@ -138,7 +153,7 @@ fn mix_between(before: Need, after: Need) -> Mix? {
   match (before, after) {
     (:untouched, _) | (_, :untouched) | (:free, :free) => none
     (:repair(only), :free) | (:free, :repair(only)) => only
-    (:repair(first), :repair(second)) => first.toward(second, 0.5)
+    (:repair(first), :repair(second)) => meeting_of(first, second)
   }
 }
 

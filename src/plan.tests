@@ -286,6 +286,14 @@ test "a weak side that's at full level for a moment isn't raised into a burst" {
   expect findings.has(raised) and rise < 1.0
 }
 
+test "only the bursts are left out of a raise, and those close together are one" {
+  moment = (Wiring.healthy, 40)
+  weak = (Wiring.very_weak_right, 16_000)
+  (findings, _) = repair_of([weak, moment, (:very_weak_right, 400), moment, weak, moment, weak])
+  burst = Finding.uncertain(:uneven, :burst)
+  expect findings == [raised, burst, raised, burst, raised]
+}
+
 // In frames, up to a third of a second.
 type Glitch = Int where 0 <= it <= 533
 

@@ -1,6 +1,7 @@
 // Divides a recording into stretches, and gives each one a finding.
 import parallel
 import ./blocks { Blocks, Run }
+import ./bursts
 import ./changes { Point }
 import ./diagnosis { Evidence, Fault, Finding }
 import ./dropouts { Dropout }
@@ -342,6 +343,29 @@ fn split_at_silences(blocks: Blocks, passage: Passage, block_seconds: F64) -> Li
   parts + [part]
 }
 
+// Returns a stretch in pieces, if it's to be raised and some of it would then be a burst.
+fn split_at_bursts(stretch: Stretch, blocks: Blocks, block_seconds: F64) -> List<Stretch> {
+  claim every piece in result {
+    identical(piece.energy, stretch.energy)
+      and (piece.finding == stretch.finding or piece.finding is :uncertain(_, :burst))
+  }
+
+  claim if stretch.finding == :certain(:dead_side) { identical(result, [stretch]) }
+
+  :certain(fault) = stretch.finding else return [stretch]
+  if not fault.has_level_gap { return [stretch] }
+
+  var pieces = List<Stretch>(), rest = stretch
+  for Run { first, end } in bursts.find(blocks, stretch.run(), stretch.energy, block_seconds) {
+    if rest.first < first { pieces.push(Stretch { ..rest, end: first }) }
+    pieces.push(Stretch { ..stretch, first, end, finding: :uncertain(fault, :burst) })
+    rest.first = end
+  }
+
+  if rest.first < rest.end { pieces.push(rest) }
+  pieces
+}
+
 // Whether a sure finding fits the energy that its repair is worked out from.
 spec fn Stretch.is_justified(self, leave: [Fault]) -> Bool {
   :certain(fault) = @finding else return true
@@ -377,7 +401,11 @@ pub fn find_stretches(blocks: Blocks, block_seconds: F64, leave: [Fault]) -> Lis
         stretches.push(Stretch { first: covered, end: first, finding: :silent })
       }
 
-      stretches.push(Stretch { first, end, finding, energy: evidence.energy })
+      stretch = Stretch { first, end, finding, energy: evidence.energy }
+      prove stretch.is_justified(leave)
+      pieces = split_at_bursts(stretch, blocks, block_seconds)
+      prove every piece in pieces { piece.is_justified(leave) }
+      stretches += pieces
       covered = end
     }
   }
