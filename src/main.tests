@@ -139,6 +139,11 @@ test "--leave stops that kind of repair, and no other" with scenarios {
   })
 }
 
+test "--leave flipped-and-uneven leaves the polarity too" with scenarios {
+  input = file_of(:weak_flipped_right, 4800)
+  with_input(input, () => { expect repaired("--leave flipped-and-uneven") == input })
+}
+
 test "the original can't be overwritten" with scenarios {
   input = file_of(:flipped, 2400)
   with_input(input, () => {
