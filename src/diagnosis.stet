@@ -139,3 +139,11 @@ pub fn judge(evidence: Evidence, leave: [Fault]) -> Finding {
 
   :uncertain(fault, doubt)
 }
+
+// What a plain run reports is left wholly alone if it's named, and isn't repaired by another name.
+pub proof fn named_fault_is_left(evidence: Evidence, leave: [Fault], fault: Fault) {
+  require leave.has(fault)
+  require judge(evidence, []) == :certain(fault)
+    or (judge(evidence, []) is :uncertain(doubted, _) and doubted == fault)
+  claim judge(evidence, leave) is :uncertain(_, _)
+}
