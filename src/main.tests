@@ -144,6 +144,14 @@ test "--leave flipped-and-uneven leaves the polarity too" with scenarios {
   with_input(input, () => { expect repaired("--leave flipped-and-uneven") == input })
 }
 
+test "uneven levels are still reported where only the polarity is repaired" with scenarios {
+  (frames, options) = each((4800, "--leave uneven"), (3200, ""))
+  with_input(file_of(:weak_flipped_right, Size(frames)), () => {
+    report = run_command("in.wav {options}").stdout
+    expect report.contains("flipped polarity, uneven?  invert right (would also raise right 12.")
+  })
+}
+
 test "the original can't be overwritten" with scenarios {
   input = file_of(:flipped, 2400)
   with_input(input, () => {
