@@ -20,3 +20,32 @@ test "times" {
   expect time_text(61 * 44100 + 882, 44100) == "1:01.020"
   expect time_text(3723 * 48000, 48000) == "1:02:03.000"
 }
+
+// These are in decibels, in tenths, and in half seconds.
+type Gap = Int where -45 <= it <= 45
+type Correlation = Int where -10 <= it <= 10
+type Length = Int where 1 <= it <= 6
+
+test "a row names all that's suspected, whatever is repaired, doubted or left" (
+  gap: Gap,
+  correlation: Correlation,
+  length: Length,
+  takes_turns: Bool,
+  leave: List<Fault>,
+) {
+  right = 10.0.pow(-F64(gap) / 10.0)
+  sound = Energy {
+    ..energy(1.0, right, right.sqrt() * F64(correlation) / 10.0),
+    together: right.sqrt(),
+  }
+
+  evidence = diagnosis.Evidence { energy: sound, seconds: F64(length) / 2.0, takes_turns }
+  stretch = Stretch { first: 0, end: 1, finding: diagnosis.judge(evidence, leave), energy: sound }
+  (words, _) = Row { stretch, before: sound, after: sound, lowest_trim: 1.0 }.finding_and_repair()
+
+  fault = diagnosis.suspect(sound)
+  expect words.contains("flipped") == (fault?.has_flip == true)
+  expect words.contains("uneven") == (fault?.has_level_gap == true)
+  expect words.contains("dead") == (fault == :dead_side)
+  expect words.contains("sum and difference") == (fault == :sum_difference)
+}
