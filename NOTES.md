@@ -67,8 +67,9 @@
   need the two sides to grow loud and quiet together.
 - A lean to one side is uncertain if similar sound leans the other way within 10 s. For a side
   that's dead by its steady noise, an unrelated lean of 10 dB is similar enough.
-- If a stretch is surely flipped, but its levels are in doubt or left, only the polarity is repaired.
-  `--leave uneven` leaves its levels, and `--leave flipped` or `flipped-and-uneven` leaves it all.
+- If a stretch is surely flipped, but its levels are in doubt or left, only the polarity is repaired,
+  and the row says `flipped polarity, uneven?`. `--leave uneven` leaves its levels, and naming
+  `flipped` or `flipped-and-uneven` leaves it all.
 - A crossfade takes one block. It lies in a neighboring silence if there is one, and otherwise inside
   the repaired stretch, never in a healthy or uncertain one. Between two repairs, each gives a block,
   but a side is only raised in the other's block as far as that one raises it.

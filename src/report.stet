@@ -62,6 +62,13 @@ fn describe(fault: Fault, energy: Energy) -> (Text, Text) {
   }
 }
 
+// The same for a sure finding. A flip can be sure while the levels are in doubt, or left.
+fn describe_sure(fault: Fault, energy: Energy) -> (Text, Text) {
+  (name, repair) = describe(fault, energy)
+  if fault != :flipped or diagnosis.suspect(energy) == :flipped { return (name, repair) }
+  ("{name}, uneven?", "{repair} (would also {describe(:uneven, energy).1})")
+}
+
 fn Row.finding_and_repair(self) -> (Text, Text) {
   match @stretch.finding {
     :silent => ("silent", "none")
@@ -71,7 +78,7 @@ fn Row.finding_and_repair(self) -> (Text, Text) {
       ("{name}?", "none, as {doubt.reason} (would {repair})")
     }
     :certain(fault) => {
-      (name, repair) = describe(fault, @stretch.energy)
+      (name, repair) = describe_sure(fault, @stretch.energy)
       trim = decibels(@lowest_trim * @lowest_trim)
       if trim > -0.05 { return (name, repair) }  // It would print as 0.0 dB.
       (name, "{repair}; peaks turned down by up to {decibel_text(trim)}")
