@@ -473,3 +473,24 @@ test "nor does a slow fade get one gain" (from: Lean, to: Lean, is_flipped: Bool
     }
   }
 }
+
+test "nor do phrases that are joined across pauses with unrelated noise" (
+  before: Lean,
+  after: Lean,
+) {
+  (phrase, pause) = (noise(:healthy, 160), noise(:sum_difference, 160, peak: 0.02))
+  gaps = List.filled(3, before) + List.filled(9, after)
+  blocks = gaps.flat_map(gap => {
+    right = takes.scaled(phrase.right, 10.0.pow(-F64(gap) / 20.0))
+    List.filled(175, Channels { left: phrase.left, right }.measured())
+      + List.filled(75, pause.measured())
+  })
+
+  stretches = find_stretches(packed(blocks), 0.02, [])
+  for at, gap in gaps {
+    stretch = stretches.first_where(each => 250 * at + 87 < each.end) else panic("it's covered")
+    if stretch.finding is :certain(:uneven) | :uncertain(:uneven, _) {
+      expect (F64(gap) - stretch.energy.balance()).abs() < 5.0
+    }
+  }
+}
