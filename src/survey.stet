@@ -126,8 +126,8 @@ fn need_same_repair(a: Passage, b: Passage) -> Bool {
   }
 }
 
-// The lowest and highest balances in a group of passages. Short ones only count together, once they
-// add up to enough sound to be judged, and until then they're `pending`.
+// The lowest and highest balances among a group's passages that may get a gain. Short ones only
+// count together, once they add up to enough sound to be judged, and until then they're `pending`.
 type Spread {
   lowest: F64 = F64.infinity(),
   highest: F64 = -F64.infinity(),
@@ -136,6 +136,8 @@ type Spread {
 }
 
 fn Spread.including(self, passage: Passage) -> Spread {
+  if diagnosis.suspect(passage.energy) is none | :dead_side | :sum_difference { return self }
+
   var energy = passage.energy, seconds = passage.seconds
   if seconds < Fault.uneven.seconds_needed {
     energy.add(@pending)
@@ -157,22 +159,24 @@ fn Spread.is_suited_by(self, total: Energy) -> Bool {
     (total.balance(), balance_tolerance)
   }
 
-  middle - tolerance < @lowest and @highest < middle + tolerance
+  @highest < @lowest or (middle - tolerance < @lowest and @highest < middle + tolerance)
 }
 
-// Joins neighbors that need the same repair. Small steps can add up to any gap, so a group also
-// ends where one gain would no longer suit all of it.
-fn join_alike(passages: [Passage]) -> List<Passage> {
+// Joins each passage to the one before it, if those two belong together. Small steps can add up to
+// any gap, so a group also ends where one gain would no longer suit all of it.
+fn join_under_one_gain(
+  passages: [Passage],
+  belong_together: fn(Passage, Passage) -> Bool,
+) -> List<Passage> {
   claim if have_no_dropouts(passages) { have_no_dropouts(result) }
 
   var groups = List<Passage>(), spread = Spread {}
   for at, passage in passages {
-    if at > 0 and need_same_repair(passages[at - 1], passage) {
+    if at > 0 and belong_together(passages[at - 1], passage) {
       var group = groups[groups.size - 1]
       group.absorb(passage)
       spread = spread.including(passage)
-      may_get_gain = diagnosis.suspect(passage.energy) is :flipped | :uneven | :flipped_and_uneven
-      if not may_get_gain or spread.is_suited_by(group.energy) {
+      if spread.is_suited_by(group.energy) {
         groups[groups.size - 1] = group
         continue
       }
@@ -185,25 +189,41 @@ fn join_alike(passages: [Passage]) -> List<Passage> {
   groups
 }
 
-// In sum and difference, an off-center solo looks like a weak right side. So what looks like that
-// between two such passages is joined to them.
-fn join_sum_difference(passages: [Passage]) -> List<Passage> {
-  claim if have_no_dropouts(passages) { have_no_dropouts(result) }
+// Returns where a run of sum and difference that starts at `first` ends. An off-center solo looks
+// like a weak right side there, so what looks like that between two such passages is in the run.
+fn end_of_sum_difference(passages: [Passage], first: Size) -> Size {
+  var end = first + 1
+  if diagnosis.suspect(passages[first].energy) != :sum_difference { return end }
 
-  var groups = List<Passage>(), open: Size? = none  // The last group that a later one could join.
-  for passage in passages {
-    groups.push(passage)
+  for at in first + 1..passages.size {
+    passage = passages[at]
     fault = diagnosis.suspect(passage.energy)
     may_be_solo = fault?.has_level_gap == true
       and passage.energy.balance() > 0.0
       and passage.seconds < long_solo
-    if fault == :sum_difference {
-      first = open else (groups.size - 1)
-      for later in groups.split_off(first + 1) { groups[first].absorb(later) }
-      open = first
-    } else if not may_be_solo {
-      open = none
+    if fault == :sum_difference { end = at + 1 } else if not may_be_solo { break }
+  }
+
+  end
+}
+
+fn join_sum_difference(passages: [Passage]) -> List<Passage> {
+  claim if have_no_dropouts(passages) { have_no_dropouts(result) }
+
+  var groups = List<Passage>(), first: Size = 0
+  while first < passages.size {
+    end = end_of_sum_difference(passages, first)
+    var whole = passages[first]
+    for later in passages[first + 1..end] { whole.absorb(later) }
+
+    // If the solos outweigh the rest, that was only the noise in the pauses of uneven sound.
+    if diagnosis.suspect(whole.energy)?.has_level_gap == true {
+      groups += join_under_one_gain(passages[first..end], (_, _) => true)
+    } else {
+      groups.push(whole)
     }
+
+    first = end
   }
 
   groups
@@ -219,7 +239,7 @@ fn settled_passages(
 }
 
 fn grouped_by_repair(settled: [Passage]) -> List<Passage> {
-  join_sum_difference(join_alike(settled))
+  join_sum_difference(join_under_one_gain(settled, need_same_repair))
 }
 
 // Each dropout is a passage, and the rest of `whole` is divided up without them.
