@@ -5,13 +5,25 @@
   when the side died or came back. The pause goes with the sound before it. So a side that came back
   during such a pause has its hiss replaced until the sound resumes, which bends rule 9.
 - **How faint a sound does rule 9 cover?** Sound that's no louder than the dead side's own noise
-  can't be told from it, at the edge of a dead stretch or inside one, and may be replaced too.
+  can't be told from it, at the edge of a dead stretch or inside one, and may be replaced too. That
+  can last for seconds, if a side comes back from hum in quiet sound whose sides are unrelated.
 - **Is a long pause in hum to be repaired?** Only one of under 2 s is said to belong to the dead
   stretch, so a longer one is left, with the hum still in one ear.
 - **Should a side that keeps cutting out for under a second be repaired?** Rule 9 comes first, so
   it's only reported, though the dead blocks may add up to many seconds.
 - **Does rule 6 cover floats that are over 90 dB above full scale?** Where a mix cancels such a
-  sample, what rounding leaves can be more than a step. The file isn't refused.
+  sample, what rounding leaves can be more than a step. That's been seen from about 180 dB over. The
+  file isn't refused.
+- **Is noise that isn't called dead to be decoded as sum and difference?** On the right, beside even
+  music, it's often a sure finding, which puts the noise in both ears. That's so of hum that's under
+  20 dB down, of rumble, and of a 60 Hz buzz, whose pulses fall unevenly in blocks. It bends rule 10.
+- **Should a raise leave out a constant offset?** It's raised with the sound, so 2% of full scale
+  becomes 36% after 25 dB.
+- **Should a header that gives too little sound be refused?** It's believed, so a take that a crashed
+  recorder left with a size of 0 is reported as 0 frames, and copied with exit code 0.
+- **Should 24 valid bits in a 32-bit sample stay 24?** A mix uses all 32, and the header is kept.
+- **Should Ctrl-C remove the draft?** A hidden file as big as the output stays beside it, until the
+  next save to that name.
 - **Do the thresholds suit real takes?** They were set on synthesized sound.
 
 ## Rules that must always hold
@@ -60,7 +72,7 @@
   side that clicks more than about once a second, or in over a tenth of its blocks, isn't dead.
 - Uneven is suspected at a gap of 3 dB, and sure at 5 dB with a correlation of 0.5.
 - A stretch has one gain. Where the gap fades or changes by steps, a new stretch begins before that
-  gain would be 4 dB off for any passage of 2 s or more.
+  gain would be about 4 dB off for any passage of 2 s or more.
 - Sum and difference is sure if the left is 6 dB up and the correlation is within 0.25 of zero. With
   the sum on the right, it's only reported, as uneven.
 - A sure finding needs 1 s of sound for flipped or dead, and 2 s for the others. Those others also
