@@ -196,6 +196,22 @@ test "a sample that isn't a number is refused, and nothing is written" with scen
   })
 }
 
+// Checks that a run prints no report and writes nothing, with or without --out.
+fn check_refused(input: [u8], reason: Str) {
+  with_input(input, () => {
+    for options in ["", "-o out.wav"] {
+      result = run_command("in.wav {options}")
+      expect result.exit_code == 1 and result.stdout == "" and result.stderr.contains(reason)
+    }
+
+    expect read_file_bytes("out.wav") is none
+  })
+}
+
+test "a take that a crashed recorder left with a size of 0 is refused" with scenarios {
+  check_refused(file_of(:healthy, 0) + sound(:int16, :healthy, 8000), "header")
+}
+
 fn file_with(left: List<F64>, right: List<F64>) -> List<u8> {
   wav_file(format_body(rate: takes.rate), Channels { left, right }.encoded(:int16))
 }
