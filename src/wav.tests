@@ -53,3 +53,39 @@ test "a file that ends early is refused, wherever it ends" {
   file = wav_file(format_body(), zeros(8))
   expect layout_of(file[..each(12..52)]) fails Problem.cut_short
 }
+
+// Where a header gives the size of its sound. RF64 has two places, and the data chunk's own is the
+// one that counts, unless it's unknown.
+type Sizing = plain | rf64 | rf64_in_chunk
+
+fn header_giving(size: u8, sizing: Sizing, ignored: u8) -> List<u8> {
+  var sizes = zeros(28)
+  sizes.store_le64(8, if sizing == :rf64 { size } else { ignored })
+  var header = if sizing == :plain {
+    riff([])
+  } else {
+    concat(["RF64....WAVE", chunk("ds64", sizes)])
+  }
+
+  header += concat([chunk("fmt ", format_body()), "data"])
+  header.put_le32(if sizing == :rf64 { 0xffff_ffff } else { size })
+  header
+}
+
+test "a size of 0 is only believed if the file ends there, and any other size is believed" (
+  sizing: Sizing,
+  size: u8,
+  ignored: u8,
+  rest: List<u8>,
+) {
+  expect layout_of(header_giving(0, sizing, ignored)).frames == 0
+  for given in [0, size] {
+    file = header_giving(given, sizing, ignored) + zeros(given) + rest
+    frames: Int? = layout_of(file).frames catch problem {
+      expect problem.message.contains("header")
+      none
+    }
+
+    expect frames == if given == 0 and not rest.is_empty() { none } else { Int(given) / 4 }
+  }
+}
