@@ -19,8 +19,6 @@
   20 dB down, of rumble, and of a 60 Hz buzz, whose pulses fall unevenly in blocks. It bends rule 10.
 - **Should a raise leave out a constant offset?** It's raised with the sound, so 2% of full scale
   becomes 36% after 25 dB.
-- **Should a header that gives too little sound be refused?** It's believed, so a take that a crashed
-  recorder left with a size of 0 is reported as 0 frames, and copied with exit code 0.
 - **Should 24 valid bits in a 32-bit sample stay 24?** A mix uses all 32, and the header is kept.
 - **Should Ctrl-C remove the draft?** A hidden file as big as the output stays beside it, until the
   next save to that name.
@@ -90,3 +88,5 @@
   each block. The report says so if it's 0.05 dB or more.
 - A block of floats that's already over full scale may keep its peak, but never gets a higher one.
 - A file that's cut short, or has a sample that isn't finite, is refused, and so is a pipe.
+- A header that gives the sound a size of 0 is refused if any bytes follow, even tags. Any other size
+  is believed.

@@ -70,6 +70,7 @@ pub table Problem | message: Str {
   not_wav         | "it isn't a WAV file"
   cut_short       | "the file is cut short"
   bad_header      | "its header is damaged"
+  unfinished      | "its header gives the sound a size of 0, but the file goes on"
   not_stereo      | "it doesn't have exactly two channels"
   unsupported     | "its samples aren't 16, 24 or 32-bit integers, or 32-bit floats"
 }
@@ -141,6 +142,9 @@ pub fn find_layout<E>(file_size: Size, fetch: fn(Int, Int) -> List<u8>? fails E)
       found = format else fail Problem.bad_header
       data_size = if size == unknown_size { long_size else (file_size - body) } else { size }
       if data_size > file_size - body { fail Problem.cut_short }
+
+      // A recorder fills in the size when it stops, so one that crashed leaves 0.
+      if data_size == 0 and body < file_size { fail Problem.unfinished }
       return Layout { format: found, offset: body, frames: data_size / found.encoding.frame_size }
     }
 
