@@ -212,6 +212,17 @@ test "a take that a crashed recorder left with a size of 0 is refused" with scen
   check_refused(file_of(:healthy, 0) + sound(:int16, :healthy, 8000), "header")
 }
 
+fn float_file(samples: [F32]) -> List<u8> {
+  wav_file(format_of(:float32), samples.flat_map(sample => copy sample.bits().le_bytes()[..]))
+}
+
+test "a float that's over 32768 is refused, and 32768 itself isn't" with scenarios {
+  check_refused(float_file([0.5, 0.125, 0.125, 32768.004, 0.5, 0.5]), "full scale")
+
+  input = float_file([32768.0, 32768.0])
+  with_input(input, () => { expect repaired() == input })
+}
+
 fn file_with(left: List<F64>, right: List<F64>) -> List<u8> {
   wav_file(format_body(rate: takes.rate), Channels { left, right }.encoded(:int16))
 }
