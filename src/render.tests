@@ -147,6 +147,28 @@ test "the energy after a repair is that of the mixed samples, though few are rea
   }
 }
 
+// A sample in a float recording of two blocks and three frames.
+type Place = Int where 0 <= it < 2 * (2 * block_frames + 3)
+
+// The claim of one step covers floats up to 32768, so no others may get as far as a mix.
+test "a recording is measured just if its floats are within 32768, wherever they are" (
+  place: Place,
+  bits: u32,
+  read_size: ReadSize,
+) {
+  limit = F32(32768.0).bits()
+  for magnitude in [bits & 0x7fff_ffff, limit, limit + 1] {
+    sample = magnitude | (bits & 0x8000_0000)
+    var samples = noise(:healthy, 2 * block_frames + 3).encoded(:float32)
+    samples.store_le32(4 * place, sample)
+    io.save("in.wav", wav_file(format_body(tag: 3, bits: 32), samples))
+
+    source = recording.open("in.wav", read_size)
+    count: Size? = source.measure_blocks().count() catch _ { none }
+    expect count == if F32.from_bits(sample).abs() <= 32768.0 { 3 } else { none }
+  }
+}
+
 test "a recording that changes while it's open is refused" {
   _ = save_input(:int16, [:healthy])
   source = recording.open("in.wav")
