@@ -11,9 +11,6 @@
   stretch, so a longer one is left, with the hum still in one ear.
 - **Should a side that keeps cutting out for under a second be repaired?** Rule 9 comes first, so
   it's only reported, though the dead blocks may add up to many seconds.
-- **Does rule 6 cover floats that are over 90 dB above full scale?** Where a mix cancels such a
-  sample, what rounding leaves can be more than a step. That's been seen from about 180 dB over. The
-  file isn't refused.
 - **Is noise that isn't called dead to be decoded as sum and difference?** On the right, beside even
   music, it's often a sure finding, which puts the noise in both ears. That's so of hum that's under
   20 dB down, of rumble, and of a 60 Hz buzz, whose pulses fall unevenly in blocks. It bends rule 10.
@@ -87,6 +84,7 @@
 - Where a repair would clip, both sides are turned down around that peak, by at most 0.5 dB more in
   each block. The report says so if it's 0.05 dB or more.
 - A block of floats that's already over full scale may keep its peak, but never gets a higher one.
-- A file that's cut short, or has a sample that isn't finite, is refused, and so is a pipe.
+- A file that's cut short is refused, and so is a pipe. So is a file with a float that isn't finite,
+  or whose magnitude is over 32768.
 - A header that gives the sound a size of 0 is refused if any bytes follow, even tags. Any other size
   is believed.

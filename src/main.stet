@@ -111,7 +111,9 @@ fn main() -> u8 {
     return match e {
       OutputIsInput(_) => cli.report(cli.invalid("untangle", "--out would overwrite the original"))
       wav.Problem(problem) => refuse_input(problem.message)
-      measure.NotFinite(_) => refuse_input("it has a sample that's infinite or not a number")
+      measure.NotFinite(_) | recording.SampleTooLarge(_) => refuse_input(
+        "it has a sample that's infinite or not a number, or over 32768 times full scale"
+      )
       io.Error(error) => io.report(1, "untangle: {error}")
     }
   }

@@ -218,6 +218,7 @@ fn float_file(samples: [F32]) -> List<u8> {
 
 test "a float that's over 32768 is refused, and 32768 itself isn't" with scenarios {
   check_refused(float_file([0.5, 0.125, 0.125, 32768.004, 0.5, 0.5]), "full scale")
+  check_refused(float_file([0.5, F32(-F64.infinity())]), "full scale")
 
   input = float_file([32768.0, 32768.0])
   with_input(input, () => { expect repaired() == input })

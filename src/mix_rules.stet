@@ -32,7 +32,7 @@ pub spec fn Ramp.plain(
 }
 
 // Whether a stored sample is within a step of the plain version's. An integer is hardly more than
-// half a step away. Floats are only covered up to 90 dB over full scale.
+// half a step away. Floats are covered up to 90 dB over full scale, and any larger are refused.
 pub spec fn is_within_a_step(
   encoding: Encoding,
   stored: F64,

@@ -11,6 +11,11 @@ const default_read_size = 256 * 1024
 // A core takes this many reads at a time.
 const reads_per_share = 16
 
+// Where a mix cancels a float that's any larger, rounding might leave more than a step.
+const largest_sample = 32768.0
+
+pub data SampleTooLarge {}
+
 pub type Recording {
   file: io.File,
   opened_as: io.Stat,
@@ -100,7 +105,12 @@ pub fn Recording.shares(self, part: Run) -> List<Run> {
 
 fn Recording.measure_share(self, share: Run) -> List<Block> {
   var blocks = List<Block>()
-  @each_block(share, (_, bytes) => blocks.push(measure.block(@layout.format.encoding, bytes)))
+  @each_block(share, (_, bytes) => {
+    block = measure.block(@layout.format.encoding, bytes)
+    if block.peaks.highest() > largest_sample { fail SampleTooLarge {} }
+    blocks.push(block)
+  })
+
   blocks
 }
 
