@@ -1,7 +1,8 @@
 // These tests run the real main on a simulated machine.
 import server/scenarios {
-  CommandResult, check_all_or_nothing, read_file_bytes, run_command, write_file,
+  CommandResult, check_all_or_nothing, read_file, read_file_bytes, run_command, write_file,
 }
+import unix
 import ./channels { Channels }
 import ./pcm { Encoding }
 import ./plain
@@ -174,6 +175,35 @@ test "whatever fails, the output is the old one or the whole new one" with scena
     write_file("out.wav", "an earlier repair")
     check_all_or_nothing("in.wav -o out.wav")
   })
+}
+
+// These are in milliseconds.
+type Delay = Int where 0 <= it <= 30_000
+
+test "a signal at any moment ends the run, and leaves the old output or the whole new one alone" (
+  delay: Delay,
+) with scenarios {
+  signal = each(unix.SignalKind.int, :term, :hup)
+  with_input(file_of(:flipped, 2100), () => {
+    whole = repaired()
+    write_file("out.wav", "an earlier repair")
+    names = file_names()
+
+    // The disk is slow, so that the signal can come in any part of the save.
+    scenarios.set_disk_fault(:slow(10s), optional: true)
+    process = scenarios.start_command("in.wav -o out.wav")
+    scenarios.wait(Duration.from_ms(delay))
+    is_running = process.exit_code() is none
+    process.signal(signal)
+
+    expect process.wait_for_exit(11s) == if is_running { Int(signal.exit_code()) } else { 0 }
+    expect file_names() == names and process.stderr() == ""
+    expect read_file("out.wav") == "an earlier repair" or read_file_bytes("out.wav") == whole
+  })
+}
+
+fn file_names() -> List<Text> {
+  scenarios.main_host().edit_disk(disk => disk.files.keys().sorted())
 }
 
 test "a file that's missing or isn't a recording is refused" with scenarios {
