@@ -17,8 +17,6 @@
 - **Should a raise leave out a constant offset?** It's raised with the sound, so 2% of full scale
   becomes 36% after 25 dB.
 - **Should 24 valid bits in a 32-bit sample stay 24?** A mix uses all 32, and the header is kept.
-- **Should Ctrl-C remove the draft?** A hidden file as big as the output stays beside it, until the
-  next save to that name.
 - **Do the thresholds suit real takes?** They were set on synthesized sound.
 
 ## Rules that must always hold
@@ -36,6 +34,7 @@
 10. A side with nothing but faint, steady hiss or hum is called dead, whether it's the left or the
     right.
 11. Raising a weak side never makes a burst, even where that side is at full level for a moment.
+12. Ctrl-C leaves the old output or the whole new one, and nothing else.
 
 ## Other rules
 - "Reversed" means flipped polarity. Left and right that were swapped aren't looked for.

@@ -1,6 +1,7 @@
 // The command line, and what each failure prints and exits with.
 import cli
 import io
+import sockets
 import system
 import ./diagnosis { Fault }
 import ./measure
@@ -24,6 +25,9 @@ data Options {
 Options is cli.Cli { input as "FILE", out as "-o --out FILE", leave as "--leave" }
 
 data OutputIsInput {}
+
+// After a signal, a slow disk has this long to finish a sync and remove the draft.
+const time_to_clean_up = 60s
 
 // No file changes except by a save, whose own claims say that it only replaces the one at its path.
 claim never uses files except [files.read, saving.save]
@@ -93,7 +97,15 @@ fn run(input: Path, output: Path?, leave: [Fault]) {
   }
 
   repaired = render.energies_after(source, blocks, stretches, repairs)
-  if output is some(path) { render.save(path, source, blocks, repairs) }
+  if output is some(path) {
+    // A signal cancels the save, which removes its draft. At other times there's nothing to remove.
+    (_, received) = sockets.until_signal([:int, :term, :hup], time_to_clean_up, () => {
+      render.save(path, source, blocks, repairs)
+    })
+
+    // The save was already whole, so it's still reported.
+    if received is some(signal) { Signals.exit_with_signal(signal) }
+  }
 
   io.write_stdout(report.text(source.layout, stretches, repairs, blocks, repaired))
   if output is none {
@@ -114,6 +126,7 @@ fn main() -> u8 {
       measure.NotFinite(_) | recording.SampleTooLarge(_) => refuse_input(
         "it has a sample that's infinite or not a number, or over 32768 times full scale"
       )
+      io.Error { reason: :canceled, .. } => 1  // The run then ends by the signal that canceled it.
       io.Error(error) => io.report(1, "untangle: {error}")
     }
   }
