@@ -140,8 +140,9 @@ test "--leave stops that kind of repair, and no other" with scenarios {
   })
 }
 
-test "--leave flipped-and-uneven leaves the polarity too" with scenarios {
-  input = file_of(:weak_flipped_right, 4800)
+test "--leave flipped-and-uneven leaves the polarity too, even if the levels are in doubt"
+    with scenarios {
+  input = file_of(:weak_flipped_right, Size(each(4800, 3200)))
   with_input(input, () => { expect repaired("--leave flipped-and-uneven") == input })
 }
 
