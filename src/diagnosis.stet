@@ -113,6 +113,10 @@ fn doubt_about(fault: Fault, evidence: Evidence, leave: [Fault]) -> Doubt? {
 pub fn judge(evidence: Evidence, leave: [Fault]) -> Finding {
   claim (result == :silent) == evidence.energy.is_silent()
   claim if result is :certain(fault) { not leave.has(fault) }
+  claim if suspect(evidence.energy, evidence.is_steady) is some(fault) and leave.has(fault) {
+    result is not :certain(_)
+  }
+
   claim if evidence.seconds < 1.0 { result is not :certain(_) }
 
   // Channels that add up well in mono are never made to cancel.
