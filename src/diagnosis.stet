@@ -135,7 +135,7 @@ pub fn judge(evidence: Evidence, leave: [Fault]) -> Finding {
   if evidence.energy.is_silent() { return :silent }
   fault = suspect(evidence.energy, evidence.is_steady) else return :healthy
   doubt = doubt_about(fault, evidence, leave) else return :certain(fault)
-  if doubt == :overruled and leave.has(fault) { return :uncertain(fault, doubt) }
+  if leave.has(fault) { return :uncertain(fault, doubt) }
 
   // Doubt about the levels is no reason to leave the polarity wrong.
   if fault == :flipped_and_uneven and doubt_about(:flipped, evidence, leave) is none {
