@@ -361,3 +361,29 @@ test "a narrow difference that rises and falls with the sum is still decoded" wi
   row = "0:00.000  0:05.000     3.0 dB  0.0 dB  sum and difference  decode to left and right"
   check_take(file_with(sum, difference), decoded, row, [])
 }
+
+test "a raise that would multiply a constant offset is only reported" with scenarios {
+  music = takes.shifted(steady(1, measure.decibels(1.0 / 256.0)), 0.0625)
+  input = file_with(music, takes.shifted(takes.scaled(music, 0.125), 0.01))
+  row = "0:00.000  0:05.000     2.1 dB  2.1 dB  uneven levels?  "
+    + "none, as it would raise a constant offset (would raise right 18.1 dB)"
+  check_take(input, input, row, [])
+}
+
+test "a smaller offset is raised with the sound" with scenarios {
+  music = steady(1, measure.decibels(1.0 / 1024.0))
+  (left, right) =
+    (takes.shifted(music, 1.0 / 32.0), takes.shifted(takes.scaled(music, 0.25), 1.0 / 96.0))
+  input = file_with(left, right)
+  raised = takes.scaled(channels.decoded(:int16, input[44..]).right, 4.0)
+  row = "0:00.000  0:05.000     1.3 dB  0.0 dB  uneven levels  raise right 12.0 dB"
+  check_take(input, file_with(left, raised), row, [])
+}
+
+test "a flip is still repaired where the offset keeps the levels from it" with scenarios {
+  music = steady(1, measure.decibels(1.0 / 256.0))
+  right = takes.shifted(takes.scaled(music, 0.125), 1.0 / 64.0)
+  row = "0:00.000  0:05.000     4.2 dB  2.1 dB  flipped polarity, uneven?  "
+    + "invert right (would also raise right 18.1 dB)"
+  check_take(file_with(music, takes.scaled(right, -1.0)), file_with(music, right), row, [])
+}

@@ -42,6 +42,8 @@ pub fn zeroed(samples: [F64], first: Size, end: Size) -> List<F64> {
 
 pub fn scaled(samples: [F64], gain: F64) -> List<F64> { samples.map(sample => sample * gain) }
 
+pub fn shifted(samples: [F64], offset: F64) -> List<F64> { samples.map(sample => sample + offset) }
+
 pub fn added(a: [F64], b: [F64]) -> List<F64> { List.filled_by(a.size, at => a[at] + b[at]) }
 
 // A level for each block, from -30 to -12 dBFS.
