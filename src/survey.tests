@@ -494,3 +494,45 @@ test "nor do phrases that are joined across pauses with unrelated noise" (
     }
   }
 }
+
+// What a weak side has for a while, and its offset in thousandths of full scale.
+type Event = sound | pause | burst
+type Offset = Int where -30 <= it <= 30
+type WideGap = Int where 6 <= it <= 24
+
+test "a side is raised just where that adds no more than 5% to the offset of that very stretch" (
+  is_left_weak: Bool,
+  is_flipped: Bool,
+  gap: WideGap,
+  events: [(Event, Phrase, Offset); 5],
+) {
+  var live = List<F64>(), weak = List<F64>()
+  gain = 10.0.pow(-F64(gap) / 20.0)
+  for (event, length, offset) in events {
+    (level, share, blocks) = match event {
+      :sound => (-20.0, gain, Int(length))
+      :pause => (-200.0, gain, Int(length))
+      :burst => (-20.0, 2.5 * gain, 1)
+    }
+
+    sound = steady(1, level, blocks)
+    live += takes.shifted(sound, 0.3)
+    weak += takes.shifted(
+      takes.scaled(sound, if is_flipped { -share } else { share }),
+      F64(offset) / 1000.0,
+    )
+  }
+
+  for stretch in find_stretches(packed(takes.measured(weak, live, is_left_weak)), 0.1, []) {
+    samples = weak[stretch.first * takes.block_frames..stretch.end * takes.block_frames]
+    offset = samples.sum().abs() / F64(samples.size)
+    growth = offset * 10.0.pow(stretch.energy.balance().abs() / 20.0) - offset
+    match stretch.finding {
+      :certain(:uneven) | :certain(:flipped_and_uneven) => expect growth < 0.050001
+      :uncertain(_, doubt) if doubt.reason.contains("offset") => {
+        expect growth > 0.049999 and not is_flipped
+      }
+      else => {}
+    }
+  }
+}
