@@ -14,8 +14,6 @@
 - **Is noise that isn't called dead to be decoded as sum and difference?** On the right, beside even
   music, it's often a sure finding, which puts the noise in both ears. That's so of hum that's under
   20 dB down, of rumble, and of a 60 Hz buzz, whose pulses fall unevenly in blocks. It bends rule 10.
-- **Should a raise leave out a constant offset?** It's raised with the sound, so 2% of full scale
-  becomes 36% after 25 dB.
 - **Should 24 valid bits in a 32-bit sample stay 24?** A mix uses all 32, and the header is kept.
 - **Do the thresholds suit real takes?** They were set on synthesized sound.
 
@@ -67,6 +65,8 @@
 - Uneven is suspected at a gap of 3 dB, and sure at 5 dB with a correlation of 0.5.
 - A stretch has one gain. Where the gap fades or changes by steps, a new stretch begins before that
   gain would be about 4 dB off for any passage of 2 s or more.
+- The levels are uncertain if a raise would make the side's offset larger by over 5% of full scale.
+  The offset is the mean over that one stretch, its short pauses included. A smaller one is raised.
 - Sum and difference is sure if the left is 6 dB up and the correlation is within 0.25 of zero. With
   the sum on the right, it's only reported, as uneven.
 - A sure finding needs 1 s of sound for flipped or dead, and 2 s for the others. Those others also

@@ -1,5 +1,5 @@
 // Every block of a recording, in as little memory as holds its measurements exactly.
-import ./measure { Block, Energy, Peaks }
+import ./measure { Block, Energy, Offsets, Peaks, Side }
 import ./pcm { Encoding }
 
 // The blocks from `first` up to, but not including, `end`.
@@ -17,9 +17,11 @@ type PeakList = narrow(List<[F32; 4]>) | floats(List<FloatPeaks>) | wide(List<Pe
 pub type Blocks {
   sums: List<Sums> = [],
   all_peaks: PeakList,
+  offsets: List<Offsets> = [],
   frames: Int = 0,
   last_frames: Int = 0,
 }
+  claim @sums.size == @offsets.size
   claim @sums.size == match @all_peaks {
     :narrow(list) => list.size
     :floats(list) => list.size
@@ -37,6 +39,7 @@ pub fn Blocks.new(encoding: Encoding, count: Size) -> Blocks {
   }
 
   blocks.sums.reserve(count)
+  blocks.offsets.reserve(count)
   match edit blocks.all_peaks {
     :narrow(list) => list.reserve(count)
     :floats(list) => list.reserve(count)
@@ -49,10 +52,11 @@ pub fn Blocks.new(encoding: Encoding, count: Size) -> Blocks {
 pub fn Blocks.push(edit self, block: Block) {
   require @last_frames == @frames
 
-  Block { energy, peaks } = block
+  Block { energy, peaks, offsets } = block
   if @sums.is_empty() { @frames = energy.frames }
   @last_frames = energy.frames
   @sums.push(Sums { left: energy.left, right: energy.right, cross: energy.cross })
+  @offsets.push(offsets)
 
   Peaks { left, right, sum, difference } = peaks
   match edit @all_peaks {
@@ -86,7 +90,9 @@ pub inline fn Blocks.peaks(self, at: Int) -> Peaks {
   }
 }
 
-pub fn Blocks.block(self, at: Int) -> Block { Block { energy: @energy(at), peaks: @peaks(at) } }
+pub fn Blocks.block(self, at: Int) -> Block {
+  Block { energy: @energy(at), peaks: @peaks(at), offsets: @offsets[at] }
+}
 
 pub fn Blocks.list(self, part: Run) -> List<Block> {
   List.filled_by(part.end - part.first, at => @block(part.first + at))
@@ -96,4 +102,16 @@ pub fn Blocks.total(self, part: Run) -> Energy {
   var sum = Energy {}
   for at in part.first..part.end { sum.add(@energy(at)) }
   sum
+}
+
+// The mean of one side's samples in `part`.
+pub fn Blocks.offset(self, side: Side, part: Run) -> F64 {
+  var sum = 0.0, frames = 0.0
+  for at in part.first..part.end {
+    (offsets, size) = (@offsets[at], F64(@energy(at).frames))
+    sum += size * F64(if side == :left { offsets.left } else { offsets.right })
+    frames += size
+  }
+
+  sum / frames
 }

@@ -1,3 +1,5 @@
+import ./channels { Channels }
+
 test "blocks come back exactly as they were measured" (encoding: Encoding, frames: List<[u8; 8]>) {
   // The largest sum and difference come first.
   lowest: List<u8> = List.filled(encoding.frame_size / 2 - 1, u8(0)) + [0x80]
@@ -19,4 +21,14 @@ test "blocks come back exactly as they were measured" (encoding: Encoding, frame
 
   expect blocks.list(blocks.all()) == measured
   expect blocks.total(blocks.all()) == measure.total(measured.map(block => block.energy))
+}
+
+test "an offset is the mean of the samples, though the last block is short" {
+  var blocks = Blocks(:int16, 2)
+  for frames in [List.filled(3, 0.5), List.filled(1, -0.25)] {
+    blocks.push(Channels { left: frames, right: frames.map(x => -x / 2.0) }.measured())
+  }
+
+  expect blocks.offset(:left, blocks.all()) == 0.3125
+  expect blocks.offset(:right, Run { first: 1, end: 2 }) == 0.125
 }

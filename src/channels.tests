@@ -1,6 +1,6 @@
 // Sound with its channels apart, and the plain way to store, measure and mix it. The vector loops
 // have to give exactly these answers, so this shares none of their code.
-import ./measure { Block, Energy, Peaks }
+import ./measure { Block, Energy, Offsets, Peaks }
 import ./mix { Blend, Ramp }
 import ./pcm { Encoding }
 import ./plain
@@ -62,6 +62,7 @@ pub fn Channels.measured(self) -> Block {
       sum: peak(frames, i => @left[i] + @right[i]),
       difference: peak(frames, i => @left[i] - @right[i]),
     },
+    offsets: Offsets { left: F32(left_sum / F64(frames)), right: F32(right_sum / F64(frames)) },
   }
 }
 

@@ -17,6 +17,7 @@ pub table Doubt | reason: Str {
   takes_turns   | "the sound moves from side to side, which may be meant"
   interrupted   | "the side isn't dead all the way through"
   burst         | "it would come out far too loud"
+  offset        | "it would raise a constant offset"
   overruled     | "you asked to leave it"
 }
 
@@ -28,6 +29,7 @@ pub data Evidence {
   takes_turns: Bool = false,  // a passage close by is this one's mirror image
   is_steady: Bool = false,    // the weaker side stays at one level, whatever the other does
   is_followed: Bool = true,   // a dead side was found block by block, and not just in the totals
+  offset: F64 = 0.0,          // the weaker side's mean, over the one stretch that's being judged
 }
 
 // Gaps between the two sides' levels, in decibels.
@@ -42,6 +44,9 @@ const dead_gap = 40.0
 const weak_correlation = 0.25
 const strong_correlation = 0.5
 const close_tracking = 0.85
+
+// A raise may add this much of full scale to a side's offset.
+const offset_tolerance = 0.05
 
 // `is_steady` says that the weaker side stays at one level, as hiss and hum do.
 pub fn has_dead_side(energy: Energy, is_steady: Bool = false) -> Bool {
@@ -96,6 +101,12 @@ fn is_clear(fault: Fault, energy: Energy) -> Bool {
   }
 }
 
+// How much larger the weaker side's offset would be, if that side were raised to match the other.
+fn Evidence.offset_growth(self) -> F64 {
+  gain = (max(@energy.left, @energy.right) / min(@energy.left, @energy.right)).sqrt()
+  @offset.abs() * (gain - 1.0)
+}
+
 fn doubt_about(fault: Fault, evidence: Evidence, leave: [Fault]) -> Doubt? {
   if not is_clear(fault, evidence.energy) { return :borderline }
   if evidence.seconds < fault.seconds_needed { return :too_short }
@@ -104,6 +115,7 @@ fn doubt_about(fault: Fault, evidence: Evidence, leave: [Fault]) -> Doubt? {
 
   needs_one_source = fault.has_level_gap or fault == :sum_difference
   if needs_one_source and evidence.energy.tracking() < close_tracking { return :unrelated }
+  if fault.has_level_gap and evidence.offset_growth() > offset_tolerance { return :offset }
 
   is_partly_left = fault == :flipped_and_uneven and (leave.has(:flipped) or leave.has(:uneven))
   if leave.has(fault) or is_partly_left { :overruled } else { none }

@@ -37,7 +37,10 @@ pub spec fn Peaks.hold(self, left: F64, right: F64) -> Bool {
     and (left - right).abs() <= @difference <= 2.0
 }
 
-pub data Block { energy: Energy, peaks: Peaks }
+// Each channel's mean. It's only compared with a limit, so it needs few digits.
+pub data Offsets { left: F32 = 0.0, right: F32 = 0.0 }
+
+pub data Block { energy: Energy, peaks: Peaks, offsets: Offsets = Offsets {} }
 
 // A float sample was infinite, or not a number.
 pub data NotFinite {}
@@ -150,6 +153,7 @@ pub inline fn Totals.block(self, frames: Int, encoding: Encoding) -> Block {
       sum: peak_of(@combined, 0) * step,
       difference: peak_of(@combined, 1) * step,
     },
+    offsets: Offsets { left: F32(left_sum / F64(frames)), right: F32(right_sum / F64(frames)) },
   }
 }
 

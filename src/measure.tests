@@ -28,12 +28,14 @@ test "the vector sums match plain ones" (
   frames = rest + [first]
   left = frames.map(frame => F64(frame.0) / 32768.0)
   right = frames.map(frame => F64(frame.1) / 32768.0)
-  Block { energy, peaks } = block(encoding, Channels { left, right }.encoded(encoding))
+  Block { energy, peaks, offsets } = block(encoding, Channels { left, right }.encoded(encoding))
 
   expect energy.frames == frames.size
   expect energy.left.is_near(plain_product(left, left), 1e-9)
   expect energy.right.is_near(plain_product(right, right), 1e-9)
   expect energy.cross.is_near(plain_product(left, right), 1e-9)
+  expect F64(offsets.left).is_near(left.sum() / F64(frames.size), 1e-7)
+  expect F64(offsets.right).is_near(right.sum() / F64(frames.size), 1e-7)
   expect peaks == Peaks {
     left: plain_peak(left),
     right: plain_peak(right),

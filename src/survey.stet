@@ -363,26 +363,54 @@ fn split_at_silences(blocks: Blocks, passage: Passage, block_seconds: F64) -> Li
   parts + [part]
 }
 
-// Returns a stretch in pieces, if it's to be raised and some of it would then be a burst.
-fn split_at_bursts(stretch: Stretch, blocks: Blocks, block_seconds: F64) -> List<Stretch> {
-  claim every piece in result {
-    identical(piece.energy, stretch.energy)
-      and (piece.finding == stretch.finding or piece.finding is :uncertain(_, :burst))
+// Judges a part of a passage. It shares the passage's evidence, but has its own offset.
+fn stretch_of(part: Run, evidence: Evidence, blocks: Blocks, leave: [Fault]) -> Stretch {
+  claim result.is_justified(leave)
+
+  energy = evidence.energy
+
+  // With no evidence, it's just the block in which a side cut out or came back.
+  finding = if energy.frames == 0 {
+    Finding.healthy
+  } else {
+    offset = blocks.offset(energy.weaker_side(), part)
+    diagnosis.judge(Evidence { ..evidence, offset }, leave)
   }
 
-  claim if stretch.finding == :certain(:dead_side) { identical(result, [stretch]) }
+  Stretch { first: part.first, end: part.end, finding, energy }
+}
 
-  :certain(fault) = stretch.finding else return [stretch]
-  if not fault.has_level_gap { return [stretch] }
+// Returns `part` as one stretch, or in pieces if it's to be raised and some of it would then be a
+// burst.
+fn split_at_bursts(
+  part: Run,
+  evidence: Evidence,
+  blocks: Blocks,
+  block_seconds: F64,
+  leave: [Fault],
+) -> List<Stretch> {
+  claim every piece in result { piece.is_justified(leave) }
+  claim every piece in result {
+    if piece.finding == :certain(:dead_side) {
+      evidence.is_followed and piece.first == part.first and piece.end == part.end
+    }
+  }
 
-  var pieces = List<Stretch>(), rest = stretch
-  for Run { first, end } in bursts.find(blocks, stretch.run(), stretch.energy, block_seconds) {
-    if rest.first < first { pieces.push(Stretch { ..rest, end: first }) }
-    pieces.push(Stretch { ..stretch, first, end, finding: :uncertain(fault, :burst) })
+  whole = stretch_of(part, evidence, blocks, leave)
+  :certain(fault) = whole.finding else return [whole]
+  if not fault.has_level_gap { return [whole] }
+
+  var pieces = List<Stretch>(), rest = part
+  for Run { first, end } in bursts.find(blocks, part, whole.energy, block_seconds) {
+    if rest.first < first {
+      pieces.push(stretch_of(Run { ..rest, end: first }, evidence, blocks, leave))
+    }
+
+    pieces.push(Stretch { ..whole, first, end, finding: :uncertain(fault, :burst) })
     rest.first = end
   }
 
-  if rest.first < rest.end { pieces.push(rest) }
+  if rest.first < rest.end { pieces.push(stretch_of(rest, evidence, blocks, leave)) }
   pieces
 }
 
@@ -409,24 +437,13 @@ pub fn find_stretches(blocks: Blocks, block_seconds: F64, leave: [Fault]) -> Lis
   parts = parallel.map(passages, passage => split_at_silences(blocks, passage, block_seconds))
   var stretches = List<Stretch>(), covered: Size = 0
   for index, evidence in gather_evidence(passages, block_seconds) {
-    // With no evidence, it's just the block in which a side cut out or came back.
-    finding = if evidence.energy.frames == 0 {
-      Finding.healthy
-    } else {
-      diagnosis.judge(evidence, leave)
-    }
-
-    for Run { first, end } in parts[index] {
-      if covered < first {
-        stretches.push(Stretch { first: covered, end: first, finding: :silent })
+    for part in parts[index] {
+      if covered < part.first {
+        stretches.push(Stretch { first: covered, end: part.first, finding: :silent })
       }
 
-      stretch = Stretch { first, end, finding, energy: evidence.energy }
-      prove stretch.is_justified(leave)
-      pieces = split_at_bursts(stretch, blocks, block_seconds)
-      prove every piece in pieces { piece.is_justified(leave) }
-      stretches += pieces
-      covered = end
+      stretches += split_at_bursts(part, evidence, blocks, block_seconds, leave)
+      covered = part.end
     }
   }
 
