@@ -387,3 +387,20 @@ test "a flip is still repaired where the offset keeps the levels from it" with s
     + "invert right (would also raise right 18.1 dB)"
   check_take(file_with(music, takes.scaled(right, -1.0)), file_with(music, right), row, [])
 }
+
+// A square wave at -36 dBFS.
+fn hum_of(blocks: Size) -> List<F64> {
+  List.filled_by(blocks * takes.block_frames, at => if at % 32 < 16 { 0.015625 } else { -0.015625 })
+}
+
+test "a side that comes back from hum in ambience that's as quiet is kept" with scenarios {
+  (music, ambience) = (steady(1, -12.0, 104), takes.cycled([-36.0, -33.0, -36.0, -42.0], 104))
+  left = takes.spliced(music, 4800, 11200, takes.sound(2, ambience))
+  right = hum_of(30) + steady(3, -36.0, 40) + music[11200..]
+  rows = """
+    0:00.000  0:03.000     3.0 dB  0.0 dB  dead right  copy left to right
+    0:03.000  0:10.400     0.0 dB  0.0 dB  healthy     none
+    """
+  mended = takes.spliced(right, 0, 4800, left)
+  check_take(file_with(left, right), file_with(left, mended), rows, [4640])
+}
