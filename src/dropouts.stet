@@ -126,6 +126,32 @@ pub spec fn has_nothing_healthy(blocks: Blocks, first: Int, end: Int) -> Bool {
   every at in first..end { not is_healthy(blocks, at) }
 }
 
+// Whether `side` is 10 dB below the other at some time in every 2 s from `first` up to `end`. That
+// leaves out any 2 s that are wholly silent.
+pub spec fn has_no_long_pause(
+  blocks: Blocks,
+  side: Side,
+  first: Int,
+  end: Int,
+  block_seconds: F64,
+) -> Bool {
+  every start in first..end {
+    every stop in start + 1..end + 1 {
+      if F64(stop - start) * block_seconds >= 2.0 and any at in start..stop { has_sound(blocks, at) } {
+        any at in start..stop { is_down(blocks, side, at) }
+      }
+    }
+  }
+}
+
+spec fn has_sound(blocks: Blocks, at: Int) -> Bool {
+  0 <= at < blocks.count() and not blocks.energy(at).is_silent()
+}
+
+spec fn is_down(blocks: Blocks, side: Side, at: Int) -> Bool {
+  0 <= at < blocks.count() and blocks.energy(at).level(side) / blocks.energy(at).level(side.other()) <= 0.1
+}
+
 // What's usually left on a weak side: its median level, and its median share of the other side.
 type Floor { side: Side, level: F64, share: F64, is_steady: Bool }
 

@@ -426,12 +426,20 @@ spec fn Stretch.spares_healthy_sound(self, blocks: Blocks) -> Bool {
   @finding != :certain(:dead_side) or dropouts.has_nothing_healthy(blocks, @first, @end)
 }
 
+spec fn Stretch.spares_long_pauses(self, blocks: Blocks, block_seconds: F64) -> Bool {
+  @finding != :certain(:dead_side)
+    or dropouts.has_no_long_pause(blocks, @energy.weaker_side(), @first, @end, block_seconds)
+}
+
 // Returns stretches that cover all the blocks, in order.
 pub fn find_stretches(blocks: Blocks, block_seconds: F64, leave: [Fault]) -> List<Stretch> {
   claim every stretch in result { stretch.is_justified(leave) }
 
   // No healthy block is replaced as dead, however brief it is and whatever is around it.
   claim every stretch in result { stretch.spares_healthy_sound(blocks) }
+
+  // Nor is a side replaced through 2 s in which it's never 10 dB down, whatever it has then.
+  claim every stretch in result { stretch.spares_long_pauses(blocks, block_seconds) }
 
   passages = find_passages(blocks, block_seconds)
   parts = parallel.map(passages, passage => split_at_silences(blocks, passage, block_seconds))

@@ -1,4 +1,6 @@
+import random
 import ./channels { Channels }
+import ./measure { Block, Peaks }
 import ./signals { Wiring, blocks_of, noise, packed }
 import ./takes { spliced, steady }
 
@@ -309,10 +311,94 @@ test "a pause of 2 s is set apart and left alone, whatever the live side's own n
   expect pause == if own_noise < 49 { Finding.healthy } else { :uncertain(:dead_side, :too_short) }
 }
 
-test "quiet sound is no pause, however long it lasts" {
-  (loud, quiet) = (List.filled(15, -15.0), takes.cycled([-38.0, -50.0], 30))
-  live = takes.sound(1, loud + quiet + loud)
-  expect outline_of(takes.hum(50.0, -45.0, 60), live, each(false, true)) == [(60, dead)]
+test "quiet sound is a pause too, once it lasts 2 s" {
+  (loud, count) = (List.filled(15, -15.0), each(19, 20, 30))
+  live = takes.sound(1, loud + takes.cycled([-38.0, -50.0], count) + loud)
+  expect outline_of(takes.hum(50.0, -45.0, 30 + count), live, each(false, true))
+    == if count < 20 {
+      [(30 + count, dead)]
+    } else {
+      [(15, dead), (15 + count, :uncertain(:dead_side, :too_short)), (30 + count, dead)]
+    }
+}
+
+// How many decibels the live side is above the dead one's hum.
+type Hush = Int where -30 <= it <= 9
+
+test "a long pause is one stretch that's left, whatever the live side does in it" (
+  is_left_weak: Bool,
+  shares_hum: Bool,
+  spells: [(Phrase, Hush); 5],
+) {
+  (loud, quiet) = (
+    List.filled(15, -15.0),
+    spells.flat_map(((count, hush)) => List.filled(count, F64(hush) - 45.0)),
+  )
+  end = 15 + quiet.size
+  hum = takes.hum(50.0, -45.0, end + 15)
+  var live = takes.sound(1, loud + quiet + loud)
+  if shares_hum {
+    for at in 15 * takes.block_frames..end * takes.block_frames {
+      live[at] = -hum[at] * 10.0.pow((quiet[at / takes.block_frames - 15] + 45.0) / 20.0)
+    }
+  }
+
+  found = outline_of(hum, live, is_left_weak)
+  expect found == [(15, dead), (end, :healthy), (end + 15, dead)]
+    or found == [(15, dead), (end, :uncertain(:dead_side, :too_short)), (end + 15, dead)]
+}
+
+// Spells of loud, quiet and silent sound, beside noise or a leak that changes now and then.
+fn patchwork(seed: u32, is_left_weak: Bool) -> List<Block> {
+  var rng = random.new(seed), blocks = List<Block>(), weak = 1e-5, correlation = 0.0
+  for _ in 0..40 {
+    if rng.below(4) == 0 {
+      (weak, correlation) = (10.0.pow(-7.0 + 3.0 * rng.float()), F64(rng.below(2)))
+    }
+
+    live = weak
+      * 10.0.pow(if rng.below(2) == 0 { 2.0 + 3.0 * rng.float() } else { 3.0 * rng.float() - 1.5 })
+    (left, right) = if is_left_weak { (weak, live) } else { (live, weak) }
+    energy = Energy {
+      frames: 160,
+      left: 160.0 * left,
+      right: 160.0 * right,
+      cross: 160.0 * correlation * (left * right).sqrt(),
+    }
+
+    peaks = Peaks { left: left.sqrt(), right: right.sqrt(), sum: 0.0, difference: 0.0 }
+    blocks.grow_by(1 + rng.below(18), Block { energy, peaks })
+  }
+
+  blocks
+}
+
+fn check_no_long_pause_is_replaced(blocks: [Block]) {
+  stretches = find_stretches(packed(blocks), 0.1, [])
+  for side in measure.Side.all {
+    var replaced = 0
+    for stretch in stretches {
+      is_replaced = stretch.finding == dead and stretch.energy.weaker_side() == side
+      for Block { energy, .. } in blocks[stretch.first..stretch.end] {
+        is_down = 10.0 * energy.level(side) <= energy.level(side.other())
+        replaced = if is_replaced and not is_down { replaced + 1 } else { 0 }
+        expect replaced < 20
+      }
+    }
+  }
+}
+
+test "no side is replaced through 2 s in which it's never 10 dB down" (
+  seed: u32,
+  is_left_weak: Bool,
+) {
+  check_no_long_pause_is_replaced(patchwork(seed, is_left_weak))
+}
+
+// About one take in 3,000 has that, and these are the first few.
+test "nor is it where two dropouts meet in the pause" {
+  seed = u32(each(6988, 19552, 22717, 28480, 28654, 29592))
+  check_no_long_pause_is_replaced(patchwork(seed, each(false, true)))
 }
 
 test "a pause in which nothing shows when a side died or came back goes with the sound before it" {
