@@ -5,10 +5,7 @@
   when the side died or came back. The pause goes with the sound before it. So a side that came back
   during such a pause has its hiss replaced until the sound resumes, which bends rule 9.
 - **How faint a sound does rule 9 cover?** Sound that's no louder than the dead side's own noise
-  can't be told from it, at the edge of a dead stretch or inside one, and may be replaced too. That
-  can last for seconds, if a side comes back from hum in quiet sound whose sides are unrelated.
-- **Is a long pause in hum to be repaired?** Only one of under 2 s is said to belong to the dead
-  stretch, so a longer one is left, with the hum still in one ear.
+  can't be told from it, at the edge of a dead stretch or inside one, and may be replaced too.
 - **Should a side that keeps cutting out for under a second be repaired?** Rule 9 comes first, so
   it's only reported, though the dead blocks may add up to many seconds.
 - **Is noise that isn't called dead to be decoded as sum and difference?** On the right, beside even
@@ -33,6 +30,7 @@
     right.
 11. Raising a weak side never makes a burst, even where that side is at full level for a moment.
 12. Ctrl-C leaves the old output or the whole new one, and nothing else.
+13. A side is never replaced through 2 seconds in which it's never 10 dB below the other.
 
 ## Other rules
 - "Reversed" means flipped polarity. Left and right that were swapped aren't looked for.
@@ -45,9 +43,9 @@
 - A block is silent if both sides are under -60 dBFS, leaving out any constant offset.
 - A pause of under 2 s inside a stretch belongs to it, and gets its mix. A longer one is a silent
   stretch, though the sound on both sides of it is still judged together.
-- A longer pause that's filled with a dead side's noise is left as it was. It's reported as healthy
-  if the two sides' noise is even, and otherwise as dead but uncertain. It's only a pause if the live
-  side is steady too, and less than 10 dB above the dead one.
+- In a dead stretch, a pause is any time in which the dead side is never 10 dB below the live one,
+  whatever that one has. A long one is left as it was, with any hum still in one ear. It's reported
+  as healthy if the two sides are within 3 dB at the median, and otherwise as dead but uncertain.
 - A change that lasts under about half a second, or a second for a small one, isn't noticed. It's
   treated like the sound around it, unless that would make a burst.
 - A burst is a block that a raise would make louder than its passage's average, and 6 dB louder than

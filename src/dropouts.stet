@@ -126,8 +126,21 @@ pub spec fn has_nothing_healthy(blocks: Blocks, first: Int, end: Int) -> Bool {
   every at in first..end { not is_healthy(blocks, at) }
 }
 
-// Whether `side` is 10 dB below the other at some time in every 2 s from `first` up to `end`. That
-// leaves out any 2 s that are wholly silent.
+// Whether the blocks from `first` up to `end` last 2 s or more, and `side` is never 10 dB below the
+// other in them. That leaves out any that are all silent.
+pub spec fn is_long_pause(
+  blocks: Blocks,
+  side: Side,
+  first: Int,
+  end: Int,
+  block_seconds: F64,
+) -> Bool {
+  opaque
+  F64(end - first) * block_seconds >= 2.0
+    and (any at in first..end { has_sound(blocks, at) })
+    and every at in first..end { not is_down(blocks, side, at) }
+}
+
 pub spec fn has_no_long_pause(
   blocks: Blocks,
   side: Side,
@@ -136,11 +149,7 @@ pub spec fn has_no_long_pause(
   block_seconds: F64,
 ) -> Bool {
   every start in first..end {
-    every stop in start + 1..end + 1 {
-      if F64(stop - start) * block_seconds >= 2.0 and any at in start..stop { has_sound(blocks, at) } {
-        any at in start..stop { is_down(blocks, side, at) }
-      }
-    }
+    every stop in start + 1..end + 1 { not is_long_pause(blocks, side, start, stop, block_seconds) }
   }
 }
 
@@ -149,7 +158,8 @@ spec fn has_sound(blocks: Blocks, at: Int) -> Bool {
 }
 
 spec fn is_down(blocks: Blocks, side: Side, at: Int) -> Bool {
-  0 <= at < blocks.count() and blocks.energy(at).level(side) / blocks.energy(at).level(side.other()) <= 0.1
+  0 <= at < blocks.count()
+    and blocks.energy(at).level(side) / blocks.energy(at).level(side.other()) <= 0.1
 }
 
 // What's usually left on a weak side: its median level, and its median share of the other side.
@@ -531,6 +541,9 @@ fn Search.on_side(self, side: Side, passages: [Run]) -> List<Dropout> {
 // Returns the part of a dropout from `first` up to `end`, without any silence at its ends.
 fn Search.piece(self, dropout: Dropout, first: Size, end: Size) -> Dropout? {
   claim if result is some(part) { first <= part.first and part.end <= end }
+  claim if result is some(part) {
+    identical(part, Dropout { ..dropout, first: part.first, end: part.end })
+  }
 
   var part = Dropout { ..dropout, first, end }
   while part.first < end and @blocks.energy(part.first).is_silent() { part.first += 1 }
@@ -561,49 +574,91 @@ fn Search.without_overlaps(self, dropouts: [Dropout]) -> List<Dropout> {
   kept
 }
 
-// Cuts out the pauses that don't belong to a dropout. One that looks healthy is left to be judged
-// as such. Any other becomes a dropout with no seconds of sound, so that it's only reported, and
-// its noise isn't taken for another fault.
-fn Search.split_at_pauses(self, dropout: Dropout) -> List<Dropout> {
-  claim every part in result { dropout.first <= part.first and part.end <= dropout.end }
+// Whether the two sides are about as loud as each other in a pause, or none if it's all silent.
+fn Search.is_even(self, side: Side, pause: Run) -> Bool? {
+  claim if result is none {
+    every at in pause.first..pause.end { not has_sound(@blocks, at) }
+  }
 
+  shares = @sounding(pause, energy => share_of(side, energy))
+  if shares.is_empty() { return none }
+
+  // This takes the median, since the start or end of a word would outweigh the rest.
+  0.5 < median(shares) < 2.0
+}
+
+// After other sound, a dropout may open with a pause that looks healthy. The side may not have died
+// until that pause's end, so it's left to be judged with the sound before it.
+fn Search.without_opening_pause(self, dropout: Dropout) -> Dropout? {
+  claim if result is some(part) { dropout.first <= part.first and part.end <= dropout.end }
+
+  var end = dropout.first
+  while end < dropout.end and not is_weak(dropout.side, @blocks.energy(end)) { end += 1 }
+  may_be_alive = dropout.first > @sound.first
+    and @is_even(dropout.side, Run { first: dropout.first, end }) == true
+  if may_be_alive { @piece(dropout, end, dropout.end) } else { dropout }
+}
+
+// Returns the whole of the pause that `part` is in, as far as the ends of the sound.
+fn Search.widened(self, side: Side, part: Run) -> Run {
+  claim result.first <= part.first and part.end <= result.end
+
+  var pause = part
+  while pause.first > @sound.first and not is_weak(side, @blocks.energy(pause.first - 1)) {
+    pause.first -= 1
+  }
+
+  while pause.end < @sound.end and not is_weak(side, @blocks.energy(pause.end)) { pause.end += 1 }
+  pause
+}
+
+// Sets apart the long pauses, in which the side is never 10 dB down. Each becomes a dropout with no
+// seconds of sound, so that it's only reported, and its noise isn't taken for another fault. One
+// that's even has no energy either, as there's nothing to report. A pause can go on in a
+// neighboring dropout on that side, and `around` takes those in.
+pub fn split_at_pauses(
+  dropout: Dropout,
+  around: Run,
+  blocks: Blocks,
+  block_seconds: F64,
+) -> List<Dropout> {
+  claim every part in result { dropout.first <= part.first and part.end <= dropout.end }
+  claim every part in result { part.spares_long_pauses(dropout, blocks, block_seconds) }
+
+  search = Search { blocks, sound: around, block_seconds }
   var pieces = List<Dropout?>(), first = dropout.first, pause_start = dropout.first
-  for at in dropout.first..=dropout.end {
+  for at in dropout.first..dropout.end + 1 {
     invariant dropout.first <= first and dropout.first <= pause_start <= at
+    invariant at <= dropout.end or pause_start == at
     invariant every piece in pieces {
-      if piece is some(part) { dropout.first <= part.first and part.end <= dropout.end }
+      if piece is some(part) {
+        dropout.first <= part.first
+          and part.end <= dropout.end
+          and part.spares_long_pauses(dropout, blocks, block_seconds)
+      }
     }
 
-    if at < dropout.end and not is_weak(dropout.side, @blocks.energy(at)) { continue }
+    // No long pause starts in the piece that's under way, before the pause that's being measured.
+    invariant starts_no_long_pause(blocks, dropout, first, pause_start, block_seconds)
+
+    if at < dropout.end and not is_weak(dropout.side, blocks.energy(at)) { continue }
     pause = Run { first: pause_start, end: at }
     pause_start = at + 1
 
+    proof pause_ends(blocks, dropout, pause, pause, block_seconds)
     if pause.first == pause.end { continue }
-    shares = @sounding(pause, energy => share_of(dropout.side, energy))
-    if shares.is_empty() { continue }
+    whole = search.widened(dropout.side, pause)
+    proof pause_ends(blocks, dropout, pause, whole, block_seconds)
+    if search.seconds(whole.end - whole.first) < long_pause { continue }
+    is_even = search.is_even(dropout.side, whole) else continue
 
-    // This takes the median, since the start or end of a word would outweigh the rest.
-    looks_healthy = 0.5 < median(shares) < 2.0
-
-    // If the live side isn't steady, it has quiet sound and not just its own noise.
-    is_long = @seconds(pause.end - pause.first) >= long_pause
-      and are_steady(
-        @sounding(pause, energy => max(energy.level(dropout.side.other()), measure.silent_power))
-      )
-
-    // After other sound, the side may not have died until the pause's end.
-    may_be_alive = looks_healthy and pause.first == dropout.first and pause.first > @sound.first
-    if not is_long and not may_be_alive { continue }
-
-    pieces.push(@piece(dropout, first, pause.first))
-    if not looks_healthy {
-      pieces.push(@piece(Dropout { ..dropout, seconds: 0.0 }, pause.first, pause.end))
-    }
-
+    energy = if is_even { Energy {} } else { dropout.energy }
+    pieces.push(search.piece(dropout, first, pause.first))
+    pieces.push(search.piece(Dropout { ..dropout, seconds: 0.0, energy }, pause.first, pause.end))
     first = pause.end
   }
 
-  pieces.push(@piece(dropout, first, dropout.end))
+  pieces.push(search.piece(dropout, first, dropout.end))
   pieces.filter_map(piece => piece)
 }
 
@@ -616,5 +671,5 @@ pub fn find(blocks: Blocks, passages: [Run], block_seconds: F64) -> List<Dropout
   sound = Run { first: passages[0].first, end: passages[passages.size - 1].end }
   search = Search { blocks, sound, block_seconds }
   found = parallel.map(Side.all, side => search.on_side(side, passages)).flatten()
-  parallel.map(search.without_overlaps(found), dropout => search.split_at_pauses(dropout)).flatten()
+  search.without_overlaps(found).filter_map(dropout => search.without_opening_pause(dropout))
 }

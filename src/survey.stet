@@ -5,7 +5,7 @@ import ./bursts
 import ./changes { Point }
 import ./diagnosis { Evidence, Fault, Finding }
 import ./dropouts { Dropout }
-import ./measure { Energy }
+import ./measure { Energy, Side }
 
 // The blocks from `first` up to `end`. `energy` is what the finding was based on: the sound of the
 // whole passage, which may go on beyond a pause.
@@ -41,6 +41,16 @@ type Passage {
   is_dropout: Bool = false,
 }
 
+// An even pause has no energy, and is no longer a dropout.
+fn Passage.of(dropout: Dropout) -> Passage {
+  Dropout { first, end, seconds, energy, is_steady, .. } = dropout
+  Passage { first, end, seconds, energy, is_steady, is_dropout: energy.frames > 0 }
+}
+
+fn Passage.dead_side(self) -> Side? {
+  if @is_dropout { @energy.weaker_side() } else { none }
+}
+
 fn Passage.run(self) -> Run { Run { first: @first, end: @end } }
 
 spec fn have_no_dropouts(passages: [Passage]) -> Bool {
@@ -52,6 +62,21 @@ spec fn are_harmless(passages: [Passage], blocks: Blocks) -> Bool {
   every passage in passages {
     if passage.is_dropout {
       dropouts.has_nothing_healthy(blocks, passage.first, passage.end)
+    }
+  }
+}
+
+// Whether no dropout that could be repaired has a long pause.
+spec fn have_no_long_pauses(passages: [Passage], blocks: Blocks, block_seconds: F64) -> Bool {
+  every passage in passages {
+    if passage.is_dropout and passage.seconds != 0.0 {
+      dropouts.has_no_long_pause(
+        blocks,
+        passage.energy.weaker_side(),
+        passage.first,
+        passage.end,
+        block_seconds,
+      )
     }
   }
 }
@@ -270,14 +295,7 @@ fn passages_around(
     invariant are_harmless(passages, blocks)
 
     passages.extend(between[at])
-    passages.push(Passage {
-      first: dropout.first,
-      end: dropout.end,
-      seconds: dropout.seconds,
-      energy: dropout.energy,
-      is_steady: dropout.is_steady,
-      is_dropout: true,
-    })
+    passages.push(Passage.of(dropout))
   }
 
   passages + between[found.size]
@@ -302,8 +320,62 @@ fn searched_again(
   passages_around(found, blocks, points, passage.run(), block_seconds)
 }
 
+// Returns one of the passages, in pieces if it's a dropout that has long pauses.
+fn split_at_pauses(
+  passages: [Passage],
+  at: Size,
+  blocks: Blocks,
+  block_seconds: F64,
+) -> List<Passage> {
+  claim if are_harmless(passages, blocks) { are_harmless(result, blocks) }
+  claim have_no_long_pauses(result, blocks, block_seconds)
+
+  Passage { first, end, seconds, energy, is_steady, .. } = passages[at]
+  side = passages[at].dead_side() else return [passages[at]]
+
+  var around = Run { first, end }
+  if passages.get(at - 1)?.dead_side() == side { around.first = passages[at - 1].first }
+  if passages.get(at + 1)?.dead_side() == side { around.end = passages[at + 1].end }
+
+  dropout = Dropout { side, first, end, seconds, energy, is_steady }
+  dropouts.split_at_pauses(dropout, around, blocks, block_seconds).map(part => Passage.of(part))
+}
+
+fn Passage.is_healthy(self) -> Bool { not @is_dropout and diagnosis.suspect(@energy) is none }
+
+// An even pause is one passage with any healthy sound beside it.
+fn join_even_pauses(passages: [Passage]) -> List<Passage> {
+  claim every group in result {
+    if group.is_dropout {
+      any passage in passages { identical(passage, group) }
+    }
+  }
+
+  var groups = List<Passage>()
+  for at, passage in passages {
+    invariant if at > 0 {
+      groups.size > 0 and groups[groups.size - 1].is_dropout == passages[at - 1].is_dropout
+    }
+
+    invariant every group in groups {
+      if group.is_dropout {
+        any each in passages { identical(each, group) }
+      }
+    }
+
+    belongs = at > 0
+      and passages[at - 1].is_healthy()
+      and passage.is_healthy()
+      and min(passages[at - 1].energy.frames, passage.energy.frames) == 0
+    if belongs { groups[groups.size - 1].absorb(passage) } else { groups.push(passage) }
+  }
+
+  groups
+}
+
 fn find_passages(blocks: Blocks, block_seconds: F64) -> List<Passage> {
   claim are_harmless(result, blocks)
+  claim have_no_long_pauses(result, blocks, block_seconds)
 
   points = changes.points_of(blocks)
   rough = settled_passages(blocks, points, blocks.all(), block_seconds)
@@ -314,12 +386,19 @@ fn find_passages(blocks: Blocks, block_seconds: F64) -> List<Passage> {
     passages_around(found, blocks, points, blocks.all(), block_seconds)
   }
 
-  passages.flat_map(passage => searched_again(passage, blocks, points, block_seconds))
+  searched = passages.flat_map(passage => searched_again(passage, blocks, points, block_seconds))
+  pieces =
+    parallel.filled_by(searched.size, at => split_at_pauses(searched, at, blocks, block_seconds))
+  join_even_pauses(pieces.flatten())
 }
 
 fn gather_evidence(passages: [Passage], block_seconds: F64) -> List<Evidence> {
   claim result.size == passages.size
-  claim every at, passage in passages { result[at].is_followed == passage.is_dropout }
+  claim every at, passage in passages {
+    result[at].is_followed == passage.is_dropout
+      and identical(result[at].energy, passage.energy)
+      and identical(result[at].seconds, passage.seconds)
+  }
 
   var evidence = passages.map(each => {
     Evidence {
@@ -369,7 +448,7 @@ fn stretch_of(part: Run, evidence: Evidence, blocks: Blocks, leave: [Fault]) -> 
 
   energy = evidence.energy
 
-  // With no evidence, it's just the block in which a side cut out or came back.
+  // With no evidence, it's an even pause, or just the block in which a side cut out or came back.
   finding = if energy.frames == 0 {
     Finding.healthy
   } else {
@@ -392,7 +471,11 @@ fn split_at_bursts(
   claim every piece in result { piece.is_justified(leave) }
   claim every piece in result {
     if piece.finding == :certain(:dead_side) {
-      evidence.is_followed and piece.first == part.first and piece.end == part.end
+      evidence.is_followed
+        and evidence.seconds != 0.0
+        and identical(piece.energy, evidence.energy)
+        and piece.first == part.first
+        and piece.end == part.end
     }
   }
 
