@@ -404,3 +404,18 @@ test "a side that comes back from hum in ambience that's as quiet is kept" with 
   mended = takes.spliced(right, 0, 4800, left)
   check_take(file_with(left, right), file_with(left, mended), rows, [4640])
 }
+
+test "music with only hum or a buzz on the right isn't decoded" with scenarios {
+  input = match each(0..2) {
+    0 => {
+      levels = takes.cycled([-19.0, -19.0, -19.0, -23.0, -23.0, -23.0], 50)
+      file_with(takes.sound(1, levels), hum_of(50))
+    }
+    else =>
+      file_with(steady(1, -13.0), takes.sound(2, takes.cycled([-36.0, -33.0, -36.0, -42.0], 50)))
+  }
+
+  row = "0:00.000  0:05.000     3.0 dB  3.0 dB  sum and difference?  "
+    + "none, as the sides may hold different things (would decode to left and right)"
+  check_take(input, input, row, [])
+}
