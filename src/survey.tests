@@ -622,3 +622,85 @@ test "a side is raised just where that adds no more than 5% to the offset of tha
     }
   }
 }
+
+// A block of 20 ms whose sides are unrelated. The levels are in dBFS.
+fn unrelated_block(left_level: F64, right_level: F64) -> Block {
+  (left, right) = (10.0.pow(left_level / 10.0), 10.0.pow(right_level / 10.0))
+  Block {
+    energy: Energy { frames: 160, left: 160.0 * left, right: 160.0 * right },
+    peaks: Peaks { left: left.sqrt(), right: right.sqrt(), sum: 0.0, difference: 0.0 },
+  }
+}
+
+// What the right does while notes on the left fall by `swing` decibels.
+type Right = follows | hum | hum_and_trace | buzz | rumble | opposite
+
+// These are in decibels, and in blocks.
+type Width = Int where 8 <= it <= 17
+type NoteSwing = Int where 0 <= it <= 16
+type NoteLength = Int where 6 <= it <= 40
+
+fn notes_beside(
+  right: Right,
+  width: Width,
+  swing: NoteSwing,
+  length: NoteLength,
+  count: Size,
+) -> List<Block> {
+  var rng = random.new(width + swing + length)
+  List.filled_by(count, at => {
+    note = F64(swing) * (0.5 - F64(at % length) / F64(length))
+    change = match right {
+      :follows => note + 2.0 * rng.float() - 1.0
+      :hum => 0.0
+      :hum_and_trace => note / 12.0
+      :buzz => if at % 5 == 0 { 4.0 } else { -1.0 }
+      :rumble => 12.0 * rng.float() - 7.0
+      :opposite => -note / 2.0
+    }
+
+    unrelated_block(note - 20.0, change - 20.0 - F64(width))
+  })
+}
+
+fn decoded_runs(blocks: [Block]) -> List<Run> {
+  find_stretches(packed(blocks), 0.02, [])
+    .filter(stretch => stretch.finding == :certain(:sum_difference))
+    .map(stretch => stretch.run())
+}
+
+test "sound is decoded if its sides rise and fall together, and not otherwise" (
+  right: Right,
+  width: Width,
+  swing: NoteSwing,
+  length: NoteLength,
+  bump: u8?,
+) {
+  var blocks = notes_beside(right, width, swing, length, 300)
+  if right == :follows and swing >= 6 {
+    expect decoded_runs(blocks) == [Run { first: 0, end: 300 }]
+  } else if right != :follows or swing <= 3 {
+    // One knock or dip that the sides share isn't enough.
+    if bump is some(at) { blocks[at] = unrelated_block(-50.0, -50.0 - F64(width)) }
+    expect decoded_runs(blocks).is_empty()
+  }
+}
+
+test "hum isn't decoded along with true sum and difference beside it" (
+  width: Width,
+  hum_width: Width,
+  swing: NoteSwing,
+  length: NoteLength,
+  extra: u8,
+) {
+  sound = notes_beside(:follows, width, 12, length, 500)
+  noise_end = 700 + Int(extra)
+  [before, after] = decoded_runs(
+    sound + notes_beside(:hum, hum_width, swing, length, noise_end - 500) + sound
+  ) else {
+    panic("the sound on each side is decoded")
+  }
+
+  expect before.first == 0 and 300 < before.end <= 500
+  expect noise_end <= after.first < noise_end + 200 and after.end == noise_end + 500
+}
