@@ -8,9 +8,6 @@
   can't be told from it, at the edge of a dead stretch or inside one, and may be replaced too.
 - **Should a side that keeps cutting out for under a second be repaired?** Rule 9 comes first, so
   it's only reported, though the dead blocks may add up to many seconds.
-- **Is noise that isn't called dead to be decoded as sum and difference?** On the right, beside even
-  music, it's often a sure finding, which puts the noise in both ears. That's so of hum that's under
-  20 dB down, of rumble, and of a 60 Hz buzz, whose pulses fall unevenly in blocks. It bends rule 10.
 - **Should 24 valid bits in a 32-bit sample stay 24?** A mix uses all 32, and the header is kept.
 - **Do the thresholds suit real takes?** They were set on synthesized sound.
 
@@ -31,6 +28,7 @@
 11. Raising a weak side never makes a burst, even where that side is at full level for a moment.
 12. Ctrl-C leaves the old output or the whole new one, and nothing else.
 13. A side is never replaced through 2 seconds in which it's never 10 dB below the other.
+14. Sound is only decoded as sum and difference if its sides rise and fall together.
 
 ## Other rules
 - "Reversed" means flipped polarity. Left and right that were swapped aren't looked for.
@@ -66,7 +64,7 @@
 - The levels are uncertain if a raise would make the side's offset larger by over 5% of full scale.
   The offset is the mean over that one stretch, its short pauses included. A smaller one is raised.
 - Sum and difference is sure if the left is 6 dB up and the correlation is within 0.25 of zero. With
-  the sum on the right, it's only reported, as uneven.
+  the sum on the right, it's only reported, as uneven. README.md has the rule for rising and falling.
 - A sure finding needs 1 s of sound for flipped or dead, and 2 s for the others. Those others also
   need the two sides to grow loud and quiet together.
 - A lean to one side is uncertain if similar sound leans the other way within 10 s. For a side

@@ -7,7 +7,7 @@ import ./channels { Channels }
 import ./pcm { Encoding }
 import ./plain
 import ./plain_repair
-import ./signals { Wiring, noise }
+import ./signals { Wiring, sure_noise }
 import ./takes { steady, zeroed }
 import ./wav_files { chunk, format_body, riff, wav_file }
 
@@ -23,7 +23,7 @@ fn with_input(contents: [u8], scene: fn()) {
 }
 
 fn sound(encoding: Encoding, wiring: Wiring, frames: Size) -> List<u8> {
-  noise(wiring, frames).encoded(encoding)
+  sure_noise(wiring, frames).encoded(encoding)
 }
 
 fn format_of(encoding: Encoding) -> List<u8> {
@@ -66,7 +66,7 @@ test "every fault in a loud recording comes out as the plain version has it" wit
   wirings = [Wiring.weak_flipped_right, :weak_right, :dead_right, :muted, :sum_difference, :flipped]
   var loud = Channels {}
   for wiring in wirings {
-    part = noise(wiring, 28 * block_frames, peak: 0.999)
+    part = sure_noise(wiring, 28 * block_frames, peak: 0.999)
     loud = Channels { left: loud.left + part.left, right: loud.right + part.right }
   }
 
@@ -125,7 +125,7 @@ const full_report = """
   Crossfade at 0:11.920, frames 23840 to 23999
 
   In mono         Loss  Survives  Sounds thin  Nearly vanishes
-  As recorded   2.5 dB  0:09.600     0:02.400         0:00.000
+  As recorded   2.4 dB  0:09.600     0:02.400         0:00.000
   With repairs  0.4 dB  0:12.000     0:00.000         0:00.000
 
   Nothing was written. Add --out FILE to save the result.

@@ -38,7 +38,21 @@ pub fn noise(wiring: Wiring, frames: Size, peak: F64 = 0.5) -> Channels {
   channels
 }
 
+// The same, except that sum and difference rises and falls, as it has to if it's to be decoded.
+pub fn sure_noise(wiring: Wiring, frames: Size, peak: F64 = 0.5) -> Channels {
+  var channels = noise(wiring, frames, peak)
+  for at in 0..frames {
+    if wiring == :sum_difference and at % 640 >= 320 {
+      channels.left[at] *= 0.5
+      channels.right[at] *= 0.5
+    }
+  }
+
+  channels
+}
+
 const typical_blocks: List<Block> = Wiring.all.map(wiring => noise(wiring, 960).measured())
+const soft_sum_difference = noise(:sum_difference, 960, peak: 0.25).measured()
 
 pub fn packed(list: [Block]) -> Blocks {
   var blocks = Blocks(:int32, list.size)
@@ -46,7 +60,13 @@ pub fn packed(list: [Block]) -> Blocks {
   blocks
 }
 
-// Each part is a wiring, and how many blocks it lasts.
+// Each part is a wiring, and how many blocks it lasts. Sum and difference rises and falls here too.
 pub fn blocks_of(parts: [(Wiring, u8)]) -> List<Block> {
-  parts.flat_map(((wiring, count)) => List.filled(count, typical_blocks[Int(wiring)]))
+  parts.flat_map(((wiring, count)) => List.filled_by(count, at => {
+    if wiring == :sum_difference and at % 4 >= 2 {
+      soft_sum_difference
+    } else {
+      typical_blocks[Int(wiring)]
+    }
+  }))
 }

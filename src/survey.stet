@@ -6,6 +6,7 @@ import ./changes { Point }
 import ./diagnosis { Evidence, Fault, Finding }
 import ./dropouts { Dropout }
 import ./measure { Energy, Side }
+import ./swells
 
 // The blocks from `first` up to `end`. `energy` is what the finding was based on: the sound of the
 // whole passage, which may go on beyond a pause.
@@ -497,6 +498,35 @@ fn split_at_bursts(
   pieces
 }
 
+// Returns a stretch in pieces, if it's sum and difference and its sides only rise and fall together
+// in some of it. `swelling` has the parts of its passage in which they do.
+fn split_at_swells(stretch: Stretch, swelling: [Run]) -> List<Stretch> {
+  claim every piece in result {
+    identical(piece, stretch)
+      or (identical(piece.energy, stretch.energy)
+        and piece.finding == stretch.finding
+        and piece.finding != :certain(:dead_side))
+      or piece.finding is :uncertain(_, _)
+  }
+
+  if stretch.finding is not :certain(:sum_difference) | :uncertain(:sum_difference, :overruled) {
+    return [stretch]
+  }
+
+  var pieces = List<Stretch>()
+  var rest = Stretch { ..stretch, finding: :uncertain(:sum_difference, :unrelated) }
+  for run in swelling {
+    (first, end) = (max(run.first, stretch.first), min(run.end, stretch.end))
+    if first >= end { continue }
+    if rest.first < first { pieces.push(Stretch { ..rest, end: first }) }
+    pieces.push(Stretch { ..stretch, first, end })
+    rest.first = end
+  }
+
+  if rest.first < rest.end { pieces.push(rest) }
+  pieces
+}
+
 // Whether a sure finding fits the energy that its repair is worked out from.
 spec fn Stretch.is_justified(self, leave: [Fault]) -> Bool {
   :certain(fault) = @finding else return true
@@ -528,12 +558,22 @@ pub fn find_stretches(blocks: Blocks, block_seconds: F64, leave: [Fault]) -> Lis
   parts = parallel.map(passages, passage => split_at_silences(blocks, passage, block_seconds))
   var stretches = List<Stretch>(), covered: Size = 0
   for index, evidence in gather_evidence(passages, block_seconds) {
+    may_be_decoded = diagnosis.suspect(evidence.energy, evidence.is_steady) == :sum_difference
+    swelling = if may_be_decoded {
+      swells.find(blocks, passages[index].run(), block_seconds)
+    } else {
+      []
+    }
+
     for part in parts[index] {
       if covered < part.first {
         stretches.push(Stretch { first: covered, end: part.first, finding: :silent })
       }
 
-      stretches += split_at_bursts(part, evidence, blocks, block_seconds, leave)
+      for piece in split_at_bursts(part, evidence, blocks, block_seconds, leave) {
+        stretches += split_at_swells(piece, swelling)
+      }
+
       covered = part.end
     }
   }

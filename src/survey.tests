@@ -704,3 +704,19 @@ test "hum isn't decoded along with true sum and difference beside it" (
   expect before.first == 0 and 300 < before.end <= 500
   expect noise_end <= after.first < noise_end + 200 and after.end == noise_end + 500
 }
+
+test "phrases are decoded together across silence, which is no rise or fall itself" {
+  silence = List.filled(each(30, 150), unrelated_block(-90.0, -100.0))
+  (phrase, even) = (notes_beside(:follows, 10, 12, 20, 60), notes_beside(:hum, 10, 0, 20, 60))
+  decoded = decoded_runs(phrase + silence + phrase)
+  expect decoded.first()?.first == 0 and decoded.last()?.end == 120 + silence.size
+  expect decoded_runs(even + silence + even).is_empty()
+}
+
+test "noise is in doubt for its own reason, even if sum and difference is to be left" {
+  (right, doubt) =
+    each((Right.follows, diagnosis.Doubt.overruled), (Right.hum, diagnosis.Doubt.unrelated))
+  blocks = packed(notes_beside(right, 15, 6, 20, 300))
+  expect find_stretches(blocks, 0.02, [:sum_difference]).map(stretch => stretch.finding)
+    == [:uncertain(:sum_difference, doubt)]
+}
