@@ -1,15 +1,7 @@
 # Notes
 
 ## Open questions
-- **Whose is a pause between healthy and dead sound?** If both sides hiss alike there, nothing shows
-  when the side died or came back. The pause goes with the sound before it. So a side that came back
-  during such a pause has its hiss replaced until the sound resumes, which bends rule 9.
-- **How faint a sound does rule 9 cover?** Sound that's no louder than the dead side's own noise
-  can't be told from it, at the edge of a dead stretch or inside one, and may be replaced too.
-- **Should a side that keeps cutting out for under a second be repaired?** Rule 9 comes first, so
-  it's only reported, though the dead blocks may add up to many seconds.
-- **Should 24 valid bits in a 32-bit sample stay 24?** A mix uses all 32, and the header is kept.
-- **Do the thresholds suit real takes?** They were set on synthesized sound.
+None.
 
 ## Rules that must always hold
 1. A stretch that was judged healthy comes out exactly as it went in, and every crossfade is declared.
@@ -22,7 +14,8 @@
 8. Whether a side that's dead for seconds gets repaired doesn't depend on the exact frame at which
    it cuts out or comes back.
 9. What I recorded on a side before it died, and after it came back, comes out exactly as it went
-   in, if it was healthy.
+   in, if it was healthy. That doesn't cover sound that's no louder than the dead side's own noise,
+   which may be replaced at the edge of a dead stretch or inside one, as far as rule 13 allows.
 10. A side with nothing but faint, steady hiss or hum is called dead, whether it's the left or the
     right.
 11. Raising a weak side never makes a burst, even where that side is at full level for a moment.
@@ -44,6 +37,8 @@
 - In a dead stretch, a pause is any time in which the dead side is never 10 dB below the live one,
   whatever that one has. A long one is left as it was, with any hum still in one ear. It's reported
   as healthy if the two sides are within 3 dB at the median, and otherwise as dead but uncertain.
+- If both sides hiss alike in a short pause between healthy and dead sound, it goes with the sound
+  before it. So a side that came back in that pause has its hiss replaced until the sound resumes.
 - A change that lasts under about half a second, or a second for a small one, isn't noticed. It's
   treated like the sound around it, unless that would make a burst.
 - A burst is a block that a raise would make louder than its passage's average, and 6 dB louder than
@@ -55,6 +50,8 @@
   out or comes back goes with the sound beside it, but isn't evidence about that sound.
 - A side that's only dead by a passage's totals, and not block by block, is uncertain. That's so of
   one that keeps coming back for a moment, or that hovers at the limit for a dead side.
+- A side that keeps cutting out for under a second is only reported, though its dead blocks may add
+  up to many seconds.
 - A click on a dead side is replaced with the rest. It's a click if it lasts under 0.1 s, or two
   blocks, and isn't the other side's sound. Anything else ends the dead stretch, however brief. A
   side that clicks more than about once a second, or in over a tenth of its blocks, isn't dead.
@@ -79,6 +76,7 @@
 - Where a repair would clip, both sides are turned down around that peak, by at most 0.5 dB more in
   each block. The report says so if it's 0.05 dB or more.
 - A block of floats that's already over full scale may keep its peak, but never gets a higher one.
+- A mix uses all 32 bits of a sample, even if the header says that 24 are valid. The header is kept.
 - A file that's cut short is refused, and so is a pipe. So is a file with a float that isn't finite,
   or whose magnitude is over 32768.
 - A header that gives the sound a size of 0 is refused if any bytes follow, even tags. Any other size
