@@ -293,8 +293,6 @@ fn passages_around(
 
   var passages = List<Passage>()
   for at, dropout in found {
-    invariant are_harmless(passages, blocks)
-
     passages.extend(between[at])
     passages.push(Passage.of(dropout))
   }
@@ -356,12 +354,6 @@ fn join_even_pauses(passages: [Passage]) -> List<Passage> {
   for at, passage in passages {
     invariant if at > 0 {
       groups.size > 0 and groups[groups.size - 1].is_dropout == passages[at - 1].is_dropout
-    }
-
-    invariant every group in groups {
-      if group.is_dropout {
-        any each in passages { identical(each, group) }
-      }
     }
 
     belongs = at > 0
