@@ -1,7 +1,9 @@
 # Notes
 
 ## Open questions
-None.
+- **Is 4 s the right span for rule 14?** A shorter spell of noise next to true sum and difference is
+  decoded with it, and so at times is a longer one that wavers. A shorter span would catch more of
+  that, but leave more holes in ordinary music.
 
 ## Rules that must always hold
 1. A stretch that was judged healthy comes out exactly as it went in, and every crossfade is declared.
