@@ -1,18 +1,22 @@
 # Notes
 
 ## Open questions
-- **Is 4 s the right span for rule 14?** A shorter spell of noise next to true sum and difference is
-  decoded with it, and so at times is a longer one that wavers. A shorter span would catch more of
-  that, but leave more holes in ordinary music.
+- **Should the crossfade of my own `copy` stay out of a silent block in which the replaced side is
+  alive?** That's taken as a guard against a wrong guess, so it binds only the program's repairs. Mine
+  lies in the silence, like any other repair's. A `keep` on the silence moves it inside my span.
 
 ## Rules that must always hold
+In a span that I decide, my decision replaces the program's judgment. So rules 1, 3, 4, 8 to 11, 13
+and 14 are about the rest of the recording, apart from declaring crossfades. The others hold in both.
+
 1. A stretch that was judged healthy comes out exactly as it went in, and every crossfade is declared.
 2. My recording's length never changes.
 3. Silence never triggers a repair.
 4. An uncertain diagnosis is only reported, and that stretch is left as it was.
 5. No repair makes a sample clip.
 6. No sample differs from the plain version's by more than one step.
-7. My original is never overwritten, and I never get half of an output file.
+7. My original and my list of decisions are never overwritten, and I never get half of an output
+   file.
 8. Whether a side that's dead for seconds gets repaired doesn't depend on the exact frame at which
    it cuts out or comes back.
 9. What I recorded on a side before it died, and after it came back, comes out exactly as it went
@@ -24,6 +28,10 @@
 12. Ctrl-C leaves the old output or the whole new one, and nothing else.
 13. A side is never replaced through 2 seconds in which it's never 10 dB below the other.
 14. Sound is only decoded as sum and difference if its sides rise and fall together.
+15. A span that I keep comes out byte for byte.
+16. A span that I repair gets just the mix that I asked for, apart from crossfades and turning down,
+    and never clips.
+17. Outside my spans, a decision changes nothing but the crossfades and turning down beside it.
 
 ## Other rules
 - "Reversed" means flipped polarity. Left and right that were swapped aren't looked for.
@@ -83,3 +91,15 @@
   or whose magnitude is over 32768.
 - A header that gives the sound a size of 0 is refused if any bytes follow, even tags. Any other size
   is believed.
+- In a list of decisions, words are lowercase but for `dB`. A line may be indented, and so may a
+  comment, but a comment can't follow a decision. The comma needs no space. A byte-order mark is
+  skipped.
+- A time's first number may have any size and leading zeros, so `75:00` is `1:15:00`. The others have
+  two digits and are under 60, and a fraction has one to three digits.
+- The recording's end is an edge of a block too, and a short last block counts as one block. If that
+  one is so short that its start prints as the length, that time means the end.
+- If several lines are at fault, the first is named. A line that overlaps any above it is at fault.
+- `even levels` raises by the exact gap, which the report rounds. With no gap at all, it shows as
+  `raise left 0.0 dB`, and has the same mix as sound that's left alone.
+- If my spans leave one block of a repair between two that are left alone, it has no room for a
+  crossfade. It comes out as it went in, though its row still names the repair.
