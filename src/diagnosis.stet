@@ -1,4 +1,5 @@
 // Decides what's wrong with one passage of sound, and whether that's sure enough to act on.
+import ./decision { Decision }
 import ./measure { Energy }
 
 // A wide gap between the levels may be a moment of panning, so those faults take longer to believe.
@@ -21,7 +22,8 @@ pub table Doubt | reason: Str {
   overruled     | "you asked to leave it"
 }
 
-pub type Finding = silent | healthy | uncertain(Fault, Doubt) | certain(Fault)
+// `decided` is the editor's word, which takes the place of what was judged.
+pub type Finding = silent | healthy | uncertain(Fault, Doubt) | certain(Fault) | decided(Decision)
 
 pub data Evidence {
   energy: Energy,

@@ -1,6 +1,7 @@
 // The plain version of a whole repair, from the findings to the samples. It follows README.md and
 // NOTES.md a block at a time, and shares none of the program's planning or mixing.
 import ./channels { Channels }
+import ./decision { Repair }
 import ./diagnosis { Fault }
 import ./measure { Energy }
 import ./pcm { Encoding }
@@ -29,6 +30,31 @@ fn weights_for(fault: Fault, energy: Energy) -> Weights {
   }
 }
 
+// What a repair that the editor asked for makes of one frame.
+fn decided_frame(repair: Repair, left: F64, right: F64) -> (F64, F64) {
+  match repair {
+    :invert(side) => if side == :left { (-left, right) } else { (left, -right) }
+    :raise(raise) => if raise.side == :left {
+      (left * raise.gain, right)
+    } else {
+      (left, right * raise.gain)
+    }
+    :invert_and_raise(side, raise) => {
+      inverted = decided_frame(:invert(side), left, right)
+      decided_frame(:raise(raise), inverted.0, inverted.1)
+    }
+    :copy_from(side) => if side == :left { (left, left) } else { (right, right) }
+    :swap_sides => (right, left)
+    :decode(:left) => (left + right, left - right)
+    :decode(:right) => decided_frame(:decode(:left), right, left)
+  }
+}
+
+fn decided_weights(repair: Repair) -> Weights {
+  (of_left, of_right) = (decided_frame(repair, 1.0, 0.0), decided_frame(repair, 0.0, 1.0))
+  [of_left.0, of_right.0, of_left.1, of_right.1]
+}
+
 // Whether a side has more in a silent block, or much less, than in the dead blocks nearby.
 fn is_alive(block: Channels, is_right: Bool, nearby: [Channels]) -> Bool {
   (level, peak) = level_and_peak(block, is_right)
@@ -53,9 +79,10 @@ fn roles_of(stretches: [Stretch], blocks: [Channels]) -> List<Role> {
   var roles = List<Role>()
   for stretch in stretches {
     role: Role = match stretch.finding {
-      :healthy | :uncertain(_, _) => :kept
+      :healthy | :uncertain(_, _) | :decided(:keep) => :kept
       :silent => :silent
       :certain(fault) => :repaired(weights_for(fault, stretch.energy))
+      :decided(:repair(repair)) => :repaired(decided_weights(repair))
     }
 
     roles.grow_to(stretch.end, role)

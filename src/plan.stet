@@ -16,7 +16,7 @@ import ./survey { Stretch }
 // Turning down and back up goes no faster than this factor in each block, which is 0.5 dB.
 const trim_slope = 1.059
 
-// A repair raises a side by less than 40 dB, since one that's any weaker is dead.
+// A repair raises a side by 40 dB at most. One that's any weaker is dead, or the raise is refused.
 const highest_weight = 101.0
 
 // The mix that puts one side, as it is, on both.
@@ -64,12 +64,13 @@ spec fn Need.can_bear(self, aim: Mix) -> Bool {
 }
 
 fn need_of(stretch: Stretch) -> Need {
-  claim (result is :repair(_)) == (stretch.finding is :certain(_))
-  claim (result is :untouched) == (stretch.finding is :healthy | :uncertain(_, _))
+  claim (result is :repair(_)) == (stretch.finding is :certain(_) | :decided(:repair(_)))
+  claim (result is :untouched) == (stretch.finding is :healthy | :uncertain(_, _) | :decided(:keep))
 
   match stretch.finding {
-    :healthy | :uncertain(_, _) => :untouched
+    :healthy | :uncertain(_, _) | :decided(:keep) => :untouched
     :silent => :free
+    :decided(:repair(repair)) => :repair(repair.mix())
     :certain(fault) => {
       repair = repair_for(fault, stretch.energy)
       if not repair.is_within(highest_weight) { panic("a side that weak is dead") }
@@ -408,13 +409,16 @@ fn trims_for(spans: [Span], blocks: Blocks, ceiling: F64) -> List<Trim> {
   trims
 }
 
-// Whether the plan does with a stretch what its finding asks for. Healthy and uncertain sound is
-// copied, a repair is the one for its fault, and any other change of mix is listed as a crossfade.
+// Whether the plan does with a stretch what its finding asks for. Healthy, uncertain and kept sound
+// is copied, a repair is the one for its fault or the one that was decided, and any other change of
+// mix is listed as a crossfade.
 pub spec fn Plan.follows(self, stretch: Stretch) -> Bool {
   every at in stretch.first..stretch.end {
     match stretch.finding {
-      :healthy | :uncertain(_, _) => @copies(at)
+      :healthy | :uncertain(_, _) | :decided(:keep) => @copies(at)
       :silent => @copies(at) or @crossfades.has(Size(at))
+      :decided(:repair(repair)) => (@aim(at) == @aim(at + 1) or @crossfades.has(Size(at)))
+        and (at == stretch.first or (@aim(at) else mix.unchanged) == repair.mix())
       :certain(fault) => (@aim(at) == @aim(at + 1) or @crossfades.has(Size(at)))
         and (at == stretch.first
           or (@aim(at) is some(aim) and identical(aim, repair_for(fault, stretch.energy))))

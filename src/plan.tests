@@ -65,9 +65,9 @@ test "only sure faults and declared crossfades are mixed, and the mix never jump
   for at, finding in findings {
     is_mixed = plan.ramp(at) is not none
     match finding {
-      :healthy | :uncertain(_, _) => expect not is_mixed
+      :healthy | :uncertain(_, _) | :decided(:keep) => expect not is_mixed
       :silent => expect is_mixed == plan.crossfades.has(at)
-      :certain(_) => {}
+      :certain(_) | :decided(:repair(_)) => {}
     }
 
     if at > 0 {

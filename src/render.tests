@@ -45,9 +45,9 @@ test "the output keeps every rule, whatever was found" (
   for at, stretch in stretches {
     (before, after) = (input[at * size..][..size], file[header_size + at * size..][..size])
     match stretch.finding {
-      :healthy | :uncertain(_, _) => expect after == before
+      :healthy | :uncertain(_, _) | :decided(:keep) => expect after == before
       :silent => expect after == before or repairs.crossfades.has(at)
-      :certain(_) => {}
+      :certain(_) | :decided(:repair(_)) => {}
     }
 
     ramp = repairs.ramp(at) else Ramp { from: mix.unchanged, to: mix.unchanged }

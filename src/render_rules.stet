@@ -100,13 +100,13 @@ pub proof fn rest_is_kept(original: [u8], layout: Layout, repairs: Plan) {
   }
 }
 
-// Whether a healthy or uncertain stretch comes out byte for byte, whatever the file holds, and a
-// silent one does outside the crossfades.
+// Whether a healthy, uncertain or kept stretch comes out byte for byte, whatever the file holds,
+// and a silent one does outside the crossfades.
 pub spec fn keeps(stretch: Stretch, layout: Layout, repairs: Plan) -> Bool {
   opaque
   every original: List<u8> {
     every block in stretch.first..stretch.end {
-      is_kept = stretch.finding is :healthy | :uncertain(_, _)
+      is_kept = stretch.finding is :healthy | :uncertain(_, _) | :decided(:keep)
         or (stretch.finding is :silent and not repairs.crossfades.has(Size(block)))
       if is_kept and layout.start_of(layout.block_count()) <= original.size {
         block_of(repaired(original, layout, repairs), layout, block)

@@ -2,6 +2,7 @@
 import parallel
 import unicode
 import ./blocks { Blocks }
+import ./decision { Raise, Repair }
 import ./diagnosis { Fault }
 import ./measure { Energy, decibels }
 import ./plan { Plan }
@@ -69,6 +70,28 @@ fn describe_sure(fault: Fault, energy: Energy) -> (Text, Text) {
   ("{name}, uneven?", "{repair} (would also {describe(:uneven, energy).1})")
 }
 
+fn raise_text(raise: Raise) -> Text {
+  "raise {raise.side.name} {decibel_text(decibels(raise.gain * raise.gain))}"
+}
+
+fn repair_text(repair: Repair) -> Text {
+  match repair {
+    :invert(side) => "invert {side.name}"
+    :raise(raise) => raise_text(raise)
+    :invert_and_raise(side, raise) => "invert {side.name}, {raise_text(raise)}"
+    :copy_from(side) => "copy {side.name} to {side.other().name}"
+    :swap_sides => "swap sides"
+    :decode(:left) => "decode to left and right"
+    :decode(:right) => "decode with the sum on the right"
+  }
+}
+
+fn Row.with_note_on_peaks(self, repair: Str) -> Text {
+  trim = decibels(@lowest_trim * @lowest_trim)
+  if trim > -0.05 { return repair }  // It would print as 0.0 dB.
+  "{repair}; peaks turned down by up to {decibel_text(trim)}"
+}
+
 fn Row.finding_and_repair(self) -> (Text, Text) {
   match @stretch.finding {
     :silent => ("silent", "none")
@@ -79,10 +102,10 @@ fn Row.finding_and_repair(self) -> (Text, Text) {
     }
     :certain(fault) => {
       (name, repair) = describe_sure(fault, @stretch.energy)
-      trim = decibels(@lowest_trim * @lowest_trim)
-      if trim > -0.05 { return (name, repair) }  // It would print as 0.0 dB.
-      (name, "{repair}; peaks turned down by up to {decibel_text(trim)}")
+      (name, @with_note_on_peaks(repair))
     }
+    :decided(:keep) => ("your decision", "none")
+    :decided(:repair(repair)) => ("your decision", @with_note_on_peaks(repair_text(repair)))
   }
 }
 

@@ -49,3 +49,15 @@ test "a row names all that's suspected, whatever is repaired, doubted or left" (
   expect words.contains("dead") == (fault == :dead_side)
   expect words.contains("sum and difference") == (fault == :sum_difference)
 }
+
+fn decided_row(decided: decision.Decision, lowest_trim: F64 = 1.0) -> (Text, Text) {
+  stretch = Stretch { first: 0, end: 3, finding: :decided(decided) }
+  Row { stretch, before: Energy {}, after: Energy {}, lowest_trim }.finding_and_repair()
+}
+
+test "a decided row has its repair, and any note on peaks" {
+  repair = Repair.invert_and_raise(:left, Raise { side: :right, gain: 2.0 })
+  expect decided_row(:keep) == ("your decision", "none")
+  expect decided_row(:repair(repair)) == ("your decision", "invert left, raise right 6.0 dB")
+  expect decided_row(:repair(:swap_sides), 0.5).1 == "swap sides; peaks turned down by up to 6.0 dB"
+}

@@ -22,8 +22,9 @@ spec fn parts_suit(parts: [Part], stretches: [Stretch]) -> Bool {
 
 spec fn suits(need: Need, stretch: Stretch) -> Bool {
   match stretch.finding {
-    :healthy | :uncertain(_, _) => need is :untouched
+    :healthy | :uncertain(_, _) | :decided(:keep) => need is :untouched
     :silent => need is :untouched | :free
+    :decided(:repair(repair)) => need is :repair(chosen) and identical(chosen, repair.mix())
     :certain(fault) =>
       need is :repair(chosen) and identical(chosen, repair_for(fault, stretch.energy))
   }
@@ -108,8 +109,11 @@ proof fn block_suits(
 
 spec fn aims_suit(spans: [Span], stretch: Stretch, at: Int) -> Bool {
   match stretch.finding {
-    :healthy | :uncertain(_, _) => target_in(spans, at) is none and target_in(spans, at + 1) is none
+    :healthy | :uncertain(_, _) | :decided(:keep) =>
+      target_in(spans, at) is none and target_in(spans, at + 1) is none
     :silent => true
+    :decided(:repair(repair)) =>
+      at == stretch.first or (target_in(spans, at) else mix.unchanged) == repair.mix()
     :certain(fault) => at == stretch.first
       or (target_in(spans, at) is some(aim) and identical(aim, repair_for(fault, stretch.energy)))
   }
