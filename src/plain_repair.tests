@@ -169,7 +169,11 @@ pub fn repair(
     bytes.chunks(block_frames * encoding.frame_size).map(each => channels.decoded(encoding, each))
   roles = roles_of(stretches, blocks)
   aims = List.filled_by(blocks.size + 1, edge => {
-    aim_between(roles.get(edge - 1) else :silent, roles.get(edge) else :silent)
+    (before, after) = (roles.get(edge - 1) else :silent, roles.get(edge) else :silent)
+    aim = aim_between(before, after)
+
+    // A repair that changes nothing has the same mix as sound that's left alone.
+    if aim == as_recorded and [before, after].has(:repaired(as_recorded)) { none } else { aim }
   })
 
   gains = gains_at(aims, blocks, encoding)

@@ -49,8 +49,9 @@ pub fn repair_for(fault: Fault, energy: Energy) -> Mix {
   }
 }
 
-// What a block needs. One that's `free` is silent, and may hold a neighbor's crossfade.
-type Need = untouched | free | repair(Mix)
+// What a block needs. One that's `free` is silent, and may hold a neighbor's crossfade. One
+// that's `idle` has a repair that comes to nothing, as evening levels that are already even does.
+type Need = untouched | free | idle | repair(Mix)
 
 spec fn Need.is_moderate(self) -> Bool {
   if self is :repair(repair) { repair.is_within(highest_weight) } else { true }
@@ -64,13 +65,17 @@ spec fn Need.can_bear(self, aim: Mix) -> Bool {
 }
 
 fn need_of(stretch: Stretch) -> Need {
-  claim (result is :repair(_)) == (stretch.finding is :certain(_) | :decided(:repair(_)))
+  claim (result is :idle | :repair(_)) == (stretch.finding is :certain(_) | :decided(:repair(_)))
   claim (result is :untouched) == (stretch.finding is :healthy | :uncertain(_, _) | :decided(:keep))
 
   match stretch.finding {
     :healthy | :uncertain(_, _) | :decided(:keep) => :untouched
     :silent => :free
-    :decided(:repair(repair)) => :repair(repair.mix())
+    :decided(:repair(repair)) => if repair.mix() == mix.unchanged {
+      :idle
+    } else {
+      :repair(repair.mix())
+    }
     :certain(fault) => {
       repair = repair_for(fault, stretch.energy)
       if not repair.is_within(highest_weight) { panic("a side that weak is dead") }
@@ -152,7 +157,11 @@ fn mix_between(before: Need, after: Need) -> Mix? {
   }
 
   match (before, after) {
-    (:untouched, _) | (_, :untouched) | (:free, :free) => none
+    (:untouched, _) | (_, :untouched) | (:free | :idle, :free | :idle) => none
+    (:repair(only), :idle) | (:idle, :repair(only)) => {
+      middle = meeting_of(only, mix.unchanged)
+      if middle == mix.unchanged { none } else { middle }
+    }
     (:repair(only), :free) | (:free, :repair(only)) => only
     (:repair(first), :repair(second)) => meeting_of(first, second)
   }

@@ -1,4 +1,5 @@
 import ./channels { Channels }
+import ./decision
 import ./diagnosis { Finding }
 import ./measure { Block }
 import ./pcm { Encoding }
@@ -56,6 +57,37 @@ test "a crossfade goes in the silence if there is any, and otherwise in the repa
 test "one silent block between two equal repairs is declared" {
   flipped = Finding.certain(:flipped)
   expect plan_for([flipped, :silent, flipped], quiet_blocks(3)).crossfades == [1]
+}
+
+// Returns the crossfades, if each finding lasts three blocks.
+fn crossfades_for(findings: [Finding]) -> List<Size> {
+  stretches = List.filled_by(findings.size, at => {
+    Stretch { first: 3 * at, end: 3 * at + 3, finding: findings[at], energy: lopsided }
+  })
+
+  Plan(stretches, packed(quiet_blocks(3 * findings.size)), 1.0).crossfades
+}
+
+fn raise_right(gain: decision.Gain) -> Finding {
+  :decided(:repair(:raise(decision.Raise { side: :right, gain })))
+}
+
+test "a decision needs no crossfade to a neighbor with the same mix" {
+  (mine, neighbor) = each(
+    (Finding.decided(:repair(:invert(:right))), Finding.certain(:flipped)),
+    (Finding.decided(:repair(:copy_from(:left))), Finding.certain(:dead_side)),
+    (Finding.decided(:repair(:decode(:left))), Finding.certain(:sum_difference)),
+    (raise_right(10.0), Finding.certain(:uneven)),
+    (raise_right(1.0), Finding.healthy),
+    (raise_right(1.0), Finding.silent),
+  )
+  expect crossfades_for([neighbor, mine, mine, neighbor]) == []
+}
+
+test "a repair that comes to nothing still gives a block to a crossfade, and a kept span doesn't" {
+  expect crossfades_for([raise_right(1.0), :certain(:flipped)]) == [2, 3]
+  expect crossfades_for([raise_right(1.0), raise_right(2.0)]) == [3]
+  expect crossfades_for([:decided(:keep), :certain(:flipped)]) == [3]
 }
 
 test "only sure faults and declared crossfades are mixed, and the mix never jumps" (

@@ -24,7 +24,11 @@ spec fn suits(need: Need, stretch: Stretch) -> Bool {
   match stretch.finding {
     :healthy | :uncertain(_, _) | :decided(:keep) => need is :untouched
     :silent => need is :untouched | :free
-    :decided(:repair(repair)) => need is :repair(chosen) and identical(chosen, repair.mix())
+    :decided(:repair(repair)) => if need is :repair(chosen) {
+      identical(chosen, repair.mix())
+    } else {
+      need is :idle and repair.mix() == mix.unchanged
+    }
     :certain(fault) =>
       need is :repair(chosen) and identical(chosen, repair_for(fault, stretch.energy))
   }
@@ -40,7 +44,7 @@ spec fn spans_cover(spans: [Span], edges: Int) -> Bool {
 spec fn allows(need: Need, target: Mix?, is_inside: Bool) -> Bool {
   match need {
     :untouched => target is none
-    :free => if is_inside { target is none }
+    :free | :idle => if is_inside { target is none }
     :repair(wanted) => if is_inside { target is some(aim) and identical(aim, wanted) }
   }
 }
