@@ -75,9 +75,9 @@ fn level_and_peak(block: Channels, is_right: Bool) -> (F64, F64) {
 
 type Role = kept | silent | repaired(Weights)
 
-fn roles_of(stretches: [Stretch], blocks: [Channels]) -> List<Role> {
-  var roles = List<Role>()
-  for stretch in stretches {
+fn roles_of(stretches: [Stretch], spans: [Stretch], blocks: [Channels]) -> List<Role> {
+  var roles = List.filled(blocks.size, Role.kept)
+  for stretch in stretches + spans {
     role: Role = match stretch.finding {
       :healthy | :uncertain(_, _) | :decided(:keep) => :kept
       :silent => :silent
@@ -85,17 +85,18 @@ fn roles_of(stretches: [Stretch], blocks: [Channels]) -> List<Role> {
       :decided(:repair(repair)) => :repaired(decided_weights(repair))
     }
 
-    roles.grow_to(stretch.end, role)
+    for at in stretch.first..stretch.end { roles[at] = role }
   }
 
   for stretch in stretches {
     if stretch.finding != :certain(:dead_side) { continue }
     (dead, is_right) =
       (blocks[stretch.first..stretch.end], stretch.energy.right < stretch.energy.left)
-    for (at, nearby) in [
-      (stretch.first - 1, dead.first_items(25)),
-      (stretch.end, dead.last_items(25)),
+    for (at, beside, nearby) in [
+      (stretch.first - 1, stretch.first, dead.first_items(25)),
+      (stretch.end, Size(stretch.end - 1), dead.last_items(25)),
     ] {
+      if spans.any(span => span.first <= beside < span.end) { continue }
       if roles.get(at) == :silent and is_alive(blocks[at], is_right, nearby) { roles[at] = :kept }
     }
   }
@@ -159,15 +160,17 @@ fn gains_at(aims: [Weights?], blocks: [Channels], encoding: Encoding) -> List<F6
 // `samples` are in steps, left and right by turns, and aren't rounded.
 pub data Repaired { samples: List<F64> = [], crossfades: List<Size> = [] }
 
+// `spans` are the editor's, and take the place of the stretches under them.
 pub fn repair(
   encoding: Encoding,
   bytes: [u8],
   stretches: [Stretch],
   block_frames: Int,
+  spans: [Stretch] = [],
 ) -> Repaired {
   blocks =
     bytes.chunks(block_frames * encoding.frame_size).map(each => channels.decoded(encoding, each))
-  roles = roles_of(stretches, blocks)
+  roles = roles_of(stretches, spans, blocks)
   aims = List.filled_by(blocks.size + 1, edge => {
     (before, after) = (roles.get(edge - 1) else :silent, roles.get(edge) else :silent)
     aim = aim_between(before, after)

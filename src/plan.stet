@@ -90,8 +90,9 @@ fn is_alive_beside(neighbor: read Stretch?, at: Size, blocks: Blocks) -> Bool {
   dead = neighbor else return false
   if dead.finding != :certain(:dead_side) { return false }
 
-  count = min(dead.end - dead.first, nearby_blocks)
-  first = if at < dead.first { dead.first } else { dead.end - count }
+  whole = dead.cut_from else dead.run()
+  count = min(whole.end - whole.first, nearby_blocks)
+  first = if at < whole.first { whole.first } else { whole.end - count }
   nearby = blocks.list(Run { first, end: first + count })
   is_alive_in_silence(blocks.block(at), dead.energy.weaker_side(), nearby)
 }

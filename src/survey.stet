@@ -9,10 +9,22 @@ import ./measure { Energy, Side }
 import ./swells
 
 // The blocks from `first` up to `end`. `energy` is what the finding was based on: the sound of the
-// whole passage, which may go on beyond a pause.
-pub data Stretch { first: Size, end: Size, finding: Finding, energy: Energy = Energy {} }
+// whole passage, which may go on beyond a pause. If the editor's spans have left only a part of a
+// stretch, `cut_from` is the whole of it.
+pub data Stretch {
+  first: Size,
+  end: Size,
+  finding: Finding,
+  energy: Energy = Energy {},
+  cut_from: Run? = none,
+}
 
 pub fn Stretch.run(self) -> Run { Run { first: @first, end: @end } }
+
+pub fn Stretch.cut(self, first: Size, end: Size) -> Stretch {
+  if first == @first and end == @end { return self }
+  Stretch { ..self, first, end, cut_from: @run() }
+}
 
 // Whether the stretches cover that many blocks, each once and in order.
 pub fn divide(stretches: [Stretch], count: Size) -> Bool {
