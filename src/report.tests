@@ -1,3 +1,5 @@
+import ./times
+
 fn energy(left: F64, right: F64, cross: F64) -> Energy { Energy { frames: 1, left, right, cross } }
 
 test "the loss in mono" {
@@ -60,4 +62,18 @@ test "a decided row has its repair, and any note on peaks" {
   expect decided_row(:keep) == ("your decision", "none")
   expect decided_row(:repair(repair)) == ("your decision", "invert left, raise right 6.0 dB")
   expect decided_row(:repair(:swap_sides), 0.5).1 == "swap sides; peaks turned down by up to 6.0 dB"
+}
+
+test "a row's own times name its edges, unless they print as the length" (
+  frames: u32,
+  any_rate: wav.SampleRate,
+  pick: u32,
+) {
+  rate = each(any_rate, 1, 7999, 11_025, 44_100, 48_000)
+  layout = Layout { format: wav.Format { encoding: :int16, rate }, offset: 44, frames }
+  count = layout.block_count()
+  for edge in [pick % (count + 1), max(count - 1, 0), count] {
+    time = time_at(layout, edge)
+    expect times.edge_at(time, layout) == if time == time_at(layout, count) { count } else { edge }
+  }
 }
