@@ -2,8 +2,9 @@
 import ./measure { Side }
 import ./mix { Blend, Mix }
 
-// What a side's samples are multiplied by, which is from 0 to 40 dB.
-pub type Gain = F64 where 1.0 <= it <= 100.0
+// What a side's samples are multiplied by, which is from 0 to 40 dB. A gap of just 40 dB may be
+// measured as a little more, so there's room for rounding.
+pub type Gain = F64 where 1.0 <= it <= 100.000001
 
 pub data Raise { side: Side, gain: Gain }
 
