@@ -3,8 +3,10 @@ import cli
 import io
 import sockets
 import system
+import ./decision_list
 import ./diagnosis { Fault }
 import ./measure
+import ./overlay
 import ./pcm
 import ./plan { Plan }
 import ./recording
@@ -18,13 +20,17 @@ import ./wav
 // WAV file, and repairs those that it's sure of.
 data Options {
   input: cli.File,
-  out: cli.File?,      // write the repaired recording here
-  leave: List<Fault>,  // report this kind of fault, but don't repair it
+  out: cli.File?,        // write the repaired recording here
+  leave: List<Fault>,    // report this kind of fault, but don't repair it
+  decisions: cli.File?,  // follow this list, whose lines are like: 1:02.400 1:31 keep
 }
 
-Options is cli.Cli { input as "FILE", out as "-o --out FILE", leave as "--leave" }
+Options is cli.Cli {
+  input as "FILE", out as "-o --out FILE", leave as "--leave", decisions as "--decisions FILE"
+}
 
 data OutputIsInput {}
+data OutputIsList {}
 
 // After a signal, a slow disk has this long to finish a sync and remove the draft.
 const time_to_clean_up = 60s
@@ -34,10 +40,14 @@ claim never uses files except [files.read, saving.save]
 claim never uses saving.save except [render.save]
 claim never uses render.save except [run]
 
-fn run(input: Path, output: Path?, leave: [Fault]) {
-  // The original is never overwritten.
+fn run(input: Path, output: Path?, leave: [Fault], decisions: Path?) {
+  // The original is never overwritten, and nor is the list of decisions.
   claim before saving.save(path, _, _, _) {
     output == path and io.is_same_file(input, path) returned false
+  }
+
+  claim before saving.save(path, _, _, _) {
+    if decisions is some(list) { io.is_same_file(list, path) returned false }
   }
 
   claim before recording.open(path, _) { path == input }
@@ -53,13 +63,34 @@ fn run(input: Path, output: Path?, leave: [Fault]) {
 
   claim if succeeds and output is not none { saving.save returned _ }
 
-  // What's judged healthy or uncertain comes out as it went in, and so does silence outside a
-  // crossfade. The report gives those same findings.
-  claim before render.save(_, source, blocks, repairs) {
-    any survey.find_stretches(judged, _, _) returned stretches {
-      identical(judged, blocks) and every stretch in stretches {
+  // What's kept, or judged healthy or uncertain, comes out as it went in, and so does silence
+  // outside a crossfade. The report gives those same findings.
+  claim before render.save(_, source, _, repairs) {
+    any overlay.apply(_, _, _) returned stretches {
+      every stretch in stretches {
         repairs.follows(stretch) and render.keeps(stretch, source.layout, repairs)
       }
+    }
+  }
+
+  // Those findings are the list's spans, over what was judged without them.
+  claim before render.save(_, _, blocks, _) {
+    any survey.find_stretches(measured, _, _) returned _ { identical(measured, blocks) }
+  }
+
+  claim before overlay.apply(_, judged, _) {
+    any survey.find_stretches(_, _, left) returned found {
+      identical(found, judged) and left == leave
+    }
+  }
+
+  claim before overlay.apply(spans, _, _) {
+    if decisions is some(list) {
+      any decision_list.read(path, _, _) returned listed {
+        path == list and identical(listed, spans)
+      }
+    } else {
+      spans.is_empty()
     }
   }
 
@@ -70,11 +101,9 @@ fn run(input: Path, output: Path?, leave: [Fault]) {
     }
   }
 
-  claim survey.find_stretches.calls.size <= 1
+  claim survey.find_stretches.calls.size <= 1 and overlay.apply.calls.size <= 1
   claim before report.text(_, reported, _, _, _) {
-    any survey.find_stretches(_, _, left) returned found {
-      identical(found, reported) and left == leave
-    }
+    any overlay.apply(_, _, _) returned stretches { identical(stretches, reported) }
   }
 
   // Every crossfade is declared, in a run that ends well.
@@ -87,10 +116,15 @@ fn run(input: Path, output: Path?, leave: [Fault]) {
   }
 
   if output is some(path) and io.is_same_file(input, path) { fail OutputIsInput {} }
+  if output is some(path) and decisions is some(list) and io.is_same_file(list, path) {
+    fail OutputIsList {}
+  }
 
   source = recording.open(input)
   blocks = source.measure_blocks()
-  stretches = survey.find_stretches(blocks, source.layout.format.block_seconds(), leave)
+  spans = if decisions is some(list) { decision_list.read(list, source.layout, blocks) } else { [] }
+  judged = survey.find_stretches(blocks, source.layout.format.block_seconds(), leave)
+  stretches = overlay.apply(spans, judged, blocks.count())
   repairs = Plan(stretches, blocks, pcm.ceiling(source.layout.format.encoding))
   prove every stretch in stretches { render.keeps(stretch, source.layout, repairs) } by {
     render.plan_keeps(stretch, source.layout, repairs)
@@ -119,9 +153,14 @@ fn refuse_input(reason: Str) -> u8 {
 
 fn main() -> u8 {
   options = cli.read<Options>("untangle") catch e { return cli.report(e) }
-  run(options.input.path(), options.out?.path(), options.leave) catch e {
+  run(options.input.path(), options.out?.path(), options.leave, options.decisions?.path()) catch e {
     return match e {
       OutputIsInput(_) => cli.report(cli.invalid("untangle", "--out would overwrite the original"))
+      OutputIsList(_) => cli.report(cli.invalid("untangle", "--out would overwrite the decisions"))
+      decision_list.BadLine(line) => io.report(
+        1,
+        "untangle: can't use the decisions: line {line.number}: {system.unquoted_line(line.reason)}",
+      )
       wav.Problem(problem) => refuse_input(problem.message)
       measure.NotFinite(_) | recording.SampleTooLarge(_) => refuse_input(
         "it has a sample that's infinite or not a number, or over 32768 times full scale"

@@ -419,3 +419,66 @@ test "music with only hum or a buzz on the right isn't decoded" with scenarios {
     + "none, as the sides may hold different things (would decode to left and right)"
   check_take(input, input, row, [])
 }
+
+// Each part lasts so many blocks, and repeats its frames, which are in steps.
+fn file_in_steps(parts: [(Int, List<(Int, Int)>)]) -> List<u8> {
+  frames = parts.flat_map(((blocks, pattern)) => {
+    List.filled_by(blocks * takes.block_frames, at => pattern[at % pattern.size])
+  })
+
+  file_with(
+    frames.map(frame => F64(frame.0) / 32768.0),
+    frames.map(frame => F64(frame.1) / 32768.0),
+  )
+}
+
+fn healthy_then_silent() -> List<u8> {
+  healthy: List<(Int, Int)> = [(5455, 6479), (6479, 5455), (10063, 11087), (11087, 10063)]
+  file_in_steps([(25, healthy), (25, [(8271, 8271)])])
+}
+
+test "a list with a fault is refused by its line, with no report and no output" with scenarios {
+  (list, reason) = each(
+    (
+      "0:02 0:03 keep\n# and before that\n0:01 0:02.1 swap sides\n0:04 end keep\n",
+      "line 3: the span overlaps one on an earlier line",
+    ),
+    ("\n0:01 0:05.001 keep\n", "line 2: a time is past the end of the recording"),
+    (
+      "0:00 0:01 raise left 40 dB\n0:01 0:01.1 keep\n0:01.1 0:01.4 even levels\n"
+        + "0:03 end invert right, even levels\n",
+      "line 4: there's nothing but silence to even",
+    ),
+  )
+  with_input(healthy_then_silent(), () => {
+    write_file("mine.txt", list)
+    expect run_command("in.wav --decisions mine.txt {each("", "-o out.wav")}")
+      == CommandResult { exit_code: 1, stderr: "untangle: can't use the decisions: {reason}\n" }
+    expect read_file_bytes("out.wav") is none
+  })
+}
+
+test "a list that's missing is refused, and one that's there can't be overwritten" with scenarios {
+  with_input(healthy_then_silent(), () => {
+    expect run_command("in.wav --decisions mine.txt -o out.wav")
+      == CommandResult { exit_code: 1, stderr: "untangle: \"mine.txt\": no such file or folder\n" }
+    expect read_file_bytes("out.wav") is none
+
+    write_file("mine.txt", "0:00 end keep")
+    result = run_command("in.wav --decisions mine.txt -o ./mine.txt")
+    expect result.exit_code == 2 and result.stdout == ""
+    expect read_file("mine.txt") == "0:00 end keep"
+  })
+}
+
+test "a list with no decisions changes nothing, and keeping everything copies it" with scenarios {
+  input = file_of(:flipped, 2407)
+  with_input(input, () => {
+    write_file("mine.txt", each("", "# nothing yet\n"))
+    expect run_command("in.wav --decisions mine.txt") == run_command("in.wav")
+    expect repaired("--decisions mine.txt") == repaired() and repaired() != input
+
+    write_file("mine.txt", "0:00 end keep")
+    expect repaired("--decisions mine.txt") == input
+  })
+}

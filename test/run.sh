@@ -38,6 +38,20 @@ for name in soft.wav hard.wav here/in.wav "$PWD/in.wav"; do
   [ in.wav -ef hard.wav ]
 done
 
+# So is the list of decisions. That may be a pipe, but not a folder.
+echo '# nothing yet' > mine.txt
+ln -s mine.txt soft.txt
+ln mine.txt hard.txt
+for name in mine.txt soft.txt hard.txt here/mine.txt; do
+  exits_with 2 in.wav --decisions mine.txt -o "$name"
+  exits_with 2 in.wav --decisions "$name" -o mine.txt
+done
+
+grep -q 'nothing yet' mine.txt
+printf '\nnonsense' | exits_with 1 in.wav --decisions /dev/stdin
+grep -q 'line 2' printed
+exits_with 1 in.wav --decisions .
+
 # A link is followed, and a file that's replaced keeps its mode.
 echo earlier > kept.wav
 chmod 640 kept.wav
