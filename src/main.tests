@@ -4,6 +4,7 @@ import server/scenarios {
 }
 import unix
 import ./channels { Channels }
+import ./mix { Blend, Mix, Ramp }
 import ./pcm { Encoding }
 import ./plain
 import ./plain_repair
@@ -480,5 +481,185 @@ test "a list with no decisions changes nothing, and keeping everything copies it
 
     write_file("mine.txt", "0:00 end keep")
     expect repaired("--decisions mine.txt") == input
+  })
+}
+
+// Checks the whole report, with and without --out, and the output. `rows` has where each row ends,
+// in blocks, and its mix. A block is exactly that mix, unless it's a crossfade that the report
+// declares.
+fn check_decided(input: [u8], list: Str, report: Str, rows: [(Int, Mix)], options: Str = "") {
+  with_input(input, () => {
+    write_file("mine.txt", list)
+    command = "in.wav --decisions mine.txt {options}"
+    expect run_command(command).stdout
+      == "{report}\nNothing was written. Add --out FILE to save the result.\n"
+    expect run_command("{command} -o out.wav") == CommandResult { stdout: report }
+
+    output = read_file_bytes("out.wav") else panic("it was written")
+    expect output.size == input.size and output[..44] == input[..44]
+    (before, after) = (plain.samples(:int16, input[44..]), plain.samples(:int16, output[44..]))
+    size = 2 * takes.block_frames
+    for block in 0..before.size / size {
+      if report.contains("frames {block * takes.block_frames} to") { continue }
+      (_, wanted) = rows.first_where(row => block < row.0) else panic("the rows cover it")
+      ramp = Ramp { from: wanted, to: wanted }
+      exact = plain.mixed(before[block * size..][..size], ramp, takes.block_frames)
+      expect plain.agree(after[block * size..][..size], exact)
+    }
+  })
+}
+
+fn weights(left: (F64, F64), right: (F64, F64)) -> Mix {
+  Mix {
+    left: Blend { of_left: left.0, of_right: left.1 },
+    right: Blend { of_left: right.0, of_right: right.1 },
+  }
+}
+
+test "a solo that's kept is spared, and the rest keeps the whole stretch's gain" with scenarios {
+  music: List<(Int, Int)> = [(335, 79), (2383, 591)]
+  input = file_in_steps([(20, music), (25, [(79, 79), (2639, 591)]), (5, music)])
+  report = """
+    0:05.000, 8000 frames, 1600 Hz, 16-bit
+
+        From        To  Mono loss   After  Finding        Repair
+    0:00.000  0:02.000     1.3 dB  0.0 dB  uneven levels  raise right 13.1 dB
+    0:02.000  0:04.500     1.6 dB  1.6 dB  your decision  none
+    0:04.500  0:05.000     1.3 dB  0.1 dB  uneven levels  raise right 13.1 dB
+
+    Crossfade at 0:01.900, frames 3040 to 3199
+    Crossfade at 0:04.500, frames 7200 to 7359
+
+    In mono         Loss  Survives  Sounds thin  Nearly vanishes
+    As recorded   1.5 dB  0:05.000     0:00.000         0:00.000
+    With repairs  0.6 dB  0:05.000     0:00.000         0:00.000
+
+    """
+  raised = mix.gains(1.0, 20.5.sqrt())
+  rows = [(20, raised), (45, mix.unchanged), (50, raised)]
+  check_decided(input, "# the solo is meant\n\n0:01.95  0:04.549  keep\n", report, rows)
+}
+
+test "a lean that was only reported is evened by the span's own gap" with scenarios {
+  input = file_in_steps([
+    (10, [(3151, 6479), (5711, 4943), (10831, 11599), (13391, 10063)]),
+    (40, [(2895, 6479), (5455, 4943), (11087, 11599), (13647, 10063)]),
+  ])
+  report = """
+    0:05.000, 8000 frames, 1600 Hz, 16-bit
+
+        From        To  Mono loss   After  Finding         Repair
+    0:00.000  0:01.000     0.6 dB  0.6 dB  uneven levels?  none, as the measurements are borderline (would raise right 4.0 dB)
+    0:01.000  0:05.000     0.6 dB  0.4 dB  your decision   raise right 4.1 dB
+
+    Crossfade at 0:01.000, frames 1600 to 1759
+
+    In mono         Loss  Survives  Sounds thin  Nearly vanishes
+    As recorded   0.6 dB  0:05.000     0:00.000         0:00.000
+    With repairs  0.4 dB  0:05.000     0:00.000         0:00.000
+
+    """
+  rows = [(10, mix.unchanged), (50, mix.gains(1.0, (281.0 / 109.0).sqrt()))]
+  check_decided(input, "0:01\t0:05.000\teven levels\r\n", report, rows)
+}
+
+test "hum in a long pause is replaced, with no crossfade to the same repair" with scenarios {
+  music: List<(Int, Int)> = [(12367, 20047), (12367, 21071), (28751, 20047), (28751, 21071)]
+  pause: List<(Int, Int)> = [(20519, 20047), (20519, 21071), (20599, 20047), (20599, 21071)]
+  input = file_in_steps([(35, music), (30, pause), (39, music)])
+  report = """
+    0:10.400, 16640 frames, 1600 Hz, 16-bit
+
+        From        To  Mono loss   After  Finding        Repair
+    0:00.000  0:03.500     3.0 dB  0.0 dB  dead right     copy left to right
+    0:03.500  0:06.500     3.0 dB  0.0 dB  your decision  copy left to right
+    0:06.500  0:10.400     3.0 dB  0.0 dB  dead right     copy left to right
+
+    No crossfades.
+
+    In mono         Loss  Survives  Sounds thin  Nearly vanishes
+    As recorded   3.0 dB  0:10.400     0:00.000         0:00.000
+    With repairs  0.0 dB  0:10.400     0:00.000         0:00.000
+
+    """
+  rows = [(104, weights((1.0, 0.0), (1.0, 0.0)))]
+  check_decided(input, "0:03.500 0:06.500 copy left to right\n", report, rows)
+}
+
+test "spans in any order get their own repairs, whatever --leave says" with scenarios {
+  input = file_in_steps([(50, [(5455, 10063), (6479, 11087), (10063, 5455), (11087, 6479)])])
+  list = """
+    0:03 0:04 swap sides
+    0:00 0:01 invert left, raise right 3 dB
+    0:02 0:03 decode with the sum on the right
+    0:01 0:02 invert right
+    """
+  report = """
+    0:05.000, 8000 frames, 1600 Hz, 16-bit
+
+        From        To  Mono loss    After  Finding            Repair
+    0:00.000  0:01.000    13.3 dB   0.7 dB  your decision      invert left, raise right 3.0 dB
+    0:01.000  0:02.000    13.3 dB   0.8 dB  your decision      invert right
+    0:02.000  0:03.000    13.3 dB   3.0 dB  your decision      decode with the sum on the right
+    0:03.000  0:04.000    13.3 dB  12.2 dB  your decision      swap sides
+    0:04.000  0:05.000    13.3 dB  13.3 dB  flipped polarity?  none, as you asked to leave it (would invert right)
+
+    Crossfade at 0:00.900, frames 1440 to 1599
+    Crossfade at 0:01.000, frames 1600 to 1759
+    Crossfade at 0:01.900, frames 3040 to 3199
+    Crossfade at 0:02.000, frames 3200 to 3359
+    Crossfade at 0:02.900, frames 4640 to 4799
+    Crossfade at 0:03.000, frames 4800 to 4959
+    Crossfade at 0:03.900, frames 6240 to 6399
+
+    In mono          Loss  Survives  Sounds thin  Nearly vanishes
+    As recorded   13.3 dB  0:00.000     0:00.000         0:05.000
+    With repairs   3.0 dB  0:03.000     0:00.000         0:02.000
+
+    """
+  rows = [
+    (10, mix.gains(-1.0, 10.0.pow(0.15))),
+    (20, mix.gains(1.0, -1.0)),
+    (30, weights((1.0, 1.0), (-1.0, 1.0))),
+    (40, weights((0.0, 1.0), (1.0, 0.0))),
+    (50, mix.unchanged),
+  ]
+  check_decided(input, list, report, rows, "--leave flipped")
+}
+
+test "a silence that's kept holds no crossfade" with scenarios {
+  flipped: List<(Int, Int)> = [(5711, 9807), (6735, 10831), (9807, 5711), (10831, 6735)]
+  input = file_in_steps([(37, flipped), (30, [(0, 0)]), (37, flipped)])
+  report = """
+    0:10.400, 16640 frames, 1600 Hz, 16-bit
+
+        From        To  Mono loss    After  Finding           Repair
+    0:00.000  0:03.700    12.3 dB   0.4 dB  flipped polarity  invert right
+    0:03.700  0:05.000          -        -  your decision     none
+    0:05.000  0:06.700          -        -  silent            none
+    0:06.700  0:09.000    12.3 dB   0.5 dB  flipped polarity  invert right
+    0:09.000  0:10.400    12.3 dB  12.3 dB  your decision     none
+
+    Crossfade at 0:03.600, frames 5760 to 5919
+    Crossfade at 0:06.600, frames 10560 to 10719
+    Crossfade at 0:08.900, frames 14240 to 14399
+
+    In mono          Loss  Survives  Sounds thin  Nearly vanishes
+    As recorded   12.3 dB  0:00.000     0:00.000         0:07.400
+    With repairs   1.3 dB  0:06.000     0:00.000         0:01.400
+
+    """
+  inverted = mix.gains(1.0, -1.0)
+  rows = [(37, inverted), (67, mix.unchanged), (90, inverted), (104, mix.unchanged)]
+  check_decided(input, "0:03.7 0:05 keep\n0:09 end keep\n", report, rows)
+}
+
+test "a raise of 40 dB is turned down as far as it would clip" with scenarios {
+  input = file_in_steps([(5, [(3277, 1000), (-3277, -1000)])])
+  with_input(input, () => {
+    write_file("mine.txt", "0:00 end raise left 40 dB")
+    expect run_command("in.wav --decisions mine.txt").stdout
+      .contains("your decision  raise left 40.0 dB; peaks turned down by up to 20.0 dB")
+    expect repaired("--decisions mine.txt") == file_in_steps([(5, [(32767, 100), (-32767, -100)])])
   })
 }
