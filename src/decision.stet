@@ -26,7 +26,32 @@ fn Raise.gain_on(self, side: Side) -> F64 {
   if side == @side { @gain } else { 1.0 }
 }
 
+// What the editor's words ask of one side of a frame.
+pub spec fn Repair.asks_for(self, side: Side, left: F64, right: F64) -> F64 {
+  (own, other) = if side == :left { (left, right) } else { (right, left) }
+  match self {
+    :invert(inverted) => if side == inverted { -own } else { own }
+    :raise(raise) => if side == raise.side { raise.gain * own } else { own }
+    :invert_and_raise(inverted, raise) => {
+      gain = if side == raise.side { raise.gain } else { 1.0 }
+      (if side == inverted { -gain } else { gain }) * own
+    }
+    :copy_from(source) => if side == source { own } else { other }
+    :swap_sides => other
+    :decode(sum) => {
+      (mid, difference) = if sum == :left { (left, right) } else { (right, left) }
+      if side == :left { mid + difference } else { mid - difference }
+    }
+  }
+}
+
 pub fn Repair.mix(self) -> Mix {
+  // Each weight is what the words ask of a frame that has only that side.
+  claim every side: Side {
+    blend = if side == :left { result.left } else { result.right }
+    blend.of_left == @asks_for(side, 1.0, 0.0) and blend.of_right == @asks_for(side, 0.0, 1.0)
+  }
+
   (left, right) = (mix.unchanged.left, mix.unchanged.right)
   sum = Blend { of_left: 1.0, of_right: 1.0 }
   match self {

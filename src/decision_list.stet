@@ -97,6 +97,12 @@ fn parse_line(line: [u8], layout: Layout, blocks: Blocks) -> Stretch? {
 
 // Returns the spans in the order of their times. It fails at the first line that's at fault.
 pub fn read(path: Path, layout: Layout, blocks: Blocks) -> List<Stretch> {
+  claim if succeeds {
+    every span in result {
+      span.finding is :decided(decided) and (decided is :keep or span.end - span.first >= 3)
+    }
+  }
+
   var spans = List<Stretch>(), is_taken = List.filled(blocks.count(), false), number = 0
   io.reader(path).each_line(line => {
     number += 1

@@ -7,6 +7,7 @@ part proofs/plan, proofs/trims
 
 import parallel
 import ./blocks { Blocks, Run }
+import ./decision
 import ./diagnosis { Fault }
 import ./dropouts { is_alive_in_silence, nearby_blocks }
 import ./measure { Energy, Peaks, Side }
@@ -454,6 +455,15 @@ pub proof fn dead_side_is_replaced(plan: Plan, stretch: Stretch, live: Side, blo
 
   scaled_copy(live, plan.gain(block))
   scaled_copy(live, plan.gain(Size(block + 1)))
+}
+
+// Outside the crossfades, both edges of a block in a span have just the mix that was asked for, or
+// that mix turned down.
+pub proof fn decided_mix_is_used(plan: Plan, span: Stretch, repair: decision.Repair, block: Size) {
+  require plan.follows(span), identical(span.finding, :decided(:repair(repair)))
+  require span.first <= block < span.end, span.end - span.first >= 3
+  require not plan.crossfades.has(block)
+  claim every edge in block..=block + 1 { (plan.aim(edge) else mix.unchanged) == repair.mix() }
 }
 
 // Whether the mix at each edge of a block is turned down far enough for that block's peaks.

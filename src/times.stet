@@ -24,9 +24,18 @@ fn parse_milliseconds(word: Str) -> i128? {
   1000 * seconds + (try digits.pad_end(3, '0').parse_digits(10))
 }
 
+spec fn distance(place: Int, edge: Int, layout: Layout) -> Int {
+  (place - 1000 * min(edge * layout.format.block_frames(), layout.frames)).abs()
+}
+
 // `place` is in thousandths of a frame. The last block may be short, and its end is an edge too.
 fn nearest_edge(place: i128, layout: Layout) -> Size {
   require 0 <= place < 1000 * i128(layout.frames)
+  claim result <= layout.block_count()
+  claim every edge in 0..=layout.block_count() {
+    (chosen, other) = (distance(place, result, layout), distance(place, edge, layout))
+    chosen < other or (chosen == other and result >= edge)
+  }
 
   size = i128(layout.format.block_frames())
   earlier = place / (1000 * size)
