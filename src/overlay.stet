@@ -39,12 +39,9 @@ pub fn apply(spans: [Stretch], judged: [Stretch], count: Size) -> List<Stretch> 
     invariant covered >= if at == 0 { 0 } else { judged[at - 1].end }
     invariant 0 <= next <= spans.size and covered <= (spans.get(next)?.first else count)
     invariant survey.divide(stretches, covered)
-    invariant if spans.is_empty() { identical(stretches, judged[..at]) }
 
     while covered < whole.end {
-      invariant covered >= whole.first
       invariant 0 <= next <= spans.size and covered <= (spans.get(next)?.first else count)
-      invariant survey.divide(stretches, covered)
       invariant if spans.is_empty() {
         (identical(stretches, judged[..at]) and covered == whole.first)
           or (identical(stretches, judged[..at + 1]) and covered == whole.end)
