@@ -37,9 +37,9 @@ and 14 are about the rest of the recording, apart from declaring crossfades. The
 - "Reversed" means flipped polarity. Left and right that were swapped aren't looked for.
 - "One step" is one unit of an integer sample. For floats, it's 2^-23 of full scale, or of the sample
   if that's larger.
-- A fault that was meant is repaired like any other, and `--leave` is the way out. A long off-center
-  solo is repaired as uneven or dead, very wide stereo with a weak right side as sum and difference,
-  and one off-center source in sum and difference as uneven, which centers it.
+- A fault that was meant is repaired like any other, and `--leave` or `keep` is the way out. A long
+  off-center solo is repaired as uneven or dead, very wide stereo with a weak right side as sum and
+  difference, and one off-center source in sum and difference as uneven, which centers it.
 - Sound is judged in blocks of 20 ms, or 160 frames below 8 kHz, and stretches end between blocks.
 - A block is silent if both sides are under -60 dBFS, leaving out any constant offset.
 - A pause of under 2 s inside a stretch belongs to it, and gets its mix. A longer one is a silent
