@@ -102,4 +102,5 @@ and 14 are about the rest of the recording, apart from declaring crossfades. The
 - `even levels` raises by the exact gap, which the report rounds. With no gap at all, it shows as
   `raise left 0.0 dB`, and has the same mix as sound that's left alone.
 - If my spans leave one block of a repair between two that are left alone, it has no room for a
-  crossfade. It comes out as it went in, though its row still names the repair.
+  crossfade. It comes out as it went in, though its row still names the repair. Beside another
+  repair, such a block is a declared crossfade, unless it has just its own mix.

@@ -182,7 +182,7 @@ pub fn repair(
   gains = gains_at(aims, blocks, encoding)
   var repaired = Repaired {}
   for at, block in blocks {
-    if aims[at] != aims[at + 1] or (roles[at] == :silent and aims[at] is not none) {
+    if aims[at] != aims[at + 1] or (aims[at] is some(aim) and roles[at] != :repaired(aim)) {
       repaired.crossfades.push(at)
     }
 

@@ -286,10 +286,20 @@ pub spec fn Plan.planned(self, block: Int) -> Ramp? {
 
 fn Plan.mix(self, edge: Size) -> Mix { @target(edge)?.scaled(@gain(edge)) else mix.unchanged }
 
-// Every block of a silent stretch that's mixed counts, even between two repairs that are the same.
+// Whether a stretch is given a mix that isn't its own repair.
+fn is_foreign(target: Mix?, stretch: Stretch) -> Bool {
+  aim = target else return false
+  match stretch.finding {
+    :certain(fault) => aim != repair_for(fault, stretch.energy)
+    :decided(:repair(repair)) => aim != repair.mix()
+    :silent | :healthy | :uncertain(_, _) | :decided(:keep) => true
+  }
+}
+
+// A block with a neighbor's mix counts even if that's the same at both its edges, as it is in one
+// block of silence, or of another repair, between two repairs that are the same.
 spec fn is_crossfade(spans: [Span], stretch: Stretch, at: Int) -> Bool {
-  target_in(spans, at) != target_in(spans, at + 1)
-    or (stretch.finding == :silent and target_in(spans, at) is not none)
+  target_in(spans, at) != target_in(spans, at + 1) or is_foreign(target_in(spans, at), stretch)
 }
 
 fn find_crossfades(spans: [Span], stretches: [Stretch]) -> List<Size> {
@@ -310,7 +320,7 @@ fn find_crossfades(spans: [Span], stretches: [Stretch]) -> List<Size> {
 
       span = span_at(spans, at)
       (start, end) = (span.target, span_at(spans, at + 1).target)
-      if start != end or (stretch.finding == :silent and start is not none) {
+      if start != end or is_foreign(start, stretch) {
         crossfades.push(at)
         at += 1
       } else {
@@ -431,6 +441,9 @@ pub spec fn Plan.follows(self, stretch: Stretch) -> Bool {
       :decided(:repair(repair)) => (@aim(at) == @aim(at + 1) or @crossfades.has(Size(at)))
         and (at == stretch.first or (@aim(at) else mix.unchanged) == repair.mix())
       :certain(fault) => (@aim(at) == @aim(at + 1) or @crossfades.has(Size(at)))
+        and (if @aim(at) is some(aim) {
+          aim == repair_for(fault, stretch.energy) or @crossfades.has(Size(at))
+        })
         and (at == stretch.first
           or (@aim(at) is some(aim) and identical(aim, repair_for(fault, stretch.energy))))
     }

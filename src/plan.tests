@@ -84,6 +84,12 @@ test "a decision needs no crossfade to a neighbor with the same mix" {
   expect crossfades_for([neighbor, mine, mine, neighbor]) == []
 }
 
+test "one block of a repair that's left between two equal decisions is declared" {
+  mine = each(Finding.decided(:repair(:swap_sides)), raise_right(2.4))
+  left_over = Finding.certain(each(Fault.flipped, Fault.flipped_and_uneven))
+  expect plan_for([mine, left_over, mine], quiet_blocks(3)).crossfades.has(1)
+}
+
 test "a repair that comes to nothing still gives a block to a crossfade, and a kept span doesn't" {
   expect crossfades_for([raise_right(1.0), :certain(:flipped)]) == [2, 3]
   expect crossfades_for([raise_right(1.0), raise_right(2.0)]) == [3]
@@ -254,8 +260,8 @@ test "the plan is exactly the plain one" (parts: [(Finding, u8, u8); 6], has_dro
       is_mixed = start.target is not none or end.target is not none
       expect plan.ramp(at)
         == if is_mixed { Ramp { from: start.mix(), to: end.mix() } } else { none }
-      expect plan.crossfades.has(at)
-        == (start.target != end.target or (is_mixed and stretch.finding == :silent))
+      is_own = start.target == mix_inside(need_of(stretch))
+      expect plan.crossfades.has(at) == (start.target != end.target or (is_mixed and not is_own))
       for edge in [start, end] {
         if edge.target is not none { lowest = min(lowest, edge.gain) }
       }
