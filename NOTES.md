@@ -1,9 +1,12 @@
 # Notes
 
 ## Open questions
-- **Should the crossfade of my own `copy` stay out of a silent block in which the replaced side is
-  alive?** That's taken as a guard against a wrong guess, so it binds only the program's repairs. Mine
-  lies in the silence, like any other repair's. A `keep` on the silence moves it inside my span.
+- **May `--doubts` replace the file that `--decisions` names?** Whatever FILE held is to be replaced,
+  but rule 7 says that my list never is, and my edits would be lost. So that's refused with 2, as my
+  original is.
+- **Should a doubt be a comment if its times can't name its row?** A row may end just before a last
+  block of under 1 ms. If its To prints as the length, `--decisions` would take that block in too.
+  The line is a comment, to keep rule 18, though it wouldn't be refused.
 
 ## Rules that must always hold
 In a span that I decide, my decision replaces the program's judgment. So rules 1, 3, 4, 8 to 11, 13
@@ -32,6 +35,10 @@ and 14 are about the rest of the recording, apart from declaring crossfades. The
 16. A span that I repair gets just the mix that I asked for, apart from crossfades and turning down,
     and never clips.
 17. Outside my spans, a decision changes nothing but the crossfades and turning down beside it.
+18. `--decisions` accepts the saved doubts as they stand, for the same recording, and each line that
+    isn't a comment names exactly its row.
+19. Asking for the doubts changes nothing in the repaired recording, and nothing in the report but
+    its last line.
 
 ## Other rules
 - "Reversed" means flipped polarity. Left and right that were swapped aren't looked for.
@@ -82,7 +89,8 @@ and 14 are about the rest of the recording, apart from declaring crossfades. The
 - A crossfade takes one block. It lies in a neighboring silence if there is one, and otherwise inside
   the repaired stretch, never in a healthy or uncertain one. Between two repairs, each gives a block,
   but a side is only raised in the other's block as far as that one raises it.
-  A dead side's crossfade stays out of a silent block in which that side is alive.
+  A dead side's crossfade stays out of a silent block in which that side is alive. That doesn't bind
+  my own `copy`, whose crossfade lies in the silence unless I `keep` that.
 - Where a repair would clip, both sides are turned down around that peak, by at most 0.5 dB more in
   each block. The report says so if it's 0.05 dB or more.
 - A block of floats that's already over full scale may keep its peak, but never gets a higher one.
@@ -104,3 +112,6 @@ and 14 are about the rest of the recording, apart from declaring crossfades. The
 - If my spans leave one block of a repair between two that are left alone, it has no room for a
   crossfade. It comes out as it went in, though its row still names the repair. Beside another
   repair, such a block is a declared crossfade, unless it has just its own mix.
+- `--doubts` and `--out` can't be one file, since the recording would replace the doubts. That's
+  refused with 2, even if the file doesn't exist yet.
+- The doubts stay saved if the recording then can't be, or if Ctrl-C stops its save.
