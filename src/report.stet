@@ -46,7 +46,7 @@ fn frame_at(layout: Layout, block: Int) -> Int {
   min(block * layout.format.block_frames(), layout.frames)
 }
 
-fn time_at(layout: Layout, block: Int) -> Text {
+pub fn time_at(layout: Layout, block: Int) -> Text {
   time_text(frame_at(layout, block), layout.format.rate)
 }
 
@@ -63,11 +63,26 @@ fn describe(fault: Fault, energy: Energy) -> (Text, Text) {
   }
 }
 
-// The same for a sure finding. A flip can be sure while the levels are in doubt, or left.
+// A flip can be sure while the levels are in doubt, or left.
+fn is_only_partly_repaired(fault: Fault, energy: Energy) -> Bool {
+  fault == :flipped and diagnosis.suspect(energy) != :flipped
+}
+
+// Returns words for a sure finding, and for its repair.
 fn describe_sure(fault: Fault, energy: Energy) -> (Text, Text) {
   (name, repair) = describe(fault, energy)
-  if fault != :flipped or diagnosis.suspect(energy) == :flipped { return (name, repair) }
+  if not is_only_partly_repaired(fault, energy) { return (name, repair) }
   ("{name}, uneven?", "{repair} (would also {describe(:uneven, energy).1})")
+}
+
+// Returns the whole repair that's proposed for a stretch, if its row says `would`.
+pub fn proposal(stretch: Stretch) -> Text? {
+  match stretch.finding {
+    :uncertain(fault, _) => describe(fault, stretch.energy).1
+    :certain(fault) if is_only_partly_repaired(fault, stretch.energy) =>
+      describe(:flipped_and_uneven, stretch.energy).1
+    :silent | :healthy | :certain(_) | :decided(_) => none
+  }
 }
 
 fn raise_text(raise: Raise) -> Text {

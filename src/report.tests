@@ -28,13 +28,13 @@ type Gap = Int where -45 <= it <= 45
 type Correlation = Int where -10 <= it <= 10
 type Length = Int where 1 <= it <= 6
 
-test "a row names all that's suspected, whatever is repaired, doubted or left" (
+fn judged_row(
   gap: Gap,
   correlation: Correlation,
   length: Length,
   takes_turns: Bool,
-  leave: List<Fault>,
-) {
+  leave: [Fault],
+) -> Row {
   right = 10.0.pow(-F64(gap) / 10.0)
   sound = Energy {
     ..energy(1.0, right, right.sqrt() * F64(correlation) / 10.0),
@@ -43,13 +43,41 @@ test "a row names all that's suspected, whatever is repaired, doubted or left" (
 
   evidence = diagnosis.Evidence { energy: sound, seconds: F64(length) / 2.0, takes_turns }
   stretch = Stretch { first: 0, end: 1, finding: diagnosis.judge(evidence, leave), energy: sound }
-  (words, _) = Row { stretch, before: sound, after: sound, lowest_trim: 1.0 }.finding_and_repair()
+  Row { stretch, before: sound, after: sound, lowest_trim: 1.0 }
+}
 
-  fault = diagnosis.suspect(sound)
+test "a row names all that's suspected, whatever is repaired, doubted or left" (
+  gap: Gap,
+  correlation: Correlation,
+  length: Length,
+  takes_turns: Bool,
+  leave: List<Fault>,
+) {
+  row = judged_row(gap, correlation, length, takes_turns, leave)
+  (words, _) = row.finding_and_repair()
+
+  fault = diagnosis.suspect(row.before)
   expect words.contains("flipped") == (fault?.has_flip == true)
   expect words.contains("uneven") == (fault?.has_level_gap == true)
   expect words.contains("dead") == (fault == :dead_side)
   expect words.contains("sum and difference") == (fault == :sum_difference)
+}
+
+test "a proposal is what its row says it would do, without any note on peaks" (
+  gap: Gap,
+  correlation: Correlation,
+  length: Length,
+  takes_turns: Bool,
+  leave: List<Fault>,
+) {
+  row = Row { ..judged_row(gap, correlation, length, takes_turns, leave), lowest_trim: 0.5 }
+  (_, repair) = row.finding_and_repair()
+  expect proposal(row.stretch)
+    == if repair.cut_text(" (would also ") is (done, some(more)) {
+      "{done}, {more.cut(')').0}"
+    } else {
+      repair.cut_text(" (would ").1.map(rest => "{rest.cut(')').0}")
+    }
 }
 
 fn decided_row(decided: decision.Decision, lowest_trim: F64 = 1.0) -> (Text, Text) {
