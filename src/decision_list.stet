@@ -95,6 +95,12 @@ fn parse_line(line: [u8], layout: Layout, blocks: Blocks) -> Stretch? {
   Stretch { first, end, finding: :decided(decided) }
 }
 
+// Returns the blocks that a line decides, or none if it's refused or skipped.
+pub fn span_of(line: [u8], layout: Layout, blocks: Blocks) -> Run? {
+  span = parse_line(line, layout, blocks) catch _ { return none }
+  span?.run()
+}
+
 // Returns the spans in the order of their times. It fails at the first line that's at fault.
 pub fn read(path: Path, layout: Layout, blocks: Blocks) -> List<Stretch> {
   claim if succeeds {

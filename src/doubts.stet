@@ -1,0 +1,24 @@
+// Writes the repairs that are only proposed as a list of decisions, for the editor to prune.
+import ./blocks { Blocks }
+import ./decision_list
+import ./report
+import ./survey { Stretch }
+import ./wav { Layout }
+
+// Returns none if the stretch's row proposes nothing.
+fn line_for(stretch: Stretch, layout: Layout, blocks: Blocks) -> Text? {
+  repair = try report.proposal(stretch)
+  line = "{report.time_at(layout, stretch.first)}  {report.time_at(layout, stretch.end)}  {repair}"
+
+  // Even a line that's accepted can miss its row, if its To only prints as the length.
+  if decision_list.span_of(line, layout, blocks) == stretch.run() { line } else { "# {line}" }
+}
+
+pub fn text(layout: Layout, stretches: [Stretch], blocks: Blocks) -> Text {
+  var lines = ""
+  for stretch in stretches {
+    if line_for(stretch, layout, blocks) is some(line) { lines.add("{line}\n") }
+  }
+
+  lines
+}
