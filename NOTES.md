@@ -113,5 +113,6 @@ and 14 are about the rest of the recording, apart from declaring crossfades. The
   crossfade. It comes out as it went in, though its row still names the repair. Beside another
   repair, such a block is a declared crossfade, unless it has just its own mix.
 - `--doubts` and `--out` can't be one file, since the recording would replace the doubts. That's
-  refused with 2, even if the file doesn't exist yet.
+  refused with 2, even if the file doesn't exist yet. If it's named by a link to nothing, that's
+  only found once the doubts are saved.
 - The doubts stay saved if the recording then can't be, or if Ctrl-C stops its save.

@@ -5,6 +5,7 @@ import sockets
 import system
 import ./decision_list
 import ./diagnosis { Fault }
+import ./doubts
 import ./measure
 import ./overlay
 import ./pcm
@@ -23,24 +24,41 @@ data Options {
   out: cli.File?,        // write the repaired recording here
   leave: List<Fault>,    // report this kind of fault, but don't repair it
   decisions: cli.File?,  // follow this list, whose lines are like: 1:02.400 1:31 keep
+  doubts: cli.File?,     // write the repairs that are only proposed here, as such a list
 }
 
 Options is cli.Cli {
-  input as "FILE", out as "-o --out FILE", leave as "--leave", decisions as "--decisions FILE"
+  input as "FILE"
+  out as "-o --out FILE"
+  leave as "--leave"
+  decisions as "--decisions FILE"
+  doubts as "--doubts FILE"
 }
 
-data OutputIsInput {}
-data OutputIsList {}
+// An output is a file that has to be kept.
+table Clash        | message: LogLine {
+  output_is_input  | "--out would overwrite the original"
+  output_is_list   | "--out would overwrite the decisions"
+  output_is_doubts | "--out would overwrite the doubts"
+  doubts_are_input | "--doubts would overwrite the original"
+  doubts_are_list  | "--doubts would overwrite the decisions"
+}
 
 // After a signal, a slow disk has this long to finish a sync and remove the draft.
 const time_to_clean_up = 60s
 
 // No file changes except by a save, whose own claims say that it only replaces the one at its path.
-claim never uses files except [files.read, saving.save]
+claim never uses files except [files.read, saving.save, io.save]
 claim never uses saving.save except [render.save]
 claim never uses render.save except [run]
+claim never uses io.save except [run]
 
-fn run(input: Path, output: Path?, leave: [Fault], decisions: Path?) {
+// Whether two paths name one file, which needn't exist yet.
+fn is_one_place(one: Path, other: Path) -> Bool {
+  io.is_same_file(one, other) or (io.is_within(one, other) and io.is_within(other, one))
+}
+
+fn run(input: Path, output: Path?, leave: [Fault], decisions: Path?, doubts_file: Path?) {
   // The original is never overwritten, and nor is the list of decisions.
   claim before saving.save(path, _, _, _) {
     output == path and io.is_same_file(input, path) returned false
@@ -115,9 +133,15 @@ fn run(input: Path, output: Path?, leave: [Fault], decisions: Path?) {
     }
   }
 
-  if output is some(path) and io.is_same_file(input, path) { fail OutputIsInput {} }
-  if output is some(path) and decisions is some(list) and io.is_same_file(list, path) {
-    fail OutputIsList {}
+  if output is some(path) {
+    if io.is_same_file(input, path) { fail Clash.output_is_input }
+    if decisions is some(list) and io.is_same_file(list, path) { fail Clash.output_is_list }
+  }
+
+  if doubts_file is some(path) {
+    if io.is_same_file(input, path) { fail Clash.doubts_are_input }
+    if decisions is some(list) and io.is_same_file(list, path) { fail Clash.doubts_are_list }
+    if output is some(out) and is_one_place(path, out) { fail Clash.output_is_doubts }
   }
 
   source = recording.open(input)
@@ -131,10 +155,18 @@ fn run(input: Path, output: Path?, leave: [Fault], decisions: Path?) {
   }
 
   repaired = render.energies_after(source, blocks, stretches, repairs)
-  if output is some(path) {
+  if output is not none or doubts_file is not none {
     // A signal cancels the save, which removes its draft. At other times there's nothing to remove.
     (_, received) = sockets.until_signal([:int, :term, :hup], time_to_clean_up, () => {
-      render.save(path, source, blocks, repairs)
+      if doubts_file is some(path) { io.save(path, doubts.text(source.layout, stretches, blocks)) }
+      if output is some(path) {
+        // A link that led to nothing may lead to the doubts by now.
+        if doubts_file is some(saved) and io.is_same_file(saved, path) {
+          fail Clash.output_is_doubts
+        }
+
+        render.save(path, source, blocks, repairs)
+      }
     })
 
     // The save was already whole, so it's still reported.
@@ -143,7 +175,8 @@ fn run(input: Path, output: Path?, leave: [Fault], decisions: Path?) {
 
   io.write_stdout(report.text(source.layout, stretches, repairs, blocks, repaired))
   if output is none {
-    io.write_stdout("\nNothing was written. Add --out FILE to save the result.\n")
+    written = if doubts_file is none { "Nothing was" } else { "Only the doubts were" }
+    io.write_stdout("\n{written} written. Add --out FILE to save the result.\n")
   }
 }
 
@@ -153,10 +186,15 @@ fn refuse_input(reason: Str) -> u8 {
 
 fn main() -> u8 {
   options = cli.read<Options>("untangle") catch e { return cli.report(e) }
-  run(options.input.path(), options.out?.path(), options.leave, options.decisions?.path()) catch e {
+  run(
+    options.input.path(),
+    options.out?.path(),
+    options.leave,
+    options.decisions?.path(),
+    options.doubts?.path(),
+  ) catch e {
     return match e {
-      OutputIsInput(_) => cli.report(cli.invalid("untangle", "--out would overwrite the original"))
-      OutputIsList(_) => cli.report(cli.invalid("untangle", "--out would overwrite the decisions"))
+      Clash(clash) => cli.report(cli.invalid("untangle", clash.message))
       decision_list.BadLine(line) => io.report(
         1,
         "untangle: can't use the decisions: line {line.number}: {system.unquoted_line(line.reason)}",

@@ -663,3 +663,107 @@ test "a raise of 40 dB is turned down as far as it would clip" with scenarios {
     expect repaired("--decisions mine.txt") == file_in_steps([(5, [(32767, 100), (-32767, -100)])])
   })
 }
+
+// Its first 3.7 s lean a little to the left, and its last 3.7 s are flipped.
+fn leaning_then_flipped() -> List<u8> {
+  leaning: List<(Int, Int)> = [(2895, 6479), (5455, 4943), (11087, 11599), (13647, 10063)]
+  flipped: List<(Int, Int)> = [(5711, 9807), (6735, 10831), (9807, 5711), (10831, 6735)]
+  file_in_steps([(37, leaning), (30, [(0, 0)]), (37, flipped)])
+}
+
+const doubted_lean = "0:00.000  0:03.700  raise right 4.1 dB\n"
+
+test "the doubts replace what was there, and change only the report's last line" with scenarios {
+  with_input(leaning_then_flipped(), () => {
+    (report, whole) = (run_command("in.wav -o out.wav").stdout, repaired())
+    write_file("doubts.txt", "0:03.000  0:04.000  swap sides\n".repeat(9))
+    expect run_command("in.wav --doubts doubts.txt") == CommandResult {
+      stdout: "{report}\nOnly the doubts were written. Add --out FILE to save the result.\n",
+    }
+
+    expect read_file("doubts.txt") == doubted_lean
+    expect run_command("in.wav --doubts more.txt -o new.wav") == CommandResult { stdout: report }
+    expect read_file("more.txt") == doubted_lean and read_file_bytes("new.wav") == whole
+  })
+}
+
+test "if the doubts can't be written, there's no report and no recording" with scenarios {
+  with_input(leaning_then_flipped(), () => {
+    expect run_command("in.wav --doubts missing/doubts.txt {each("", "-o out.wav")}")
+      == CommandResult {
+        exit_code: 1,
+        stderr: "untangle: \"missing/doubts.txt\": no such file or folder\n",
+      }
+
+    expect read_file_bytes("out.wav") is none
+  })
+}
+
+test "the doubts are saved first, and stay if the recording can't be" with scenarios {
+  with_input(leaning_then_flipped(), () => {
+    result = run_command("in.wav --doubts doubts.txt -o missing/out.wav")
+    expect result.exit_code == 1 and result.stdout == "" and read_file("doubts.txt") == doubted_lean
+  })
+}
+
+test "a refused recording or list saves no doubts" with scenarios {
+  with_input(leaning_then_flipped(), () => {
+    write_file("mine.txt", "nonsense")
+    write_file("nan.wav", wav_file(format_of(:float32), [0xff; 8]))
+    write_file("doubts.txt", "earlier")
+    command = each("mine.txt", "nan.wav", "in.wav --decisions mine.txt", "in.wav --decisions x")
+    expect run_command("{command} --doubts doubts.txt").exit_code == 1
+    expect read_file("doubts.txt") == "earlier"
+  })
+}
+
+test "the doubts can't be the original, the list or the output" with scenarios {
+  (options, message) = each(
+    ("--doubts ./in.wav", "--doubts would overwrite the original"),
+    ("--doubts ./mine.txt --decisions mine.txt", "--doubts would overwrite the decisions"),
+    ("--doubts ./mine.txt -o mine.txt", "--out would overwrite the doubts"),
+    ("--doubts ./new -o new", "--out would overwrite the doubts"),
+  )
+  input = leaning_then_flipped()
+  with_input(input, () => {
+    write_file("mine.txt", "0:00 0:01 keep")
+    names = file_names()
+    expect run_command("in.wav {options}")
+      == CommandResult { exit_code: 2, stderr: "untangle: {message} (see --help)\n" }
+    expect read_file_bytes("in.wav") == input and read_file("mine.txt") == "0:00 0:01 keep"
+    expect file_names() == names
+  })
+}
+
+test "whatever fails, the doubts are the old ones or all the new ones" with scenarios {
+  with_input(file_of(:flipped, 500), () => {
+    write_file("doubts.txt", "earlier")
+    check_all_or_nothing("in.wav --doubts doubts.txt")
+  })
+}
+
+test "a signal leaves no draft of the doubts, and no new recording without them" (delay: Delay)
+    with scenarios {
+  (signal, options) = (each(unix.SignalKind.int, :term, :hup), each("", "-o out.wav"))
+  with_input(file_of(:flipped, 500), () => {
+    whole = repaired()
+    write_file("out.wav", "earlier")
+    write_file("doubts.txt", "earlier")
+    names = file_names()
+
+    // There are two saves to wait for.
+    scenarios.set_disk_fault(:slow(10s), optional: true)
+    process = scenarios.start_command("in.wav --doubts doubts.txt {options}")
+    scenarios.wait(Duration.from_ms(2 * delay))
+    is_running = process.exit_code() is none
+    process.signal(signal)
+
+    expect process.wait_for_exit(11s) == if is_running { Int(signal.exit_code()) } else { 0 }
+    expect file_names() == names and process.stderr() == ""
+    if read_file("doubts.txt") == "0:00.000  0:00.250  invert right\n" {
+      expect read_file("out.wav") == "earlier" or read_file_bytes("out.wav") == whole
+    } else {
+      expect read_file("doubts.txt") == "earlier" and read_file("out.wav") == "earlier"
+    }
+  })
+}

@@ -52,6 +52,27 @@ printf '\nnonsense' | exits_with 1 in.wav --decisions /dev/stdin
 grep -q 'line 2' printed
 exits_with 1 in.wav --decisions .
 
+# The doubts can't be any of the other files, under any name.
+for name in soft hard; do
+  exits_with 2 in.wav --doubts $name.wav
+  exits_with 2 in.wav --decisions mine.txt --doubts $name.txt
+  exits_with 2 in.wav -o mine.txt --doubts $name.txt
+done
+
+exits_with 1 in.wav --doubts in.wav/
+[ in.wav -ef hard.wav ]
+grep -q 'nothing yet' mine.txt
+exits_with 2 in.wav --doubts here/new -o "$PWD/new"
+[ ! -e new ]
+
+# A link to nothing only shows where it leads once the doubts are saved, and they're then kept.
+ln -s new dangling
+for options in '--doubts dangling -o new' '--doubts new -o dangling'; do
+  exits_with 2 in.wav $options
+  cmp new /dev/null
+  rm new
+done
+
 # A link is followed, and a file that's replaced keeps its mode.
 echo earlier > kept.wav
 chmod 640 kept.wav
