@@ -1,6 +1,9 @@
 #!/usr/bin/env python3
-"""Follows some 37,000 shuffled decisions through an hour, and checks the rows and the output."""
+"""Follows some 37,000 shuffled decisions through an hour, and checks the rows, the output and the
+doubts."""
 import array
+import filecmp
+import itertools
 import os
 import random
 import struct
@@ -45,6 +48,10 @@ def time(span):
     return f"{seconds // 60}:{seconds % 60:02}.{milliseconds:03}"
 
 
+def printed(span):
+    return "1:00:00.000" if span == SPANS else time(span)
+
+
 decided = rng.choices(list(blocks), k=SPANS)
 lines = [f"{time(at)} {time(at + 1)} {words}\n" for at, words in enumerate(decided) if words]
 rng.shuffle(lines)
@@ -67,3 +74,18 @@ with open("out.wav", "rb") as file:
         assert file.read(BLOCK * 4) == blocks[words] or at in crossfades, f"block {at}"
 
     assert file.read() == b""
+
+# If the flip is left, each gap between the lines is a doubt, and they can all be given back.
+command = [os.environ["PROGRAM"], "in.wav", "--decisions", "mine.txt", "--leave", "flipped"]
+subprocess.check_output(command + ["--doubts", "doubts.txt"], timeout=60)
+runs = itertools.groupby(range(SPANS), lambda at: decided[at])
+gaps = [list(run) for words, run in runs if not words]
+with open("doubts.txt", newline="") as file:
+    doubts = file.readlines()
+
+assert doubts == [f"{printed(gap[0])}  {printed(gap[-1] + 1)}  invert right\n" for gap in gaps]
+with open("mine.txt", "a") as file:
+    file.writelines(doubts)
+
+subprocess.check_output(command + ["-o", "again.wav"], timeout=60)
+assert filecmp.cmp("out.wav", "again.wav", shallow=False)
