@@ -7,6 +7,12 @@ import ./wav { Layout }
 
 // Returns none if the stretch's row proposes nothing.
 fn line_for(stretch: Stretch, layout: Layout, blocks: Blocks) -> Text? {
+  claim if stretch.finding is :uncertain(_, _) { result is not none }
+  claim if stretch.finding is :silent | :healthy | :decided(_) { result is none }
+  claim if result is some(written) {
+    written.starts_with("# ") or decision_list.span_of(written, layout, blocks) == stretch.run()
+  }
+
   repair = try report.proposal(stretch)
   line = "{report.time_at(layout, stretch.first)}  {report.time_at(layout, stretch.end)}  {repair}"
 

@@ -47,7 +47,8 @@ table Clash        | message: LogLine {
 // After a signal, a slow disk has this long to finish a sync and remove the draft.
 const time_to_clean_up = 60s
 
-// No file changes except by a save, whose own claims say that it only replaces the one at its path.
+// No file changes except by a save, which only replaces the one at its path. The recording's own
+// claims say so, and the library says so for the doubts.
 claim never uses files except [files.read, saving.save, io.save]
 claim never uses saving.save except [render.save]
 claim never uses render.save except [run]
@@ -66,6 +67,12 @@ fn run(input: Path, output: Path?, leave: [Fault], decisions: Path?, doubts_file
 
   claim before saving.save(path, _, _, _) {
     if decisions is some(list) { io.is_same_file(list, path) returned false }
+  }
+
+  claim before io.save(path, _, _) {
+    doubts_file == path
+      and io.is_same_file(input, path) returned false
+      and if decisions is some(list) { io.is_same_file(list, path) returned false }
   }
 
   claim before recording.open(path, _) { path == input }
@@ -122,6 +129,26 @@ fn run(input: Path, output: Path?, leave: [Fault], decisions: Path?, doubts_file
   claim survey.find_stretches.calls.size <= 1 and overlay.apply.calls.size <= 1
   claim before report.text(_, reported, _, _, _) {
     any overlay.apply(_, _, _) returned stretches { identical(stretches, reported) }
+  }
+
+  // The doubts are those of the stretches that are reported, so the recording and the list have
+  // been accepted by then.
+  claim before io.save(_, saved, _) {
+    any doubts.text(_, listed, _) returned lines {
+      saved == lines.bytes
+        and any overlay.apply(_, _, _) returned stretches { identical(stretches, listed) }
+    }
+  }
+
+  // Until they're saved, no recording is saved and no report is printed.
+  claim before saving.save(path, _, _, _) {
+    if doubts_file is some(saved) {
+      io.save(saved, _, _) returned _ and last io.is_same_file(saved, path) returned false
+    }
+  }
+
+  claim before io.write_stdout(_) {
+    if doubts_file is some(saved) { io.save(saved, _, _) returned _ }
   }
 
   // Every crossfade is declared, in a run that ends well.
