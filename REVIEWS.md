@@ -84,3 +84,115 @@ Each was tried, and could hurt a user, though it's documented or looks deliberat
   saves to one name at once, and SIGTERM during a save.
 
 Only 16-bit files were run. The code for the other encodings, and for RF64, was only read.
+
+## 2027-01-09, second review, of ca2c1bf
+
+Four more bugs, all in the diagnosis, numbered on from those above. No code has changed since then.
+Each of the four is a sure repair, with no `?`, and exits with 0.
+
+The inputs are written and run as above. There are two more kinds of part:
+- A part that's "N dB down" has the same sine on both sides, with the right N dB lower.
+- A "wide" part has a peak p, a gap g in dB and a correlation c. With a = sin(2π·200t),
+  b = sin(2π·300t) and e = p·(1 + 0.5·sin(2πt)), its left is e·a, and its right is
+  e·10^(-g/20)·(c·a + √(1 - c²)·b). That's like a room heard through two microphones.
+
+Bugs 3 to 5 also show with speech-like sound.
+
+### Bug 3: a whole take that leans a little to the left gets its neighbor's repair
+
+Unlike bugs 1 and 2, this needs no brief sound. Every part lasts 8 s or more.
+
+- **Input:** 20 s wide (0.03, 3.5 dB, 0.45), 8 s that are 20 dB down (200 Hz, 0.7), and the same 20 s
+  again. That's quiet room sound around a loud line from one side.
+- **Right answer:** the wide parts come out as they went in. Alone, each is "borderline" and left, and
+  so it is here if the middle lasts 10 s. Rule 4 leaves what's uncertain, and NOTES.md says that no
+  passage of 2 s gets a gain that's about 4 dB off.
+- **What it did:** it raised all 48 s. The wide parts went in with the right 3.5 dB below the left,
+  and came out with it 14.9 dB above. `--doubts` saves nothing.
+
+      0:00.000  0:48.000     2.2 dB  0.3 dB  uneven levels  raise right 18.4 dB
+
+It was also seen with:
+- 5 s of silence on each side of the middle part.
+- True sum and difference (0.05, 10 dB, 0) for the wide parts. Alone, that's decoded. Here its
+  difference was raised by 19 dB.
+- No loud part at all: 60 s of true sum and difference (0.2, 10 dB, 0), and then 20 s wide (0.2,
+  3.5 dB, 0.45). One row decodes all 80 s, with or without 10 s of silence between the two. The
+  second take comes out 3 dB louder, with its image changed, though alone it's left as "borderline".
+
+### Bug 4: a conversation is repaired as two faults, if one speaker is quiet
+
+- **Input:** 4 s at 200 Hz (left 0.04, right 0.002), and then 4 s at 300 Hz (left 0.001, right 0.02),
+  all twice. That's two people on a microphone each, with the same bleed of 26 dB both ways.
+- **Right answer:** it's only reported. NOTES.md says that "a lean to one side is uncertain if similar
+  sound leans the other way within 10 s". The same file at twice the level is left alone, as "the
+  sound moves from side to side". So is one with both speakers at 0.02.
+- **What it did:** it put both speakers in the center, so they no longer have a side each. `--doubts`
+  saves nothing.
+
+      0:00.000  0:04.000     2.6 dB  0.0 dB  uneven levels  raise right 26.0 dB
+      0:04.000  0:08.000     2.6 dB  0.0 dB  dead left      copy right to left
+
+It was also seen with two loud speakers (0.5), whose bleeds are 39 dB and 41 dB down.
+
+### Bug 5: a wide gap that changes for seconds keeps one gain
+
+- **Input:** 10 s that are 30 dB down, 2.5 s that are 22 dB down, and 10 s that are 30 dB down (all
+  200 Hz, 0.3). That's a bad contact that shifts.
+- **Right answer:** the middle has its own row, or is left. NOTES.md says that "a new stretch begins
+  before that gain would be about 4 dB off for any passage of 2 s or more", and README.md that a
+  raise's "gain suits every part of its stretch that lasts".
+- **What it did:** one row says `raise right 28.0 dB`. In the middle, the right comes out 6 dB above
+  the left.
+
+It was also seen the other way, with 30 s on each side of the middle:
+- 30 dB down, with 3 s at 39 dB. Those stay 8.8 dB apart.
+- 32 dB down, with 10 s at 38 dB. Those stay 5.5 dB apart.
+
+### Bug 6: a raise makes a burst in a very quiet recording
+
+- **Input:** 5 s that are 19 dB down (200 Hz, 0.003), 0.3 s healthy (200 Hz, 0.0013), and the same 5 s
+  again. That's a take at -53 dBFS, whose contact closes during a soft word.
+- **Right answer:** no burst, by rule 11. README.md says that "a raise makes no block over 6 dB louder
+  than the recording's loudest". At ten times the level, that moment is left and reported.
+- **What it did:** one row says `raise right 19.0 dB`. For 0.3 s the right is at -41.8 dBFS, which is
+  11.7 dB over anything in the input.
+
+### Also for the owner to decide
+
+10. **Bug 1 can erase a side, too.** The right has a steady tone (300 Hz, 0.01) for 30 s, only 12 dB
+    below the left (200 Hz, 0.04), and is left alone. Add 0.5 s in which the left is at 0.9, and all
+    of the right is replaced as dead. The cure for bug 1 should be tried on this.
+11. **A healthy recording from spaced microphones is inverted, by the notes that it plays.** With the
+    right 1 ms late, and a scale from 220 to 523 Hz in notes of 1.5 s, the last seven were a sure flip.
+12. **Short, loud sounds that are only on one side are erased as clicks.** Seven hits of 60 ms on the
+    right, 1.5 s apart and louder than the left, were all replaced. The row only says `dead right`.
+13. **A steady buzz is dead at 50 Hz, but not at 60 Hz.** That's with one pulse in each cycle, dying
+    away in 1 ms, and 25 dB down. At 60 Hz it misses README.md's test of steady, though rule 10 seems
+    to cover it. On the left, the row proposes to raise the buzz by 25.3 dB.
+14. **A real fault between two takes of sum and difference is decoded with them.** That was so for 4 s
+    that were flipped and 9 dB down. They stayed 6.5 dB apart, and had no row of their own.
+15. **A list whose lines end with a bare CR is skipped whole, if it starts with a comment.** A span
+    that it keeps was inverted, with exit code 0. Without the comment, it's refused.
+16. **A draft that a kill leaves looks like a whole recording.** On several cores it has the full
+    length and a good header, with silence wherever it wasn't written. Given as the input, with the
+    same `--out` as before, it was removed by that save, though it's then "my original".
+
+### What else was tried, with no bug found
+
+- 1,500 random files in all four encodings, at 8 to 192 kHz, as RIFF, RF64 and BW64, with plain and
+  extensible headers, and tags before and after. They had clipped sound, floats far over full scale,
+  and in half of them random decisions. A separate program checked that `none` is exact, that each
+  repair is the mix that its row names, that no block gets a new peak over full scale, and that both
+  columns of mono loss match the samples. One core and four gave the same bytes and report.
+- 5,000 random recordings with parts of 3 to 15 s, within 10 dB of each other, and every fault. No
+  healthy part had over 0.3 s of its sound changed. In 2,000 more, healthy sound beside a dead side
+  was kept to the frame, wherever it was above the hiss.
+- Those 2,000 outputs were given back to the program. Two got a further repair of over a second, and
+  each was the raise that the first run had proposed.
+- An RF64 file of 4.6 GB, with a fault past 4 GB and a tag at its end. Its save went on through
+  SIGHUP when that was ignored, as under nohup, and through being stopped for 70 s.
+- A limit on file size, a closed or full standard output, and doubts sent to `/dev/stdout`,
+  `/dev/fd/3` or `/dev/full`.
+
+All sound was synthesized, again.
