@@ -472,6 +472,18 @@ test "a list that's missing is refused, and one that's there can't be overwritte
   })
 }
 
+test "a second list is refused, so the first is neither dropped nor emptied" with scenarios {
+  with_input(file_of(:flipped, 10_000), () => {
+    write_file("mine.txt", "0:01 0:02 keep\n")
+    write_file("more.txt", "0:03 0:04 swap sides\n")
+    names = file_names()
+    result =
+      run_command("in.wav --decisions mine.txt --decisions more.txt --doubts mine.txt -o out.wav")
+    expect result.exit_code == 2 and result.stdout == "" and result.stderr.contains("--decisions")
+    expect read_file("mine.txt") == "0:01 0:02 keep\n" and file_names() == names
+  })
+}
+
 test "a list with no decisions changes nothing, and keeping everything copies it" with scenarios {
   input = file_of(:flipped, 2407)
   with_input(input, () => {
