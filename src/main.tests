@@ -484,6 +484,32 @@ test "a second list is refused, so the first is neither dropped nor emptied" wit
   })
 }
 
+type FileOption = decisions | doubts | out
+type FileName = mine | more | new
+
+test "whatever the options, each list is followed and kept, or else nothing is done" (
+  options: [(FileOption, FileName, Bool)?; 4],
+) with scenarios {
+  given = options.filter_map(option => option)
+  words = given.map(((option, file, is_joined)) => {
+    "--{option.name}{if is_joined { "=" } else { " " }}{file.name}"
+  })
+
+  lists = given.filter(each => each.0 == :decisions).map(each => each.1)
+  with_input(file_of(:flipped, 800), () => {
+    write_file("mine", "0:00 0:00.08 keep")
+    write_file("more", "0:00.24 end keep")
+    (names, before) = (file_names(), lists.map(list => read_file(list.name)))
+    result = run_command("in.wav {words.join(" ")}")
+    expect lists.map(list => read_file(list.name)) == before
+    if result.exit_code == 0 {
+      expect result.stdout.count("your decision") == lists.size
+    } else {
+      expect result.stdout == "" and file_names() == names
+    }
+  })
+}
+
 test "a list with no decisions changes nothing, and keeping everything copies it" with scenarios {
   input = file_of(:flipped, 2407)
   with_input(input, () => {
