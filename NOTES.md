@@ -39,6 +39,7 @@ and 14 are about the rest of the recording, apart from declaring crossfades. The
     isn't a comment names exactly its row.
 19. Asking for the doubts changes nothing in the repaired recording, and nothing in the report but
     its last line.
+20. No list that I give to `--decisions` is dropped, so a second one is refused.
 
 ## Other rules
 - "Reversed" means flipped polarity. Left and right that were swapped aren't looked for.

@@ -211,8 +211,24 @@ fn refuse_input(reason: Str) -> u8 {
   io.report(1, "untangle: can't use this recording: {system.unquoted_line(reason)}")
 }
 
+// `cli.read` only keeps the last of a repeated option. Its `reject_repeats` would refuse any other
+// option too, and its help says of a List that it can be repeated.
+fn count_lists() -> Int {
+  var count = 0
+  for word in Env.args() {
+    if word == "--" { break }
+    count += Int(word.cut('=').0 == "--decisions")
+  }
+
+  count
+}
+
 fn main() -> u8 {
   options = cli.read<Options>("untangle") catch e { return cli.report(e) }
+  if count_lists() > 1 {
+    return cli.report(cli.invalid("untangle", "--decisions can only be given once"))
+  }
+
   run(
     options.input.path(),
     options.out?.path(),
