@@ -941,3 +941,13 @@ test "each doubt that's given back becomes its own row, and asking for them chan
       == list.lines().filter(line => not line.starts_with("#")).map(line => "{line}")
   })
 }
+
+test "an interview keeps its sides, though one speaker is quiet" with scenarios {
+  input = file_in_steps([(52, [(79, 39), (1615, 119)]), (52, [(53, 79), (105, 1103)])])
+  reason = "none, as the sound moves from side to side, which may be meant"
+  rows = """
+    0:00.000  0:05.200     2.6 dB  2.6 dB  uneven levels?  {reason} (would raise right 25.7 dB)
+    0:05.200  0:10.400     2.6 dB  2.6 dB  dead left?      {reason} (would copy right to left)
+    """
+  check_take(input, input, rows, [])
+}
