@@ -720,3 +720,45 @@ test "noise is in doubt for its own reason, even if sum and difference is to be 
   expect find_stretches(blocks, 0.02, [:sum_difference]).map(stretch => stretch.finding)
     == [:uncertain(:sum_difference, doubt)]
 }
+
+// A block of 20 ms. The left's level is in dBFS, and the right is `gap` decibels below it.
+fn block_at(level: F64, gap: F64, correlation: F64) -> Block {
+  var block = unrelated_block(level, level - gap)
+  block.energy.cross = correlation * (block.energy.left * block.energy.right).sqrt()
+  block
+}
+
+fn stretches_of(blocks: [Block]) -> List<Stretch> { find_stretches(packed(blocks), 0.02, []) }
+
+fn silent_blocks(count: Size) -> List<Block> { List.filled(count, unrelated_block(-90.0, -90.0)) }
+
+// These are in decibels, in tenths and in blocks.
+type Bleed = Int where 11 <= it <= 60
+type Correlation = Int where -10 <= it <= 10
+type Turn = Int where 50 <= it <= 200
+type Wait = Int where 0 <= it <= 490
+
+test "two speakers on opposite sides are never both centered, at any level or correlation" (
+  speakers: [(Level, Bleed, Correlation, Turn); 2],
+  wait: Wait,
+  is_left_first: Bool,
+) {
+  turns = List.filled_by(2, at => {
+    (level, bleed, correlation, count) = speakers[at]
+    (down, gap) = if (at == 0) == is_left_first { (level, bleed) } else { (level + bleed, -bleed) }
+    List.filled(count, block_at(-F64(down), F64(gap), F64(correlation) / 10.0))
+  })
+
+  // One that's taken for sum and difference isn't a speaker.
+  alone = turns.map(turn => stretches_of(turn)[0].finding)
+  if alone.any(finding => finding is :uncertain(:sum_difference, _)) { return }
+
+  both = stretches_of(turns[0] + silent_blocks(wait) + turns[1])
+  for at, finding in [both[0].finding, both[both.size - 1].finding] {
+    match alone[at] {
+      :certain(:flipped) | :certain(:flipped_and_uneven) => expect finding == :certain(:flipped)
+      :certain(fault) => expect finding == :uncertain(fault, :takes_turns)
+      else => expect finding is :uncertain(_, _)
+    }
+  }
+}
