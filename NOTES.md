@@ -83,7 +83,9 @@ and 14 are about the rest of the recording, apart from declaring crossfades. The
 - A sure finding needs 1 s of sound for flipped or dead, and 2 s for the others. Those others also
   need the two sides to grow loud and quiet together.
 - A lean to one side is uncertain if similar sound leans the other way within 10 s. For a side
-  that's dead by its steady noise, an unrelated lean of 10 dB is similar enough.
+  that's dead by its steady noise, an unrelated lean of 10 dB is similar enough. So are any two leans
+  of 10 dB that are dead or uneven, and have a second of sound each. If one of those is flipped too,
+  its polarity is still repaired.
 - If a stretch is surely flipped, but its levels are in doubt or left, only the polarity is repaired,
   and the row says `flipped polarity, uneven?`. `--leave uneven` leaves its levels, and naming
   `flipped` or `flipped-and-uneven` leaves it all.

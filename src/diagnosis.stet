@@ -28,7 +28,7 @@ pub type Finding = silent | healthy | uncertain(Fault, Doubt) | certain(Fault) |
 pub data Evidence {
   energy: Energy,
   seconds: F64,               // of sound, without the pauses
-  takes_turns: Bool = false,  // a passage close by is this one's mirror image
+  takes_turns: Bool = false,  // a passage close by leans the other way
   is_steady: Bool = false,    // the weaker side stays at one level, whatever the other does
   is_followed: Bool = true,   // a dead side was found block by block, and not just in the totals
   offset: F64 = 0.0,          // the weaker side's mean, over the one stretch that's being judged
@@ -46,6 +46,8 @@ const dead_gap = 40.0
 const weak_correlation = 0.25
 const strong_correlation = 0.5
 const close_tracking = 0.85
+
+const shortest_turn = 1.0  // in seconds
 
 // A raise may add this much of full scale to a side's offset.
 const offset_tolerance = 0.05
@@ -79,7 +81,7 @@ pub fn suspect(energy: Energy, is_steady: Bool = false) -> Fault? {
 
 // Whether two passages are alike, except that they lean opposite ways. Panning and conversation do
 // that, and a bad cable doesn't.
-pub fn are_mirror_images(one: Evidence, other: Evidence) -> Bool {
+fn are_mirror_images(one: Evidence, other: Evidence) -> Bool {
   (a, b) = (one.energy, other.energy)
 
   // Of two speakers who take turns over the same hiss, only the louder may be 20 dB above it.
@@ -91,6 +93,26 @@ pub fn are_mirror_images(one: Evidence, other: Evidence) -> Bool {
     and max(a.balance(), b.balance()) >= noticeable_gap
     and (a.correlation() - b.correlation()).abs() < strong_correlation
     and is_same_kind
+}
+
+// Whether a passage could be one person's turn, on a microphone of their own.
+fn Evidence.may_be_turn(self) -> Bool {
+  @seconds >= shortest_turn
+    and @energy.balance().abs() >= wide_gap
+    and suspect(@energy, @is_steady) is :dead_side | :uneven | :flipped_and_uneven
+}
+
+// Two speakers needn't be alike, since the level of the bleed decides whether a side is called dead
+// or uneven.
+pub fn are_opposite_speakers(one: Evidence, other: Evidence) -> Bool {
+  one.energy.weaker_side() != other.energy.weaker_side()
+    and one.may_be_turn()
+    and other.may_be_turn()
+}
+
+// Whether the sound moves from one side to the other between two passages.
+pub fn take_turns(one: Evidence, other: Evidence) -> Bool {
+  are_mirror_images(one, other) or are_opposite_speakers(one, other)
 }
 
 fn is_clear(fault: Fault, energy: Energy) -> Bool {

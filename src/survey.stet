@@ -66,6 +66,10 @@ fn Passage.dead_side(self) -> Side? {
 
 fn Passage.run(self) -> Run { Run { first: @first, end: @end } }
 
+fn Passage.evidence(self) -> Evidence {
+  Evidence { energy: @energy, seconds: @seconds, is_steady: @is_steady, is_followed: @is_dropout }
+}
+
 spec fn have_no_dropouts(passages: [Passage]) -> Bool {
   every passage in passages { not passage.is_dropout }
 }
@@ -150,6 +154,7 @@ fn join_brief(passages: [Passage]) -> List<Passage> {
 fn need_same_repair(a: Passage, b: Passage) -> Bool {
   suspects = (diagnosis.suspect(a.energy), diagnosis.suspect(b.energy))
   (some(one), some(other)) = suspects else return suspects.0 == suspects.1
+  if diagnosis.are_opposite_speakers(a.evidence(), b.evidence()) { return false }
 
   is_either_short = a.seconds < one.seconds_needed or b.seconds < other.seconds_needed
   if one.has_flip and other.has_flip and is_either_short { return true }
@@ -405,19 +410,11 @@ fn gather_evidence(passages: [Passage], block_seconds: F64) -> List<Evidence> {
       and identical(result[at].seconds, passage.seconds)
   }
 
-  var evidence = passages.map(each => {
-    Evidence {
-      energy: each.energy,
-      seconds: each.seconds,
-      is_steady: each.is_steady,
-      is_followed: each.is_dropout,
-    }
-  })
-
+  var evidence = passages.map(each => each.evidence())
   for at, passage in passages {
     for later in at + 1..passages.size {
       if F64(passages[later].first - passage.end) * block_seconds > mirror_distance { break }
-      if diagnosis.are_mirror_images(evidence[at], evidence[later]) {
+      if diagnosis.take_turns(evidence[at], evidence[later]) {
         evidence[at].takes_turns = true
         evidence[later].takes_turns = true
       }
