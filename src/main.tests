@@ -951,3 +951,25 @@ test "an interview keeps its sides, though one speaker is quiet" with scenarios 
     """
   check_take(input, input, rows, [])
 }
+
+// Returns 80 frames in which each side has two values, and `agreeing` of them have the same one of
+// the two on both sides.
+fn square(left: (Int, Int), right: (Int, Int), agreeing: Int) -> List<(Int, Int)> {
+  List.filled_by(80, at => {
+    (is_high, agrees) = (at % 2 == 1, at < agreeing)
+    (if is_high { left.1 } else { left.0 }, if is_high == agrees { right.1 } else { right.0 })
+  })
+}
+
+test "room sound doesn't get the raise of a loud line between its takes" with scenarios {
+  room = square((4, 124), (24, 104), 58)
+  input = file_in_steps([(37, room), (30, [(0, 0), (3072, 256)]), (37, room)])
+  mended = file_in_steps([(37, room), (30, [(0, 0), (3072, 3072)]), (37, room)])
+  left = "none, as the measurements are borderline (would decode to left and right)"
+  rows = """
+    0:00.000  0:03.700     1.5 dB  1.5 dB  sum and difference?  {left}
+    0:03.700  0:06.700     2.3 dB  0.0 dB  uneven levels        raise right 21.6 dB
+    0:06.700  0:10.400     1.5 dB  1.5 dB  sum and difference?  {left}
+    """
+  check_take(input, mended, rows, [5920, 10560])
+}
