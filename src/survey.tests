@@ -776,3 +776,55 @@ test "two flipped speakers aren't joined under one raise, though each turn is sh
     List.filled(50, block_at(-19.0, -11.0, -0.6)) + List.filled(50, block_at(-23.0, 11.0, -0.6))
   expect stretches_of(turns).map(each => each.finding) == [:certain(:flipped), :certain(:flipped)]
 }
+
+fn stretch_at(stretches: [Stretch], at: Int) -> Stretch {
+  stretches.first_where(each => at < each.end) else panic("it's covered")
+}
+
+// Sound whose level swings by 6 dB, up to `level`.
+fn swaying(level: F64, gap: F64, correlation: F64, count: Size) -> List<Block> {
+  List.filled_by(count, at => block_at(level - 2.0 * F64(at % 4), gap, correlation))
+}
+
+// These are in decibels below full scale, and in blocks.
+type TakeLevel = Int where 6 <= it <= 30
+type TakeLength = Int where 110 <= it <= 480
+
+test "whatever is around it, no take of 2 s gets a raise that's far from its own gap" (
+  parts: [(TakeLevel, Lean, Correlation, TakeLength); 3],
+  wait: u8,
+) {
+  sounds = parts.map(((level, gap, correlation, count)) => {
+    swaying(-F64(level), F64(gap), F64(correlation) / 11.0, count)
+  })
+
+  stretches = stretches_of(sounds.flat_map(sound => sound + silent_blocks(wait)))
+  var first = 0
+  for (_, gap, _, count) in parts {
+    stretch = stretch_at(stretches, first + count / 2)
+    first += count + wait
+
+    // Gaps that differ by less than 8 dB may not be noticed as a change, if they're wide.
+    if stretch.finding is :certain(:uneven) | :certain(:flipped_and_uneven) {
+      expect (stretch.energy.balance() - F64(gap)).abs() < if gap < 10 { 5.0 } else { 8.0 }
+    }
+  }
+}
+
+// This is in decibels.
+type LineGap = Int where 8 <= it <= 38
+
+test "takes around a loud line from one side each get the finding that they have alone" (
+  is_sum_difference: Bool,
+  line_gap: LineGap,
+  room_length: TakeLength,
+  line_length: TakeLength,
+  wait: u8,
+) {
+  (gap, correlation) = if is_sum_difference { (10.0, 0.0) } else { (3.5, 0.45) }
+  room = swaying(-36.0, gap, correlation, room_length)
+  (line, pause) = (swaying(-6.0, F64(line_gap), 1.0, line_length), silent_blocks(wait))
+  found = stretches_of(room + pause + line + pause + room).map(each => each.finding)
+  expect found.filter(finding => finding != :silent)
+    == [room, line, room].map(alone => stretches_of(alone)[0].finding)
+}
