@@ -75,7 +75,11 @@ and 14 are about the rest of the recording, apart from declaring crossfades. The
   side that clicks more than about once a second, or in over a tenth of its blocks, isn't dead.
 - Uneven is suspected at a gap of 3 dB, and sure at 5 dB with a correlation of 0.5.
 - A stretch has one gain. Where the gap fades or changes by steps, a new stretch begins before that
-  gain would be about 4 dB off for any passage of 2 s or more.
+  gain would be about 4 dB off for any passage of 2 s or more, if the change is noticed. Between
+  gaps of over 20 dB, one of up to about 9 dB may not be.
+- Sound of 2 s that looks like sum and difference only shares a neighbor's raise if it leans 5 dB, is
+  within 4 dB of that raise, and wouldn't be decoded alone. So a long, noisy pause may have a row of
+  its own, though the phrases around it are still judged together.
 - The levels are uncertain if a raise would make the side's offset larger by over 5% of full scale.
   The offset is the mean over that one stretch, its short pauses included. A smaller one is raised.
 - Sum and difference is sure if the left is 6 dB up and the correlation is within 0.25 of zero. With

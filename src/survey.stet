@@ -43,8 +43,11 @@ const mirror_distance = 10.0
 // Passages whose balance differs by fewer decibels share one correction.
 const balance_tolerance = 4.0
 
+// A loud solo has this many times the power of the sound around it, which is 6 dB.
+const loud_solo_ratio = 4.0
+
 // The blocks from `first` up to `end`, which begin and end with sound. `seconds` and `energy` leave
-// out the pauses.
+// out the pauses. Pieces that are judged together each have those of the whole.
 type Passage {
   first: Size,
   end: Size,
@@ -100,11 +103,19 @@ spec fn have_no_long_pauses(passages: [Passage], blocks: Blocks, block_seconds: 
 
 fn Passage.is_brief(self) -> Bool { @seconds < brief_passage }
 
+fn Passage.is_wide(self) -> Bool { diagnosis.suspect(@energy) == :sum_difference }
+
+fn Passage.is_decodable(self) -> Bool {
+  diagnosis.judge(@evidence(), []) == :certain(:sum_difference)
+}
+
 fn Passage.absorb(edit self, next: Passage) {
   @end = next.end
   @seconds += next.seconds
   @energy.add(next.energy)
 }
+
+fn total_energy(passages: [Passage]) -> Energy { measure.total(passages.map(each => each.energy)) }
 
 // Silent blocks are dropped here, so that they're never evidence of anything.
 fn steady_passages(
@@ -250,7 +261,54 @@ fn end_of_sum_difference(passages: [Passage], first: Size) -> Size {
   end
 }
 
-fn join_sum_difference(passages: [Passage]) -> List<Passage> {
+// Whether a run that may be sum and difference is better explained by what would be its solos.
+fn is_outweighed(whole: Passage, members: [Passage]) -> Bool {
+  wide = total_energy(members.filter(each => each.is_wide()))
+  solos = total_energy(
+    members.filter(each => not each.is_wide() and each.seconds >= Fault.uneven.seconds_needed)
+  )
+  diagnosis.suspect(whole.energy)?.has_level_gap == true
+    or (not whole.is_decodable() and solos.level(:left) > loud_solo_ratio * wide.level(:left))
+}
+
+// Whether a passage is a take of its own, and not just the noise in a pause of sound whose levels
+// are `gap` apart.
+fn is_own_take(passage: Passage, gap: F64, blocks: Blocks, block_seconds: F64) -> Bool {
+  if not passage.is_wide() or passage.seconds < long_pause { return false }
+
+  lean = passage.energy.balance()
+  lean < diagnosis.uneven_gap
+    or (lean - gap).abs() >= balance_tolerance
+    or (passage.is_decodable() and not swells.find(blocks, passage.run(), block_seconds).is_empty())
+}
+
+// Returns the members of a group that shares one gain, with any takes of their own set apart. The
+// rest is still judged together.
+fn split_at_takes(members: [Passage], blocks: Blocks, block_seconds: F64) -> List<Passage> {
+  claim if have_no_dropouts(members) { have_no_dropouts(result) }
+
+  gap = total_energy(members.filter(each => not each.is_wide())).balance()
+  is_apart = members.map(each => is_own_take(each, gap, blocks, block_seconds))
+  var rest = Passage { first: 0, end: 0, seconds: 0.0, energy: Energy {} }
+  for at, member in members {
+    if not is_apart[at] { rest.absorb(member) }
+  }
+
+  var pieces = List<Passage>()
+  for at, member in members {
+    if is_apart[at] {
+      pieces.push(member)
+    } else if at == 0 or is_apart[at - 1] {
+      pieces.push(Passage { ..rest, first: member.first, end: member.end })
+    } else {
+      pieces[pieces.size - 1].end = member.end
+    }
+  }
+
+  pieces
+}
+
+fn join_sum_difference(passages: [Passage], blocks: Blocks, block_seconds: F64) -> List<Passage> {
   claim if have_no_dropouts(passages) { have_no_dropouts(result) }
 
   var groups = List<Passage>(), first: Size = 0
@@ -259,14 +317,17 @@ fn join_sum_difference(passages: [Passage]) -> List<Passage> {
     var whole = passages[first]
     for later in passages[first + 1..end] { whole.absorb(later) }
 
-    // If the solos outweigh the rest, that was only the noise in the pauses of uneven sound.
-    if diagnosis.suspect(whole.energy)?.has_level_gap == true {
-      groups += join_under_one_gain(passages[first..end], (_, _) => true)
-    } else {
+    if end == first + 1 or not is_outweighed(whole, passages[first..end]) {
       groups.push(whole)
+      first = end
+      continue
     }
 
-    first = end
+    for group in join_under_one_gain(passages[first..end], (_, _) => true) {
+      count = passages[first..end].partition_point(each => each.first < group.end)
+      groups += split_at_takes(passages[first..first + count], blocks, block_seconds)
+      first += count
+    }
   }
 
   groups
@@ -281,8 +342,8 @@ fn settled_passages(
   join_brief(steady_passages(blocks, points, part, block_seconds))
 }
 
-fn grouped_by_repair(settled: [Passage]) -> List<Passage> {
-  join_sum_difference(join_under_one_gain(settled, need_same_repair))
+fn grouped_by_repair(settled: [Passage], blocks: Blocks, block_seconds: F64) -> List<Passage> {
+  join_sum_difference(join_under_one_gain(settled, need_same_repair), blocks, block_seconds)
 }
 
 // Each dropout is a passage, and the rest of `whole` is divided up without them.
@@ -305,7 +366,7 @@ fn passages_around(
       end: found.get(at)?.first else whole.end,
     }
 
-    grouped_by_repair(settled_passages(blocks, points, part, block_seconds))
+    grouped_by_repair(settled_passages(blocks, points, part, block_seconds), blocks, block_seconds)
   })
 
   var passages = List<Passage>()
@@ -391,7 +452,7 @@ fn find_passages(blocks: Blocks, block_seconds: F64) -> List<Passage> {
   rough = settled_passages(blocks, points, blocks.all(), block_seconds)
   found = dropouts.find(blocks, rough.map(each => each.run()), block_seconds)
   passages = if found.is_empty() {
-    grouped_by_repair(rough)
+    grouped_by_repair(rough, blocks, block_seconds)
   } else {
     passages_around(found, blocks, points, blocks.all(), block_seconds)
   }

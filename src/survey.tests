@@ -828,3 +828,11 @@ test "takes around a loud line from one side each get the finding that they have
   expect found.filter(finding => finding != :silent)
     == [room, line, room].map(alone => stretches_of(alone)[0].finding)
 }
+
+test "short phrases share their raise across long pauses, which keep it only if it suits them" {
+  (phrase, noise_gap) = (swaying(-10.0, 20.0, 1.0, 75), each(10.0, 19.0))
+  pause = List.filled(150, block_at(-50.0, noise_gap, 0.0))
+  found = stretches_of(pause + phrase + pause + phrase + pause).map(each => each.finding)
+  (left, raised) = (Finding.uncertain(:sum_difference, :unrelated), Finding.certain(:uneven))
+  expect found == if noise_gap == 10.0 { [left, raised, left, raised, left] } else { [raised] }
+}
