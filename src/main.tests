@@ -973,3 +973,60 @@ test "room sound doesn't get the raise of a loud line between its takes" with sc
     """
   check_take(input, mended, rows, [5920, 10560])
 }
+
+// In these two, the sides have a correlation of 0.9 and -0.9, and swing by so many steps.
+fn alike(swing: Int) -> List<(Int, Int)> { square((79, 79 + swing), (79, 79 + swing), 76) }
+
+fn opposed(swing: Int) -> List<(Int, Int)> { square((79, 79 + swing), (79, 79 + swing), 4) }
+
+test "a short healthy sound isn't inverted with the louder, flipped ones beside it" with scenarios {
+  samples = file_in_steps([(40, opposed(10_240)), (40, alike(4096)), (40, opposed(10_240))])[44..]
+  report = """
+    0:02.400, 19200 frames, 8000 Hz, 16-bit
+
+        From        To  Mono loss   After  Finding        Repair
+    0:00.000  0:00.800    13.0 dB  0.3 dB  your decision  invert right
+    0:00.800  0:01.600     0.2 dB  0.2 dB  healthy        none
+    0:01.600  0:02.400    13.0 dB  0.3 dB  your decision  invert right
+
+    Crossfade at 0:00.780, frames 6240 to 6399
+    Crossfade at 0:01.600, frames 12800 to 12959
+
+    In mono         Loss  Survives  Sounds thin  Nearly vanishes
+    As recorded   9.3 dB  0:00.800     0:00.000         0:01.600
+    With repairs  0.3 dB  0:02.400     0:00.000         0:00.000
+
+    """
+  inverted = mix.gains(1.0, -1.0)
+  check_decided(
+    wav_file(format_body(rate: 8000), samples),
+    "0:00 0:00.8 invert right\n0:01.6 end invert right\n",
+    report,
+    [(40, inverted), (80, mix.unchanged), (120, inverted)],
+  )
+}
+
+// Returns a file's samples with the right side inverted from one block up to another, for each
+// pair.
+fn inverted_in(input: [u8], runs: [(Size, Size)]) -> List<u8> {
+  var sides = channels.decoded(:int16, input[44..])
+  for (first, end) in runs {
+    for at in first * takes.block_frames..end * takes.block_frames { sides.right[at] *= -1.0 }
+  }
+
+  file_with(sides.left, sides.right)
+}
+
+test "a lone healthy sound between flipped takes is healthy" with scenarios {
+  flipped = opposed(8192)
+  pause: List<(Int, Int)> = [(0, 0)]
+  input = file_in_steps([(25, flipped), (25, pause), (3, alike(8192)), (25, pause), (26, flipped)])
+  rows = """
+    0:00.000  0:02.500    13.0 dB  0.2 dB  flipped polarity  invert right
+    0:02.500  0:05.000          -       -  silent            none
+    0:05.000  0:05.300     0.2 dB  0.2 dB  healthy           none
+    0:05.300  0:07.800          -       -  silent            none
+    0:07.800  0:10.400    13.0 dB  0.2 dB  flipped polarity  invert right
+    """
+  check_take(input, inverted_in(input, [(0, 25), (78, 104)]), rows, [4000, 12320])
+}

@@ -836,3 +836,11 @@ test "short phrases share their raise across long pauses, which keep it only if 
   (left, raised) = (Finding.uncertain(:sum_difference, :unrelated), Finding.certain(:uneven))
   expect found == if noise_gap == 10.0 { [left, raised, left, raised, left] } else { [raised] }
 }
+
+test "short flipped sounds aren't called healthy along with as many healthy ones" {
+  flipped = (Wiring.flipped, u8(45))
+  healthy = (Wiring.healthy, u8(45))
+  doubted = Finding.uncertain(:flipped, :too_short)
+  expect outline([flipped, healthy, flipped, healthy])
+    == [(45, doubted), (90, :healthy), (135, doubted), (180, :healthy)]
+}
