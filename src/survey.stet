@@ -6,6 +6,7 @@ import ./changes { Point }
 import ./diagnosis { Evidence, Fault, Finding }
 import ./dropouts { Dropout }
 import ./measure { Energy, Side }
+import ./polarity
 import ./swells
 
 // The blocks from `first` up to `end`. `energy` is what the finding was based on: the sound of the
@@ -606,6 +607,12 @@ spec fn Stretch.spares_long_pauses(self, blocks: Blocks, block_seconds: F64) -> 
     or dropouts.has_no_long_pause(blocks, @energy.weaker_side(), @first, @end, block_seconds)
 }
 
+spec fn Stretch.spares_alike_sound(self, blocks: Blocks, block_seconds: F64) -> Bool {
+  :certain(fault) = @finding else return true
+  not fault.has_flip
+    or every at in @first..@end { not polarity.is_in_alike_sound(blocks, at, block_seconds) }
+}
+
 // Returns stretches that cover all the blocks, in order.
 pub fn find_stretches(blocks: Blocks, block_seconds: F64, leave: [Fault]) -> List<Stretch> {
   claim every stretch in result { stretch.is_justified(leave) }
@@ -615,6 +622,9 @@ pub fn find_stretches(blocks: Blocks, block_seconds: F64, leave: [Fault]) -> Lis
 
   // Nor is a side replaced through 2 s in which it's never 10 dB down, whatever it has then.
   claim every stretch in result { stretch.spares_long_pauses(blocks, block_seconds) }
+
+  // No part of half a second whose sides are alike is inverted.
+  claim every stretch in result { stretch.spares_alike_sound(blocks, block_seconds) }
 
   passages = find_passages(blocks, block_seconds)
   parts = parallel.map(passages, passage => split_at_silences(blocks, passage, block_seconds))

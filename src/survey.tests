@@ -844,3 +844,48 @@ test "short flipped sounds aren't called healthy along with as many healthy ones
   expect outline([flipped, healthy, flipped, healthy])
     == [(45, doubted), (90, :healthy), (135, doubted), (180, :healthy)]
 }
+
+// These are in blocks.
+type Effect = Int where 24 <= it <= 70
+type Instant = Int where 1 <= it <= 99
+
+test "in any reel of effects, no healthy one is inverted, and no flipped one is called healthy" (
+  effects: [(Bool, TakeLevel, Effect, u8?); 8],
+) {
+  stretches = stretches_of(effects.flat_map(((is_flipped, level, count, wait)) => {
+    swaying(-F64(level), 0.0, if is_flipped { -0.6 } else { 0.6 }, count)
+      + silent_blocks(wait else 0)
+  }))
+
+  var first = 0
+  for (is_flipped, _, count, wait) in effects {
+    for at in first..first + count {
+      finding = stretch_at(stretches, at).finding
+      expect (finding == :healthy) != is_flipped
+    }
+
+    first += count + (wait else 0)
+  }
+}
+
+// This is how many decibels the left is above the right.
+type Balance = Int where -50 <= it <= 50
+
+// `level` is the louder side's, in decibels below full scale.
+fn take_of(level: Int, balance: Balance, correlation: Correlation, count: Size) -> List<Block> {
+  swaying(F64(min(balance, 0) - level), 0.999 * F64(balance), F64(correlation) / 11.0, count)
+}
+
+test "between long silences, a short sound that's healthy by itself is healthy" (
+  around: [(TakeLevel, Balance, Correlation); 2],
+  level: Level,
+  correlation: Correlation,
+  count: Instant,
+) {
+  sound = List.filled(count, block_at(-F64(level), 0.0, F64(correlation.abs()) / 11.0))
+  others = around.map(((loudness, balance, likeness)) => take_of(loudness, balance, likeness, 150))
+  pause = silent_blocks(100)
+  stretches = stretches_of(others[0] + pause + sound + pause + others[1])
+  stretch = stretch_at(stretches, 250)
+  expect stretch.finding == :healthy and stretch.run() == Run { first: 250, end: 250 + count }
+}
