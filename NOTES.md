@@ -9,8 +9,8 @@
   The line is a comment, to keep rule 18, though it wouldn't be refused.
 
 ## Rules that must always hold
-In a span that I decide, my decision replaces the program's judgment. So rules 1, 3, 4, 8 to 11, 13
-and 14 are about the rest of the recording, apart from declaring crossfades. The others hold in both.
+In a span that I decide, my decision replaces the program's judgment. So rules 1, 3, 4, 8 to 11, 13,
+14 and 21 are about the rest of the recording, apart from declaring crossfades. The others hold in both.
 
 1. A stretch that was judged healthy comes out exactly as it went in, and every crossfade is declared.
 2. My recording's length never changes.
@@ -40,6 +40,7 @@ and 14 are about the rest of the recording, apart from declaring crossfades. The
 19. Asking for the doubts changes nothing in the repaired recording, and nothing in the report but
     its last line.
 20. No list that I give to `--decisions` is dropped, so a second one is refused.
+21. The program never chooses to invert half a second whose sides are alike.
 
 ## Other rules
 - "Reversed" means flipped polarity. Left and right that were swapped aren't looked for.

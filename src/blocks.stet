@@ -104,6 +104,37 @@ pub fn Blocks.total(self, part: Run) -> Energy {
   sum
 }
 
+// Returns the total of the blocks in `part` that aren't silent, and how many they are.
+pub fn Blocks.sound(self, part: Run) -> (Energy, Int) {
+  var sum = Energy {}, count = 0
+  for at in part.first..part.end {
+    if @energy(at).is_silent() { continue }
+    sum.add(@energy(at))
+    count += 1
+  }
+
+  (sum, count)
+}
+
+// Divides `part` wherever `marks` changes, into runs that begin and end with sound.
+pub fn Blocks.split(self, part: Run, marks: [Bool]) -> List<Run> {
+  claim every run in result {
+    part.first <= run.first < run.end <= min(part.end, marks.size)
+      and every at in run.first..run.end { marks[at] == marks[run.first] }
+  }
+
+  var runs = List<Run>(), is_open = false
+  for at in part.first..part.end {
+    if is_open and marks[at] != marks[at - 1] { is_open = false }
+    if @energy(at).is_silent() { continue }
+    if not is_open { runs.push(Run { first: at, end: at + 1 }) }
+    runs[runs.size - 1].end = at + 1
+    is_open = true
+  }
+
+  runs
+}
+
 // The mean of one side's samples in `part`.
 pub fn Blocks.offset(self, side: Side, part: Run) -> F64 {
   var sum = 0.0, frames = 0.0

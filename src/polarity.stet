@@ -4,6 +4,11 @@
 // rest.
 import ./blocks { Blocks }
 
+const plain_correlation = 0.5
+
+// Half a second that begins inside a block of 20 ms only fills 24 of them.
+const shortest_alike = 0.475
+
 // Whether the blocks from `first` up to `end` last half a second, each has sides that are alike,
 // and they aren't all silent.
 pub spec fn is_alike_half_second(blocks: Blocks, first: Int, end: Int, block_seconds: F64) -> Bool {
@@ -16,6 +21,36 @@ pub spec fn is_alike_half_second(blocks: Blocks, first: Int, end: Int, block_sec
 pub spec fn is_in_alike_sound(blocks: Blocks, at: Int, block_seconds: F64) -> Bool {
   opaque
   any first in 0..at + 1 {
-    any end in at + 1..blocks.count() + 1 { is_alike_half_second(blocks, first, end, block_seconds) }
+    any end in at + 1..blocks.count() + 1 {
+      is_alike_half_second(blocks, first, end, block_seconds)
+    }
   }
+}
+
+// Marks each run of blocks in which all the sound has sides that are alike, if that lasts. Silence
+// never ends a run, and it counts toward one if its sides are alike too, as in a fading note.
+pub fn alike_blocks(blocks: Blocks, block_seconds: F64) -> List<Bool> {
+  claim result.size == blocks.count()
+  claim every at in 0..blocks.count() {
+    if is_in_alike_sound(blocks, at, block_seconds) { result[at] }
+  }
+
+  var marks = List<Bool>(), alike = 0, has_sound = false
+  for at in 0..blocks.count() + 1 {
+    if at < blocks.count() {
+      energy = blocks.energy(at)
+      is_alike = energy.correlation() >= plain_correlation
+      if is_alike or energy.is_silent() {
+        alike += Int(is_alike)
+        has_sound = has_sound or not energy.is_silent()
+        continue
+      }
+    }
+
+    marks.grow_to(at, has_sound and F64(alike) * block_seconds >= shortest_alike)
+    if at < blocks.count() { marks.push(false) }
+    (alike, has_sound) = (0, false)
+  }
+
+  marks
 }

@@ -590,6 +590,60 @@ fn split_at_swells(stretch: Stretch, swelling: [Run]) -> List<Stretch> {
   pieces
 }
 
+// Judges a short sound by itself. Whatever is wrong with it is only reported.
+fn left_alone(part: Run, blocks: Blocks) -> Stretch {
+  claim result.finding is not :certain(_)
+
+  (energy, _) = blocks.sound(part)
+  finding = diagnosis.judge(Evidence { energy, seconds: 0.0 }, [])
+  Stretch { first: part.first, end: part.end, finding, energy }
+}
+
+// Returns a stretch in pieces, with its marked blocks left alone. Any silence between two pieces is
+// left out.
+fn set_apart(stretch: Stretch, marks: [Bool], blocks: Blocks) -> List<Stretch> {
+  if not marks[stretch.first..stretch.end].has(true) { return [stretch] }
+
+  blocks.split(stretch.run(), marks).map(run => {
+    if marks[run.first] {
+      left_alone(run, blocks)
+    } else {
+      Stretch { ..stretch, first: run.first, end: run.end }
+    }
+  })
+}
+
+// Returns a stretch in pieces, if it has short sounds whose polarity plainly isn't what was found.
+fn split_by_polarity(stretch: Stretch, alike: [Bool], blocks: Blocks) -> List<Stretch> {
+  match stretch.finding {
+    :certain(fault) | :uncertain(fault, _) if fault.has_flip => set_apart(stretch, alike, blocks)
+    else => [stretch]
+  }
+}
+
+// Fills the gaps between stretches of sound, up to `count` blocks.
+fn with_silences(sounding: [Stretch], count: Size) -> List<Stretch> {
+  claim every stretch in result {
+    stretch.finding == :silent or any sound in sounding { identical(sound, stretch) }
+  }
+
+  var stretches = List<Stretch>(), covered: Size = 0
+  for stretch in sounding {
+    if covered < stretch.first {
+      stretches.push(Stretch { first: covered, end: stretch.first, finding: :silent })
+    }
+
+    stretches.push(stretch)
+    covered = stretch.end
+  }
+
+  if covered < count {
+    stretches.push(Stretch { first: covered, end: count, finding: :silent })
+  }
+
+  stretches
+}
+
 // Whether a sure finding fits the energy that its repair is worked out from.
 spec fn Stretch.is_justified(self, leave: [Fault]) -> Bool {
   :certain(fault) = @finding else return true
@@ -628,7 +682,7 @@ pub fn find_stretches(blocks: Blocks, block_seconds: F64, leave: [Fault]) -> Lis
 
   passages = find_passages(blocks, block_seconds)
   parts = parallel.map(passages, passage => split_at_silences(blocks, passage, block_seconds))
-  var stretches = List<Stretch>(), covered: Size = 0
+  var judged = List<Stretch>()
   for index, evidence in gather_evidence(passages, block_seconds) {
     may_be_decoded = diagnosis.suspect(evidence.energy, evidence.is_steady) == :sum_difference
     swelling = if may_be_decoded {
@@ -638,21 +692,12 @@ pub fn find_stretches(blocks: Blocks, block_seconds: F64, leave: [Fault]) -> Lis
     }
 
     for part in parts[index] {
-      if covered < part.first {
-        stretches.push(Stretch { first: covered, end: part.first, finding: :silent })
-      }
-
       for piece in split_at_bursts(part, evidence, blocks, block_seconds, leave) {
-        stretches += split_at_swells(piece, swelling)
+        judged += split_at_swells(piece, swelling)
       }
-
-      covered = part.end
     }
   }
 
-  if covered < blocks.count() {
-    stretches.push(Stretch { first: covered, end: blocks.count(), finding: :silent })
-  }
-
-  stretches
+  alike = polarity.alike_blocks(blocks, block_seconds)
+  with_silences(judged.flat_map(each => split_by_polarity(each, alike, blocks)), blocks.count())
 }
