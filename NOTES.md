@@ -60,6 +60,9 @@ In a span that I decide, my decision replaces the program's judgment. So rules 1
   before it. So a side that came back in that pause has its hiss replaced until the sound resumes.
 - A change that lasts under about half a second, or a second for a small one, isn't noticed. It's
   treated like the sound around it, unless that would make a burst.
+- Sides are alike at a correlation of 0.5 or more in every block, apart from silence. About half a
+  second of that is cut out of a flip. A flipped sound of 0.4 s is cut out of a healthy stretch, if
+  every block is at -0.25 or less and the whole at -0.5. Either has its own row, and is only reported.
 - A burst is a block that a raise would make louder than its passage's average, and 6 dB louder than
   any block within half a second. It's left as it was, polarity included, and reported as uncertain.
   So is any sound between two bursts that lasts under half a second.

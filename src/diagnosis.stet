@@ -43,8 +43,8 @@ const dead_gap_if_silent = 20.0
 const dead_gap_if_steady = 20.0
 const dead_gap = 40.0
 
-const weak_correlation = 0.25
-const strong_correlation = 0.5
+pub const weak_correlation = 0.25
+pub const strong_correlation = 0.5
 const close_tracking = 0.85
 
 const shortest_turn = 1.0  // in seconds

@@ -2,12 +2,13 @@
 //
 // Sounds of under a second are judged together by their totals, and the louder ones outweigh the
 // rest.
-import ./blocks { Blocks }
+import ./blocks { Blocks, Run }
+import ./diagnosis { strong_correlation, weak_correlation }
 
-const plain_correlation = 0.5
-
-// Half a second that begins inside a block of 20 ms only fills 24 of them.
+// These are in seconds. Half a second that begins inside a block of 20 ms only fills 24 of them,
+// and a flipped sound may also fade in and out.
 const shortest_alike = 0.475
+const shortest_flipped = 0.4
 
 // Whether the blocks from `first` up to `end` last half a second, each has sides that are alike,
 // and they aren't all silent.
@@ -39,7 +40,7 @@ pub fn alike_blocks(blocks: Blocks, block_seconds: F64) -> List<Bool> {
   for at in 0..blocks.count() + 1 {
     if at < blocks.count() {
       energy = blocks.energy(at)
-      is_alike = energy.correlation() >= plain_correlation
+      is_alike = energy.correlation() >= strong_correlation
       if is_alike or energy.is_silent() {
         alike += Int(is_alike)
         has_sound = has_sound or not energy.is_silent()
@@ -50,6 +51,30 @@ pub fn alike_blocks(blocks: Blocks, block_seconds: F64) -> List<Bool> {
     marks.grow_to(at, has_sound and F64(alike) * block_seconds >= shortest_alike)
     if at < blocks.count() { marks.push(false) }
     (alike, has_sound) = (0, false)
+  }
+
+  marks
+}
+
+// Marks each run of blocks in which all the sound looks flipped, if that lasts and is clear as a
+// whole. Silence neither ends a run nor counts toward one.
+pub fn flipped_blocks(blocks: Blocks, block_seconds: F64) -> List<Bool> {
+  var marks = List.filled(blocks.count(), false), first: Size = 0
+  for at in 0..blocks.count() + 1 {
+    if at < blocks.count() {
+      energy = blocks.energy(at)
+      if energy.is_silent() or (energy.cross < 0.0 and energy.correlation() <= -weak_correlation) {
+        continue
+      }
+    }
+
+    (sound, count) = blocks.sound(Run { first, end: at })
+    if F64(count) * block_seconds >= shortest_flipped
+        and sound.correlation() <= -strong_correlation {
+      marks[first..at].fill(true)
+    }
+
+    first = at + 1
   }
 
   marks

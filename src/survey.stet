@@ -614,9 +614,16 @@ fn set_apart(stretch: Stretch, marks: [Bool], blocks: Blocks) -> List<Stretch> {
 }
 
 // Returns a stretch in pieces, if it has short sounds whose polarity plainly isn't what was found.
-fn split_by_polarity(stretch: Stretch, alike: [Bool], blocks: Blocks) -> List<Stretch> {
+fn split_by_polarity(
+  stretch: Stretch,
+  alike: [Bool],
+  flipped: [Bool],
+  blocks: Blocks,
+) -> List<Stretch> {
   match stretch.finding {
     :certain(fault) | :uncertain(fault, _) if fault.has_flip => set_apart(stretch, alike, blocks)
+    // A dead side's even pause has no energy, and what's in it is only noise.
+    :healthy if stretch.energy.frames > 0 => set_apart(stretch, flipped, blocks)
     else => [stretch]
   }
 }
@@ -699,5 +706,9 @@ pub fn find_stretches(blocks: Blocks, block_seconds: F64, leave: [Fault]) -> Lis
   }
 
   alike = polarity.alike_blocks(blocks, block_seconds)
-  with_silences(judged.flat_map(each => split_by_polarity(each, alike, blocks)), blocks.count())
+  flipped = polarity.flipped_blocks(blocks, block_seconds)
+  with_silences(
+    judged.flat_map(each => split_by_polarity(each, alike, flipped, blocks)),
+    blocks.count(),
+  )
 }
