@@ -52,7 +52,8 @@ In a span that I decide, my decision replaces the program's judgment. So rules 1
 - Sound is judged in blocks of 20 ms, or 160 frames below 8 kHz, and stretches end between blocks.
 - A block is silent if both sides are under -60 dBFS, leaving out any constant offset.
 - A pause of under 2 s inside a stretch belongs to it, and gets its mix. A longer one is a silent
-  stretch, though the sound on both sides of it is still judged together.
+  stretch, though the sound on both sides of it is still judged together. But there, under 2 s
+  of sound that's healthy by itself is healthy.
 - In a dead stretch, a pause is any time in which the dead side is never 10 dB below the live one,
   whatever that one has. A long one is left as it was, with any hum still in one ear. It's reported
   as healthy if the two sides are within 3 dB at the median, and otherwise as dead but uncertain.

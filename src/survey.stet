@@ -599,6 +599,15 @@ fn left_alone(part: Run, blocks: Blocks) -> Stretch {
   Stretch { first: part.first, end: part.end, finding, energy }
 }
 
+// Whether a part that long silences have cut off from its passage is short, and healthy by itself.
+// A dead side was found block by block, so only its pauses can be.
+fn is_lone_and_healthy(part: Run, evidence: Evidence, blocks: Blocks, block_seconds: F64) -> Bool {
+  if evidence.is_followed and evidence.seconds > 0.0 { return false }
+
+  (energy, count) = blocks.sound(part)
+  F64(count) * block_seconds < Fault.uneven.seconds_needed and diagnosis.suspect(energy) is none
+}
+
 // Returns a stretch in pieces, with its marked blocks left alone. Any silence between two pieces is
 // left out.
 fn set_apart(stretch: Stretch, marks: [Bool], blocks: Blocks) -> List<Stretch> {
@@ -699,6 +708,11 @@ pub fn find_stretches(blocks: Blocks, block_seconds: F64, leave: [Fault]) -> Lis
     }
 
     for part in parts[index] {
+      if parts[index].size > 1 and is_lone_and_healthy(part, evidence, blocks, block_seconds) {
+        judged.push(left_alone(part, blocks))
+        continue
+      }
+
       for piece in split_at_bursts(part, evidence, blocks, block_seconds, leave) {
         judged += split_at_swells(piece, swelling)
       }
