@@ -116,16 +116,18 @@ pub fn Blocks.sound(self, part: Run) -> (Energy, Int) {
   (sum, count)
 }
 
-// Divides `part` wherever `marks` changes, into runs that begin and end with sound.
+// Divides `part` wherever `marks` changes, into runs that begin and end with sound. There's a mark
+// for each of its blocks.
 pub fn Blocks.split(self, part: Run, marks: [Bool]) -> List<Run> {
+  require marks.size == part.end - part.first
   claim every run in result {
-    part.first <= run.first < run.end <= min(part.end, marks.size)
-      and every at in run.first..run.end { marks[at] == marks[run.first] }
+    part.first <= run.first < run.end <= part.end
+      and every at in run.first..run.end { marks[at - part.first] == marks[run.first - part.first] }
   }
 
   var runs = List<Run>(), is_open = false
   for at in part.first..part.end {
-    if is_open and marks[at] != marks[at - 1] { is_open = false }
+    if is_open and marks[at - part.first] != marks[at - part.first - 1] { is_open = false }
     if @energy(at).is_silent() { continue }
     if not is_open { runs.push(Run { first: at, end: at + 1 }) }
     runs[runs.size - 1].end = at + 1

@@ -4,6 +4,7 @@
 // rest.
 import ./blocks { Blocks, Run }
 import ./diagnosis { strong_correlation, weak_correlation }
+import ./measure { Energy }
 
 // These are in seconds. Half a second that begins inside a block of 20 ms only fills 24 of them,
 // and a flipped sound may also fade in and out.
@@ -56,22 +57,22 @@ pub fn alike_blocks(blocks: Blocks, block_seconds: F64) -> List<Bool> {
   marks
 }
 
-// Marks each run of blocks in which all the sound looks flipped, if that lasts and is clear as a
-// whole. Silence neither ends a run nor counts toward one.
-pub fn flipped_blocks(blocks: Blocks, block_seconds: F64) -> List<Bool> {
-  var marks = List.filled(blocks.count(), false), first: Size = 0
-  for at in 0..blocks.count() + 1 {
-    if at < blocks.count() {
-      energy = blocks.energy(at)
-      if energy.is_silent() or (energy.cross < 0.0 and energy.correlation() <= -weak_correlation) {
-        continue
-      }
-    }
+fn may_be_flipped(energy: Energy) -> Bool {
+  energy.is_silent() or (energy.cross < 0.0 and energy.correlation() <= -weak_correlation)
+}
 
-    (sound, count) = blocks.sound(Run { first, end: at })
-    if F64(count) * block_seconds >= shortest_flipped
-        and sound.correlation() <= -strong_correlation {
-      marks[first..at].fill(true)
+// Marks each run of `part` in which all the sound looks flipped, if that lasts and is clear as a
+// whole. Silence neither ends a run nor counts toward one.
+pub fn flipped_blocks(blocks: Blocks, part: Run, block_seconds: F64) -> List<Bool> {
+  var marks = List.filled(part.end - part.first, false), first = part.first
+  for at in part.first..part.end + 1 {
+    if at < part.end and may_be_flipped(blocks.energy(at)) { continue }
+
+    if F64(at - first) * block_seconds >= shortest_flipped {
+      (sound, count) = blocks.sound(Run { first, end: at })
+      is_plain = F64(count) * block_seconds >= shortest_flipped
+        and sound.correlation() <= -strong_correlation
+      marks[first - part.first..at - part.first].fill(is_plain)
     }
 
     first = at + 1

@@ -611,10 +611,10 @@ fn is_lone_and_healthy(part: Run, evidence: Evidence, blocks: Blocks, block_seco
 // Returns a stretch in pieces, with its marked blocks left alone. Any silence between two pieces is
 // left out.
 fn set_apart(stretch: Stretch, marks: [Bool], blocks: Blocks) -> List<Stretch> {
-  if not marks[stretch.first..stretch.end].has(true) { return [stretch] }
+  if not marks.has(true) { return [stretch] }
 
   blocks.split(stretch.run(), marks).map(run => {
-    if marks[run.first] {
+    if marks[run.first - stretch.first] {
       left_alone(run, blocks)
     } else {
       Stretch { ..stretch, first: run.first, end: run.end }
@@ -626,13 +626,15 @@ fn set_apart(stretch: Stretch, marks: [Bool], blocks: Blocks) -> List<Stretch> {
 fn split_by_polarity(
   stretch: Stretch,
   alike: [Bool],
-  flipped: [Bool],
   blocks: Blocks,
+  block_seconds: F64,
 ) -> List<Stretch> {
   match stretch.finding {
-    :certain(fault) | :uncertain(fault, _) if fault.has_flip => set_apart(stretch, alike, blocks)
+    :certain(fault) | :uncertain(fault, _) if fault.has_flip =>
+      set_apart(stretch, alike[stretch.first..stretch.end], blocks)
     // A dead side's even pause has no energy, and what's in it is only noise.
-    :healthy if stretch.energy.frames > 0 => set_apart(stretch, flipped, blocks)
+    :healthy if stretch.energy.frames > 0 =>
+      set_apart(stretch, polarity.flipped_blocks(blocks, stretch.run(), block_seconds), blocks)
     else => [stretch]
   }
 }
@@ -720,9 +722,6 @@ pub fn find_stretches(blocks: Blocks, block_seconds: F64, leave: [Fault]) -> Lis
   }
 
   alike = polarity.alike_blocks(blocks, block_seconds)
-  flipped = polarity.flipped_blocks(blocks, block_seconds)
-  with_silences(
-    judged.flat_map(each => split_by_polarity(each, alike, flipped, blocks)),
-    blocks.count(),
-  )
+  pieces = parallel.map(judged, each => split_by_polarity(each, alike, blocks, block_seconds))
+  with_silences(pieces.flatten(), blocks.count())
 }

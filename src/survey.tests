@@ -889,3 +889,9 @@ test "between long silences, a short sound that's healthy by itself is healthy" 
   stretch = stretch_at(stretches, 250)
   expect stretch.finding == :healthy and stretch.run() == Run { first: 250, end: 250 + count }
 }
+
+test "the fading end of a flipped take is no row of its own" {
+  fading = [block_at(-50.0, 0.0, -0.3)]
+  stretches = stretches_of(take_of(10, 0, -11, 100) + fading + take_of(50, 0, 0, 100))
+  expect stretches.map(each => each.finding) == [:certain(:flipped), :healthy]
+}
