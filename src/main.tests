@@ -1030,3 +1030,47 @@ test "a lone healthy sound between flipped takes is healthy" with scenarios {
     """
   check_take(input, inverted_in(input, [(0, 25), (78, 104)]), rows, [4000, 12320])
 }
+
+test "a flipped thump doesn't get a quiet take inverted" with scenarios {
+  input = file_in_steps([(50, alike(1024)), (2, opposed(20_480)), (52, alike(1024))])
+  left = "none, as there's too little sound to be sure (would invert right)"
+  rows = """
+    0:00.000  0:05.000     0.2 dB   0.2 dB  healthy            none
+    0:05.000  0:05.200    13.0 dB  13.0 dB  flipped polarity?  {left}
+    0:05.200  0:10.400     0.2 dB   0.2 dB  healthy            none
+    """
+  check_take(input, input, rows, [])
+}
+
+test "a healthy beep doesn't hide flipped sound" with scenarios {
+  input = file_in_steps([(50, opposed(1024)), (3, alike(20_480)), (51, opposed(1024))])
+  rows = """
+    0:00.000  0:05.000    13.0 dB  0.3 dB  flipped polarity  invert right
+    0:05.000  0:05.300     0.2 dB  0.2 dB  healthy           none
+    0:05.300  0:10.400    13.0 dB  0.3 dB  flipped polarity  invert right
+    """
+  check_take(input, inverted_in(input, [(0, 50), (53, 104)]), rows, [7840, 8480])
+}
+
+test "a loud note on the left doesn't get a real right side replaced" with scenarios {
+  (quiet, note) =
+    (square((20_303, 21_071), (20_600, 20_800), 40), square((8527, 32_591), (20_600, 20_800), 40))
+  left = "none, as the sides may hold different things (would decode to left and right)"
+  report = """
+    0:10.400, 16640 frames, 1600 Hz, 16-bit
+
+        From        To  Mono loss   After  Finding              Repair
+    0:00.000  0:04.800     3.0 dB  3.0 dB  sum and difference?  {left}
+    0:04.800  0:05.500     3.0 dB  3.0 dB  your decision        none
+    0:05.500  0:10.400     3.0 dB  3.0 dB  sum and difference?  {left}
+
+    No crossfades.
+
+    In mono         Loss  Survives  Sounds thin  Nearly vanishes
+    As recorded   3.0 dB  0:10.400     0:00.000         0:00.000
+    With repairs  3.0 dB  0:10.400     0:00.000         0:00.000
+
+    """
+  input = file_in_steps([(50, quiet), (3, note), (51, quiet)])
+  check_decided(input, "0:04.8 0:05.5 keep\n", report, [(104, mix.unchanged)])
+}
