@@ -895,3 +895,63 @@ test "the fading end of a flipped take is no row of its own" {
   stretches = stretches_of(take_of(10, 0, -11, 100) + fading + take_of(50, 0, 0, 100))
   expect stretches.map(each => each.finding) == [:certain(:flipped), :healthy]
 }
+
+// These are in decibels below full scale, in decibels, and in blocks.
+type QuietLevel = Int where 30 <= it <= 50
+type Rise = Int where 10 <= it <= 30
+type MomentLength = Int where 1 <= it <= 49
+type Place = Int where 0 <= it <= 300
+
+// Takes that are clear of every threshold, with the left's lead in decibels and their correlation.
+table Take           | balance: F64 | correlation: F64 {
+  healthy            | 0.0          | 0.9
+  wide               | 0.5          | 0.1
+  flipped            | 0.0          | -0.9
+  weak_right         | 12.0         | 0.9
+  weak_left          | -15.0        | 0.9
+  flipped_and_uneven | 9.0          | -0.9
+  unrelated_right    | 12.0         | 0.0
+}
+
+// Returns a take with the moment put in at `place`. A side that the moment has less on than the
+// take goes on as it was.
+fn with_moment(sound: [Block], moment: Block, place: Size, count: Size) -> List<Block> {
+  var block = moment
+  block.energy.left = max(moment.energy.left, sound[0].energy.left)
+  block.energy.right = max(moment.energy.right, sound[0].energy.right)
+  sound[..place] + List.filled(count, block) + sound[place..]
+}
+
+test "however loud a moment is, the sound around it has the finding and gain that it has alone" (
+  kind: Take,
+  level: QuietLevel,
+  is_even: Bool,
+  moment: (Rise, Balance, Correlation, MomentLength),
+  place: Place,
+) {
+  (rise, balance, correlation, count) = moment
+  top = min(kind.balance, 0.0) - F64(level)
+  sound = if is_even {
+    List.filled(300, block_at(top, kind.balance, kind.correlation))
+  } else {
+    swaying(top, kind.balance, kind.correlation, 300)
+  }
+
+  alone = stretches_of(sound)[0]
+  knock = take_of(level - rise, balance, correlation, 1)[0]
+  stretches = stretches_of(with_moment(sound, knock, place, count))
+  for at in 0..300 + count {
+    if place <= at < place + count { continue }
+    stretch = stretch_at(stretches, at)
+
+    // A moment that leans the other way still puts a lean in doubt, and it may cut off some sound
+    // that's too short to judge. A small change may also tip a finding that's left anyway.
+    if stretch.finding is :uncertain(_, :takes_turns | :too_short) { continue }
+    if alone.finding is not :certain(_) and stretch.finding is :uncertain(_, _) { continue }
+
+    expect stretch.finding == alone.finding
+    if alone.finding is :certain(fault) and fault.has_level_gap {
+      expect (stretch.energy.balance() - kind.balance).abs() < 3.0
+    }
+  }
+}
