@@ -10,7 +10,7 @@
 
 ## Rules that must always hold
 In a span that I decide, my decision replaces the program's judgment. So rules 1, 3, 4, 8 to 11, 13,
-14 and 21 are about the rest of the recording, apart from declaring crossfades. The others hold in both.
+14, 21 and 22 are about the rest of the recording, apart from declaring crossfades. The others hold in both.
 
 1. A stretch that was judged healthy comes out exactly as it went in, and every crossfade is declared.
 2. My recording's length never changes.
@@ -41,6 +41,7 @@ In a span that I decide, my decision replaces the program's judgment. So rules 1
     its last line.
 20. No list that I give to `--decisions` is dropped, so a second one is refused.
 21. The program never chooses to invert half a second whose sides are alike.
+22. One brief moment, however loud, never gets the healthy sound around it changed.
 
 ## Other rules
 - "Reversed" means flipped polarity. Left and right that were swapped aren't looked for.

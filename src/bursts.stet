@@ -9,18 +9,18 @@ import ./measure { Energy }
 const burst_ratio = 4.0
 const nearby_seconds = 0.5
 
-fn louder_level(energy: Energy) -> F64 { max(energy.level(:left), energy.level(:right)) }
-
 // `reach` is how many blocks each way are nearby.
 fn is_burst(blocks: Blocks, at: Size, passage: Energy, reach: Int) -> Bool {
-  (energy, weak, usual) = (blocks.energy(at), passage.weaker_side(), louder_level(passage))
+  (energy, weak, usual) = (blocks.energy(at), passage.weaker_side(), passage.louder_level())
   raised = energy.level(weak) * usual / passage.level(weak)
 
   // Nearly every block is settled by its own level. The hiss in a pause is raised with the rest.
-  if raised <= max(usual, burst_ratio * louder_level(energy)) or energy.is_silent() { return false }
+  if raised <= max(usual, burst_ratio * energy.louder_level()) or energy.is_silent() {
+    return false
+  }
 
   for near in max(at - reach, 0)..min(at + reach + 1, blocks.count()) {
-    if raised <= burst_ratio * louder_level(blocks.energy(near)) { return false }
+    if raised <= burst_ratio * blocks.energy(near).louder_level() { return false }
   }
 
   true

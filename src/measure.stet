@@ -70,6 +70,8 @@ pub fn Energy.level(self, side: Side) -> F64 {
   (if side == :left { @left } else { @right }) / F64(@frames)
 }
 
+pub fn Energy.louder_level(self) -> F64 { max(@level(:left), @level(:right)) }
+
 pub spec fn Energy.is_stronger(self, side: Side) -> Bool {
   if side == :left { @left > @right } else { @right > @left }
 }

@@ -6,6 +6,7 @@ import ./changes { Point }
 import ./diagnosis { Evidence, Fault, Finding }
 import ./dropouts { Dropout }
 import ./measure { Energy, Side }
+import ./moments { Moments }
 import ./polarity
 import ./swells
 
@@ -44,11 +45,15 @@ const mirror_distance = 10.0
 // Passages whose balance differs by fewer decibels share one correction.
 const balance_tolerance = 4.0
 
+// Speech has this many times the power of the noise in its pauses, at least, which is 10 dB.
+const pause_ratio = 10.0
+
 // A loud solo has this many times the power of the sound around it, which is 6 dB.
 const loud_solo_ratio = 4.0
 
 // The blocks from `first` up to `end`, which begin and end with sound. `seconds` and `energy` leave
-// out the pauses. Pieces that are judged together each have those of the whole.
+// out the pauses. Pieces that are judged together each have those of the whole. They also leave out
+// the `moments`, which are judged by themselves.
 type Passage {
   first: Size,
   end: Size,
@@ -56,6 +61,7 @@ type Passage {
   energy: Energy,
   is_steady: Bool = false,
   is_dropout: Bool = false,
+  moments: List<Run> = [],
 }
 
 // An even pause has no energy, and is no longer a dropout.
@@ -114,9 +120,19 @@ fn Passage.absorb(edit self, next: Passage) {
   @end = next.end
   @seconds += next.seconds
   @energy.add(next.energy)
+  @moments.extend(next.moments)
 }
 
 fn total_energy(passages: [Passage]) -> Energy { measure.total(passages.map(each => each.energy)) }
+
+// The block next to a dropout may be partly dead, so it isn't evidence. This returns the rest of a
+// run, which is one of `count` that divide up the sound in `part`.
+fn evidence_in(run: Run, index: Size, count: Size, part: Run, blocks: Blocks) -> Run {
+  skips_first = part.first > 0 and index == 0
+  skips_last = part.end < blocks.count() and index == count - 1
+  first = run.first + Int(skips_first)
+  Run { first, end: max(run.end - Int(skips_last), first) }
+}
 
 // Silent blocks are dropped here, so that they're never evidence of anything.
 fn steady_passages(
@@ -128,12 +144,9 @@ fn steady_passages(
   claim have_no_dropouts(result)
 
   runs = changes.steady_runs(points, part)
-  parallel.map(runs, run => {
-    // The block next to a dropout may be partly dead, so it isn't evidence either.
-    skips_first = part.first > 0 and run == runs[0]
-    skips_last = part.end < blocks.count() and run == runs[runs.size - 1]
-    evidence = Run { first: run.first + Int(skips_first), end: run.end - Int(skips_last) }
-
+  parallel.filled_by(runs.size, index => {
+    run = runs[index]
+    evidence = evidence_in(run, index, runs.size, part, blocks)
     var energy = Energy {}, sounding = 0
     for at in run.first..run.end {
       if points[at].is_silent() { continue }
@@ -228,7 +241,7 @@ fn join_under_one_gain(
   var groups = List<Passage>(), spread = Spread {}
   for at, passage in passages {
     if at > 0 and belong_together(passages[at - 1], passage) {
-      var group = groups[groups.size - 1]
+      var group = copy groups[groups.size - 1]
       group.absorb(passage)
       spread = spread.including(passage)
       if spread.is_suited_by(group.energy) {
@@ -343,8 +356,67 @@ fn settled_passages(
   join_brief(steady_passages(blocks, points, part, block_seconds))
 }
 
-fn grouped_by_repair(settled: [Passage], blocks: Blocks, block_seconds: F64) -> List<Passage> {
-  join_sum_difference(join_under_one_gain(settled, need_same_repair), blocks, block_seconds)
+// `passages` divide up the sound in `part`.
+fn moments_in(
+  passages: [Passage],
+  at: Size,
+  part: Run,
+  blocks: Blocks,
+  block_seconds: F64,
+) -> Moments? {
+  moments.find(
+    blocks,
+    evidence_in(passages[at].run(), at, passages.size, part, blocks),
+    block_seconds,
+  )
+}
+
+// Whether a passage is a word in a noisy pause of its neighbor, which has the same fault.
+fn is_word_in_pause(passage: Passage, found: Moments, neighbor: read Passage?) -> Bool {
+  speech = neighbor else return false
+  found.is_noise
+    and diagnosis.suspect(speech.energy) is not none
+    and need_same_repair(speech, passage)
+    and speech.energy.louder_level() > pause_ratio * found.energy.louder_level()
+}
+
+// Leaves the loud moments out of each passage's evidence, so that none joins it to a neighbor.
+fn without_moments(
+  passages: [Passage],
+  part: Run,
+  blocks: Blocks,
+  block_seconds: F64,
+) -> List<Passage> {
+  claim if have_no_dropouts(passages) { have_no_dropouts(result) }
+
+  parallel.filled_by(passages.size, at => {
+    passage = passages[at]
+    found = moments_in(passages, at, part, blocks, block_seconds) else return passage
+    is_word = [at - 1, at + 1].any(near => is_word_in_pause(passage, found, passages.get(near)))
+    if is_word {
+      passage
+    } else {
+      Passage { ..passage, energy: found.energy, seconds: found.seconds }
+    }
+  })
+}
+
+// A moment is only set apart if it decides its whole group, or it would be a needless hole.
+fn grouped_by_repair(
+  settled: [Passage],
+  part: Run,
+  blocks: Blocks,
+  block_seconds: F64,
+) -> List<Passage> {
+  claim if have_no_dropouts(settled) { have_no_dropouts(result) }
+
+  joined =
+    join_under_one_gain(without_moments(settled, part, blocks, block_seconds), need_same_repair)
+  groups = join_sum_difference(joined, blocks, block_seconds)
+  parallel.filled_by(groups.size, at => {
+    found = moments_in(groups, at, part, blocks, block_seconds) else return groups[at]
+    Passage { ..groups[at], energy: found.energy, seconds: found.seconds, moments: found.runs }
+  })
 }
 
 // Each dropout is a passage, and the rest of `whole` is divided up without them.
@@ -367,7 +439,12 @@ fn passages_around(
       end: found.get(at)?.first else whole.end,
     }
 
-    grouped_by_repair(settled_passages(blocks, points, part, block_seconds), blocks, block_seconds)
+    grouped_by_repair(
+      settled_passages(blocks, points, part, block_seconds),
+      part,
+      blocks,
+      block_seconds,
+    )
   })
 
   var passages = List<Passage>()
@@ -453,7 +530,7 @@ fn find_passages(blocks: Blocks, block_seconds: F64) -> List<Passage> {
   rough = settled_passages(blocks, points, blocks.all(), block_seconds)
   found = dropouts.find(blocks, rough.map(each => each.run()), block_seconds)
   passages = if found.is_empty() {
-    grouped_by_repair(rough, blocks, block_seconds)
+    grouped_by_repair(rough, blocks.all(), blocks, block_seconds)
   } else {
     passages_around(found, blocks, points, blocks.all(), block_seconds)
   }
@@ -504,6 +581,20 @@ fn split_at_silences(blocks: Blocks, passage: Passage, block_seconds: F64) -> Li
   }
 
   parts + [part]
+}
+
+// Returns the runs of sound in `part`, and whether each is one of the moments.
+fn split_at_moments(part: Run, loud: [Run], blocks: Blocks) -> List<(Run, Bool)> {
+  if loud.is_empty() { return [(part, false)] }
+
+  var marks = List.filled(part.end - part.first, false)
+  for moment in loud {
+    for at in max(moment.first, part.first)..min(moment.end, part.end) {
+      marks[at - part.first] = true
+    }
+  }
+
+  blocks.split(part, marks).map(run => (run, marks[run.first - part.first]))
 }
 
 // Judges a part of a passage. It shares the passage's evidence, but has its own offset.
@@ -715,8 +806,15 @@ pub fn find_stretches(blocks: Blocks, block_seconds: F64, leave: [Fault]) -> Lis
         continue
       }
 
-      for piece in split_at_bursts(part, evidence, blocks, block_seconds, leave) {
-        judged += split_at_swells(piece, swelling)
+      for (run, is_moment) in split_at_moments(part, passages[index].moments, blocks) {
+        if is_moment {
+          judged.push(left_alone(run, blocks))
+          continue
+        }
+
+        for piece in split_at_bursts(run, evidence, blocks, block_seconds, leave) {
+          judged += split_at_swells(piece, swelling)
+        }
       }
     }
   }

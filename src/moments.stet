@@ -1,0 +1,190 @@
+// Finds the loud moments that would decide what's found of the sound around them.
+//
+// Sound is judged by its totals, and one knock can outweigh a minute of a quiet take. But words and
+// notes are brief and loud too, so a moment also has to be rare.
+import ./blocks { Blocks, Run }
+import ./diagnosis { Evidence, weak_correlation }
+import ./measure { Energy, Side }
+import ./survey { long_pause }
+
+// These are in seconds.
+const longest_moment = 1.0
+const longest_series = 4.0  // from the first of a few knocks to the last
+const least_around = 1.0    // of other sound, to be judged without them
+
+// Several moments together take up no more than this share of the sound. Over mere noise they have
+// to be rarer, or they're words with pauses between them.
+const largest_share = 0.2
+const largest_share_of_noise = 0.1
+
+// A moment has this many times the power of any ordinary block, which is 6 dB.
+const loud_ratio = 4.0
+
+// This is -120 dBFS.
+const faintest_level = 1e-12
+
+// A moment clearly changes what's measured if it moves one of these that far. They're the distances
+// from healthy to sure, so it can't get healthy sound repaired by any less.
+const clear_balance = 2.0
+const clear_correlation = 0.25
+const clear_tracking = 0.1
+
+// These are changes of gain, in decibels.
+const clear_gain = 3.0
+const slight_gain = 1.0
+
+// Whether so many blocks could be one moment, which may begin and end inside a block.
+pub fn may_be_one(count: Int, block_seconds: F64) -> Bool {
+  F64(count - 2) * block_seconds < longest_moment
+}
+
+// Returns how many blocks have more than `limit` on one side, or none if they aren't just moments.
+// Those with no long pause between them count as one.
+fn count_over(limit: F64, side: Side, blocks: Blocks, part: Run, block_seconds: F64) -> Int? {
+  var series = Run { first: part.first, end: part.first }, in_series = 0, count = 0
+  for at in part.first..part.end {
+    energy = blocks.energy(at)
+    if energy.level(side) <= limit or energy.is_silent() { continue }
+    if count == 0 or F64(at - series.end) * block_seconds >= long_pause {
+      (series.first, in_series) = (at, 0)
+    }
+
+    (series.end, in_series, count) = (at + 1, in_series + 1, count + 1)
+    length = series.end - series.first
+    are_few = F64(in_series) * block_seconds < longest_moment
+      and F64(length) * block_seconds < longest_series
+    if not are_few and not may_be_one(length, block_seconds) { return none }
+  }
+
+  count
+}
+
+// Returns a level that one side only passes in moments. It starts at that side's loudest block, and
+// goes down 3 dB at a time until it would take in the ordinary sound.
+fn usual_limit(side: Side, blocks: Blocks, part: Run, block_seconds: F64) -> F64 {
+  var limit = 0.0, sounding = 0
+  for at in part.first..part.end {
+    limit = max(limit, blocks.energy(at).level(side))
+    sounding += Int(not blocks.energy(at).is_silent())
+  }
+
+  while limit > faintest_level {
+    count = count_over(limit / 2.0, side, blocks, part, block_seconds) else break
+    is_rare = may_be_one(count, block_seconds) or F64(count) <= largest_share * F64(sounding)
+    if not is_rare or F64(sounding - count) * block_seconds < least_around { break }
+    limit /= 2.0
+  }
+
+  limit
+}
+
+// Marks the loud moments that `part` has on any of `sides`.
+pub fn loud_blocks(sides: [Side], blocks: Blocks, part: Run, block_seconds: F64) -> List<Bool> {
+  var marks = List.filled(part.end - part.first, false)
+  for side in sides {
+    limit = usual_limit(side, blocks, part, block_seconds)
+    var usual = 0.0, runs = List<Run>()
+    for at in part.first..part.end {
+      energy = blocks.energy(at)
+      if energy.level(side) <= limit or energy.is_silent() {
+        usual = max(usual, energy.level(side))
+      } else if runs.last()?.end == at {
+        runs[runs.size - 1].end += 1
+      } else {
+        runs.push(Run { first: at, end: at + 1 })
+      }
+    }
+
+    // The tops of ordinary words and notes pass the limit too, but not by much.
+    for run in runs {
+      if blocks.total(run).level(side) >= loud_ratio * usual {
+        marks[run.first - part.first..run.end - part.first].fill(true)
+      }
+    }
+  }
+
+  marks
+}
+
+// Whether the sides are unrelated in the median block of sound that isn't marked, as in hiss.
+pub fn is_noise_between(marks: [Bool], blocks: Blocks, part: Run) -> Bool {
+  var count = 0, alike = 0, opposed = 0
+  for at in part.first..part.end {
+    energy = blocks.energy(at)
+    if marks[at - part.first] or energy.is_silent() { continue }
+    count += 1
+    alike += Int(energy.correlation() > weak_correlation)
+    opposed += Int(energy.correlation() < -weak_correlation)
+  }
+
+  2 * max(alike, opposed) < count
+}
+
+fn are_unlike(a: Energy, b: Energy) -> Bool {
+  (a.balance() - b.balance()).abs() >= clear_balance
+    or (a.correlation() - b.correlation()).abs() >= clear_correlation
+    or (a.tracking() - b.tracking()).abs() >= clear_tracking
+}
+
+// Whether two totals would get different findings, or gains that are `tolerance` apart.
+fn are_judged_apart(a: Energy, b: Energy, tolerance: F64) -> Bool {
+  finding = diagnosis.judge(Evidence { energy: a, seconds: F64.infinity() }, [])
+  if finding != diagnosis.judge(Evidence { energy: b, seconds: F64.infinity() }, []) { return true }
+
+  (:certain(fault) | :uncertain(fault, _)) = finding else return false
+  fault.has_level_gap and (a.balance() - b.balance()).abs() >= tolerance
+}
+
+type Moment { run: Run, energy: Energy, count: Int }
+
+// `energy` and `seconds` are of the sound around the moments, and `is_noise` says whether that may
+// be just the noise in a pause.
+pub data Moments { runs: List<Run>, energy: Energy, seconds: F64, is_noise: Bool }
+
+// Returns the moments that clearly decide the finding or the gain of `part`, if any do.
+pub fn find(blocks: Blocks, part: Run, block_seconds: F64) -> Moments? {
+  marks = loud_blocks(Side.all, blocks, part, block_seconds)
+  if not marks.has(true) { return none }
+
+  var loud = List<Moment>(), quiet = Energy {}, sounding = 0
+  for run in blocks.split(part, marks) {
+    (energy, count) = blocks.sound(run)
+    sounding += count
+    if marks[run.first - part.first] {
+      loud.push(Moment { run, energy, count })
+    } else {
+      quiet.add(energy)
+    }
+  }
+
+  // A loud note that's like the rest is evidence with it.
+  var usual = copy quiet, whole = copy quiet
+  for moment in loud {
+    whole.add(moment.energy)
+    if not are_unlike(moment.energy, quiet) { usual.add(moment.energy) }
+  }
+
+  if not are_unlike(whole, usual) or not are_judged_apart(whole, usual, clear_gain) { return none }
+
+  // So are as many of the others as make no difference, from the least up.
+  loud.retain(moment => are_unlike(moment.energy, quiet))
+  loud.sort_by(moment => max(moment.energy.left / usual.left, moment.energy.right / usual.right))
+  var around = usual, runs = List<Run>(), apart = 0
+  for moment in loud {
+    var tried = around
+    tried.add(moment.energy)
+    if are_judged_apart(tried, usual, slight_gain) {
+      runs.push(moment.run)
+      apart += moment.count
+    } else {
+      around = tried
+    }
+  }
+
+  runs.sort_by(run => run.first)
+  is_rare = may_be_one(runs[runs.size - 1].end - runs[0].first, block_seconds)
+    or F64(apart) <= largest_share_of_noise * F64(sounding)
+  is_noise = is_noise_between(marks, blocks, part)
+  if is_noise and not is_rare { return none }
+  Moments { runs, energy: around, seconds: F64(sounding - apart) * block_seconds, is_noise }
+}
