@@ -10,6 +10,7 @@ import sorted
 import ./blocks { Blocks, Run }
 import ./diagnosis { has_dead_side }
 import ./measure { Block, Energy, Side }
+import ./moments
 import ./survey { long_pause }
 
 // These are ratios of power.
@@ -17,6 +18,11 @@ const weak_ratio = 10.0    // The least by which sound on the live side exceeds 
 const level_ratio = 1.778  // How far a dead side may be from its usual level, which is 2.5 dB.
 const leak_ratio = 4.0     // How far it may be above its usual share of the live side.
 const edge_ratio = 1.2     // How far the block at a dropout's edge may be from those nearby.
+
+// One loud moment clearly decides a dropout if it doubles the live side's power. Several are likelier
+// to be its ordinary words or notes, so they have to do more.
+const moment_ratio = 2.0
+const moments_ratio = 4.0
 
 // How many of a dropout's blocks the one at its edge is compared with.
 pub const nearby_blocks = 25
@@ -434,8 +440,32 @@ fn Search.falls_with_sound(self, floor: Floor, part: Run) -> Bool {
   falls and are_steady(@sounding(part, energy => energy.level(floor.side.other())))
 }
 
+// Whether a dropout only looks dead because of loud moments on its live side.
+fn Search.rests_on_moments(self, floor: Floor, dropout: Dropout) -> Bool {
+  (live, part) = (floor.side.other(), Run { first: dropout.first, end: dropout.end })
+  is_loud = moments.loud_blocks([live], @blocks, part, @block_seconds)
+  if not is_loud.has(true) { return false }
+
+  var rest = Energy {}, dead = 0
+  @each_sounding(part, (at, energy) => {
+    if is_loud[at - part.first] or floor.state(energy) != :dead { return }
+    rest.add(energy)
+    dead += 1
+  })
+
+  if has_dead_side(rest, dropout.is_steady) { return false }
+  is_one = moments.are_one(is_loud, @block_seconds)
+  if @seconds(dead) >= shortest_dropout {
+    ratio = if is_one { moment_ratio } else { moments_ratio }
+    return dropout.energy.level(live) >= ratio * rest.level(live)
+  }
+
+  // The rest is all pause. If that's just noise, then several moments are words.
+  is_one or not moments.is_noise_between(is_loud, @blocks, part)
+}
+
 // Follows the floor both ways from the dead block at `from`. If the side strays from it too often
-// to be dead, the result has no seconds.
+// to be dead, or only loud moments make it look so, the result has no seconds.
 fn Search.follow(self, floor: Floor, from: Int, limits: Run) -> Dropout {
   proved require floor.is_measured(@blocks) and not is_healthy(@blocks, from)
   claim result.is_harmless(@blocks)
@@ -471,7 +501,17 @@ fn Search.follow(self, floor: Floor, from: Int, limits: Run) -> Dropout {
     and F64(clicks - 1) <= @seconds(part.end - part.first)
   seconds = if are_few { @seconds(dead) } else { 0.0 }
   is_steady = floor.is_steady and not @falls_with_sound(floor, part)
-  Dropout { side: floor.side, first: part.first, end: part.end, seconds, energy, is_steady }
+  var dropout = Dropout {
+    side: floor.side,
+    first: part.first,
+    end: part.end,
+    seconds,
+    energy,
+    is_steady,
+  }
+
+  if dropout.is_dead() and @rests_on_moments(floor, dropout) { dropout.seconds = 0.0 }
+  dropout
 }
 
 // Returns the two as one, if there's no more than a click between them.

@@ -34,7 +34,7 @@ const clear_gain = 3.0
 const slight_gain = 1.0
 
 // Whether so many blocks could be one moment, which may begin and end inside a block.
-pub fn may_be_one(count: Int, block_seconds: F64) -> Bool {
+fn may_be_one(count: Int, block_seconds: F64) -> Bool {
   F64(count - 2) * block_seconds < longest_moment
 }
 
@@ -104,6 +104,13 @@ pub fn loud_blocks(sides: [Side], blocks: Blocks, part: Run, block_seconds: F64)
   }
 
   marks
+}
+
+// Whether all that's marked lies within one moment.
+pub fn are_one(marks: [Bool], block_seconds: F64) -> Bool {
+  first = marks.find(true) else return false
+  last = marks.find_last_where(mark => mark) else return false
+  may_be_one(last + 1 - first, block_seconds)
 }
 
 // Whether the sides are unrelated in the median block of sound that isn't marked, as in hiss.

@@ -944,10 +944,13 @@ test "however loud a moment is, the sound around it has the finding and gain tha
     if place <= at < place + count { continue }
     stretch = stretch_at(stretches, at)
 
-    // A moment that leans the other way still puts a lean in doubt, and it may cut off some sound
-    // that's too short to judge. A small change may also tip a finding that's left anyway.
-    if stretch.finding is :uncertain(_, :takes_turns | :too_short) { continue }
-    if alone.finding is not :certain(_) and stretch.finding is :uncertain(_, _) { continue }
+    // The moment may cut off some sound that's too short to be judged, and that's then left.
+    is_cut_off = if at < place { place < 100 } else { place > 200 }
+    if is_cut_off and stretch.finding is not :certain(_) { continue }
+
+    // One that leans the other way still puts a lean in doubt.
+    if stretch.finding is :uncertain(_, :takes_turns) { continue }
+    if alone.finding is :uncertain(_, _) and stretch.finding is :uncertain(_, _) { continue }
 
     expect stretch.finding == alone.finding
     if alone.finding is :certain(fault) and fault.has_level_gap {
