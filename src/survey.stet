@@ -401,6 +401,19 @@ fn without_moments(
   })
 }
 
+// Beside a flipped moment, there may be too little other sound to judge without it. That sound then
+// mustn't make up the second that a sure flip needs.
+fn unpadded(passage: Passage, blocks: Blocks, block_seconds: F64) -> Passage {
+  if passage.seconds >= 2.0 * brief_passage or diagnosis.suspect(passage.energy)?.has_flip != true {
+    return passage
+  }
+
+  Passage {
+    ..passage,
+    seconds: min(passage.seconds, polarity.flipped_seconds(blocks, passage.run(), block_seconds)),
+  }
+}
+
 // A moment is only set apart if it decides its whole group, or it would be a needless hole.
 fn grouped_by_repair(
   settled: [Passage],
@@ -414,7 +427,8 @@ fn grouped_by_repair(
     join_under_one_gain(without_moments(settled, part, blocks, block_seconds), need_same_repair)
   groups = join_sum_difference(joined, blocks, block_seconds)
   parallel.filled_by(groups.size, at => {
-    found = moments_in(groups, at, part, blocks, block_seconds) else return groups[at]
+    found = moments_in(groups, at, part, blocks, block_seconds)
+      else return unpadded(groups[at], blocks, block_seconds)
     Passage { ..groups[at], energy: found.energy, seconds: found.seconds, moments: found.runs }
   })
 }

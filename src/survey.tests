@@ -944,12 +944,18 @@ test "however loud a moment is, the sound around it has the finding and gain tha
     if place <= at < place + count { continue }
     stretch = stretch_at(stretches, at)
 
-    // The moment may cut off some sound that's too short to be judged, and that's then left.
-    is_cut_off = if at < place { place < 100 } else { place > 200 }
-    if is_cut_off and stretch.finding is not :certain(_) { continue }
+    is_level_left = stretch.finding is not :certain(_)
+      or (kind == :flipped_and_uneven and stretch.finding == :certain(:flipped))
+
+    // The moment may cut off some sound that's too short to be judged. Under a second of that may
+    // go with it, if both have one side 10 dB down.
+    length = if at < place { Int(place) } else { 300 - place }
+    if length < 100 and is_level_left { continue }
+    if length < 50 and kind.balance.abs() >= 10.0 and stretch.finding == dead { continue }
 
     // One that leans the other way still puts a lean in doubt.
-    if stretch.finding is :uncertain(_, :takes_turns) { continue }
+    is_mirrored = F64(balance) * kind.balance < 0.0 and kind.balance.abs() > 3.0
+    if is_mirrored and is_level_left and stretch.finding != :healthy { continue }
     if alone.finding is :uncertain(_, _) and stretch.finding is :uncertain(_, _) { continue }
 
     expect stretch.finding == alone.finding
