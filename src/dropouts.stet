@@ -19,8 +19,8 @@ const level_ratio = 1.778  // How far a dead side may be from its usual level, w
 const leak_ratio = 4.0     // How far it may be above its usual share of the live side.
 const edge_ratio = 1.2     // How far the block at a dropout's edge may be from those nearby.
 
-// One loud moment clearly decides a dropout if it doubles the live side's power. Several are likelier
-// to be its ordinary words or notes, so they have to do more.
+// One loud moment clearly decides a dropout if it doubles the live side's power. Several are
+// likelier to be its ordinary words or notes, so they have to do more.
 const moment_ratio = 2.0
 const moments_ratio = 4.0
 

@@ -113,6 +113,12 @@ pub fn are_one(marks: [Bool], block_seconds: F64) -> Bool {
   may_be_one(last + 1 - first, block_seconds)
 }
 
+// Whether what's marked is too rare to be the words or notes of `sounding` blocks, over mere noise.
+pub fn are_rare(marks: [Bool], sounding: Int, block_seconds: F64) -> Bool {
+  are_one(marks, block_seconds)
+    or F64(marks.count(mark => mark)) <= largest_share_of_noise * F64(sounding)
+}
+
 // Whether the sides are unrelated in the median block of sound that isn't marked, as in hiss.
 pub fn is_noise_between(marks: [Bool], blocks: Blocks, part: Run) -> Bool {
   var count = 0, alike = 0, opposed = 0
@@ -173,7 +179,10 @@ pub fn find(blocks: Blocks, part: Run, block_seconds: F64) -> Moments? {
 
   if not are_unlike(whole, usual) or not are_judged_apart(whole, usual, clear_gain) { return none }
 
-  // So are as many of the others as make no difference, from the least up.
+  is_noise = is_noise_between(marks, blocks, part)
+  if is_noise and not are_rare(marks, sounding, block_seconds) { return none }
+
+  // Of the unlike ones, as many stay as make no difference, from the least up.
   loud.retain(moment => are_unlike(moment.energy, quiet))
   loud.sort_by(moment => max(moment.energy.left / usual.left, moment.energy.right / usual.right))
   var around = usual, runs = List<Run>(), apart = 0
@@ -188,10 +197,5 @@ pub fn find(blocks: Blocks, part: Run, block_seconds: F64) -> Moments? {
     }
   }
 
-  runs.sort_by(run => run.first)
-  is_rare = may_be_one(runs[runs.size - 1].end - runs[0].first, block_seconds)
-    or F64(apart) <= largest_share_of_noise * F64(sounding)
-  is_noise = is_noise_between(marks, blocks, part)
-  if is_noise and not is_rare { return none }
   Moments { runs, energy: around, seconds: F64(sounding - apart) * block_seconds, is_noise }
 }

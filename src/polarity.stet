@@ -57,8 +57,8 @@ pub fn alike_blocks(blocks: Blocks, block_seconds: F64) -> List<Bool> {
   marks
 }
 
-fn looks_flipped(energy: Energy) -> Bool {
-  energy.cross < 0.0 and energy.correlation() <= -weak_correlation and not energy.is_silent()
+fn may_be_flipped(energy: Energy) -> Bool {
+  energy.is_silent() or (energy.cross < 0.0 and energy.correlation() <= -weak_correlation)
 }
 
 // Marks each run of `part` in which all the sound looks flipped, if that lasts and is clear as a
@@ -66,7 +66,7 @@ fn looks_flipped(energy: Energy) -> Bool {
 pub fn flipped_blocks(blocks: Blocks, part: Run, block_seconds: F64) -> List<Bool> {
   var marks = List.filled(part.end - part.first, false), first = part.first
   for at in part.first..part.end + 1 {
-    if at < part.end and (blocks.energy(at).is_silent() or looks_flipped(blocks.energy(at))) { continue }
+    if at < part.end and may_be_flipped(blocks.energy(at)) { continue }
 
     if F64(at - first) * block_seconds >= shortest_flipped {
       (sound, count) = blocks.sound(Run { first, end: at })
@@ -81,10 +81,10 @@ pub fn flipped_blocks(blocks: Blocks, part: Run, block_seconds: F64) -> List<Boo
   marks
 }
 
-// Returns the seconds of sound in `part`, from its first block that looks flipped to its last.
-pub fn flipped_seconds(blocks: Blocks, part: Run, block_seconds: F64) -> F64 {
-  var run = part
-  while run.first < run.end and not looks_flipped(blocks.energy(run.first)) { run.first += 1 }
-  while run.first < run.end and not looks_flipped(blocks.energy(run.end - 1)) { run.end -= 1 }
-  F64(blocks.sound(run).1) * block_seconds
+// Returns the seconds of sound in `part` whose sides aren't alike.
+pub fn unalike_seconds(blocks: Blocks, part: Run, block_seconds: F64) -> F64 {
+  count = blocks.list(part).count(
+    block => not block.energy.is_silent() and block.energy.correlation() < strong_correlation
+  )
+  F64(count) * block_seconds
 }

@@ -401,8 +401,8 @@ fn without_moments(
   })
 }
 
-// Beside a flipped moment, there may be too little other sound to judge without it. That sound then
-// mustn't make up the second that a sure flip needs.
+// Beside a flipped moment, there may be too little healthy sound to judge without it. That sound
+// then mustn't make up the second that a sure flip needs.
 fn unpadded(passage: Passage, blocks: Blocks, block_seconds: F64) -> Passage {
   if passage.seconds >= 2.0 * brief_passage or diagnosis.suspect(passage.energy)?.has_flip != true {
     return passage
@@ -410,7 +410,7 @@ fn unpadded(passage: Passage, blocks: Blocks, block_seconds: F64) -> Passage {
 
   Passage {
     ..passage,
-    seconds: min(passage.seconds, polarity.flipped_seconds(blocks, passage.run(), block_seconds)),
+    seconds: min(passage.seconds, polarity.unalike_seconds(blocks, passage.run(), block_seconds)),
   }
 }
 

@@ -904,12 +904,12 @@ type Place = Int where 0 <= it <= 300
 
 // Takes that are clear of every threshold, with the left's lead in decibels and their correlation.
 table Take           | balance: F64 | correlation: F64 {
-  healthy            | 0.0          | 0.9
+  healthy            | 0.0          | 0.87
   wide               | 0.5          | 0.1
-  flipped            | 0.0          | -0.9
-  weak_right         | 12.0         | 0.9
-  weak_left          | -15.0        | 0.9
-  flipped_and_uneven | 9.0          | -0.9
+  flipped            | 0.0          | -0.87
+  weak_right         | 12.0         | 0.87
+  weak_left          | -15.0        | 0.87
+  flipped_and_uneven | 9.0          | -0.87
   unrelated_right    | 12.0         | 0.0
 }
 
@@ -948,10 +948,10 @@ test "however loud a moment is, the sound around it has the finding and gain tha
       or (kind == :flipped_and_uneven and stretch.finding == :certain(:flipped))
 
     // The moment may cut off some sound that's too short to be judged. Under a second of that may
-    // go with it, if both have one side 10 dB down.
+    // go with it, unless its sides are alike.
     length = if at < place { Int(place) } else { 300 - place }
     if length < 100 and is_level_left { continue }
-    if length < 50 and kind.balance.abs() >= 10.0 and stretch.finding == dead { continue }
+    if length < 50 and kind != :healthy { continue }
 
     // One that leans the other way still puts a lean in doubt.
     is_mirrored = F64(balance) * kind.balance < 0.0 and kind.balance.abs() > 3.0
@@ -963,4 +963,10 @@ test "however loud a moment is, the sound around it has the finding and gain tha
       expect (stretch.energy.balance() - kind.balance).abs() < 3.0
     }
   }
+}
+
+test "a loud moment on both sides doesn't make steady noise rise and fall with the sound" {
+  noise_beside = List.filled(100, block_at(-40.0, 12.0, 0.0))
+  knock = List.filled(45, block_at(-10.0, 12.0, 0.0))
+  expect decoded_runs(noise_beside + knock + noise_beside).is_empty()
 }

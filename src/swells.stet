@@ -6,7 +6,8 @@ import parallel
 import sorted
 import ./blocks { Blocks, Run }
 import ./diagnosis { Fault }
-import ./measure
+import ./measure { Side }
+import ./moments
 
 // The least standard deviation of each side's level in decibels, and the least correlation of the
 // two levels.
@@ -103,19 +104,27 @@ fn between_unlike_windows(levels: [Levels], window: Int) -> List<(Int, Int)> {
 }
 
 // Returns the parts of a passage in which the sides rise and fall together, in order. Each begins
-// and ends with sound, and silence is no evidence either way.
+// and ends with sound, and neither silence nor a rare, loud moment is evidence either way.
 pub fn find(blocks: Blocks, passage: Run, block_seconds: F64) -> List<Run> {
   var levels =
     parallel.filled_by(passage.end - passage.first, at => levels_at(blocks, passage.first + at))
   levels.retain(each => not blocks.energy(each.at).is_silent())
 
+  is_loud = moments.loud_blocks(Side.all, blocks, passage, block_seconds)
+  if moments.are_rare(is_loud, levels.size, block_seconds) {
+    levels.retain(each => not is_loud[each.at - passage.first])
+  }
+
   window = (window_seconds / block_seconds).ceil().to_int() else panic("a block takes some time")
   var runs = List<Run>()
   for (first, end) in between_unlike_windows(levels, window) {
-    is_enough = F64(end - first) * block_seconds >= Fault.sum_difference.seconds_needed
-    if is_enough and clearly_move_together(levels[first..end]) {
-      runs.push(Run { first: levels[first].at, end: levels[end - 1].at + 1 })
+    run = Run {
+      first: if first == 0 { passage.first } else { levels[first].at },
+      end: if end == levels.size { passage.end } else { levels[end - 1].at + 1 },
     }
+
+    is_enough = F64(blocks.sound(run).1) * block_seconds >= Fault.sum_difference.seconds_needed
+    if is_enough and clearly_move_together(levels[first..end]) { runs.push(run) }
   }
 
   runs
