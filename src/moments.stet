@@ -33,6 +33,9 @@ const clear_tracking = 0.1
 const clear_gain = 3.0
 const slight_gain = 1.0
 
+// How many moments are looked for.
+pub type Number = one | few
+
 // Whether so many blocks could be one moment, which may begin and end inside a block.
 fn may_be_one(count: Int, block_seconds: F64) -> Bool {
   F64(count - 2) * block_seconds < longest_moment
@@ -40,18 +43,26 @@ fn may_be_one(count: Int, block_seconds: F64) -> Bool {
 
 // Returns how many blocks have more than `limit` on one side, or none if they aren't just moments.
 // Those with no long pause between them count as one.
-fn count_over(limit: F64, side: Side, blocks: Blocks, part: Run, block_seconds: F64) -> Int? {
+fn count_over(
+  limit: F64,
+  number: Number,
+  side: Side,
+  blocks: Blocks,
+  part: Run,
+  block_seconds: F64,
+) -> Int? {
   var series = Run { first: part.first, end: part.first }, in_series = 0, count = 0
   for at in part.first..part.end {
     energy = blocks.energy(at)
     if energy.level(side) <= limit or energy.is_silent() { continue }
-    if count == 0 or F64(at - series.end) * block_seconds >= long_pause {
+    if count == 0 or (number == :few and F64(at - series.end) * block_seconds >= long_pause) {
       (series.first, in_series) = (at, 0)
     }
 
     (series.end, in_series, count) = (at + 1, in_series + 1, count + 1)
     length = series.end - series.first
-    are_few = F64(in_series) * block_seconds < longest_moment
+    are_few = number == :few
+      and F64(in_series) * block_seconds < longest_moment
       and F64(length) * block_seconds < longest_series
     if not are_few and not may_be_one(length, block_seconds) { return none }
   }
@@ -61,7 +72,7 @@ fn count_over(limit: F64, side: Side, blocks: Blocks, part: Run, block_seconds: 
 
 // Returns a level that one side only passes in moments. It starts at that side's loudest block, and
 // goes down 3 dB at a time until it would take in the ordinary sound.
-fn usual_limit(side: Side, blocks: Blocks, part: Run, block_seconds: F64) -> F64 {
+fn usual_limit(number: Number, side: Side, blocks: Blocks, part: Run, block_seconds: F64) -> F64 {
   var limit = 0.0, sounding = 0
   for at in part.first..part.end {
     limit = max(limit, blocks.energy(at).level(side))
@@ -69,7 +80,7 @@ fn usual_limit(side: Side, blocks: Blocks, part: Run, block_seconds: F64) -> F64
   }
 
   while limit > faintest_level {
-    count = count_over(limit / 2.0, side, blocks, part, block_seconds) else break
+    count = count_over(limit / 2.0, number, side, blocks, part, block_seconds) else break
     is_rare = may_be_one(count, block_seconds) or F64(count) <= largest_share * F64(sounding)
     if not is_rare or F64(sounding - count) * block_seconds < least_around { break }
     limit /= 2.0
@@ -79,10 +90,16 @@ fn usual_limit(side: Side, blocks: Blocks, part: Run, block_seconds: F64) -> F64
 }
 
 // Marks the loud moments that `part` has on any of `sides`.
-pub fn loud_blocks(sides: [Side], blocks: Blocks, part: Run, block_seconds: F64) -> List<Bool> {
+pub fn loud_blocks(
+  sides: [Side],
+  blocks: Blocks,
+  part: Run,
+  block_seconds: F64,
+  number: Number = :few,
+) -> List<Bool> {
   var marks = List.filled(part.end - part.first, false)
   for side in sides {
-    limit = usual_limit(side, blocks, part, block_seconds)
+    limit = usual_limit(number, side, blocks, part, block_seconds)
     var usual = 0.0, runs = List<Run>()
     for at in part.first..part.end {
       energy = blocks.energy(at)
@@ -154,11 +171,7 @@ type Moment { run: Run, energy: Energy, count: Int }
 // be just the noise in a pause.
 pub data Moments { runs: List<Run>, energy: Energy, seconds: F64, is_noise: Bool }
 
-// Returns the moments that clearly decide the finding or the gain of `part`, if any do.
-pub fn find(blocks: Blocks, part: Run, block_seconds: F64) -> Moments? {
-  marks = loud_blocks(Side.all, blocks, part, block_seconds)
-  if not marks.has(true) { return none }
-
+fn deciding_among(marks: [Bool], blocks: Blocks, part: Run, block_seconds: F64) -> Moments? {
   var loud = List<Moment>(), quiet = Energy {}, sounding = 0
   for run in blocks.split(part, marks) {
     (energy, count) = blocks.sound(run)
@@ -198,4 +211,19 @@ pub fn find(blocks: Blocks, part: Run, block_seconds: F64) -> Moments? {
   }
 
   Moments { runs, energy: around, seconds: F64(sounding - apart) * block_seconds, is_noise }
+}
+
+// Returns the moments that clearly decide the finding or the gain of `part`, if any do.
+pub fn find(blocks: Blocks, part: Run, block_seconds: F64) -> Moments? {
+  few = loud_blocks(Side.all, blocks, part, block_seconds)
+  if not few.has(true) { return none }
+  if deciding_among(few, blocks, part, block_seconds) is some(found) { return found }
+
+  // Those may have been words, and one knock can stand out from them in turn.
+  deciding_among(
+    loud_blocks(Side.all, blocks, part, block_seconds, :one),
+    blocks,
+    part,
+    block_seconds,
+  )
 }

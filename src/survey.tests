@@ -970,3 +970,11 @@ test "a loud moment on both sides doesn't make steady noise rise and fall with t
   knock = List.filled(45, block_at(-10.0, 12.0, 0.0))
   expect decoded_runs(noise_beside + knock + noise_beside).is_empty()
 }
+
+test "a knock among a few healthy words doesn't get the noise between them inverted" {
+  (noise_between, word) = (List.filled(25, block_at(-55.0, 0.0, 0.0)), take_of(25, 0, 11, 8))
+  knock = take_of(5, 0, -11, 5)
+  sound = noise_between + word + noise_between + knock + noise_between + word + noise_between
+  expect stretches_of(sound).map(each => (each.end, each.finding))
+    == [(58, :healthy), (63, :uncertain(:flipped, :too_short)), (121, :healthy)]
+}
