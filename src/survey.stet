@@ -470,8 +470,22 @@ fn passages_around(
   passages + between[found.size]
 }
 
+// Returns the runs of sound in `part`, and whether each is one of the moments.
+fn split_at_moments(part: Run, loud: [Run], blocks: Blocks) -> List<(Run, Bool)> {
+  if loud.is_empty() { return [(part, false)] }
+
+  var marks = List.filled(part.end - part.first, false)
+  for moment in loud {
+    for at in max(moment.first, part.first)..min(moment.end, part.end) {
+      marks[at - part.first] = true
+    }
+  }
+
+  blocks.split(part, marks).map(run => (run, marks[run.first - part.first]))
+}
+
 // A passage can look dead by its totals, and still have healthy blocks. The first search may have
-// missed it by going by other noise, so it's searched again by itself.
+// missed it by going by other noise, or by a loud moment, so it's searched again by itself.
 fn searched_again(
   passage: Passage,
   blocks: Blocks,
@@ -484,7 +498,9 @@ fn searched_again(
     return [passage]
   }
 
-  found = dropouts.find(blocks, [passage.run()], block_seconds)
+  around = split_at_moments(passage.run(), passage.moments, blocks)
+    .filter_map(((run, is_moment)) => if is_moment { none } else { run })
+  found = dropouts.find(blocks, around, block_seconds)
   if found.is_empty() { return [passage] }
   passages_around(found, blocks, points, passage.run(), block_seconds)
 }
@@ -597,20 +613,6 @@ fn split_at_silences(blocks: Blocks, passage: Passage, block_seconds: F64) -> Li
   parts + [part]
 }
 
-// Returns the runs of sound in `part`, and whether each is one of the moments.
-fn split_at_moments(part: Run, loud: [Run], blocks: Blocks) -> List<(Run, Bool)> {
-  if loud.is_empty() { return [(part, false)] }
-
-  var marks = List.filled(part.end - part.first, false)
-  for moment in loud {
-    for at in max(moment.first, part.first)..min(moment.end, part.end) {
-      marks[at - part.first] = true
-    }
-  }
-
-  blocks.split(part, marks).map(run => (run, marks[run.first - part.first]))
-}
-
 // Judges a part of a passage. It shares the passage's evidence, but has its own offset.
 fn stretch_of(part: Run, evidence: Evidence, blocks: Blocks, leave: [Fault]) -> Stretch {
   claim result.is_justified(leave)
@@ -696,11 +698,13 @@ fn split_at_swells(stretch: Stretch, swelling: [Run]) -> List<Stretch> {
 }
 
 // Judges a short sound by itself. Whatever is wrong with it is only reported.
-fn left_alone(part: Run, blocks: Blocks) -> Stretch {
+fn left_alone(part: Run, blocks: Blocks, block_seconds: F64) -> Stretch {
   claim result.finding is not :certain(_)
 
   (energy, _) = blocks.sound(part)
-  finding = diagnosis.judge(Evidence { energy, seconds: 0.0 }, [])
+  is_steady = diagnosis.has_dead_side(energy, is_steady: true)
+    and dropouts.find(blocks, [part], block_seconds).any(dropout => dropout.is_steady)
+  finding = diagnosis.judge(Evidence { energy, seconds: 0.0, is_steady }, [])
   Stretch { first: part.first, end: part.end, finding, energy }
 }
 
@@ -715,12 +719,12 @@ fn is_lone_and_healthy(part: Run, evidence: Evidence, blocks: Blocks, block_seco
 
 // Returns a stretch in pieces, with its marked blocks left alone. Any silence between two pieces is
 // left out.
-fn set_apart(stretch: Stretch, marks: [Bool], blocks: Blocks) -> List<Stretch> {
+fn set_apart(stretch: Stretch, marks: [Bool], blocks: Blocks, block_seconds: F64) -> List<Stretch> {
   if not marks.has(true) { return [stretch] }
 
   blocks.split(stretch.run(), marks).map(run => {
     if marks[run.first - stretch.first] {
-      left_alone(run, blocks)
+      left_alone(run, blocks, block_seconds)
     } else {
       Stretch { ..stretch, first: run.first, end: run.end }
     }
@@ -736,10 +740,14 @@ fn split_by_polarity(
 ) -> List<Stretch> {
   match stretch.finding {
     :certain(fault) | :uncertain(fault, _) if fault.has_flip =>
-      set_apart(stretch, alike[stretch.first..stretch.end], blocks)
+      set_apart(stretch, alike[stretch.first..stretch.end], blocks, block_seconds)
     // A dead side's even pause has no energy, and what's in it is only noise.
-    :healthy if stretch.energy.frames > 0 =>
-      set_apart(stretch, polarity.flipped_blocks(blocks, stretch.run(), block_seconds), blocks)
+    :healthy if stretch.energy.frames > 0 => set_apart(
+      stretch,
+      polarity.flipped_blocks(blocks, stretch.run(), block_seconds),
+      blocks,
+      block_seconds,
+    )
     else => [stretch]
   }
 }
@@ -816,13 +824,13 @@ pub fn find_stretches(blocks: Blocks, block_seconds: F64, leave: [Fault]) -> Lis
 
     for part in parts[index] {
       if parts[index].size > 1 and is_lone_and_healthy(part, evidence, blocks, block_seconds) {
-        judged.push(left_alone(part, blocks))
+        judged.push(left_alone(part, blocks, block_seconds))
         continue
       }
 
       for (run, is_moment) in split_at_moments(part, passages[index].moments, blocks) {
         if is_moment {
-          judged.push(left_alone(run, blocks))
+          judged.push(left_alone(run, blocks, block_seconds))
           continue
         }
 

@@ -978,3 +978,16 @@ test "a knock among a few healthy words doesn't get the noise between them inver
   expect stretches_of(sound).map(each => (each.end, each.finding))
     == [(58, :healthy), (63, :uncertain(:flipped, :too_short)), (121, :healthy)]
 }
+
+test "a loud moment neither hides a dead side, nor loses its own" {
+  knock = List.filled(10, block_at(-10.0, 26.0, 0.9))
+  faint = swaying(-40.0, 22.0, 0.9, 150)
+  expect stretches_of(faint + knock + faint).map(each => each.finding)
+    == [dead, :uncertain(:uneven, :too_short), dead]
+
+  (tones, note) = (block_at(-31.0, 12.0, 0.0), block_at(-4.0, 39.0, 0.0))
+  left = Finding.uncertain(:sum_difference, :unrelated)
+  expect stretches_of(List.filled(750, tones) + List.filled(25, note) + List.filled(750, tones))
+      .map(each => each.finding)
+    == [left, :uncertain(:dead_side, :too_short), left]
+}
