@@ -167,11 +167,21 @@ fn are_judged_apart(a: Energy, b: Energy, tolerance: F64) -> Bool {
 
 type Moment { run: Run, energy: Energy, count: Int }
 
-// `energy` and `seconds` are of the sound around the moments, and `is_noise` says whether that may
-// be just the noise in a pause.
+// `runs` are in order. `energy` and `seconds` are of the sound around them, and `is_noise` says
+// whether that may be just the noise in a pause.
 pub data Moments { runs: List<Run>, energy: Energy, seconds: F64, is_noise: Bool }
 
-fn deciding_among(marks: [Bool], blocks: Blocks, part: Run, block_seconds: F64) -> Moments? {
+// Returns the moments that clearly decide the finding or the gain of `part`, if any do.
+pub fn find(blocks: Blocks, part: Run, block_seconds: F64) -> Moments? {
+  var marks = loud_blocks(Side.all, blocks, part, block_seconds)
+  if not marks.has(true) { return none }
+
+  // If those are words, one knock may stand out from them in turn.
+  is_noise = is_noise_between(marks, blocks, part)
+  if is_noise and not are_rare(marks, blocks.sound(part).1, block_seconds) {
+    marks = loud_blocks(Side.all, blocks, part, block_seconds, :one)
+  }
+
   var loud = List<Moment>(), quiet = Energy {}, sounding = 0
   for run in blocks.split(part, marks) {
     (energy, count) = blocks.sound(run)
@@ -192,9 +202,6 @@ fn deciding_among(marks: [Bool], blocks: Blocks, part: Run, block_seconds: F64) 
 
   if not are_unlike(whole, usual) or not are_judged_apart(whole, usual, clear_gain) { return none }
 
-  is_noise = is_noise_between(marks, blocks, part)
-  if is_noise and not are_rare(marks, sounding, block_seconds) { return none }
-
   // Of the unlike ones, as many stay as make no difference, from the least up.
   loud.retain(moment => are_unlike(moment.energy, quiet))
   loud.sort_by(moment => max(moment.energy.left / usual.left, moment.energy.right / usual.right))
@@ -210,20 +217,6 @@ fn deciding_among(marks: [Bool], blocks: Blocks, part: Run, block_seconds: F64) 
     }
   }
 
+  runs.sort_by(run => run.first)
   Moments { runs, energy: around, seconds: F64(sounding - apart) * block_seconds, is_noise }
-}
-
-// Returns the moments that clearly decide the finding or the gain of `part`, if any do.
-pub fn find(blocks: Blocks, part: Run, block_seconds: F64) -> Moments? {
-  few = loud_blocks(Side.all, blocks, part, block_seconds)
-  if not few.has(true) { return none }
-  if deciding_among(few, blocks, part, block_seconds) is some(found) { return found }
-
-  // Those may have been words, and one knock can stand out from them in turn.
-  deciding_among(
-    loud_blocks(Side.all, blocks, part, block_seconds, :one),
-    blocks,
-    part,
-    block_seconds,
-  )
 }

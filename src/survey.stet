@@ -475,7 +475,8 @@ fn split_at_moments(part: Run, loud: [Run], blocks: Blocks) -> List<(Run, Bool)>
   if loud.is_empty() { return [(part, false)] }
 
   var marks = List.filled(part.end - part.first, false)
-  for moment in loud {
+  for moment in loud[loud.partition_point(each => each.end <= part.first)..] {
+    if moment.first >= part.end { break }
     for at in max(moment.first, part.first)..min(moment.end, part.end) {
       marks[at - part.first] = true
     }

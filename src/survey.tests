@@ -991,3 +991,38 @@ test "a loud moment neither hides a dead side, nor loses its own" {
       .map(each => each.finding)
     == [left, :uncertain(:dead_side, :too_short), left]
 }
+
+// These are in blocks.
+type Knock = Int where 1 <= it <= 15
+type Spacing = Int where 150 <= it <= 400
+
+test "several knocks leave healthy sound healthy, and each is left as it was" (
+  is_wide: Bool,
+  knocks: [(Rise, Balance, Correlation, Knock, Spacing); 4],
+) {
+  sound = knocks.flat_map(((rise, balance, correlation, count, spacing)) => {
+    List.filled(count, take_of(40 - rise, balance, correlation, 1)[0])
+      + swaying(-40.0, 0.0, if is_wide { 0.1 } else { 0.9 }, spacing)
+  })
+
+  stretches = stretches_of(sound)
+  expect stretches.all(each => each.finding is :healthy | :uncertain(_, _))
+}
+
+// These are in blocks, and in decibels.
+type Word = Int where 8 <= it <= 20
+type Breath = Int where 0 <= it <= 15
+type Accent = Int where 0 <= it <= 25
+
+test "speech with one fault throughout has no holes, at loud words or in the hiss between them" (
+  words: [(Word, Accent, Breath); 16],
+) {
+  kind = each(Take.flipped, :weak_left, :weak_right, :flipped_and_uneven)
+  top = min(kind.balance, 0.0) - 30.0
+  sound = words.flat_map(((count, accent, breath)) => {
+    List.filled(breath, block_at(top - 25.0, kind.balance, 0.0))
+      + swaying(top + F64(accent), kind.balance, kind.correlation, count)
+  })
+
+  expect stretches_of(sound[words[0].2..]).all(each => each.finding is :certain(_))
+}
