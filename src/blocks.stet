@@ -127,6 +127,18 @@ pub fn Blocks.split(self, part: Run, marks: [Bool]) -> List<Run> {
 
   var runs = List<Run>(), is_open = false
   for at in part.first..part.end {
+    invariant every run in runs {
+      part.first <= run.first < run.end <= at and every each in run.first..run.end {
+        marks[each - part.first] == marks[run.first - part.first]
+      }
+    }
+
+    invariant if is_open {
+      runs.size > 0 and every each in runs[runs.size - 1].first..at {
+        marks[each - part.first] == marks[runs[runs.size - 1].first - part.first]
+      }
+    }
+
     if is_open and marks[at - part.first] != marks[at - part.first - 1] { is_open = false }
     if @energy(at).is_silent() { continue }
     if not is_open { runs.push(Run { first: at, end: at + 1 }) }

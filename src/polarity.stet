@@ -11,12 +11,16 @@ import ./measure { Energy }
 const shortest_alike = 0.475
 const shortest_flipped = 0.4
 
+spec fn are_alike(blocks: Blocks, at: Int) -> Bool {
+  0 <= at < blocks.count() and blocks.energy(at).correlation() >= 0.5
+}
+
 // Whether the blocks from `first` up to `end` last half a second, each has sides that are alike,
 // and they aren't all silent.
 pub spec fn is_alike_half_second(blocks: Blocks, first: Int, end: Int, block_seconds: F64) -> Bool {
   0 <= first < end <= blocks.count()
     and F64(end - first) * block_seconds >= 0.5
-    and (every at in first..end { blocks.energy(at).correlation() >= 0.5 })
+    and (every at in first..end { are_alike(blocks, at) })
     and any at in first..end { not blocks.energy(at).is_silent() }
 }
 
@@ -26,6 +30,50 @@ pub spec fn is_in_alike_sound(blocks: Blocks, at: Int, block_seconds: F64) -> Bo
     any end in at + 1..blocks.count() + 1 {
       is_alike_half_second(blocks, first, end, block_seconds)
     }
+  }
+}
+
+proof fn lasts_no_less(least: Int, count: Int, block_seconds: F64) {
+  require 0 < least <= count <= 1 << 56
+  claim if F64(least) * block_seconds >= 0.5 { F64(count) * block_seconds >= shortest_alike }
+}
+
+// Any alike half second that meets a run lies inside it, since the blocks on both sides aren't
+// alike.
+proof fn run_is_enough(
+  blocks: Blocks,
+  start: Int,
+  stop: Int,
+  at: Int,
+  alike: Int,
+  block_seconds: F64,
+) {
+  require 0 <= start <= at < stop <= blocks.count() and alike <= stop
+  require not are_alike(blocks, start - 1) and not are_alike(blocks, stop)
+  require every first in start..stop + 1 {
+    every end in first..stop + 1 {
+      if (every each in first..end { are_alike(blocks, each) }) { end - first <= alike }
+    }
+  }
+
+  claim if is_in_alike_sound(blocks, at, block_seconds) {
+    F64(alike) * block_seconds >= shortest_alike
+      and any each in start..stop { not blocks.energy(each).is_silent() }
+  }
+
+  unfold is_in_alike_sound(blocks, at, block_seconds)
+  prove every first in 0..at + 1 {
+    every end in at + 1..blocks.count() + 1 {
+      if is_alike_half_second(blocks, first, end, block_seconds) {
+        start <= first and end <= stop and end - first <= alike
+      }
+    }
+  }
+
+  prove every least in 1..alike + 1 {
+    if F64(least) * block_seconds >= 0.5 { F64(alike) * block_seconds >= shortest_alike }
+  } by {
+    lasts_no_less(least, alike, block_seconds)
   }
 }
 
@@ -39,6 +87,23 @@ pub fn alike_blocks(blocks: Blocks, block_seconds: F64) -> List<Bool> {
 
   var marks = List<Bool>(), alike = 0, has_sound = false
   for at in 0..blocks.count() + 1 {
+    invariant marks.size <= min(at, blocks.count())
+      and (at <= blocks.count() or marks.size == blocks.count())
+    invariant at > blocks.count() or marks.size == 0 or not are_alike(blocks, marks.size - 1)
+    invariant every each in 0..marks.size {
+      if is_in_alike_sound(blocks, each, block_seconds) { marks[each] }
+    }
+
+    // The run that's under way has as many alike blocks as any unbroken row of them, and its sound.
+    invariant 0 <= alike <= at and every first in marks.size..at + 1 {
+      every end in first..at + 1 {
+        if (every each in first..end { are_alike(blocks, each) }) { end - first <= alike }
+      }
+    }
+
+    invariant has_sound
+      or every each in marks.size..min(at, blocks.count()) { blocks.energy(each).is_silent() }
+
     if at < blocks.count() {
       energy = blocks.energy(at)
       is_alike = energy.correlation() >= strong_correlation
@@ -47,6 +112,14 @@ pub fn alike_blocks(blocks: Blocks, block_seconds: F64) -> List<Bool> {
         has_sound = has_sound or not energy.is_silent()
         continue
       }
+    }
+
+    prove every each in marks.size..at {
+      if is_in_alike_sound(blocks, each, block_seconds) {
+        has_sound and F64(alike) * block_seconds >= shortest_alike
+      }
+    } by {
+      run_is_enough(blocks, marks.size, at, each, alike, block_seconds)
     }
 
     marks.grow_to(at, has_sound and F64(alike) * block_seconds >= shortest_alike)

@@ -472,6 +472,8 @@ fn passages_around(
 
 // Returns the runs of sound in `part`, and whether each is one of the moments.
 fn split_at_moments(part: Run, loud: [Run], blocks: Blocks) -> List<(Run, Bool)> {
+  claim every piece in result { part.first <= piece.0.first and piece.0.end <= part.end }
+
   if loud.is_empty() { return [(part, false)] }
 
   var marks = List.filled(part.end - part.first, false)
@@ -718,9 +720,63 @@ fn is_lone_and_healthy(part: Run, evidence: Evidence, blocks: Blocks, block_seco
   F64(count) * block_seconds < Fault.uneven.seconds_needed and diagnosis.suspect(energy) is none
 }
 
+// Returns the stretches of sound in a passage, given the parts that its long pauses leave.
+fn judge_passage(
+  passage: Passage,
+  parts: [Run],
+  evidence: Evidence,
+  blocks: Blocks,
+  block_seconds: F64,
+  leave: [Fault],
+) -> List<Stretch> {
+  claim every stretch in result { stretch.is_justified(leave) }
+  claim every stretch in result {
+    if stretch.finding == :certain(:dead_side) {
+      evidence.is_followed
+        and evidence.seconds != 0.0
+        and identical(stretch.energy, evidence.energy)
+        and any part in parts { part.first <= stretch.first and stretch.end <= part.end }
+    }
+  }
+
+  may_be_decoded = diagnosis.suspect(evidence.energy, evidence.is_steady) == :sum_difference
+  swelling = if may_be_decoded { swells.find(blocks, passage.run(), block_seconds) } else { [] }
+
+  var stretches = List<Stretch>()
+  for part in parts {
+    if parts.size > 1 and is_lone_and_healthy(part, evidence, blocks, block_seconds) {
+      stretches.push(left_alone(part, blocks, block_seconds))
+      continue
+    }
+
+    for (run, is_moment) in split_at_moments(part, passage.moments, blocks) {
+      if is_moment {
+        stretches.push(left_alone(run, blocks, block_seconds))
+        continue
+      }
+
+      for piece in split_at_bursts(run, evidence, blocks, block_seconds, leave) {
+        stretches += split_at_swells(piece, swelling)
+      }
+    }
+  }
+
+  stretches
+}
+
 // Returns a stretch in pieces, with its marked blocks left alone. Any silence between two pieces is
 // left out.
 fn set_apart(stretch: Stretch, marks: [Bool], blocks: Blocks, block_seconds: F64) -> List<Stretch> {
+  require marks.size == stretch.end - stretch.first
+  claim every piece in result {
+    if piece.finding is :certain(_) {
+      identical(piece, Stretch { ..stretch, first: piece.first, end: piece.end })
+        and stretch.first <= piece.first
+        and piece.end <= stretch.end
+        and every at in piece.first..piece.end { not marks[at - stretch.first] }
+    }
+  }
+
   if not marks.has(true) { return [stretch] }
 
   blocks.split(stretch.run(), marks).map(run => {
@@ -739,6 +795,18 @@ fn split_by_polarity(
   blocks: Blocks,
   block_seconds: F64,
 ) -> List<Stretch> {
+  claim every piece in result {
+    if piece.finding is :certain(fault) {
+      piece.finding == stretch.finding
+        and identical(piece.energy, stretch.energy)
+        and if fault.has_flip {
+          every at in piece.first..piece.end { 0 <= at < alike.size and not alike[at] }
+        } else {
+          identical(piece, stretch)
+        }
+    }
+  }
+
   match stretch.finding {
     :certain(fault) | :uncertain(fault, _) if fault.has_flip =>
       set_apart(stretch, alike[stretch.first..stretch.end], blocks, block_seconds)
@@ -816,30 +884,7 @@ pub fn find_stretches(blocks: Blocks, block_seconds: F64, leave: [Fault]) -> Lis
   parts = parallel.map(passages, passage => split_at_silences(blocks, passage, block_seconds))
   var judged = List<Stretch>()
   for index, evidence in gather_evidence(passages, block_seconds) {
-    may_be_decoded = diagnosis.suspect(evidence.energy, evidence.is_steady) == :sum_difference
-    swelling = if may_be_decoded {
-      swells.find(blocks, passages[index].run(), block_seconds)
-    } else {
-      []
-    }
-
-    for part in parts[index] {
-      if parts[index].size > 1 and is_lone_and_healthy(part, evidence, blocks, block_seconds) {
-        judged.push(left_alone(part, blocks, block_seconds))
-        continue
-      }
-
-      for (run, is_moment) in split_at_moments(part, passages[index].moments, blocks) {
-        if is_moment {
-          judged.push(left_alone(run, blocks, block_seconds))
-          continue
-        }
-
-        for piece in split_at_bursts(run, evidence, blocks, block_seconds, leave) {
-          judged += split_at_swells(piece, swelling)
-        }
-      }
-    }
+    judged += judge_passage(passages[index], parts[index], evidence, blocks, block_seconds, leave)
   }
 
   alike = polarity.alike_blocks(blocks, block_seconds)
