@@ -33,11 +33,6 @@ pub spec fn is_in_alike_sound(blocks: Blocks, at: Int, block_seconds: F64) -> Bo
   }
 }
 
-proof fn lasts_no_less(least: Int, count: Int, block_seconds: F64) {
-  require 0 < least <= count <= 1 << 56
-  claim if F64(least) * block_seconds >= 0.5 { F64(count) * block_seconds >= shortest_alike }
-}
-
 // Any alike half second that meets a run lies inside it, since the blocks on both sides aren't
 // alike.
 proof fn run_is_enough(
@@ -61,7 +56,6 @@ proof fn run_is_enough(
       and any each in start..stop { not blocks.energy(each).is_silent() }
   }
 
-  unfold is_in_alike_sound(blocks, at, block_seconds)
   prove every first in 0..at + 1 {
     every end in at + 1..blocks.count() + 1 {
       if is_alike_half_second(blocks, first, end, block_seconds) {
@@ -72,8 +66,6 @@ proof fn run_is_enough(
 
   prove every least in 1..alike + 1 {
     if F64(least) * block_seconds >= 0.5 { F64(alike) * block_seconds >= shortest_alike }
-  } by {
-    lasts_no_less(least, alike, block_seconds)
   }
 }
 
