@@ -1,16 +1,16 @@
 # Notes
 
 ## Open questions
-- **May `--doubts` replace the file that `--decisions` names?** Whatever FILE held is to be replaced,
-  but rule 7 says that my list never is, and my edits would be lost. So that's refused with 2, as my
-  original is.
-- **Should a doubt be a comment if its times can't name its row?** A row may end just before a last
-  block of under 1 ms. If its To prints as the length, `--decisions` would take that block in too.
-  The line is a comment, to keep rule 18, though it wouldn't be refused.
+- **May a brief, loud lean the other way put a take in doubt?** A moment mustn't decide the finding
+  around it, but what was uncertain is to stay so. It stays uncertain, which changes no sound.
+- **Does half a second of silence count as alike?** Rule 21 says "sides are alike", but a short pause
+  is to get no new hole. A pause that's all under -60 dBFS is still inverted with its stretch. Silent
+  blocks only count beside alike sound, as in a fading note.
 
 ## Rules that must always hold
 In a span that I decide, my decision replaces the program's judgment. So rules 1, 3, 4, 8 to 11, 13,
-14, 21 and 22 are about the rest of the recording, apart from declaring crossfades. The others hold in both.
+14, 21 and 22 are about the rest of the recording, apart from declaring crossfades. The others hold
+in both. README.md gives the limits of rules 7, 9 to 11 and 20 to 22.
 
 1. A stretch that was judged healthy comes out exactly as it went in, and every crossfade is declared.
 2. My recording's length never changes.
@@ -60,8 +60,17 @@ In a span that I decide, my decision replaces the program's judgment. So rules 1
   as healthy if the two sides are within 3 dB at the median, and otherwise as dead but uncertain.
 - If both sides hiss alike in a short pause between healthy and dead sound, it goes with the sound
   before it. So a side that came back in that pause has its hiss replaced until the sound resumes.
-- A change that lasts under about half a second, or a second for a small one, isn't noticed. It's
-  treated like the sound around it, unless that would make a burst.
+- A change that lasts under about half a second, or a second for a small one, isn't noticed. Below
+  8 kHz that takes as many blocks, and so longer. It's treated like the sound around it, unless that
+  would make a burst, or it's a loud moment that would decide that sound.
+- A moment decides if it changes the gain by 3 dB. It also does if it changes the finding, and moves
+  the balance by 2 dB, the correlation by 0.25, or how the sides grow loud together by 0.1. It
+  decides a dead side if the rest isn't dead, and it doubles the live side's power. Several have to
+  quadruple that.
+- Loud moments with no long pause between them count as one, and need to span under 4 s. A moment
+  that's set apart is only reported. A sound that fills a second's worth of blocks may be judged as
+  a second.
+- In a passage of under 2 s, alike blocks don't count toward the second that a sure flip needs.
 - Sides are alike at a correlation of 0.5 or more in every block, apart from silence. About half a
   second of that is cut out of a flip. A flipped sound of 0.4 s is cut out of a healthy stretch, if
   every block is at -0.25 or less and the whole at -0.5. Either has its own row, and is only reported.
@@ -128,4 +137,5 @@ In a span that I decide, my decision replaces the program's judgment. So rules 1
 - `--doubts` and `--out` can't be one file, since the recording would replace the doubts. That's
   refused with 2, even if the file doesn't exist yet. If it's named by a link to nothing, that's
   only found once the doubts are saved.
+- `--doubts` can't be the `--decisions` list either, and that's refused with 2.
 - The doubts stay saved if the recording then can't be, or if Ctrl-C stops its save.

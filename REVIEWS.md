@@ -1,5 +1,8 @@
 # Reviews
 
+Each review describes the program as it was then. Bugs 1 to 4 and items 1, 4 and 10 have since been
+fixed, apart from the decoding in bug 3. The owner accepted the rest, and README.md lists the limits.
+
 ## 2027-01-09, of 24acb49
 
 Two bugs, both in the diagnosis. Each turns healthy sound into sound that vanishes in mono, as a sure
