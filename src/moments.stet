@@ -89,34 +89,46 @@ fn usual_limit(number: Number, side: Side, blocks: Blocks, part: Run, block_seco
   limit
 }
 
+// Returns the loud moments on one side.
+fn loud_runs(number: Number, side: Side, blocks: Blocks, part: Run, block_seconds: F64) -> List<Run> {
+  limit = usual_limit(number, side, blocks, part, block_seconds)
+  var usual = 0.0, runs = List<Run>()
+  for at in part.first..part.end {
+    energy = blocks.energy(at)
+    if energy.level(side) <= limit or energy.is_silent() {
+      usual = max(usual, energy.level(side))
+    } else if runs.last()?.end == at {
+      runs[runs.size - 1].end += 1
+    } else {
+      runs.push(Run { first: at, end: at + 1 })
+    }
+  }
+
+  // The tops of ordinary words and notes pass the limit too, but not by much.
+  var loud = List<Run>(), top = usual
+  for run in runs {
+    if blocks.total(run).level(side) >= loud_ratio * usual {
+      loud.push(run)
+    } else {
+      for at in run.first..run.end { top = max(top, blocks.energy(at).level(side)) }
+    }
+  }
+
+  // Such a top may touch a moment, and is no part of it.
+  for edit run in loud {
+    while run.first < run.end and blocks.energy(run.first).level(side) <= top { run.first += 1 }
+    while run.first < run.end and blocks.energy(run.end - 1).level(side) <= top { run.end -= 1 }
+  }
+
+  loud
+}
+
 // Marks the loud moments that `part` has on any of `sides`.
-pub fn loud_blocks(
-  sides: [Side],
-  blocks: Blocks,
-  part: Run,
-  block_seconds: F64,
-  number: Number = :few,
-) -> List<Bool> {
+pub fn loud_blocks(sides: [Side], blocks: Blocks, part: Run, block_seconds: F64, number: Number = :few) -> List<Bool> {
   var marks = List.filled(part.end - part.first, false)
   for side in sides {
-    limit = usual_limit(number, side, blocks, part, block_seconds)
-    var usual = 0.0, runs = List<Run>()
-    for at in part.first..part.end {
-      energy = blocks.energy(at)
-      if energy.level(side) <= limit or energy.is_silent() {
-        usual = max(usual, energy.level(side))
-      } else if runs.last()?.end == at {
-        runs[runs.size - 1].end += 1
-      } else {
-        runs.push(Run { first: at, end: at + 1 })
-      }
-    }
-
-    // The tops of ordinary words and notes pass the limit too, but not by much.
-    for run in runs {
-      if blocks.total(run).level(side) >= loud_ratio * usual {
-        marks[run.first - part.first..run.end - part.first].fill(true)
-      }
+    for run in loud_runs(number, side, blocks, part, block_seconds) {
+      marks[run.first - part.first..run.end - part.first].fill(true)
     }
   }
 

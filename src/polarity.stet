@@ -126,6 +126,25 @@ fn may_be_flipped(energy: Energy) -> Bool {
   energy.is_silent() or (energy.cross < 0.0 and energy.correlation() <= -weak_correlation)
 }
 
+// Whether a run that looks flipped lasts long enough to be reported. It may go on in a neighboring
+// stretch, as the faint end of a loud moment does.
+fn lasts(run: Run, blocks: Blocks, block_seconds: F64) -> Bool {
+  var whole = run
+  while whole.first > 0
+      and F64(run.first - whole.first) * block_seconds < shortest_flipped
+      and may_be_flipped(blocks.energy(whole.first - 1)) {
+    whole.first -= 1
+  }
+
+  while whole.end < blocks.count()
+      and F64(whole.end - run.end) * block_seconds < shortest_flipped
+      and may_be_flipped(blocks.energy(whole.end)) {
+    whole.end += 1
+  }
+
+  F64(blocks.sound(whole).1) * block_seconds >= shortest_flipped
+}
+
 // Marks each run of `part` in which all the sound looks flipped, if that lasts and is clear as a
 // whole. Silence neither ends a run nor counts toward one.
 pub fn flipped_blocks(blocks: Blocks, part: Run, block_seconds: F64) -> List<Bool> {
@@ -133,14 +152,11 @@ pub fn flipped_blocks(blocks: Blocks, part: Run, block_seconds: F64) -> List<Boo
   for at in part.first..part.end + 1 {
     if at < part.end and may_be_flipped(blocks.energy(at)) { continue }
 
-    if F64(at - first) * block_seconds >= shortest_flipped {
-      (sound, count) = blocks.sound(Run { first, end: at })
-      is_plain = F64(count) * block_seconds >= shortest_flipped
-        and sound.correlation() <= -strong_correlation
-      marks[first - part.first..at - part.first].fill(is_plain)
-    }
-
+    run = Run { first, end: at }
     first = at + 1
+    if run.first < run.end and blocks.sound(run).0.correlation() <= -strong_correlation and lasts(run, blocks, block_seconds) {
+      marks[run.first - part.first..run.end - part.first].fill(true)
+    }
   }
 
   marks

@@ -1026,3 +1026,16 @@ test "speech with one fault throughout has no holes, at loud words or in the his
 
   expect stretches_of(sound[words[0].2..]).all(each => each.finding is :certain(_))
 }
+
+test "a loud moment doesn't take in the top of the sound that it touches" {
+  sound = take_of(25, 0, -7, 24) + take_of(6, 0, 7, 24) + take_of(23, 0, -7, 35)
+  expect stretches_of(sound).map(each => (each.end, each.finding))
+    == [(24, :certain(:flipped)), (48, :healthy), (83, :certain(:flipped))]
+}
+
+test "nor is the faint end of a flipped moment called healthy" {
+  effects = [(21, 7, 48), (11, -7, 24), (17, 7, 25), (6, -7, 48), (6, 7, 50)]
+  stretches =
+    stretches_of(effects.flat_map(((level, likeness, count)) => take_of(level, 0, likeness, count)))
+  for at in 48..72 { expect stretch_at(stretches, at).finding != :healthy }
+}
