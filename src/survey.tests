@@ -543,9 +543,9 @@ test "however a gap wanders, a stretch's gain suits every part of it that lasts"
     first += count
     if count < 500 { continue }
 
-    // A step of under a second may not be noticed, and then it counts as part of the sound.
+    // A step of about a second may not be noticed, and then it counts as part of the sound.
     around = parts[max(at - 1, 0)..min(at + 2, parts.size)]
-    blurred = overall_gap(around.filter(((_, blocks)) => blocks < 50 or blocks == count))
+    blurred = overall_gap(around.filter(((_, blocks)) => blocks < 60 or blocks == count))
     stretch = stretches.first_where(each => middle < each.end) else panic("it's covered")
     expect min(F64(gap), blurred) - 5.0 < stretch.energy.balance() < F64(gap) + 5.0
   }
