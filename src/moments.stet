@@ -34,7 +34,7 @@ const clear_gain = 3.0
 const slight_gain = 1.0
 
 // How many moments are looked for.
-pub type Number = one | few
+type Number = one | few
 
 // Whether so many blocks could be one moment, which may begin and end inside a block.
 fn may_be_one(count: Int, block_seconds: F64) -> Bool {
@@ -123,8 +123,7 @@ fn loud_runs(number: Number, side: Side, blocks: Blocks, part: Run, block_second
   loud
 }
 
-// Marks the loud moments that `part` has on any of `sides`.
-pub fn loud_blocks(sides: [Side], blocks: Blocks, part: Run, block_seconds: F64, number: Number = :few) -> List<Bool> {
+fn marks_of(number: Number, sides: [Side], blocks: Blocks, part: Run, block_seconds: F64) -> List<Bool> {
   var marks = List.filled(part.end - part.first, false)
   for side in sides {
     for run in loud_runs(number, side, blocks, part, block_seconds) {
@@ -142,12 +141,6 @@ pub fn are_one(marks: [Bool], block_seconds: F64) -> Bool {
   may_be_one(last + 1 - first, block_seconds)
 }
 
-// Whether what's marked is too rare to be the words or notes of `sounding` blocks, over mere noise.
-pub fn are_rare(marks: [Bool], sounding: Int, block_seconds: F64) -> Bool {
-  are_one(marks, block_seconds)
-    or F64(marks.count(mark => mark)) <= largest_share_of_noise * F64(sounding)
-}
-
 // Whether the sides are unrelated in the median block of sound that isn't marked, as in hiss.
 pub fn is_noise_between(marks: [Bool], blocks: Blocks, part: Run) -> Bool {
   var count = 0, alike = 0, opposed = 0
@@ -160,6 +153,18 @@ pub fn is_noise_between(marks: [Bool], blocks: Blocks, part: Run) -> Bool {
   }
 
   2 * max(alike, opposed) < count
+}
+
+// Marks the loud moments that `part` has on any of `sides`.
+pub fn loud_blocks(sides: [Side], blocks: Blocks, part: Run, block_seconds: F64) -> List<Bool> {
+  marks = marks_of(:few, sides, blocks, part, block_seconds)
+  are_words = marks.has(true)
+    and not are_one(marks, block_seconds)
+    and F64(marks.count(mark => mark)) > largest_share_of_noise * F64(blocks.sound(part).1)
+    and is_noise_between(marks, blocks, part)
+
+  // One knock may stand out from the words in turn.
+  if are_words { marks_of(:one, sides, blocks, part, block_seconds) } else { marks }
 }
 
 fn are_unlike(a: Energy, b: Energy) -> Bool {
@@ -185,14 +190,8 @@ pub data Moments { runs: List<Run>, energy: Energy, seconds: F64, is_noise: Bool
 
 // Returns the moments that clearly decide the finding or the gain of `part`, if any do.
 pub fn find(blocks: Blocks, part: Run, block_seconds: F64) -> Moments? {
-  var marks = loud_blocks(Side.all, blocks, part, block_seconds)
+  marks = loud_blocks(Side.all, blocks, part, block_seconds)
   if not marks.has(true) { return none }
-
-  // If those are words, one knock may stand out from them in turn.
-  is_noise = is_noise_between(marks, blocks, part)
-  if is_noise and not are_rare(marks, blocks.sound(part).1, block_seconds) {
-    marks = loud_blocks(Side.all, blocks, part, block_seconds, :one)
-  }
 
   var loud = List<Moment>(), quiet = Energy {}, sounding = 0
   for run in blocks.split(part, marks) {
@@ -230,5 +229,6 @@ pub fn find(blocks: Blocks, part: Run, block_seconds: F64) -> Moments? {
   }
 
   runs.sort_by(run => run.first)
+  is_noise = is_noise_between(marks, blocks, part)
   Moments { runs, energy: around, seconds: F64(sounding - apart) * block_seconds, is_noise }
 }

@@ -1039,3 +1039,9 @@ test "nor is the faint end of a flipped moment called healthy" {
     stretches_of(effects.flat_map(((level, likeness, count)) => take_of(level, 0, likeness, count)))
   for at in 48..72 { expect stretch_at(stretches, at).finding != :healthy }
 }
+
+test "three short words over the live side's own noise still show that the other is dead" {
+  word = takes.swells(220, 4).map(level => level + 6.0) + List.filled(19, -45.0)
+  live = takes.sound(220, List.filled(3, -45.0) + word + word + word)
+  expect outline_of(steady(221, -56.0, 72), live, false) == [(72, dead)]
+}
