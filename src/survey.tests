@@ -695,14 +695,14 @@ test "hum isn't decoded along with true sum and difference beside it" (
 ) {
   sound = notes_beside(:follows, width, 12, length, 500)
   noise_end = 700 + Int(extra)
-  [before, after] = decoded_runs(
-    sound + notes_beside(:hum, hum_width, swing, length, noise_end - 500) + sound
-  ) else {
-    panic("the sound on each side is decoded")
-  }
+  blocks = sound + notes_beside(:hum, hum_width, swing, length, noise_end - 500) + sound
+  [before, after] = decoded_runs(blocks) else panic("the sound on each side is decoded")
 
-  expect before.first == 0 and 300 < before.end <= 500
-  expect noise_end <= after.first < noise_end + 200 and after.end == noise_end + 500
+  // Hum that's 20 dB down is dead, and the block at a dropout's edge may go with the sound beside
+  // it.
+  edge = Int(stretch_at(stretches_of(blocks), 600).finding == dead)
+  expect before.first == 0 and 300 < before.end <= 500 + edge
+  expect noise_end - edge <= after.first < noise_end + 200 and after.end == noise_end + 500
 }
 
 test "phrases are decoded together across silence, which is no rise or fall itself" {
