@@ -90,7 +90,13 @@ fn usual_limit(number: Number, side: Side, blocks: Blocks, part: Run, block_seco
 }
 
 // Returns the loud moments on one side.
-fn loud_runs(number: Number, side: Side, blocks: Blocks, part: Run, block_seconds: F64) -> List<Run> {
+fn loud_runs(
+  number: Number,
+  side: Side,
+  blocks: Blocks,
+  part: Run,
+  block_seconds: F64,
+) -> List<Run> {
   limit = usual_limit(number, side, blocks, part, block_seconds)
   var usual = 0.0, runs = List<Run>()
   for at in part.first..part.end {
@@ -123,7 +129,13 @@ fn loud_runs(number: Number, side: Side, blocks: Blocks, part: Run, block_second
   loud
 }
 
-fn marks_of(number: Number, sides: [Side], blocks: Blocks, part: Run, block_seconds: F64) -> List<Bool> {
+fn marks_of(
+  number: Number,
+  sides: [Side],
+  blocks: Blocks,
+  part: Run,
+  block_seconds: F64,
+) -> List<Bool> {
   var marks = List.filled(part.end - part.first, false)
   for side in sides {
     for run in loud_runs(number, side, blocks, part, block_seconds) {
@@ -203,6 +215,9 @@ pub fn find(blocks: Blocks, part: Run, block_seconds: F64) -> Moments? {
       quiet.add(energy)
     }
   }
+
+  // One side's moments may be all of the other's ordinary sound.
+  if F64(sounding - loud.sum(moment => moment.count)) * block_seconds < least_around { return none }
 
   // A loud note that's like the rest is evidence with it.
   var usual = copy quiet, whole = copy quiet

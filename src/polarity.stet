@@ -154,7 +154,9 @@ pub fn flipped_blocks(blocks: Blocks, part: Run, block_seconds: F64) -> List<Boo
 
     run = Run { first, end: at }
     first = at + 1
-    if run.first < run.end and blocks.sound(run).0.correlation() <= -strong_correlation and lasts(run, blocks, block_seconds) {
+    if run.first < run.end
+        and blocks.sound(run).0.correlation() <= -strong_correlation
+        and lasts(run, blocks, block_seconds) {
       marks[run.first - part.first..run.end - part.first].fill(true)
     }
   }

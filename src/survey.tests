@@ -1045,3 +1045,8 @@ test "three short words over the live side's own noise still show that the other
   live = takes.sound(220, List.filled(3, -45.0) + word + word + word)
   expect outline_of(steady(221, -56.0, 72), live, false) == [(72, dead)]
 }
+
+test "two notes on opposite sides, with no other sound, aren't moments" {
+  blocks = blocks_of([(:weak_right, 10), (:muted, 1), (:weak_left, 10)])
+  expect moments.find(packed(blocks), Run { first: 0, end: 21 }, 0.1) is none
+}

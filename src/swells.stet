@@ -109,7 +109,9 @@ pub fn find(blocks: Blocks, passage: Run, block_seconds: F64) -> List<Run> {
   var levels =
     parallel.filled_by(passage.end - passage.first, at => levels_at(blocks, passage.first + at))
   is_loud = moments.loud_blocks(Side.all, blocks, passage, block_seconds)
-  levels.retain(each => not blocks.energy(each.at).is_silent() and not is_loud[each.at - passage.first])
+  levels.retain(
+    each => not blocks.energy(each.at).is_silent() and not is_loud[each.at - passage.first]
+  )
 
   window = (window_seconds / block_seconds).ceil().to_int() else panic("a block takes some time")
   var runs = List<Run>()
