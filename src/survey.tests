@@ -1,14 +1,12 @@
 import random
 import ./channels { Channels }
-import ./measure { Block, Peaks }
-import ./signals { Wiring, blocks_of, noise, packed }
-import ./takes { spliced, steady }
-
-// Returns where each stretch ends, and its finding. There are 50 blocks in a second.
-fn outline(parts: [(Wiring, u8)]) -> List<(Int, Finding)> {
-  find_stretches(packed(blocks_of(parts)), 0.02, [])
-    .map(stretch => (Int(stretch.end), stretch.finding))
+import ./measure { Block }
+import ./measurements {
+  Balance, Correlation, Level, TakeLevel, block_at, block_with, silent_blocks, swaying, take_of,
 }
+import ./signals { Wiring, blocks_of, noise, packed }
+import ./surveys { dead, surveyed }
+import ./takes { spliced, steady }
 
 test "a fault between healthy stretches is found, from its first block to its last" {
   (wiring, fault) = each(
@@ -19,50 +17,52 @@ test "a fault between healthy stretches is found, from its first block to its la
     (Wiring.weak_flipped_right, Fault.flipped_and_uneven),
     (Wiring.sum_difference, Fault.sum_difference),
   )
-  expect outline([(:healthy, 100), (wiring, 120), (:healthy, 100)])
+  expect surveyed(blocks_of([(:healthy, 100), (wiring, 120), (:healthy, 100)])).outline()
     == [(100, :healthy), (220, :certain(fault)), (320, :healthy)]
 }
 
 test "evidence adds up across pauses, and only a long pause is set apart" {
   word = (Wiring.flipped, u8(20))
-  expect outline([(:muted, 5), word, (:muted, 99), word, (:muted, 100), word])
+  expect surveyed(blocks_of([(:muted, 5), word, (:muted, 99), word, (:muted, 100), word])).outline()
     == [(5, :silent), (144, :certain(:flipped)), (244, :silent), (264, :certain(:flipped))]
 }
 
 test "silence that looks faulty adds nothing to the evidence" {
-  expect outline([(:flipped, 10), (:flipped_hiss, 90), (:flipped, 10)])
+  expect surveyed(blocks_of([(:flipped, 10), (:flipped_hiss, 90), (:flipped, 10)])).outline()
     == [(110, :uncertain(:flipped, :too_short))]
-  expect outline([(:flipped_hiss, 250)]) == [(250, :silent)]
+  expect surveyed(blocks_of([(:flipped_hiss, 250)])).outline() == [(250, :silent)]
 }
 
 test "different gaps in level get stretches of their own" {
-  expect outline([(:weak_right, 150), (:very_weak_right, 150)])
+  expect surveyed(blocks_of([(:weak_right, 150), (:very_weak_right, 150)])).outline()
     == [(150, :certain(:uneven)), (300, :certain(:uneven))]
 }
 
 test "a panned note leaves no hole in a repair" {
-  expect outline([(:weak_right, 150), (:very_weak_right, 75), (:weak_right, 150)])
+  expect surveyed(blocks_of([(:weak_right, 150), (:very_weak_right, 75), (:weak_right, 150)]))
+      .outline()
     == [(375, :certain(:uneven))]
 }
 
 test "an off-center solo doesn't interrupt sum and difference, but healthy sound does" {
   around = (Wiring.sum_difference, u8(250))
   decoded = Finding.certain(:sum_difference)
-  expect outline([around, (:weak_flipped_right, 110), around]) == [(610, decoded)]
-  expect outline([around, (:healthy, 110), around])
+  expect surveyed(blocks_of([around, (:weak_flipped_right, 110), around])).outline()
+    == [(610, decoded)]
+  expect surveyed(blocks_of([around, (:healthy, 110), around])).outline()
     == [(250, decoded), (360, :healthy), (610, decoded)]
 }
 
 test "a conversation from side to side is left alone" {
   turn = Finding.uncertain(:uneven, :takes_turns)
-  expect outline([(:weak_right, 150), (:healthy, 100), (:weak_left, 150)])
+  expect surveyed(blocks_of([(:weak_right, 150), (:healthy, 100), (:weak_left, 150)])).outline()
     == [(150, turn), (250, :healthy), (400, turn)]
 }
 
 fn check_cover(parts: [(Wiring, u8)], block_seconds: F64) {
   blocks = blocks_of(parts)
   var covered = 0
-  for stretch in find_stretches(packed(blocks), block_seconds, []) {
+  for stretch in surveyed(blocks, block_seconds).stretches {
     expect covered == stretch.first and stretch.first < stretch.end
     is_silent = blocks[stretch.first..stretch.end].all(block => block.energy.is_silent())
     expect is_silent == (stretch.finding == :silent)
@@ -95,23 +95,21 @@ fn with_pauses(parts: [(Wiring, u8)], pause: (Wiring, u8)) -> List<(Wiring, u8)>
 }
 
 test "what's in the silence never changes a finding" (parts: [(Wiring, u8); 3], pause: u8) {
-  expect outline(with_pauses(parts, (:flipped_hiss, pause)))
-    == outline(with_pauses(parts, (:muted, pause)))
+  expect surveyed(blocks_of(with_pauses(parts, (:flipped_hiss, pause)))).outline()
+    == surveyed(blocks_of(with_pauses(parts, (:muted, pause)))).outline()
 }
 
-// The same outline for a take, whose blocks last 100 ms.
-fn outline_of(weak: [F64], live: [F64], is_left_weak: Bool) -> List<(Int, Finding)> {
-  stretches = find_stretches(packed(takes.measured(weak, live, is_left_weak)), 0.1, [])
-  for stretch in stretches {
+// Returns the outline of a take, and checks that no side but the weak one is called dead.
+fn outline_of_take(weak: [F64], live: [F64], is_left_weak: Bool) -> List<(Int, Finding)> {
+  found = surveyed(takes.measured(weak, live, is_left_weak), takes.block_seconds)
+  for stretch in found.stretches {
     if stretch.finding is :certain(:dead_side) | :uncertain(:dead_side, _) {
       expect (stretch.energy.left < stretch.energy.right) == is_left_weak
     }
   }
 
-  stretches.map(stretch => (Int(stretch.end), stretch.finding))
+  found.outline()
 }
-
-const dead = Finding.certain(:dead_side)
 
 // What's left on a side that has died.
 type Remains = nothing | faint_hiss | leak | hiss | hum
@@ -147,7 +145,7 @@ test "a dropout is just the blocks that are dead throughout, wherever it starts,
   if before > 0 { expected.push((cut.ceil_div(takes.block_frames), :healthy)) }
   expected.push((back / takes.block_frames, dead))
   if after > 0 { expected.push((70, :healthy)) }
-  expect outline_of(weak, live, is_left_weak) == expected
+  expect outline_of_take(weak, live, is_left_weak) == expected
 }
 
 // A whole block of sound, up to two seconds of it.
@@ -163,7 +161,7 @@ test "a side that comes back between two dropouts is kept, however briefly" (
   (live, healthy) = takes.stereo(seed, takes.swells(seed, 80))
   (back, cut) = (3200 + delay, 3200 + delay + length)
   weak = spliced(remains.beside(live), back, cut, healthy)
-  expect outline_of(weak, live, is_left_weak)
+  expect outline_of_take(weak, live, is_left_weak)
     == [(back / takes.block_frames, dead), (cut.ceil_div(takes.block_frames), :healthy), (80, dead)]
 }
 
@@ -171,36 +169,37 @@ test "clicks at the very ends are stray, but a side that keeps ticking isn't dea
   (live, is_left_weak) = (steady(1, -22.0), each(false, true))
   var weak = List.filled(live.size, 0.0)
   for frame in [5, 3199, 3200, 7990] { weak[frame] = 0.5 }
-  expect outline_of(weak, live, is_left_weak) == [(50, dead)]
+  expect outline_of_take(weak, live, is_left_weak) == [(50, dead)]
 
   for frame in 0..weak.size by 800 { weak[frame] = 0.5 }
-  expect outline_of(weak, live, is_left_weak).all(((_, finding)) => finding is not :certain(_))
+  expect outline_of_take(weak, live, is_left_weak).all(((_, finding)) => finding is not :certain(_))
 }
 
 test "a loud block in which a side cuts out doesn't make quiet sound before it uneven" {
   live = takes.sound(1, List.filled(25, -50.0) + List.filled(25, -10.0))
-  expect outline_of(takes.zeroed(live, 4045, 8000), live, each(false, true))
+  expect outline_of_take(takes.zeroed(live, 4045, 8000), live, each(false, true))
     == [(26, :healthy), (50, dead)]
 }
 
 test "a dropout is in doubt if it's short, or if the sides take turns" {
-  expect outline([(:healthy, 100), (:dead_left, 40), (:healthy, 100)])
+  expect surveyed(blocks_of([(:healthy, 100), (:dead_left, 40), (:healthy, 100)])).outline()
     == [(100, :healthy), (140, :uncertain(:dead_side, :too_short)), (240, :healthy)]
 
   turn = Finding.uncertain(:dead_side, :takes_turns)
-  expect outline([(:dead_right, 100), (:dead_left, 100)]) == [(100, turn), (200, turn)]
+  expect surveyed(blocks_of([(:dead_right, 100), (:dead_left, 100)])).outline()
+    == [(100, turn), (200, turn)]
 }
 
 test "notes that bounce from side to side are no dropouts" {
   left = (Wiring.dead_right, u8(20))
   right = (Wiring.dead_left, u8(20))
-  expect outline([left, right, left, right, left, right]) == [(120, :healthy)]
+  expect surveyed(blocks_of([left, right, left, right, left, right])).outline() == [(120, :healthy)]
 }
 
 test "one live frame at the very end is kept, even after a leak" {
   (live, healthy) = takes.stereo(0, takes.swells(0, 70))
   weak = spliced(healthy, 0, live.size - 1, Remains.leak.beside(live))
-  expect outline_of(weak, live, false) == [(69, dead), (70, :healthy)]
+  expect outline_of_take(weak, live, false) == [(69, dead), (70, :healthy)]
 }
 
 // These are in decibels below full scale.
@@ -228,7 +227,7 @@ test "a side with only steady hiss or hum is dead from end to end, through every
 
   (level, blocks) = (-F64(faint), levels.size)
   weak = if is_hum { takes.hum(50.0, level, blocks) } else { steady(seed +% 1, level, blocks) }
-  expect outline_of(weak, takes.sound(seed, levels), is_left_weak) == [(blocks, dead)]
+  expect outline_of_take(weak, takes.sound(seed, levels), is_left_weak) == [(blocks, dead)]
 }
 
 // These are in decibels.
@@ -246,18 +245,18 @@ test "a weak copy isn't dead, and nor is a side that rises and falls with the so
   (live, even, gain) =
     (takes.sound(seed, levels), steady(seed, -6.0, 60), 10.0.pow(-F64(gap) / 20.0))
   bleed = takes.scaled(takes.sound(seed +% 1, levels), gain)
-  for (_, finding) in outline_of(bleed, live, is_left_weak) {
+  for (_, finding) in outline_of_take(bleed, live, is_left_weak) {
     expect finding is not :certain(:dead_side) | :uncertain(:dead_side, _)
   }
 
-  expect outline_of(takes.scaled(even, gain), even, is_left_weak) == [(60, :certain(:uneven))]
+  expect outline_of_take(takes.scaled(even, gain), even, is_left_weak) == [(60, :certain(:uneven))]
 }
 
 test "bleed that falls away in each pause isn't dead, however even the sound is" {
   (phrase, pause) = (each(15, 25), each(5, 25))
   levels = takes.cycled(List.filled(phrase, -20.0) + List.filled(pause, -57.0), 100)
   bleed = takes.sound(2, levels.map(level => max(level - 23.0, -57.0)))
-  for (_, finding) in outline_of(bleed, takes.sound(1, levels), each(false, true)) {
+  for (_, finding) in outline_of_take(bleed, takes.sound(1, levels), each(false, true)) {
     expect finding is not :certain(:dead_side) | :uncertain(:dead_side, _)
   }
 }
@@ -265,35 +264,35 @@ test "bleed that falls away in each pause isn't dead, however even the sound is"
 test "hum is told from a weak copy or quiet sound of the same level beside it" {
   (live, hum) = (steady(1, -20.0, 80), takes.hum(50.0, -45.0, 80))
   weak = spliced(takes.scaled(live, 0.056), 6400, 12800, hum)
-  expect outline_of(weak, live, each(false, true)) == [(40, :certain(:uneven)), (80, dead)]
+  expect outline_of_take(weak, live, each(false, true)) == [(40, :certain(:uneven)), (80, dead)]
 
   quiet = steady(1, -45.0, 80)
-  expect outline_of(spliced(hum, 9600, 12800, quiet), spliced(live, 9600, 12800, quiet), false)
+  expect outline_of_take(spliced(hum, 9600, 12800, quiet), spliced(live, 9600, 12800, quiet), false)
     == [(60, dead), (80, :healthy)]
 }
 
 test "a side that hums and then goes silent is one dropout" {
   weak = takes.zeroed(takes.hum(50.0, -45.0, 160), each(0, 12850), each(12850, 25600))
-  expect outline_of(weak, steady(1, -20.0, 160), false) == [(160, dead)]
+  expect outline_of_take(weak, steady(1, -20.0, 160), false) == [(160, dead)]
 }
 
 test "two speakers who take turns over hiss are left alone" {
   (talk, pause, wait) = (takes.swells(1, 20), List.filled(5, -56.0), List.filled(20, -56.0))
   (first, second) = (takes.sound(1, talk + pause + wait), takes.sound(2, wait + pause + talk))
   turn = Finding.uncertain(:dead_side, :takes_turns)
-  stretches = find_stretches(packed(takes.measured(first, second, true)), 0.1, [])
-  expect stretches.map(stretch => (Int(stretch.end), stretch.finding)) == [(25, turn), (45, turn)]
+  expect surveyed(takes.measured(first, second, true), takes.block_seconds).outline()
+    == [(25, turn), (45, turn)]
 }
 
 test "a dropout doesn't take in the silence before it" {
-  expect outline([(:muted, 1), (:dead_right, 1)])
+  expect surveyed(blocks_of([(:muted, 1), (:dead_right, 1)])).outline()
     == [(1, :silent), (2, :uncertain(:dead_side, :too_short))]
 }
 
 test "one live frame at the very start is kept, even before hum" {
   (live, healthy) = takes.stereo(221, takes.swells(221, 70))
   weak = spliced(healthy, 1, live.size, Remains.hum.beside(live))
-  expect outline_of(weak, live, false) == [(1, :healthy), (70, dead)]
+  expect outline_of_take(weak, live, false) == [(1, :healthy), (70, dead)]
 }
 
 test "a pause of 2 s is set apart and left alone, whatever the live side's own noise is" (
@@ -303,7 +302,11 @@ test "a pause of 2 s is set apart and left alone, whatever the live side's own n
   // Neither phrase is long enough to be sure of by itself.
   phrase = List.filled(7, -15.0)
   live = takes.sound(1, phrase + List.filled(20, -F64(own_noise)) + phrase)
-  [before, (end, pause), after] = outline_of(takes.hum(50.0, -45.5, 34), live, is_left_weak) else {
+  [before, (end, pause), after] = outline_of_take(
+    takes.hum(50.0, -45.5, 34),
+    live,
+    is_left_weak,
+  ) else {
     panic("there are three stretches")
   }
 
@@ -314,7 +317,7 @@ test "a pause of 2 s is set apart and left alone, whatever the live side's own n
 test "quiet sound is a pause too, once it lasts 2 s" {
   (loud, count) = (List.filled(15, -15.0), each(19, 20, 30))
   live = takes.sound(1, loud + takes.cycled([-38.0, -50.0], count) + loud)
-  expect outline_of(takes.hum(50.0, -45.0, 30 + count), live, each(false, true))
+  expect outline_of_take(takes.hum(50.0, -45.0, 30 + count), live, each(false, true))
     == if count < 20 {
       [(30 + count, dead)]
     } else {
@@ -343,7 +346,7 @@ test "a long pause is one stretch that's left, whatever the live side does in it
     }
   }
 
-  found = outline_of(hum, live, is_left_weak)
+  found = outline_of_take(hum, live, is_left_weak)
   expect found == [(15, dead), (end, :healthy), (end + 15, dead)]
     or found == [(15, dead), (end, :uncertain(:dead_side, :too_short)), (end + 15, dead)]
 }
@@ -359,22 +362,14 @@ fn patchwork(seed: u32, is_left_weak: Bool) -> List<Block> {
     live = weak
       * 10.0.pow(if rng.below(2) == 0 { 2.0 + 3.0 * rng.float() } else { 3.0 * rng.float() - 1.5 })
     (left, right) = if is_left_weak { (weak, live) } else { (live, weak) }
-    energy = Energy {
-      frames: 160,
-      left: 160.0 * left,
-      right: 160.0 * right,
-      cross: 160.0 * correlation * (left * right).sqrt(),
-    }
-
-    peaks = Peaks { left: left.sqrt(), right: right.sqrt(), sum: 0.0, difference: 0.0 }
-    blocks.grow_by(1 + rng.below(18), Block { energy, peaks })
+    blocks.grow_by(1 + rng.below(18), block_with(left, right, correlation))
   }
 
   blocks
 }
 
 fn check_no_long_pause_is_replaced(blocks: [Block]) {
-  stretches = find_stretches(packed(blocks), 0.1, [])
+  stretches = surveyed(blocks, takes.block_seconds).stretches
   for side in measure.Side.all {
     var replaced = 0
     for stretch in stretches {
@@ -406,7 +401,8 @@ test "a pause in which nothing shows when a side died or came back goes with the
   speech = takes.sound(1, phrase + pause + phrase + pause + phrase)
   live = takes.added(speech, steady(2, -56.0, 80))
   weak = takes.added(takes.zeroed(speech, 4000, 8800), steady(3, -56.0, 80))
-  expect outline_of(weak, live, each(false, true)) == [(30, :healthy), (60, dead), (80, :healthy)]
+  expect outline_of_take(weak, live, each(false, true))
+    == [(30, :healthy), (60, dead), (80, :healthy)]
 }
 
 test "a last block of a few frames stays dead, though its hiss happens to be louder" {
@@ -415,14 +411,14 @@ test "a last block of a few frames stays dead, though its hiss happens to be lou
     Channels { left: [0.1, -0.1, 0.1, -0.1], right: [0.003, -0.003, 0.0, -0.003] }.measured()
   )
 
-  expect find_stretches(packed(blocks), 0.1, []).map(stretch => stretch.finding) == [dead]
+  expect surveyed(blocks, takes.block_seconds).findings() == [dead]
 }
 
 test "hum that starts in a pause is dead from there, however softly the sound resumes" {
   (phrase, pause) = (List.filled(20, -20.0), List.filled(8, -200.0))
   speech = takes.sound(1, phrase + pause + [-F64(each(30..50))] + phrase)
   weak = spliced(speech, 3200, speech.size, takes.hum(50.0, -48.0, 49))
-  expect outline_of(weak, speech, each(false, true)) == [(20, :healthy), (49, dead)]
+  expect outline_of_take(weak, speech, each(false, true)) == [(20, :healthy), (49, dead)]
 }
 
 // Each part is a number of blocks, the sound's level there, and whether the weak side is alive.
@@ -443,7 +439,7 @@ fn intermittent(
     left_over[at]
   })
 
-  found = outline_of(weak, live, is_left_weak)
+  found = outline_of_take(weak, live, is_left_weak)
   var replaced = List<F64>(), first = 0
   for (end, finding) in found {
     for at in first..end {
@@ -456,8 +452,7 @@ fn intermittent(
   (found, replaced)
 }
 
-// These are in decibels below full scale, and in blocks.
-type Level = Int where 8 <= it <= 56
+// This is in blocks.
 type Spell = Int where 1 <= it <= 25
 
 test "however a side comes and goes, no healthy sound is replaced that's louder than its noise" (
@@ -486,33 +481,28 @@ test "quiet healthy sound between loud dropouts is kept, though the totals are 4
 test "hum is dead before a longer part that has nothing, though it's only just 40 dB down" {
   live = takes.sound(1, takes.cycled([-5.0, -5.0, -5.0, -12.0, -12.0, -12.0], 90))
   weak = takes.zeroed(takes.hum(50.0, -48.0, 90), 4800, live.size)
-  found = outline_of(weak, live, each(false, true))
+  found = outline_of_take(weak, live, each(false, true))
   expect found.all(((_, finding)) => finding == dead)
 }
 
 // Each part is how many decibels the right side is down, and how many blocks that lasts.
-fn stretches_with_gaps(parts: [(Int, Int)], is_flipped: Bool) -> List<Stretch> {
+fn with_gaps(parts: [(Int, Int)], is_flipped: Bool) -> List<Block> {
   even = noise(if is_flipped { :flipped } else { :healthy }, 160)
-  blocks = parts.flat_map(((gap, count)) => {
+  parts.flat_map(((gap, count)) => {
     right = takes.scaled(even.right, 10.0.pow(-F64(gap) / 20.0))
     List.filled(count, Channels { left: even.left, right }.measured())
   })
-
-  find_stretches(packed(blocks), 0.02, [])
-}
-
-fn outline_of_gaps(parts: [(Int, Int)], is_flipped: Bool) -> List<(Int, Finding)> {
-  stretches_with_gaps(parts, is_flipped).map(stretch => (Int(stretch.end), stretch.finding))
 }
 
 test "a short step between two different gaps doesn't give them one gain" {
-  expect outline_of_gaps([(4, 250), (8, 75), (14, 2700)], false)[0].1 is not :certain(_)
-  expect outline_of_gaps([(0, 250), (6, 75), (12, 4200)], true)
+  expect surveyed(with_gaps([(4, 250), (8, 75), (14, 2700)], false)).outline()[0].1
+    is not :certain(_)
+  expect surveyed(with_gaps([(0, 250), (6, 75), (12, 4200)], true)).outline()
     == [(325, :certain(:flipped)), (4525, :certain(:flipped_and_uneven))]
 }
 
 test "nor does it put two sure gaps in doubt" {
-  expect outline_of_gaps([(6, 1500), (14, 75), (24, 1500)], false)
+  expect surveyed(with_gaps([(6, 1500), (14, 75), (24, 1500)], false)).outline()
     == [(1575, :certain(:uneven)), (3075, :certain(:uneven))]
 }
 
@@ -537,7 +527,7 @@ test "however a gap wanders, a stretch's gain suits every part of it that lasts"
   }
 
   var first = 0
-  stretches = stretches_with_gaps(parts, is_flipped)
+  found = surveyed(with_gaps(parts, is_flipped))
   for at, (gap, count) in parts {
     middle = first + count / 2
     first += count
@@ -546,14 +536,13 @@ test "however a gap wanders, a stretch's gain suits every part of it that lasts"
     // A step of about a second may not be noticed, and then it counts as part of the sound.
     around = parts[max(at - 1, 0)..min(at + 2, parts.size)]
     blurred = overall_gap(around.filter(((_, blocks)) => blocks < 60 or blocks == count))
-    stretch = stretches.first_where(each => middle < each.end) else panic("it's covered")
-    expect min(F64(gap), blurred) - 5.0 < stretch.energy.balance() < F64(gap) + 5.0
+    expect min(F64(gap), blurred) - 5.0 < found.stretch_at(middle).energy.balance() < F64(gap) + 5.0
   }
 }
 
 test "nor does a slow fade get one gain" (from: Lean, to: Lean, is_flipped: Bool) {
   gaps = List.filled_by((to - from).abs() + 1, at => from + at * (to - from).sign())
-  for stretch in stretches_with_gaps(gaps.map(gap => (gap, 150)), is_flipped) {
+  for stretch in surveyed(with_gaps(gaps.map(gap => (gap, 150)), is_flipped)).stretches {
     for at in stretch.first..stretch.end {
       expect (F64(gaps[at / 150]) - stretch.energy.balance()).abs() < 6.0
     }
@@ -572,9 +561,9 @@ test "nor do phrases that are joined across pauses with unrelated noise" (
       + List.filled(75, pause.measured())
   })
 
-  stretches = find_stretches(packed(blocks), 0.02, [])
+  found = surveyed(blocks)
   for at, gap in gaps {
-    stretch = stretches.first_where(each => 250 * at + 87 < each.end) else panic("it's covered")
+    stretch = found.stretch_at(250 * at + 87)
     if stretch.finding is :certain(:uneven) | :uncertain(:uneven, _) {
       expect (F64(gap) - stretch.energy.balance()).abs() < 5.0
     }
@@ -609,7 +598,7 @@ test "a side is raised just where that adds no more than 5% to the offset of tha
     )
   }
 
-  for stretch in find_stretches(packed(takes.measured(weak, live, is_left_weak)), 0.1, []) {
+  for stretch in surveyed(takes.measured(weak, live, is_left_weak), takes.block_seconds).stretches {
     samples = weak[stretch.first * takes.block_frames..stretch.end * takes.block_frames]
     offset = samples.sum().abs() / F64(samples.size)
     growth = offset * 10.0.pow(stretch.energy.balance().abs() / 20.0) - offset
@@ -620,15 +609,6 @@ test "a side is raised just where that adds no more than 5% to the offset of tha
       }
       else => {}
     }
-  }
-}
-
-// A block of 20 ms whose sides are unrelated. The levels are in dBFS.
-fn unrelated_block(left_level: F64, right_level: F64) -> Block {
-  (left, right) = (10.0.pow(left_level / 10.0), 10.0.pow(right_level / 10.0))
-  Block {
-    energy: Energy { frames: 160, left: 160.0 * left, right: 160.0 * right },
-    peaks: Peaks { left: left.sqrt(), right: right.sqrt(), sum: 0.0, difference: 0.0 },
   }
 }
 
@@ -659,12 +639,12 @@ fn notes_beside(
       :opposite => -note / 2.0
     }
 
-    unrelated_block(note - 20.0, change - 20.0 - F64(width))
+    block_at(note - 20.0, note - change + F64(width))
   })
 }
 
 fn decoded_runs(blocks: [Block]) -> List<Run> {
-  find_stretches(packed(blocks), 0.02, [])
+  surveyed(blocks).stretches
     .filter(stretch => stretch.finding == :certain(:sum_difference))
     .map(stretch => stretch.run())
 }
@@ -681,7 +661,7 @@ test "sound is decoded if its sides rise and fall together, and not otherwise" (
     expect decoded_runs(blocks) == [Run { first: 0, end: 300 }]
   } else if right != :follows or swing <= 3 {
     // One knock or dip that the sides share isn't enough.
-    if bump is some(at) { blocks[at] = unrelated_block(-50.0, -50.0 - F64(width)) }
+    if bump is some(at) { blocks[at] = block_at(-50.0, F64(width)) }
     expect decoded_runs(blocks).is_empty()
   }
 }
@@ -700,13 +680,13 @@ test "hum isn't decoded along with true sum and difference beside it" (
 
   // Hum that's 20 dB down is dead, and the block at a dropout's edge may go with the sound beside
   // it.
-  edge = Int(stretch_at(stretches_of(blocks), 600).finding == dead)
+  edge = Int(surveyed(blocks).stretch_at(600).finding == dead)
   expect before.first == 0 and 300 < before.end <= 500 + edge
   expect noise_end - edge <= after.first < noise_end + 200 and after.end == noise_end + 500
 }
 
 test "phrases are decoded together across silence, which is no rise or fall itself" {
-  silence = List.filled(each(30, 150), unrelated_block(-90.0, -100.0))
+  silence = List.filled(each(30, 150), block_at(-90.0, 10.0))
   (phrase, even) = (notes_beside(:follows, 10, 12, 20, 60), notes_beside(:hum, 10, 0, 20, 60))
   decoded = decoded_runs(phrase + silence + phrase)
   expect decoded.first()?.first == 0 and decoded.last()?.end == 120 + silence.size
@@ -716,26 +696,12 @@ test "phrases are decoded together across silence, which is no rise or fall itse
 test "noise is in doubt for its own reason, even if sum and difference is to be left" {
   (right, doubt) =
     each((Right.follows, diagnosis.Doubt.overruled), (Right.hum, diagnosis.Doubt.unrelated))
-  blocks = packed(notes_beside(right, 15, 6, 20, 300))
-  expect find_stretches(blocks, 0.02, [:sum_difference]).map(stretch => stretch.finding)
+  expect surveyed(notes_beside(right, 15, 6, 20, 300), leave: [:sum_difference]).findings()
     == [:uncertain(:sum_difference, doubt)]
 }
 
-// A block of 20 ms. The left's level is in dBFS, and the right is `gap` decibels below it.
-fn block_at(level: F64, gap: F64, correlation: F64) -> Block {
-  var block = unrelated_block(level, level - gap)
-  block.energy.cross = correlation * (block.energy.left * block.energy.right).sqrt()
-  block
-}
-
-fn stretches_of(blocks: [Block]) -> List<Stretch> { find_stretches(packed(blocks), 0.02, []) }
-
-fn silent_blocks(count: Size) -> List<Block> { List.filled(count, unrelated_block(-90.0, -90.0)) }
-
-// These are in decibels, in elevenths and in blocks. Elevenths keep clear of the thresholds, where
-// rounding decides.
+// These are in decibels, and in blocks.
 type Bleed = Int where 11 <= it <= 60
-type Correlation = Int where -11 <= it <= 11
 type Turn = Int where 50 <= it <= 200
 type Wait = Int where 0 <= it <= 490
 
@@ -751,7 +717,7 @@ test "two speakers on opposite sides are never both centered, at any level or co
   })
 
   // One that's taken for sum and difference isn't a speaker.
-  alone = turns.map(turn => stretches_of(turn)[0].finding)
+  alone = turns.map(turn => surveyed(turn).findings()[0])
   if alone.any(finding => finding is :uncertain(:sum_difference, _)) { return }
 
   // Nor is steady sound at the level of the other's bleed, which is just a dead side's hum.
@@ -759,8 +725,8 @@ test "two speakers on opposite sides are never both centered, at any level or co
   if (speakers[1].0 + speakers[1].1 - speakers[0].0).abs() <= 3 { return }
 
   // Steady noise isn't called dead if it falls right away, so a breath parts the two.
-  both = stretches_of(turns[0] + silent_blocks(2 + wait) + turns[1])
-  for at, finding in [both[0].finding, both[both.size - 1].finding] {
+  both = surveyed(turns[0] + silent_blocks(2 + wait) + turns[1]).findings()
+  for at, finding in [both[0], both[both.size - 1]] {
     match alone[at] {
       :certain(:flipped) | :certain(:flipped_and_uneven) => {
         expect finding is :certain(:flipped) | :uncertain(_, _)
@@ -774,20 +740,10 @@ test "two speakers on opposite sides are never both centered, at any level or co
 test "two flipped speakers aren't joined under one raise, though each turn is short" {
   turns =
     List.filled(50, block_at(-19.0, -11.0, -0.6)) + List.filled(50, block_at(-23.0, 11.0, -0.6))
-  expect stretches_of(turns).map(each => each.finding) == [:certain(:flipped), :certain(:flipped)]
+  expect surveyed(turns).findings() == [:certain(:flipped), :certain(:flipped)]
 }
 
-fn stretch_at(stretches: [Stretch], at: Int) -> Stretch {
-  stretches.first_where(each => at < each.end) else panic("it's covered")
-}
-
-// Sound whose level swings by 6 dB, up to `level`.
-fn swaying(level: F64, gap: F64, correlation: F64, count: Size) -> List<Block> {
-  List.filled_by(count, at => block_at(level - 2.0 * F64(at % 4), gap, correlation))
-}
-
-// These are in decibels below full scale, and in blocks.
-type TakeLevel = Int where 6 <= it <= 30
+// This is in blocks.
 type TakeLength = Int where 110 <= it <= 480
 
 test "whatever is around it, no take of 2 s gets a raise that's far from its own gap" (
@@ -798,10 +754,10 @@ test "whatever is around it, no take of 2 s gets a raise that's far from its own
     swaying(-F64(level), F64(gap), F64(correlation) / 11.0, count)
   })
 
-  stretches = stretches_of(sounds.flat_map(sound => sound + silent_blocks(wait)))
+  found = surveyed(sounds.flat_map(sound => sound + silent_blocks(wait)))
   var first = 0
   for (_, gap, _, count) in parts {
-    stretch = stretch_at(stretches, first + count / 2)
+    stretch = found.stretch_at(first + count / 2)
     first += count + wait
 
     // Gaps that differ by less than 8 dB may not be noticed as a change, if they're wide.
@@ -824,15 +780,15 @@ test "takes around a loud line from one side each get the finding that they have
   (gap, correlation) = if is_sum_difference { (10.0, 0.0) } else { (3.5, 0.45) }
   room = swaying(-36.0, gap, correlation, room_length)
   (line, pause) = (swaying(-6.0, F64(line_gap), 1.0, line_length), silent_blocks(wait))
-  found = stretches_of(room + pause + line + pause + room).map(each => each.finding)
+  found = surveyed(room + pause + line + pause + room).findings()
   expect found.filter(finding => finding != :silent)
-    == [room, line, room].map(alone => stretches_of(alone)[0].finding)
+    == [room, line, room].map(alone => surveyed(alone).findings()[0])
 }
 
 test "short phrases share their raise across long pauses, which keep it only if it suits them" {
   (phrase, noise_gap) = (swaying(-10.0, 20.0, 1.0, 75), each(10.0, 19.0))
   pause = List.filled(150, block_at(-50.0, noise_gap, 0.0))
-  found = stretches_of(pause + phrase + pause + phrase + pause).map(each => each.finding)
+  found = surveyed(pause + phrase + pause + phrase + pause).findings()
   (left, raised) = (Finding.uncertain(:sum_difference, :unrelated), Finding.certain(:uneven))
   expect found == if noise_gap == 10.0 { [left, raised, left, raised, left] } else { [raised] }
 }
@@ -841,7 +797,7 @@ test "short flipped sounds aren't called healthy along with as many healthy ones
   flipped = (Wiring.flipped, u8(45))
   healthy = (Wiring.healthy, u8(45))
   doubted = Finding.uncertain(:flipped, :too_short)
-  expect outline([flipped, healthy, flipped, healthy])
+  expect surveyed(blocks_of([flipped, healthy, flipped, healthy])).outline()
     == [(45, doubted), (90, :healthy), (135, doubted), (180, :healthy)]
 }
 
@@ -852,7 +808,7 @@ type Instant = Int where 1 <= it <= 99
 test "in any reel of effects, no healthy one is inverted, and no flipped one is called healthy" (
   effects: [(Bool, TakeLevel, Effect, u8?); 8],
 ) {
-  stretches = stretches_of(effects.flat_map(((is_flipped, level, count, wait)) => {
+  found = surveyed(effects.flat_map(((is_flipped, level, count, wait)) => {
     swaying(-F64(level), 0.0, if is_flipped { -0.6 } else { 0.6 }, count)
       + silent_blocks(wait else 0)
   }))
@@ -860,20 +816,12 @@ test "in any reel of effects, no healthy one is inverted, and no flipped one is 
   var first = 0
   for (is_flipped, _, count, wait) in effects {
     for at in first..first + count {
-      finding = stretch_at(stretches, at).finding
+      finding = found.stretch_at(at).finding
       expect (finding == :healthy) != is_flipped
     }
 
     first += count + (wait else 0)
   }
-}
-
-// This is how many decibels the left is above the right.
-type Balance = Int where -50 <= it <= 50
-
-// `level` is the louder side's, in decibels below full scale.
-fn take_of(level: Int, balance: Balance, correlation: Correlation, count: Size) -> List<Block> {
-  swaying(F64(min(balance, 0) - level), 0.999 * F64(balance), F64(correlation) / 11.0, count)
 }
 
 test "between long silences, a short sound that's healthy by itself is healthy" (
@@ -885,15 +833,15 @@ test "between long silences, a short sound that's healthy by itself is healthy" 
   sound = List.filled(count, block_at(-F64(level), 0.0, F64(correlation.abs()) / 11.0))
   others = around.map(((loudness, balance, likeness)) => take_of(loudness, balance, likeness, 150))
   pause = silent_blocks(100)
-  stretches = stretches_of(others[0] + pause + sound + pause + others[1])
-  stretch = stretch_at(stretches, 250)
+  found = surveyed(others[0] + pause + sound + pause + others[1])
+  stretch = found.stretch_at(250)
   expect stretch.finding == :healthy and stretch.run() == Run { first: 250, end: 250 + count }
 }
 
 test "the fading end of a flipped take is no row of its own" {
   fading = [block_at(-50.0, 0.0, -0.3)]
-  stretches = stretches_of(take_of(10, 0, -11, 100) + fading + take_of(50, 0, 0, 100))
-  expect stretches.map(each => each.finding) == [:certain(:flipped), :healthy]
+  found = surveyed(take_of(10, 0, -11, 100) + fading + take_of(50, 0, 0, 100))
+  expect found.findings() == [:certain(:flipped), :healthy]
 }
 
 // These are in decibels below full scale, in decibels, and in blocks.
@@ -937,12 +885,12 @@ test "however loud a moment is, the sound around it has the finding and gain tha
     swaying(top, kind.balance, kind.correlation, 300)
   }
 
-  alone = stretches_of(sound)[0]
+  alone = surveyed(sound).stretch_at(0)
   knock = take_of(level - rise, balance, correlation, 1)[0]
-  stretches = stretches_of(with_moment(sound, knock, place, count))
+  found = surveyed(with_moment(sound, knock, place, count))
   for at in 0..300 + count {
     if place <= at < place + count { continue }
-    stretch = stretch_at(stretches, at)
+    stretch = found.stretch_at(at)
 
     is_level_left = stretch.finding is not :certain(_)
       or (kind == :flipped_and_uneven and stretch.finding == :certain(:flipped))
@@ -975,20 +923,19 @@ test "a knock among a few healthy words doesn't get the noise between them inver
   (noise_between, word) = (List.filled(25, block_at(-55.0, 0.0, 0.0)), take_of(25, 0, 11, 8))
   knock = take_of(5, 0, -11, 5)
   sound = noise_between + word + noise_between + knock + noise_between + word + noise_between
-  expect stretches_of(sound).map(each => (each.end, each.finding))
+  expect surveyed(sound).outline()
     == [(58, :healthy), (63, :uncertain(:flipped, :too_short)), (121, :healthy)]
 }
 
 test "a loud moment neither hides a dead side, nor loses its own" {
   knock = List.filled(10, block_at(-10.0, 26.0, 0.9))
   faint = swaying(-40.0, 22.0, 0.9, 150)
-  expect stretches_of(faint + knock + faint).map(each => each.finding)
-    == [dead, :uncertain(:uneven, :too_short), dead]
+  expect surveyed(faint + knock + faint).findings() == [dead, :uncertain(:uneven, :too_short), dead]
 
   (tones, note) = (block_at(-31.0, 12.0, 0.0), block_at(-4.0, 39.0, 0.0))
   left = Finding.uncertain(:sum_difference, :unrelated)
-  expect stretches_of(List.filled(750, tones) + List.filled(25, note) + List.filled(750, tones))
-      .map(each => each.finding)
+  expect surveyed(List.filled(750, tones) + List.filled(25, note) + List.filled(750, tones))
+      .findings()
     == [left, :uncertain(:dead_side, :too_short), left]
 }
 
@@ -1005,8 +952,7 @@ test "several knocks leave healthy sound healthy, and each is left as it was" (
       + swaying(-40.0, 0.0, if is_wide { 0.1 } else { 0.9 }, spacing)
   })
 
-  stretches = stretches_of(sound)
-  expect stretches.all(each => each.finding is :healthy | :uncertain(_, _))
+  expect surveyed(sound).findings().all(finding => finding is :healthy | :uncertain(_, _))
 }
 
 // These are in blocks, and in decibels.
@@ -1024,26 +970,26 @@ test "speech with one fault throughout has no holes, at loud words or in the his
       + swaying(top + F64(accent), kind.balance, kind.correlation, count)
   })
 
-  expect stretches_of(sound[words[0].2..]).all(each => each.finding is :certain(_))
+  expect surveyed(sound[words[0].2..]).findings().all(finding => finding is :certain(_))
 }
 
 test "a loud moment doesn't take in the top of the sound that it touches" {
   sound = take_of(25, 0, -7, 24) + take_of(6, 0, 7, 24) + take_of(23, 0, -7, 35)
-  expect stretches_of(sound).map(each => (each.end, each.finding))
+  expect surveyed(sound).outline()
     == [(24, :certain(:flipped)), (48, :healthy), (83, :certain(:flipped))]
 }
 
 test "nor is the faint end of a flipped moment called healthy" {
   effects = [(21, 7, 48), (11, -7, 24), (17, 7, 25), (6, -7, 48), (6, 7, 50)]
-  stretches =
-    stretches_of(effects.flat_map(((level, likeness, count)) => take_of(level, 0, likeness, count)))
-  for at in 48..72 { expect stretch_at(stretches, at).finding != :healthy }
+  found =
+    surveyed(effects.flat_map(((level, likeness, count)) => take_of(level, 0, likeness, count)))
+  for at in 48..72 { expect found.stretch_at(at).finding != :healthy }
 }
 
 test "three short words over the live side's own noise still show that the other is dead" {
   word = takes.swells(220, 4).map(level => level + 6.0) + List.filled(19, -45.0)
   live = takes.sound(220, List.filled(3, -45.0) + word + word + word)
-  expect outline_of(steady(221, -56.0, 72), live, false) == [(72, dead)]
+  expect outline_of_take(steady(221, -56.0, 72), live, false) == [(72, dead)]
 }
 
 test "two notes on opposite sides, with no other sound, aren't moments" {

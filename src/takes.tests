@@ -4,9 +4,9 @@ import random
 import ./channels { Channels }
 import ./measure { Block }
 
-// A block is then 100 ms.
 pub const rate = 1600
 pub const block_frames = 160
+pub const block_seconds = 0.1
 
 // Noise with one level, in dBFS, for each block. Different seeds give unrelated noise.
 pub fn sound(seed: u16, levels: [F64]) -> List<F64> {
