@@ -20,7 +20,7 @@ test "a note on the weak side is raised with the rest, unless it would be 6 dB a
   expect not bursts_at(-34.5, pause, is_left_weak) and bursts_at(-33.5, pause, is_left_weak)
 }
 
-test "with nothing nearby, it's raised unless it would be louder than the passage" {
+test "a note with nothing nearby is raised, unless it would be louder than the passage" {
   is_left_weak = each(false, true)
   expect not bursts_at(-40.5, 5, is_left_weak) and bursts_at(-39.5, 5, is_left_weak)
 }

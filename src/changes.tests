@@ -134,6 +134,6 @@ test "the balance that's looked up is the formula's, at every boundary and on bo
   for ratio in [0.0, 1e-300, 1.0, top_ratio, 1e300] { check_balance(ratio) }
 }
 
-test "and at any other ratio" (doublings: u8, fraction: u16) {
+test "the balance that's looked up is the formula's at any ratio" (doublings: u8, fraction: u16) {
   check_balance(2.0.pow(F64(doublings % 20) + F64(fraction) / 65536.0))
 }

@@ -49,7 +49,7 @@ test "every decision is understood" {
   expect spans_in("0:01 0:01.3 {words}") == [span(10, 13, :repair(repair))]
 }
 
-test "any other line is refused" {
+test "a line that isn't one of the decisions is refused" {
   words = each(
     "",
     "Keep",

@@ -64,7 +64,7 @@ test "a line that would be refused is a comment" {
   expect text_of(layout_of(8000), [row(0, Size(end), doubted(:uneven), gap)]) == line
 }
 
-test "so is one that would take in a last block that isn't its row's" {
+test "a line is a comment if it would take in a last block that isn't its row's" {
   rows = [row(0, 50, doubted(:flipped)), row(50, 51, :silent)]
   expect text_of(layout_of(48_047, 48_000), rows) == "# 0:00.000  0:01.000  invert right\n"
   expect text_of(layout_of(48_048, 48_000), rows) == "0:00.000  0:01.000  invert right\n"

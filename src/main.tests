@@ -164,7 +164,7 @@ test "the original can't be overwritten" with scenarios {
   })
 }
 
-test "nor can it by a name that ends like a folder's" with scenarios {
+test "the original can't be overwritten by a name that ends like a folder's" with scenarios {
   input = file_of(:flipped, 2400)
   with_input(input, () => {
     expect run_command("in.wav -o {each("in.wav/", "in.wav/.", "in.wav//")}").exit_code != 0

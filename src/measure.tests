@@ -58,7 +58,7 @@ test "any samples measure exactly as they do in the plain version" (
   }
 }
 
-test "so do the loudest blocks, on each side of every limit of the whole-number sums" {
+test "the loudest blocks measure exactly, on each side of every limit of the whole-number sums" {
   encoding = each(Encoding.int16, Encoding.int24)
   frames = each(512, 960, most_whole_frames, most_whole_frames + 1)
   (level, spread) = each((-1.0, 0.0), (0.99, 0.009), (0.72, 0.02), (0.49, 0.02))

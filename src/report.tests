@@ -18,7 +18,7 @@ test "how sound survives in mono" {
   expect survival(energy(0.0, 0.0, 0.0)) is none
 }
 
-test "times" {
+test "a time is printed in minutes, or in hours if it has any" {
   expect time_text(61 * 44100 + 882, 44100) == "1:01.020"
   expect time_text(3723 * 48000, 48000) == "1:02:03.000"
 }

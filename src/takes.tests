@@ -8,6 +8,9 @@ pub const rate = 1600
 pub const block_frames = 160
 pub const block_seconds = 0.1
 
+// This is in blocks.
+pub type Phrase = Int where 4 <= it <= 30
+
 // Noise with one level, in dBFS, for each block. Different seeds give unrelated noise.
 pub fn sound(seed: u16, levels: [F64]) -> List<F64> {
   var rng = random.new(seed)

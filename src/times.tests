@@ -8,7 +8,7 @@ test "a time is written as in the report, though its fraction may be shorter or 
   expect parse_milliseconds(each("1:15:03", "75:03")) == 4_503_000
 }
 
-test "anything else isn't a time" {
+test "a word that isn't written like the report's times is refused" {
   word = each(
     "",
     "3",
