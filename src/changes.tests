@@ -1,5 +1,7 @@
+import ./measurements { energy_with }
+
 fn alike(count: Size, right: F64, correlation: F64) -> List<Energy> {
-  List.filled(count, Energy { frames: 1, left: 1.0, right, cross: correlation * right.sqrt() })
+  List.filled(count, energy_with(1.0, right, correlation))
 }
 
 fn cheapest_runs(points: [Point]) -> List<Run> {
@@ -121,7 +123,7 @@ test "changes are found at the ends of a full batch, and long after it" {
 
 fn check_balance(ratio: F64) {
   for (left, right) in [(ratio * 0.3, 0.3), (0.7, ratio * 0.7)] {
-    energy = Energy { frames: 1, left, right }
+    energy = energy_with(left, right)
     expect balance_of(energy) == balance_by_formula(energy)
   }
 }

@@ -1,25 +1,17 @@
 import system { FakeDisk }
 import ./channels
 import ./decision { Repair }
-import ./measure { Block, Peaks }
+import ./measurements { block_with, span }
 import ./signals { packed }
+import ./wav_files { layout_of }
 
 with Fs, Disk, FileInfo, FileControl = FakeDisk.new()
 
 // Each is a block of 100 ms, with that mean power on its left and its right.
 fn spans_in(list: [u8], powers: [(F64, F64)] = [(0.04, 0.01); 50]) -> List<Stretch> {
-  blocks = powers.map(((left, right)) => Block {
-    energy: Energy { frames: 160, left: 160.0 * left, right: 160.0 * right },
-    peaks: Peaks { left: 0.5, right: 0.5, sum: 1.0, difference: 1.0 },
-  })
-
-  format = wav.Format { encoding: :int16, rate: 1600 }
+  blocks = packed(powers.map(((left, right)) => block_with(left, right)))
   io.save("mine.txt", list)
-  read("mine.txt", Layout { format, offset: 44, frames: 160 * powers.size }, packed(blocks))
-}
-
-fn span(first: Size, end: Size, decided: Decision = :keep) -> Stretch {
-  Stretch { first, end, finding: :decided(decided) }
+  read("mine.txt", layout_of(160 * powers.size), blocks)
 }
 
 // Returns the number of the line that's refused, and why.

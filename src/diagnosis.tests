@@ -1,8 +1,9 @@
+import ./measurements { energy_with, power_of }
+
 // The levels are in dBFS.
 fn sound(left_level: F64, right_level: F64, correlation: F64, tracking: F64 = 1.0) -> Energy {
-  (left, right) = (10.0.pow(left_level / 10.0), 10.0.pow(right_level / 10.0))
-  scale = (left * right).sqrt()
-  Energy { frames: 1, left, right, cross: correlation * scale, together: tracking * scale }
+  energy = energy_with(power_of(left_level), power_of(right_level), correlation)
+  Energy { ..energy, together: tracking * energy.together }
 }
 
 fn finding(energy: Energy, seconds: F64 = 10.0, leave: [Fault] = []) -> Finding {

@@ -1,20 +1,14 @@
 import io
 import system { FakeDisk }
 import ./diagnosis { Fault, Finding }
-import ./measure { Block, Energy, Peaks }
+import ./measurements { energy_with, power_of, silent_blocks }
 import ./signals { packed }
+import ./wav_files { layout_of }
 
 with Fs, Disk, FileInfo, FileControl = FakeDisk.new()
 
-fn layout_of(frames: Size, rate: wav.SampleRate = 1600) -> Layout {
-  Layout { format: wav.Format { encoding: :int16, rate }, offset: 44, frames }
-}
-
 // Only the number of blocks matters, since no doubt says `even levels`.
-fn blocks_in(layout: Layout) -> Blocks {
-  peaks = Peaks { left: 0.0, right: 0.0, sum: 0.0, difference: 0.0 }
-  packed(List.filled(layout.block_count(), Block { energy: Energy { frames: 1 }, peaks }))
-}
+fn blocks_in(layout: Layout) -> Blocks { packed(silent_blocks(layout.block_count())) }
 
 fn text_of(layout: Layout, stretches: [Stretch]) -> Text {
   text(layout, stretches, blocks_in(layout))
@@ -22,9 +16,7 @@ fn text_of(layout: Layout, stretches: [Stretch]) -> Text {
 
 // The sound is flipped, and its right is `gap` decibels down.
 fn row(first: Size, end: Size, finding: Finding, gap: F64 = 0.0) -> Stretch {
-  right = 10.0.pow(-gap / 10.0)
-  energy = Energy { frames: 1, left: 1.0, right, cross: -right.sqrt(), together: right.sqrt() }
-  Stretch { first, end, finding, energy }
+  Stretch { first, end, finding, energy: energy_with(1.0, power_of(-gap), -1.0) }
 }
 
 fn doubted(fault: Fault) -> Finding { :uncertain(fault, :borderline) }

@@ -10,7 +10,7 @@ import ./plain
 import ./plain_repair
 import ./signals { Wiring, sure_noise }
 import ./takes { steady, zeroed }
-import ./wav_files { chunk, format_body, riff, wav_file }
+import ./wav_files { chunk, format_body, format_of, riff, wav_file }
 
 // A low rate keeps these tests quick. A block is then 160 frames, or 80 ms.
 const rate = 2000
@@ -27,13 +27,8 @@ fn sound(encoding: Encoding, wiring: Wiring, frames: Size) -> List<u8> {
   sure_noise(wiring, frames).encoded(encoding)
 }
 
-fn format_of(encoding: Encoding) -> List<u8> {
-  tag: u16 = if encoding == :float32 { 3 } else { 1 }
-  format_body(tag: tag, bits: u16(4 * encoding.frame_size), rate: rate)
-}
-
 fn file_of(wiring: Wiring, frames: Size) -> List<u8> {
-  wav_file(format_of(:int16), sound(:int16, wiring, frames))
+  wav_file(format_of(:int16, rate), sound(:int16, wiring, frames))
 }
 
 fn repaired(options: Str = "") -> List<u8> {
@@ -46,7 +41,7 @@ test "a flipped stretch is repaired, and every byte around it is kept" with scen
   healthy = sound(encoding, :healthy, 20 * block_frames)
   flipped = sound(encoding, :flipped, 20 * block_frames + 7)
   (before, after) =
-    (chunk("fmt ", format_of(encoding)) + chunk("bext", "take 3"), chunk("cue ", "x"))
+    (chunk("fmt ", format_of(encoding, rate)) + chunk("bext", "take 3"), chunk("cue ", "x"))
   input = riff(before + chunk("data", concat([healthy, flipped, "?"])) + after)
   start = 12 + before.size + 8 + healthy.size
   (faded, end) = (start + block_frames * encoding.frame_size, start + flipped.size)
@@ -80,7 +75,7 @@ test "every fault in a loud recording comes out as the plain version has it" wit
   expect stretches.count(stretch => stretch.finding is :certain(_)) == 5
   expected = plain_repair.repair(encoding, samples, stretches, block_frames)
 
-  with_input(wav_file(format_of(encoding), samples), () => {
+  with_input(wav_file(format_of(encoding, rate), samples), () => {
     expect plain.agree(plain.samples(encoding, repaired()[44..]), expected.samples)
   })
 }
@@ -102,7 +97,7 @@ test "a healthy, silent, uncertain or tiny recording is copied exactly" with sce
 test "the report has every stretch, every crossfade, and the result in mono" with scenarios {
   wirings = [Wiring.healthy, :flipped, :muted, :dead_left, :sum_difference, :slightly_weak_right]
   samples = wirings.flat_map(wiring => sound(:int16, wiring, 30 * block_frames))
-  with_input(wav_file(format_of(:int16), samples), () => {
+  with_input(wav_file(format_of(:int16, rate), samples), () => {
     expect run_command("in.wav") == CommandResult { stdout: full_report }
   })
 }
@@ -221,7 +216,7 @@ test "a file that's missing or isn't a recording is refused" with scenarios {
 }
 
 test "a sample that isn't a number is refused, and nothing is written" with scenarios {
-  with_input(wav_file(format_of(:float32), [0xff; 8]), () => {
+  with_input(wav_file(format_of(:float32, rate), [0xff; 8]), () => {
     result = run_command("in.wav -o out.wav")
     expect result.exit_code == 1 and result.stderr.contains("not a number")
     expect read_file_bytes("out.wav") is none
@@ -245,7 +240,7 @@ test "a take that a crashed recorder left with a size of 0 is refused" with scen
 }
 
 fn float_file(samples: [F32]) -> List<u8> {
-  wav_file(format_of(:float32), samples.flat_map(sample => copy sample.bits().le_bytes()[..]))
+  wav_file(format_of(:float32, rate), samples.flat_map(sample => copy sample.bits().le_bytes()[..]))
 }
 
 test "a float that's over 32768 is refused, and 32768 itself isn't" with scenarios {
@@ -747,7 +742,7 @@ test "the doubts are saved first, and stay if the recording can't be" with scena
 test "a refused recording or list saves no doubts" with scenarios {
   with_input(leaning_then_flipped(), () => {
     write_file("mine.txt", "nonsense")
-    write_file("nan.wav", wav_file(format_of(:float32), [0xff; 8]))
+    write_file("nan.wav", wav_file(format_of(:float32, rate), [0xff; 8]))
     write_file("doubts.txt", "earlier")
     command = each("mine.txt", "nan.wav", "in.wav --decisions mine.txt", "in.wav --decisions x")
     expect run_command("{command} --doubts doubts.txt").exit_code == 1
@@ -925,7 +920,7 @@ test "each doubt that's given back becomes its own row, and asking for them chan
 ) with scenarios {
   samples = parts.flat_map(((wiring, frames)) => sound(:int16, wiring, frames))
   options = if leave is some(fault) { "--leave {fault.name.replace("_", "-")}" } else { "" }
-  with_input(wav_file(format_of(:int16), samples), () => {
+  with_input(wav_file(format_of(:int16, rate), samples), () => {
     result = run_command("in.wav -o plain.wav {options}")
     expect run_command("in.wav -o out.wav --doubts doubts.txt {options}") == result
     expect read_file_bytes("out.wav") == read_file_bytes("plain.wav")

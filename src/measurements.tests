@@ -1,5 +1,7 @@
-// Makes up measurements that have no samples behind them, for other tests.
+// Makes up measurements and spans that have no samples behind them, for other tests.
+import ./decision { Decision }
 import ./measure { Block, Energy, Peaks }
+import ./survey { Stretch }
 
 pub fn power_of(decibels: F64) -> F64 { 10.0.pow(decibels / 10.0) }
 
@@ -42,4 +44,9 @@ pub type Correlation = Int where -11 <= it <= 11
 // `level` is the louder side's, in decibels below full scale.
 pub fn take_of(level: Int, balance: Balance, correlation: Correlation, count: Size) -> List<Block> {
   swaying(F64(min(balance, 0) - level), 0.999 * F64(balance), F64(correlation) / 11.0, count)
+}
+
+// One of the editor's spans.
+pub fn span(first: Size, end: Size, decided: Decision = :keep) -> Stretch {
+  Stretch { first, end, finding: :decided(decided) }
 }

@@ -1,7 +1,8 @@
 import ./channels { Channels }
 import ./decision { Decision }
 import ./diagnosis { Finding }
-import ./measure { Energy }
+import ./measure
+import ./measurements { energy_with, span }
 import ./pcm
 import ./plain
 import ./plain_repair
@@ -9,14 +10,10 @@ import ./plan { Plan }
 import ./signals { Wiring, noise, packed }
 import ./takes
 
-const weak_right = Energy { frames: 1, left: 0.5, right: 0.03 }
+const weak_right = energy_with(0.5, 0.03)
 
 fn judged_as(first: Size, end: Size, finding: Finding) -> Stretch {
   Stretch { first, end, finding, energy: weak_right }
-}
-
-fn span(first: Size, end: Size, decided: Decision = :keep) -> Stretch {
-  Stretch { first, end, finding: :decided(decided) }
 }
 
 test "a span is one stretch, and what it leaves of others keeps its finding, however short" {

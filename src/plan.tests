@@ -2,12 +2,13 @@ import ./channels { Channels }
 import ./decision
 import ./diagnosis { Finding }
 import ./measure { Block }
+import ./measurements { energy_with }
 import ./pcm { Encoding }
 import ./signals { Wiring, noise, packed }
 import ./takes
 
 const flip = mix.gains(1.0, -1.0)
-const lopsided = Energy { frames: 1, left: 1.0, right: 0.01 }
+const lopsided = energy_with(1.0, 0.01)
 
 // Makes a stretch of one block for each finding.
 fn plan_for(findings: [Finding], blocks: [Block], ceiling: F64 = 1.0) -> Plan {

@@ -2,11 +2,12 @@ import io
 import system { FakeDisk }
 import ./channels { decoded }
 import ./diagnosis { Finding }
+import ./measurements { energy_with }
 import ./pcm { Encoding }
 import ./plain
 import ./plain_repair
 import ./signals { Wiring, noise }
-import ./wav_files { chunk, format_body, riff, wav_file }
+import ./wav_files { chunk, format_of, riff, wav_file }
 
 with Fs, Disk, FileInfo, FileControl = FakeDisk.new()
 
@@ -19,8 +20,7 @@ type ReadSize = Int where 1 <= it <= 4000
 // Saves a block of sound for each wiring, and returns the samples' bytes.
 fn save_input(encoding: Encoding, wirings: [Wiring], peak: F64 = 0.999) -> List<u8> {
   samples = wirings.flat_map(wiring => noise(wiring, block_frames, peak).encoded(encoding))
-  tag: u16 = if encoding == :float32 { 3 } else { 1 }
-  io.save("in.wav", wav_file(format_body(tag: tag, bits: u16(4 * encoding.frame_size)), samples))
+  io.save("in.wav", wav_file(format_of(encoding), samples))
   samples
 }
 
@@ -32,7 +32,7 @@ test "the output keeps every rule, whatever was found" (
   input = save_input(encoding, parts.map(part => part.0))
   source = recording.open("in.wav", read_size)
   blocks = source.measure_blocks()
-  energy = Energy { frames: 1, left: 0.001, right: 1.0 }
+  energy = energy_with(0.001, 1.0)
   stretches =
     List.filled_by(4, at => Stretch { first: at, end: at + 1, finding: parts[at].1, energy })
   repairs = Plan(stretches, blocks, pcm.ceiling(encoding))
@@ -76,14 +76,12 @@ test "the output is the plain repair, wherever the pieces end and whatever is ar
     samples += noise(part.wiring, part.blocks * block_frames, peak).encoded(encoding)
     (left, right) = if part.is_left_weak { (0.001, 1.0) } else { (0.5, 0.03) }
     first = stretches.last()?.end else 0
-    energy = Energy { frames: 1, left, right }
+    energy = energy_with(left, right)
     stretches.push(Stretch { first, end: first + part.blocks, finding: part.finding, energy })
   }
 
   samples.truncate(samples.size - missing * encoding.frame_size)
-  tag: u16 = if encoding == :float32 { 3 } else { 1 }
-  head = chunk("fmt ", format_body(tag: tag, bits: u16(4 * encoding.frame_size)))
-    + chunk("bext", notes.0)
+  head = chunk("fmt ", format_of(encoding)) + chunk("bext", notes.0)
   input = riff(head + chunk("data", samples) + notes.1)
   io.save("in.wav", input)
 
@@ -121,7 +119,7 @@ test "the energy after a repair is that of the mixed samples, though few are rea
   input = save_input(encoding, wirings, peak: if is_loud { 0.999 } else { 0.01 })
   source = recording.open("in.wav", read_size)
   blocks = source.measure_blocks()
-  energy = Energy { frames: 1, left: 0.001, right: 1.0 }
+  energy = energy_with(0.001, 1.0)
   stretches = List.filled_by(3, at => Stretch {
     first: 4 * at,
     end: 4 * at + 4,
@@ -161,7 +159,7 @@ test "a recording is measured just if its floats are within 32768, wherever they
     sample = magnitude | (bits & 0x8000_0000)
     var samples = noise(:healthy, 2 * block_frames + 3).encoded(:float32)
     samples.store_le32(4 * place, sample)
-    io.save("in.wav", wav_file(format_body(tag: 3, bits: 32), samples))
+    io.save("in.wav", wav_file(format_of(:float32), samples))
 
     source = recording.open("in.wav", read_size)
     count: Size? = source.measure_blocks().count() catch _ { none }

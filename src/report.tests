@@ -1,21 +1,21 @@
+import ./measurements { energy_with, power_of, span }
 import ./times
-
-fn energy(left: F64, right: F64, cross: F64) -> Energy { Energy { frames: 1, left, right, cross } }
+import ./wav_files { layout_of }
 
 test "the loss in mono" {
-  expect loss_text(energy(1.0, 1.0, 1.0)) == "0.0 dB"
-  expect loss_text(energy(1.0, 1.0, 0.0)) == "3.0 dB"
-  expect loss_text(energy(1.0, 0.0, 0.0)) == "3.0 dB"
-  expect loss_text(energy(1.0, 1.0, -0.98)) == "20.0 dB"
-  expect loss_text(energy(1.0, 1.0, each(-1.0, -1.0000001))) == "all"
-  expect loss_text(energy(0.0, 0.0, 0.0)) == "-"
+  expect loss_text(energy_with(1.0, 1.0, 1.0)) == "0.0 dB"
+  expect loss_text(energy_with(1.0, 1.0, 0.0)) == "3.0 dB"
+  expect loss_text(energy_with(1.0, 0.0, 0.0)) == "3.0 dB"
+  expect loss_text(energy_with(1.0, 1.0, -0.98)) == "20.0 dB"
+  expect loss_text(energy_with(1.0, 1.0, each(-1.0, -1.0000001))) == "all"
+  expect loss_text(energy_with(0.0, 0.0, 0.0)) == "-"
 }
 
 test "how sound survives in mono" {
-  expect survival(energy(1.0, 1.0, 0.0)) == :survives
-  expect survival(energy(1.0, 1.0, -0.5)) == :thin
-  expect survival(energy(1.0, 1.0, -0.9)) == :vanishes
-  expect survival(energy(0.0, 0.0, 0.0)) is none
+  expect survival(energy_with(1.0, 1.0, 0.0)) == :survives
+  expect survival(energy_with(1.0, 1.0, -0.5)) == :thin
+  expect survival(energy_with(1.0, 1.0, -0.9)) == :vanishes
+  expect survival(energy_with(0.0, 0.0, 0.0)) is none
 }
 
 test "a time is printed in minutes, or in hours if it has any" {
@@ -35,12 +35,7 @@ fn judged_row(
   takes_turns: Bool,
   leave: [Fault],
 ) -> Row {
-  right = 10.0.pow(-F64(gap) / 10.0)
-  sound = Energy {
-    ..energy(1.0, right, right.sqrt() * F64(correlation) / 10.0),
-    together: right.sqrt(),
-  }
-
+  sound = energy_with(1.0, power_of(-F64(gap)), F64(correlation) / 10.0)
   evidence = diagnosis.Evidence { energy: sound, seconds: F64(length) / 2.0, takes_turns }
   stretch = Stretch { first: 0, end: 1, finding: diagnosis.judge(evidence, leave), energy: sound }
   Row { stretch, before: sound, after: sound, lowest_trim: 1.0 }
@@ -81,7 +76,7 @@ test "a proposal is what its row says it would do, without any note on peaks" (
 }
 
 fn decided_row(decided: decision.Decision, lowest_trim: F64 = 1.0) -> (Text, Text) {
-  stretch = Stretch { first: 0, end: 3, finding: :decided(decided) }
+  stretch = span(0, 3, decided)
   Row { stretch, before: Energy {}, after: Energy {}, lowest_trim }.finding_and_repair()
 }
 
@@ -98,7 +93,7 @@ test "a row's own times name its edges, unless they print as the length" (
   pick: u32,
 ) {
   rate = each(any_rate, 1, 7999, 11_025, 44_100, 48_000)
-  layout = Layout { format: wav.Format { encoding: :int16, rate }, offset: 44, frames }
+  layout = layout_of(frames, rate)
   count = layout.block_count()
   for edge in [pick % (count + 1), max(count - 1, 0), count] {
     time = time_at(layout, edge)

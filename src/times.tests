@@ -1,6 +1,4 @@
-fn layout_of(frames: Size, rate: wav.SampleRate = 1600) -> Layout {
-  Layout { format: wav.Format { encoding: :int16, rate }, offset: 44, frames }
-}
+import ./wav_files { layout_of }
 
 test "a time is written as in the report, though its fraction may be shorter or absent" {
   expect parse_milliseconds(each("1:02.400", "1:02.40", "1:02.4", "01:02.4")) == 62_400

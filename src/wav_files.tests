@@ -1,4 +1,6 @@
-// Builds WAV files for other tests.
+// Builds WAV files and their layouts, for other tests.
+import ./pcm { Encoding }
+import ./wav { Format, Layout, SampleRate }
 
 pub fn chunk(name: Str, body: [u8]) -> List<u8> {
   var out = copy name.bytes
@@ -20,8 +22,18 @@ pub fn format_body(tag: u16 = 1, channels: u16 = 2, bits: u16 = 16, rate: u32 = 
   out
 }
 
+pub fn format_of(encoding: Encoding, rate: u32 = 8000) -> List<u8> {
+  tag: u16 = if encoding == :float32 { 3 } else { 1 }
+  format_body(tag: tag, bits: u16(4 * encoding.frame_size), rate: rate)
+}
+
 pub fn riff(chunks: [u8]) -> List<u8> { chunk("RIFF", concat(["WAVE", chunks])) }
 
 pub fn wav_file(format: [u8], samples: [u8]) -> List<u8> {
   riff(chunk("fmt ", format) + chunk("data", samples))
+}
+
+// The layout of a 16-bit file with a plain header. At the default rate, a block is 100 ms.
+pub fn layout_of(frames: Size, rate: SampleRate = 1600) -> Layout {
+  Layout { format: Format { encoding: :int16, rate }, offset: 44, frames }
 }

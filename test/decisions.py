@@ -6,8 +6,9 @@ import filecmp
 import itertools
 import os
 import random
-import struct
 import subprocess
+
+from wav_header import wav_header
 
 RATE = 8000
 BLOCK = RATE // 50
@@ -34,9 +35,7 @@ blocks = {
 }
 
 size = SPANS * SPAN_BLOCKS * BLOCK * 4
-header = struct.pack("<4sI4s", b"RIFF", 36 + size, b"WAVE")
-header += struct.pack("<4sIHHIIHH", b"fmt ", 16, 1, 2, RATE, RATE * 4, 4, 16)
-header += struct.pack("<4sI", b"data", size)
+header = wav_header(RATE, size)
 with open("in.wav", "wb") as file:
     file.write(header)
     for _ in range(SPANS):

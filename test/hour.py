@@ -5,8 +5,9 @@ import hashlib
 import os
 import random
 import resource
-import struct
 import subprocess
+
+from wav_header import wav_header
 
 RATE = 16_000
 SECONDS = 3600
@@ -18,9 +19,7 @@ healthy = array.array("f", [s for x in noise for s in (x, x)]).tobytes()
 flipped = array.array("f", [s for x in noise for s in (x, -x)]).tobytes()
 
 size = SECONDS * len(healthy)
-header = struct.pack("<4sI4s", b"RIFF", 36 + size, b"WAVE")
-header += struct.pack("<4sIHHIIHH", b"fmt ", 16, 3, 2, RATE, RATE * 8, 8, 32)
-header += struct.pack("<4sI", b"data", size)
+header = wav_header(RATE, size, is_float=True)
 
 # Every other minute is flipped.
 with open("in.wav", "wb") as file:

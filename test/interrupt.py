@@ -4,9 +4,10 @@ import array
 import os
 import random
 import signal
-import struct
 import subprocess
 import time
+
+from wav_header import wav_header
 
 RATE = 48_000
 SECONDS = 1800
@@ -19,9 +20,7 @@ flipped = array.array("h", [s for x in noise for s in (x, -x)]).tobytes()
 
 size = SECONDS * len(flipped)
 with open("in.wav", "wb") as file:
-    file.write(struct.pack("<4sI4s", b"RIFF", 36 + size, b"WAVE"))
-    file.write(struct.pack("<4sIHHIIHH", b"fmt ", 16, 1, 2, RATE, RATE * 4, 4, 16))
-    file.write(struct.pack("<4sI", b"data", size))
+    file.write(wav_header(RATE, size))
     for _ in range(SECONDS):
         file.write(flipped)
 
