@@ -255,26 +255,51 @@ fn file_with(left: List<F64>, right: List<F64>) -> List<u8> {
   wav_file(format_body(rate: takes.rate), Channels { left, right }.encoded(:int16))
 }
 
-// Checks the report's rows and crossfades, and that the output is `mended` outside those
-// crossfades.
-fn check_take(input: [u8], mended: [u8], rows: Str, crossfades: [Int], options: Str = "") {
+// Returns the report, which has to be the same with and without --out. The output has to be
+// exactly `mended`, outside the crossfades that the report declares.
+fn checked_report(input: [u8], mended: [u8], options: Str = "", list: Str? = none) -> Text {
+  var report = ""
   with_input(input, () => {
-    result = run_command("in.wav -o out.wav {options}")
-    [_, table, declared, _] =
-      result.stdout.split_text("\n\n").list() else panic("it has four parts")
-    expect result.exit_code == 0 and table.lines()[1..].join("\n") == rows
-    expect declared.count("Crossfade at") == crossfades.size
+    var command = "in.wav {options}"
+    if list is some(lines) {
+      write_file("mine.txt", lines)
+      command.add(" --decisions mine.txt")
+    }
+
+    result = run_command("{command} -o out.wav")
+    report = result.stdout
+    expect result == CommandResult { stdout: report }
+    expect run_command(command).stdout
+      == "{report}\nNothing was written. Add --out FILE to save the result.\n"
 
     output = read_file_bytes("out.wav") else panic("it was written")
     var expected = copy mended
-    for first in crossfades {
-      end = first + takes.block_frames
-      expect declared.contains("frames {first} to {end - 1}")
-      expected[44 + 4 * first..44 + 4 * end].copy_from(output[44 + 4 * first..44 + 4 * end])
+    for first in crossfades_in(report) {
+      (start, end) = (44 + 4 * first, 44 + 4 * (first + takes.block_frames))
+      expected[start..end].copy_from(output[start..end])
     }
 
     expect output == expected
   })
+
+  report
+}
+
+// Returns the first frame of each crossfade, and checks that it takes one block.
+fn crossfades_in(report: Str) -> List<Int> {
+  report.lines().filter(line => line.starts_with("Crossfade")).map(line => {
+    ["Crossfade", "at", _, "frames", from, "to", to] = line.words().list() else panic("it has both")
+    first = from.to_int() else panic("it's a frame")
+    expect to.to_int() == first + takes.block_frames - 1
+    first
+  })
+}
+
+// Checks a run whose report has these rows, and crossfades that start at these frames.
+fn check_take(input: [u8], mended: [u8], rows: Str, crossfades: [Int], options: Str = "") {
+  report = checked_report(input, mended, options)
+  [_, table, _, _] = report.split_text("\n\n").list() else panic("it has four parts")
+  expect table.lines()[1..].join("\n") == rows and crossfades_in(report) == crossfades
 }
 
 test "a right side that cuts out and comes back inside blocks is dead" with scenarios {
@@ -517,30 +542,20 @@ test "a list with no decisions changes nothing, and keeping everything copies it
   })
 }
 
-// Checks the whole report, with and without --out, and the output. `rows` has where each row ends,
-// in blocks, and its mix. A block is exactly that mix, unless it's a crossfade that the report
-// declares.
-fn check_decided(input: [u8], list: Str, report: Str, rows: [(Int, Mix)], options: Str = "") {
-  with_input(input, () => {
-    write_file("mine.txt", list)
-    command = "in.wav --decisions mine.txt {options}"
-    expect run_command(command).stdout
-      == "{report}\nNothing was written. Add --out FILE to save the result.\n"
-    expect run_command("{command} -o out.wav") == CommandResult { stdout: report }
+// Returns a 16-bit file as the plain version mixes it. `rows` has where each row ends, in blocks,
+// and its mix.
+fn mixed_by(input: [u8], rows: [(Int, Mix)]) -> List<u8> {
+  var output = copy input[..44]
+  for block, bytes in input[44..].chunks(4 * takes.block_frames).list() {
+    (_, wanted) = rows.first_where(row => block < row.0) else panic("the rows cover it")
+    ramp = Ramp { from: wanted, to: wanted }
+    output += channels.decoded(:int16, bytes).mixed(ramp, takes.block_frames).encoded(:int16)
+  }
 
-    output = read_file_bytes("out.wav") else panic("it was written")
-    expect output.size == input.size and output[..44] == input[..44]
-    (before, after) = (plain.samples(:int16, input[44..]), plain.samples(:int16, output[44..]))
-    size = 2 * takes.block_frames
-    for block in 0..before.size / size {
-      if report.contains("frames {block * takes.block_frames} to") { continue }
-      (_, wanted) = rows.first_where(row => block < row.0) else panic("the rows cover it")
-      ramp = Ramp { from: wanted, to: wanted }
-      exact = plain.mixed(before[block * size..][..size], ramp, takes.block_frames)
-      expect plain.agree(after[block * size..][..size], exact)
-    }
-  })
+  output
 }
+
+const inverted = mix.gains(1.0, -1.0)
 
 fn weights(left: (F64, F64), right: (F64, F64)) -> Mix {
   Mix {
@@ -570,7 +585,8 @@ test "a solo that's kept is spared, and the rest keeps the whole stretch's gain"
     """
   raised = mix.gains(1.0, 20.5.sqrt())
   rows = [(20, raised), (45, mix.unchanged), (50, raised)]
-  check_decided(input, "# the solo is meant\n\n0:01.95  0:04.549  keep\n", report, rows)
+  list = "# the solo is meant\n\n0:01.95  0:04.549  keep\n"
+  expect checked_report(input, mixed_by(input, rows), list: list) == report
 }
 
 test "a lean that was only reported is evened by the span's own gap" with scenarios {
@@ -593,7 +609,8 @@ test "a lean that was only reported is evened by the span's own gap" with scenar
 
     """
   rows = [(10, mix.unchanged), (50, mix.gains(1.0, (281.0 / 109.0).sqrt()))]
-  check_decided(input, "0:01\t0:05.000\teven levels\r\n", report, rows)
+  list = "0:01\t0:05.000\teven levels\r\n"
+  expect checked_report(input, mixed_by(input, rows), list: list) == report
 }
 
 test "hum in a long pause is replaced, with no crossfade to the same repair" with scenarios {
@@ -616,7 +633,8 @@ test "hum in a long pause is replaced, with no crossfade to the same repair" wit
 
     """
   rows = [(104, weights((1.0, 0.0), (1.0, 0.0)))]
-  check_decided(input, "0:03.500 0:06.500 copy left to right\n", report, rows)
+  list = "0:03.500 0:06.500 copy left to right\n"
+  expect checked_report(input, mixed_by(input, rows), list: list) == report
 }
 
 test "spans in any order get their own repairs, whatever --leave says" with scenarios {
@@ -652,12 +670,12 @@ test "spans in any order get their own repairs, whatever --leave says" with scen
     """
   rows = [
     (10, mix.gains(-1.0, 10.0.pow(0.15))),
-    (20, mix.gains(1.0, -1.0)),
+    (20, inverted),
     (30, weights((1.0, 1.0), (-1.0, 1.0))),
     (40, weights((0.0, 1.0), (1.0, 0.0))),
     (50, mix.unchanged),
   ]
-  check_decided(input, list, report, rows, "--leave flipped")
+  expect checked_report(input, mixed_by(input, rows), "--leave flipped", list) == report
 }
 
 test "a silence that's kept holds no crossfade" with scenarios {
@@ -682,9 +700,9 @@ test "a silence that's kept holds no crossfade" with scenarios {
     With repairs   1.3 dB  0:06.000     0:00.000         0:01.400
 
     """
-  inverted = mix.gains(1.0, -1.0)
   rows = [(37, inverted), (67, mix.unchanged), (90, inverted), (104, mix.unchanged)]
-  check_decided(input, "0:03.7 0:05 keep\n0:09 end keep\n", report, rows)
+  list = "0:03.7 0:05 keep\n0:09 end keep\n"
+  expect checked_report(input, mixed_by(input, rows), list: list) == report
 }
 
 test "a raise of 40 dB is turned down as far as it would clip" with scenarios {
@@ -992,24 +1010,10 @@ test "a short healthy sound isn't inverted with the louder, flipped ones beside 
     With repairs  0.3 dB  0:02.400     0:00.000         0:00.000
 
     """
-  inverted = mix.gains(1.0, -1.0)
-  check_decided(
-    wav_file(format_body(rate: 8000), samples),
-    "0:00 0:00.8 invert right\n0:01.6 end invert right\n",
-    report,
-    [(40, inverted), (80, mix.unchanged), (120, inverted)],
-  )
-}
-
-// Returns a file's samples with the right side inverted from one block up to another, for each
-// pair.
-fn inverted_in(input: [u8], runs: [(Size, Size)]) -> List<u8> {
-  var sides = channels.decoded(:int16, input[44..])
-  for (first, end) in runs {
-    for at in first * takes.block_frames..end * takes.block_frames { sides.right[at] *= -1.0 }
-  }
-
-  file_with(sides.left, sides.right)
+  input = wav_file(format_body(rate: 8000), samples)
+  mended = mixed_by(input, [(40, inverted), (80, mix.unchanged), (120, inverted)])
+  list = "0:00 0:00.8 invert right\n0:01.6 end invert right\n"
+  expect checked_report(input, mended, list: list) == report
 }
 
 test "a lone healthy sound between flipped takes is healthy" with scenarios {
@@ -1023,7 +1027,8 @@ test "a lone healthy sound between flipped takes is healthy" with scenarios {
     0:05.300  0:07.800          -       -  silent            none
     0:07.800  0:10.400    13.0 dB  0.2 dB  flipped polarity  invert right
     """
-  check_take(input, inverted_in(input, [(0, 25), (78, 104)]), rows, [4000, 12320])
+  mended = mixed_by(input, [(25, inverted), (78, mix.unchanged), (104, inverted)])
+  check_take(input, mended, rows, [4000, 12320])
 }
 
 test "a flipped thump doesn't get a quiet take inverted" with scenarios {
@@ -1044,7 +1049,8 @@ test "a healthy beep doesn't hide flipped sound" with scenarios {
     0:05.000  0:05.300     0.2 dB  0.2 dB  healthy           none
     0:05.300  0:10.400    13.0 dB  0.3 dB  flipped polarity  invert right
     """
-  check_take(input, inverted_in(input, [(0, 50), (53, 104)]), rows, [7840, 8480])
+  mended = mixed_by(input, [(50, inverted), (53, mix.unchanged), (104, inverted)])
+  check_take(input, mended, rows, [7840, 8480])
 }
 
 test "a loud note on the left doesn't get a real right side replaced" with scenarios {
@@ -1067,5 +1073,5 @@ test "a loud note on the left doesn't get a real right side replaced" with scena
 
     """
   input = file_in_steps([(50, quiet), (3, note), (51, quiet)])
-  check_decided(input, "0:04.8 0:05.5 keep\n", report, [(104, mix.unchanged)])
+  expect checked_report(input, input, list: "0:04.8 0:05.5 keep\n") == report
 }
