@@ -223,7 +223,7 @@ fn count_lists() -> Int {
   count
 }
 
-fn main() -> u8 {
+pub fn main() -> u8 {
   options = cli.read<Options>("untangle") catch e { return cli.report(e) }
   if count_lists() > 1 {
     return cli.report(cli.invalid("untangle", "--decisions can only be given once"))
