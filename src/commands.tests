@@ -2,7 +2,7 @@
 import server/scenarios { CommandResult, read_file_bytes, run_command, write_file }
 import ./channels { Channels }
 import ./main
-import ./mix { Mix, Ramp }
+import ./mix { Blend, Mix, Ramp }
 import ./pcm { Encoding }
 import ./signals { Wiring, sure_noise }
 import ./takes
@@ -39,12 +39,12 @@ pub fn file_names() -> List<Text> {
 // This is in milliseconds.
 pub type Delay = Int where 0 <= it <= 30_000
 
-pub fn file_with(left: List<F64>, right: List<F64>) -> List<u8> {
-  wav_file(format_body(rate: takes.rate), Channels { left, right }.encoded(:int16))
+pub fn file_with(left: List<F64>, right: List<F64>, hertz: u32 = takes.rate) -> List<u8> {
+  wav_file(format_body(rate: hertz), Channels { left, right }.encoded(:int16))
 }
 
 // Each part lasts so many blocks, and repeats its frames, which are in steps.
-pub fn file_in_steps(parts: [(Int, List<(Int, Int)>)]) -> List<u8> {
+pub fn file_in_steps(parts: [(Int, List<(Int, Int)>)], hertz: u32 = takes.rate) -> List<u8> {
   frames = parts.flat_map(((blocks, pattern)) => {
     List.filled_by(blocks * takes.block_frames, at => pattern[at % pattern.size])
   })
@@ -52,6 +52,7 @@ pub fn file_in_steps(parts: [(Int, List<(Int, Int)>)]) -> List<u8> {
   file_with(
     frames.map(frame => F64(frame.0) / 32768.0),
     frames.map(frame => F64(frame.1) / 32768.0),
+    hertz,
   )
 }
 
@@ -129,4 +130,11 @@ pub fn check_take(input: [u8], mended: [u8], rows: Str, crossfades: [Int], optio
   report = checked_report(input, mended, options)
   [_, table, _, _] = report.split_text("\n\n").list() else panic("it has four parts")
   expect table.lines()[1..].join("\n") == rows and crossfades_in(report) == crossfades
+}
+
+pub fn weights(left: (F64, F64), right: (F64, F64)) -> Mix {
+  Mix {
+    left: Blend { of_left: left.0, of_right: left.1 },
+    right: Blend { of_left: right.0, of_right: right.1 },
+  }
 }

@@ -130,6 +130,7 @@ test "the original can't be overwritten" with scenarios {
   with_input(input, () => {
     result = run_command("in.wav -o ./in.wav")
     expect result.exit_code == 2 and result.stderr.contains("would overwrite the original")
+    expect result.stdout == ""
     expect read_file_bytes("in.wav") == input
   })
 }
@@ -139,6 +140,13 @@ test "the original can't be overwritten by a name that ends like a folder's" wit
   with_input(input, () => {
     expect run_command("in.wav -o {each("in.wav/", "in.wav/.", "in.wav//")}").exit_code != 0
     expect read_file_bytes("in.wav") == input
+  })
+}
+
+test "the last --out or --doubts wins" with scenarios {
+  with_input(file_of(:flipped, 500), () => {
+    expect run_command("in.wav -o a --doubts b -o c --doubts d").exit_code == 0
+    expect ["a", "b", "c", "d"].filter(name => read_file_bytes(name) is not none) == ["c", "d"]
   })
 }
 

@@ -2,10 +2,9 @@
 import server/scenarios { CommandResult, read_file, read_file_bytes, run_command, write_file }
 import ./commands {
   alike, checked_report, file_in_steps, file_names, file_of, inverted, mixed_by, opposed, repaired,
-  square, with_input,
+  square, weights, with_input,
 }
-import ./mix { Blend, Mix }
-import ./wav_files { format_body, wav_file }
+import ./mix
 
 fn healthy_then_silent() -> List<u8> {
   healthy: List<(Int, Int)> = [(5455, 6479), (6479, 5455), (10063, 11087), (11087, 10063)]
@@ -94,13 +93,6 @@ test "a list with no decisions changes nothing, and keeping everything copies it
     write_file("mine.txt", "0:00 end keep")
     expect repaired("--decisions mine.txt") == input
   })
-}
-
-fn weights(left: (F64, F64), right: (F64, F64)) -> Mix {
-  Mix {
-    left: Blend { of_left: left.0, of_right: left.1 },
-    right: Blend { of_left: right.0, of_right: right.1 },
-  }
 }
 
 test "a solo that's kept is spared, and the rest keeps the whole stretch's gain" with scenarios {
@@ -254,8 +246,27 @@ test "a raise of 40 dB is turned down as far as it would clip" with scenarios {
   })
 }
 
+test "a raise of 40 dB turns both sides down, and its row says how far" with scenarios {
+  input = file_in_steps([(50, alike(2048))])
+  trim = 32_767.0 / 212_700.0
+  mended = mixed_by(input, [(50, mix.gains(100.0 * trim, trim))])
+  expect checked_report(input, mended, list: "0:00 end raise left 40 dB\n") == """
+    0:05.000, 8000 frames, 1600 Hz, 16-bit
+
+        From        To  Mono loss   After  Finding        Repair
+    0:00.000  0:05.000     0.2 dB  2.9 dB  your decision  raise left 40.0 dB; peaks turned down by up to 16.2 dB
+
+    No crossfades.
+
+    In mono         Loss  Survives  Sounds thin  Nearly vanishes
+    As recorded   0.2 dB  0:05.000     0:00.000         0:00.000
+    With repairs  2.9 dB  0:05.000     0:00.000         0:00.000
+
+    """
+}
+
 test "a short healthy sound isn't inverted with the louder, flipped ones beside it" with scenarios {
-  samples = file_in_steps([(40, opposed(10_240)), (40, alike(4096)), (40, opposed(10_240))])[44..]
+  input = file_in_steps([(40, opposed(10_240)), (40, alike(4096)), (40, opposed(10_240))], 8000)
   report = """
     0:02.400, 19200 frames, 8000 Hz, 16-bit
 
@@ -272,7 +283,6 @@ test "a short healthy sound isn't inverted with the louder, flipped ones beside 
     With repairs  0.3 dB  0:02.400     0:00.000         0:00.000
 
     """
-  input = wav_file(format_body(rate: 8000), samples)
   mended = mixed_by(input, [(40, inverted), (80, mix.unchanged), (120, inverted)])
   list = "0:00 0:00.8 invert right\n0:01.6 end invert right\n"
   expect checked_report(input, mended, list: list) == report

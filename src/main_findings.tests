@@ -2,7 +2,8 @@
 import server/scenarios
 import ./channels
 import ./commands {
-  alike, check_take, file_in_steps, file_with, inverted, mixed_by, opposed, square,
+  checked_report, weights, alike, check_take, file_in_steps, file_with, inverted, mixed_by, opposed,
+  square,
 }
 import ./measure
 import ./mix
@@ -205,4 +206,127 @@ test "a healthy beep doesn't hide flipped sound" with scenarios {
     """
   mended = mixed_by(input, [(50, inverted), (53, mix.unchanged), (104, inverted)])
   check_take(input, mended, rows, [7840, 8480])
+}
+
+test "a flipped take with a weak left has its right inverted and its left raised" with scenarios {
+  input = file_in_steps([(50, square((79, 591), (79, 2127), 4))])
+  expect checked_report(input, mixed_by(input, [(50, mix.gains(4.0, -1.0))])) == """
+    0:05.000, 8000 frames, 1600 Hz, 16-bit
+
+        From        To  Mono loss   After  Finding             Repair
+    0:00.000  0:05.000     5.4 dB  0.2 dB  flipped and uneven  invert right, raise left 12.0 dB
+
+    No crossfades.
+
+    In mono         Loss  Survives  Sounds thin  Nearly vanishes
+    As recorded   5.4 dB  0:00.000     0:05.000         0:00.000
+    With repairs  0.2 dB  0:05.000     0:00.000         0:00.000
+
+    """
+}
+
+// The sides have a correlation of 0.9, and each swings by so many steps.
+fn leaning(left: Int, right: Int) -> List<(Int, Int)> {
+  square((79, 79 + left), (79, 79 + right), 76)
+}
+
+test "a block in which a weak side is back at full level is left out of the raise" with scenarios {
+  input = file_in_steps([(60, leaning(2048, 512)), (1, alike(2048)), (59, leaning(2048, 512))])
+  raised = mix.gains(1.0, (128.0 / 9.0).sqrt())
+  mended = mixed_by(input, [(60, raised), (61, mix.unchanged), (120, raised)])
+  expect checked_report(input, mended) == """
+    0:12.000, 19200 frames, 1600 Hz, 16-bit
+
+        From        To  Mono loss   After  Finding         Repair
+    0:00.000  0:06.000     1.5 dB  0.2 dB  uneven levels   raise right 11.5 dB
+    0:06.000  0:06.100     0.2 dB  0.2 dB  uneven levels?  none, as it would come out far too loud (would raise right 11.5 dB)
+    0:06.100  0:12.000     1.5 dB  0.2 dB  uneven levels   raise right 11.5 dB
+
+    Crossfade at 0:05.900, frames 9440 to 9599
+    Crossfade at 0:06.100, frames 9760 to 9919
+
+    In mono         Loss  Survives  Sounds thin  Nearly vanishes
+    As recorded   1.5 dB  0:12.000     0:00.000         0:00.000
+    With repairs  0.2 dB  0:12.000     0:00.000         0:00.000
+
+    """
+}
+
+test "hum stays in a long pause of a dead stretch, which is only reported" with scenarios {
+  music = square((12_367, 28_751), (20_047, 21_071), 40)
+  pause = square((20_519, 20_599), (20_047, 21_071), 40)
+  input = file_in_steps([(35, music), (30, pause), (39, music)])
+  copied = weights((1.0, 0.0), (1.0, 0.0))
+  mended = mixed_by(input, [(35, copied), (65, mix.unchanged), (104, copied)])
+  expect checked_report(input, mended) == """
+    0:10.400, 16640 frames, 1600 Hz, 16-bit
+
+        From        To  Mono loss   After  Finding      Repair
+    0:00.000  0:03.500     3.0 dB  0.0 dB  dead right   copy left to right
+    0:03.500  0:06.500     3.0 dB  3.0 dB  dead right?  none, as there's too little sound to be sure (would copy left to right)
+    0:06.500  0:10.400     3.0 dB  0.0 dB  dead right   copy left to right
+
+    Crossfade at 0:03.400, frames 5440 to 5599
+    Crossfade at 0:06.500, frames 10400 to 10559
+
+    In mono         Loss  Survives  Sounds thin  Nearly vanishes
+    As recorded   3.0 dB  0:10.400     0:00.000         0:00.000
+    With repairs  0.0 dB  0:10.400     0:00.000         0:00.000
+
+    """
+}
+
+test "a brief, loud lean the other way puts a take in doubt" with scenarios {
+  input = file_in_steps([(110, leaning(2048, 512)), (42, leaning(2048, 8192))], 8000)
+  expect checked_report(input, input) == """
+    0:03.040, 24320 frames, 8000 Hz, 16-bit
+
+        From        To  Mono loss   After  Finding         Repair
+    0:00.000  0:02.200     1.5 dB  1.5 dB  uneven levels?  none, as the sound moves from side to side, which may be meant (would raise right 12.0 dB)
+    0:02.200  0:03.040     1.5 dB  1.5 dB  uneven levels?  none, as there's too little sound to be sure (would raise left 12.0 dB)
+
+    No crossfades.
+
+    In mono         Loss  Survives  Sounds thin  Nearly vanishes
+    As recorded   1.5 dB  0:03.040     0:00.000         0:00.000
+    With repairs  1.5 dB  0:03.040     0:00.000         0:00.000
+
+    """
+}
+
+test "a short, silent pause is inverted with its stretch, though its sides are alike"
+    with scenarios {
+  input = file_in_steps([(47, opposed(4096)), (10, [(59, 59), (99, 99)]), (47, opposed(4096))])
+  expect checked_report(input, mixed_by(input, [(104, inverted)])) == """
+    0:10.400, 16640 frames, 1600 Hz, 16-bit
+
+        From        To  Mono loss   After  Finding           Repair
+    0:00.000  0:10.400    13.0 dB  0.2 dB  flipped polarity  invert right
+
+    No crossfades.
+
+    In mono          Loss  Survives  Sounds thin  Nearly vanishes
+    As recorded   13.0 dB  0:00.000     0:00.000         0:10.400
+    With repairs   0.2 dB  0:10.400     0:00.000         0:00.000
+
+    """
+}
+
+test "a flipped sound of under half a second among healthy ones has its own row" with scenarios {
+  input = file_in_steps([(60, alike(4096)), (22, opposed(4096)), (60, alike(4096))], 8000)
+  expect checked_report(input, input) == """
+    0:02.840, 22720 frames, 8000 Hz, 16-bit
+
+        From        To  Mono loss    After  Finding            Repair
+    0:00.000  0:01.200     0.2 dB   0.2 dB  healthy            none
+    0:01.200  0:01.640    13.0 dB  13.0 dB  flipped polarity?  none, as there's too little sound to be sure (would invert right)
+    0:01.640  0:02.840     0.2 dB   0.2 dB  healthy            none
+
+    No crossfades.
+
+    In mono         Loss  Survives  Sounds thin  Nearly vanishes
+    As recorded   0.9 dB  0:02.400     0:00.000         0:00.440
+    With repairs  0.9 dB  0:02.400     0:00.000         0:00.440
+
+    """
 }
