@@ -56,11 +56,8 @@ fn overall_gap(parts: [(Int, Int)]) -> F64 {
   10.0 * (F64(parts.sum(part => part.1)) / right).log10()
 }
 
-test "however a gap wanders, a stretch's gain suits every part of it that lasts" (
-  is_flipped: Bool,
-  moves: [(Lean, Step); 4],
-) {
-  // Each gap lasts 10 s. The next is reached by a step halfway, which is too short to be judged.
+// Each gap lasts 10 s. The next is reached by a step halfway, which is too short to be judged.
+fn check_wandering(moves: [(Lean, Step)], is_flipped: Bool) {
   var parts = List<(Int, Int)>()
   for at, (gap, step) in moves {
     if at > 0 { parts.push(((moves[at - 1].0 + gap) / 2, step)) }
@@ -74,11 +71,27 @@ test "however a gap wanders, a stretch's gain suits every part of it that lasts"
     first += count
     if count < 500 { continue }
 
-    // A step of about a second may not be noticed, and then it counts as part of the sound.
+    // A step of under a second may not be noticed, and then it counts as part of the sound. That's
+    // 1.2 s for a gap of 20 dB or more, and for one that has a second or more on each side.
     around = parts[max(at - 1, 0)..min(at + 2, parts.size)]
-    blurred = overall_gap(around.filter(((_, blocks)) => blocks < 60 or blocks == count))
+    noticed = if gap >= 20 or around.count(part => part.1 >= 50) == 3 { 60 } else { 50 }
+    blurred = overall_gap(around.filter(((_, blocks)) => blocks < noticed or blocks == count))
     expect min(F64(gap), blurred) - 5.0 < found.stretch_at(middle).energy.balance() < F64(gap) + 5.0
   }
+}
+
+test "however a gap wanders, a stretch's gain suits every part of it that lasts" (
+  is_flipped: Bool,
+  moves: [(Lean, Step); 4],
+) {
+  check_wandering(moves, is_flipped)
+}
+
+// Each of these fails if every step of a second or more has to be noticed.
+test "a wandering gap keeps a suitable gain where a step of 1 to 1.2 s counts as part of it" {
+  check_wandering([(0, 0), (23, 99), (7, 50)], false)
+  check_wandering([(14, 0), (17, 22), (22, 18), (9, 59)], false)
+  check_wandering([(6, 0), (13, 70), (15, 79), (4, 55)], false)
 }
 
 test "a slow fade doesn't get one gain" (from: Lean, to: Lean, is_flipped: Bool) {
