@@ -15,6 +15,7 @@ type PeakList = narrow(List<[F32; 4]>) | floats(List<FloatPeaks>) | wide(List<Pe
 
 // Every block has as many frames as the first, apart from the last.
 pub type Blocks {
+  pub readonly block_seconds: F64,
   sums: List<Sums> = [],
   all_peaks: PeakList,
   offsets: List<Offsets> = [],
@@ -29,8 +30,9 @@ pub type Blocks {
   }
 
 // Returns no blocks, but room for `count` that were measured in this encoding.
-pub fn Blocks.new(encoding: Encoding, count: Size) -> Blocks {
+pub fn Blocks.new(encoding: Encoding, block_seconds: F64, count: Size) -> Blocks {
   var blocks = Blocks {
+    block_seconds,
     all_peaks: match encoding {
       :int16 | :int24 => :narrow([])
       :float32 => :floats([])
@@ -69,6 +71,14 @@ pub fn Blocks.push(edit self, block: Block) {
 pub inline fn Blocks.count(self) -> Size { @sums.size }
 
 pub fn Blocks.all(self) -> Run { Run { first: 0, end: @count() } }
+
+// How long so many blocks last.
+pub inline fn Blocks.seconds(self, count: Int) -> F64 { F64(count) * @block_seconds }
+
+// The fewest blocks that last so long.
+pub fn Blocks.count_for(self, seconds: F64) -> Int {
+  (seconds / @block_seconds).ceil().to_int() else panic("a block takes some time")
+}
 
 pub inline fn Blocks.energy(self, at: Int) -> Energy {
   Sums { left, right, cross } = @sums[at]
@@ -115,6 +125,8 @@ pub fn Blocks.sound(self, part: Run) -> (Energy, Int) {
 
   (sum, count)
 }
+
+pub fn Blocks.sound_seconds(self, part: Run) -> F64 { @seconds(@sound(part).1) }
 
 // Divides `part` wherever `marks` changes, into runs that begin and end with sound. There's a mark
 // for each of its blocks.

@@ -28,8 +28,8 @@ fn is_burst(blocks: Blocks, at: Size, passage: Energy, reach: Int) -> Bool {
 
 // Returns the bursts in `part`, in order, if its levels were evened out by the energy of its
 // `passage`. Two with little sound between them are one, so that the gain doesn't flutter.
-pub fn find(blocks: Blocks, part: Run, passage: Energy, block_seconds: F64) -> List<Run> {
-  reach = (nearby_seconds / block_seconds).ceil().to_int() else panic("a block takes some time")
+pub fn find(blocks: Blocks, part: Run, passage: Energy) -> List<Run> {
+  reach = blocks.count_for(nearby_seconds)
   var bursts = List<Run>(), sounding_since = 0
   for at in part.first..part.end {
     if not is_burst(blocks, at, passage, reach) {

@@ -8,9 +8,9 @@ fn bursts_at(level: F64, pause: Size, is_left_weak: Bool) -> Bool {
   faint = sound.map(each => each - 20.0)
   live = takes.sound(1, sound + gap + [-200.0] + gap + sound)
   weak = takes.sound(1, faint + gap + [level] + gap + faint)
-  blocks = packed(takes.measured(weak, live, is_left_weak))
+  blocks = packed(takes.measured(weak, live, is_left_weak), takes.block_seconds)
 
-  found = find(blocks, blocks.all(), blocks.total(Run { first: 0, end: 10 }), 0.1)
+  found = find(blocks, blocks.all(), blocks.total(Run { first: 0, end: 10 }))
   expect found.all(run => run == Run { first: 10 + pause, end: 11 + pause })
   not found.is_empty()
 }

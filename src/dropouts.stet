@@ -134,28 +134,16 @@ pub spec fn has_nothing_healthy(blocks: Blocks, first: Int, end: Int) -> Bool {
 
 // Whether the blocks from `first` up to `end` last 2 s or more, and `side` is never 10 dB below the
 // other in them. That leaves out any that are all silent.
-pub spec fn is_long_pause(
-  blocks: Blocks,
-  side: Side,
-  first: Int,
-  end: Int,
-  block_seconds: F64,
-) -> Bool {
+pub spec fn is_long_pause(blocks: Blocks, side: Side, first: Int, end: Int) -> Bool {
   opaque
-  F64(end - first) * block_seconds >= 2.0
+  F64(end - first) * blocks.block_seconds >= 2.0
     and (any at in first..end { has_sound(blocks, at) })
     and every at in first..end { not is_down(blocks, side, at) }
 }
 
-pub spec fn has_no_long_pause(
-  blocks: Blocks,
-  side: Side,
-  first: Int,
-  end: Int,
-  block_seconds: F64,
-) -> Bool {
+pub spec fn has_no_long_pause(blocks: Blocks, side: Side, first: Int, end: Int) -> Bool {
   every start in first..end {
-    every stop in start + 1..end + 1 { not is_long_pause(blocks, side, start, stop, block_seconds) }
+    every stop in start + 1..end + 1 { not is_long_pause(blocks, side, start, stop) }
   }
 }
 
@@ -238,13 +226,11 @@ spec fn Floor.shows_no_more(self, block: Block, other: Block) -> Bool {
 }
 
 // `sound` runs from the first block that isn't silent to the last.
-type Search { blocks: read Blocks, sound: Run, block_seconds: F64 }
-
-fn Search.seconds(self, blocks: Int) -> F64 { F64(blocks) * @block_seconds }
+type Search { blocks: read Blocks, sound: Run }
 
 // A click can fall across two blocks, however long they are.
-fn Search.may_be_click(self, blocks: Int) -> Bool {
-  blocks <= 2 or @seconds(blocks) < longest_click
+fn Search.may_be_click(self, count: Int) -> Bool {
+  count <= 2 or @blocks.seconds(count) < longest_click
 }
 
 inline fn Search.each_sounding(self, part: Run, handle: fn(Size, Energy)) {
@@ -276,12 +262,12 @@ fn Search.suspect(self, side: Side, passage: Run) -> Suspect? {
     }
   })
 
-  if 2 * weak <= sounding and @seconds(weak) < shortest_sample { return none }
+  if 2 * weak <= sounding and @blocks.seconds(weak) < shortest_sample { return none }
 
   // The side may have cut out in the first of the weak blocks, and come back in the last.
   margin = Int(weak > 2)
   floor = try @floor_of(side, Run { first: first_weak + margin, end: last_weak + 1 - margin })
-  Suspect { passage, floor, seconds: @seconds(sounding) }
+  Suspect { passage, floor, seconds: @blocks.seconds(sounding) }
 }
 
 // Returns none unless the side may be dead in the blocks of `part` in which it's weak.
@@ -443,7 +429,7 @@ fn Search.falls_with_sound(self, floor: Floor, part: Run) -> Bool {
 // Whether a dropout only looks dead because of loud moments on its live side.
 fn Search.rests_on_moments(self, floor: Floor, dropout: Dropout) -> Bool {
   (live, part) = (floor.side.other(), Run { first: dropout.first, end: dropout.end })
-  is_loud = moments.loud_blocks([live], @blocks, part, @block_seconds)
+  is_loud = moments.loud_blocks([live], @blocks, part)
   if not is_loud.has(true) { return false }
 
   var rest = Energy {}, dead = 0
@@ -454,8 +440,8 @@ fn Search.rests_on_moments(self, floor: Floor, dropout: Dropout) -> Bool {
   })
 
   if has_dead_side(rest, dropout.is_steady) { return false }
-  is_one = moments.are_one(is_loud, @block_seconds)
-  if @seconds(dead) >= shortest_dropout {
+  is_one = moments.are_one(is_loud, @blocks)
+  if @blocks.seconds(dead) >= shortest_dropout {
     ratio = if is_one { moment_ratio } else { moments_ratio }
     return dropout.energy.level(live) >= ratio * rest.level(live)
   }
@@ -498,8 +484,8 @@ fn Search.follow(self, floor: Floor, from: Int, limits: Run) -> Dropout {
 
   // One click is always allowed. But a side that keeps ticking, like a metronome, isn't dead.
   are_few = F64(strays - 2) <= stray_share * F64(dead + paused + strays)
-    and F64(clicks - 1) <= @seconds(part.end - part.first)
-  seconds = if are_few { @seconds(dead) } else { 0.0 }
+    and F64(clicks - 1) <= @blocks.seconds(part.end - part.first)
+  seconds = if are_few { @blocks.seconds(dead) } else { 0.0 }
   is_steady = floor.is_steady and not @falls_with_sound(floor, part)
   var dropout = Dropout {
     side: floor.side,
@@ -656,16 +642,11 @@ fn Search.widened(self, side: Side, part: Run) -> Run {
 // seconds of sound, so that it's only reported, and its noise isn't taken for another fault. One
 // that's even has no energy either, as there's nothing to report. A pause can go on in a
 // neighboring dropout on that side, and `around` takes those in.
-pub fn split_at_pauses(
-  dropout: Dropout,
-  around: Run,
-  blocks: Blocks,
-  block_seconds: F64,
-) -> List<Dropout> {
+pub fn split_at_pauses(dropout: Dropout, around: Run, blocks: Blocks) -> List<Dropout> {
   claim every part in result { dropout.first <= part.first and part.end <= dropout.end }
-  claim every part in result { part.spares_long_pauses(dropout, blocks, block_seconds) }
+  claim every part in result { part.spares_long_pauses(dropout, blocks) }
 
-  search = Search { blocks, sound: around, block_seconds }
+  search = Search { blocks, sound: around }
   var pieces = List<Dropout?>(), first = dropout.first, pause_start = dropout.first
   for at in dropout.first..dropout.end + 1 {
     invariant dropout.first <= first and dropout.first <= pause_start <= at
@@ -674,22 +655,22 @@ pub fn split_at_pauses(
       if piece is some(part) {
         dropout.first <= part.first
           and part.end <= dropout.end
-          and part.spares_long_pauses(dropout, blocks, block_seconds)
+          and part.spares_long_pauses(dropout, blocks)
       }
     }
 
     // No long pause starts in the piece that's under way, before the pause that's being measured.
-    invariant starts_no_long_pause(blocks, dropout, first, pause_start, block_seconds)
+    invariant starts_no_long_pause(blocks, dropout, first, pause_start)
 
     if at < dropout.end and not is_weak(dropout.side, blocks.energy(at)) { continue }
     pause = Run { first: pause_start, end: at }
     pause_start = at + 1
 
-    proof pause_ends(blocks, dropout, pause, pause, block_seconds)
+    proof pause_ends(blocks, dropout, pause, pause)
     if pause.first == pause.end { continue }
     whole = search.widened(dropout.side, pause)
-    proof pause_ends(blocks, dropout, pause, whole, block_seconds)
-    if search.seconds(whole.end - whole.first) < long_pause { continue }
+    proof pause_ends(blocks, dropout, pause, whole)
+    if blocks.seconds(whole.end - whole.first) < long_pause { continue }
     is_even = search.is_even(dropout.side, whole) else continue
 
     energy = if is_even { Energy {} } else { dropout.energy }
@@ -704,12 +685,12 @@ pub fn split_at_pauses(
 
 // `passages` divide up all the sound by its stereo image. The dropouts are in order, and don't
 // overlap.
-pub fn find(blocks: Blocks, passages: [Run], block_seconds: F64) -> List<Dropout> {
+pub fn find(blocks: Blocks, passages: [Run]) -> List<Dropout> {
   claim every dropout in result { has_nothing_healthy(blocks, dropout.first, dropout.end) }
 
   if passages.is_empty() { return [] }
   sound = Run { first: passages[0].first, end: passages[passages.size - 1].end }
-  search = Search { blocks, sound, block_seconds }
+  search = Search { blocks, sound }
   found = parallel.map(Side.all, side => search.on_side(side, passages)).flatten()
   search.without_overlaps(found).filter_map(dropout => search.without_opening_pause(dropout))
 }

@@ -100,13 +100,11 @@ fn run(input: Path, output: Path?, leave: [Fault], decisions: Path?, doubts_file
 
   // Those findings are the list's spans, over what was judged without them.
   claim before render.save(_, _, blocks, _) {
-    any survey.find_stretches(measured, _, _) returned _ { identical(measured, blocks) }
+    any survey.find_stretches(measured, _) returned _ { identical(measured, blocks) }
   }
 
   claim before overlay.apply(_, judged, _) {
-    any survey.find_stretches(_, _, left) returned found {
-      identical(found, judged) and left == leave
-    }
+    any survey.find_stretches(_, left) returned found { identical(found, judged) and left == leave }
   }
 
   claim before overlay.apply(spans, _, _) {
@@ -174,7 +172,7 @@ fn run(input: Path, output: Path?, leave: [Fault], decisions: Path?, doubts_file
   source = recording.open(input)
   blocks = source.measure_blocks()
   spans = if decisions is some(list) { decision_list.read(list, source.layout, blocks) } else { [] }
-  judged = survey.find_stretches(blocks, source.layout.format.block_seconds(), leave)
+  judged = survey.find_stretches(blocks, leave)
   stretches = overlay.apply(spans, judged, blocks.count())
   repairs = Plan(stretches, blocks, pcm.ceiling(source.layout.format.encoding))
   prove every stretch in stretches { render.keeps(stretch, source.layout, repairs) } by {

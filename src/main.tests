@@ -46,7 +46,7 @@ test "every fault in a loud recording comes out as the plain version has it" wit
   samples = loud.encoded(encoding)
   blocks = samples.chunks(block_frames * encoding.frame_size)
     .map(bytes => channels.decoded(encoding, bytes).measured())
-  stretches = survey.find_stretches(signals.packed(blocks), 0.08, [])
+  stretches = survey.find_stretches(signals.packed(blocks, 0.08), [])
   expect stretches.count(stretch => stretch.finding is :certain(_)) == 5
   expected = plain_repair.repair(encoding, samples, stretches, block_frames)
 

@@ -4,6 +4,9 @@ import ./pcm { Encoding, Row, WholeRow, higher, lanes, row_frames }
 // Anything under -60 dBFS counts as silence.
 pub const silent_power = 1e-6
 
+// Levels aren't told apart below -120 dBFS, so a side with no signal at all counts as that.
+pub const faintest_power = 1e-12
+
 pub type Side = left | right
 
 pub fn Side.other(self) -> Side {

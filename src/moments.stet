@@ -4,7 +4,7 @@
 // notes are brief and loud too, so a moment also has to be rare.
 import ./blocks { Blocks, Run }
 import ./diagnosis { Evidence, weak_correlation }
-import ./measure { Energy, Side }
+import ./measure { Energy, Side, faintest_power }
 import ./survey { long_pause }
 
 // These are in seconds.
@@ -20,9 +20,6 @@ const largest_share_of_noise = 0.1
 // A moment has this many times the power of any ordinary block, which is 6 dB.
 const loud_ratio = 4.0
 
-// This is -120 dBFS.
-const faintest_level = 1e-12
-
 // A moment clearly changes what's measured if it moves one of these that far. They're the distances
 // from healthy to sure, so it can't get healthy sound repaired by any less.
 const clear_balance = 2.0
@@ -37,34 +34,25 @@ const slight_gain = 1.0
 type Number = one | few
 
 // Whether so many blocks could be one moment, which may begin and end inside a block.
-fn may_be_one(count: Int, block_seconds: F64) -> Bool {
-  F64(count - 2) * block_seconds < longest_moment
-}
+fn may_be_one(count: Int, blocks: Blocks) -> Bool { blocks.seconds(count - 2) < longest_moment }
 
 // Returns how many blocks have more than `limit` on one side, or none if they aren't just moments.
 // Those with no long pause between them count as one.
-fn count_over(
-  limit: F64,
-  number: Number,
-  side: Side,
-  blocks: Blocks,
-  part: Run,
-  block_seconds: F64,
-) -> Int? {
+fn count_over(limit: F64, number: Number, side: Side, blocks: Blocks, part: Run) -> Int? {
   var series = Run { first: part.first, end: part.first }, in_series = 0, count = 0
   for at in part.first..part.end {
     energy = blocks.energy(at)
     if energy.level(side) <= limit or energy.is_silent() { continue }
-    if count == 0 or (number == :few and F64(at - series.end) * block_seconds >= long_pause) {
+    if count == 0 or (number == :few and blocks.seconds(at - series.end) >= long_pause) {
       (series.first, in_series) = (at, 0)
     }
 
     (series.end, in_series, count) = (at + 1, in_series + 1, count + 1)
     length = series.end - series.first
     are_few = number == :few
-      and F64(in_series) * block_seconds < longest_moment
-      and F64(length) * block_seconds < longest_series
-    if not are_few and not may_be_one(length, block_seconds) { return none }
+      and blocks.seconds(in_series) < longest_moment
+      and blocks.seconds(length) < longest_series
+    if not are_few and not may_be_one(length, blocks) { return none }
   }
 
   count
@@ -72,17 +60,17 @@ fn count_over(
 
 // Returns a level that one side only passes in moments. It starts at that side's loudest block, and
 // goes down 3 dB at a time until it would take in the ordinary sound.
-fn usual_limit(number: Number, side: Side, blocks: Blocks, part: Run, block_seconds: F64) -> F64 {
+fn usual_limit(number: Number, side: Side, blocks: Blocks, part: Run) -> F64 {
   var limit = 0.0, sounding = 0
   for at in part.first..part.end {
     limit = max(limit, blocks.energy(at).level(side))
     sounding += Int(not blocks.energy(at).is_silent())
   }
 
-  while limit > faintest_level {
-    count = count_over(limit / 2.0, number, side, blocks, part, block_seconds) else break
-    is_rare = may_be_one(count, block_seconds) or F64(count) <= largest_share * F64(sounding)
-    if not is_rare or F64(sounding - count) * block_seconds < least_around { break }
+  while limit > faintest_power {
+    count = count_over(limit / 2.0, number, side, blocks, part) else break
+    is_rare = may_be_one(count, blocks) or F64(count) <= largest_share * F64(sounding)
+    if not is_rare or blocks.seconds(sounding - count) < least_around { break }
     limit /= 2.0
   }
 
@@ -90,14 +78,8 @@ fn usual_limit(number: Number, side: Side, blocks: Blocks, part: Run, block_seco
 }
 
 // Returns the loud moments on one side.
-fn loud_runs(
-  number: Number,
-  side: Side,
-  blocks: Blocks,
-  part: Run,
-  block_seconds: F64,
-) -> List<Run> {
-  limit = usual_limit(number, side, blocks, part, block_seconds)
+fn loud_runs(number: Number, side: Side, blocks: Blocks, part: Run) -> List<Run> {
+  limit = usual_limit(number, side, blocks, part)
   var usual = 0.0, runs = List<Run>()
   for at in part.first..part.end {
     energy = blocks.energy(at)
@@ -129,16 +111,10 @@ fn loud_runs(
   loud
 }
 
-fn marks_of(
-  number: Number,
-  sides: [Side],
-  blocks: Blocks,
-  part: Run,
-  block_seconds: F64,
-) -> List<Bool> {
+fn marks_of(number: Number, sides: [Side], blocks: Blocks, part: Run) -> List<Bool> {
   var marks = List.filled(part.end - part.first, false)
   for side in sides {
-    for run in loud_runs(number, side, blocks, part, block_seconds) {
+    for run in loud_runs(number, side, blocks, part) {
       marks[run.first - part.first..run.end - part.first].fill(true)
     }
   }
@@ -147,10 +123,10 @@ fn marks_of(
 }
 
 // Whether all that's marked lies within one moment.
-pub fn are_one(marks: [Bool], block_seconds: F64) -> Bool {
+pub fn are_one(marks: [Bool], blocks: Blocks) -> Bool {
   first = marks.find(true) else return false
   last = marks.find_last_where(mark => mark) else return false
-  may_be_one(last + 1 - first, block_seconds)
+  may_be_one(last + 1 - first, blocks)
 }
 
 // Whether the sides are unrelated in the median block of sound that isn't marked, as in hiss.
@@ -168,15 +144,15 @@ pub fn is_noise_between(marks: [Bool], blocks: Blocks, part: Run) -> Bool {
 }
 
 // Marks the loud moments that `part` has on any of `sides`.
-pub fn loud_blocks(sides: [Side], blocks: Blocks, part: Run, block_seconds: F64) -> List<Bool> {
-  marks = marks_of(:few, sides, blocks, part, block_seconds)
+pub fn loud_blocks(sides: [Side], blocks: Blocks, part: Run) -> List<Bool> {
+  marks = marks_of(:few, sides, blocks, part)
   are_words = marks.has(true)
-    and not are_one(marks, block_seconds)
+    and not are_one(marks, blocks)
     and F64(marks.count(mark => mark)) > largest_share_of_noise * F64(blocks.sound(part).1)
     and is_noise_between(marks, blocks, part)
 
   // One knock may stand out from the words in turn.
-  if are_words { marks_of(:one, sides, blocks, part, block_seconds) } else { marks }
+  if are_words { marks_of(:one, sides, blocks, part) } else { marks }
 }
 
 fn are_unlike(a: Energy, b: Energy) -> Bool {
@@ -201,8 +177,8 @@ type Moment { run: Run, energy: Energy, count: Int }
 pub data Moments { runs: List<Run>, energy: Energy, seconds: F64, is_noise: Bool }
 
 // Returns the moments that clearly decide the finding or the gain of `part`, if any do.
-pub fn find(blocks: Blocks, part: Run, block_seconds: F64) -> Moments? {
-  marks = loud_blocks(Side.all, blocks, part, block_seconds)
+pub fn find(blocks: Blocks, part: Run) -> Moments? {
+  marks = loud_blocks(Side.all, blocks, part)
   if not marks.has(true) { return none }
 
   var loud = List<Moment>(), quiet = Energy {}, sounding = 0
@@ -217,7 +193,7 @@ pub fn find(blocks: Blocks, part: Run, block_seconds: F64) -> Moments? {
   }
 
   // One side's moments may be all of the other's ordinary sound.
-  if F64(sounding - loud.sum(moment => moment.count)) * block_seconds < least_around { return none }
+  if blocks.seconds(sounding - loud.sum(moment => moment.count)) < least_around { return none }
 
   // A loud note that's like the rest is evidence with it.
   var usual = copy quiet, whole = copy quiet
@@ -245,5 +221,5 @@ pub fn find(blocks: Blocks, part: Run, block_seconds: F64) -> Moments? {
 
   runs.sort_by(run => run.first)
   is_noise = is_noise_between(marks, blocks, part)
-  Moments { runs, energy: around, seconds: F64(sounding - apart) * block_seconds, is_noise }
+  Moments { runs, energy: around, seconds: blocks.seconds(sounding - apart), is_noise }
 }

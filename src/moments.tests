@@ -135,5 +135,5 @@ test "a loud moment doesn't take in the top of the sound that it touches" {
 
 test "two notes on opposite sides, with no other sound, aren't moments" {
   blocks = blocks_of([(:weak_right, 10), (:muted, 1), (:weak_left, 10)])
-  expect find(packed(blocks), Run { first: 0, end: 21 }, 0.1) is none
+  expect find(packed(blocks, 0.1), Run { first: 0, end: 21 }) is none
 }

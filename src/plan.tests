@@ -165,13 +165,14 @@ test "no block is mixed in which a dead side was still alive, even in a silence"
   outer = takes.swells(seed, 10) + List.filled(5, -70.0)
   (live, healthy) = takes.stereo(seed, outer + takes.swells(seed, 30) + outer.reversed())
   (cut, back) = (before, live.size - after)
-  blocks = takes.measured(takes.zeroed(healthy, cut, back), live, is_left_weak)
-  plan = Plan(survey.find_stretches(packed(blocks), 0.1, []), packed(blocks), 1.0)
+  measured = takes.measured(takes.zeroed(healthy, cut, back), live, is_left_weak)
+  blocks = packed(measured, takes.block_seconds)
+  plan = Plan(survey.find_stretches(blocks, []), blocks, 1.0)
 
   // The repair takes in the silent blocks next to the sound, for its crossfades, if they're dead.
   first = max(cut.ceil_div(takes.block_frames), if cut > 1440 { 14 } else { 0 })
   end = min(back / takes.block_frames, if after > 1440 { 46 } else { 60 })
-  for at in 0..blocks.size { expect (plan.ramp(at) is not none) == (first <= at < end) }
+  for at in 0..blocks.count() { expect (plan.ramp(at) is not none) == (first <= at < end) }
 }
 
 // The plain version has a need for every block, and a target and a gain for every edge.
@@ -297,8 +298,8 @@ fn repair_of(parts: [(Wiring, Int)], is_mirrored: Bool = false) -> (List<Finding
     right: sound.right[at * size..][..size],
   })
 
-  blocks = packed(recorded.map(block => block.measured()))
-  stretches = survey.find_stretches(blocks, 0.1, [])
+  blocks = packed(recorded.map(block => block.measured()), takes.block_seconds)
+  stretches = survey.find_stretches(blocks, [])
   plan = Plan(stretches, blocks, 1.0)
   var before = 0.0, after = 0.0
   for at, block in recorded {

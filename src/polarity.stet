@@ -17,32 +17,23 @@ spec fn are_alike(blocks: Blocks, at: Int) -> Bool {
 
 // Whether the blocks from `first` up to `end` last half a second, each has sides that are alike,
 // and they aren't all silent.
-pub spec fn is_alike_half_second(blocks: Blocks, first: Int, end: Int, block_seconds: F64) -> Bool {
+pub spec fn is_alike_half_second(blocks: Blocks, first: Int, end: Int) -> Bool {
   0 <= first < end <= blocks.count()
-    and F64(end - first) * block_seconds >= 0.5
+    and F64(end - first) * blocks.block_seconds >= 0.5
     and (every at in first..end { are_alike(blocks, at) })
     and any at in first..end { not blocks.energy(at).is_silent() }
 }
 
-pub spec fn is_in_alike_sound(blocks: Blocks, at: Int, block_seconds: F64) -> Bool {
+pub spec fn is_in_alike_sound(blocks: Blocks, at: Int) -> Bool {
   opaque
   any first in 0..at + 1 {
-    any end in at + 1..blocks.count() + 1 {
-      is_alike_half_second(blocks, first, end, block_seconds)
-    }
+    any end in at + 1..blocks.count() + 1 { is_alike_half_second(blocks, first, end) }
   }
 }
 
 // Any alike half second that meets a run lies inside it, since the blocks on both sides aren't
 // alike.
-proof fn run_is_enough(
-  blocks: Blocks,
-  start: Int,
-  stop: Int,
-  at: Int,
-  alike: Int,
-  block_seconds: F64,
-) {
+proof fn run_is_enough(blocks: Blocks, start: Int, stop: Int, at: Int, alike: Int) {
   require 0 <= start <= at < stop <= blocks.count() and alike <= stop
   require not are_alike(blocks, start - 1) and not are_alike(blocks, stop)
   require every first in start..stop + 1 {
@@ -51,30 +42,30 @@ proof fn run_is_enough(
     }
   }
 
-  claim if is_in_alike_sound(blocks, at, block_seconds) {
-    F64(alike) * block_seconds >= shortest_alike
+  claim if is_in_alike_sound(blocks, at) {
+    blocks.seconds(alike) >= shortest_alike
       and any each in start..stop { not blocks.energy(each).is_silent() }
   }
 
   prove every first in 0..at + 1 {
     every end in at + 1..blocks.count() + 1 {
-      if is_alike_half_second(blocks, first, end, block_seconds) {
+      if is_alike_half_second(blocks, first, end) {
         start <= first and end <= stop and end - first <= alike
       }
     }
   }
 
   prove every least in 1..alike + 1 {
-    if F64(least) * block_seconds >= 0.5 { F64(alike) * block_seconds >= shortest_alike }
+    if blocks.seconds(least) >= 0.5 { blocks.seconds(alike) >= shortest_alike }
   }
 }
 
 // Marks each run of blocks in which all the sound has sides that are alike, if that lasts. Silence
 // never ends a run, and it counts toward one if its sides are alike too, as in a fading note.
-pub fn alike_blocks(blocks: Blocks, block_seconds: F64) -> List<Bool> {
+pub fn alike_blocks(blocks: Blocks) -> List<Bool> {
   claim result.size == blocks.count()
   claim every at in 0..blocks.count() {
-    if is_in_alike_sound(blocks, at, block_seconds) { result[at] }
+    if is_in_alike_sound(blocks, at) { result[at] }
   }
 
   var marks = List<Bool>(), alike = 0, has_sound = false
@@ -83,7 +74,7 @@ pub fn alike_blocks(blocks: Blocks, block_seconds: F64) -> List<Bool> {
       and (at <= blocks.count() or marks.size == blocks.count())
     invariant at > blocks.count() or marks.size == 0 or not are_alike(blocks, marks.size - 1)
     invariant every each in 0..marks.size {
-      if is_in_alike_sound(blocks, each, block_seconds) { marks[each] }
+      if is_in_alike_sound(blocks, each) { marks[each] }
     }
 
     // The run that's under way has as many alike blocks as any unbroken row of them, and its sound.
@@ -107,14 +98,12 @@ pub fn alike_blocks(blocks: Blocks, block_seconds: F64) -> List<Bool> {
     }
 
     prove every each in marks.size..at {
-      if is_in_alike_sound(blocks, each, block_seconds) {
-        has_sound and F64(alike) * block_seconds >= shortest_alike
-      }
+      if is_in_alike_sound(blocks, each) { has_sound and blocks.seconds(alike) >= shortest_alike }
     } by {
-      run_is_enough(blocks, marks.size, at, each, alike, block_seconds)
+      run_is_enough(blocks, marks.size, at, each, alike)
     }
 
-    marks.grow_to(at, has_sound and F64(alike) * block_seconds >= shortest_alike)
+    marks.grow_to(at, has_sound and blocks.seconds(alike) >= shortest_alike)
     if at < blocks.count() { marks.push(false) }
     (alike, has_sound) = (0, false)
   }
@@ -128,26 +117,26 @@ fn may_be_flipped(energy: Energy) -> Bool {
 
 // Whether a run that looks flipped lasts long enough to be reported. It may go on in a neighboring
 // stretch, as the faint end of a loud moment does.
-fn lasts(run: Run, blocks: Blocks, block_seconds: F64) -> Bool {
+fn lasts(run: Run, blocks: Blocks) -> Bool {
   var whole = run
   while whole.first > 0
-      and F64(run.first - whole.first) * block_seconds < shortest_flipped
+      and blocks.seconds(run.first - whole.first) < shortest_flipped
       and may_be_flipped(blocks.energy(whole.first - 1)) {
     whole.first -= 1
   }
 
   while whole.end < blocks.count()
-      and F64(whole.end - run.end) * block_seconds < shortest_flipped
+      and blocks.seconds(whole.end - run.end) < shortest_flipped
       and may_be_flipped(blocks.energy(whole.end)) {
     whole.end += 1
   }
 
-  F64(blocks.sound(whole).1) * block_seconds >= shortest_flipped
+  blocks.sound_seconds(whole) >= shortest_flipped
 }
 
 // Marks each run of `part` in which all the sound looks flipped, if that lasts and is clear as a
 // whole. Silence neither ends a run nor counts toward one.
-pub fn flipped_blocks(blocks: Blocks, part: Run, block_seconds: F64) -> List<Bool> {
+pub fn flipped_blocks(blocks: Blocks, part: Run) -> List<Bool> {
   var marks = List.filled(part.end - part.first, false), first = part.first
   for at in part.first..part.end + 1 {
     if at < part.end and may_be_flipped(blocks.energy(at)) { continue }
@@ -156,7 +145,7 @@ pub fn flipped_blocks(blocks: Blocks, part: Run, block_seconds: F64) -> List<Boo
     first = at + 1
     if run.first < run.end
         and blocks.sound(run).0.correlation() <= -strong_correlation
-        and lasts(run, blocks, block_seconds) {
+        and lasts(run, blocks) {
       marks[run.first - part.first..run.end - part.first].fill(true)
     }
   }
@@ -165,9 +154,9 @@ pub fn flipped_blocks(blocks: Blocks, part: Run, block_seconds: F64) -> List<Boo
 }
 
 // Returns the seconds of sound in `part` whose sides aren't alike.
-pub fn unalike_seconds(blocks: Blocks, part: Run, block_seconds: F64) -> F64 {
+pub fn unalike_seconds(blocks: Blocks, part: Run) -> F64 {
   count = blocks.list(part).count(
     block => not block.energy.is_silent() and block.energy.correlation() < strong_correlation
   )
-  F64(count) * block_seconds
+  blocks.seconds(count)
 }

@@ -118,7 +118,7 @@ pub fn Recording.measure_blocks(self) -> Blocks {
   cores.fold(
     @shares(Run { first: 0, end: @layout.block_count() }),
     :in_order,
-    Blocks(@layout.format.encoding, @layout.block_count()),
+    Blocks(@layout.format.encoding, @layout.format.block_seconds(), @layout.block_count()),
     share => @measure_share(share),
     (edit blocks, take more) => for block in more { blocks.push(block) },
   )

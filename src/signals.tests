@@ -54,8 +54,8 @@ pub fn sure_noise(wiring: Wiring, frames: Size, peak: F64 = 0.5) -> Channels {
 const typical_blocks: List<Block> = Wiring.all.map(wiring => noise(wiring, 960).measured())
 const soft_sum_difference = noise(:sum_difference, 960, peak: 0.25).measured()
 
-pub fn packed(list: [Block]) -> Blocks {
-  var blocks = Blocks(:int32, list.size)
+pub fn packed(list: [Block], block_seconds: F64 = 0.02) -> Blocks {
+  var blocks = Blocks(:int32, block_seconds, list.size)
   for block in list { blocks.push(block) }
   blocks
 }

@@ -94,16 +94,10 @@ spec fn are_harmless(passages: [Passage], blocks: Blocks) -> Bool {
 }
 
 // Whether no dropout that could be repaired has a long pause.
-spec fn have_no_long_pauses(passages: [Passage], blocks: Blocks, block_seconds: F64) -> Bool {
+spec fn have_no_long_pauses(passages: [Passage], blocks: Blocks) -> Bool {
   every passage in passages {
     if passage.is_dropout and passage.seconds != 0.0 {
-      dropouts.has_no_long_pause(
-        blocks,
-        passage.energy.weaker_side(),
-        passage.first,
-        passage.end,
-        block_seconds,
-      )
+      dropouts.has_no_long_pause(blocks, passage.energy.weaker_side(), passage.first, passage.end)
     }
   }
 }
@@ -135,12 +129,7 @@ fn evidence_in(run: Run, index: Size, count: Size, part: Run, blocks: Blocks) ->
 }
 
 // Silent blocks are dropped here, so that they're never evidence of anything.
-fn steady_passages(
-  blocks: Blocks,
-  points: [Point],
-  part: Run,
-  block_seconds: F64,
-) -> List<Passage> {
+fn steady_passages(blocks: Blocks, points: [Point], part: Run) -> List<Passage> {
   claim have_no_dropouts(result)
 
   runs = changes.steady_runs(points, part)
@@ -154,7 +143,7 @@ fn steady_passages(
       if evidence.first <= at < evidence.end { energy.add(blocks.energy(at)) }
     }
 
-    Passage { first: run.first, end: run.end, seconds: F64(sounding) * block_seconds, energy }
+    Passage { first: run.first, end: run.end, seconds: blocks.seconds(sounding), energy }
   })
 }
 
@@ -287,22 +276,22 @@ fn is_outweighed(whole: Passage, members: [Passage]) -> Bool {
 
 // Whether a passage is a take of its own, and not just the noise in a pause of sound whose levels
 // are `gap` apart.
-fn is_own_take(passage: Passage, gap: F64, blocks: Blocks, block_seconds: F64) -> Bool {
+fn is_own_take(passage: Passage, gap: F64, blocks: Blocks) -> Bool {
   if not passage.is_wide() or passage.seconds < long_pause { return false }
 
   lean = passage.energy.balance()
   lean < diagnosis.uneven_gap
     or (lean - gap).abs() >= balance_tolerance
-    or (passage.is_decodable() and not swells.find(blocks, passage.run(), block_seconds).is_empty())
+    or (passage.is_decodable() and not swells.find(blocks, passage.run()).is_empty())
 }
 
 // Returns the members of a group that shares one gain, with any takes of their own set apart. The
 // rest is still judged together.
-fn split_at_takes(members: [Passage], blocks: Blocks, block_seconds: F64) -> List<Passage> {
+fn split_at_takes(members: [Passage], blocks: Blocks) -> List<Passage> {
   claim if have_no_dropouts(members) { have_no_dropouts(result) }
 
   gap = total_energy(members.filter(each => not each.is_wide())).balance()
-  is_apart = members.map(each => is_own_take(each, gap, blocks, block_seconds))
+  is_apart = members.map(each => is_own_take(each, gap, blocks))
   var rest = Passage { first: 0, end: 0, seconds: 0.0, energy: Energy {} }
   for at, member in members {
     if not is_apart[at] { rest.absorb(member) }
@@ -322,7 +311,7 @@ fn split_at_takes(members: [Passage], blocks: Blocks, block_seconds: F64) -> Lis
   pieces
 }
 
-fn join_sum_difference(passages: [Passage], blocks: Blocks, block_seconds: F64) -> List<Passage> {
+fn join_sum_difference(passages: [Passage], blocks: Blocks) -> List<Passage> {
   claim if have_no_dropouts(passages) { have_no_dropouts(result) }
 
   var groups = List<Passage>(), first: Size = 0
@@ -339,7 +328,7 @@ fn join_sum_difference(passages: [Passage], blocks: Blocks, block_seconds: F64) 
 
     for group in join_under_one_gain(passages[first..end], (_, _) => true) {
       count = passages[first..end].partition_point(each => each.first < group.end)
-      groups += split_at_takes(passages[first..first + count], blocks, block_seconds)
+      groups += split_at_takes(passages[first..first + count], blocks)
       first += count
     }
   }
@@ -347,28 +336,13 @@ fn join_sum_difference(passages: [Passage], blocks: Blocks, block_seconds: F64) 
   groups
 }
 
-fn settled_passages(
-  blocks: Blocks,
-  points: [Point],
-  part: Run,
-  block_seconds: F64,
-) -> List<Passage> {
-  join_brief(steady_passages(blocks, points, part, block_seconds))
+fn settled_passages(blocks: Blocks, points: [Point], part: Run) -> List<Passage> {
+  join_brief(steady_passages(blocks, points, part))
 }
 
 // `passages` divide up the sound in `part`.
-fn moments_in(
-  passages: [Passage],
-  at: Size,
-  part: Run,
-  blocks: Blocks,
-  block_seconds: F64,
-) -> Moments? {
-  moments.find(
-    blocks,
-    evidence_in(passages[at].run(), at, passages.size, part, blocks),
-    block_seconds,
-  )
+fn moments_in(passages: [Passage], at: Size, part: Run, blocks: Blocks) -> Moments? {
+  moments.find(blocks, evidence_in(passages[at].run(), at, passages.size, part, blocks))
 }
 
 // Whether a passage is a word in a noisy pause of its neighbor, which has the same fault.
@@ -381,17 +355,12 @@ fn is_word_in_pause(passage: Passage, found: Moments, neighbor: read Passage?) -
 }
 
 // Leaves the loud moments out of each passage's evidence, so that none joins it to a neighbor.
-fn without_moments(
-  passages: [Passage],
-  part: Run,
-  blocks: Blocks,
-  block_seconds: F64,
-) -> List<Passage> {
+fn without_moments(passages: [Passage], part: Run, blocks: Blocks) -> List<Passage> {
   claim if have_no_dropouts(passages) { have_no_dropouts(result) }
 
   parallel.filled_by(passages.size, at => {
     passage = passages[at]
-    found = moments_in(passages, at, part, blocks, block_seconds) else return passage
+    found = moments_in(passages, at, part, blocks) else return passage
     is_word = [at - 1, at + 1].any(near => is_word_in_pause(passage, found, passages.get(near)))
     if is_word {
       passage
@@ -403,44 +372,31 @@ fn without_moments(
 
 // Beside a flipped moment, there may be too little healthy sound to judge without it. That sound
 // then mustn't make up the second that a sure flip needs.
-fn unpadded(passage: Passage, blocks: Blocks, block_seconds: F64) -> Passage {
+fn unpadded(passage: Passage, blocks: Blocks) -> Passage {
   if passage.seconds >= 2.0 * brief_passage or diagnosis.suspect(passage.energy)?.has_flip != true {
     return passage
   }
 
   Passage {
     ..passage,
-    seconds: min(passage.seconds, polarity.unalike_seconds(blocks, passage.run(), block_seconds)),
+    seconds: min(passage.seconds, polarity.unalike_seconds(blocks, passage.run())),
   }
 }
 
 // A moment is only set apart if it decides its whole group, or it would be a needless hole.
-fn grouped_by_repair(
-  settled: [Passage],
-  part: Run,
-  blocks: Blocks,
-  block_seconds: F64,
-) -> List<Passage> {
+fn grouped_by_repair(settled: [Passage], part: Run, blocks: Blocks) -> List<Passage> {
   claim if have_no_dropouts(settled) { have_no_dropouts(result) }
 
-  joined =
-    join_under_one_gain(without_moments(settled, part, blocks, block_seconds), need_same_repair)
-  groups = join_sum_difference(joined, blocks, block_seconds)
+  joined = join_under_one_gain(without_moments(settled, part, blocks), need_same_repair)
+  groups = join_sum_difference(joined, blocks)
   parallel.filled_by(groups.size, at => {
-    found = moments_in(groups, at, part, blocks, block_seconds)
-      else return unpadded(groups[at], blocks, block_seconds)
+    found = moments_in(groups, at, part, blocks) else return unpadded(groups[at], blocks)
     Passage { ..groups[at], energy: found.energy, seconds: found.seconds, moments: found.runs }
   })
 }
 
 // Each dropout is a passage, and the rest of `whole` is divided up without them.
-fn passages_around(
-  found: [Dropout],
-  blocks: Blocks,
-  points: [Point],
-  whole: Run,
-  block_seconds: F64,
-) -> List<Passage> {
+fn passages_around(found: [Dropout], blocks: Blocks, points: [Point], whole: Run) -> List<Passage> {
   proved require every dropout in found {
     dropouts.has_nothing_healthy(blocks, dropout.first, dropout.end)
   }
@@ -453,12 +409,7 @@ fn passages_around(
       end: found.get(at)?.first else whole.end,
     }
 
-    grouped_by_repair(
-      settled_passages(blocks, points, part, block_seconds),
-      part,
-      blocks,
-      block_seconds,
-    )
+    grouped_by_repair(settled_passages(blocks, points, part), part, blocks)
   })
 
   var passages = List<Passage>()
@@ -489,12 +440,7 @@ fn split_at_moments(part: Run, loud: [Run], blocks: Blocks) -> List<(Run, Bool)>
 
 // A passage can look dead by its totals, and still have healthy blocks. The first search may have
 // missed it by going by other noise, or by a loud moment, so it's searched again by itself.
-fn searched_again(
-  passage: Passage,
-  blocks: Blocks,
-  points: [Point],
-  block_seconds: F64,
-) -> List<Passage> {
+fn searched_again(passage: Passage, blocks: Blocks, points: [Point]) -> List<Passage> {
   claim if are_harmless([passage], blocks) { are_harmless(result, blocks) }
 
   if passage.is_dropout or passage.is_brief() or not diagnosis.has_dead_side(passage.energy) {
@@ -503,20 +449,15 @@ fn searched_again(
 
   around = split_at_moments(passage.run(), passage.moments, blocks)
     .filter_map(((run, is_moment)) => if is_moment { none } else { run })
-  found = dropouts.find(blocks, around, block_seconds)
+  found = dropouts.find(blocks, around)
   if found.is_empty() { return [passage] }
-  passages_around(found, blocks, points, passage.run(), block_seconds)
+  passages_around(found, blocks, points, passage.run())
 }
 
 // Returns one of the passages, in pieces if it's a dropout that has long pauses.
-fn split_at_pauses(
-  passages: [Passage],
-  at: Size,
-  blocks: Blocks,
-  block_seconds: F64,
-) -> List<Passage> {
+fn split_at_pauses(passages: [Passage], at: Size, blocks: Blocks) -> List<Passage> {
   claim if are_harmless(passages, blocks) { are_harmless(result, blocks) }
-  claim have_no_long_pauses(result, blocks, block_seconds)
+  claim have_no_long_pauses(result, blocks)
 
   Passage { first, end, seconds, energy, is_steady, .. } = passages[at]
   side = passages[at].dead_side() else return [passages[at]]
@@ -526,7 +467,7 @@ fn split_at_pauses(
   if passages.get(at + 1)?.dead_side() == side { around.end = passages[at + 1].end }
 
   dropout = Dropout { side, first, end, seconds, energy, is_steady }
-  dropouts.split_at_pauses(dropout, around, blocks, block_seconds).map(part => Passage.of(part))
+  dropouts.split_at_pauses(dropout, around, blocks).map(part => Passage.of(part))
 }
 
 fn Passage.is_healthy(self) -> Bool { not @is_dropout and diagnosis.suspect(@energy) is none }
@@ -555,26 +496,25 @@ fn join_even_pauses(passages: [Passage]) -> List<Passage> {
   groups
 }
 
-fn find_passages(blocks: Blocks, block_seconds: F64) -> List<Passage> {
+fn find_passages(blocks: Blocks) -> List<Passage> {
   claim are_harmless(result, blocks)
-  claim have_no_long_pauses(result, blocks, block_seconds)
+  claim have_no_long_pauses(result, blocks)
 
   points = changes.points_of(blocks)
-  rough = settled_passages(blocks, points, blocks.all(), block_seconds)
-  found = dropouts.find(blocks, rough.map(each => each.run()), block_seconds)
+  rough = settled_passages(blocks, points, blocks.all())
+  found = dropouts.find(blocks, rough.map(each => each.run()))
   passages = if found.is_empty() {
-    grouped_by_repair(rough, blocks.all(), blocks, block_seconds)
+    grouped_by_repair(rough, blocks.all(), blocks)
   } else {
-    passages_around(found, blocks, points, blocks.all(), block_seconds)
+    passages_around(found, blocks, points, blocks.all())
   }
 
-  searched = passages.flat_map(passage => searched_again(passage, blocks, points, block_seconds))
-  pieces =
-    parallel.filled_by(searched.size, at => split_at_pauses(searched, at, blocks, block_seconds))
+  searched = passages.flat_map(passage => searched_again(passage, blocks, points))
+  pieces = parallel.filled_by(searched.size, at => split_at_pauses(searched, at, blocks))
   join_even_pauses(pieces.flatten())
 }
 
-fn gather_evidence(passages: [Passage], block_seconds: F64) -> List<Evidence> {
+fn gather_evidence(passages: [Passage], blocks: Blocks) -> List<Evidence> {
   claim result.size == passages.size
   claim every at, passage in passages {
     result[at].is_followed == passage.is_dropout
@@ -585,7 +525,7 @@ fn gather_evidence(passages: [Passage], block_seconds: F64) -> List<Evidence> {
   var evidence = passages.map(each => each.evidence())
   for at, passage in passages {
     for later in at + 1..passages.size {
-      if F64(passages[later].first - passage.end) * block_seconds > mirror_distance { break }
+      if blocks.seconds(passages[later].first - passage.end) > mirror_distance { break }
       if diagnosis.take_turns(evidence[at], evidence[later]) {
         evidence[at].takes_turns = true
         evidence[later].takes_turns = true
@@ -597,7 +537,7 @@ fn gather_evidence(passages: [Passage], block_seconds: F64) -> List<Evidence> {
 }
 
 // Returns the parts of a passage that its long pauses leave.
-fn split_at_silences(blocks: Blocks, passage: Passage, block_seconds: F64) -> List<Run> {
+fn split_at_silences(blocks: Blocks, passage: Passage) -> List<Run> {
   claim every part in result {
     passage.first <= part.first and (part.end <= passage.end or part.end <= part.first)
   }
@@ -605,7 +545,7 @@ fn split_at_silences(blocks: Blocks, passage: Passage, block_seconds: F64) -> Li
   var parts = List<Run>(), part = Run { first: passage.first, end: passage.first }
   for at in passage.first..passage.end {
     if blocks.energy(at).is_silent() { continue }
-    if F64(at - part.end) * block_seconds >= long_pause {
+    if blocks.seconds(at - part.end) >= long_pause {
       parts.push(part)
       part.first = at
     }
@@ -635,13 +575,7 @@ fn stretch_of(part: Run, evidence: Evidence, blocks: Blocks, leave: [Fault]) -> 
 
 // Returns `part` as one stretch, or in pieces if it's to be raised and some of it would then be a
 // burst.
-fn split_at_bursts(
-  part: Run,
-  evidence: Evidence,
-  blocks: Blocks,
-  block_seconds: F64,
-  leave: [Fault],
-) -> List<Stretch> {
+fn split_at_bursts(part: Run, evidence: Evidence, blocks: Blocks, leave: [Fault]) -> List<Stretch> {
   claim every piece in result { piece.is_justified(leave) }
   claim every piece in result {
     if piece.finding == :certain(:dead_side) {
@@ -658,7 +592,7 @@ fn split_at_bursts(
   if not fault.has_level_gap { return [whole] }
 
   var pieces = List<Stretch>(), rest = part
-  for Run { first, end } in bursts.find(blocks, part, whole.energy, block_seconds) {
+  for Run { first, end } in bursts.find(blocks, part, whole.energy) {
     if rest.first < first {
       pieces.push(stretch_of(Run { ..rest, end: first }, evidence, blocks, leave))
     }
@@ -701,23 +635,23 @@ fn split_at_swells(stretch: Stretch, swelling: [Run]) -> List<Stretch> {
 }
 
 // Judges a short sound by itself. Whatever is wrong with it is only reported.
-fn left_alone(part: Run, blocks: Blocks, block_seconds: F64) -> Stretch {
+fn left_alone(part: Run, blocks: Blocks) -> Stretch {
   claim result.finding is not :certain(_)
 
   (energy, _) = blocks.sound(part)
   is_steady = diagnosis.has_dead_side(energy, is_steady: true)
-    and dropouts.find(blocks, [part], block_seconds).any(dropout => dropout.is_steady)
+    and dropouts.find(blocks, [part]).any(dropout => dropout.is_steady)
   finding = diagnosis.judge(Evidence { energy, seconds: 0.0, is_steady }, [])
   Stretch { first: part.first, end: part.end, finding, energy }
 }
 
 // Whether a part that long silences have cut off from its passage is short, and healthy by itself.
 // A dead side was found block by block, so only its pauses can be.
-fn is_lone_and_healthy(part: Run, evidence: Evidence, blocks: Blocks, block_seconds: F64) -> Bool {
+fn is_lone_and_healthy(part: Run, evidence: Evidence, blocks: Blocks) -> Bool {
   if evidence.is_followed and evidence.seconds > 0.0 { return false }
 
   (energy, count) = blocks.sound(part)
-  F64(count) * block_seconds < Fault.uneven.seconds_needed and diagnosis.suspect(energy) is none
+  blocks.seconds(count) < Fault.uneven.seconds_needed and diagnosis.suspect(energy) is none
 }
 
 // Returns the stretches of sound in a passage, given the parts that its long pauses leave.
@@ -726,7 +660,6 @@ fn judge_passage(
   parts: [Run],
   evidence: Evidence,
   blocks: Blocks,
-  block_seconds: F64,
   leave: [Fault],
 ) -> List<Stretch> {
   claim every stretch in result { stretch.is_justified(leave) }
@@ -740,22 +673,22 @@ fn judge_passage(
   }
 
   may_be_decoded = diagnosis.suspect(evidence.energy, evidence.is_steady) == :sum_difference
-  swelling = if may_be_decoded { swells.find(blocks, passage.run(), block_seconds) } else { [] }
+  swelling = if may_be_decoded { swells.find(blocks, passage.run()) } else { [] }
 
   var stretches = List<Stretch>()
   for part in parts {
-    if parts.size > 1 and is_lone_and_healthy(part, evidence, blocks, block_seconds) {
-      stretches.push(left_alone(part, blocks, block_seconds))
+    if parts.size > 1 and is_lone_and_healthy(part, evidence, blocks) {
+      stretches.push(left_alone(part, blocks))
       continue
     }
 
     for (run, is_moment) in split_at_moments(part, passage.moments, blocks) {
       if is_moment {
-        stretches.push(left_alone(run, blocks, block_seconds))
+        stretches.push(left_alone(run, blocks))
         continue
       }
 
-      for piece in split_at_bursts(run, evidence, blocks, block_seconds, leave) {
+      for piece in split_at_bursts(run, evidence, blocks, leave) {
         stretches += split_at_swells(piece, swelling)
       }
     }
@@ -766,7 +699,7 @@ fn judge_passage(
 
 // Returns a stretch in pieces, with its marked blocks left alone. Any silence between two pieces is
 // left out.
-fn set_apart(stretch: Stretch, marks: [Bool], blocks: Blocks, block_seconds: F64) -> List<Stretch> {
+fn set_apart(stretch: Stretch, marks: [Bool], blocks: Blocks) -> List<Stretch> {
   require marks.size == stretch.end - stretch.first
   claim every piece in result {
     if piece.finding is :certain(_) {
@@ -781,7 +714,7 @@ fn set_apart(stretch: Stretch, marks: [Bool], blocks: Blocks, block_seconds: F64
 
   blocks.split(stretch.run(), marks).map(run => {
     if marks[run.first - stretch.first] {
-      left_alone(run, blocks, block_seconds)
+      left_alone(run, blocks)
     } else {
       Stretch { ..stretch, first: run.first, end: run.end }
     }
@@ -789,12 +722,7 @@ fn set_apart(stretch: Stretch, marks: [Bool], blocks: Blocks, block_seconds: F64
 }
 
 // Returns a stretch in pieces, if it has short sounds whose polarity plainly isn't what was found.
-fn split_by_polarity(
-  stretch: Stretch,
-  alike: [Bool],
-  blocks: Blocks,
-  block_seconds: F64,
-) -> List<Stretch> {
+fn split_by_polarity(stretch: Stretch, alike: [Bool], blocks: Blocks) -> List<Stretch> {
   claim every piece in result {
     if piece.finding is :certain(fault) {
       piece.finding == stretch.finding
@@ -809,14 +737,10 @@ fn split_by_polarity(
 
   match stretch.finding {
     :certain(fault) | :uncertain(fault, _) if fault.has_flip =>
-      set_apart(stretch, alike[stretch.first..stretch.end], blocks, block_seconds)
+      set_apart(stretch, alike[stretch.first..stretch.end], blocks)
     // A dead side's even pause has no energy, and what's in it is only noise.
-    :healthy if stretch.energy.frames > 0 => set_apart(
-      stretch,
-      polarity.flipped_blocks(blocks, stretch.run(), block_seconds),
-      blocks,
-      block_seconds,
-    )
+    :healthy if stretch.energy.frames > 0 =>
+      set_apart(stretch, polarity.flipped_blocks(blocks, stretch.run()), blocks)
     else => [stretch]
   }
 }
@@ -856,38 +780,37 @@ spec fn Stretch.spares_healthy_sound(self, blocks: Blocks) -> Bool {
   @finding != :certain(:dead_side) or dropouts.has_nothing_healthy(blocks, @first, @end)
 }
 
-spec fn Stretch.spares_long_pauses(self, blocks: Blocks, block_seconds: F64) -> Bool {
+spec fn Stretch.spares_long_pauses(self, blocks: Blocks) -> Bool {
   @finding != :certain(:dead_side)
-    or dropouts.has_no_long_pause(blocks, @energy.weaker_side(), @first, @end, block_seconds)
+    or dropouts.has_no_long_pause(blocks, @energy.weaker_side(), @first, @end)
 }
 
-spec fn Stretch.spares_alike_sound(self, blocks: Blocks, block_seconds: F64) -> Bool {
+spec fn Stretch.spares_alike_sound(self, blocks: Blocks) -> Bool {
   :certain(fault) = @finding else return true
-  not fault.has_flip
-    or every at in @first..@end { not polarity.is_in_alike_sound(blocks, at, block_seconds) }
+  not fault.has_flip or every at in @first..@end { not polarity.is_in_alike_sound(blocks, at) }
 }
 
 // Returns stretches that cover all the blocks, in order.
-pub fn find_stretches(blocks: Blocks, block_seconds: F64, leave: [Fault]) -> List<Stretch> {
+pub fn find_stretches(blocks: Blocks, leave: [Fault]) -> List<Stretch> {
   claim every stretch in result { stretch.is_justified(leave) }
 
   // No healthy block is replaced as dead, however brief it is and whatever is around it.
   claim every stretch in result { stretch.spares_healthy_sound(blocks) }
 
   // Nor is a side replaced through 2 s in which it's never 10 dB down, whatever it has then.
-  claim every stretch in result { stretch.spares_long_pauses(blocks, block_seconds) }
+  claim every stretch in result { stretch.spares_long_pauses(blocks) }
 
   // No part of half a second whose sides are alike is inverted.
-  claim every stretch in result { stretch.spares_alike_sound(blocks, block_seconds) }
+  claim every stretch in result { stretch.spares_alike_sound(blocks) }
 
-  passages = find_passages(blocks, block_seconds)
-  parts = parallel.map(passages, passage => split_at_silences(blocks, passage, block_seconds))
+  passages = find_passages(blocks)
+  parts = parallel.map(passages, passage => split_at_silences(blocks, passage))
   var judged = List<Stretch>()
-  for index, evidence in gather_evidence(passages, block_seconds) {
-    judged += judge_passage(passages[index], parts[index], evidence, blocks, block_seconds, leave)
+  for index, evidence in gather_evidence(passages, blocks) {
+    judged += judge_passage(passages[index], parts[index], evidence, blocks, leave)
   }
 
-  alike = polarity.alike_blocks(blocks, block_seconds)
-  pieces = parallel.map(judged, each => split_by_polarity(each, alike, blocks, block_seconds))
+  alike = polarity.alike_blocks(blocks)
+  pieces = parallel.map(judged, each => split_by_polarity(each, alike, blocks))
   with_silences(pieces.flatten(), blocks.count())
 }

@@ -9,7 +9,7 @@ pub const dead = Finding.certain(:dead_side)
 pub data Survey { stretches: List<Stretch> }
 
 pub fn surveyed(blocks: [Block], block_seconds: F64 = 0.02, leave: [Fault] = []) -> Survey {
-  Survey { stretches: survey.find_stretches(packed(blocks), block_seconds, leave) }
+  Survey { stretches: survey.find_stretches(packed(blocks, block_seconds), leave) }
 }
 
 pub fn Survey.findings(self) -> List<Finding> { @stretches.map(stretch => stretch.finding) }

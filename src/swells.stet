@@ -6,7 +6,7 @@ import parallel
 import sorted
 import ./blocks { Blocks, Run }
 import ./diagnosis { Fault }
-import ./measure { Side }
+import ./measure { Side, faintest_power }
 import ./moments
 
 // The least standard deviation of each side's level in decibels, and the least correlation of the
@@ -22,13 +22,12 @@ const window_seconds = 4.0
 // A block's two levels, in decibels.
 type Levels { at: Size, left: F32, right: F32 }
 
-// A side with no signal at all counts as -120 dBFS.
 fn levels_at(blocks: Blocks, at: Size) -> Levels {
   energy = blocks.energy(at)
   Levels {
     at,
-    left: F32(measure.decibels(max(energy.level(:left), 1e-12))),
-    right: F32(measure.decibels(max(energy.level(:right), 1e-12))),
+    left: F32(measure.decibels(max(energy.level(:left), faintest_power))),
+    right: F32(measure.decibels(max(energy.level(:right), faintest_power))),
   }
 }
 
@@ -105,15 +104,15 @@ fn between_unlike_windows(levels: [Levels], window: Int) -> List<(Int, Int)> {
 
 // Returns the parts of a passage in which the sides rise and fall together, in order. Each begins
 // and ends with sound, and neither silence nor a rare, loud moment is evidence either way.
-pub fn find(blocks: Blocks, passage: Run, block_seconds: F64) -> List<Run> {
+pub fn find(blocks: Blocks, passage: Run) -> List<Run> {
   var levels =
     parallel.filled_by(passage.end - passage.first, at => levels_at(blocks, passage.first + at))
-  is_loud = moments.loud_blocks(Side.all, blocks, passage, block_seconds)
+  is_loud = moments.loud_blocks(Side.all, blocks, passage)
   levels.retain(
     each => not blocks.energy(each.at).is_silent() and not is_loud[each.at - passage.first]
   )
 
-  window = (window_seconds / block_seconds).ceil().to_int() else panic("a block takes some time")
+  window = blocks.count_for(window_seconds)
   var runs = List<Run>()
   for (first, end) in between_unlike_windows(levels, window) {
     run = Run {
@@ -121,7 +120,7 @@ pub fn find(blocks: Blocks, passage: Run, block_seconds: F64) -> List<Run> {
       end: if end == levels.size { passage.end } else { levels[end - 1].at + 1 },
     }
 
-    is_enough = F64(blocks.sound(run).1) * block_seconds >= Fault.sum_difference.seconds_needed
+    is_enough = blocks.sound_seconds(run) >= Fault.sum_difference.seconds_needed
     if is_enough and clearly_move_together(levels[first..end]) { runs.push(run) }
   }
 

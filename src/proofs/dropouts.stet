@@ -73,52 +73,40 @@ proof fn run_is_covered(
 }
 
 // Whether a piece of `whole` is only to be reported, or else has its energy and no long pause.
-pub spec fn Dropout.spares_long_pauses(
-  self,
-  whole: Dropout,
-  blocks: Blocks,
-  block_seconds: F64,
-) -> Bool {
+pub spec fn Dropout.spares_long_pauses(self, whole: Dropout, blocks: Blocks) -> Bool {
   @seconds == 0.0
-    or (identical(@energy, whole.energy)
-      and has_no_long_pause(blocks, whole.side, @first, @end, block_seconds))
+    or (identical(@energy, whole.energy) and has_no_long_pause(blocks, whole.side, @first, @end))
 }
 
-spec fn starts_no_long_pause(
-  blocks: Blocks,
-  dropout: Dropout,
-  first: Int,
-  end: Int,
-  block_seconds: F64,
-) -> Bool {
+spec fn starts_no_long_pause(blocks: Blocks, dropout: Dropout, first: Int, end: Int) -> Bool {
   every start in first..end {
     every stop in start + 1..dropout.end + 1 {
-      not is_long_pause(blocks, dropout.side, start, stop, block_seconds)
+      not is_long_pause(blocks, dropout.side, start, stop)
     }
   }
 }
 
 // A pause ends where the side is weak, or with its dropout. So none that's long starts there, or in
 // a pause that's short or silent.
-proof fn pause_ends(blocks: Blocks, dropout: Dropout, pause: Run, whole: Run, block_seconds: F64) {
+proof fn pause_ends(blocks: Blocks, dropout: Dropout, pause: Run, whole: Run) {
   require whole.first <= pause.first <= pause.end <= whole.end
   require pause.end >= dropout.end or is_down(blocks, dropout.side, pause.end)
-  claim starts_no_long_pause(blocks, dropout, pause.end, pause.end + 1, block_seconds)
-  claim if F64(whole.end - whole.first) * block_seconds < 2.0
+  claim starts_no_long_pause(blocks, dropout, pause.end, pause.end + 1)
+  claim if blocks.seconds(whole.end - whole.first) < 2.0
       or every at in whole.first..whole.end { not has_sound(blocks, at) } {
-    starts_no_long_pause(blocks, dropout, pause.first, pause.end, block_seconds)
+    starts_no_long_pause(blocks, dropout, pause.first, pause.end)
   }
 
-  if F64(whole.end - whole.first) * block_seconds < 2.0 {
+  if blocks.seconds(whole.end - whole.first) < 2.0 {
     prove every start in pause.first..pause.end {
-      every stop in start + 1..pause.end + 1 { not (F64(stop - start) * block_seconds >= 2.0) }
+      every stop in start + 1..pause.end + 1 { not (blocks.seconds(stop - start) >= 2.0) }
     } by {
-      shorter_is_short(stop - start, whole.end - whole.first, block_seconds)
+      shorter_is_short(stop - start, whole.end - whole.first, blocks)
     }
   }
 }
 
-proof fn shorter_is_short(count: Int, longer: Size, block_seconds: F64) {
-  require 0 < count <= longer, F64(longer) * block_seconds < 2.0
-  claim not (F64(count) * block_seconds >= 2.0)
+proof fn shorter_is_short(count: Int, longer: Size, blocks: Blocks) {
+  require 0 < count <= longer, blocks.seconds(longer) < 2.0
+  claim not (blocks.seconds(count) >= 2.0)
 }
