@@ -1,8 +1,8 @@
 // Reads the editor's list of decisions, which has a line for each span.
 import io
 import ./blocks { Blocks, Run }
-import ./decision { Decision, Gain, Raise }
-import ./measure { Energy, Side }
+import ./repair { Decision, Gain, Raise }
+import ./measure { Side }
 import ./survey { Stretch }
 import ./times
 import ./wav { Layout }
@@ -37,24 +37,16 @@ fn parse_gain(decibels: Str) -> Gain? {
   if 1.0 <= tenths <= 400.0 { Gain(10.0.pow(tenths / 200.0)) } else { none }
 }
 
-// The gain is worked out as for the program's own raise, so that the same gap gives the same mix.
 fn raise_to_even(blocks: Blocks, span: Run) -> Raise {
-  var sound = Energy {}
-  for at in span.first..span.end {
-    if not blocks.energy(at).is_silent() { sound.add(blocks.energy(at)) }
-  }
-
-  if sound.frames == 0 { fail Problem.all_silent }
-  gain = (max(sound.left, sound.right) / min(sound.left, sound.right)).sqrt()
-  Raise { side: sound.weaker_side(), gain: Gain.of(gain) else fail Problem.too_uneven }
+  (sound, count) = blocks.sound(span)
+  if count == 0 { fail Problem.all_silent }
+  Raise.by(sound.weaker_side(), Gain.of(sound.evening_gain()) else fail Problem.too_uneven)
 }
 
 fn parse_raise(words: [Str], blocks: Blocks, span: Run) -> Raise {
   match words {
-    ["raise", side, amount, "dB"] => Raise {
-      side: parse_side(side),
-      gain: parse_gain(amount) else fail Problem.bad_amount,
-    }
+    ["raise", side, amount, "dB"] =>
+      Raise.by(parse_side(side), parse_gain(amount) else fail Problem.bad_amount)
     ["even", "levels"] => raise_to_even(blocks, span)
     else => fail Problem.unclear
   }

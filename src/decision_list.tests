@@ -1,6 +1,6 @@
 import system { FakeDisk }
 import ./channels
-import ./decision { Repair }
+import ./repair { Repair }
 import ./measurements { block_with, span }
 import ./signals { packed }
 import ./wav_files { layout_of }
@@ -23,12 +23,12 @@ fn refusal(list: [u8], powers: [(F64, F64)] = [(0.04, 0.01); 50]) -> (Int, Text)
 fn at_line(number: Int, problem: Problem) -> (Int, Text)? { (number, problem.message) }
 
 test "every decision is understood" {
-  (tenfold, even) = (Raise { side: :left, gain: 10.0 }, Raise { side: :right, gain: 2.0 })
+  (tenfold, even) = (Raise.by(:left, 10.0), Raise.by(:right, 2.0))
   (words, repair) = each(
     ("invert left", Repair.invert(:left)),
     ("invert right", Repair.invert(:right)),
     ("raise left 20 dB", Repair.raise(tenfold)),
-    ("raise right 40.0 dB", Repair.raise(Raise { side: :right, gain: 100.0 })),
+    ("raise right 40.0 dB", Repair.raise(Raise.by(:right, 100.0))),
     ("even levels", Repair.raise(even)),
     ("invert right, raise left 20 dB", Repair.invert_and_raise(:right, tenfold)),
     ("invert\tleft ,even  levels", Repair.invert_and_raise(:left, even)),

@@ -1,6 +1,6 @@
 // Decides what's wrong with one passage of sound, and whether that's sure enough to act on.
-import ./decision { Decision }
-import ./measure { Energy }
+import ./repair { Decision, Gain, Raise, Repair }
+import ./measure { Energy, Side }
 
 // A wide gap between the levels may be a moment of panning, so those faults take longer to believe.
 pub table Fault      | seconds_needed: F64 | has_flip: Bool | has_level_gap: Bool {
@@ -9,6 +9,28 @@ pub table Fault      | seconds_needed: F64 | has_flip: Bool | has_level_gap: Boo
   uneven             | 2.0                 | false          | true
   flipped_and_uneven | 2.0                 | true           | true
   sum_difference     | 2.0                 | false          | false
+}
+
+// It's reported as the gap that was measured, which `Raise.by` could round the other way.
+fn raise_for(energy: Energy) -> Raise {
+  gain = Gain.of(energy.evening_gain()) else panic("a side that weak is dead")
+  Raise { side: energy.weaker_side(), gain, decibels: energy.balance().abs() }
+}
+
+// Returns the repair for this fault, in sound with that energy.
+pub fn Fault.repair(self, energy: Energy) -> Repair {
+  // It's the weak side that's replaced, and the live one is kept.
+  claim every live: Side {
+    if self == :dead_side and energy.is_stronger(live) { result == :copy_from(live) }
+  }
+
+  match self {
+    :flipped => :invert(:right)
+    :dead_side => :copy_from(energy.weaker_side().other())
+    :uneven => :raise(raise_for(energy))
+    :flipped_and_uneven => :invert_and_raise(:right, raise_for(energy))
+    :sum_difference => :decode(:left)
+  }
 }
 
 pub table Doubt | reason: Str {
@@ -126,10 +148,7 @@ fn is_clear(fault: Fault, energy: Energy) -> Bool {
 }
 
 // How much larger the weaker side's offset would be, if that side were raised to match the other.
-fn Evidence.offset_growth(self) -> F64 {
-  gain = (max(@energy.left, @energy.right) / min(@energy.left, @energy.right)).sqrt()
-  @offset.abs() * (gain - 1.0)
-}
+fn Evidence.offset_growth(self) -> F64 { @offset.abs() * (@energy.evening_gain() - 1.0) }
 
 fn doubt_about(fault: Fault, evidence: Evidence, leave: [Fault]) -> Doubt? {
   if not is_clear(fault, evidence.energy) { return :borderline }

@@ -70,3 +70,10 @@ test "steady noise takes turns with a lean that's nearly as wide" {
   expect are_mirror_images(steady, Evidence { energy: sound(-27.0, -45.0, 0.0), seconds: 10.0 })
   expect not are_mirror_images(steady, Evidence { energy: sound(-20.0, -25.0, 0.0), seconds: 10.0 })
 }
+
+test "a side is dead before its raise would be over 40 dB" {
+  (gap, correlation) = (each(-40.0, 40.0) + each(-1e-6, -1e-14, 0.0, 1e-14, 1e-6), each(-0.9, 0.9))
+  energy = sound(-10.0, -10.0 - gap, correlation)
+  fault = suspect(energy) else panic("the levels are uneven")
+  expect fault.repair(energy).mix().is_within(100.000001)
+}

@@ -1,9 +1,17 @@
 // Writes the repairs that are only proposed as a list of decisions, for the editor to prune.
-import ./blocks { Blocks }
+import ./blocks { Blocks, Run }
 import ./decision_list
 import ./report
 import ./survey { Stretch }
 import ./wav { Layout }
+
+// Returns a decision for those blocks, as a comment unless it would be read back as just them.
+fn decision_line(run: Run, repair: Str, layout: Layout, blocks: Blocks) -> Text {
+  line = "{report.time_at(layout, run.first)}  {report.time_at(layout, run.end)}  {repair}"
+
+  // Even a line that's accepted can miss its row, if its To only prints as the length.
+  if decision_list.span_of(line, layout, blocks) == run { line } else { "# {line}" }
+}
 
 // Returns none if the stretch's row proposes nothing.
 fn line_for(stretch: Stretch, layout: Layout, blocks: Blocks) -> Text? {
@@ -14,10 +22,7 @@ fn line_for(stretch: Stretch, layout: Layout, blocks: Blocks) -> Text? {
   }
 
   repair = try report.proposal(stretch)
-  line = "{report.time_at(layout, stretch.first)}  {report.time_at(layout, stretch.end)}  {repair}"
-
-  // Even a line that's accepted can miss its row, if its To only prints as the length.
-  if decision_list.span_of(line, layout, blocks) == stretch.run() { line } else { "# {line}" }
+  decision_line(stretch.run(), repair, layout, blocks)
 }
 
 pub fn text(layout: Layout, stretches: [Stretch], blocks: Blocks) -> Text {

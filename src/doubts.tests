@@ -50,10 +50,14 @@ test "each row that proposes a repair has a line, and no other row does" {
 test "a line that would be refused is a comment" {
   (end, gap, line) = each(
     (2, 4.0, "# 0:00.000  0:00.200  raise right 4.0 dB\n"),
-    (3, 40.1, "# 0:00.000  0:00.300  raise right 40.1 dB\n"),
-    (3, 40.04, "0:00.000  0:00.300  raise right 40.0 dB\n"),
+    (3, 39.96, "0:00.000  0:00.300  raise right 40.0 dB\n"),
   )
   expect text_of(layout_of(8000), [row(0, Size(end), doubted(:uneven), gap)]) == line
+
+  // No row proposes this much, since a side that weak is dead.
+  (layout, run) = (layout_of(8000), Run { first: 0, end: 3 })
+  expect decision_line(run, "raise right 40.1 dB", layout, blocks_in(layout))
+    == "# 0:00.000  0:00.300  raise right 40.1 dB"
 }
 
 test "a line is a comment if it would take in a last block that isn't its row's" {

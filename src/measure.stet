@@ -88,6 +88,9 @@ pub fn Energy.weaker_side(self) -> Side {
 // How many decibels louder the left is than the right. It's infinite if one side has no signal.
 pub fn Energy.balance(self) -> F64 { decibels(@left / @right) }
 
+// What the weaker side's samples have to be multiplied by, to match the other's level.
+pub fn Energy.evening_gain(self) -> F64 { (max(@left, @right) / min(@left, @right)).sqrt() }
+
 // 1 if the channels have the same waveform, -1 if one is upside down, and 0 if they're unrelated.
 pub fn Energy.correlation(self) -> F64 { @normalized(@cross) }
 

@@ -1,5 +1,5 @@
 // Makes up measurements and spans that have no samples behind them, for other tests.
-import ./decision { Decision }
+import ./repair { Decision }
 import ./measure { Block, Energy, Peaks }
 import ./survey { Stretch }
 

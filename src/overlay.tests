@@ -1,5 +1,5 @@
 import ./channels { Channels }
-import ./decision { Decision }
+import ./repair { Decision }
 import ./diagnosis { Finding }
 import ./measure
 import ./measurements { energy_with, span }

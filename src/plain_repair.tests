@@ -1,7 +1,7 @@
 // The plain version of a whole repair, from the findings to the samples. It follows README.md and
 // NOTES.md a block at a time, and shares none of the program's planning or mixing.
 import ./channels { Channels }
-import ./decision { Repair }
+import ./repair { Repair }
 import ./diagnosis { Fault }
 import ./measure { Energy }
 import ./pcm { Encoding }

@@ -7,10 +7,9 @@ part proofs/plan, proofs/trims
 
 import parallel
 import ./blocks { Blocks, Run }
-import ./decision
-import ./diagnosis { Fault }
+import ./repair { Repair }
 import ./dropouts { is_alive_in_silence, nearby_blocks }
-import ./measure { Energy, Peaks, Side }
+import ./measure { Peaks, Side }
 import ./mix { Blend, Mix, Ramp }
 import ./survey { Stretch }
 
@@ -24,30 +23,6 @@ const highest_weight = 101.0
 pub spec fn both_from(live: Side) -> Mix {
   blend = if live == :left { Blend { of_left: 1.0 } } else { Blend { of_right: 1.0 } }
   Mix { left: blend, right: blend }
-}
-
-pub fn repair_for(fault: Fault, energy: Energy) -> Mix {
-  // It's the weak side that's replaced, and the live one is kept.
-  claim every live: Side {
-    if fault == :dead_side and energy.is_stronger(live) { identical(result, both_from(live)) }
-  }
-
-  match fault {
-    :flipped => mix.gains(1.0, -1.0)
-    :dead_side => {
-      live = if energy.left > energy.right { mix.unchanged.left } else { mix.unchanged.right }
-      Mix { left: live, right: live }
-    }
-    :uneven | :flipped_and_uneven => {
-      louder = max(energy.left, energy.right)
-      polarity = if fault.has_flip { -1.0 } else { 1.0 }
-      mix.gains((louder / energy.left).sqrt(), polarity * (louder / energy.right).sqrt())
-    }
-    :sum_difference => Mix {
-      left: Blend { of_left: 1.0, of_right: 1.0 },
-      right: Blend { of_left: 1.0, of_right: -1.0 },
-    }
-  }
 }
 
 // What a block needs. One that's `free` is silent, and may hold a neighbor's crossfade. One
@@ -77,11 +52,7 @@ fn need_of(stretch: Stretch) -> Need {
     } else {
       :repair(repair.mix())
     }
-    :certain(fault) => {
-      repair = repair_for(fault, stretch.energy)
-      if not repair.is_within(highest_weight) { panic("a side that weak is dead") }
-      :repair(repair)
-    }
+    :certain(fault) => :repair(fault.repair(stretch.energy).mix())
   }
 }
 
@@ -289,11 +260,8 @@ fn Plan.mix(self, edge: Size) -> Mix { @target(edge)?.scaled(@gain(edge)) else m
 // Whether a stretch is given a mix that isn't its own repair.
 fn is_foreign(target: Mix?, stretch: Stretch) -> Bool {
   aim = target else return false
-  match stretch.finding {
-    :certain(fault) => aim != repair_for(fault, stretch.energy)
-    :decided(:repair(repair)) => aim != repair.mix()
-    :silent | :healthy | :uncertain(_, _) | :decided(:keep) => true
-  }
+  own = stretch.repair() else return true
+  aim != own.mix()
 }
 
 // A block with a neighbor's mix counts even if that's the same at both its edges, as it is in one
@@ -442,10 +410,10 @@ pub spec fn Plan.follows(self, stretch: Stretch) -> Bool {
         and (at == stretch.first or (@aim(at) else mix.unchanged) == repair.mix())
       :certain(fault) => (@aim(at) == @aim(at + 1) or @crossfades.has(Size(at)))
         and (if @aim(at) is some(aim) {
-          aim == repair_for(fault, stretch.energy) or @crossfades.has(Size(at))
+          aim == fault.repair(stretch.energy).mix() or @crossfades.has(Size(at))
         })
         and (at == stretch.first
-          or (@aim(at) is some(aim) and identical(aim, repair_for(fault, stretch.energy))))
+          or (@aim(at) is some(aim) and identical(aim, fault.repair(stretch.energy).mix())))
     }
   }
 }
@@ -472,7 +440,7 @@ pub proof fn dead_side_is_replaced(plan: Plan, stretch: Stretch, live: Side, blo
 
 // Outside the crossfades, both edges of a block in a span have just the mix that was asked for, or
 // that mix turned down.
-pub proof fn decided_mix_is_used(plan: Plan, span: Stretch, repair: decision.Repair, block: Size) {
+pub proof fn decided_mix_is_used(plan: Plan, span: Stretch, repair: Repair, block: Size) {
   require plan.follows(span), identical(span.finding, :decided(:repair(repair)))
   require span.first <= block < span.end, span.end - span.first >= 3
   require not plan.crossfades.has(block)

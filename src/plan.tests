@@ -1,6 +1,6 @@
 import ./channels { Channels }
-import ./decision
-import ./diagnosis { Finding }
+import ./repair { Gain, Raise }
+import ./diagnosis { Fault, Finding }
 import ./measure { Block }
 import ./measurements { energy_with }
 import ./pcm { Encoding }
@@ -35,7 +35,7 @@ test "each repair brings back even levels and channels that agree" {
     (Wiring.sum_difference, Fault.sum_difference),
   )
   var bytes = noise(wiring, 500).encoded(:int32)
-  repair = repair_for(fault, measure.block(:int32, bytes).energy)
+  repair = fault.repair(measure.block(:int32, bytes).energy).mix()
   expect Ramp { from: repair, to: repair }.apply(:int32, 500, edit bytes) is not none
 
   (repaired, original) =
@@ -69,9 +69,7 @@ fn crossfades_for(findings: [Finding]) -> List<Size> {
   Plan(stretches, packed(quiet_blocks(3 * findings.size)), 1.0).crossfades
 }
 
-fn raise_right(gain: decision.Gain) -> Finding {
-  :decided(:repair(:raise(decision.Raise { side: :right, gain })))
-}
+fn raise_right(gain: Gain) -> Finding { :decided(:repair(:raise(Raise.by(:right, gain)))) }
 
 test "a decision needs no crossfade to a neighbor with the same mix" {
   (mine, neighbor) = each(

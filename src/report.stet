@@ -2,7 +2,7 @@
 import parallel
 import unicode
 import ./blocks { Blocks }
-import ./decision { Raise, Repair }
+import ./repair { Raise, Repair }
 import ./diagnosis { Fault }
 import ./measure { Energy, decibels }
 import ./plan { Plan }
@@ -50,45 +50,19 @@ pub fn time_at(layout: Layout, block: Int) -> Text {
   time_text(frame_at(layout, block), layout.format.rate)
 }
 
-// Returns words for the fault, and for its repair.
-fn describe(fault: Fault, energy: Energy) -> (Text, Text) {
-  (strong, weak) = if energy.left > energy.right { ("left", "right") } else { ("right", "left") }
-  raise = "raise {weak} {decibel_text(energy.balance())}"
+fn fault_text(fault: Fault, energy: Energy) -> Text {
   match fault {
-    :flipped => ("flipped polarity", "invert right")
-    :dead_side => ("dead {weak}", "copy {strong} to {weak}")
-    :uneven => ("uneven levels", raise)
-    :flipped_and_uneven => ("flipped and uneven", "invert right, {raise}")
-    :sum_difference => ("sum and difference", "decode to left and right")
+    :flipped => "flipped polarity"
+    :dead_side => "dead {energy.weaker_side().name}"
+    :uneven => "uneven levels"
+    :flipped_and_uneven => "flipped and uneven"
+    :sum_difference => "sum and difference"
   }
 }
 
-// A flip can be sure while the levels are in doubt, or left.
-fn is_only_partly_repaired(fault: Fault, energy: Energy) -> Bool {
-  fault == :flipped and diagnosis.suspect(energy) != :flipped
-}
+fn raise_text(raise: Raise) -> Text { "raise {raise.side.name} {decibel_text(raise.decibels)}" }
 
-// Returns words for a sure finding, and for its repair.
-fn describe_sure(fault: Fault, energy: Energy) -> (Text, Text) {
-  (name, repair) = describe(fault, energy)
-  if not is_only_partly_repaired(fault, energy) { return (name, repair) }
-  ("{name}, uneven?", "{repair} (would also {describe(:uneven, energy).1})")
-}
-
-// Returns the whole repair that's proposed for a stretch, if its row says `would`.
-pub fn proposal(stretch: Stretch) -> Text? {
-  match stretch.finding {
-    :uncertain(fault, _) => describe(fault, stretch.energy).1
-    :certain(fault) if is_only_partly_repaired(fault, stretch.energy) =>
-      describe(:flipped_and_uneven, stretch.energy).1
-    :silent | :healthy | :certain(_) | :decided(_) => none
-  }
-}
-
-fn raise_text(raise: Raise) -> Text {
-  "raise {raise.side.name} {decibel_text(decibels(raise.gain * raise.gain))}"
-}
-
+// These are also the words of a decision, so a list of doubts can be read back as one.
 fn repair_text(repair: Repair) -> Text {
   match repair {
     :invert(side) => "invert {side.name}"
@@ -101,6 +75,21 @@ fn repair_text(repair: Repair) -> Text {
   }
 }
 
+// A flip can be sure while the levels are in doubt, or left.
+fn is_only_partly_repaired(stretch: Stretch) -> Bool {
+  stretch.finding == :certain(:flipped) and diagnosis.suspect(stretch.energy) != :flipped
+}
+
+// Returns the whole repair that's proposed for a stretch, if its row says `would`.
+pub fn proposal(stretch: Stretch) -> Text? {
+  match stretch.finding {
+    :uncertain(fault, _) => repair_text(fault.repair(stretch.energy))
+    :certain(_) if is_only_partly_repaired(stretch) =>
+      repair_text(Fault.flipped_and_uneven.repair(stretch.energy))
+    :silent | :healthy | :certain(_) | :decided(_) => none
+  }
+}
+
 fn Row.with_note_on_peaks(self, repair: Str) -> Text {
   trim = decibels(@lowest_trim * @lowest_trim)
   if trim > -0.05 { return repair }  // It would print as 0.0 dB.
@@ -108,16 +97,19 @@ fn Row.with_note_on_peaks(self, repair: Str) -> Text {
 }
 
 fn Row.finding_and_repair(self) -> (Text, Text) {
+  energy = @stretch.energy
   match @stretch.finding {
     :silent => ("silent", "none")
     :healthy => ("healthy", "none")
     :uncertain(fault, doubt) => {
-      (name, repair) = describe(fault, @stretch.energy)
-      ("{name}?", "none, as {doubt.reason} (would {repair})")
+      proposed = repair_text(fault.repair(energy))
+      ("{fault_text(fault, energy)}?", "none, as {doubt.reason} (would {proposed})")
     }
     :certain(fault) => {
-      (name, repair) = describe_sure(fault, @stretch.energy)
-      (name, @with_note_on_peaks(repair))
+      (name, made) = (fault_text(fault, energy), repair_text(fault.repair(energy)))
+      if not is_only_partly_repaired(@stretch) { return (name, @with_note_on_peaks(made)) }
+      raise = repair_text(Fault.uneven.repair(energy))
+      ("{name}, uneven?", @with_note_on_peaks("{made} (would also {raise})"))
     }
     :decided(:keep) => ("your decision", "none")
     :decided(:repair(repair)) => ("your decision", @with_note_on_peaks(repair_text(repair)))

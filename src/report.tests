@@ -1,4 +1,5 @@
 import ./measurements { energy_with, power_of, span }
+import ./repair { Decision }
 import ./times
 import ./wav_files { layout_of }
 
@@ -75,13 +76,22 @@ test "a proposal is what its row says it would do, without any note on peaks" (
     }
 }
 
-fn decided_row(decided: decision.Decision, lowest_trim: F64 = 1.0) -> (Text, Text) {
+test "a proposed raise is the gap as it's measured, even where that's about to round up" {
+  gap = F64(each(30..399)) / 10.0 + 0.05
+  for nudge in -8..=8 {
+    energy = energy_with(0.3 * power_of(gap) * (1.0 + F64(nudge) * F64.epsilon()), 0.3)
+    stretch = Stretch { first: 0, end: 3, finding: :uncertain(:uneven, :borderline), energy }
+    expect proposal(stretch) == "raise right {energy.balance().to_fixed(1)} dB"
+  }
+}
+
+fn decided_row(decided: Decision, lowest_trim: F64 = 1.0) -> (Text, Text) {
   stretch = span(0, 3, decided)
   Row { stretch, before: Energy {}, after: Energy {}, lowest_trim }.finding_and_repair()
 }
 
 test "a decided row has its repair, and any note on peaks" {
-  repair = Repair.invert_and_raise(:left, Raise { side: :right, gain: 2.0 })
+  repair = Repair.invert_and_raise(:left, Raise.by(:right, 2.0))
   expect decided_row(:keep) == ("your decision", "none")
   expect decided_row(:repair(repair)) == ("your decision", "invert left, raise right 6.0 dB")
   expect decided_row(:repair(:swap_sides), 0.5).1 == "swap sides; peaks turned down by up to 6.0 dB"

@@ -8,6 +8,7 @@ import ./dropouts { Dropout }
 import ./measure { Energy, Side }
 import ./moments { Moments }
 import ./polarity
+import ./repair { Repair }
 import ./swells
 
 // The blocks from `first` up to `end`. `energy` is what the finding was based on: the sound of the
@@ -22,6 +23,15 @@ pub data Stretch {
 }
 
 pub fn Stretch.run(self) -> Run { Run { first: @first, end: @end } }
+
+// Returns the repair that's made, and none if there's only a proposal.
+pub fn Stretch.repair(self) -> Repair? {
+  match @finding {
+    :certain(fault) => fault.repair(@energy)
+    :decided(:repair(chosen)) => chosen
+    :silent | :healthy | :uncertain(_, _) | :decided(:keep) => none
+  }
+}
 
 pub fn Stretch.cut(self, first: Size, end: Size) -> Stretch {
   if first == @first and end == @end { return self }

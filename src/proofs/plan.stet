@@ -30,7 +30,7 @@ spec fn suits(need: Need, stretch: Stretch) -> Bool {
       need is :idle and repair.mix() == mix.unchanged
     }
     :certain(fault) =>
-      need is :repair(chosen) and identical(chosen, repair_for(fault, stretch.energy))
+      need is :repair(chosen) and identical(chosen, fault.repair(stretch.energy).mix())
   }
 }
 
@@ -119,6 +119,6 @@ spec fn aims_suit(spans: [Span], stretch: Stretch, at: Int) -> Bool {
     :decided(:repair(repair)) =>
       at == stretch.first or (target_in(spans, at) else mix.unchanged) == repair.mix()
     :certain(fault) => at == stretch.first
-      or (target_in(spans, at) is some(aim) and identical(aim, repair_for(fault, stretch.energy)))
+      or (target_in(spans, at) is some(aim) and identical(aim, fault.repair(stretch.energy).mix()))
   }
 }

@@ -1,4 +1,4 @@
-// What the editor can decide for a span, and the mix that each decision stands for.
+// The repairs, whether the program or the editor chooses them, and the mix that each stands for.
 import ./measure { Side }
 import ./mix { Blend, Mix }
 
@@ -6,7 +6,12 @@ import ./mix { Blend, Mix }
 // measured as a little more, so there's room for rounding.
 pub type Gain = F64 where 1.0 <= it <= 100.000001
 
-pub data Raise { side: Side, gain: Gain }
+// `decibels` is the amount that's reported.
+pub data Raise { side: Side, gain: Gain, decibels: F64 }
+
+pub fn Raise.by(side: Side, gain: Gain) -> Raise {
+  Raise { side, gain, decibels: measure.decibels(gain * gain) }
+}
 
 pub type Repair =
   | invert(Side)
@@ -16,6 +21,7 @@ pub type Repair =
   | swap_sides
   | decode(sum: Side)
 
+// What the editor can decide for a span.
 pub type Decision = keep | repair(Repair)
 
 fn polarity(side: Side, inverted: Side) -> F64 {
@@ -26,7 +32,7 @@ fn Raise.gain_on(self, side: Side) -> F64 {
   if side == @side { @gain } else { 1.0 }
 }
 
-// What the editor's words ask of one side of a frame.
+// What a repair's words ask of one side of a frame.
 pub spec fn Repair.asks_for(self, side: Side, left: F64, right: F64) -> F64 {
   (own, other) = if side == :left { (left, right) } else { (right, left) }
   match self {
