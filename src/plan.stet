@@ -16,8 +16,11 @@ import ./survey { Stretch }
 // Turning down and back up goes no faster than this factor in each block, which is 0.5 dB.
 const trim_slope = 1.059
 
-// A repair raises a side by 40 dB at most. One that's any weaker is dead, or the raise is refused.
+// These only bound the weights for the proofs, which need them to be under 128. A repair's are at
+// most 100, or 40 dB, and the mix where two repairs meet lies between theirs. Each bound leaves
+// room for one more rounding.
 const highest_weight = 101.0
+const highest_aim = highest_weight + 1.0
 
 // The mix that puts one side, as it is, on both.
 pub spec fn both_from(live: Side) -> Mix {
@@ -121,7 +124,7 @@ fn mix_between(before: Need, after: Need) -> Mix? {
   claim if before is :untouched or after is :untouched { result is none }
   claim if result is not none { before is :repair(_) or after is :repair(_) }
   claim if before.is_moderate() and after.is_moderate() and result is some(aim) {
-    aim.is_within(102.0)
+    aim.is_within(highest_aim)
   }
 
   // One stretch's raise never reaches into the other's sound, where that side may be at full level.
@@ -145,35 +148,35 @@ fn mix_inside(need: Need) -> Mix? {
 }
 
 // The edges from `first` up to `end`, which all aim for one mix, or are all as recorded.
-type Span { first: Size, end: Size, target: Mix? }
-  claim if @target is some(aim) { aim.is_within(102.0) }
+type Segment { first: Size, end: Size, target: Mix? }
+  claim if @target is some(aim) { aim.is_within(highest_aim) }
 
-// Returns spans that cover the edges in order.
-fn spans_of(parts: [Part], count: Size) -> List<Span> {
+// Returns segments that cover the edges in order.
+fn segments_of(parts: [Part], count: Size) -> List<Segment> {
   proved require parts_cover(parts, count)
-  claim spans_cover(result, count + 1) and spans_suit(result, parts)
+  claim segments_cover(result, count + 1) and segments_suit(result, parts)
 
   prove every j in 0..parts.size {
     every i in 0..j { parts[i].end <= parts[j].first }
   }
 
-  var spans = List<Span>(), previous = Need.free, edge: Size = 0
+  var segments = List<Segment>(), previous = Need.free, edge: Size = 0
   for index, Part { first, end, need } in parts {
     invariant edge == if index == 0 { 0 } else { parts[index - 1].end }
     invariant if index > 0 { identical(previous, parts[index - 1].need) }
     invariant previous.is_moderate()
-    invariant spans_cover(spans, edge) and spans_suit(spans, parts)
+    invariant segments_cover(segments, edge) and segments_suit(segments, parts)
 
-    spans.push(Span { first, end: first + 1, target: mix_between(previous, need) })
+    segments.push(Segment { first, end: first + 1, target: mix_between(previous, need) })
     if first + 1 < end {
-      spans.push(Span { first: first + 1, end, target: mix_inside(need) })
+      segments.push(Segment { first: first + 1, end, target: mix_inside(need) })
     }
 
     (previous, edge) = (need, end)
   }
 
-  spans.push(Span { first: edge, end: edge + 1, target: mix_between(previous, :free) })
-  spans
+  segments.push(Segment { first: edge, end: edge + 1, target: mix_between(previous, :free) })
+  segments
 }
 
 // A gain under 1 at one edge, which keeps its target from clipping.
@@ -182,33 +185,39 @@ type Trim { edge: Int, gain: F64 }
 
 // Block n lies between edges n and n + 1. `trims` are in order, and an edge with none has its full
 // gain. `crossfades` lists the blocks that hold one, in order.
-pub type Plan { spans: List<Span>, trims: List<Trim>, pub readonly crossfades: List<Size> }
-  claim @spans.size > 0 and spans_cover(@spans, @spans[@spans.size - 1].end)
+pub type Plan { segments: List<Segment>, trims: List<Trim>, pub readonly crossfades: List<Size> }
+  claim @segments.size > 0 and segments_cover(@segments, @segments[@segments.size - 1].end)
   claim are_in_order(@trims, 1)
 
 // What an edge aims for, found the slow way.
-spec fn target_in(spans: [Span], edge: Int) -> Mix? {
+spec fn target_in(segments: [Segment], edge: Int) -> Mix? {
   opaque
 
-  claim if result is some(aim) { aim.is_within(102.0) }
+  claim if result is some(aim) { aim.is_within(highest_aim) }
 
-  if spans.find_where(span => edge < span.end) is some(at) { spans[at].target } else { none }
+  if segments.find_where(segment => edge < segment.end) is some(at) {
+    segments[at].target
+  } else {
+    none
+  }
 }
 
-fn span_at(spans: [Span], edge: Size) -> Span {
-  proved require spans.size > 0 and spans_cover(spans, spans[spans.size - 1].end)
+fn segment_at(segments: [Segment], edge: Size) -> Segment {
+  proved require segments.size > 0 and segments_cover(segments, segments[segments.size - 1].end)
   claim result.first <= edge < result.end
   claim every other in result.first..result.end {
-    identical(target_in(spans, other), result.target)
+    identical(target_in(segments, other), result.target)
   }
 
-  at = spans.partition_point(span => span.end <= edge)
-  span = spans[at]
-  prove every other in span.first..span.end { identical(target_in(spans, other), span.target) } by {
-    span_has_target(spans, spans[spans.size - 1].end, at, other)
+  at = segments.partition_point(segment => segment.end <= edge)
+  segment = segments[at]
+  prove every other in segment.first..segment.end {
+    identical(target_in(segments, other), segment.target)
+  } by {
+    segment_has_target(segments, segments[segments.size - 1].end, at, other)
   }
 
-  span
+  segment
 }
 
 fn Plan.trims_from(self, edge: Size) -> [Trim] {
@@ -227,11 +236,11 @@ fn Plan.gain(self, edge: Size) -> F64 {
 fn Plan.target(self, edge: Size) -> Mix? {
   claim identical(result, @aim(edge))
 
-  span_at(@spans, edge).target
+  segment_at(@segments, edge).target
 }
 
 // The mix that an edge aims for before it's turned down, or none if it's as recorded.
-pub spec fn Plan.aim(self, edge: Int) -> Mix? { target_in(@spans, edge) }
+pub spec fn Plan.aim(self, edge: Int) -> Mix? { target_in(@segments, edge) }
 
 // Whether a block is to be left exactly as it is.
 pub spec fn Plan.copies(self, block: Int) -> Bool {
@@ -266,15 +275,16 @@ fn is_foreign(target: Mix?, stretch: Stretch) -> Bool {
 
 // A block with a neighbor's mix counts even if that's the same at both its edges, as it is in one
 // block of silence, or of another repair, between two repairs that are the same.
-spec fn is_crossfade(spans: [Span], stretch: Stretch, at: Int) -> Bool {
-  target_in(spans, at) != target_in(spans, at + 1) or is_foreign(target_in(spans, at), stretch)
+spec fn is_crossfade(segments: [Segment], stretch: Stretch, at: Int) -> Bool {
+  target_in(segments, at) != target_in(segments, at + 1)
+    or is_foreign(target_in(segments, at), stretch)
 }
 
-fn find_crossfades(spans: [Span], stretches: [Stretch]) -> List<Size> {
-  proved require spans.size > 0 and spans_cover(spans, spans[spans.size - 1].end)
+fn find_crossfades(segments: [Segment], stretches: [Stretch]) -> List<Size> {
+  proved require segments.size > 0 and segments_cover(segments, segments[segments.size - 1].end)
   claim every stretch in stretches {
     every at in stretch.first..stretch.end {
-      if is_crossfade(spans, stretch, at) { result.has(Size(at)) }
+      if is_crossfade(segments, stretch, at) { result.has(Size(at)) }
     }
   }
 
@@ -283,16 +293,16 @@ fn find_crossfades(spans: [Span], stretches: [Stretch]) -> List<Size> {
     var at = stretch.first
     while at < stretch.end {
       invariant every block in stretch.first..at {
-        if is_crossfade(spans, stretch, block) { crossfades.has(Size(block)) }
+        if is_crossfade(segments, stretch, block) { crossfades.has(Size(block)) }
       }
 
-      span = span_at(spans, at)
-      (start, end) = (span.target, span_at(spans, at + 1).target)
+      segment = segment_at(segments, at)
+      (start, end) = (segment.target, segment_at(segments, at + 1).target)
       if start != end or is_foreign(start, stretch) {
         crossfades.push(at)
         at += 1
       } else {
-        at = max(at + 1, span.end - 1)
+        at = max(at + 1, segment.end - 1)
       }
     }
   }
@@ -309,24 +319,25 @@ fn safe_trim(target: Mix, peaks: Peaks, ceiling: F64) -> F64 {
   if bound > limit { limit / bound } else { 1.0 }
 }
 
-// Turns each of a span's edges down as far as the blocks on its two sides need.
-fn needed_trims(span: Span, blocks: Blocks, ceiling: F64) -> List<Trim> {
-  require ceiling > 0.0, span.first < span.end <= blocks.count() + 1
-  claim are_in_order(result, 1) and every trim in result { span.first <= trim.edge < span.end }
-  claim if span.target is some(target) {
-    every edge in span.first..span.end { make_room(result, edge, target, blocks, ceiling) }
+// Turns each of a segment's edges down as far as the blocks on its two sides need.
+fn needed_trims(segment: Segment, blocks: Blocks, ceiling: F64) -> List<Trim> {
+  require ceiling > 0.0, segment.first < segment.end <= blocks.count() + 1
+  claim are_in_order(result, 1)
+    and every trim in result { segment.first <= trim.edge < segment.end }
+  claim if segment.target is some(target) {
+    every edge in segment.first..segment.end { make_room(result, edge, target, blocks, ceiling) }
   }
 
-  target = span.target else return []
+  target = segment.target else return []
   var trims = List<Trim>(), before = 1.0
-  if span.first > 0 {
-    before = safe_trim(target, blocks.peaks(span.first - 1), ceiling)
+  if segment.first > 0 {
+    before = safe_trim(target, blocks.peaks(segment.first - 1), ceiling)
   }
 
-  for edge in span.first..span.end {
+  for edge in segment.first..segment.end {
     invariant 0.0 <= before <= 1.0 and identical(before, room_in(edge - 1, target, blocks, ceiling))
-    invariant are_in_order(trims, 1) and every trim in trims { span.first <= trim.edge < edge }
-    invariant every done in span.first..edge { make_room(trims, done, target, blocks, ceiling) }
+    invariant are_in_order(trims, 1) and every trim in trims { segment.first <= trim.edge < edge }
+    invariant every done in segment.first..edge { make_room(trims, done, target, blocks, ceiling) }
 
     after = if edge < blocks.count() { safe_trim(target, blocks.peaks(edge), ceiling) } else { 1.0 }
     if before < 1.0 or after < 1.0 { trims.push(Trim { edge, gain: min(before, after) }) }
@@ -368,31 +379,31 @@ fn eased(trims: [Trim], step: Int, last: Int) -> List<Trim> {
 }
 
 // Returns the trims that all the edges need, in order.
-fn trims_for(spans: [Span], blocks: Blocks, ceiling: F64) -> List<Trim> {
-  proved require spans_cover(spans, blocks.count() + 1)
+fn trims_for(segments: [Segment], blocks: Blocks, ceiling: F64) -> List<Trim> {
+  proved require segments_cover(segments, blocks.count() + 1)
   require ceiling > 0.0
   claim are_in_order(result, 1)
-  claim every span in spans { make_room_along(result, span, blocks, ceiling) }
+  claim every segment in segments { make_room_along(result, segment, blocks, ceiling) }
 
-  lists = parallel.map(spans, span => needed_trims(span, blocks, ceiling))
+  lists = parallel.map(segments, segment => needed_trims(segment, blocks, ceiling))
   var needed = List<Trim>()
   for at, more in lists {
     invariant are_in_order(needed, 1)
-      and every trim in needed { at > 0 and trim.edge < spans[at - 1].end }
-    invariant every span in spans[..at] { make_room_along(needed, span, blocks, ceiling) }
+      and every trim in needed { at > 0 and trim.edge < segments[at - 1].end }
+    invariant every segment in segments[..at] { make_room_along(needed, segment, blocks, ceiling) }
 
     needed.extend(more)
 
-    proof lower_trims_make_room(more, needed, spans[at], blocks, ceiling)
+    proof lower_trims_make_room(more, needed, segments[at], blocks, ceiling)
   }
 
   released = eased(needed, 1, blocks.count()).reversed()
   trims = eased(released, -1, 0).reversed()
   prove every trim in needed { turn_down(released, trim.edge, trim.gain) }
   prove every trim in released { turn_down(trims, trim.edge, trim.gain) }
-  prove every span in spans { make_room_along(trims, span, blocks, ceiling) } by {
-    lower_trims_make_room(needed, released, span, blocks, ceiling)
-    lower_trims_make_room(released, trims, span, blocks, ceiling)
+  prove every segment in segments { make_room_along(trims, segment, blocks, ceiling) } by {
+    lower_trims_make_room(needed, released, segment, blocks, ceiling)
+    lower_trims_make_room(released, trims, segment, blocks, ceiling)
   }
 
   trims
@@ -461,16 +472,16 @@ pub fn Plan.new(stretches: [Stretch], blocks: Blocks, ceiling: F64) -> Plan {
   claim every block in 0..blocks.count() { result.has_room(block, blocks.peaks(block), ceiling) }
 
   parts = needs_of(stretches, blocks)
-  spans = spans_of(parts, blocks.count())
-  trims = trims_for(spans, blocks, ceiling)
-  crossfades = find_crossfades(spans, stretches)
+  segments = segments_of(parts, blocks.count())
+  trims = trims_for(segments, blocks, ceiling)
+  crossfades = find_crossfades(segments, stretches)
   prove every index, stretch in stretches {
-    every at in stretch.first..stretch.end { aims_suit(spans, stretch, at) }
+    every at in stretch.first..stretch.end { aims_suit(segments, stretch, at) }
   } by {
-    block_suits(spans, parts, stretches, blocks.count(), index, at)
+    block_suits(segments, parts, stretches, blocks.count(), index, at)
   }
 
-  plan = Plan { spans, trims, crossfades }
+  plan = Plan { segments, trims, crossfades }
   prove every block in 0..blocks.count() { plan.has_room(block, blocks.peaks(block), ceiling) } by {
     edge_has_room(plan, block, blocks, ceiling)
     edge_has_room(plan, block + 1, blocks, ceiling)
@@ -489,9 +500,9 @@ pub fn Plan.ramp(self, block: Size) -> Ramp? {
 
 // Returns the end of a run of blocks that starts with `block`, and all have its ramp.
 fn Plan.end_of_run(self, block: Size) -> Size {
-  span = span_at(@spans, block)
-  next_trim = if span.target is none { none } else { @trims_from(block).first()?.edge }
-  max(min(span.end, next_trim else span.end) - 1, block + 1)
+  segment = segment_at(@segments, block)
+  next_trim = if segment.target is none { none } else { @trims_from(block).first()?.edge }
+  max(min(segment.end, next_trim else segment.end) - 1, block + 1)
 }
 
 // Passes on the blocks in `part`, in runs that each have one ramp or none.

@@ -1,4 +1,4 @@
-// The steps from the stretches, by way of parts and spans, to what each edge aims for.
+// The steps from the stretches, by way of parts and segments, to what each edge aims for.
 part of plan
 
 spec fn parts_cover(parts: [Part], count: Int) -> Bool {
@@ -34,10 +34,11 @@ spec fn suits(need: Need, stretch: Stretch) -> Bool {
   }
 }
 
-spec fn spans_cover(spans: [Span], edges: Int) -> Bool {
-  (every i, span in spans {
-    span.first < span.end <= edges and span.first == if i == 0 { 0 } else { spans[i - 1].end }
-  }) and edges == if spans.size == 0 { 0 } else { spans[spans.size - 1].end }
+spec fn segments_cover(segments: [Segment], edges: Int) -> Bool {
+  (every i, segment in segments {
+    segment.first < segment.end <= edges
+      and segment.first == if i == 0 { 0 } else { segments[i - 1].end }
+  }) and edges == if segments.size == 0 { 0 } else { segments[segments.size - 1].end }
 }
 
 // Whether the edges of a part with this need may aim for the target.
@@ -49,26 +50,28 @@ spec fn allows(need: Need, target: Mix?, is_inside: Bool) -> Bool {
   }
 }
 
-spec fn spans_suit(spans: [Span], parts: [Part]) -> Bool {
-  every span in spans {
+spec fn segments_suit(segments: [Segment], parts: [Part]) -> Bool {
+  every segment in segments {
     every part in parts {
-      if span.first <= part.end and part.first < span.end {
+      if segment.first <= part.end and part.first < segment.end {
         allows(
           part.need,
-          span.target,
-          span.first < part.end and part.first + 1 < span.end and part.first + 1 < part.end,
+          segment.target,
+          segment.first < part.end and part.first + 1 < segment.end and part.first + 1 < part.end,
         )
       }
     }
   }
 }
 
-proof fn span_has_target(spans: [Span], edges: Int, at: Int, edge: Int) {
-  require spans_cover(spans, edges), 0 <= at < spans.size, spans[at].first <= edge < spans[at].end
-  claim identical(target_in(spans, edge), spans[at].target)
+proof fn segment_has_target(segments: [Segment], edges: Int, at: Int, edge: Int) {
+  require segments_cover(segments, edges),
+    0 <= at < segments.size,
+    segments[at].first <= edge < segments[at].end
+  claim identical(target_in(segments, edge), segments[at].target)
 
-  prove every j in 0..spans.size {
-    every i in 0..j { spans[i].end <= spans[j].first }
+  prove every j in 0..segments.size {
+    every i in 0..j { segments[i].end <= segments[j].first }
   }
 }
 
@@ -84,15 +87,15 @@ proof fn some_part_has(parts: [Part], count: Int, at: Int) {
   claim any part in parts { part.first <= at < part.end }
 }
 
-proof fn edge_is_allowed(spans: [Span], edges: Int, parts: [Part], part: Part, edge: Int) {
-  require spans_cover(spans, edges), spans_suit(spans, parts), edge < edges
+proof fn edge_is_allowed(segments: [Segment], edges: Int, parts: [Part], part: Part, edge: Int) {
+  require segments_cover(segments, edges), segments_suit(segments, parts), edge < edges
   require any each in parts { identical(each, part) }
   require part.first <= edge <= part.end
-  claim allows(part.need, target_in(spans, edge), part.first < edge < part.end)
+  claim allows(part.need, target_in(segments, edge), part.first < edge < part.end)
 }
 
 proof fn block_suits(
-  spans: [Span],
+  segments: [Segment],
   parts: [Part],
   stretches: [Stretch],
   count: Int,
@@ -100,25 +103,26 @@ proof fn block_suits(
   at: Int,
 ) {
   require parts_cover(parts, count), parts_suit(parts, stretches)
-  require spans_cover(spans, count + 1), spans_suit(spans, parts)
+  require segments_cover(segments, count + 1), segments_suit(segments, parts)
   require 0 <= index < stretches.size, stretches[index].first <= at < stretches[index].end <= count
-  claim aims_suit(spans, stretches[index], at)
+  claim aims_suit(segments, stretches[index], at)
 
   some_part_has(parts, count, at)
   if parts.first_where(part => part.first <= at < part.end) is some(part) {
-    edge_is_allowed(spans, count + 1, parts, part, at)
-    edge_is_allowed(spans, count + 1, parts, part, at + 1)
+    edge_is_allowed(segments, count + 1, parts, part, at)
+    edge_is_allowed(segments, count + 1, parts, part, at + 1)
   }
 }
 
-spec fn aims_suit(spans: [Span], stretch: Stretch, at: Int) -> Bool {
+spec fn aims_suit(segments: [Segment], stretch: Stretch, at: Int) -> Bool {
   match stretch.finding {
     :healthy | :uncertain(_, _) | :decided(:keep) =>
-      target_in(spans, at) is none and target_in(spans, at + 1) is none
+      target_in(segments, at) is none and target_in(segments, at + 1) is none
     :silent => true
     :decided(:repair(repair)) =>
-      at == stretch.first or (target_in(spans, at) else mix.unchanged) == repair.mix()
+      at == stretch.first or (target_in(segments, at) else mix.unchanged) == repair.mix()
     :certain(fault) => at == stretch.first
-      or (target_in(spans, at) is some(aim) and identical(aim, fault.repair(stretch.energy).mix()))
+      or (target_in(segments, at) is some(aim)
+        and identical(aim, fault.repair(stretch.energy).mix()))
   }
 }

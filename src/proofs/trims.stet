@@ -1,4 +1,4 @@
-// The steps from the trims that each span needs to the gain at every edge.
+// The steps from the trims that each segment needs to the gain at every edge.
 part of plan
 
 spec fn comes_before(edge: Int, other: Int, step: Int) -> Bool {
@@ -26,32 +26,32 @@ spec fn make_room(trims: [Trim], edge: Int, target: Mix, blocks: Blocks, ceiling
     and turn_down(trims, edge, room_in(edge, target, blocks, ceiling))
 }
 
-spec fn make_room_along(trims: [Trim], span: Span, blocks: Blocks, ceiling: F64) -> Bool {
-  target = span.target else return true
-  every edge in span.first..span.end { make_room(trims, edge, target, blocks, ceiling) }
+spec fn make_room_along(trims: [Trim], segment: Segment, blocks: Blocks, ceiling: F64) -> Bool {
+  target = segment.target else return true
+  every edge in segment.first..segment.end { make_room(trims, edge, target, blocks, ceiling) }
 }
 
 proof fn lower_trims_make_room(
   trims: [Trim],
   lower: [Trim],
-  span: Span,
+  segment: Segment,
   blocks: Blocks,
   ceiling: F64,
 ) {
-  require make_room_along(trims, span, blocks, ceiling)
+  require make_room_along(trims, segment, blocks, ceiling)
   require every trim in trims { turn_down(lower, trim.edge, trim.gain) }
-  claim make_room_along(lower, span, blocks, ceiling)
+  claim make_room_along(lower, segment, blocks, ceiling)
 }
 
 proof fn edge_has_room(plan: Plan, edge: Size, blocks: Blocks, ceiling: F64) {
-  require spans_cover(plan.spans, blocks.count() + 1), edge <= blocks.count(), ceiling > 0.0
-  require every span in plan.spans { make_room_along(plan.trims, span, blocks, ceiling) }
+  require segments_cover(plan.segments, blocks.count() + 1), edge <= blocks.count(), ceiling > 0.0
+  require every segment in plan.segments { make_room_along(plan.trims, segment, blocks, ceiling) }
   claim if plan.aim(edge) is some(aim) {
     plan.gain(edge) <= room_in(edge - 1, aim, blocks, ceiling)
       and plan.gain(edge) <= room_in(edge, aim, blocks, ceiling)
   }
 
-  if plan.spans.find_where(span => edge < span.end) is some(at) {
+  if plan.segments.find_where(segment => edge < segment.end) is some(at) {
     if plan.aim(edge) is some(aim) { prove make_room(plan.trims, edge, aim, blocks, ceiling) }
   }
 }
