@@ -1,9 +1,7 @@
 // Every block of a recording, in as little memory as holds its measurements exactly.
 import ./measure { Block, Energy, Offsets, Peaks, Side }
 import ./pcm { Encoding }
-
-// The blocks from `first` up to, but not including, `end`.
-pub data Run { first: Size, end: Size }
+import ./runs { Run }
 
 // The rest of an energy follows from these.
 type Sums { left: F64, right: F64, cross: F64 }

@@ -2,8 +2,9 @@
 //
 // A loose contact can close for less time than it takes to notice a change of image. Only the level
 // that would come out tells that from a note that's panned to the weak side, and should be raised.
-import ./blocks { Blocks, Run }
+import ./blocks { Blocks }
 import ./measure { Energy }
+import ./runs { Run }
 
 // A burst has this many times the power of anything that was recorded nearby, which is 6 dB.
 const burst_ratio = 4.0

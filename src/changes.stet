@@ -4,9 +4,10 @@
 // widely, so this looks for the cheapest way to describe them all as runs of a few fixed images.
 // Each block costs its distance from its run's image, and each new run costs a penalty. That's the
 // Viterbi algorithm, and it takes time in proportion to the recording's length.
-import ./blocks { Blocks, Run }
+import ./blocks { Blocks }
 import ./measure { Energy }
 import ./pcm { higher, lower }
+import ./runs { Run }
 
 // A point's coordinates go this far each way from zero.
 const balance_reach = 1408

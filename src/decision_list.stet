@@ -1,9 +1,10 @@
 // Reads the editor's list of decisions, which has a line for each span.
 import io
-import ./blocks { Blocks, Run }
+import ./blocks { Blocks }
 import ./repair { Decision, Gain, Raise }
 import ./measure { Side }
-import ./survey { Stretch }
+import ./runs { Run }
+import ./stretch { Stretch }
 import ./times
 import ./wav { Layout }
 

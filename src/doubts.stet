@@ -1,8 +1,9 @@
 // Writes the repairs that are only proposed as a list of decisions, for the editor to prune.
-import ./blocks { Blocks, Run }
+import ./blocks { Blocks }
 import ./decision_list
 import ./report
-import ./survey { Stretch }
+import ./runs { Run }
+import ./stretch { Stretch }
 import ./wav { Layout }
 
 // Returns a decision for those blocks, as a comment unless it would be read back as just them.

@@ -7,10 +7,11 @@ part proofs/dropouts
 
 import parallel
 import sorted
-import ./blocks { Blocks, Run }
+import ./blocks { Blocks }
 import ./diagnosis { has_dead_side }
 import ./measure { Block, Energy, Side }
 import ./moments
+import ./runs { Run }
 import ./survey { long_pause }
 
 // These are ratios of power.

@@ -1,7 +1,7 @@
 // Makes up measurements and spans that have no samples behind them, for other tests.
 import ./repair { Decision }
 import ./measure { Block, Energy, Peaks }
-import ./survey { Stretch }
+import ./stretch { Stretch }
 
 pub fn power_of(decibels: F64) -> F64 { 10.0.pow(decibels / 10.0) }
 

@@ -2,9 +2,10 @@
 //
 // Sound is judged by its totals, and one knock can outweigh a minute of a quiet take. But words and
 // notes are brief and loud too, so a moment also has to be rare.
-import ./blocks { Blocks, Run }
+import ./blocks { Blocks }
 import ./diagnosis { Evidence, weak_correlation }
 import ./measure { Energy, Side, faintest_power }
+import ./runs { Run }
 import ./survey { long_pause }
 
 // These are in seconds.

@@ -1,5 +1,6 @@
+import ./stretch { Stretch, divide }
+
 // Lays the editor's spans over the stretches that were judged.
-import ./survey { Stretch }
 
 // Whether the spans are in order and within that many blocks, and none is empty or overlaps
 // another.
@@ -19,8 +20,8 @@ spec fn is_part_of(part: Stretch, whole: Stretch) -> Bool {
 
 // Returns stretches that cover the blocks in order: each span, and what they leave of `judged`.
 pub fn apply(spans: [Stretch], judged: [Stretch], count: Size) -> List<Stretch> {
-  require are_apart(spans, count), survey.divide(judged, count)
-  claim survey.divide(result, count)
+  require are_apart(spans, count), divide(judged, count)
+  claim divide(result, count)
 
   // Each span is one stretch, and all else is as it was judged.
   claim every span in spans {
@@ -38,7 +39,7 @@ pub fn apply(spans: [Stretch], judged: [Stretch], count: Size) -> List<Stretch> 
   for at, whole in judged {
     invariant covered >= if at == 0 { 0 } else { judged[at - 1].end }
     invariant 0 <= next <= spans.size and covered <= (spans.get(next)?.first else count)
-    invariant survey.divide(stretches, covered)
+    invariant divide(stretches, covered)
 
     while covered < whole.end {
       invariant 0 <= next <= spans.size and covered <= (spans.get(next)?.first else count)

@@ -6,7 +6,7 @@ import ./diagnosis { Fault }
 import ./measure { Energy }
 import ./pcm { Encoding }
 import ./plain
-import ./survey { Stretch }
+import ./stretch { Stretch }
 
 // How much of the left and the right go into the left, and then into the right.
 type Weights = [F64; 4]

@@ -6,12 +6,13 @@
 part proofs/plan, proofs/trims
 
 import parallel
-import ./blocks { Blocks, Run }
+import ./blocks { Blocks }
 import ./repair { Repair }
 import ./dropouts { is_alive_in_silence, nearby_blocks }
 import ./measure { Peaks, Side }
 import ./mix { Blend, Mix, Ramp }
-import ./survey { Stretch }
+import ./runs { Run }
+import ./stretch { Stretch, divide }
 
 // Turning down and back up goes no faster than this factor in each block, which is 0.5 dB.
 const trim_slope = 1.059
@@ -77,7 +78,7 @@ type Part { first: Size, end: Size, need: Need }
   claim @need.is_moderate()
 
 fn needs_of(stretches: [Stretch], blocks: Blocks) -> List<Part> {
-  proved require survey.divide(stretches, blocks.count())
+  proved require divide(stretches, blocks.count())
   claim parts_cover(result, blocks.count()) and parts_suit(result, stretches)
 
   proof stretches_are_apart(stretches, blocks.count())
@@ -467,7 +468,7 @@ pub spec fn Plan.has_room(self, block: Size, peaks: Peaks, ceiling: F64) -> Bool
 
 // `ceiling` is the highest sample that can be stored.
 pub fn Plan.new(stretches: [Stretch], blocks: Blocks, ceiling: F64) -> Plan {
-  require survey.divide(stretches, blocks.count())
+  require divide(stretches, blocks.count())
   claim every stretch in stretches { result.follows(stretch) }
   claim every block in 0..blocks.count() { result.has_room(block, blocks.peaks(block), ceiling) }
 

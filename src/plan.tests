@@ -5,6 +5,7 @@ import ./measure { Block }
 import ./measurements { energy_with }
 import ./pcm { Encoding }
 import ./signals { Wiring, noise, packed }
+import ./survey
 import ./takes
 
 const flip = mix.gains(1.0, -1.0)

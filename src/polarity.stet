@@ -2,9 +2,10 @@
 //
 // Sounds of under a second are judged together by their totals, and the louder ones outweigh the
 // rest.
-import ./blocks { Blocks, Run }
+import ./blocks { Blocks }
 import ./diagnosis { strong_correlation, weak_correlation }
 import ./measure { Energy }
+import ./runs { Run }
 
 // These are in seconds. Half a second that begins inside a block of 20 ms only fills 24 of them,
 // and a flipped sound may also fade in and out.

@@ -1,8 +1,9 @@
 // Reads a WAV file a block at a time, so that its sound is never all in memory.
 import cores
 import io
-import ./blocks { Blocks, Run }
+import ./blocks { Blocks }
 import ./measure { Block }
+import ./runs { Run }
 import ./wav { Layout }
 
 // A read of up to this size takes one system call, and is still in the cache when it's used.

@@ -3,14 +3,15 @@ part render_rules, proofs/render
 
 import cores
 import parallel
-import ./blocks { Blocks, Run }
+import ./blocks { Blocks }
 import ./measure { Energy, Peaks, Side }
 import ./mix { Ramp }
 import ./pcm
 import ./plan { Plan }
 import ./recording { Recording }
+import ./runs { Run }
 import ./saving
-import ./survey { Stretch }
+import ./stretch { Stretch }
 import ./wav { Format, Layout }
 
 // Repairs one block's bytes in place.

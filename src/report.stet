@@ -6,7 +6,7 @@ import ./repair { Raise, Repair }
 import ./diagnosis { Fault }
 import ./measure { Energy, decibels }
 import ./plan { Plan }
-import ./survey { Stretch }
+import ./stretch { Stretch }
 import ./wav { Layout }
 
 // A stretch, with its energy before and after the repair.

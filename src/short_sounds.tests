@@ -1,5 +1,5 @@
-import ./blocks { Run }
 import ./measurements { Balance, Correlation, Level, TakeLevel, block_at, silent_blocks, take_of }
+import ./runs { Run }
 import ./surveys { surveyed }
 
 // This is in blocks.

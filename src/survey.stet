@@ -1,6 +1,6 @@
 // Divides a recording into stretches, and gives each one a finding.
 import parallel
-import ./blocks { Blocks, Run }
+import ./blocks { Blocks }
 import ./bursts
 import ./changes { Point }
 import ./diagnosis { Evidence, Fault, Finding }
@@ -8,43 +8,9 @@ import ./dropouts { Dropout }
 import ./measure { Energy, Side }
 import ./moments { Moments }
 import ./polarity
-import ./repair { Repair }
+import ./runs { Run }
+import ./stretch { Stretch }
 import ./swells
-
-// The blocks from `first` up to `end`. `energy` is what the finding was based on: the sound of the
-// whole passage, which may go on beyond a pause. If the editor's spans have left only a part of a
-// stretch, `cut_from` is the whole of it.
-pub data Stretch {
-  first: Size,
-  end: Size,
-  finding: Finding,
-  energy: Energy = Energy {},
-  cut_from: Run? = none,
-}
-
-pub fn Stretch.run(self) -> Run { Run { first: @first, end: @end } }
-
-// Returns the repair that's made, and none if there's only a proposal.
-pub fn Stretch.repair(self) -> Repair? {
-  match @finding {
-    :certain(fault) => fault.repair(@energy)
-    :decided(:repair(chosen)) => chosen
-    :silent | :healthy | :uncertain(_, _) | :decided(:keep) => none
-  }
-}
-
-pub fn Stretch.cut(self, first: Size, end: Size) -> Stretch {
-  if first == @first and end == @end { return self }
-  Stretch { ..self, first, end, cut_from: @run() }
-}
-
-// Whether the stretches cover that many blocks, each once and in order.
-pub fn divide(stretches: [Stretch], count: Size) -> Bool {
-  (every i in 0..stretches.size {
-    stretches[i].first < stretches[i].end <= count
-      and stretches[i].first == if i == 0 { 0 } else { stretches[i - 1].end }
-  }) and count == if stretches.size == 0 { 0 } else { stretches[stretches.size - 1].end }
-}
 
 // These are in seconds.
 pub const long_pause = 2.0  // A pause this long is a stretch of its own.
@@ -568,7 +534,7 @@ fn split_at_silences(blocks: Blocks, passage: Passage) -> List<Run> {
 
 // Judges a part of a passage. It shares the passage's evidence, but has its own offset.
 fn stretch_of(part: Run, evidence: Evidence, blocks: Blocks, leave: [Fault]) -> Stretch {
-  claim result.is_justified(leave)
+  claim is_justified(result, leave)
 
   energy = evidence.energy
 
@@ -586,7 +552,7 @@ fn stretch_of(part: Run, evidence: Evidence, blocks: Blocks, leave: [Fault]) -> 
 // Returns `part` as one stretch, or in pieces if it's to be raised and some of it would then be a
 // burst.
 fn split_at_bursts(part: Run, evidence: Evidence, blocks: Blocks, leave: [Fault]) -> List<Stretch> {
-  claim every piece in result { piece.is_justified(leave) }
+  claim every piece in result { is_justified(piece, leave) }
   claim every piece in result {
     if piece.finding == :certain(:dead_side) {
       evidence.is_followed
@@ -672,7 +638,7 @@ fn judge_passage(
   blocks: Blocks,
   leave: [Fault],
 ) -> List<Stretch> {
-  claim every stretch in result { stretch.is_justified(leave) }
+  claim every stretch in result { is_justified(stretch, leave) }
   claim every stretch in result {
     if stretch.finding == :certain(:dead_side) {
       evidence.is_followed
@@ -779,39 +745,41 @@ fn with_silences(sounding: [Stretch], count: Size) -> List<Stretch> {
 }
 
 // Whether a sure finding fits the energy that its repair is worked out from.
-spec fn Stretch.is_justified(self, leave: [Fault]) -> Bool {
-  :certain(fault) = @finding else return true
-  not @energy.is_silent()
+spec fn is_justified(stretch: Stretch, leave: [Fault]) -> Bool {
+  :certain(fault) = stretch.finding else return true
+  not stretch.energy.is_silent()
     and not leave.has(fault)
-    and (fault != :dead_side or @energy.balance().abs() >= 20.0)
+    and (fault != :dead_side or stretch.energy.balance().abs() >= 20.0)
 }
 
-spec fn Stretch.spares_healthy_sound(self, blocks: Blocks) -> Bool {
-  @finding != :certain(:dead_side) or dropouts.has_nothing_healthy(blocks, @first, @end)
+spec fn spares_healthy_sound(stretch: Stretch, blocks: Blocks) -> Bool {
+  stretch.finding != :certain(:dead_side)
+    or dropouts.has_nothing_healthy(blocks, stretch.first, stretch.end)
 }
 
-spec fn Stretch.spares_long_pauses(self, blocks: Blocks) -> Bool {
-  @finding != :certain(:dead_side)
-    or dropouts.has_no_long_pause(blocks, @energy.weaker_side(), @first, @end)
+spec fn spares_long_pauses(stretch: Stretch, blocks: Blocks) -> Bool {
+  stretch.finding != :certain(:dead_side)
+    or dropouts.has_no_long_pause(blocks, stretch.energy.weaker_side(), stretch.first, stretch.end)
 }
 
-spec fn Stretch.spares_alike_sound(self, blocks: Blocks) -> Bool {
-  :certain(fault) = @finding else return true
-  not fault.has_flip or every at in @first..@end { not polarity.is_in_alike_sound(blocks, at) }
+spec fn spares_alike_sound(stretch: Stretch, blocks: Blocks) -> Bool {
+  :certain(fault) = stretch.finding else return true
+  not fault.has_flip
+    or every at in stretch.first..stretch.end { not polarity.is_in_alike_sound(blocks, at) }
 }
 
 // Returns stretches that cover all the blocks, in order.
 pub fn find_stretches(blocks: Blocks, leave: [Fault]) -> List<Stretch> {
-  claim every stretch in result { stretch.is_justified(leave) }
+  claim every stretch in result { is_justified(stretch, leave) }
 
   // No healthy block is replaced as dead, however brief it is and whatever is around it.
-  claim every stretch in result { stretch.spares_healthy_sound(blocks) }
+  claim every stretch in result { spares_healthy_sound(stretch, blocks) }
 
   // Nor is a side replaced through 2 s in which it's never 10 dB down, whatever it has then.
-  claim every stretch in result { stretch.spares_long_pauses(blocks) }
+  claim every stretch in result { spares_long_pauses(stretch, blocks) }
 
   // No part of half a second whose sides are alike is inverted.
-  claim every stretch in result { stretch.spares_alike_sound(blocks) }
+  claim every stretch in result { spares_alike_sound(stretch, blocks) }
 
   passages = find_passages(blocks)
   parts = parallel.map(passages, passage => split_at_silences(blocks, passage))

@@ -2,7 +2,8 @@
 import ./diagnosis { Fault, Finding }
 import ./measure { Block }
 import ./signals { packed }
-import ./survey { Stretch }
+import ./stretch { Stretch }
+import ./survey
 
 pub const dead = Finding.certain(:dead_side)
 

@@ -4,10 +4,11 @@
 // Only how its level moves tells the two apart.
 import parallel
 import sorted
-import ./blocks { Blocks, Run }
+import ./blocks { Blocks }
 import ./diagnosis { Fault }
 import ./measure { Side, faintest_power }
 import ./moments
+import ./runs { Run }
 
 // The least standard deviation of each side's level in decibels, and the least correlation of the
 // two levels.

@@ -76,7 +76,7 @@ proof fn segment_has_target(segments: [Segment], edges: Int, at: Int, edge: Int)
 }
 
 proof fn stretches_are_apart(stretches: [Stretch], count: Size) {
-  require survey.divide(stretches, count)
+  require divide(stretches, count)
   claim every j in 0..stretches.size {
     every i in 0..j { stretches[i].end <= stretches[j].first }
   }

@@ -1,0 +1,4 @@
+// Runs of blocks.
+
+// The blocks from `first` up to, but not including, `end`.
+pub data Run { first: Size, end: Size }
