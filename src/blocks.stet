@@ -1,7 +1,7 @@
 // Every block of a recording, in as little memory as holds its measurements exactly.
 import ./measure { Block, Energy, Offsets, Peaks, Side }
 import ./pcm { Encoding }
-import ./runs { Run }
+import ./runs { Piece, Run }
 
 // The rest of an energy follows from these.
 type Sums { left: F64, right: F64, cross: F64 }
@@ -112,6 +112,14 @@ pub fn Blocks.total(self, part: Run) -> Energy {
   sum
 }
 
+// Passes on the number of each block in `part` that isn't silent, and its energy.
+pub inline fn Blocks.each_sounding(self, part: Run, handle: fn(Size, Energy)) {
+  for at in part.first..part.end {
+    energy = @energy(at)
+    if not energy.is_silent() { handle(at, energy) }
+  }
+}
+
 // Returns the total of the blocks in `part` that aren't silent, and how many they are.
 pub fn Blocks.sound(self, part: Run) -> (Energy, Int) {
   var sum = Energy {}, count = 0
@@ -126,37 +134,24 @@ pub fn Blocks.sound(self, part: Run) -> (Energy, Int) {
 
 pub fn Blocks.sound_seconds(self, part: Run) -> F64 { @seconds(@sound(part).1) }
 
-// Divides `part` wherever `marks` changes, into runs that begin and end with sound. There's a mark
-// for each of its blocks.
-pub fn Blocks.split(self, part: Run, marks: [Bool]) -> List<Run> {
-  require marks.size == part.end - part.first
-  claim every run in result {
-    part.first <= run.first < run.end <= part.end
-      and every at in run.first..run.end { marks[at - part.first] == marks[run.first - part.first] }
-  }
+// Returns `part` without any silence at its ends, or none if it's all silent.
+pub fn Blocks.trimmed(self, part: Run) -> Run? {
+  claim if result is some(sound) { part.first <= sound.first and sound.end <= part.end }
 
-  var runs = List<Run>(), is_open = false
-  for at in part.first..part.end {
-    invariant every run in runs {
-      part.first <= run.first < run.end <= at and every each in run.first..run.end {
-        marks[each - part.first] == marks[run.first - part.first]
-      }
-    }
+  var sound = part
+  while sound.first < sound.end and @energy(sound.first).is_silent() { sound.first += 1 }
+  if sound.first == sound.end { return none }
+  while @energy(sound.end - 1).is_silent() { sound.end -= 1 }
+  sound
+}
 
-    invariant if is_open {
-      runs.size > 0 and every each in runs[runs.size - 1].first..at {
-        marks[each - part.first] == marks[runs[runs.size - 1].first - part.first]
-      }
-    }
+// Cuts `part` at `runs`. If any of them is in it, the silence at each piece's ends is left out.
+pub fn Blocks.cut_sound(self, part: Run, runs: [Run]) -> List<Piece> {
+  claim every piece in result { piece.is_cut_from(part, runs) }
 
-    if is_open and marks[at - part.first] != marks[at - part.first - 1] { is_open = false }
-    if @energy(at).is_silent() { continue }
-    if not is_open { runs.push(Run { first: at, end: at + 1 }) }
-    runs[runs.size - 1].end = at + 1
-    is_open = true
-  }
-
-  runs
+  pieces = part.cut(runs)
+  if not pieces.any(piece => piece.is_inside) { return pieces }
+  pieces.filter_map(piece => Piece { ..piece, run: try @trimmed(piece.run) })
 }
 
 // The mean of one side's samples in `part`.

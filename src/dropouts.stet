@@ -234,17 +234,10 @@ fn Search.may_be_click(self, count: Int) -> Bool {
   count <= 2 or @blocks.seconds(count) < longest_click
 }
 
-inline fn Search.each_sounding(self, part: Run, handle: fn(Size, Energy)) {
-  for at in part.first..part.end {
-    energy = @blocks.energy(at)
-    if not energy.is_silent() { handle(at, energy) }
-  }
-}
-
 // Returns a measurement of each block in `part` that isn't silent.
 inline fn Search.sounding<T>(self, part: Run, measurement: fn(Energy) -> T) -> List<T> {
   var all = List<T>()
-  @each_sounding(part, (_, energy) => all.push(measurement(energy)))
+  @blocks.each_sounding(part, (_, energy) => all.push(measurement(energy)))
   all
 }
 
@@ -255,7 +248,7 @@ fn Search.suspect(self, side: Side, passage: Run) -> Suspect? {
   claim if result is some(found) { found.floor.is_measured(@blocks) }
 
   var sounding = 0, weak = 0, first_weak = 0, last_weak = 0
-  @each_sounding(passage, (at, energy) => {
+  @blocks.each_sounding(passage, (at, energy) => {
     sounding += 1
     if is_weak(side, energy) {
       if weak == 0 { first_weak = at }
@@ -276,7 +269,7 @@ fn Search.floor_of(self, side: Side, part: Run) -> Floor? {
   claim if result is some(floor) { floor.is_measured(@blocks) }
 
   var values = List<F64>()
-  @each_sounding(part, (_, energy) => {
+  @blocks.each_sounding(part, (_, energy) => {
     invariant every value in values { is_weak_level(@blocks, side, value) }
 
     if is_weak(side, energy) { values.push(energy.level(side)) }
@@ -286,7 +279,7 @@ fn Search.floor_of(self, side: Side, part: Run) -> Floor? {
   is_steady = stay_near(values, level)
 
   values.clear()
-  @each_sounding(part, (_, energy) => {
+  @blocks.each_sounding(part, (_, energy) => {
     invariant every value in values { value <= 0.1 }
 
     if is_weak(side, energy) { values.push(share_of(side, energy)) }
@@ -296,7 +289,7 @@ fn Search.floor_of(self, side: Side, part: Run) -> Floor? {
   if is_steady { return floor }
 
   var usual = Energy {}
-  @each_sounding(part, (_, energy) => if floor.state(energy) == :dead { usual.add(energy) })
+  @blocks.each_sounding(part, (_, energy) => if floor.state(energy) == :dead { usual.add(energy) })
   if has_dead_side(usual) { floor } else { none }
 }
 
@@ -430,25 +423,27 @@ fn Search.falls_with_sound(self, floor: Floor, part: Run) -> Bool {
 // Whether a dropout only looks dead because of loud moments on its live side.
 fn Search.rests_on_moments(self, floor: Floor, dropout: Dropout) -> Bool {
   (live, part) = (floor.side.other(), Run { first: dropout.first, end: dropout.end })
-  is_loud = moments.loud_blocks([live], @blocks, part)
-  if not is_loud.has(true) { return false }
+  loud = moments.loud_runs([live], @blocks, part)
+  if loud.is_empty() { return false }
 
   var rest = Energy {}, dead = 0
-  @each_sounding(part, (at, energy) => {
-    if is_loud[at - part.first] or floor.state(energy) != :dead { return }
-    rest.add(energy)
-    dead += 1
-  })
+  for run in part.without(loud) {
+    @blocks.each_sounding(run, (_, energy) => {
+      if floor.state(energy) != :dead { return }
+      rest.add(energy)
+      dead += 1
+    })
+  }
 
   if has_dead_side(rest, dropout.is_steady) { return false }
-  is_one = moments.are_one(is_loud, @blocks)
+  is_one = moments.are_one(loud, @blocks)
   if @blocks.seconds(dead) >= shortest_dropout {
     ratio = if is_one { moment_ratio } else { moments_ratio }
     return dropout.energy.level(live) >= ratio * rest.level(live)
   }
 
   // The rest is all pause. If that's just noise, then several moments are words.
-  is_one or not moments.is_noise_between(is_loud, @blocks, part)
+  is_one or not moments.is_noise_between(loud, @blocks, part)
 }
 
 // Follows the floor both ways from the dead block at `from`. If the side strays from it too often

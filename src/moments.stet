@@ -5,7 +5,7 @@
 import ./blocks { Blocks }
 import ./diagnosis { Evidence, weak_correlation }
 import ./measure { Energy, Side, faintest_power }
-import ./runs { Run }
+import ./runs { Piece, Run, merged }
 import ./survey { long_pause }
 
 // These are in seconds.
@@ -79,7 +79,7 @@ fn usual_limit(number: Number, side: Side, blocks: Blocks, part: Run) -> F64 {
 }
 
 // Returns the loud moments on one side.
-fn loud_runs(number: Number, side: Side, blocks: Blocks, part: Run) -> List<Run> {
+fn loud_on_side(number: Number, side: Side, blocks: Blocks, part: Run) -> List<Run> {
   limit = usual_limit(number, side, blocks, part)
   var usual = 0.0, runs = List<Run>()
   for at in part.first..part.end {
@@ -112,48 +112,39 @@ fn loud_runs(number: Number, side: Side, blocks: Blocks, part: Run) -> List<Run>
   loud
 }
 
-fn marks_of(number: Number, sides: [Side], blocks: Blocks, part: Run) -> List<Bool> {
-  var marks = List.filled(part.end - part.first, false)
-  for side in sides {
-    for run in loud_runs(number, side, blocks, part) {
-      marks[run.first - part.first..run.end - part.first].fill(true)
-    }
-  }
-
-  marks
+fn loud_on_sides(number: Number, sides: [Side], blocks: Blocks, part: Run) -> List<Run> {
+  merged(sides.flat_map(side => loud_on_side(number, side, blocks, part)))
 }
 
-// Whether all that's marked lies within one moment.
-pub fn are_one(marks: [Bool], blocks: Blocks) -> Bool {
-  first = marks.find(true) else return false
-  last = marks.find_last_where(mark => mark) else return false
-  may_be_one(last + 1 - first, blocks)
+// Whether some loud runs all lie within one moment.
+pub fn are_one(loud: [Run], blocks: Blocks) -> Bool {
+  not loud.is_empty() and may_be_one(loud[loud.size - 1].end - loud[0].first, blocks)
 }
 
-// Whether the sides are unrelated in the median block of sound that isn't marked, as in hiss.
-pub fn is_noise_between(marks: [Bool], blocks: Blocks, part: Run) -> Bool {
+// Whether the sides are unrelated in the median block of the sound that's not loud, as in hiss.
+pub fn is_noise_between(loud: [Run], blocks: Blocks, part: Run) -> Bool {
   var count = 0, alike = 0, opposed = 0
-  for at in part.first..part.end {
-    energy = blocks.energy(at)
-    if marks[at - part.first] or energy.is_silent() { continue }
-    count += 1
-    alike += Int(energy.correlation() > weak_correlation)
-    opposed += Int(energy.correlation() < -weak_correlation)
+  for run in part.without(loud) {
+    blocks.each_sounding(run, (_, energy) => {
+      count += 1
+      alike += Int(energy.correlation() > weak_correlation)
+      opposed += Int(energy.correlation() < -weak_correlation)
+    })
   }
 
   2 * max(alike, opposed) < count
 }
 
-// Marks the loud moments that `part` has on any of `sides`.
-pub fn loud_blocks(sides: [Side], blocks: Blocks, part: Run) -> List<Bool> {
-  marks = marks_of(:few, sides, blocks, part)
-  are_words = marks.has(true)
-    and not are_one(marks, blocks)
-    and F64(marks.count(mark => mark)) > largest_share_of_noise * F64(blocks.sound(part).1)
-    and is_noise_between(marks, blocks, part)
+// Returns the loud moments that `part` has on any of `sides`, in order.
+pub fn loud_runs(sides: [Side], blocks: Blocks, part: Run) -> List<Run> {
+  loud = loud_on_sides(:few, sides, blocks, part)
+  are_words = not loud.is_empty()
+    and not are_one(loud, blocks)
+    and F64(loud.sum(run => run.count())) > largest_share_of_noise * F64(blocks.sound(part).1)
+    and is_noise_between(loud, blocks, part)
 
   // One knock may stand out from the words in turn.
-  if are_words { marks_of(:one, sides, blocks, part) } else { marks }
+  if are_words { loud_on_sides(:one, sides, blocks, part) } else { loud }
 }
 
 fn are_unlike(a: Energy, b: Energy) -> Bool {
@@ -179,18 +170,14 @@ pub data Moments { runs: List<Run>, energy: Energy, seconds: F64, is_noise: Bool
 
 // Returns the moments that clearly decide the finding or the gain of `part`, if any do.
 pub fn find(blocks: Blocks, part: Run) -> Moments? {
-  marks = loud_blocks(Side.all, blocks, part)
-  if not marks.has(true) { return none }
+  found = loud_runs(Side.all, blocks, part)
+  if found.is_empty() { return none }
 
   var loud = List<Moment>(), quiet = Energy {}, sounding = 0
-  for run in blocks.split(part, marks) {
+  for Piece { run, is_inside } in part.cut(found) {
     (energy, count) = blocks.sound(run)
     sounding += count
-    if marks[run.first - part.first] {
-      loud.push(Moment { run, energy, count })
-    } else {
-      quiet.add(energy)
-    }
+    if is_inside { loud.push(Moment { run, energy, count }) } else { quiet.add(energy) }
   }
 
   // One side's moments may be all of the other's ordinary sound.
@@ -221,6 +208,6 @@ pub fn find(blocks: Blocks, part: Run) -> Moments? {
   }
 
   runs.sort_by(run => run.first)
-  is_noise = is_noise_between(marks, blocks, part)
+  is_noise = is_noise_between(found, blocks, part)
   Moments { runs, energy: around, seconds: blocks.seconds(sounding - apart), is_noise }
 }

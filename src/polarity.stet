@@ -5,7 +5,7 @@
 import ./blocks { Blocks }
 import ./diagnosis { strong_correlation, weak_correlation }
 import ./measure { Energy }
-import ./runs { Run }
+import ./runs { Run, are_in_order, is_in_any }
 
 // These are in seconds. Half a second that begins inside a block of 20 ms only fills 24 of them,
 // and a flipped sound may also fade in and out.
@@ -61,32 +61,36 @@ proof fn run_is_enough(blocks: Blocks, start: Int, stop: Int, at: Int, alike: In
   }
 }
 
-// Marks each run of blocks in which all the sound has sides that are alike, if that lasts. Silence
-// never ends a run, and it counts toward one if its sides are alike too, as in a fading note.
-pub fn alike_blocks(blocks: Blocks) -> List<Bool> {
-  claim result.size == blocks.count()
+// Returns each run of blocks in which all the sound has sides that are alike, if that lasts.
+// Silence never ends a run, and it counts toward one if its sides are alike too, as in a fading
+// note.
+pub fn alike_runs(blocks: Blocks) -> List<Run> {
+  claim are_in_order(result)
   claim every at in 0..blocks.count() {
-    if is_in_alike_sound(blocks, at) { result[at] }
+    if is_in_alike_sound(blocks, at) { is_in_any(at, result) }
   }
 
-  var marks = List<Bool>(), alike = 0, has_sound = false
+  var runs = List<Run>(), start = 0, alike = 0, has_sound = false
   for at in 0..blocks.count() + 1 {
-    invariant marks.size <= min(at, blocks.count())
-      and (at <= blocks.count() or marks.size == blocks.count())
-    invariant at > blocks.count() or marks.size == 0 or not are_alike(blocks, marks.size - 1)
-    invariant every each in 0..marks.size {
-      if is_in_alike_sound(blocks, each) { marks[each] }
+    invariant 0 <= start <= at and (at <= blocks.count() or start == at)
+    invariant not are_alike(blocks, start - 1)
+    invariant are_in_order(runs) and every run in runs { run.end <= start }
+    invariant every each in 0..min(start, blocks.count()) {
+      if is_in_alike_sound(blocks, each) { is_in_any(each, runs) }
     }
 
     // The run that's under way has as many alike blocks as any unbroken row of them, and its sound.
-    invariant 0 <= alike <= at and every first in marks.size..at + 1 {
+    invariant 0 <= alike <= at and every first in start..at + 1 {
       every end in first..at + 1 {
         if (every each in first..end { are_alike(blocks, each) }) { end - first <= alike }
       }
     }
 
-    invariant has_sound
-      or every each in marks.size..min(at, blocks.count()) { blocks.energy(each).is_silent() }
+    invariant if has_sound {
+      start < at
+    } else {
+      every each in start..min(at, blocks.count()) { blocks.energy(each).is_silent() }
+    }
 
     if at < blocks.count() {
       energy = blocks.energy(at)
@@ -98,18 +102,20 @@ pub fn alike_blocks(blocks: Blocks) -> List<Bool> {
       }
     }
 
-    prove every each in marks.size..at {
+    prove every each in start..at {
       if is_in_alike_sound(blocks, each) { has_sound and blocks.seconds(alike) >= shortest_alike }
     } by {
-      run_is_enough(blocks, marks.size, at, each, alike)
+      run_is_enough(blocks, start, at, each, alike)
     }
 
-    marks.grow_to(at, has_sound and blocks.seconds(alike) >= shortest_alike)
-    if at < blocks.count() { marks.push(false) }
-    (alike, has_sound) = (0, false)
+    if has_sound and blocks.seconds(alike) >= shortest_alike {
+      runs.push(Run { first: start, end: at })
+    }
+
+    (start, alike, has_sound) = (at + 1, 0, false)
   }
 
-  marks
+  runs
 }
 
 fn may_be_flipped(energy: Energy) -> Bool {
@@ -135,10 +141,10 @@ fn lasts(run: Run, blocks: Blocks) -> Bool {
   blocks.sound_seconds(whole) >= shortest_flipped
 }
 
-// Marks each run of `part` in which all the sound looks flipped, if that lasts and is clear as a
+// Returns each run of `part` in which all the sound looks flipped, if that lasts and is clear as a
 // whole. Silence neither ends a run nor counts toward one.
-pub fn flipped_blocks(blocks: Blocks, part: Run) -> List<Bool> {
-  var marks = List.filled(part.end - part.first, false), first = part.first
+pub fn flipped_runs(blocks: Blocks, part: Run) -> List<Run> {
+  var runs = List<Run>(), first = part.first
   for at in part.first..part.end + 1 {
     if at < part.end and may_be_flipped(blocks.energy(at)) { continue }
 
@@ -147,11 +153,11 @@ pub fn flipped_blocks(blocks: Blocks, part: Run) -> List<Bool> {
     if run.first < run.end
         and blocks.sound(run).0.correlation() <= -strong_correlation
         and lasts(run, blocks) {
-      marks[run.first - part.first..run.end - part.first].fill(true)
+      runs.push(run)
     }
   }
 
-  marks
+  runs
 }
 
 // Returns the seconds of sound in `part` whose sides aren't alike.

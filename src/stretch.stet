@@ -17,6 +17,11 @@ pub data Stretch {
 
 pub fn Stretch.run(self) -> Run { Run { first: @first, end: @end } }
 
+// Returns the same finding for other blocks.
+pub fn Stretch.moved_to(self, run: Run) -> Stretch {
+  Stretch { ..self, first: run.first, end: run.end }
+}
+
 // Returns the repair that's made, and none if there's only a proposal.
 pub fn Stretch.repair(self) -> Repair? {
   match @finding {

@@ -8,7 +8,7 @@ import ./dropouts { Dropout }
 import ./measure { Energy, Side }
 import ./moments { Moments }
 import ./polarity
-import ./runs { Run }
+import ./runs { Piece, Run }
 import ./stretch { Stretch }
 import ./swells
 
@@ -397,23 +397,6 @@ fn passages_around(found: [Dropout], blocks: Blocks, points: [Point], whole: Run
   passages + between[found.size]
 }
 
-// Returns the runs of sound in `part`, and whether each is one of the moments.
-fn split_at_moments(part: Run, loud: [Run], blocks: Blocks) -> List<(Run, Bool)> {
-  claim every piece in result { part.first <= piece.0.first and piece.0.end <= part.end }
-
-  if loud.is_empty() { return [(part, false)] }
-
-  var marks = List.filled(part.end - part.first, false)
-  for moment in loud[loud.partition_point(each => each.end <= part.first)..] {
-    if moment.first >= part.end { break }
-    for at in max(moment.first, part.first)..min(moment.end, part.end) {
-      marks[at - part.first] = true
-    }
-  }
-
-  blocks.split(part, marks).map(run => (run, marks[run.first - part.first]))
-}
-
 // A passage can look dead by its totals, and still have healthy blocks. The first search may have
 // missed it by going by other noise, or by a loud moment, so it's searched again by itself.
 fn searched_again(passage: Passage, blocks: Blocks, points: [Point]) -> List<Passage> {
@@ -423,8 +406,8 @@ fn searched_again(passage: Passage, blocks: Blocks, points: [Point]) -> List<Pas
     return [passage]
   }
 
-  around = split_at_moments(passage.run(), passage.moments, blocks)
-    .filter_map(((run, is_moment)) => if is_moment { none } else { run })
+  around = blocks.cut_sound(passage.run(), passage.moments)
+    .filter_map(piece => if piece.is_inside { none } else { piece.run })
   found = dropouts.find(blocks, around)
   if found.is_empty() { return [passage] }
   passages_around(found, blocks, points, passage.run())
@@ -567,18 +550,11 @@ fn split_at_bursts(part: Run, evidence: Evidence, blocks: Blocks, leave: [Fault]
   :certain(fault) = whole.finding else return [whole]
   if not fault.has_level_gap { return [whole] }
 
-  var pieces = List<Stretch>(), rest = part
-  for Run { first, end } in bursts.find(blocks, part, whole.energy) {
-    if rest.first < first {
-      pieces.push(stretch_of(Run { ..rest, end: first }, evidence, blocks, leave))
-    }
-
-    pieces.push(Stretch { ..whole, first, end, finding: :uncertain(fault, :burst) })
-    rest.first = end
-  }
-
-  if rest.first < rest.end { pieces.push(stretch_of(rest, evidence, blocks, leave)) }
-  pieces
+  part.cut(bursts.find(blocks, part, whole.energy)).map(piece => if piece.is_inside {
+    Stretch { ..whole.moved_to(piece.run), finding: :uncertain(fault, :burst) }
+  } else {
+    stretch_of(piece.run, evidence, blocks, leave)
+  })
 }
 
 // Returns a stretch in pieces, if it's sum and difference and its sides only rise and fall together
@@ -596,18 +572,10 @@ fn split_at_swells(stretch: Stretch, swelling: [Run]) -> List<Stretch> {
     return [stretch]
   }
 
-  var pieces = List<Stretch>()
-  var rest = Stretch { ..stretch, finding: :uncertain(:sum_difference, :unrelated) }
-  for run in swelling {
-    (first, end) = (max(run.first, stretch.first), min(run.end, stretch.end))
-    if first >= end { continue }
-    if rest.first < first { pieces.push(Stretch { ..rest, end: first }) }
-    pieces.push(Stretch { ..stretch, first, end })
-    rest.first = end
-  }
-
-  if rest.first < rest.end { pieces.push(rest) }
-  pieces
+  doubted = Stretch { ..stretch, finding: :uncertain(:sum_difference, :unrelated) }
+  stretch.run().cut(swelling).map(piece => {
+    (if piece.is_inside { stretch } else { doubted }).moved_to(piece.run)
+  })
 }
 
 // Judges a short sound by itself. Whatever is wrong with it is only reported.
@@ -658,8 +626,8 @@ fn judge_passage(
       continue
     }
 
-    for (run, is_moment) in split_at_moments(part, passage.moments, blocks) {
-      if is_moment {
+    for Piece { run, is_inside } in blocks.cut_sound(part, passage.moments) {
+      if is_inside {
         stretches.push(left_alone(run, blocks))
         continue
       }
@@ -673,38 +641,30 @@ fn judge_passage(
   stretches
 }
 
-// Returns a stretch in pieces, with its marked blocks left alone. Any silence between two pieces is
-// left out.
-fn set_apart(stretch: Stretch, marks: [Bool], blocks: Blocks) -> List<Stretch> {
-  require marks.size == stretch.end - stretch.first
+// Returns a stretch in pieces, with the sound in `apart` left alone.
+fn set_apart(stretch: Stretch, apart: [Run], blocks: Blocks) -> List<Stretch> {
   claim every piece in result {
     if piece.finding is :certain(_) {
-      identical(piece, Stretch { ..stretch, first: piece.first, end: piece.end })
-        and stretch.first <= piece.first
-        and piece.end <= stretch.end
-        and every at in piece.first..piece.end { not marks[at - stretch.first] }
+      identical(piece, stretch.moved_to(piece.run()))
+        and Piece { run: piece.run(), is_inside: false }.is_cut_from(stretch.run(), apart)
     }
   }
 
-  if not marks.has(true) { return [stretch] }
-
-  blocks.split(stretch.run(), marks).map(run => {
-    if marks[run.first - stretch.first] {
-      left_alone(run, blocks)
-    } else {
-      Stretch { ..stretch, first: run.first, end: run.end }
-    }
+  blocks.cut_sound(stretch.run(), apart).map(piece => {
+    if piece.is_inside { left_alone(piece.run, blocks) } else { stretch.moved_to(piece.run) }
   })
 }
 
 // Returns a stretch in pieces, if it has short sounds whose polarity plainly isn't what was found.
-fn split_by_polarity(stretch: Stretch, alike: [Bool], blocks: Blocks) -> List<Stretch> {
+fn split_by_polarity(stretch: Stretch, alike: [Run], blocks: Blocks) -> List<Stretch> {
   claim every piece in result {
     if piece.finding is :certain(fault) {
       piece.finding == stretch.finding
         and identical(piece.energy, stretch.energy)
         and if fault.has_flip {
-          every at in piece.first..piece.end { 0 <= at < alike.size and not alike[at] }
+          every at in piece.first..piece.end {
+            not (runs.are_in_order(alike) and runs.is_in_any(at, alike))
+          }
         } else {
           identical(piece, stretch)
         }
@@ -712,11 +672,10 @@ fn split_by_polarity(stretch: Stretch, alike: [Bool], blocks: Blocks) -> List<St
   }
 
   match stretch.finding {
-    :certain(fault) | :uncertain(fault, _) if fault.has_flip =>
-      set_apart(stretch, alike[stretch.first..stretch.end], blocks)
+    :certain(fault) | :uncertain(fault, _) if fault.has_flip => set_apart(stretch, alike, blocks)
     // A dead side's even pause has no energy, and what's in it is only noise.
     :healthy if stretch.energy.frames > 0 =>
-      set_apart(stretch, polarity.flipped_blocks(blocks, stretch.run()), blocks)
+      set_apart(stretch, polarity.flipped_runs(blocks, stretch.run()), blocks)
     else => [stretch]
   }
 }
@@ -788,7 +747,7 @@ pub fn find_stretches(blocks: Blocks, leave: [Fault]) -> List<Stretch> {
     judged += judge_passage(passages[index], parts[index], evidence, blocks, leave)
   }
 
-  alike = polarity.alike_blocks(blocks)
+  alike = polarity.alike_runs(blocks)
   pieces = parallel.map(judged, each => split_by_polarity(each, alike, blocks))
   with_silences(pieces.flatten(), blocks.count())
 }

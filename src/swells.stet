@@ -2,7 +2,6 @@
 //
 // Noise on the right is as unrelated to the left as a difference is, and may be as far below it.
 // Only how its level moves tells the two apart.
-import parallel
 import sorted
 import ./blocks { Blocks }
 import ./diagnosis { Fault }
@@ -21,7 +20,7 @@ const slight = Likeness { deviation: 0.5, correlation: 0.05 }
 const window_seconds = 4.0
 
 // A block's two levels, in decibels.
-type Levels { at: Size, left: F32, right: F32 }
+type Levels { at: Size, left: F32 = 0.0, right: F32 = 0.0 }
 
 fn levels_at(blocks: Blocks, at: Size) -> Levels {
   energy = blocks.energy(at)
@@ -30,6 +29,21 @@ fn levels_at(blocks: Blocks, at: Size) -> Levels {
     left: F32(measure.decibels(max(energy.level(:left), faintest_power))),
     right: F32(measure.decibels(max(energy.level(:right), faintest_power))),
   }
+}
+
+// Returns the levels of each block in a passage that's neither silent nor in a loud moment.
+fn usual_levels(blocks: Blocks, passage: Run) -> List<Levels> {
+  var levels = List<Levels>()
+  levels.reserve(passage.count())
+  for run in passage.without(moments.loud_runs(Side.all, blocks, passage)) {
+    blocks.each_sounding(run, (at, _) => levels.push(Levels { at }))
+  }
+
+  levels.parallel_chunks(4096, (_, edit chunk) => {
+    for edit each in chunk { each = levels_at(blocks, each.at) }
+  })
+
+  levels
 }
 
 type Sums {
@@ -106,13 +120,7 @@ fn between_unlike_windows(levels: [Levels], window: Int) -> List<(Int, Int)> {
 // Returns the parts of a passage in which the sides rise and fall together, in order. Each begins
 // and ends with sound, and neither silence nor a rare, loud moment is evidence either way.
 pub fn find(blocks: Blocks, passage: Run) -> List<Run> {
-  var levels =
-    parallel.filled_by(passage.end - passage.first, at => levels_at(blocks, passage.first + at))
-  is_loud = moments.loud_blocks(Side.all, blocks, passage)
-  levels.retain(
-    each => not blocks.energy(each.at).is_silent() and not is_loud[each.at - passage.first]
-  )
-
+  levels = usual_levels(blocks, passage)
   window = blocks.count_for(window_seconds)
   var runs = List<Run>()
   for (first, end) in between_unlike_windows(levels, window) {
