@@ -2,13 +2,16 @@
 import ./repair { Decision, Gain, Raise, Repair }
 import ./measure { Energy, Side }
 
-// A wide gap between the levels may be a moment of panning, so those faults take longer to believe.
+// A wide gap between the levels may be a moment of panning, so it takes this many seconds of sound
+// to believe.
+pub const seconds_for_levels = 2.0
+
 pub table Fault      | seconds_needed: F64 | has_flip: Bool | has_level_gap: Bool {
   flipped            | 1.0                 | true           | false
   dead_side          | 1.0                 | false          | false
-  uneven             | 2.0                 | false          | true
-  flipped_and_uneven | 2.0                 | true           | true
-  sum_difference     | 2.0                 | false          | false
+  uneven             | seconds_for_levels  | false          | true
+  flipped_and_uneven | seconds_for_levels  | true           | true
+  sum_difference     | seconds_for_levels  | false          | false
 }
 
 // It's reported as the gap that was measured, which `Raise.by` could round the other way.
@@ -47,12 +50,23 @@ pub table Doubt | reason: Str {
 // `decided` is the editor's word, which takes the place of what was judged.
 pub type Finding = silent | healthy | uncertain(Fault, Doubt) | certain(Fault) | decided(Decision)
 
+// What was measured in some sound, without its pauses.
 pub data Evidence {
-  energy: Energy,
-  seconds: F64,               // of sound, without the pauses
+  energy: Energy = Energy {},
+  seconds: F64 = 0.0,
+  is_steady: Bool = false,  // the weaker side stays at one level, whatever the other does
+}
+
+pub fn Evidence.add(edit self, other: Evidence) {
+  @energy.add(other.energy)
+  @seconds += other.seconds
+  @is_steady = @is_steady or other.is_steady
+}
+
+// What else bears on a finding.
+pub data Context {
+  is_dropout: Bool = false,   // a dead side was found block by block, and not just in the totals
   takes_turns: Bool = false,  // a passage close by leans the other way
-  is_steady: Bool = false,    // the weaker side stays at one level, whatever the other does
-  is_followed: Bool = true,   // a dead side was found block by block, and not just in the totals
   offset: F64 = 0.0,          // the weaker side's mean, over the one stretch that's being judged
 }
 
@@ -103,7 +117,7 @@ pub fn suspect(energy: Energy, is_steady: Bool = false) -> Fault? {
 
 // Whether two passages are alike, except that they lean opposite ways. Panning and conversation do
 // that, and a bad cable doesn't.
-fn are_mirror_images(one: Evidence, other: Evidence) -> Bool {
+pub fn are_mirror_images(one: Evidence, other: Evidence) -> Bool {
   (a, b) = (one.energy, other.energy)
 
   // Of two speakers who take turns over the same hiss, only the louder may be 20 dB above it.
@@ -132,11 +146,6 @@ pub fn are_opposite_speakers(one: Evidence, other: Evidence) -> Bool {
     and other.may_be_turn()
 }
 
-// Whether the sound moves from one side to the other between two passages.
-pub fn take_turns(one: Evidence, other: Evidence) -> Bool {
-  are_mirror_images(one, other) or are_opposite_speakers(one, other)
-}
-
 fn is_clear(fault: Fault, energy: Energy) -> Bool {
   (gap, correlation) = (energy.balance().abs(), energy.correlation())
   match fault {
@@ -148,24 +157,28 @@ fn is_clear(fault: Fault, energy: Energy) -> Bool {
 }
 
 // How much larger the weaker side's offset would be, if that side were raised to match the other.
-fn Evidence.offset_growth(self) -> F64 { @offset.abs() * (@energy.evening_gain() - 1.0) }
+fn offset_growth(offset: F64, energy: Energy) -> F64 {
+  offset.abs() * (energy.evening_gain() - 1.0)
+}
 
-fn doubt_about(fault: Fault, evidence: Evidence, leave: [Fault]) -> Doubt? {
+fn doubt_about(fault: Fault, evidence: Evidence, context: Context, leave: [Fault]) -> Doubt? {
   if not is_clear(fault, evidence.energy) { return :borderline }
   if evidence.seconds < fault.seconds_needed { return :too_short }
-  if evidence.takes_turns and fault != :flipped { return :takes_turns }
-  if fault == :dead_side and not evidence.is_followed { return :interrupted }
+  if context.takes_turns and fault != :flipped { return :takes_turns }
+  if fault == :dead_side and not context.is_dropout { return :interrupted }
 
   needs_one_source = fault.has_level_gap or fault == :sum_difference
   if needs_one_source and evidence.energy.tracking() < close_tracking { return :unrelated }
-  if fault.has_level_gap and evidence.offset_growth() > offset_tolerance { return :offset }
+  if fault.has_level_gap and offset_growth(context.offset, evidence.energy) > offset_tolerance {
+    return :offset
+  }
 
   is_partly_left = fault == :flipped_and_uneven and (leave.has(:flipped) or leave.has(:uneven))
   if leave.has(fault) or is_partly_left { :overruled } else { none }
 }
 
 // `leave` has the faults that the editor only wants reported.
-pub fn judge(evidence: Evidence, leave: [Fault]) -> Finding {
+pub fn judge(evidence: Evidence, context: Context, leave: [Fault]) -> Finding {
   claim (result == :silent) == evidence.energy.is_silent()
   claim if result is :certain(fault) { not leave.has(fault) }
   claim if suspect(evidence.energy, evidence.is_steady) is some(fault) and leave.has(fault) {
@@ -185,25 +198,39 @@ pub fn judge(evidence: Evidence, leave: [Fault]) -> Finding {
   }
 
   claim if result == :certain(:dead_side) { evidence.energy.balance().abs() >= 20.0 }
-  claim if result == :certain(:dead_side) { evidence.is_followed }
+  claim if result == :certain(:dead_side) { context.is_dropout }
 
   if evidence.energy.is_silent() { return :silent }
   fault = suspect(evidence.energy, evidence.is_steady) else return :healthy
-  doubt = doubt_about(fault, evidence, leave) else return :certain(fault)
+  doubt = doubt_about(fault, evidence, context, leave) else return :certain(fault)
   if leave.has(fault) { return :uncertain(fault, doubt) }
 
   // Doubt about the levels is no reason to leave the polarity wrong.
-  if fault == :flipped_and_uneven and doubt_about(:flipped, evidence, leave) is none {
+  if fault == :flipped_and_uneven and doubt_about(:flipped, evidence, context, leave) is none {
     return :certain(:flipped)
   }
 
   :uncertain(fault, doubt)
 }
 
+// Judges sound that's never to be repaired. A fault that's clear is put down to too little sound.
+pub fn only_report(evidence: Evidence) -> Finding {
+  claim result is not :certain(_)
+
+  if evidence.energy.is_silent() { return :silent }
+  fault = suspect(evidence.energy, evidence.is_steady) else return :healthy
+  :uncertain(fault, if is_clear(fault, evidence.energy) { :too_short } else { :borderline })
+}
+
 // What a plain run reports is left wholly alone if it's named, and isn't repaired by another name.
-pub proof fn named_fault_is_left(evidence: Evidence, leave: [Fault], fault: Fault) {
+pub proof fn named_fault_is_left(
+  evidence: Evidence,
+  context: Context,
+  leave: [Fault],
+  fault: Fault,
+) {
   require leave.has(fault)
-  require judge(evidence, []) == :certain(fault)
-    or (judge(evidence, []) is :uncertain(doubted, _) and doubted == fault)
-  claim judge(evidence, leave) is :uncertain(_, _)
+  require judge(evidence, context, []) == :certain(fault)
+    or (judge(evidence, context, []) is :uncertain(doubted, _) and doubted == fault)
+  claim judge(evidence, context, leave) is :uncertain(_, _)
 }

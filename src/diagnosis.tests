@@ -7,7 +7,7 @@ fn sound(left_level: F64, right_level: F64, correlation: F64, tracking: F64 = 1.
 }
 
 fn finding(energy: Energy, seconds: F64 = 10.0, leave: [Fault] = []) -> Finding {
-  judge(Evidence { energy, seconds }, leave)
+  judge(Evidence { energy, seconds }, Context { is_dropout: true }, leave)
 }
 
 test "mono, ordinary and very wide stereo are healthy" {
@@ -41,7 +41,8 @@ test "polarity is repaired even where the levels are in doubt" {
   energy = sound(-20.0, -30.0, -0.9)
   expect finding(energy, seconds: 1.5) == :certain(:flipped)
   expect finding(energy, leave: [:uneven]) == :certain(:flipped)
-  expect judge(Evidence { energy, seconds: 10.0, takes_turns: true }, []) == :certain(:flipped)
+  expect judge(Evidence { energy, seconds: 10.0 }, Context { takes_turns: true }, [])
+    == :certain(:flipped)
   expect finding(energy, leave: [:flipped]) == :uncertain(:flipped_and_uneven, :overruled)
 }
 
@@ -58,11 +59,13 @@ test "a mirror image leans the other way, and is otherwise alike" {
 
 test "a steady side is dead if it's 20 dB down and unrelated" {
   steady = Evidence { energy: sound(-20.0, -40.1, 0.2), seconds: 10.0, is_steady: true }
-  expect judge(steady, []) == :certain(:dead_side)
-  expect judge(Evidence { ..steady, is_steady: false }, []) == :certain(:sum_difference)
-  expect judge(Evidence { ..steady, energy: sound(-20.0, -39.9, 0.2) }, [])
+  context = Context { is_dropout: true }
+  expect judge(steady, context, []) == :certain(:dead_side)
+  expect judge(Evidence { ..steady, is_steady: false }, context, []) == :certain(:sum_difference)
+  expect judge(Evidence { ..steady, energy: sound(-20.0, -39.9, 0.2) }, context, [])
     == :certain(:sum_difference)
-  expect judge(Evidence { ..steady, energy: sound(-20.0, -45.0, 0.9) }, []) == :certain(:uneven)
+  expect judge(Evidence { ..steady, energy: sound(-20.0, -45.0, 0.9) }, context, [])
+    == :certain(:uneven)
 }
 
 test "steady noise takes turns with a lean that's nearly as wide" {
@@ -76,4 +79,17 @@ test "a side is dead before its raise would be over 40 dB" {
   energy = sound(-10.0, -10.0 - gap, correlation)
   fault = suspect(energy) else panic("the levels are uneven")
   expect fault.repair(energy).mix().is_within(100.000001)
+}
+
+// This is in decibels.
+type Gap = Int where -50 <= it <= 50
+
+test "sound that's only reported gets the finding that it would if it were too short" (
+  gap: Gap,
+  tenths: i8,
+  is_steady: Bool,
+) {
+  energy = sound(each(-20.0, -70.0), -20.0 - F64(gap), F64(tenths % 11) / 10.0)
+  expect only_report(Evidence { energy, seconds: 10.0, is_steady })
+    == judge(Evidence { energy, seconds: 0.1, is_steady }, Context {}, [])
 }

@@ -2,17 +2,18 @@
 //
 // A passage's totals can't show that, since a few live samples outweigh seconds of nothing. So this
 // takes the weak side's median level in each passage, and follows that level a block at a time, in
-// both directions, until the side comes to life.
+// both directions, until the side comes to life. A dropout's evidence leaves out its pauses and
+// clicks.
 part proofs/dropouts
 
 import parallel
 import sorted
 import ./blocks { Blocks }
-import ./diagnosis { has_dead_side }
+import ./diagnosis { Evidence, has_dead_side }
 import ./measure { Block, Energy, Side }
 import ./moments
+import ./passage { Passage, long_pause }
 import ./runs { Run }
-import ./survey { long_pause }
 
 // These are ratios of power.
 const weak_ratio = 10.0    // The least by which sound on the live side exceeds the dead one.
@@ -36,18 +37,7 @@ const longest_click = 0.1
 const shortest_sample = 0.5   // The least that shows a side's level in a longer passage.
 const shortest_dropout = 1.0  // A shorter one is only noticed if it's half of a passage.
 
-// The blocks from `first` up to `end`, which begin and end with sound. `seconds` and `energy` leave
-// out the pauses and the clicks.
-pub data Dropout {
-  side: Side,
-  first: Size,
-  end: Size,
-  seconds: F64,
-  energy: Energy,
-  is_steady: Bool,
-}
-
-fn Dropout.is_dead(self) -> Bool { @seconds > 0.0 and has_dead_side(@energy, @is_steady) }
+fn is_dead(evidence: Evidence) -> Bool { has_dead_side(evidence.energy, evidence.is_steady) }
 
 // No value is negative, so their bits are in the same order. The prover can follow a selection
 // among those, which it can't among floats.
@@ -421,8 +411,8 @@ fn Search.falls_with_sound(self, floor: Floor, part: Run) -> Bool {
 }
 
 // Whether a dropout only looks dead because of loud moments on its live side.
-fn Search.rests_on_moments(self, floor: Floor, dropout: Dropout) -> Bool {
-  (live, part) = (floor.side.other(), Run { first: dropout.first, end: dropout.end })
+fn Search.rests_on_moments(self, floor: Floor, part: Run, evidence: Evidence) -> Bool {
+  live = floor.side.other()
   loud = moments.loud_runs([live], @blocks, part)
   if loud.is_empty() { return false }
 
@@ -435,30 +425,37 @@ fn Search.rests_on_moments(self, floor: Floor, dropout: Dropout) -> Bool {
     })
   }
 
-  if has_dead_side(rest, dropout.is_steady) { return false }
+  if has_dead_side(rest, evidence.is_steady) { return false }
   is_one = moments.are_one(loud, @blocks)
   if @blocks.seconds(dead) >= shortest_dropout {
     ratio = if is_one { moment_ratio } else { moments_ratio }
-    return dropout.energy.level(live) >= ratio * rest.level(live)
+    return evidence.energy.level(live) >= ratio * rest.level(live)
   }
 
   // The rest is all pause. If that's just noise, then several moments are words.
   is_one or not moments.is_noise_between(loud, @blocks, part)
 }
 
-// Follows the floor both ways from the dead block at `from`. If the side strays from it too often
-// to be dead, or only loud moments make it look so, the result has no seconds.
-fn Search.follow(self, floor: Floor, from: Int, limits: Run) -> Dropout {
+// The blocks through which a floor was followed. `evidence` is none if they aren't a dropout.
+type Trail { run: Run, evidence: Evidence? }
+
+// Follows the floor both ways from the dead block at `from`.
+fn Search.follow(self, floor: Floor, from: Int, limits: Run) -> Trail {
   proved require floor.is_measured(@blocks) and not is_healthy(@blocks, from)
-  claim result.is_harmless(@blocks)
+  claim is_harmless(result.run, @blocks)
 
   // It's found to the block.
-  claim floor.is_covered(@blocks, from, limits, result.first, result.end)
+  claim floor.is_covered(@blocks, from, limits, result.run.first, result.run.end)
 
   (first, last) = (@reach(floor, from, -1, limits), @reach(floor, from, 1, limits))
   part = Run { first: @trimmed(floor, first, last), end: @trimmed(floor, last, first) + 1 }
   proof run_is_covered(floor, @blocks, from, limits, first, last, part)
+  Trail { run: part, evidence: @dead_evidence(floor, part) }
+}
 
+// Returns the evidence that the side is dead in `part`. There's none if it strays from its floor
+// too often, or if only loud moments make it look dead.
+fn Search.dead_evidence(self, floor: Floor, part: Run) -> Evidence? {
   var energy = Energy {}, dead = 0, paused = 0, strays = 0, clicks = 0, was_loud = false
   for at in part.first..part.end {
     block = @blocks.energy(at)
@@ -480,50 +477,39 @@ fn Search.follow(self, floor: Floor, from: Int, limits: Run) -> Dropout {
 
   // One click is always allowed. But a side that keeps ticking, like a metronome, isn't dead.
   are_few = F64(strays - 2) <= stray_share * F64(dead + paused + strays)
-    and F64(clicks - 1) <= @blocks.seconds(part.end - part.first)
-  seconds = if are_few { @blocks.seconds(dead) } else { 0.0 }
-  is_steady = floor.is_steady and not @falls_with_sound(floor, part)
-  var dropout = Dropout {
-    side: floor.side,
-    first: part.first,
-    end: part.end,
-    seconds,
-    energy,
-    is_steady,
-  }
+    and F64(clicks - 1) <= @blocks.seconds(part.count())
+  if not are_few { return none }
 
-  if dropout.is_dead() and @rests_on_moments(floor, dropout) { dropout.seconds = 0.0 }
-  dropout
+  is_steady = floor.is_steady and not @falls_with_sound(floor, part)
+  evidence = Evidence { energy, seconds: @blocks.seconds(dead), is_steady }
+  if is_dead(evidence) and not @rests_on_moments(floor, part, evidence) { evidence } else { none }
 }
 
 // Returns the two as one, if there's no more than a click between them.
-fn Search.merged(self, a: Dropout, b: Dropout) -> Dropout? {
-  claim if result is some(both) and a.is_harmless(@blocks) and b.is_harmless(@blocks) {
-    both.is_harmless(@blocks)
+fn Search.merged(self, a: Passage, b: Passage) -> Passage? {
+  claim if result is some(both) and is_harmless(a.run, @blocks) and is_harmless(b.run, @blocks) {
+    is_harmless(both.run, @blocks)
   }
 
   var between = 0
-  for at in a.end..b.first {
-    invariant has_nothing_healthy(@blocks, a.end, at)
+  for at in a.run.end..b.run.first {
+    invariant has_nothing_healthy(@blocks, a.run.end, at)
 
     energy = @blocks.energy(at)
     if energy.is_silent() { continue }
     between += 1
-    if not @may_be_click(between) or is_playing(a.side, energy) { return none }
+    if not @may_be_click(between) or is_playing(a.weaker_side(), energy) { return none }
   }
 
   var both = a
-  both.end = b.end
-  both.seconds += b.seconds
-  both.energy.add(b.energy)
-  both.is_steady = a.is_steady or b.is_steady
-  if both.is_dead() { both } else { none }
+  both.absorb(b)
+  if is_dead(both.evidence) { both } else { none }
 }
 
-fn Search.on_side(self, side: Side, passages: [Run]) -> List<Dropout> {
-  claim are_harmless(result, @blocks)
+fn Search.on_side(self, side: Side, passages: [Run]) -> List<Passage> {
+  claim are_all_harmless(result, @blocks)
 
-  var found = List<Dropout>(), covered = @sound.first, followed: Size = 0
+  var found = List<Passage>(), covered = @sound.first, followed: Size = 0
   for suspect in parallel.map(passages, passage => @suspect(side, passage)) {
     Suspect { passage, floor, seconds } = suspect else continue
     if passage.end <= covered { continue }
@@ -536,56 +522,52 @@ fn Search.on_side(self, side: Side, passages: [Run]) -> List<Dropout> {
 
       // Over steady noise, each phrase and pause may be a passage, so the noise is followed beyond
       // this one, though never twice. If it isn't dead as a whole, it may still be dead here.
-      var whole: Dropout? = none
+      var whole: Trail? = none
       if floor.is_steady and at >= followed {
         tried = @follow(floor, at, Run { first: covered, end: @sound.end })
-        followed = tried.end
-        if tried.is_dead() { whole = tried }
+        followed = tried.run.end
+        if tried.evidence is not none { whole = tried }
       }
 
-      dropout = whole else @follow(floor, at, Run { first: next, end: passage.end })
-      next = max(dropout.end, at + 1)
-      if not dropout.is_dead() or dropout.seconds < enough { continue }
+      trail = whole else @follow(floor, at, Run { first: next, end: passage.end })
+      next = max(trail.run.end, at + 1)
+      evidence = trail.evidence else continue
+      if evidence.seconds < enough { continue }
 
+      dropout = Passage { run: trail.run, kind: :dropout, evidence }
       if found.last() is some(previous) and @merged(previous, dropout) is some(both) {
         found[found.size - 1] = both
       } else {
         found.push(dropout)
       }
 
-      covered = dropout.end
+      covered = dropout.run.end
     }
   }
 
   found
 }
 
-// Returns the part of a dropout from `first` up to `end`, without any silence at its ends.
-fn Search.piece(self, dropout: Dropout, first: Size, end: Size) -> Dropout? {
-  claim if result is some(part) { first <= part.first and part.end <= end }
-  claim if result is some(part) {
-    identical(part, Dropout { ..dropout, first: part.first, end: part.end })
-  }
+// Returns the part of a passage from `first` up to `end`, without any silence at its ends.
+fn Search.piece(self, whole: Passage, first: Size, end: Size) -> Passage? {
+  claim if result is some(part) { first <= part.run.first and part.run.end <= end }
+  claim if result is some(part) { identical(part, Passage { ..whole, run: part.run }) }
 
-  var part = Dropout { ..dropout, first, end }
-  while part.first < end and @blocks.energy(part.first).is_silent() { part.first += 1 }
-  if part.first == end { return none }
-  while @blocks.energy(part.end - 1).is_silent() { part.end -= 1 }
-  part
+  Passage { ..whole, run: try @blocks.trimmed(Run { first, end }) }
 }
 
 // Two sides' dropouts can share a pause, which goes to the earlier. And in a pause, noise on the
 // dead side can make the live one look dead. That lies within the real dropout, and is left out.
-fn Search.without_overlaps(self, dropouts: [Dropout]) -> List<Dropout> {
-  claim if are_harmless(dropouts, @blocks) { are_harmless(result, @blocks) }
+fn Search.without_overlaps(self, dropouts: [Passage]) -> List<Passage> {
+  claim if are_all_harmless(dropouts, @blocks) { are_all_harmless(result, @blocks) }
 
-  var kept = List<Dropout>()
-  for dropout in dropouts.sorted_by(each => (each.first, -each.end)) {
-    if kept.last() is some(previous) and dropout.first < previous.end {
-      if @may_be_click(dropout.end - previous.end) { continue }
-      if @may_be_click(dropout.first - previous.first) {
+  var kept = List<Passage>()
+  for dropout in dropouts.sorted_by(each => (each.run.first, -each.run.end)) {
+    if kept.last() is some(previous) and dropout.run.first < previous.run.end {
+      if @may_be_click(dropout.run.end - previous.run.end) { continue }
+      if @may_be_click(dropout.run.first - previous.run.first) {
         kept[kept.size - 1] = dropout
-      } else if @piece(dropout, previous.end, dropout.end) is some(rest) {
+      } else if @piece(dropout, previous.run.end, dropout.run.end) is some(rest) {
         kept.push(rest)
       }
     } else {
@@ -611,14 +593,16 @@ fn Search.is_even(self, side: Side, pause: Run) -> Bool? {
 
 // After other sound, a dropout may open with a pause that looks healthy. The side may not have died
 // until that pause's end, so it's left to be judged with the sound before it.
-fn Search.without_opening_pause(self, dropout: Dropout) -> Dropout? {
-  claim if result is some(part) { dropout.first <= part.first and part.end <= dropout.end }
+fn Search.without_opening_pause(self, dropout: Passage) -> Passage? {
+  claim if result is some(part) {
+    dropout.run.first <= part.run.first and part.run.end <= dropout.run.end
+  }
 
-  var end = dropout.first
-  while end < dropout.end and not is_weak(dropout.side, @blocks.energy(end)) { end += 1 }
-  may_be_alive = dropout.first > @sound.first
-    and @is_even(dropout.side, Run { first: dropout.first, end }) == true
-  if may_be_alive { @piece(dropout, end, dropout.end) } else { dropout }
+  (run, side) = (dropout.run, dropout.weaker_side())
+  var end = run.first
+  while end < run.end and not is_weak(side, @blocks.energy(end)) { end += 1 }
+  may_be_alive = run.first > @sound.first and @is_even(side, Run { ..run, end }) == true
+  if may_be_alive { @piece(dropout, end, run.end) } else { dropout }
 }
 
 // Returns the whole of the pause that `part` is in, as far as the ends of the sound.
@@ -634,55 +618,64 @@ fn Search.widened(self, side: Side, part: Run) -> Run {
   pause
 }
 
-// Sets apart the long pauses, in which the side is never 10 dB down. Each becomes a dropout with no
-// seconds of sound, so that it's only reported, and its noise isn't taken for another fault. One
-// that's even has no energy either, as there's nothing to report. A pause can go on in a
-// neighboring dropout on that side, and `around` takes those in.
-pub fn split_at_pauses(dropout: Dropout, around: Run, blocks: Blocks) -> List<Dropout> {
-  claim every part in result { dropout.first <= part.first and part.end <= dropout.end }
-  claim every part in result { part.spares_long_pauses(dropout, blocks) }
+// Returns a dropout in pieces, with each long pause in which its side is never 10 dB down set
+// apart. A pause keeps the dropout's evidence, so that its noise isn't taken for another fault. It
+// can go on in a neighboring dropout on that side, and `around` takes those in.
+pub fn split_at_pauses(dropout: Passage, around: Run, blocks: Blocks) -> List<Passage> {
+  claim every part in result {
+    dropout.run.first <= part.run.first and part.run.end <= dropout.run.end
+  }
 
-  search = Search { blocks, sound: around }
-  var pieces = List<Dropout?>(), first = dropout.first, pause_start = dropout.first
-  for at in dropout.first..dropout.end + 1 {
-    invariant dropout.first <= first and dropout.first <= pause_start <= at
-    invariant at <= dropout.end or pause_start == at
+  claim every part in result { spares_long_pauses(part, blocks) }
+
+  (search, side) = (Search { blocks, sound: around }, dropout.weaker_side())
+  var pieces = List<Passage?>(), first = dropout.run.first, pause_start = dropout.run.first
+  for at in dropout.run.first..dropout.run.end + 1 {
+    invariant dropout.run.first <= first and dropout.run.first <= pause_start <= at
+    invariant at <= dropout.run.end or pause_start == at
     invariant every piece in pieces {
       if piece is some(part) {
-        dropout.first <= part.first
-          and part.end <= dropout.end
-          and part.spares_long_pauses(dropout, blocks)
+        dropout.run.first <= part.run.first
+          and part.run.end <= dropout.run.end
+          and spares_long_pauses(part, blocks)
       }
     }
 
     // No long pause starts in the piece that's under way, before the pause that's being measured.
     invariant starts_no_long_pause(blocks, dropout, first, pause_start)
 
-    if at < dropout.end and not is_weak(dropout.side, blocks.energy(at)) { continue }
+    if at < dropout.run.end and not is_weak(side, blocks.energy(at)) { continue }
     pause = Run { first: pause_start, end: at }
     pause_start = at + 1
 
     proof pause_ends(blocks, dropout, pause, pause)
     if pause.first == pause.end { continue }
-    whole = search.widened(dropout.side, pause)
+    whole = search.widened(side, pause)
     proof pause_ends(blocks, dropout, pause, whole)
     if blocks.seconds(whole.end - whole.first) < long_pause { continue }
-    is_even = search.is_even(dropout.side, whole) else continue
+    is_even = search.is_even(side, whole) else continue
 
-    energy = if is_even { Energy {} } else { dropout.energy }
+    paused = if is_even {
+      Passage { run: pause, kind: :even_pause, evidence: Evidence {} }
+    } else {
+      Passage { run: pause, kind: :pause, evidence: dropout.evidence }
+    }
+
     pieces.push(search.piece(dropout, first, pause.first))
-    pieces.push(search.piece(Dropout { ..dropout, seconds: 0.0, energy }, pause.first, pause.end))
+    pieces.push(search.piece(paused, pause.first, pause.end))
     first = pause.end
   }
 
-  pieces.push(search.piece(dropout, first, dropout.end))
+  pieces.push(search.piece(dropout, first, dropout.run.end))
   pieces.filter_map(piece => piece)
 }
 
 // `passages` divide up all the sound by its stereo image. The dropouts are in order, and don't
 // overlap.
-pub fn find(blocks: Blocks, passages: [Run]) -> List<Dropout> {
-  claim every dropout in result { has_nothing_healthy(blocks, dropout.first, dropout.end) }
+pub fn find(blocks: Blocks, passages: [Run]) -> List<Passage> {
+  claim every dropout in result {
+    has_nothing_healthy(blocks, dropout.run.first, dropout.run.end)
+  }
 
   if passages.is_empty() { return [] }
   sound = Run { first: passages[0].first, end: passages[passages.size - 1].end }

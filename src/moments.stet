@@ -3,10 +3,10 @@
 // Sound is judged by its totals, and one knock can outweigh a minute of a quiet take. But words and
 // notes are brief and loud too, so a moment also has to be rare.
 import ./blocks { Blocks }
-import ./diagnosis { Evidence, weak_correlation }
+import ./diagnosis { Context, Evidence, Finding, weak_correlation }
 import ./measure { Energy, Side, faintest_power }
+import ./passage { long_pause }
 import ./runs { Piece, Run, merged }
-import ./survey { long_pause }
 
 // These are in seconds.
 const longest_moment = 1.0
@@ -153,10 +153,15 @@ fn are_unlike(a: Energy, b: Energy) -> Bool {
     or (a.tracking() - b.tracking()).abs() >= clear_tracking
 }
 
+// The finding for these totals, if there were no end of such sound.
+fn finding_for(energy: Energy) -> Finding {
+  diagnosis.judge(Evidence { energy, seconds: F64.infinity() }, Context { is_dropout: true }, [])
+}
+
 // Whether two totals would get different findings, or gains that are `tolerance` apart.
 fn are_judged_apart(a: Energy, b: Energy, tolerance: F64) -> Bool {
-  finding = diagnosis.judge(Evidence { energy: a, seconds: F64.infinity() }, [])
-  if finding != diagnosis.judge(Evidence { energy: b, seconds: F64.infinity() }, []) { return true }
+  finding = finding_for(a)
+  if finding != finding_for(b) { return true }
 
   (:certain(fault) | :uncertain(fault, _)) = finding else return false
   fault.has_level_gap and (a.balance() - b.balance()).abs() >= tolerance
@@ -164,9 +169,9 @@ fn are_judged_apart(a: Energy, b: Energy, tolerance: F64) -> Bool {
 
 type Moment { run: Run, energy: Energy, count: Int }
 
-// `runs` are in order. `energy` and `seconds` are of the sound around them, and `is_noise` says
+// `runs` are in order. `around` is the rest of the sound, and `is_noise` says
 // whether that may be just the noise in a pause.
-pub data Moments { runs: List<Run>, energy: Energy, seconds: F64, is_noise: Bool }
+pub data Moments { runs: List<Run>, around: Evidence, is_noise: Bool }
 
 // Returns the moments that clearly decide the finding or the gain of `part`, if any do.
 pub fn find(blocks: Blocks, part: Run) -> Moments? {
@@ -209,5 +214,9 @@ pub fn find(blocks: Blocks, part: Run) -> Moments? {
 
   runs.sort_by(run => run.first)
   is_noise = is_noise_between(found, blocks, part)
-  Moments { runs, energy: around, seconds: blocks.seconds(sounding - apart), is_noise }
+  Moments {
+    runs,
+    around: Evidence { energy: around, seconds: blocks.seconds(sounding - apart) },
+    is_noise,
+  }
 }

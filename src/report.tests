@@ -37,8 +37,9 @@ fn judged_row(
   leave: [Fault],
 ) -> Row {
   sound = energy_with(1.0, power_of(-F64(gap)), F64(correlation) / 10.0)
-  evidence = diagnosis.Evidence { energy: sound, seconds: F64(length) / 2.0, takes_turns }
-  stretch = Stretch { first: 0, end: 1, finding: diagnosis.judge(evidence, leave), energy: sound }
+  evidence = diagnosis.Evidence { energy: sound, seconds: F64(length) / 2.0 }
+  finding = diagnosis.judge(evidence, diagnosis.Context { is_dropout: true, takes_turns }, leave)
+  stretch = Stretch { first: 0, end: 1, finding, energy: sound }
   Row { stretch, before: sound, after: sound, lowest_trim: 1.0 }
 }
 

@@ -3,20 +3,21 @@ import parallel
 import ./blocks { Blocks }
 import ./bursts
 import ./changes { Point }
-import ./diagnosis { Evidence, Fault, Finding }
-import ./dropouts { Dropout }
-import ./measure { Energy, Side }
+import ./diagnosis { Context, Evidence, Fault, Finding, seconds_for_levels }
+import ./dropouts { are_harmless }
+import ./measure { Energy }
 import ./moments { Moments }
+import ./passage { Kind, Passage, evidence_in, have_no_dropouts, long_pause }
 import ./polarity
 import ./runs { Piece, Run }
 import ./stretch { Stretch }
 import ./swells
 
 // These are in seconds.
-pub const long_pause = 2.0  // A pause this long is a stretch of its own.
-const brief_passage = 1.0   // A shorter passage says little by itself.
 const long_solo = 10.0
 const mirror_distance = 10.0
+const longest_lone_sound = 2.0
+const longest_padded = 2.0  // A longer passage has a second of sound beside any moment.
 
 // Passages whose balance differs by fewer decibels share one correction.
 const balance_tolerance = 4.0
@@ -27,81 +28,14 @@ const pause_ratio = 10.0
 // A loud solo has this many times the power of the sound around it, which is 6 dB.
 const loud_solo_ratio = 4.0
 
-// The blocks from `first` up to `end`, which begin and end with sound. `seconds` and `energy` leave
-// out the pauses. Pieces that are judged together each have those of the whole. They also leave out
-// the `moments`, which are judged by themselves.
-type Passage {
-  first: Size,
-  end: Size,
-  seconds: F64,
-  energy: Energy,
-  is_steady: Bool = false,
-  is_dropout: Bool = false,
-  moments: List<Run> = [],
+fn is_wide(passage: Passage) -> Bool { passage.suspect() == :sum_difference }
+
+fn is_decodable(passage: Passage) -> Bool {
+  diagnosis.judge(passage.evidence, Context {}, []) == :certain(:sum_difference)
 }
 
-// An even pause has no energy, and is no longer a dropout.
-fn Passage.of(dropout: Dropout) -> Passage {
-  Dropout { first, end, seconds, energy, is_steady, .. } = dropout
-  Passage { first, end, seconds, energy, is_steady, is_dropout: energy.frames > 0 }
-}
-
-fn Passage.dead_side(self) -> Side? {
-  if @is_dropout { @energy.weaker_side() } else { none }
-}
-
-fn Passage.run(self) -> Run { Run { first: @first, end: @end } }
-
-fn Passage.evidence(self) -> Evidence {
-  Evidence { energy: @energy, seconds: @seconds, is_steady: @is_steady, is_followed: @is_dropout }
-}
-
-spec fn have_no_dropouts(passages: [Passage]) -> Bool {
-  every passage in passages { not passage.is_dropout }
-}
-
-// Whether no dropout among the passages has a healthy block.
-spec fn are_harmless(passages: [Passage], blocks: Blocks) -> Bool {
-  every passage in passages {
-    if passage.is_dropout {
-      dropouts.has_nothing_healthy(blocks, passage.first, passage.end)
-    }
-  }
-}
-
-// Whether no dropout that could be repaired has a long pause.
-spec fn have_no_long_pauses(passages: [Passage], blocks: Blocks) -> Bool {
-  every passage in passages {
-    if passage.is_dropout and passage.seconds != 0.0 {
-      dropouts.has_no_long_pause(blocks, passage.energy.weaker_side(), passage.first, passage.end)
-    }
-  }
-}
-
-fn Passage.is_brief(self) -> Bool { @seconds < brief_passage }
-
-fn Passage.is_wide(self) -> Bool { diagnosis.suspect(@energy) == :sum_difference }
-
-fn Passage.is_decodable(self) -> Bool {
-  diagnosis.judge(@evidence(), []) == :certain(:sum_difference)
-}
-
-fn Passage.absorb(edit self, next: Passage) {
-  @end = next.end
-  @seconds += next.seconds
-  @energy.add(next.energy)
-  @moments.extend(next.moments)
-}
-
-fn total_energy(passages: [Passage]) -> Energy { measure.total(passages.map(each => each.energy)) }
-
-// The block next to a dropout may be partly dead, so it isn't evidence. This returns the rest of a
-// run, which is one of `count` that divide up the sound in `part`.
-fn evidence_in(run: Run, index: Size, count: Size, part: Run, blocks: Blocks) -> Run {
-  skips_first = part.first > 0 and index == 0
-  skips_last = part.end < blocks.count() and index == count - 1
-  first = run.first + Int(skips_first)
-  Run { first, end: max(run.end - Int(skips_last), first) }
+fn total_energy(passages: [Passage]) -> Energy {
+  measure.total(passages.map(each => each.energy()))
 }
 
 // Silent blocks are dropped here, so that they're never evidence of anything.
@@ -111,15 +45,17 @@ fn steady_passages(blocks: Blocks, points: [Point], part: Run) -> List<Passage> 
   runs = changes.steady_runs(points, part)
   parallel.filled_by(runs.size, index => {
     run = runs[index]
-    evidence = evidence_in(run, index, runs.size, part, blocks)
-    var energy = Energy {}, sounding = 0
+    counted = evidence_in(run, index, runs.size, part, blocks)
+    var energy = Energy {}, sounding = 0, kind = Kind.edge
     for at in run.first..run.end {
       if points[at].is_silent() { continue }
       sounding += 1
-      if evidence.first <= at < evidence.end { energy.add(blocks.energy(at)) }
+      if not (counted.first <= at < counted.end) { continue }
+      energy.add(blocks.energy(at))
+      kind = :sound
     }
 
-    Passage { first: run.first, end: run.end, seconds: blocks.seconds(sounding), energy }
+    Passage { run, kind, evidence: Evidence { energy, seconds: blocks.seconds(sounding) } }
   })
 }
 
@@ -142,16 +78,16 @@ fn join_brief(passages: [Passage]) -> List<Passage> {
 // Whether one repair, or none, suits both. A passage that's too short to be judged by its levels
 // goes with its neighbor, or each panned note would leave a hole in a long repair.
 fn need_same_repair(a: Passage, b: Passage) -> Bool {
-  suspects = (diagnosis.suspect(a.energy), diagnosis.suspect(b.energy))
+  suspects = (a.suspect(), b.suspect())
   (some(one), some(other)) = suspects else return suspects.0 == suspects.1
-  if diagnosis.are_opposite_speakers(a.evidence(), b.evidence()) { return false }
+  if diagnosis.are_opposite_speakers(a.evidence, b.evidence) { return false }
 
-  is_either_short = a.seconds < one.seconds_needed or b.seconds < other.seconds_needed
+  is_either_short = a.seconds() < one.seconds_needed or b.seconds() < other.seconds_needed
   if one.has_flip and other.has_flip and is_either_short { return true }
   if one != other { return false }
 
-  lean_same_way = (a.energy.balance() > 0.0) == (b.energy.balance() > 0.0)
-  is_close = (a.energy.balance() - b.energy.balance()).abs() < balance_tolerance
+  lean_same_way = (a.energy().balance() > 0.0) == (b.energy().balance() > 0.0)
+  is_close = (a.energy().balance() - b.energy().balance()).abs() < balance_tolerance
   match one {
     :flipped | :sum_difference => true
     :dead_side => lean_same_way
@@ -164,24 +100,18 @@ fn need_same_repair(a: Passage, b: Passage) -> Bool {
 type Spread {
   lowest: F64 = F64.infinity(),
   highest: F64 = -F64.infinity(),
-  pending: Energy = Energy {},
-  pending_seconds: F64 = 0.0,
+  pending: Evidence = Evidence {},
 }
 
 fn Spread.including(self, passage: Passage) -> Spread {
-  if diagnosis.suspect(passage.energy) is none | :dead_side | :sum_difference { return self }
+  if passage.suspect() is none | :dead_side | :sum_difference { return self }
 
-  var energy = passage.energy, seconds = passage.seconds
-  if seconds < Fault.uneven.seconds_needed {
-    energy.add(@pending)
-    seconds += @pending_seconds
-  }
+  var evidence = passage.evidence
+  if evidence.seconds < seconds_for_levels { evidence.add(@pending) }
+  if evidence.seconds < seconds_for_levels { return Spread { ..self, pending: evidence } }
 
-  if seconds < Fault.uneven.seconds_needed {
-    Spread { ..self, pending: energy, pending_seconds: seconds }
-  } else {
-    Spread { lowest: min(@lowest, energy.balance()), highest: max(@highest, energy.balance()) }
-  }
+  balance = evidence.energy.balance()
+  Spread { lowest: min(@lowest, balance), highest: max(@highest, balance) }
 }
 
 // Whether the levels would be about right throughout, if they were set by the group's totals.
@@ -209,7 +139,7 @@ fn join_under_one_gain(
       var group = copy groups[groups.size - 1]
       group.absorb(passage)
       spread = spread.including(passage)
-      if spread.is_suited_by(group.energy) {
+      if spread.is_suited_by(group.energy()) {
         groups[groups.size - 1] = group
         continue
       }
@@ -226,14 +156,14 @@ fn join_under_one_gain(
 // like a weak right side there, so what looks like that between two such passages is in the run.
 fn end_of_sum_difference(passages: [Passage], first: Size) -> Size {
   var end = first + 1
-  if diagnosis.suspect(passages[first].energy) != :sum_difference { return end }
+  if passages[first].suspect() != :sum_difference { return end }
 
   for at in first + 1..passages.size {
     passage = passages[at]
-    fault = diagnosis.suspect(passage.energy)
+    fault = passage.suspect()
     may_be_solo = fault?.has_level_gap == true
-      and passage.energy.balance() > 0.0
-      and passage.seconds < long_solo
+      and passage.energy().balance() > 0.0
+      and passage.seconds() < long_solo
     if fault == :sum_difference { end = at + 1 } else if not may_be_solo { break }
   }
 
@@ -242,23 +172,22 @@ fn end_of_sum_difference(passages: [Passage], first: Size) -> Size {
 
 // Whether a run that may be sum and difference is better explained by what would be its solos.
 fn is_outweighed(whole: Passage, members: [Passage]) -> Bool {
-  wide = total_energy(members.filter(each => each.is_wide()))
-  solos = total_energy(
-    members.filter(each => not each.is_wide() and each.seconds >= Fault.uneven.seconds_needed)
-  )
-  diagnosis.suspect(whole.energy)?.has_level_gap == true
-    or (not whole.is_decodable() and solos.level(:left) > loud_solo_ratio * wide.level(:left))
+  wide = total_energy(members.filter(each => is_wide(each)))
+  solos =
+    total_energy(members.filter(each => not is_wide(each) and each.seconds() >= seconds_for_levels))
+  whole.suspect()?.has_level_gap == true
+    or (not is_decodable(whole) and solos.level(:left) > loud_solo_ratio * wide.level(:left))
 }
 
 // Whether a passage is a take of its own, and not just the noise in a pause of sound whose levels
 // are `gap` apart.
 fn is_own_take(passage: Passage, gap: F64, blocks: Blocks) -> Bool {
-  if not passage.is_wide() or passage.seconds < long_pause { return false }
+  if not is_wide(passage) or passage.seconds() < long_pause { return false }
 
-  lean = passage.energy.balance()
+  lean = passage.energy().balance()
   lean < diagnosis.uneven_gap
     or (lean - gap).abs() >= balance_tolerance
-    or (passage.is_decodable() and not swells.find(blocks, passage.run()).is_empty())
+    or (is_decodable(passage) and not swells.find(blocks, passage.run).is_empty())
 }
 
 // Returns the members of a group that shares one gain, with any takes of their own set apart. The
@@ -266,11 +195,11 @@ fn is_own_take(passage: Passage, gap: F64, blocks: Blocks) -> Bool {
 fn split_at_takes(members: [Passage], blocks: Blocks) -> List<Passage> {
   claim if have_no_dropouts(members) { have_no_dropouts(result) }
 
-  gap = total_energy(members.filter(each => not each.is_wide())).balance()
+  gap = total_energy(members.filter(each => not is_wide(each))).balance()
   is_apart = members.map(each => is_own_take(each, gap, blocks))
-  var rest = Passage { first: 0, end: 0, seconds: 0.0, energy: Energy {} }
+  var rest = Evidence {}
   for at, member in members {
-    if not is_apart[at] { rest.absorb(member) }
+    if not is_apart[at] { rest.add(member.evidence) }
   }
 
   var pieces = List<Passage>()
@@ -278,9 +207,9 @@ fn split_at_takes(members: [Passage], blocks: Blocks) -> List<Passage> {
     if is_apart[at] {
       pieces.push(member)
     } else if at == 0 or is_apart[at - 1] {
-      pieces.push(Passage { ..rest, first: member.first, end: member.end })
+      pieces.push(Passage { ..member, evidence: rest })
     } else {
-      pieces[pieces.size - 1].end = member.end
+      pieces[pieces.size - 1].run.end = member.run.end
     }
   }
 
@@ -303,7 +232,7 @@ fn join_sum_difference(passages: [Passage], blocks: Blocks) -> List<Passage> {
     }
 
     for group in join_under_one_gain(passages[first..end], (_, _) => true) {
-      count = passages[first..end].partition_point(each => each.first < group.end)
+      count = passages[first..end].partition_point(each => each.run.first < group.run.end)
       groups += split_at_takes(passages[first..first + count], blocks)
       first += count
     }
@@ -318,16 +247,16 @@ fn settled_passages(blocks: Blocks, points: [Point], part: Run) -> List<Passage>
 
 // `passages` divide up the sound in `part`.
 fn moments_in(passages: [Passage], at: Size, part: Run, blocks: Blocks) -> Moments? {
-  moments.find(blocks, evidence_in(passages[at].run(), at, passages.size, part, blocks))
+  moments.find(blocks, evidence_in(passages[at].run, at, passages.size, part, blocks))
 }
 
 // Whether a passage is a word in a noisy pause of its neighbor, which has the same fault.
 fn is_word_in_pause(passage: Passage, found: Moments, neighbor: read Passage?) -> Bool {
   speech = neighbor else return false
   found.is_noise
-    and diagnosis.suspect(speech.energy) is not none
+    and speech.suspect() is not none
     and need_same_repair(speech, passage)
-    and speech.energy.louder_level() > pause_ratio * found.energy.louder_level()
+    and speech.energy().louder_level() > pause_ratio * found.around.energy.louder_level()
 }
 
 // Leaves the loud moments out of each passage's evidence, so that none joins it to a neighbor.
@@ -338,25 +267,17 @@ fn without_moments(passages: [Passage], part: Run, blocks: Blocks) -> List<Passa
     passage = passages[at]
     found = moments_in(passages, at, part, blocks) else return passage
     is_word = [at - 1, at + 1].any(near => is_word_in_pause(passage, found, passages.get(near)))
-    if is_word {
-      passage
-    } else {
-      Passage { ..passage, energy: found.energy, seconds: found.seconds }
-    }
+    if is_word { passage } else { Passage { ..passage, evidence: found.around } }
   })
 }
 
 // Beside a flipped moment, there may be too little healthy sound to judge without it. That sound
 // then mustn't make up the second that a sure flip needs.
 fn unpadded(passage: Passage, blocks: Blocks) -> Passage {
-  if passage.seconds >= 2.0 * brief_passage or diagnosis.suspect(passage.energy)?.has_flip != true {
-    return passage
-  }
+  if passage.seconds() >= longest_padded or passage.suspect()?.has_flip != true { return passage }
 
-  Passage {
-    ..passage,
-    seconds: min(passage.seconds, polarity.unalike_seconds(blocks, passage.run())),
-  }
+  seconds = min(passage.seconds(), polarity.unalike_seconds(blocks, passage.run))
+  Passage { ..passage, evidence: Evidence { ..passage.evidence, seconds } }
 }
 
 // A moment is only set apart if it decides its whole group, or it would be a needless hole.
@@ -367,22 +288,19 @@ fn grouped_by_repair(settled: [Passage], part: Run, blocks: Blocks) -> List<Pass
   groups = join_sum_difference(joined, blocks)
   parallel.filled_by(groups.size, at => {
     found = moments_in(groups, at, part, blocks) else return unpadded(groups[at], blocks)
-    Passage { ..groups[at], energy: found.energy, seconds: found.seconds, moments: found.runs }
+    Passage { ..groups[at], evidence: found.around, moments: found.runs }
   })
 }
 
 // Each dropout is a passage, and the rest of `whole` is divided up without them.
-fn passages_around(found: [Dropout], blocks: Blocks, points: [Point], whole: Run) -> List<Passage> {
-  proved require every dropout in found {
-    dropouts.has_nothing_healthy(blocks, dropout.first, dropout.end)
-  }
-
+fn passages_around(found: [Passage], blocks: Blocks, points: [Point], whole: Run) -> List<Passage> {
+  proved require are_harmless(found, blocks)
   claim are_harmless(result, blocks)
 
   between = parallel.filled_by(found.size + 1, at => {
     part = Run {
-      first: found.get(at - 1)?.end else whole.first,
-      end: found.get(at)?.first else whole.end,
+      first: found.get(at - 1)?.run.end else whole.first,
+      end: found.get(at)?.run.first else whole.end,
     }
 
     grouped_by_repair(settled_passages(blocks, points, part), part, blocks)
@@ -391,7 +309,7 @@ fn passages_around(found: [Dropout], blocks: Blocks, points: [Point], whole: Run
   var passages = List<Passage>()
   for at, dropout in found {
     passages.extend(between[at])
-    passages.push(Passage.of(dropout))
+    passages.push(dropout)
   }
 
   passages + between[found.size]
@@ -402,39 +320,47 @@ fn passages_around(found: [Dropout], blocks: Blocks, points: [Point], whole: Run
 fn searched_again(passage: Passage, blocks: Blocks, points: [Point]) -> List<Passage> {
   claim if are_harmless([passage], blocks) { are_harmless(result, blocks) }
 
-  if passage.is_dropout or passage.is_brief() or not diagnosis.has_dead_side(passage.energy) {
+  if passage.kind == :dropout
+      or passage.is_brief()
+      or not diagnosis.has_dead_side(passage.energy()) {
     return [passage]
   }
 
-  around = blocks.cut_sound(passage.run(), passage.moments)
+  around = blocks.cut_sound(passage.run, passage.moments)
     .filter_map(piece => if piece.is_inside { none } else { piece.run })
   found = dropouts.find(blocks, around)
   if found.is_empty() { return [passage] }
-  passages_around(found, blocks, points, passage.run())
+  passages_around(found, blocks, points, passage.run)
 }
 
 // Returns one of the passages, in pieces if it's a dropout that has long pauses.
 fn split_at_pauses(passages: [Passage], at: Size, blocks: Blocks) -> List<Passage> {
   claim if are_harmless(passages, blocks) { are_harmless(result, blocks) }
-  claim have_no_long_pauses(result, blocks)
+  claim every piece in result { dropouts.spares_long_pauses(piece, blocks) }
 
-  Passage { first, end, seconds, energy, is_steady, .. } = passages[at]
-  side = passages[at].dead_side() else return [passages[at]]
+  dropout = passages[at]
+  if dropout.kind != :dropout { return [dropout] }
 
-  var around = Run { first, end }
-  if passages.get(at - 1)?.dead_side() == side { around.first = passages[at - 1].first }
-  if passages.get(at + 1)?.dead_side() == side { around.end = passages[at + 1].end }
+  var around = dropout.run
+  for neighbor in passages[max(at - 1, 0)..min(at + 2, passages.size)] {
+    if neighbor.kind != :dropout or neighbor.weaker_side() != dropout.weaker_side() { continue }
+    around = Run {
+      first: min(around.first, neighbor.run.first),
+      end: max(around.end, neighbor.run.end),
+    }
+  }
 
-  dropout = Dropout { side, first, end, seconds, energy, is_steady }
-  dropouts.split_at_pauses(dropout, around, blocks).map(part => Passage.of(part))
+  dropouts.split_at_pauses(dropout, around, blocks)
 }
 
-fn Passage.is_healthy(self) -> Bool { not @is_dropout and diagnosis.suspect(@energy) is none }
+fn looks_healthy(passage: Passage) -> Bool {
+  passage.kind is :sound | :edge | :even_pause and passage.suspect() is none
+}
 
-// An even pause is one passage with any healthy sound beside it.
+// An even pause or an edge is one passage with any healthy sound beside it.
 fn join_even_pauses(passages: [Passage]) -> List<Passage> {
   claim every group in result {
-    if group.is_dropout {
+    if group.kind == :dropout {
       any passage in passages { identical(passage, group) }
     }
   }
@@ -442,13 +368,14 @@ fn join_even_pauses(passages: [Passage]) -> List<Passage> {
   var groups = List<Passage>()
   for at, passage in passages {
     invariant if at > 0 {
-      groups.size > 0 and groups[groups.size - 1].is_dropout == passages[at - 1].is_dropout
+      groups.size > 0
+        and (groups[groups.size - 1].kind == :dropout) == (passages[at - 1].kind == :dropout)
     }
 
     belongs = at > 0
-      and passages[at - 1].is_healthy()
-      and passage.is_healthy()
-      and min(passages[at - 1].energy.frames, passage.energy.frames) == 0
+      and looks_healthy(passages[at - 1])
+      and looks_healthy(passage)
+      and not (passages[at - 1].kind.has_evidence and passage.kind.has_evidence)
     if belongs { groups[groups.size - 1].absorb(passage) } else { groups.push(passage) }
   }
 
@@ -457,11 +384,11 @@ fn join_even_pauses(passages: [Passage]) -> List<Passage> {
 
 fn find_passages(blocks: Blocks) -> List<Passage> {
   claim are_harmless(result, blocks)
-  claim have_no_long_pauses(result, blocks)
+  claim every passage in result { dropouts.spares_long_pauses(passage, blocks) }
 
   points = changes.points_of(blocks)
   rough = settled_passages(blocks, points, blocks.all())
-  found = dropouts.find(blocks, rough.map(each => each.run()))
+  found = dropouts.find(blocks, rough.map(each => each.run))
   passages = if found.is_empty() {
     grouped_by_repair(rough, blocks.all(), blocks)
   } else {
@@ -473,36 +400,34 @@ fn find_passages(blocks: Blocks) -> List<Passage> {
   join_even_pauses(pieces.flatten())
 }
 
-fn gather_evidence(passages: [Passage], blocks: Blocks) -> List<Evidence> {
-  claim result.size == passages.size
-  claim every at, passage in passages {
-    result[at].is_followed == passage.is_dropout
-      and identical(result[at].energy, passage.energy)
-      and identical(result[at].seconds, passage.seconds)
-  }
+// Whether the sound moves from one side to the other between two passages.
+fn take_turns(one: Passage, other: Passage) -> Bool {
+  may_be_speakers = one.kind != :pause and other.kind != :pause
+  diagnosis.are_mirror_images(one.evidence, other.evidence)
+    or (may_be_speakers and diagnosis.are_opposite_speakers(one.evidence, other.evidence))
+}
 
-  var evidence = passages.map(each => each.evidence())
+// Returns whether each passage takes turns with one that's close by.
+fn find_turns(passages: [Passage], blocks: Blocks) -> List<Bool> {
+  var turns = List.filled(passages.size, false)
   for at, passage in passages {
     for later in at + 1..passages.size {
-      if blocks.seconds(passages[later].first - passage.end) > mirror_distance { break }
-      if diagnosis.take_turns(evidence[at], evidence[later]) {
-        evidence[at].takes_turns = true
-        evidence[later].takes_turns = true
-      }
+      if blocks.seconds(passages[later].run.first - passage.run.end) > mirror_distance { break }
+      if take_turns(passage, passages[later]) { (turns[at], turns[later]) = (true, true) }
     }
   }
 
-  evidence
+  turns
 }
 
 // Returns the parts of a passage that its long pauses leave.
-fn split_at_silences(blocks: Blocks, passage: Passage) -> List<Run> {
+fn split_at_silences(whole: Run, blocks: Blocks) -> List<Run> {
   claim every part in result {
-    passage.first <= part.first and (part.end <= passage.end or part.end <= part.first)
+    whole.first <= part.first and (part.end <= whole.end or part.end <= part.first)
   }
 
-  var parts = List<Run>(), part = Run { first: passage.first, end: passage.first }
-  for at in passage.first..passage.end {
+  var parts = List<Run>(), part = Run { first: whole.first, end: whole.first }
+  for at in whole.first..whole.end {
     if blocks.energy(at).is_silent() { continue }
     if blocks.seconds(at - part.end) >= long_pause {
       parts.push(part)
@@ -515,45 +440,43 @@ fn split_at_silences(blocks: Blocks, passage: Passage) -> List<Run> {
   parts + [part]
 }
 
-// Judges a part of a passage. It shares the passage's evidence, but has its own offset.
-fn stretch_of(part: Run, evidence: Evidence, blocks: Blocks, leave: [Fault]) -> Stretch {
-  claim is_justified(result, leave)
+// What every part of one passage is judged by. `swelling` has the runs in which its sides rise and
+// fall together, and `alike` has those of the recording in which they're alike.
+type Case {
+  passage: read Passage,
+  takes_turns: Bool,
+  swelling: [Run],
+  alike: [Run],
+  blocks: read Blocks,
+  leave: [Fault],
+}
 
-  energy = evidence.energy
-
-  // With no evidence, it's an even pause, or just the block in which a side cut out or came back.
-  finding = if energy.frames == 0 {
-    Finding.healthy
-  } else {
-    offset = blocks.offset(energy.weaker_side(), part)
-    diagnosis.judge(Evidence { ..evidence, offset }, leave)
+// Judges a part of the passage. It shares the passage's evidence, but has its own offset.
+fn Case.stretch_of(self, part: Run) -> Stretch {
+  Passage { kind, evidence, .. } = @passage
+  finding = match kind {
+    :edge | :even_pause => Finding.healthy
+    :pause => diagnosis.only_report(evidence)
+    :sound | :dropout => {
+      offset = @blocks.offset(@passage.weaker_side(), part)
+      context = Context { is_dropout: kind == :dropout, takes_turns: @takes_turns, offset }
+      diagnosis.judge(evidence, context, @leave)
+    }
   }
 
-  Stretch { first: part.first, end: part.end, finding, energy }
+  Stretch { first: part.first, end: part.end, finding, energy: evidence.energy }
 }
 
 // Returns `part` as one stretch, or in pieces if it's to be raised and some of it would then be a
 // burst.
-fn split_at_bursts(part: Run, evidence: Evidence, blocks: Blocks, leave: [Fault]) -> List<Stretch> {
-  claim every piece in result { is_justified(piece, leave) }
-  claim every piece in result {
-    if piece.finding == :certain(:dead_side) {
-      evidence.is_followed
-        and evidence.seconds != 0.0
-        and identical(piece.energy, evidence.energy)
-        and piece.first == part.first
-        and piece.end == part.end
-    }
-  }
-
-  whole = stretch_of(part, evidence, blocks, leave)
+fn Case.split_at_bursts(self, part: Run) -> List<Stretch> {
+  whole = @stretch_of(part)
   :certain(fault) = whole.finding else return [whole]
   if not fault.has_level_gap { return [whole] }
 
-  part.cut(bursts.find(blocks, part, whole.energy)).map(piece => if piece.is_inside {
-    Stretch { ..whole.moved_to(piece.run), finding: :uncertain(fault, :burst) }
-  } else {
-    stretch_of(piece.run, evidence, blocks, leave)
+  doubted = Stretch { ..whole, finding: :uncertain(fault, :burst) }
+  part.cut(bursts.find(@blocks, part, whole.energy)).map(piece => {
+    if piece.is_inside { doubted.moved_to(piece.run) } else { @stretch_of(piece.run) }
   })
 }
 
@@ -582,63 +505,17 @@ fn split_at_swells(stretch: Stretch, swelling: [Run]) -> List<Stretch> {
 fn left_alone(part: Run, blocks: Blocks) -> Stretch {
   claim result.finding is not :certain(_)
 
-  (energy, _) = blocks.sound(part)
+  (energy, count) = blocks.sound(part)
   is_steady = diagnosis.has_dead_side(energy, is_steady: true)
-    and dropouts.find(blocks, [part]).any(dropout => dropout.is_steady)
-  finding = diagnosis.judge(Evidence { energy, seconds: 0.0, is_steady }, [])
+    and dropouts.find(blocks, [part]).any(dropout => dropout.evidence.is_steady)
+  finding = diagnosis.only_report(Evidence { energy, seconds: blocks.seconds(count), is_steady })
   Stretch { first: part.first, end: part.end, finding, energy }
 }
 
 // Whether a part that long silences have cut off from its passage is short, and healthy by itself.
-// A dead side was found block by block, so only its pauses can be.
-fn is_lone_and_healthy(part: Run, evidence: Evidence, blocks: Blocks) -> Bool {
-  if evidence.is_followed and evidence.seconds > 0.0 { return false }
-
+fn is_lone_and_healthy(part: Run, blocks: Blocks) -> Bool {
   (energy, count) = blocks.sound(part)
-  blocks.seconds(count) < Fault.uneven.seconds_needed and diagnosis.suspect(energy) is none
-}
-
-// Returns the stretches of sound in a passage, given the parts that its long pauses leave.
-fn judge_passage(
-  passage: Passage,
-  parts: [Run],
-  evidence: Evidence,
-  blocks: Blocks,
-  leave: [Fault],
-) -> List<Stretch> {
-  claim every stretch in result { is_justified(stretch, leave) }
-  claim every stretch in result {
-    if stretch.finding == :certain(:dead_side) {
-      evidence.is_followed
-        and evidence.seconds != 0.0
-        and identical(stretch.energy, evidence.energy)
-        and any part in parts { part.first <= stretch.first and stretch.end <= part.end }
-    }
-  }
-
-  may_be_decoded = diagnosis.suspect(evidence.energy, evidence.is_steady) == :sum_difference
-  swelling = if may_be_decoded { swells.find(blocks, passage.run()) } else { [] }
-
-  var stretches = List<Stretch>()
-  for part in parts {
-    if parts.size > 1 and is_lone_and_healthy(part, evidence, blocks) {
-      stretches.push(left_alone(part, blocks))
-      continue
-    }
-
-    for Piece { run, is_inside } in blocks.cut_sound(part, passage.moments) {
-      if is_inside {
-        stretches.push(left_alone(run, blocks))
-        continue
-      }
-
-      for piece in split_at_bursts(run, evidence, blocks, leave) {
-        stretches += split_at_swells(piece, swelling)
-      }
-    }
-  }
-
-  stretches
+  blocks.seconds(count) < longest_lone_sound and diagnosis.suspect(energy) is none
 }
 
 // Returns a stretch in pieces, with the sound in `apart` left alone.
@@ -657,27 +534,45 @@ fn set_apart(stretch: Stretch, apart: [Run], blocks: Blocks) -> List<Stretch> {
 
 // Returns a stretch in pieces, if it has short sounds whose polarity plainly isn't what was found.
 fn split_by_polarity(stretch: Stretch, alike: [Run], blocks: Blocks) -> List<Stretch> {
-  claim every piece in result {
-    if piece.finding is :certain(fault) {
-      piece.finding == stretch.finding
-        and identical(piece.energy, stretch.energy)
-        and if fault.has_flip {
-          every at in piece.first..piece.end {
-            not (runs.are_in_order(alike) and runs.is_in_any(at, alike))
-          }
-        } else {
-          identical(piece, stretch)
-        }
-    }
-  }
-
   match stretch.finding {
     :certain(fault) | :uncertain(fault, _) if fault.has_flip => set_apart(stretch, alike, blocks)
-    // A dead side's even pause has no energy, and what's in it is only noise.
-    :healthy if stretch.energy.frames > 0 =>
-      set_apart(stretch, polarity.flipped_runs(blocks, stretch.run()), blocks)
+    :healthy => set_apart(stretch, polarity.flipped_runs(blocks, stretch.run()), blocks)
     else => [stretch]
   }
+}
+
+// Returns the stretches of sound in one of the parts that the passage's long pauses leave.
+fn Case.judge_part(self, part: Run, is_cut_off: Bool) -> List<Stretch> {
+  // A dead side was found block by block, so no part of a dropout is healthy.
+  if is_cut_off and @passage.kind != :dropout and is_lone_and_healthy(part, @blocks) {
+    return split_by_polarity(left_alone(part, @blocks), @alike, @blocks)
+  }
+
+  // What's in an even pause is only noise, whatever its polarity.
+  if not @passage.kind.has_evidence { return [@stretch_of(part)] }
+
+  @blocks.cut_sound(part, @passage.moments)
+    .flat_map(piece => {
+      if piece.is_inside { [left_alone(piece.run, @blocks)] } else { @split_at_bursts(piece.run) }
+    })
+    .flat_map(stretch => split_at_swells(stretch, @swelling))
+    .flat_map(stretch => split_by_polarity(stretch, @alike, @blocks))
+}
+
+// Returns the stretches of sound in the passages, in order.
+fn judge(passages: [Passage], blocks: Blocks, leave: [Fault]) -> List<Stretch> {
+  (turns, alike) = (find_turns(passages, blocks), polarity.alike_runs(blocks))
+  parallel
+    .filled_by(passages.size, at => {
+      passage = passages[at]
+      may_be_decoded =
+        diagnosis.suspect(passage.energy(), passage.evidence.is_steady) == :sum_difference
+      swelling = if may_be_decoded { swells.find(blocks, passage.run) } else { [] }
+      case = Case { passage, takes_turns: turns[at], swelling, alike, blocks, leave }
+      parts = split_at_silences(passage.run, blocks)
+      parallel.map(parts, part => case.judge_part(part, parts.size > 1)).flatten()
+    })
+    .flatten()
 }
 
 // Fills the gaps between stretches of sound, up to `count` blocks.
@@ -741,13 +636,5 @@ pub fn find_stretches(blocks: Blocks, leave: [Fault]) -> List<Stretch> {
   claim every stretch in result { spares_alike_sound(stretch, blocks) }
 
   passages = find_passages(blocks)
-  parts = parallel.map(passages, passage => split_at_silences(blocks, passage))
-  var judged = List<Stretch>()
-  for index, evidence in gather_evidence(passages, blocks) {
-    judged += judge_passage(passages[index], parts[index], evidence, blocks, leave)
-  }
-
-  alike = polarity.alike_runs(blocks)
-  pieces = parallel.map(judged, each => split_by_polarity(each, alike, blocks))
-  with_silences(pieces.flatten(), blocks.count())
+  with_silences(judge(passages, blocks, leave), blocks.count())
 }

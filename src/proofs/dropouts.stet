@@ -1,12 +1,19 @@
 // The steps to the claim that no dropout takes in a healthy block.
 part of dropouts
 
-spec fn Dropout.is_harmless(self, blocks: Blocks) -> Bool {
-  has_nothing_healthy(blocks, @first, @end)
+spec fn is_harmless(run: Run, blocks: Blocks) -> Bool {
+  has_nothing_healthy(blocks, run.first, run.end)
 }
 
-spec fn are_harmless(dropouts: [Dropout], blocks: Blocks) -> Bool {
-  every dropout in dropouts { dropout.is_harmless(blocks) }
+spec fn are_all_harmless(dropouts: [Passage], blocks: Blocks) -> Bool {
+  every dropout in dropouts { is_harmless(dropout.run, blocks) }
+}
+
+// Whether no dropout among the passages has a healthy block.
+pub spec fn are_harmless(passages: [Passage], blocks: Blocks) -> Bool {
+  every passage in passages {
+    if passage.kind == :dropout { is_harmless(passage.run, blocks) }
+  }
 }
 
 spec fn is_weak_level(blocks: Blocks, side: Side, level: F64) -> Bool {
@@ -72,25 +79,25 @@ proof fn run_is_covered(
   }
 }
 
-// Whether a piece of `whole` is only to be reported, or else has its energy and no long pause.
-pub spec fn Dropout.spares_long_pauses(self, whole: Dropout, blocks: Blocks) -> Bool {
-  @seconds == 0.0
-    or (identical(@energy, whole.energy) and has_no_long_pause(blocks, whole.side, @first, @end))
+// Whether a passage isn't a dropout, or else has no long pause.
+pub spec fn spares_long_pauses(passage: Passage, blocks: Blocks) -> Bool {
+  passage.kind != :dropout
+    or has_no_long_pause(blocks, passage.weaker_side(), passage.run.first, passage.run.end)
 }
 
-spec fn starts_no_long_pause(blocks: Blocks, dropout: Dropout, first: Int, end: Int) -> Bool {
+spec fn starts_no_long_pause(blocks: Blocks, dropout: Passage, first: Int, end: Int) -> Bool {
   every start in first..end {
-    every stop in start + 1..dropout.end + 1 {
-      not is_long_pause(blocks, dropout.side, start, stop)
+    every stop in start + 1..dropout.run.end + 1 {
+      not is_long_pause(blocks, dropout.weaker_side(), start, stop)
     }
   }
 }
 
 // A pause ends where the side is weak, or with its dropout. So none that's long starts there, or in
 // a pause that's short or silent.
-proof fn pause_ends(blocks: Blocks, dropout: Dropout, pause: Run, whole: Run) {
+proof fn pause_ends(blocks: Blocks, dropout: Passage, pause: Run, whole: Run) {
   require whole.first <= pause.first <= pause.end <= whole.end
-  require pause.end >= dropout.end or is_down(blocks, dropout.side, pause.end)
+  require pause.end >= dropout.run.end or is_down(blocks, dropout.weaker_side(), pause.end)
   claim starts_no_long_pause(blocks, dropout, pause.end, pause.end + 1)
   claim if blocks.seconds(whole.end - whole.first) < 2.0
       or every at in whole.first..whole.end { not has_sound(blocks, at) } {
