@@ -1,0 +1,148 @@
+// Judges each passage, and cuts it into stretches wherever its finding doesn't hold throughout.
+import parallel
+import ./blocks { Blocks }
+import ./bursts
+import ./diagnosis { Context, Fault, Finding }
+import ./passage { Passage, long_pause }
+import ./polarity
+import ./runs { Run }
+import ./short_sounds { is_lone_and_healthy, left_alone, split_by_polarity }
+import ./stretch { Stretch }
+import ./swells
+
+const mirror_distance = 10.0  // in seconds
+
+// Whether the sound moves from one side to the other between two passages.
+fn take_turns(one: Passage, other: Passage) -> Bool {
+  may_be_speakers = one.kind != :pause and other.kind != :pause
+  diagnosis.are_mirror_images(one.evidence, other.evidence)
+    or (may_be_speakers and diagnosis.are_opposite_speakers(one.evidence, other.evidence))
+}
+
+// Returns whether each passage takes turns with one that's close by.
+fn find_turns(passages: [Passage], blocks: Blocks) -> List<Bool> {
+  var turns = List.filled(passages.size, false)
+  for at, passage in passages {
+    for later in at + 1..passages.size {
+      if blocks.seconds(passages[later].run.first - passage.run.end) > mirror_distance { break }
+      if take_turns(passage, passages[later]) { (turns[at], turns[later]) = (true, true) }
+    }
+  }
+
+  turns
+}
+
+// Returns the parts of a passage that its long pauses leave.
+fn split_at_silences(whole: Run, blocks: Blocks) -> List<Run> {
+  claim every part in result {
+    whole.first <= part.first and (part.end <= whole.end or part.end <= part.first)
+  }
+
+  var parts = List<Run>(), part = Run { first: whole.first, end: whole.first }
+  for at in whole.first..whole.end {
+    if blocks.energy(at).is_silent() { continue }
+    if blocks.seconds(at - part.end) >= long_pause {
+      parts.push(part)
+      part.first = at
+    }
+
+    part.end = at + 1
+  }
+
+  parts + [part]
+}
+
+// What every part of one passage is judged by. `swelling` has the runs in which its sides rise and
+// fall together, and `alike` has those of the recording in which they're alike.
+type Case {
+  passage: read Passage,
+  takes_turns: Bool,
+  swelling: [Run],
+  alike: [Run],
+  blocks: read Blocks,
+  leave: [Fault],
+}
+
+// Judges a part of the passage. It shares the passage's evidence, but has its own offset.
+fn Case.stretch_of(self, part: Run) -> Stretch {
+  Passage { kind, evidence, .. } = @passage
+  finding = match kind {
+    :edge | :even_pause => Finding.healthy
+    :pause => diagnosis.only_report(evidence)
+    :sound | :dropout => {
+      offset = @blocks.offset(@passage.weaker_side(), part)
+      context = Context { is_dropout: kind == :dropout, takes_turns: @takes_turns, offset }
+      diagnosis.judge(evidence, context, @leave)
+    }
+  }
+
+  Stretch { first: part.first, end: part.end, finding, energy: evidence.energy }
+}
+
+// Returns `part` as one stretch, or in pieces if it's to be raised and some of it would then be a
+// burst.
+fn Case.split_at_bursts(self, part: Run) -> List<Stretch> {
+  whole = @stretch_of(part)
+  :certain(fault) = whole.finding else return [whole]
+  if not fault.has_level_gap { return [whole] }
+
+  doubted = Stretch { ..whole, finding: :uncertain(fault, :burst) }
+  part.cut(bursts.find(@blocks, part, whole.energy)).map(piece => {
+    if piece.is_inside { doubted.moved_to(piece.run) } else { @stretch_of(piece.run) }
+  })
+}
+
+// Returns a stretch in pieces, if it's sum and difference and its sides only rise and fall together
+// in some of it. `swelling` has the parts of its passage in which they do.
+fn split_at_swells(stretch: Stretch, swelling: [Run]) -> List<Stretch> {
+  claim every piece in result {
+    identical(piece, stretch)
+      or (identical(piece.energy, stretch.energy)
+        and piece.finding == stretch.finding
+        and piece.finding != :certain(:dead_side))
+      or piece.finding is :uncertain(_, _)
+  }
+
+  if stretch.finding is not :certain(:sum_difference) | :uncertain(:sum_difference, :overruled) {
+    return [stretch]
+  }
+
+  doubted = Stretch { ..stretch, finding: :uncertain(:sum_difference, :unrelated) }
+  stretch.run().cut(swelling).map(piece => {
+    (if piece.is_inside { stretch } else { doubted }).moved_to(piece.run)
+  })
+}
+
+// Returns the stretches of sound in one of the parts that the passage's long pauses leave.
+fn Case.judge_part(self, part: Run, is_cut_off: Bool) -> List<Stretch> {
+  // A dead side was found block by block, so no part of a dropout is healthy.
+  if is_cut_off and @passage.kind != :dropout and is_lone_and_healthy(part, @blocks) {
+    return split_by_polarity(left_alone(part, @blocks), @alike, @blocks)
+  }
+
+  // What's in an even pause is only noise, whatever its polarity.
+  if not @passage.kind.has_evidence { return [@stretch_of(part)] }
+
+  @blocks.cut_sound(part, @passage.moments)
+    .flat_map(piece => {
+      if piece.is_inside { [left_alone(piece.run, @blocks)] } else { @split_at_bursts(piece.run) }
+    })
+    .flat_map(stretch => split_at_swells(stretch, @swelling))
+    .flat_map(stretch => split_by_polarity(stretch, @alike, @blocks))
+}
+
+// Returns the stretches of sound in the passages, in order.
+pub fn judge(passages: [Passage], blocks: Blocks, leave: [Fault]) -> List<Stretch> {
+  (turns, alike) = (find_turns(passages, blocks), polarity.alike_runs(blocks))
+  parallel
+    .filled_by(passages.size, at => {
+      passage = passages[at]
+      may_be_decoded =
+        diagnosis.suspect(passage.energy(), passage.evidence.is_steady) == :sum_difference
+      swelling = if may_be_decoded { swells.find(blocks, passage.run) } else { [] }
+      case = Case { passage, takes_turns: turns[at], swelling, alike, blocks, leave }
+      parts = split_at_silences(passage.run, blocks)
+      parallel.map(parts, part => case.judge_part(part, parts.size > 1)).flatten()
+    })
+    .flatten()
+}
