@@ -2,6 +2,7 @@
 //
 // Noise on the right is as unrelated to the left as a difference is, and may be as far below it.
 // Only how its level moves tells the two apart.
+import parallel
 import sorted
 import ./blocks { Blocks }
 import ./diagnosis { Fault }
@@ -20,7 +21,7 @@ const slight = Likeness { deviation: 0.5, correlation: 0.05 }
 const window_seconds = 4.0
 
 // A block's two levels, in decibels.
-type Levels { at: Size, left: F32 = 0.0, right: F32 = 0.0 }
+type Levels { at: Size, left: F32, right: F32 }
 
 fn levels_at(blocks: Blocks, at: Size) -> Levels {
   energy = blocks.energy(at)
@@ -31,18 +32,19 @@ fn levels_at(blocks: Blocks, at: Size) -> Levels {
   }
 }
 
-// Returns the levels of each block in a passage that's neither silent nor in a loud moment.
+// Returns the levels of each block in a passage that's neither silent nor in a loud moment. It's
+// quickest to work them all out on the cores, and then close up the gaps.
 fn usual_levels(blocks: Blocks, passage: Run) -> List<Levels> {
-  var levels = List<Levels>()
-  levels.reserve(passage.count())
+  var levels = parallel.filled_by(passage.count(), at => levels_at(blocks, passage.first + at))
+  var kept: Size = 0
   for run in passage.without(moments.loud_runs(Side.all, blocks, passage)) {
-    blocks.each_sounding(run, (at, _) => levels.push(Levels { at }))
+    blocks.each_sounding(run, (at, _) => {
+      levels[kept] = levels[at - passage.first]
+      kept += 1
+    })
   }
 
-  levels.parallel_chunks(4096, (_, edit chunk) => {
-    for edit each in chunk { each = levels_at(blocks, each.at) }
-  })
-
+  levels.truncate(kept)
   levels
 }
 
