@@ -3,11 +3,15 @@ import parallel
 import ./blocks { Blocks }
 import ./bursts
 import ./diagnosis { Context, Fault, Finding }
+import ./dropouts { are_harmless }
 import ./passage { Passage, long_pause }
 import ./polarity
-import ./runs { Run }
+import ./runs { Run, are_in_order, is_in_any }
 import ./short_sounds { is_lone_and_healthy, left_alone, split_by_polarity }
 import ./stretch { Stretch }
+import ./stretch_rules {
+  is_justified, spares_alike_sound, spares_healthy_sound, spares_long_pauses,
+}
 import ./swells
 
 const mirror_distance = 10.0  // in seconds
@@ -63,8 +67,29 @@ type Case {
   leave: [Fault],
 }
 
+// Whether a stretch's finding fits its energy, and a sure dead one lies in `part` of a dropout.
+spec fn Case.allows(self, stretch: Stretch, part: Run) -> Bool {
+  is_justified(stretch, @leave)
+    and if stretch.finding == :certain(:dead_side) {
+      @passage.kind == :dropout
+        and identical(stretch.energy, @passage.energy())
+        and part.first <= stretch.first
+        and stretch.end <= max(part.end, stretch.first)
+    }
+}
+
+// Whether no block of a stretch is both inverted and among the alike ones.
+spec fn Case.spares_alike_runs(self, stretch: Stretch) -> Bool {
+  :certain(fault) = stretch.finding else return true
+  not fault.has_flip or every at in stretch.first..stretch.end {
+    not (are_in_order(@alike) and is_in_any(at, @alike))
+  }
+}
+
 // Judges a part of the passage. It shares the passage's evidence, but has its own offset.
 fn Case.stretch_of(self, part: Run) -> Stretch {
+  claim @allows(result, part)
+
   Passage { kind, evidence, .. } = @passage
   finding = match kind {
     :edge | :even_pause => Finding.healthy
@@ -82,6 +107,8 @@ fn Case.stretch_of(self, part: Run) -> Stretch {
 // Returns `part` as one stretch, or in pieces if it's to be raised and some of it would then be a
 // burst.
 fn Case.split_at_bursts(self, part: Run) -> List<Stretch> {
+  claim every piece in result { @allows(piece, part) }
+
   whole = @stretch_of(part)
   :certain(fault) = whole.finding else return [whole]
   if not fault.has_level_gap { return [whole] }
@@ -115,6 +142,8 @@ fn split_at_swells(stretch: Stretch, swelling: [Run]) -> List<Stretch> {
 
 // Returns the stretches of sound in one of the parts that the passage's long pauses leave.
 fn Case.judge_part(self, part: Run, is_cut_off: Bool) -> List<Stretch> {
+  claim every stretch in result { @allows(stretch, part) and @spares_alike_runs(stretch) }
+
   // A dead side was found block by block, so no part of a dropout is healthy.
   if is_cut_off and @passage.kind != :dropout and is_lone_and_healthy(part, @blocks) {
     return split_by_polarity(left_alone(part, @blocks), @alike, @blocks)
@@ -123,16 +152,34 @@ fn Case.judge_part(self, part: Run, is_cut_off: Bool) -> List<Stretch> {
   // What's in an even pause is only noise, whatever its polarity.
   if not @passage.kind.has_evidence { return [@stretch_of(part)] }
 
-  @blocks.cut_sound(part, @passage.moments)
-    .flat_map(piece => {
-      if piece.is_inside { [left_alone(piece.run, @blocks)] } else { @split_at_bursts(piece.run) }
-    })
-    .flat_map(stretch => split_at_swells(stretch, @swelling))
-    .flat_map(stretch => split_by_polarity(stretch, @alike, @blocks))
+  judged = @blocks.cut_sound(part, @passage.moments).flat_map(piece => {
+    if piece.is_inside { [left_alone(piece.run, @blocks)] } else { @split_at_bursts(piece.run) }
+  })
+
+  prove every stretch in judged { @allows(stretch, part) }
+  pieces = judged.flat_map(stretch => split_at_swells(stretch, @swelling))
+  prove every stretch in pieces { @allows(stretch, part) }
+  pieces.flat_map(stretch => split_by_polarity(stretch, @alike, @blocks))
+}
+
+fn Case.judge(self) -> List<Stretch> {
+  claim every stretch in result {
+    @allows(stretch, @passage.run) and @spares_alike_runs(stretch)
+  }
+
+  parts = split_at_silences(@passage.run, @blocks)
+  parallel.map(parts, part => @judge_part(part, parts.size > 1)).flatten()
 }
 
 // Returns the stretches of sound in the passages, in order.
 pub fn judge(passages: [Passage], blocks: Blocks, leave: [Fault]) -> List<Stretch> {
+  proved require are_harmless(passages, blocks)
+  proved require every passage in passages { dropouts.spares_long_pauses(passage, blocks) }
+  claim every stretch in result { is_justified(stretch, leave) }
+  claim every stretch in result { spares_healthy_sound(stretch, blocks) }
+  claim every stretch in result { spares_long_pauses(stretch, blocks) }
+  claim every stretch in result { spares_alike_sound(stretch, blocks) }
+
   (turns, alike) = (find_turns(passages, blocks), polarity.alike_runs(blocks))
   parallel
     .filled_by(passages.size, at => {
@@ -140,9 +187,7 @@ pub fn judge(passages: [Passage], blocks: Blocks, leave: [Fault]) -> List<Stretc
       may_be_decoded =
         diagnosis.suspect(passage.energy(), passage.evidence.is_steady) == :sum_difference
       swelling = if may_be_decoded { swells.find(blocks, passage.run) } else { [] }
-      case = Case { passage, takes_turns: turns[at], swelling, alike, blocks, leave }
-      parts = split_at_silences(passage.run, blocks)
-      parallel.map(parts, part => case.judge_part(part, parts.size > 1)).flatten()
+      Case { passage, takes_turns: turns[at], swelling, alike, blocks, leave }.judge()
     })
     .flatten()
 }

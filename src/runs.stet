@@ -34,9 +34,17 @@ pub fn Run.cut(self, runs: [Run]) -> List<Piece> {
   claim every piece in result { piece.is_cut_from(self, runs) }
 
   var pieces = List<Piece>(), rest = self
-  for run in runs[runs.partition_point(each => each.end <= @first)..] {
+  for at in runs.partition_point(each => each.end <= @first)..runs.size {
+    invariant @first <= rest.first and rest.end == @end
+    invariant every piece in pieces { piece.is_cut_from(self, runs) }
+    invariant if are_in_order(runs) and rest.first < rest.end {
+      every i in 0..at { runs[i].end <= rest.first }
+    }
+
+    run = runs[at]
     if run.first >= @end { break }
-    inside = Run { first: max(run.first, @first), end: min(run.end, @end) }
+    inside = Run { first: max(run.first, rest.first), end: min(run.end, @end) }
+    if inside.count() <= 0 { continue }
     if rest.first < inside.first {
       pieces.push(Piece { run: Run { ..rest, end: inside.first }, is_inside: false })
     }

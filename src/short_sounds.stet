@@ -15,7 +15,7 @@ import ./grouping { need_same_repair }
 import ./moments { Moments }
 import ./passage { Passage, evidence_in, have_no_dropouts }
 import ./polarity
-import ./runs { Piece, Run }
+import ./runs { Piece, Run, are_in_order, is_in_any }
 import ./stretch { Stretch }
 
 // These are in seconds.
@@ -103,6 +103,18 @@ fn set_apart(stretch: Stretch, apart: [Run], blocks: Blocks) -> List<Stretch> {
 
 // Returns a stretch in pieces, if it has short sounds whose polarity plainly isn't what was found.
 pub fn split_by_polarity(stretch: Stretch, alike: [Run], blocks: Blocks) -> List<Stretch> {
+  claim every piece in result {
+    if piece.finding is :certain(fault) {
+      piece.finding == stretch.finding
+        and identical(piece.energy, stretch.energy)
+        and if fault.has_flip {
+          every at in piece.first..piece.end { not (are_in_order(alike) and is_in_any(at, alike)) }
+        } else {
+          identical(piece, stretch)
+        }
+    }
+  }
+
   match stretch.finding {
     :certain(fault) | :uncertain(fault, _) if fault.has_flip => set_apart(stretch, alike, blocks)
     :healthy => set_apart(stretch, polarity.flipped_runs(blocks, stretch.run()), blocks)
