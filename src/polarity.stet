@@ -73,6 +73,8 @@ pub fn alike_runs(blocks: Blocks) -> List<Run> {
   var runs = List<Run>(), start = 0, alike = 0, has_sound = false
   for at in 0..blocks.count() + 1 {
     invariant 0 <= start <= at and (at <= blocks.count() or start == at)
+
+    // The block before the run isn't alike, so no alike half second can reach past its start.
     invariant not are_alike(blocks, start - 1)
     invariant are_in_order(runs) and every run in runs { run.end <= start }
     invariant every each in 0..min(start, blocks.count()) {

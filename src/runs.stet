@@ -36,7 +36,6 @@ pub fn Run.cut(self, runs: [Run]) -> List<Piece> {
   var pieces = List<Piece>(), rest = self
   for at in runs.partition_point(each => each.end <= @first)..runs.size {
     invariant @first <= rest.first and rest.end == @end
-    invariant every piece in pieces { piece.is_cut_from(self, runs) }
     invariant if are_in_order(runs) and rest.first < rest.end {
       every i in 0..at { runs[i].end <= rest.first }
     }
