@@ -108,8 +108,8 @@ Short sounds:
 - Loud moments with no long pause between them count as one, and need to span under 4 s. A sound
   that fills a second's worth of blocks may be judged as a second.
 - In a passage of under 2 s, alike blocks don't count toward the second that a sure flip needs.
-- Alike sound that's cut out of a flip has its own row, and is only reported. Silent blocks neither
-  end it nor count toward its half second, unless they're alike too, as in a fading note.
+- Alike sound that's cut out of a flip has its own row, and is only reported. Silence never ends
+  it, and only counts toward its half second if that's alike too, as in a fading note.
 - A flipped sound of 0.4 s is cut out of a healthy stretch in the same way, if every block is at a
   correlation of -0.25 or less and the whole at -0.5.
 
