@@ -626,7 +626,7 @@ pub fn split_at_pauses(dropout: Passage, around: Run, blocks: Blocks) -> List<Pa
     dropout.run.first <= part.run.first and part.run.end <= dropout.run.end
   }
 
-  claim every part in result { spares_long_pauses(part, blocks) }
+  claim every part in result { is_split_at_pauses(part, blocks) }
 
   (search, side) = (Search { blocks, sound: around }, dropout.weaker_side())
   var pieces = List<Passage?>(), first = dropout.run.first, pause_start = dropout.run.first
@@ -637,7 +637,7 @@ pub fn split_at_pauses(dropout: Passage, around: Run, blocks: Blocks) -> List<Pa
       if piece is some(part) {
         dropout.run.first <= part.run.first
           and part.run.end <= dropout.run.end
-          and spares_long_pauses(part, blocks)
+          and is_split_at_pauses(part, blocks)
       }
     }
 
@@ -652,7 +652,7 @@ pub fn split_at_pauses(dropout: Passage, around: Run, blocks: Blocks) -> List<Pa
     if pause.first == pause.end { continue }
     whole = search.widened(side, pause)
     proof pause_ends(blocks, dropout, pause, whole)
-    if blocks.seconds(whole.end - whole.first) < long_pause { continue }
+    if blocks.seconds(whole.count()) < long_pause { continue }
     is_even = search.is_even(side, whole) else continue
 
     paused = if is_even {

@@ -1,7 +1,7 @@
 import random
 import ./channels { Channels }
 import ./diagnosis { Finding }
-import ./measurements { Level, block_with }
+import ./measurements { Level, block_at, block_with }
 import ./signals { Wiring, blocks_of }
 import ./surveys { dead, surveyed }
 import ./takes { Phrase, spliced, steady }
@@ -393,4 +393,19 @@ test "three short words over the live side's own noise still show that the other
   word = takes.swells(220, 4).map(level => level + 6.0) + List.filled(19, -45.0)
   live = takes.sound(220, List.filled(3, -45.0) + word + word + word)
   expect outline_of_take(steady(221, -56.0, 72), live, false) == [(72, dead)]
+}
+
+test "noise in an even pause is healthy, though it looks flipped" {
+  (phrase, pause) =
+    (List.filled(15, block_at(-15.0, 30.0)), List.filled(25, block_at(-45.0, 0.0, -0.9)))
+  expect surveyed(phrase + pause + phrase, 0.1).outline()
+    == [(15, dead), (40, :healthy), (55, dead)]
+}
+
+test "sound that's joined to an even pause is still searched for flipped sounds" {
+  (phrase, pause) = (List.filled(15, block_at(-15.0, 30.0)), List.filled(25, block_at(-45.0, 0.0)))
+  healthy = List.filled(30, block_at(-20.0, 0.0, 0.9))
+  flipped = List.filled(5, block_at(-20.0, 0.0, -0.9))
+  expect surveyed(phrase + pause + healthy + flipped + healthy, 0.1).outline()
+    == [(15, dead), (70, :healthy), (75, :uncertain(:flipped, :too_short)), (105, :healthy)]
 }

@@ -3,7 +3,7 @@ import parallel
 import ./blocks { Blocks }
 import ./bursts
 import ./diagnosis { Context, Fault, Finding }
-import ./dropouts { are_harmless }
+import ./dropouts { are_harmless, is_split_at_pauses }
 import ./passage { Passage, long_pause }
 import ./polarity
 import ./runs { Run, are_in_order, is_in_any }
@@ -140,7 +140,8 @@ fn split_at_swells(stretch: Stretch, swelling: [Run]) -> List<Stretch> {
   })
 }
 
-// Returns the stretches of sound in one of the parts that the passage's long pauses leave.
+// Returns the stretches of sound in one of the parts that the passage's long pauses leave. It's
+// cut at its loud moments, at its bursts, where it doesn't swell, and last by its polarity.
 fn Case.judge_part(self, part: Run, is_cut_off: Bool) -> List<Stretch> {
   claim every stretch in result { @allows(stretch, part) and @spares_alike_runs(stretch) }
 
@@ -174,20 +175,19 @@ fn Case.judge(self) -> List<Stretch> {
 // Returns the stretches of sound in the passages, in order.
 pub fn judge(passages: [Passage], blocks: Blocks, leave: [Fault]) -> List<Stretch> {
   proved require are_harmless(passages, blocks)
-  proved require every passage in passages { dropouts.spares_long_pauses(passage, blocks) }
+  proved require every passage in passages { is_split_at_pauses(passage, blocks) }
   claim every stretch in result { is_justified(stretch, leave) }
   claim every stretch in result { spares_healthy_sound(stretch, blocks) }
   claim every stretch in result { spares_long_pauses(stretch, blocks) }
   claim every stretch in result { spares_alike_sound(stretch, blocks) }
 
   (turns, alike) = (find_turns(passages, blocks), polarity.alike_runs(blocks))
-  parallel
-    .filled_by(passages.size, at => {
-      passage = passages[at]
-      may_be_decoded =
-        diagnosis.suspect(passage.energy(), passage.evidence.is_steady) == :sum_difference
-      swelling = if may_be_decoded { swells.find(blocks, passage.run) } else { [] }
-      Case { passage, takes_turns: turns[at], swelling, alike, blocks, leave }.judge()
-    })
-    .flatten()
+  judged = parallel.filled_by(passages.size, at => {
+    passage = passages[at]
+    fault = diagnosis.suspect(passage.energy(), passage.evidence.is_steady)
+    swelling = if fault == :sum_difference { swells.find(blocks, passage.run) } else { [] }
+    Case { passage, takes_turns: turns[at], swelling, alike, blocks, leave }.judge()
+  })
+
+  judged.flatten()
 }

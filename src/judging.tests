@@ -1,7 +1,7 @@
 import ./diagnosis { Finding }
 import ./measurements { Correlation, Level, block_at, silent_blocks }
 import ./signals { blocks_of }
-import ./surveys { surveyed }
+import ./surveys { dead, surveyed }
 import ./takes { Phrase, steady }
 
 test "a conversation from side to side is left alone" {
@@ -95,4 +95,11 @@ test "a side is raised just where that adds no more than 5% to the offset of tha
       else => {}
     }
   }
+}
+
+test "a long pause in a dropout is nobody's turn, so a lean the other way after it is repaired" {
+  (phrase, pause) = (List.filled(15, block_at(-15.0, 30.0)), List.filled(110, block_at(-40.0, 5.0)))
+  other = List.filled(30, block_at(-27.0, -12.0, 0.9))
+  expect surveyed(phrase + pause + other, 0.1).findings()
+    == [dead, :uncertain(:dead_side, :too_short), :certain(:uneven)]
 }

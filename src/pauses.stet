@@ -1,14 +1,14 @@
 // Sets apart the long pauses in dropouts, in which nothing shows that the side is still dead.
 import parallel
 import ./blocks { Blocks }
-import ./dropouts { are_harmless, spares_long_pauses }
+import ./dropouts { are_harmless, is_split_at_pauses }
 import ./passage { Passage }
 import ./runs { Run }
 
 // Returns one of the passages, in pieces if it's a dropout that has long pauses.
 fn split_at_pauses(passages: [Passage], at: Size, blocks: Blocks) -> List<Passage> {
   claim if are_harmless(passages, blocks) { are_harmless(result, blocks) }
-  claim every piece in result { spares_long_pauses(piece, blocks) }
+  claim every piece in result { is_split_at_pauses(piece, blocks) }
 
   dropout = passages[at]
   if dropout.kind != :dropout { return [dropout] }
@@ -56,7 +56,7 @@ fn join_even_pauses(passages: [Passage]) -> List<Passage> {
 
 pub fn set_apart(passages: [Passage], blocks: Blocks) -> List<Passage> {
   claim if are_harmless(passages, blocks) { are_harmless(result, blocks) }
-  claim every passage in result { spares_long_pauses(passage, blocks) }
+  claim every passage in result { is_split_at_pauses(passage, blocks) }
 
   pieces = parallel.filled_by(passages.size, at => split_at_pauses(passages, at, blocks))
   join_even_pauses(pieces.flatten())

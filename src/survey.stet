@@ -59,8 +59,7 @@ fn searched_again(passage: Passage, blocks: Blocks, points: [Point]) -> List<Pas
     return [passage]
   }
 
-  around = blocks.cut_sound(passage.run, passage.moments)
-    .filter_map(piece => if piece.is_inside { none } else { piece.run })
+  around = passage.run.without(passage.moments).filter_map(run => blocks.trimmed(run))
   found = dropouts.find(blocks, around)
   if found.is_empty() { return [passage] }
   passages_around(found, blocks, points, passage.run)

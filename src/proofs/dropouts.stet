@@ -80,7 +80,7 @@ proof fn run_is_covered(
 }
 
 // Whether a passage isn't a dropout, or else has no long pause.
-pub spec fn spares_long_pauses(passage: Passage, blocks: Blocks) -> Bool {
+pub spec fn is_split_at_pauses(passage: Passage, blocks: Blocks) -> Bool {
   passage.kind != :dropout
     or has_no_long_pause(blocks, passage.weaker_side(), passage.run.first, passage.run.end)
 }
